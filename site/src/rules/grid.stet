@@ -1,7 +1,7 @@
 // The house is laid out on a grid of square cells, which are numbered in rows from the top left. A
 // cell is a third of a meter on a side, and holds half a cubic meter of air.
 
-pub const width = 80
+pub const width = 72
 pub const height = 62
 pub const cell_count = width * height
 
