@@ -2,7 +2,7 @@
 // step is a minute, and speeds are in cells a minute.
 import shading { Vec2, vec2 }
 import ../rules/grid { Cell, cell_count, width }
-import ../rules/moisture { Moisture }
+import ../rules/moisture { Moisture, micrograms }
 import ./plan
 
 const lift_per_degree = 0.014
@@ -154,6 +154,6 @@ pub fn Air.carry_vapor(self, edit moisture: Moisture) {
 
 fn trade(edit moisture: Moisture, vapor: [F64], from: Cell, to: Cell, flow: F64) {
   net = vapor[from] * share(flow) - vapor[to] * share(-flow)
-  amount = net.abs().to_int_clamped(0, 1_000_000_000)
+  amount = micrograms(net.abs())
   if net > 0.0 { moisture.carry(from, to, amount) } else { moisture.carry(to, from, amount) }
 }

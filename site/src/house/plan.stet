@@ -127,11 +127,15 @@ pub fn find_opening(room: Room, kind: Kind) -> Size? {
 
 const all_cells: List<Cell> = Area(0, 0, grid.width, grid.height).cells()
 
-// All that's inside the leather, with the floors and the partitions.
-pub const indoor_cells: List<Cell> = all_cells.filter(cell => boot.distance(center_of(cell)) < 0)
+const indoors: List<Bool> = all_cells.map(cell => boot.distance(center_of(cell)) < 0)
+
+// Whether a cell is inside the leather, as the floors and the partitions are too.
+pub fn is_indoors(cell: Cell) -> Bool { indoors[cell] }
+
+pub const indoor_cells: List<Cell> = all_cells.filter(is_indoors)
 
 const room_of_cell: List<Room?> = all_cells.map(cell => {
-  Room.all.first_where(room => room.area.has(cell) and boot.distance(center_of(cell)) < 0)
+  Room.all.first_where(room => room.area.has(cell) and is_indoors(cell))
 })
 
 pub fn room_at(cell: Cell) -> Room? { room_of_cell[cell] }

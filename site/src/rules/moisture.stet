@@ -24,6 +24,9 @@ pub type Moisture {
   // All moisture is in the air, on the walls or vented.
   claim @vapor.sum() + @dew.sum() + @vented == @released.sum()
 
+// Rounds an amount that the physics has worked out down to one that can be counted.
+pub fn micrograms(amount: F64) -> Size { amount.to_int_clamped(0, 1_000_000_000) }
+
 pub fn Moisture.new() -> Moisture {
   Moisture { vapor: List.filled(cell_count, 0), dew: List.filled(cell_count, 0) }
 }

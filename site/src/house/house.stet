@@ -1,0 +1,84 @@
+// The whole house, which moves on a minute at a time.
+import ../rules/grid { Cell, cell_count }
+import ../rules/mildew { Patch }
+import ../rules/moisture { Moisture, micrograms }
+import ../rules/saturation { Tenths, capacity }
+import ./air { Air }
+import ./plan
+import ./walls { Walls }
+import ./weather { Weather }
+
+// A winter begins on a mild afternoon, with the air already close from the autumn.
+const first_minute = 13 * 60
+const first_temperature = 16.0
+const first_vapor = 3_700_000
+
+// The share of each cell's air that drafts replace each minute.
+const leak = 0.0009
+
+pub type House {
+  pub readonly minute: Size,
+  pub readonly air: Air,
+  pub readonly walls: Walls,
+  pub readonly moisture: Moisture,
+  pub readonly mildew: List<Patch>,
+} where mildew.size == cell_count
+
+pub fn House.new() -> House {
+  var moisture = Moisture()
+  for cell in plan.air_cells { moisture.release(cell, :weather, first_vapor) }
+
+  House {
+    minute: first_minute,
+    air: Air(first_temperature),
+    walls: Walls(first_temperature, weather.at(first_minute).temperature),
+    moisture,
+    mildew: List.filled(cell_count, Patch()),
+  }
+}
+
+pub fn House.surface(self, cell: Cell) -> Tenths { saturation.to_tenths(@walls.temperature[cell]) }
+
+pub fn House.step(edit self) {
+  // A wall gets wetter only if it's too cold for the vapor beside it.
+  claim every cell in 0..cell_count {
+    if @moisture.dew[cell] > (old @moisture).dew[cell] {
+      @moisture.vapor[cell] > capacity(@surface(cell))
+    }
+  }
+
+  // Every patch of mildew is told of every minute, and is damp only if there's dew on it.
+  claim every cell in 0..cell_count {
+    is_damp = @moisture.dew[cell] > 0 and not plan.is_glass(cell)
+    @mildew[cell] == (old @mildew)[cell].after_minute(is_damp)
+  }
+
+  @minute += 1
+  outdoors = weather.at(@minute)
+  for cell in plan.room_cells { let_in(edit @air, edit @moisture, cell, leak, outdoors) }
+  @air.step()
+  @air.carry_vapor(edit @moisture)
+  @walls.step(edit @air, outdoors.temperature)
+  form_dew(edit @moisture, @walls)
+  grow_mildew(edit @mildew, @moisture)
+}
+
+// Swaps a share of a cell's air for fresh.
+fn let_in(edit air: Air, edit moisture: Moisture, cell: Cell, share: F64, outdoors: Weather) {
+  moisture.vent(cell, micrograms(F64(moisture.vapor[cell]) * share))
+  moisture.release(cell, :weather, micrograms(outdoors.vapor * share))
+  air.temperature[cell] += (outdoors.temperature - air.temperature[cell]) * share
+}
+
+fn form_dew(edit moisture: Moisture, walls: Walls) {
+  for cell in plan.room_cells {
+    moisture.settle(cell, saturation.to_tenths(walls.temperature[cell]))
+  }
+}
+
+// Nothing grows on glass.
+fn grow_mildew(edit patches: List<Patch>, moisture: Moisture) {
+  for cell in 0..cell_count {
+    patches[cell] = patches[cell].after_minute(moisture.dew[cell] > 0 and not plan.is_glass(cell))
+  }
+}
