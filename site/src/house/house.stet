@@ -3,7 +3,9 @@ import ../rules/grid { Cell, cell_count }
 import ../rules/mildew { Patch }
 import ../rules/moisture { Moisture, micrograms }
 import ../rules/saturation { Tenths, capacity }
+import ../rules/stores { Coal }
 import ./air { Air }
+import ./fittings { Fittings }
 import ./plan
 import ./walls { Walls }
 import ./weather { Weather }
@@ -13,23 +15,28 @@ const first_minute = 13 * 60
 const first_temperature = 16.0
 const first_vapor = 3_700_000
 
-// The share of each cell's air that drafts replace each minute.
+// The share of a cell's air that's replaced each minute, by drafts anywhere and at an open vent.
 const leak = 0.0009
+const through_vent = 0.09
 
 pub type House {
+  pub fittings: Fittings,
   pub readonly minute: Size,
+  pub readonly coal: Coal,
   pub readonly air: Air,
   pub readonly walls: Walls,
   pub readonly moisture: Moisture,
   pub readonly mildew: List<Patch>,
 } where mildew.size == cell_count
 
-pub fn House.new() -> House {
+pub fn House.new(take fittings: Fittings = Fittings()) -> House {
   var moisture = Moisture()
   for cell in plan.air_cells { moisture.release(cell, :weather, first_vapor) }
 
   House {
+    fittings,
     minute: first_minute,
+    coal: Coal(),
     air: Air(first_temperature),
     walls: Walls(first_temperature, weather.at(first_minute).temperature),
     moisture,
@@ -55,12 +62,36 @@ pub fn House.step(edit self) {
 
   @minute += 1
   outdoors = weather.at(@minute)
-  for cell in plan.room_cells { let_in(edit @air, edit @moisture, cell, leak, outdoors) }
+  for edit stove in @fittings.stoves { stove.step(edit @air, edit @coal) }
+  @open_doors()
+  @ventilate(outdoors)
+  @walls.furnish(@fittings.quilts, @fittings.wardrobes)
   @air.step()
   @air.carry_vapor(edit @moisture)
   @walls.step(edit @air, outdoors.temperature)
   form_dew(edit @moisture, @walls)
   grow_mildew(edit @mildew, @moisture)
+}
+
+// A shut door still has a gap under it.
+fn House.open_doors(edit self) {
+  for i, opening in plan.openings {
+    if opening.kind == :vent { continue }
+    for cell in opening.area.cells() {
+      is_gap = opening.kind == :door and grid.row_of(cell) == opening.area.bottom - 1
+      @air.set_open(cell, @fittings.open[i] or is_gap)
+    }
+  }
+}
+
+fn House.ventilate(edit self, outdoors: Weather) {
+  for cell in plan.room_cells { let_in(edit @air, edit @moisture, cell, leak, outdoors) }
+  for i, opening in plan.openings {
+    if opening.kind != :vent or not @fittings.open[i] { continue }
+    for cell in opening.area.cells() {
+      let_in(edit @air, edit @moisture, cell, through_vent, outdoors)
+    }
+  }
 }
 
 // Swaps a share of a cell's air for fresh.

@@ -4,9 +4,40 @@ pub fn run(edit house: House, hours: Int) {
 
 test "as an unheated house cools, dew comes to its corners and its glass, and mildew to its corners" {
   var house = House()
+  for edit stove in house.fittings.stoves { stove.setting = :out }
   run(edit house, 14)
   (corner, middle, glass) = (grid.cell_at(3, 47), grid.cell_at(13, 43), grid.cell_at(9, 41))
   expect house.moisture.dew[corner] > 0 and house.mildew[corner].growth > 0
   expect house.moisture.dew[glass] > 0 and house.mildew[glass].growth == 0
   expect house.moisture.dew[middle] == 0 and house.mildew[middle].growth == 0
+}
+
+test "a stove holds its room near its setting, and a higher one burns more coal" {
+  var house = House()
+  run(edit house, 12)
+  expect (house.air.mean_temperature(:welts) - 14.0).abs() < 1.0
+  expect (house.air.mean_temperature(:nursery) - 20.0).abs() < 1.0
+
+  var thrifty = House()
+  for edit stove in thrifty.fittings.stoves { stove.setting = :low }
+  run(edit thrifty, 12)
+  expect 0 < thrifty.coal.burned < house.coal.burned * 3 / 4
+}
+
+test "with no coal left, a stove gives no heat" {
+  var house = House()
+  _ = house.coal.burn(house.coal.left)
+  run(edit house, 6)
+  expect house.fittings.stoves.all(stove => stove.burning == 0)
+  expect house.air.mean_temperature(:nursery) < 14.0
+}
+
+test "an open vent dries its room, and costs coal" {
+  var shut = House(), aired = House()
+  aired.fittings.toggle(plan.find_opening(:nursery, :vent) else panic("no vent"))
+  run(edit shut, 8)
+  run(edit aired, 8)
+  middle = grid.cell_at(30, 33)
+  expect aired.moisture.vapor[middle] < shut.moisture.vapor[middle] * 9 / 10
+  expect aired.moisture.vented > shut.moisture.vented and aired.coal.left < shut.coal.left
 }

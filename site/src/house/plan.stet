@@ -139,6 +139,7 @@ const room_of_cell: List<Room?> = all_cells.map(cell => {
 })
 
 pub fn room_at(cell: Cell) -> Room? { room_of_cell[cell] }
+pub fn room_under(at: Vec2) -> Room? { room_at(try cell_under(at)) }
 
 // The cells that have a wall behind them for dew to form on.
 pub const room_cells: List<Cell> = all_cells.filter(cell => room_at(cell) is not none)

@@ -2,6 +2,7 @@
 // cooled by the night behind it, and settles somewhere between the two.
 import shading { exp, noise, smoothstep }
 import ../rules/grid { Cell, cell_count, width }
+import ../rules/stores { Quilts }
 import ./air { Air }
 import ./boot
 import ./plan
@@ -45,12 +46,15 @@ pub fn Walls.new(indoors: F64, outdoors: F64) -> Walls {
   Walls { temperature, warming: List.filled(cell_count, 1.0), loss: exposures }
 }
 
-pub fn Walls.set_quilted(edit self, cell: Cell, is_quilted: Bool) {
-  @loss[cell] = exposures[cell] * (if is_quilted { loss_through_quilt } else { 1.0 })
-}
+pub fn Walls.furnish(edit self, quilts: Quilts, wardrobes: [plan.Area]) {
+  for cell in plan.room_cells {
+    @loss[cell] = exposures[cell] * (if quilts.hung[cell] { loss_through_quilt } else { 1.0 })
+    @warming[cell] = 1.0
+  }
 
-pub fn Walls.set_covered(edit self, cell: Cell, is_covered: Bool) {
-  @warming[cell] = if is_covered { warming_behind_wardrobe } else { 1.0 }
+  for area in wardrobes {
+    for cell in area.cells() { @warming[cell] = warming_behind_wardrobe }
+  }
 }
 
 pub fn Walls.step(edit self, edit air: Air, outdoors: F64) {

@@ -22,10 +22,10 @@ test "corners and glass are much colder than the middle of a wall" {
 
 test "a quilt warms a wall, and a wardrobe chills it" {
   var quilted = Walls(18.0, -5.0), covered = Walls(18.0, -5.0)
-  for cell in plan.Area(3, 41, 3, 7).cells() {
-    quilted.set_quilted(cell, true)
-    covered.set_covered(cell, true)
-  }
+  var quilts = Quilts()
+  covered.furnish(quilts, [plan.Area(3, 41, 3, 7)])
+  for cell in plan.Area(3, 41, 3, 7).cells() { quilts.hang(cell) }
+  quilted.furnish(quilts, [])
 
   behind = grid.cell_at(4, 44)
   bare = settled(Walls(18.0, -5.0)).temperature[behind]

@@ -1,0 +1,89 @@
+// All that the player can change: the doors, grates and vents, the stoves, the wardrobes and the
+// quilts.
+import shading { Vec2 }
+import ../rules/grid { Cell }
+import ../rules/stores { Quilts }
+import ./plan { Area, Room }
+import ./stoves { Stove }
+
+const wardrobe_width = 3
+const wardrobe_height = 7
+
+// `open` has an entry for each of the plan's openings.
+pub type Fittings {
+  pub readonly open: List<Bool>,
+  pub stoves: List<Stove>,
+  pub readonly wardrobes: List<Area>,
+  pub readonly quilts: Quilts,
+}
+
+// The families have done the obvious things. They keep out the cold air, leave the downstairs doors
+// open, and push their wardrobes into the corners.
+pub fn Fittings.new() -> Fittings {
+  Fittings {
+    open: plan.openings.map(opening => match opening.kind {
+      :door => opening.room is :washhouse | :kitchen | :bathroom | :parlor
+      :trapdoor => true
+      :grate | :vent => false
+    }),
+    stoves: stoves.first_stoves,
+    wardrobes: [
+      wardrobe_in(:aglets, 3),
+      wardrobe_in(:parlor, 34),
+      wardrobe_in(:brogues, 3),
+      wardrobe_in(:nursery, 34),
+      wardrobe_in(:welts, 3),
+      wardrobe_in(:toe, 64),
+    ],
+    quilts: Quilts(),
+  }
+}
+
+fn wardrobe_in(room: Room, column: Int) -> Area {
+  Area(column, room.area.bottom - wardrobe_height, wardrobe_width, wardrobe_height)
+}
+
+pub fn Fittings.toggle(edit self, opening: Size) { @open[opening] = not @open[opening] }
+
+pub fn Fittings.turn_stove(edit self, stove: Size) {
+  @stoves[stove].setting = @stoves[stove].setting.next()
+}
+
+// Stands a wardrobe in the room at `at`, as near to that as it fits. It stays where it is if
+// there's no such room, or no space in it.
+pub fn Fittings.move_wardrobe(edit self, wardrobe: Size, at: Vec2) {
+  room = plan.room_under(at) else return
+  if room == :stairs { return }
+  places =
+    List.filled_by(room.area.right - room.area.left, k => wardrobe_in(room, room.area.left + k))
+  nearest = places
+    .filter(place => @has_space(room, place, wardrobe))
+    .min_by(place => { ((place.center().x - at.x).abs() * 100).to_int_clamped() })
+
+  if nearest is some(place) { @wardrobes[wardrobe] = place }
+}
+
+fn Fittings.has_space(self, room: Room, place: Area, wardrobe: Size) -> Bool {
+  for other, area in @wardrobes {
+    if other != wardrobe and area.overlaps(place) { return false }
+  }
+
+  place.cells().all(cell => plan.room_at(cell) == room)
+    and not @stoves.any(stove => stove.area().overlaps(place))
+}
+
+// The cells that one dab of quilting covers. They're all in one room, and none is glass.
+pub fn dab_at(at: Vec2) -> List<Cell> {
+  room = plan.room_under(at) else return []
+  (column, row) = (at.x.to_int_clamped(0, grid.width), at.y.to_int_clamped(0, grid.height))
+  around = Area(column - 1, row - 1, 3, 3).cells()
+  around.filter(cell => plan.room_at(cell) == room and not plan.is_glass(cell))
+}
+
+pub fn Fittings.hang_quilts(edit self, at: Vec2) {
+  for cell in dab_at(at) { @quilts.hang(cell) }
+}
+
+pub fn Fittings.take_down_quilts(edit self, at: Vec2) {
+  for cell in dab_at(at) { @quilts.take_down(cell) }
+}

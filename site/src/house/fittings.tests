@@ -1,0 +1,40 @@
+import shading { vec2 }
+
+test "a wardrobe goes where it's put, even in another room" {
+  var fittings = Fittings()
+  fittings.move_wardrobe(0, vec2(30.5, 52))
+  expect fittings.wardrobes[0] == Area(29, 52, 3, 7)
+}
+
+test "a wardrobe stands aside for a stove" {
+  var fittings = Fittings()
+  fittings.move_wardrobe(0, vec2(13.4, 22))
+  expect fittings.wardrobes[0] == Area(14, 19, 3, 7)
+}
+
+test "a wardrobe can't go outdoors or on the stairs" {
+  var fittings = Fittings()
+  for at in [vec2(60, 10), vec2(20, 30), vec2(-4, 900)] { fittings.move_wardrobe(0, at) }
+  expect fittings.wardrobes[0] == Area(3, 19, 3, 7)
+}
+
+test "wardrobes always stand on a floor, clear of each other" (moves: List<(u8, u8, u8)>) {
+  var fittings = Fittings()
+  for (which, x, y) in moves {
+    fittings.move_wardrobe(which % 6, vec2(F32(x % 72), F32(y % 62)))
+  }
+
+  for area in fittings.wardrobes {
+    room = plan.room_under(area.center()) else panic("it's in no room")
+    expect area.bottom == room.area.bottom and area.cells().all(cell => plan.room_at(cell) == room)
+    expect fittings.wardrobes.count(other => other.overlaps(area)) == 1
+    expect not fittings.stoves.any(stove => stove.area().overlaps(area))
+  }
+}
+
+test "quilts go on one room's wall, and not on its glass or its floor" {
+  expect dab_at(vec2(13.5, 43.5)).size == 9
+  expect dab_at(vec2(11.5, 41.5)).size == 6
+  expect dab_at(vec2(3.5, 47.5)).size == 4
+  expect dab_at(vec2(60, 10)).is_empty()
+}
