@@ -7,6 +7,7 @@ import ../rules/stores { Coal }
 import ./air { Air }
 import ./fittings { Fittings }
 import ./plan
+import ./residents { Resident }
 import ./walls { Walls }
 import ./weather { Weather }
 
@@ -19,6 +20,7 @@ const first_vapor = 3_700_000
 const leak = 0.0009
 const through_vent = 0.09
 
+// `shivering_minutes` is added up over all the residents.
 pub type House {
   pub fittings: Fittings,
   pub readonly minute: Size,
@@ -27,6 +29,8 @@ pub type House {
   pub readonly walls: Walls,
   pub readonly moisture: Moisture,
   pub readonly mildew: List<Patch>,
+  pub readonly residents: List<Resident>,
+  pub readonly shivering_minutes: Size = 0,
 } where mildew.size == cell_count
 
 pub fn House.new(take fittings: Fittings = Fittings()) -> House {
@@ -41,6 +45,7 @@ pub fn House.new(take fittings: Fittings = Fittings()) -> House {
     walls: Walls(first_temperature, weather.at(first_minute).temperature),
     moisture,
     mildew: List.filled(cell_count, Patch()),
+    residents: residents.everyone(weather.hour_of(first_minute)),
   }
 }
 
@@ -63,6 +68,7 @@ pub fn House.step(edit self) {
   @minute += 1
   outdoors = weather.at(@minute)
   for edit stove in @fittings.stoves { stove.step(edit @air, edit @coal) }
+  @move_residents()
   @open_doors()
   @ventilate(outdoors)
   @walls.furnish(@fittings.quilts, @fittings.wardrobes)
@@ -73,13 +79,27 @@ pub fn House.step(edit self) {
   grow_mildew(edit @mildew, @moisture)
 }
 
+fn House.move_residents(edit self) {
+  for edit resident in @residents {
+    resident.walk(weather.hour_of(@minute))
+    resident.work(edit @air, edit @moisture, edit @coal)
+    if resident.is_shivering { @shivering_minutes += 1 }
+  }
+}
+
+// A door that's kept shut opens for anyone who's going through it.
+pub fn House.is_open(self, opening: Size) -> Bool {
+  @fittings.open[opening] or @residents.any(resident => resident.is_passing(plan.openings[opening]))
+}
+
 // A shut door still has a gap under it.
 fn House.open_doors(edit self) {
   for i, opening in plan.openings {
     if opening.kind == :vent { continue }
+    is_open = @is_open(i)
     for cell in opening.area.cells() {
       is_gap = opening.kind == :door and grid.row_of(cell) == opening.area.bottom - 1
-      @air.set_open(cell, @fittings.open[i] or is_gap)
+      @air.set_open(cell, is_open or is_gap)
     }
   }
 }

@@ -2,9 +2,8 @@ pub fn run(edit house: House, hours: Int) {
   for _ in 0..hours * 60 { house.step() }
 }
 
-test "as an unheated house cools, dew comes to its corners and its glass, and mildew to its corners" {
+test "overnight, dew comes to a bedroom's corner and its glass, and mildew to the corner alone" {
   var house = House()
-  for edit stove in house.fittings.stoves { stove.setting = :out }
   run(edit house, 14)
   (corner, middle, glass) = (grid.cell_at(3, 47), grid.cell_at(13, 43), grid.cell_at(9, 41))
   expect house.moisture.dew[corner] > 0 and house.mildew[corner].growth > 0
@@ -40,4 +39,21 @@ test "an open vent dries its room, and costs coal" {
   middle = grid.cell_at(30, 33)
   expect aired.moisture.vapor[middle] < shut.moisture.vapor[middle] * 9 / 10
   expect aired.moisture.vented > shut.moisture.vented and aired.coal.left < shut.coal.left
+}
+
+test "kettles, baths and sleepers all give off steam in a day, and nobody is cold" {
+  var house = House()
+  run(edit house, 24)
+  for source in [moisture.Source.kettles, :baths, :sleepers] {
+    expect 1_000_000_000 < house.moisture.released[Int(source)] < 8_000_000_000
+  }
+
+  expect house.shivering_minutes == 0
+}
+
+test "with no coal there's no hot water, and people shiver" {
+  var house = House()
+  _ = house.coal.burn(house.coal.left)
+  run(edit house, 24)
+  expect house.moisture.released[..2] == [0, 0] and house.shivering_minutes > 1000
 }
