@@ -7,6 +7,7 @@ import ./plan
 
 const lift_per_degree = 0.014
 const drag = 0.04
+const grate_draft = 0.2
 
 // Any faster, and a cell could lose more air in a step than it has.
 const top_speed = 0.38
@@ -49,6 +50,15 @@ pub fn Air.set_open(edit self, cell: Cell, is_open: Bool) {
 }
 
 pub fn Air.is_open(self, cell: Cell) -> Bool { @open[cell] > 0.0 }
+
+// Air passes both ways through a grate, in streams too fine for the grid. To stand in for them,
+// it's drawn up through one half and down through the other.
+pub fn Air.draw_through(edit self, grate: plan.Area) {
+  for cell in grate.cells() {
+    is_rising = plan.center_of(cell).x < grate.center().x
+    @south[cell] += if is_rising { -grate_draft } else { grate_draft }
+  }
+}
 
 pub fn Air.mean_temperature(self, room: plan.Room) -> F64 {
   var total = 0.0

@@ -17,8 +17,8 @@ const first_temperature = 16.0
 const first_vapor = 3_700_000
 
 // The share of a cell's air that's replaced each minute, by drafts anywhere and at an open vent.
-const leak = 0.0009
-const through_vent = 0.09
+const leak = 0.0014
+const through_vent = 0.1
 
 // `shivering_minutes` is added up over all the residents.
 pub type House {
@@ -101,6 +101,8 @@ fn House.open_doors(edit self) {
       is_gap = opening.kind == :door and grid.row_of(cell) == opening.area.bottom - 1
       @air.set_open(cell, is_open or is_gap)
     }
+
+    if opening.kind == :grate and is_open { @air.draw_through(opening.area) }
   }
 }
 

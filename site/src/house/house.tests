@@ -57,3 +57,25 @@ test "with no coal there's no hot water, and people shiver" {
   run(edit house, 24)
   expect house.moisture.released[..2] == [0, 0] and house.shivering_minutes > 1000
 }
+
+fn mildew_in(house: House, room: plan.Room) -> Int {
+  room.cells().sum(cell => house.mildew[cell].growth)
+}
+
+test "opening the washhouse's grate eases its mildew, and moves the trouble upstairs" {
+  var shut = House(), open = House()
+  open.fittings.toggle(plan.find_opening(:washhouse, :grate) else panic("no grate"))
+  run(edit shut, 48)
+  run(edit open, 48)
+  expect mildew_in(open, :washhouse) < mildew_in(shut, :washhouse) * 9 / 10
+  expect mildew_in(open, :welts) > mildew_in(shut, :welts) * 13 / 10
+}
+
+test "pulling a wardrobe out of the corner cuts the mildew there" {
+  var left = House(), moved = House()
+  moved.fittings.move_wardrobe(2, plan.center_of(grid.cell_at(15, 33)))
+  run(edit left, 48)
+  run(edit moved, 48)
+  behind = grid.cell_at(4, 33)
+  expect moved.mildew[behind].growth < left.mildew[behind].growth / 2
+}

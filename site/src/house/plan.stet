@@ -82,7 +82,7 @@ fn door(room: Room, column: Int) -> Opening {
 }
 
 fn grate(room: Room, column: Int) -> Opening {
-  Opening { kind: :grate, room, area: Area(column, room.area.top - 1, 3, 1) }
+  Opening { kind: :grate, room, area: Area(column, room.area.top - 1, 4, 1) }
 }
 
 fn vent(room: Room, column: Int, row: Int, outward: Vec2) -> Opening {
@@ -101,13 +101,13 @@ pub const openings: List<Opening> = [
   door(:kitchen, 22),
   door(:toe, 51),
   grate(:aglets, 12),
-  grate(:parlor, 25),
+  grate(:parlor, 24),
   grate(:brogues, 12),
   grate(:nursery, 25),
   grate(:welts, 12),
   grate(:bathroom, 28),
-  grate(:washhouse, 7),
-  grate(:kitchen, 42),
+  grate(:washhouse, 6),
+  grate(:kitchen, 41),
   vent(:attic, 25, 8, vec2(0.6, -0.8)),
   vent(:aglets, 3, 16, vec2(-1, 0)),
   vent(:parlor, 35, 18, vec2(1, 0)),

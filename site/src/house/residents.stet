@@ -78,11 +78,11 @@ pub fn Resident.work(edit self, edit air: Air, edit moisture: Moisture, edit coa
 }
 
 fn Resident.output(self) -> Output? {
-  breath = if @person.is_child() { 500_000 } else { 750_000 }
+  breath = if @person.is_child() { 330_000 } else { 420_000 }
   match @errand.activity {
     :sleep => Output { source: :sleepers, vapor: breath, degrees: 0.6, coal_grams: 0 }
-    :cook => Output { source: :kettles, vapor: 3_000_000, degrees: 2.0, coal_grams: 2 }
-    :bathe | :launder => Output { source: :baths, vapor: 3_400_000, degrees: 3.0, coal_grams: 3 }
+    :cook => Output { source: :kettles, vapor: 2_400_000, degrees: 2.0, coal_grams: 2 }
+    :bathe | :launder => Output { source: :baths, vapor: 2_600_000, degrees: 3.0, coal_grams: 3 }
     :rest | :play => none
   }
 }

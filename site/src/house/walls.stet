@@ -25,11 +25,11 @@ const exposures: List<F64> = List.filled_by(cell_count, cell => F64(exposure(cel
 fn exposure(cell: Cell) -> F32 {
   if plan.is_glass(cell) { return 4.6 }
   at = plan.center_of(cell)
-  beside_leather = exp(min(boot.distance(at), 0) / 3.2) * (1 + smoothstep(20, 3, at.x) * 0.3)
-  area = plan.room_at(cell)?.area else return 0.6 + beside_leather * 3
+  beside_leather = exp(min(boot.distance(at), 0) / 2.8) * (1 + smoothstep(20, 3, at.x) * 0.3)
+  area = plan.room_at(cell)?.area else return 0.4 + beside_leather * 3
   from_joists = min(at.y - F32(area.top), F32(area.bottom) - at.y)
   flaws = noise(at * 0.31) * 0.6
-  0.6 + flaws + beside_leather * (1.1 + exp(-from_joists / 2.2) * 2.4)
+  0.35 + flaws + beside_leather * (0.7 + exp(-from_joists / 2.2) * 2.6)
 }
 
 // `warming` and `loss` scale each wall's trade with the air and with the outdoors.

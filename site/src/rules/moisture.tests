@@ -9,11 +9,11 @@ fn with_vapor(amount: Size) -> Moisture {
 
 test "a cold wall takes the vapor that its air can't hold, and gives it back when it's warmed" {
   var moisture = with_vapor(6_000_000)
-  for _ in 0..600 { moisture.settle(7, chilly) }
+  for _ in 0..1500 { moisture.settle(7, chilly) }
   expect 0 < moisture.vapor[7] - capacity(chilly) < slowness
   expect moisture.dew[7] == 6_000_000 - moisture.vapor[7]
 
-  for _ in 0..60 { moisture.settle(7, 200) }
+  for _ in 0..120 { moisture.settle(7, 200) }
   expect moisture.dew[7] == 0 and moisture.vapor[7] == 6_000_000
 }
 

@@ -1,7 +1,7 @@
 // What the house has to get through a winter on: a heap of coal, and a stack of quilts.
 import ./grid { Cell, cell_count }
 
-pub const winter_coal_grams = 900_000
+pub const winter_coal_grams = 1_400_000
 pub const quilt_count = 240
 
 // No coal arrives during a winter, and none is burned twice.
