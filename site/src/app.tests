@@ -1,0 +1,52 @@
+import shading { vec2 }
+import test_tabs { BrowserTab, TestColor, css, open_blank_tab, wait }
+import ./draw/stage
+
+with test_tabs
+
+const canvas = css("canvas")
+
+// Opens the page with a GPU, which draws only when a test calls `look`, since it's slow.
+fn open_house() -> BrowserTab {
+  tab = open_blank_tab()
+  tab.add_gpu()
+  tab.resize(1100, 720)
+  tab.set_frame_rate(4)
+  tab.visit("/")
+  tab.set_gpu_drawing(false)
+  tab
+}
+
+fn look(tab: BrowserTab) {
+  tab.set_gpu_drawing(true)
+  wait(500ms)
+  tab.set_gpu_drawing(false)
+}
+
+// The canvas's pixel for a place in the house.
+fn pixel_of(tab: BrowserTab, x: F32, y: F32) -> (F64, F64) {
+  box = tab.bounding_box(canvas)
+  size = vec2(F32(box.width), F32(box.height))
+  camera = stage.whole_view(size)
+  pixel = (vec2(x, y) - camera.top_left) / camera.size * size
+  (F64(pixel.x), F64(pixel.y))
+}
+
+fn color_at(tab: BrowserTab, x: F32, y: F32) -> TestColor {
+  (column, row) = pixel_of(tab, x, y)
+  tab.color_at(canvas, column, row)
+}
+
+fn brightness(color: TestColor) -> Int { (color.r + color.g + color.b) / 3 }
+
+test "night falls on the snow" {
+  set_time_limit(2m)
+  tab = open_house()
+  look(tab)
+  (sky, snow) = (color_at(tab, 46, 3), color_at(tab, 50, 67))
+  expect sky.b > sky.r and brightness(snow) > 170
+
+  wait(12s)
+  look(tab)
+  expect brightness(color_at(tab, 46, 3)) < brightness(sky) - 40
+}
