@@ -50,3 +50,13 @@ test "night falls on the snow" {
   look(tab)
   expect brightness(color_at(tab, 46, 3)) < brightness(sky) - 40
 }
+
+test "the boot stands against the sky, with its rooms papered" {
+  set_time_limit(2m)
+  tab = open_house()
+  look(tab)
+  (leather, roof, paper) = (color_at(tab, 2.3, 35), color_at(tab, 28, 6.6), color_at(tab, 13, 30))
+  expect leather.r > leather.b + 40 and brightness(leather) < 130
+  expect roof.g > roof.r and brightness(roof) < 140
+  expect paper.b > paper.g and brightness(paper) > 150
+}
