@@ -34,7 +34,7 @@ task play {
     last_frame = now
     if @has_gpu == true and @screen is some(canvas) {
       graphics.resize_to_display(canvas)
-      scene.draw(canvas, game.house, F32(game.seconds))
+      scene.draw(canvas, game.house, game.motion)
     }
   }
 }

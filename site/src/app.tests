@@ -51,12 +51,18 @@ test "night falls on the snow" {
   expect brightness(color_at(tab, 46, 3)) < brightness(sky) - 40
 }
 
-test "the boot stands against the sky, with its rooms papered" {
+test "the boot stands against the sky, with its rooms papered and furnished" {
   set_time_limit(2m)
   tab = open_house()
   look(tab)
   (leather, roof, paper) = (color_at(tab, 2.3, 35), color_at(tab, 28, 6.6), color_at(tab, 13, 30))
   expect leather.r > leather.b + 40 and brightness(leather) < 130
   expect roof.g > roof.r and brightness(roof) < 140
-  expect paper.b > paper.g and brightness(paper) > 150
+  expect brightness(paper) > 150
+
+  (wardrobe, fire, coal) =
+    (color_at(tab, 3.9, 43), color_at(tab, 44, 58), color_at(tab, 25.5, 63.7))
+  expect wardrobe.g > wardrobe.r and brightness(wardrobe) < 140
+  expect fire.r > 240 and fire.b < 160
+  expect brightness(coal) < 80
 }

@@ -1,4 +1,5 @@
 // A game in progress, which runs the house by the viewer's clock.
+import ./draw/motion { Motion }
 import ./house/house { House }
 
 // At the usual speed, a day takes 72 seconds.
@@ -7,22 +8,22 @@ const minutes_per_second = 20.0
 // The house runs this long unseen, so that the first picture has steam and dew in it.
 const head_start_minutes = 210
 
-// `unspent` is the part of the next minute that has passed. `seconds` is how long the viewer has
-// been watching.
+// `unspent` is the part of the next minute that has passed.
 pub type Game {
   pub readonly house: House,
+  pub readonly motion: Motion,
   pub readonly unspent: F64 = 0.0,
-  pub readonly seconds: F64 = 0.0,
 }
 
 pub fn Game.new() -> Game {
-  var game = Game { house: House() }
+  var game = Game { house: House(), motion: Motion() }
   for _ in 0..head_start_minutes { game.step() }
+  game.motion.advance(game.house, 1.0)
   game
 }
 
 pub fn Game.advance(edit self, seconds: F64) {
-  @seconds += seconds
+  @motion.advance(@house, seconds)
   @unspent += seconds * minutes_per_second
   while @unspent >= 1.0 {
     @step()

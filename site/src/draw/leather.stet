@@ -38,6 +38,10 @@ fn thickness(at: Vec2) -> F32 {
   2 + heel + calf + laces + smoothstep(60, 68, at.x) * 0.6
 }
 
+pub fn is_clear_of(at: Vec2) -> Bool {
+  boot.distance_to_sides(at) > thickness(at) or boot.distance_to_roof(at) > roof_thickness + 1
+}
+
 fn side_color(stage: Stage, at: Vec2) -> Rgba {
   depth = boot.distance_to_sides(at)
   outside = max(depth - thickness(at), max(boot.distance_to_roof(at) - 0.5, at.y - boot.sole - 1.5))

@@ -1,45 +1,82 @@
 // Draws the whole picture, from back to front.
 import browser
-import graphics { Frame, RenderPass }
-import shading { black, vec2, white }
+import graphics { Frame, RenderPass, Texture }
+import shading { black, vec2 }
 import ../house/house { House }
+import ../house/plan
 import ../house/weather
+import ./fixtures
+import ./furniture
 import ./leather
+import ./lighting { light_at }
+import ./motion { Motion }
 import ./rooms
 import ./sketch { Sketch }
 import ./sky
 import ./stage { Stage }
 import ./trimmings
 
-pub fn draw(canvas: HTMLCanvasElement, house: House, seconds: F32) {
-  frame = Frame.new(canvas)
+pub fn draw(canvas: HTMLCanvasElement, house: House, motion: Motion) {
+  var frame = Frame.new(canvas)
   camera = stage.whole_view(vec2(F32(frame.width), F32(frame.height)))
   (hour, snowfall) = (weather.hour_of(house.minute), weather.at(house.minute).snowfall)
-  now = Stage(camera, frame.height, seconds, F32(hour), F32(snowfall))
+  now = Stage(camera, frame.height, F32(motion.seconds), F32(hour), F32(snowfall))
+  light = lighting.render(edit frame, now, house, motion.lamps)
   frame.render_to_screen(black, (edit pass) => {
     pass.camera = camera
     sky.draw_backdrop(edit pass, now)
     sky.draw_snowfall(edit pass, now)
     draw_outdoors(edit pass, now, trimmings.behind)
-    draw_rooms(edit pass, now)
-    draw_outside(edit pass, now)
+    rooms.draw_wallpaper(edit pass, now, at => light_at(light, at))
+    rooms.draw_windows(edit pass, now)
+    draw_indoors(edit pass, now, light, contents(house, motion, now))
+    draw_indoors(edit pass, now, light, structure(motion))
+    leather.draw(edit pass, now)
+    draw_outdoors(edit pass, now, exterior(house, motion, now))
     sky.draw_ground(edit pass, now)
   })
 }
 
-fn draw_rooms(edit pass: RenderPass, now: Stage) {
-  rooms.draw_wallpaper(edit pass, now, _ => white)
-  rooms.draw_windows(edit pass, now)
-  var sketch = copy rooms.timbers
+fn contents(house: House, motion: Motion, now: Stage) -> Sketch {
+  var sketch = Sketch {}
   rooms.add_window_frames(edit sketch)
-  sketch.draw(edit pass, now, _ => white)
+  for i, area in house.fittings.wardrobes { fixtures.add_wardrobe(edit sketch, area, i) }
+  for room in plan.living_rooms {
+    furniture.add_bulb(edit sketch, room, motion.lamps[Int(room)])
+  }
+
+  sketch.extend(furniture.behind)
+  for stove in house.fittings.stoves { fixtures.add_stove(edit sketch, stove, now.seconds) }
+  add_openings(edit sketch, motion, :door)
+  sketch.extend(furniture.in_front)
+  sketch
 }
 
-fn draw_outside(edit pass: RenderPass, now: Stage) {
-  leather.draw(edit pass, now)
-  var sketch = copy trimmings.in_front
+fn structure(motion: Motion) -> Sketch {
+  var sketch = Sketch {}
+  sketch.extend(rooms.timbers)
+  add_openings(edit sketch, motion, :trapdoor)
+  add_openings(edit sketch, motion, :grate)
+  sketch
+}
+
+fn exterior(house: House, motion: Motion, now: Stage) -> Sketch {
+  var sketch = Sketch {}
+  fixtures.add_coal(edit sketch, house.coal)
+  add_openings(edit sketch, motion, :vent)
+  sketch.extend(trimmings.in_front)
   trimmings.add_bow(edit sketch, now.seconds)
-  draw_outdoors(edit pass, now, sketch)
+  sketch
+}
+
+fn add_openings(edit sketch: Sketch, motion: Motion, kind: plan.Kind) {
+  for i, opening in plan.openings {
+    if opening.kind == kind { fixtures.add_opening(edit sketch, opening, motion.swings[i]) }
+  }
+}
+
+fn draw_indoors(edit pass: RenderPass, now: Stage, light: Texture, sketch: Sketch) {
+  sketch.draw(edit pass, now, at => light_at(light, at))
 }
 
 fn draw_outdoors(edit pass: RenderPass, now: Stage, sketch: Sketch) {

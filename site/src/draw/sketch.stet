@@ -7,6 +7,9 @@ import ./stage { Stage }
 
 const ink_width: F32 = 0.085
 
+// For drawing a thing on the left and again on the right.
+pub const both_sides: [F32; 2] = [-1, 1]
+
 // Paper has an edge and takes the light that falls on it, and paint has no edge. A glow gives its
 // own light, and mist fades out from its middle.
 pub type Finish = paper | paint | glow | mist
@@ -46,6 +49,11 @@ pub fn Sketch.add(edit self, shape: Shape) {
     axis: vec2(shape.axis.x, shape.axis.y * shading.sign(@scale.x)),
     alpha: shape.alpha * @alpha,
   })
+}
+
+// Adds another sketch's shapes where they already are.
+pub fn Sketch.extend(edit self, other: Sketch) {
+  for shape in other.shapes { @shapes.push(Shape { ..shape, alpha: shape.alpha * @alpha }) }
 }
 
 pub fn Sketch.box(

@@ -37,7 +37,7 @@ fn sketch_in_front() -> Sketch {
   add_sole(edit sketch)
   add_stitches(edit sketch, trace_outline(vec2(1.9, 57.6), 1.15, 0.62, 66))
   add_stitches(edit sketch, trace_outline(vec2(38, 17), 1.15, 0.62, 108))
-  add_laces(edit sketch, trace_outline(vec2(40, 18.5), 3.3, 3.5, 10))
+  add_laces(edit sketch, trace_outline(vec2(40, 19.6), 3.3, 3.4, 10))
   sketch
 }
 
@@ -104,14 +104,14 @@ fn add_laces(edit sketch: Sketch, eyelets: [Vec2]) {
 
 // The bow at the top, which swings in the wind.
 pub fn add_bow(edit sketch: Sketch, seconds: F32) {
-  sketch.move_to(vec2(42.4, 18.3))
+  sketch.move_to(vec2(42.2, 20))
   sway = sin(seconds * 1.1) * 0.07
-  add_loop(edit sketch, -0.75 + sway)
-  add_loop(edit sketch, 0.3 + sway * 1.4)
+  add_loop(edit sketch, -0.45 + sway)
+  add_loop(edit sketch, 0.5 + sway * 1.4)
   var at = Vec2.zero()
   for k in 0..8 {
     next =
-      at + shading.direction(0.8 + F32(k) * 0.11 + sin(seconds * 1.3 - F32(k) * 0.5) * 0.12) * 1.1
+      at + shading.direction(1.05 + F32(k) * 0.06 + sin(seconds * 1.3 - F32(k) * 0.5) * 0.12) * 1.1
     sketch.line(at, next, 0.28, if k == 7 { brass } else { lace }, finish: :paint)
     at = next
   }

@@ -110,9 +110,9 @@ pub const openings: List<Opening> = [
   grate(:kitchen, 41),
   vent(:attic, 25, 8, vec2(0.6, -0.8)),
   vent(:aglets, 3, 16, vec2(-1, 0)),
-  vent(:parlor, 35, 18, vec2(1, 0)),
+  vent(:parlor, 35, 16, vec2(1, 0)),
   vent(:brogues, 3, 27, vec2(-1, 0)),
-  vent(:nursery, 35, 28, vec2(1, 0)),
+  vent(:nursery, 35, 27, vec2(1, 0)),
   vent(:welts, 3, 38, vec2(-1, 0)),
   vent(:bathroom, 37, 39, vec2(0.9, -0.45)),
   vent(:washhouse, 3, 49, vec2(-1, 0)),

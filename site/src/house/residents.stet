@@ -4,7 +4,7 @@ import ../rules/moisture { Moisture, Source }
 import ../rules/stores { Coal }
 import ./air { Air }
 import ./plan { Opening }
-import ./routines { Errand, Person }
+import ./routines { Activity, Errand, Person }
 
 // Speeds are in cells a minute.
 const walking_speed: F32 = 0.42
@@ -39,6 +39,12 @@ pub fn everyone(hour: F64) -> List<Resident> {
 }
 
 pub fn Resident.has_arrived(self) -> Bool { @at == @errand.place() }
+
+pub fn Resident.is_doing(self, activity: Activity) -> Bool {
+  @has_arrived() and @errand.activity == activity
+}
+
+pub fn Resident.room(self) -> plan.Room? { plan.room_under(@at - vec2(0, 0.5)) }
 
 pub fn Resident.is_passing(self, opening: Opening) -> Bool {
   offset = (@at - vec2(0, 3) - opening.area.center()).abs()

@@ -1,5 +1,3 @@
-import ./routines { Activity }
-
 // Calls `look` after each minute of two days.
 fn follow_everyone(look: fn([Resident])) {
   var residents = everyone(0.0)
