@@ -65,4 +65,8 @@ test "the boot stands against the sky, with its rooms papered and furnished" {
   expect wardrobe.g > wardrobe.r and brightness(wardrobe) < 140
   expect fire.r > 240 and fire.b < 160
   expect brightness(coal) < 80
+
+  // Winnie Welt is at the copper in her green dress.
+  dress = color_at(tab, 11.2, 57.6)
+  expect dress.g > dress.r + 20 and dress.g > dress.b + 20
 }

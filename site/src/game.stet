@@ -29,6 +29,8 @@ pub fn Game.advance(edit self, seconds: F64) {
     @step()
     @unspent -= 1.0
   }
+
+  @motion.progress = F32(@unspent)
 }
 
 fn Game.step(edit self) { @house.step() }

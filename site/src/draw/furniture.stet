@@ -1,9 +1,9 @@
 // The furniture that never moves. None of it gets in the way of the air.
-import shading { rgb, vec2 }
+import shading { Vec2, rgb, vec2 }
 import ../house/plan { Room }
 import ../house/residents { ladder_x }
 import ../house/routines { Bed, mattress_height }
-import ./sketch { Sketch }
+import ./sketch { Sketch, both_sides }
 
 const oak = 0x9a6434
 const copper = 0xc9703a
@@ -27,6 +27,10 @@ fn sketch_behind() -> Sketch {
   add_picture(edit sketch, 14.6, 41.4, 0x7d9cc4)
   add_picture(edit sketch, 57.6, 51.6, 0xc9a85c)
   add_towel(edit sketch)
+  add_armchair(edit sketch)
+  add_rocking_horse(edit sketch)
+  add_kettle(edit sketch, routines.kitchen_kettle)
+  add_kettle(edit sketch, routines.parlor_kettle)
   sketch
 }
 
@@ -167,6 +171,37 @@ fn add_bathtub(edit sketch: Sketch) {
   sketch.box(1.7, -0.7, 2.3, 0, 0xd9a441, rounding: 0.2)
   sketch.box(-3.2, -2.3, 3.2, -0.4, enamel, rounding: 0.8, taper: -0.16)
   sketch.box(-3.5, -2.45, 3.5, -2, 0xffffff, rounding: 0.25)
+}
+
+fn add_kettle(edit sketch: Sketch, at: Vec2) {
+  sketch.move_to(at + vec2(0, 0.5))
+  sketch.line(vec2(-0.5, -0.4), vec2(-1.1, -1.05), 0.16, copper)
+  for side in both_sides {
+    sketch.line(vec2(side * 0.5, -1), vec2(0, -1.6), 0.08, 0x3a2a20, finish: :paint)
+  }
+
+  sketch.box(-0.8, -1.15, 0.8, 0, 0xe08d4e, rounding: 0.4, taper: 0.25)
+}
+
+fn add_armchair(edit sketch: Sketch) {
+  sketch.move_to(vec2(31.4, Room.parlor.floor()))
+  sketch.box(-1.4, -3.5, 1.4, -0.3, 0xa8454a, rounding: 0.9)
+  sketch.box(-1.3, -1.5, 1.3, -0.7, 0xc25a58, rounding: 0.3)
+  for side in both_sides {
+    sketch.box(side * 1.1, -2.1, side * 1.9, 0, 0x963c42, rounding: 0.35)
+  }
+}
+
+fn add_rocking_horse(edit sketch: Sketch) {
+  sketch.move_to(vec2(24.4, Room.attic.floor()))
+  for side in both_sides {
+    sketch.line(vec2(side * 0.5, -1.3), vec2(side * 0.9, -0.3), 0.14, enamel)
+    sketch.line(vec2(0, -0.15), vec2(side * 1.4, -0.45), 0.14, 0xc8553d)
+  }
+
+  sketch.line(vec2(-0.55, -1.4), vec2(0.55, -1.4), 0.4, enamel)
+  sketch.line(vec2(0.65, -1.5), vec2(0.9, -2.3), 0.26, enamel)
+  sketch.line(vec2(0.9, -2.35), vec2(1.4, -2.1), 0.24, enamel)
 }
 
 fn add_towel(edit sketch: Sketch) {

@@ -4,11 +4,13 @@ import ../house/house { House }
 import ../house/plan { Room }
 
 // `swings` says how far each of the plan's openings has opened, and `lamps` how bright each room's
-// lamp is. `seconds` is how long the viewer has been watching.
+// lamp is. `seconds` is how long the viewer has been watching, and `progress` is how much of the
+// house's next minute has passed.
 pub type Motion {
   pub readonly swings: List<F32>,
   pub readonly lamps: List<F32>,
   pub readonly seconds: F64 = 0.0,
+  pub progress: F32 = 0,
 }
 
 pub fn Motion.new() -> Motion {

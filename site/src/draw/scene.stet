@@ -4,12 +4,14 @@ import graphics { Frame, RenderPass, Texture }
 import shading { black, vec2 }
 import ../house/house { House }
 import ../house/plan
+import ../house/residents { Resident }
 import ../house/weather
 import ./fixtures
 import ./furniture
 import ./leather
 import ./lighting { light_at }
 import ./motion { Motion }
+import ./people
 import ./rooms
 import ./sketch { Sketch }
 import ./sky
@@ -48,8 +50,24 @@ fn contents(house: House, motion: Motion, now: Stage) -> Sketch {
   sketch.extend(furniture.behind)
   for stove in house.fittings.stoves { fixtures.add_stove(edit sketch, stove, now.seconds) }
   add_openings(edit sketch, motion, :door)
+  (tucked_in, about) =
+    (house.residents.filter(is_tucked_in), house.residents.filter(one => not is_tucked_in(one)))
+  for resident in tucked_in {
+    people.add_resident(edit sketch, resident, motion.progress, now.seconds)
+  }
+
   sketch.extend(furniture.in_front)
+  for resident in about {
+    people.add_resident(edit sketch, resident, motion.progress, now.seconds)
+  }
+
   sketch
+}
+
+// Those who are in bed, in the bath or at the table go behind it.
+fn is_tucked_in(resident: Resident) -> Bool {
+  resident.has_arrived()
+    and (resident.errand.activity is :sleep | :bathe or resident.errand.room == :kitchen)
 }
 
 fn structure(motion: Motion) -> Sketch {
