@@ -7,7 +7,7 @@ import ./plan
 
 const lift_per_degree = 0.014
 const drag = 0.04
-const grate_draft = 0.2
+const grate_draft = 0.3
 
 // Any faster, and a cell could lose more air in a step than it has.
 const top_speed = 0.38

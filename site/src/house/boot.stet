@@ -17,13 +17,18 @@ pub const toe_radius: F32 = 8
 // How far a place is outside the living space. It's negative indoors.
 pub fn distance(at: Vec2) -> F32 { max(distance_to_sides(at), distance_to_roof(at)) }
 
-// The same for a boot that goes up forever.
-pub fn distance_to_sides(at: Vec2) -> F32 {
+// The same for a boot that has no sole.
+pub fn distance_above_sole(at: Vec2) -> F32 { max(distance_to_upper(at), distance_to_roof(at)) }
+
+// The same for a boot that has no roof.
+pub fn distance_to_sides(at: Vec2) -> F32 { max(distance_to_upper(at), at.y - sole) }
+
+fn distance_to_upper(at: Vec2) -> F32 {
   from_instep = at - instep_center
   front = instep_radius - vec2(min(from_instep.x, 0), max(from_instep.y, 0)).length()
   toe = (at - toe_center).length() - toe_radius
   foot = smooth_min(max(front, at.x - toe_center.x), toe, 2)
-  max(foot, max(back - at.x, at.y - sole))
+  max(foot, back - at.x)
 }
 
 pub fn distance_to_roof(at: Vec2) -> F32 {

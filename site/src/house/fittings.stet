@@ -17,12 +17,12 @@ pub type Fittings {
   pub readonly quilts: Quilts,
 }
 
-// The families have done the obvious things. They keep out the cold air, leave the downstairs doors
+// The families have done the obvious things. They keep out the cold air, leave the kitchen doors
 // open, and push their wardrobes into the corners.
 pub fn Fittings.new() -> Fittings {
   Fittings {
     open: plan.openings.map(opening => match opening.kind {
-      :door => opening.room is :washhouse | :kitchen | :bathroom | :parlor
+      :door => opening.room is :kitchen | :parlor
       :trapdoor => true
       :grate | :vent => false
     }),

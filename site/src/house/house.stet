@@ -11,13 +11,13 @@ import ./residents { Resident }
 import ./walls { Walls }
 import ./weather { Weather }
 
-// A winter begins on a mild afternoon, with the air already close from the autumn.
+// A winter begins on an afternoon, with the air already close from the autumn.
 const first_minute = 13 * 60
 const first_temperature = 16.0
-const first_vapor = 3_700_000
+const first_vapor = 4_700_000
 
 // The share of a cell's air that's replaced each minute, by drafts anywhere and at an open vent.
-const leak = 0.0014
+const leak = 0.0012
 const through_vent = 0.1
 
 // `shivering_minutes` is added up over all the residents.

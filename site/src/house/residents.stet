@@ -84,7 +84,7 @@ pub fn Resident.work(edit self, edit air: Air, edit moisture: Moisture, edit coa
 }
 
 fn Resident.output(self) -> Output? {
-  breath = if @person.is_child() { 330_000 } else { 420_000 }
+  breath = if @person.is_child() { 380_000 } else { 450_000 }
   match @errand.activity {
     :sleep => Output { source: :sleepers, vapor: breath, degrees: 0.6, coal_grams: 0 }
     :cook => Output { source: :kettles, vapor: 2_400_000, degrees: 2.0, coal_grams: 2 }

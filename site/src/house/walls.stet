@@ -20,16 +20,18 @@ const warming_behind_wardrobe = 0.22
 
 const exposures: List<F64> = List.filled_by(cell_count, cell => F64(exposure(cell)))
 
-// How fast a wall loses heat, where the middle of a room is about 1.0. It loses more beside the
+// How fast a wall loses heat, where the middle of a room is about 0.7. It loses more beside the
 // leather, most of all in a corner, and more on the north side, which is the back of the boot.
 fn exposure(cell: Cell) -> F32 {
-  if plan.is_glass(cell) { return 4.6 }
+  if plan.is_glass(cell) { return 5.5 }
   at = plan.center_of(cell)
-  beside_leather = exp(min(boot.distance(at), 0) / 2.8) * (1 + smoothstep(20, 3, at.x) * 0.3)
+  from_sides = max(-boot.distance_above_sole(at), 0)
+  beside_leather = exp(-from_sides / 3.4) * (1 + smoothstep(20, 3, at.x) * 0.3)
   area = plan.room_at(cell)?.area else return 0.4 + beside_leather * 3
-  from_joists = min(at.y - F32(area.top), F32(area.bottom) - at.y)
+  under_ceiling = exp((F32(area.top) - at.y) / 2.2)
+  above_floor = exp((at.y - F32(area.bottom)) / 2.2)
   flaws = noise(at * 0.31) * 0.6
-  0.35 + flaws + beside_leather * (0.7 + exp(-from_joists / 2.2) * 2.6)
+  0.35 + flaws + beside_leather * (0.6 + under_ceiling * 5.5 + above_floor * 2.2)
 }
 
 // `warming` and `loss` scale each wall's trade with the air and with the outdoors.

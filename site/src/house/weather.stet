@@ -6,7 +6,7 @@ pub const day_minutes = 24 * 60
 pub const day_count = 10
 
 // The mean temperature and the snowfall at each midnight, from the first to the last.
-const mean_temperatures: [F64; day_count + 1] = [2, 0, -1, -4, -2, 0, -6, -10, -7, -1, 6]
+const mean_temperatures: [F64; day_count + 1] = [-2, -2, -1, -4, -2, 0, -6, -10, -7, -1, 6]
 const snowfalls: [F64; day_count + 1] = [0.3, 0.4, 0.1, 0.7, 0, 0.5, 1, 0.6, 0, 0.1, 0]
 
 // `vapor` is what a cell of outdoor air holds, in micrograms. `snowfall` runs from 0.0 to 1.0.
