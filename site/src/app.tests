@@ -39,6 +39,11 @@ fn color_at(tab: BrowserTab, x: F32, y: F32) -> TestColor {
 
 fn brightness(color: TestColor) -> Int { (color.r + color.g + color.b) / 3 }
 
+// The colors at 36 places in a square that's three cells wide.
+fn colors_around(tab: BrowserTab, x: F32, y: F32) -> List<TestColor> {
+  List.filled_by(36, k => color_at(tab, x - 1.25 + F32(k % 6) / 2, y - 1.25 + F32(k / 6) / 2))
+}
+
 test "night falls on the snow" {
   set_time_limit(2m)
   tab = open_house()
@@ -69,4 +74,17 @@ test "the boot stands against the sky, with its rooms papered and furnished" {
   // Winnie Welt is at the copper in her green dress.
   dress = color_at(tab, 11.2, 57.6)
   expect dress.g > dress.r + 20 and dress.g > dress.b + 20
+}
+
+test "dew beads in the washhouse's corner, and a day later mildew has darkened it" {
+  set_time_limit(3m)
+  tab = open_house()
+  look(tab)
+  (corner, warm_wall) = (colors_around(tab, 4.5, 54), colors_around(tab, 28, 41))
+  expect corner.count(color => color.b > color.r + 15) >= 2
+
+  wait(71s)
+  look(tab)
+  expect colors_around(tab, 4.5, 54).sum(brightness) < corner.sum(brightness) * 9 / 10
+  expect (warm_wall + colors_around(tab, 28, 41)).all(color => brightness(color) > 150)
 }

@@ -1,5 +1,5 @@
 // Small formulas that several shaders use.
-import shading { Vec2, floor, fract, noise, vec2 }
+import shading { Rgb, Rgba, Vec2, floor, fract, noise, vec2 }
 
 // The distance to a box round the origin that reaches `half` each way. It's negative inside.
 pub fn box_distance(at: Vec2, half: Vec2, rounding: F32) -> F32 {
@@ -27,3 +27,6 @@ pub fn square_spot(at: Vec2, margin: F32) -> Vec2 {
 
 // Noise at two scales. The finer one is turned, which hides the grid that both are made on.
 pub fn clouds(at: Vec2) -> F32 { noise(at) * 0.65 + noise(at.rotate(vec2(2.1, 1.3))) * 0.35 }
+
+// Lays a color over a premultiplied one.
+pub fn over(under: Rgba, color: Rgb, alpha: F32) -> Rgba { under.mix(color.opaque(), alpha) }

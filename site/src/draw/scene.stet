@@ -1,17 +1,21 @@
 // Draws the whole picture, from back to front.
 import browser
 import graphics { Frame, RenderPass, Texture }
-import shading { black, vec2 }
+import shading { Rgba, Vec2, black, transparent, vec2 }
+import ../house/boot
 import ../house/house { House }
 import ../house/plan
 import ../house/residents { Resident }
 import ../house/weather
+import ./damp
+import ./fields
 import ./fixtures
 import ./furniture
 import ./leather
 import ./lighting { light_at }
 import ./motion { Motion }
 import ./people
+import ./quilts
 import ./rooms
 import ./sketch { Sketch }
 import ./sky
@@ -24,6 +28,7 @@ pub fn draw(canvas: HTMLCanvasElement, house: House, motion: Motion) {
   (hour, snowfall) = (weather.hour_of(house.minute), weather.at(house.minute).snowfall)
   now = Stage(camera, frame.height, F32(motion.seconds), F32(hour), F32(snowfall))
   light = lighting.render(edit frame, now, house, motion.lamps)
+  readings = fields.render(edit frame, house)
   frame.render_to_screen(black, (edit pass) => {
     pass.camera = camera
     sky.draw_backdrop(edit pass, now)
@@ -31,7 +36,10 @@ pub fn draw(canvas: HTMLCanvasElement, house: House, motion: Motion) {
     draw_outdoors(edit pass, now, trimmings.behind)
     rooms.draw_wallpaper(edit pass, now, at => light_at(light, at))
     rooms.draw_windows(edit pass, now)
+    draw_indoors(edit pass, now, light, hangings(house))
+    cover_rooms(edit pass, at => damp.on_wall(now, readings, at, light_at(light, at)))
     draw_indoors(edit pass, now, light, contents(house, motion, now))
+    cover_rooms(edit pass, at => damp.mist(now, readings, at, light_at(light, at)))
     draw_indoors(edit pass, now, light, structure(motion))
     leather.draw(edit pass, now)
     draw_outdoors(edit pass, now, exterior(house, motion, now))
@@ -39,9 +47,23 @@ pub fn draw(canvas: HTMLCanvasElement, house: House, motion: Motion) {
   })
 }
 
+// Lays a premultiplied color over everything indoors.
+inline fn cover_rooms(edit pass: RenderPass, color_at: pure fn(Vec2) -> Rgba) {
+  pass.fill_with_alpha(:premultiplied, pixel => {
+    at = pixel.position_2d()
+    if boot.distance(at) < 0.2 { color_at(at) } else { transparent }
+  })
+}
+
+fn hangings(house: House) -> Sketch {
+  var sketch = Sketch {}
+  quilts.add_quilts(edit sketch, house.fittings.quilts)
+  rooms.add_window_frames(edit sketch)
+  sketch
+}
+
 fn contents(house: House, motion: Motion, now: Stage) -> Sketch {
   var sketch = Sketch {}
-  rooms.add_window_frames(edit sketch)
   for i, area in house.fittings.wardrobes { fixtures.add_wardrobe(edit sketch, area, i) }
   for room in plan.living_rooms {
     furniture.add_bulb(edit sketch, room, motion.lamps[Int(room)])

@@ -21,6 +21,8 @@ pub fn dew_point(vapor: Size) -> Tenths {
   min(capacities.partition_point(most => most < vapor) + coldest, hottest)
 }
 
+pub fn grams_per_cubic_meter(vapor: Size) -> F64 { F64(vapor) / 1e6 / cell_cubic_meters }
+
 // The Magnus formula gives the vapor's pressure, and the gas law turns that into a weight.
 fn magnus(tenths: Int) -> u32 {
   celsius = F64(tenths) / 10.0
