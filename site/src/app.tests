@@ -74,6 +74,10 @@ test "the boot stands against the sky, with its rooms papered and furnished" {
   // Winnie Welt is at the copper in her green dress.
   dress = color_at(tab, 11.2, 57.6)
   expect dress.g > dress.r + 20 and dress.g > dress.b + 20
+
+  // The kettle's amber motes are drifting along the kitchen ceiling.
+  ceiling = colors_around(tab, 35, 50.5) + colors_around(tab, 38, 50.5) + colors_around(tab, 47, 52)
+  expect ceiling.any(color => color.r > 190 and color.b < 110)
 }
 
 test "dew beads in the washhouse's corner, and a day later mildew has darkened it" {

@@ -6,7 +6,7 @@ import ./house/house { House }
 const minutes_per_second = 20.0
 
 // The house runs this long unseen, so that the first picture has steam and dew in it.
-const head_start_minutes = 210
+const head_start_minutes = 230
 
 // `unspent` is the part of the next minute that has passed.
 pub type Game {
@@ -33,4 +33,7 @@ pub fn Game.advance(edit self, seconds: F64) {
   @motion.progress = F32(@unspent)
 }
 
-fn Game.step(edit self) { @house.step() }
+fn Game.step(edit self) {
+  @house.step()
+  @motion.motes.step(@house)
+}

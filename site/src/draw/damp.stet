@@ -6,7 +6,7 @@ import ./fields { Fields }
 import ./patterns { clouds, over, square_random, square_spot }
 import ./stage { Stage }
 
-const wet_paper = rgb(0.1, 0.27, 0.42)
+const wet_paper = rgb(0.06, 0.26, 0.5)
 const tide_mark = rgb(0.3, 0.2, 0.04)
 const young_mildew = rgb(0.085, 0.11, 0.035)
 const old_mildew = rgb(0.014, 0.02, 0.012)
@@ -20,7 +20,7 @@ pub fn on_wall(stage: Stage, fields: Fields, at: Vec2, light: Rgb) -> Rgba {
   wet = over(
     transparent,
     wet_paper * light,
-    smoothstep(0.03, 0.12, wall.dew) * (0.25 + wall.dew * 0.25),
+    smoothstep(0.03, 0.12, wall.dew) * (0.33 + wall.dew * 0.2),
   )
   moldy = add_mildew(wet, stage, at, wall.mildew, light)
   add_beads(add_trickle(moldy, stage, at, wall.dew, light), stage, fields, at, light)
@@ -52,7 +52,7 @@ fn add_mildew(under: Rgba, stage: Stage, at: Vec2, growth: F32, light: Rgb) -> R
 fn add_beads(under: Rgba, stage: Stage, fields: Fields, at: Vec2, light: Rgb) -> Rgba {
   spacing: F32 = 0.8
   center = square_spot(at / spacing, 0.33) * spacing
-  radius = saturate(fields.wall_at(center).dew * 2.2) * (0.05 + square_random(at / spacing).powi(2) * 0.21)
+  radius = saturate(fields.wall_at(center).dew * 2.8) * (0.09 + square_random(at / spacing).powi(2) * 0.17)
   add_drop(under, stage, at - center, radius, light)
 }
 

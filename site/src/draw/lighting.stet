@@ -24,18 +24,18 @@ pub fn render(edit frame: Frame, stage: Stage, house: House, lamps: [F32]) -> Te
   var lights = List<Light>()
   for room in Room.all {
     (x, y) = furniture.lamp_place(room)
-    color = rgb(0.8, 0.56, 0.2) * (lamps[Int(room)] * (1 - stage.daylight * 0.9))
+    color = rgb(0.9, 0.62, 0.18) * (lamps[Int(room)] * (1 - stage.daylight * 0.9))
     lights.push(light_in(room, vec2(x, y + 1), color, 10))
   }
 
   for stove in house.fittings.stoves {
     color =
-      rgb(0.75, 0.3, 0.05) * (fixtures.fire_of(stove, stage.seconds) * (1 - stage.daylight * 0.7))
-    lights.push(light_in(stove.room, stove.area().center(), color, 3.6))
+      rgb(1, 0.38, 0.02) * (fixtures.fire_of(stove, stage.seconds) * (1 - stage.daylight * 0.7))
+    lights.push(light_in(stove.room, stove.area().center(), color, 2.8))
   }
 
   // Even at night there's enough light to see the walls by.
-  ambient = rgb(0.24, 0.28, 0.44).mix(rgb(0.9, 0.9, 0.92), stage.daylight)
+  ambient = rgb(0.15, 0.22, 0.46).mix(rgb(0.9, 0.9, 0.92), stage.daylight)
   frame.render_to_texture(grid.width * 2, grid.height * 2, ambient.opaque(), (edit pass) => {
     pass.camera = Camera2d { top_left: Vec2.zero(), size: grid_size }
     pass.draw_quads(

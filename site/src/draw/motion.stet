@@ -2,11 +2,13 @@
 import shading { mix }
 import ../house/house { House }
 import ../house/plan { Room }
+import ./motes { Motes }
 
 // `swings` says how far each of the plan's openings has opened, and `lamps` how bright each room's
 // lamp is. `seconds` is how long the viewer has been watching, and `progress` is how much of the
 // house's next minute has passed.
 pub type Motion {
+  pub motes: Motes,
   pub readonly swings: List<F32>,
   pub readonly lamps: List<F32>,
   pub readonly seconds: F64 = 0.0,
@@ -14,7 +16,7 @@ pub type Motion {
 }
 
 pub fn Motion.new() -> Motion {
-  Motion { swings: List.filled(plan.openings.size, 0), lamps: List.filled(Room.all.size, 0) }
+  Motion { motes: Motes(), swings: List.filled(plan.openings.size, 0), lamps: List.filled(Room.all.size, 0) }
 }
 
 pub fn Motion.advance(edit self, house: House, seconds: F64) {

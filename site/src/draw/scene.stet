@@ -43,6 +43,7 @@ pub fn draw(canvas: HTMLCanvasElement, house: House, motion: Motion) {
     draw_indoors(edit pass, now, light, structure(motion))
     leather.draw(edit pass, now)
     draw_outdoors(edit pass, now, exterior(house, motion, now))
+    draw_indoors(edit pass, now, light, motion.motes.sketch(motion.progress, 1 - now.daylight * 0.45))
     sky.draw_ground(edit pass, now)
   })
 }
@@ -106,6 +107,7 @@ fn exterior(house: House, motion: Motion, now: Stage) -> Sketch {
   add_openings(edit sketch, motion, :vent)
   sketch.extend(trimmings.in_front)
   trimmings.add_bow(edit sketch, now.seconds)
+  trimmings.add_smoke(edit sketch, now.seconds, house.fittings.stoves.sum(stove => stove.burning))
   sketch
 }
 

@@ -13,7 +13,7 @@ pub const behind: Sketch = sketch_behind()
 // These go on top of it.
 pub const in_front: Sketch = sketch_in_front()
 
-pub const chimney_top = vec2(11.5, -0.6)
+const chimney_top = vec2(11.5, -0.6)
 
 fn sketch_behind() -> Sketch {
   var sketch = Sketch {}
@@ -99,6 +99,17 @@ fn add_laces(edit sketch: Sketch, eyelets: [Vec2]) {
     (upper, lower) = (eyelets[k - 1], eyelets[k])
     sketch.line(lower, upper + outward(upper) * 1.9, 0.27, 0xc4b188)
     sketch.line(upper, lower + outward(lower) * 1.9, 0.29, lace)
+  }
+}
+
+// The chimney smokes as thickly as the stoves are burning.
+pub fn add_smoke(edit sketch: Sketch, seconds: F32, grams_a_minute: Int) {
+  sketch.move_to(chimney_top)
+  for k in 0..24 {
+    age = shading.fract(seconds * 0.12 + F32(k) / 24)
+    drift = vec2(age * age * 20 + sin(age * 7 + F32(k)) * age * 1.2, age * -7)
+    thickness = min(F32(grams_a_minute) / 200, 0.6) * (1 - age) * min(age * 20, 1)
+    sketch.puff(drift, 0.9 + age * 3, shading.rgb(0.6, 0.58, 0.6), thickness)
   }
 }
 

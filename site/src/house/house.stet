@@ -17,8 +17,8 @@ const first_temperature = 16.0
 const first_vapor = 4_700_000
 
 // The share of a cell's air that's replaced each minute, by drafts anywhere and at an open vent.
-const leak = 0.0012
-const through_vent = 0.1
+pub const leak = 0.0012
+pub const through_vent = 0.1
 
 // `shivering_minutes` is added up over all the residents.
 pub type House {

@@ -11,7 +11,7 @@ pub const sodden = 6_000_000
 
 // Each minute, the air and the wall trade one part in this many of what the air has too much or too
 // little.
-const slowness = 80
+pub const slowness = 80
 
 // `vapor` is in each cell's air, and `dew` is on the wall behind it. `released` is all that each
 // Source has ever given off.
