@@ -1,6 +1,6 @@
 import shading { vec2 }
 import test_tabs { BrowserTab, TestColor, css, open_blank_tab, wait }
-import ./draw/stage
+import ./play/viewport { Viewport }
 
 with test_tabs
 
@@ -27,7 +27,7 @@ fn look(tab: BrowserTab) {
 fn pixel_of(tab: BrowserTab, x: F32, y: F32) -> (F64, F64) {
   box = tab.bounding_box(canvas)
   size = vec2(F32(box.width), F32(box.height))
-  camera = stage.whole_view(size)
+  camera = Viewport { size }.camera()
   pixel = (vec2(x, y) - camera.top_left) / camera.size * size
   (F64(pixel.x), F64(pixel.y))
 }
@@ -91,4 +91,41 @@ test "dew beads in the washhouse's corner, and a day later mildew has darkened i
   look(tab)
   expect colors_around(tab, 4.5, 54).sum(brightness) < corner.sum(brightness) * 9 / 10
   expect (warm_wall + colors_around(tab, 28, 41)).all(color => brightness(color) > 150)
+}
+
+fn point_at(tab: BrowserTab, x: F32, y: F32) {
+  (column, row) = pixel_of(tab, x, y)
+  tab.point_at(canvas, column, row)
+}
+
+fn click_at(tab: BrowserTab, x: F32, y: F32) {
+  point_at(tab, x, y)
+  tab.pointer_down()
+  tab.pointer_up()
+}
+
+fn drag(tab: BrowserTab, y: F32, from_x: F32, to_x: F32) {
+  point_at(tab, from_x, y)
+  tab.pointer_down()
+  point_at(tab, to_x, y)
+  tab.pointer_up()
+}
+
+fn is_green(color: TestColor) -> Bool { color.g > color.r + 10 and brightness(color) < 150 }
+
+test "a wardrobe can be dragged, a vent opened and a stove put out" {
+  set_time_limit(3m)
+  tab = open_house()
+  look(tab)
+  expect is_green(color_at(tab, 35.5, 24.5)) and not is_green(color_at(tab, 28.6, 20))
+  expect brightness(color_at(tab, 66.45, 51.2)) > 110
+
+  drag(tab, 22, 35.5, 29.5)
+  click_at(tab, 66, 51)
+  click_at(tab, 27, 46.5)
+  point_at(tab, 60, 20)
+  look(tab)
+  expect not is_green(color_at(tab, 35.5, 24.5)) and is_green(color_at(tab, 28.6, 20))
+  expect brightness(color_at(tab, 66.45, 51.05)) < 80
+  expect brightness(color_at(tab, 27, 46.9)) < 50
 }

@@ -52,7 +52,8 @@ fn add_mildew(under: Rgba, stage: Stage, at: Vec2, growth: F32, light: Rgb) -> R
 fn add_beads(under: Rgba, stage: Stage, fields: Fields, at: Vec2, light: Rgb) -> Rgba {
   spacing: F32 = 0.8
   center = square_spot(at / spacing, 0.33) * spacing
-  radius = saturate(fields.wall_at(center).dew * 2.8) * (0.09 + square_random(at / spacing).powi(2) * 0.17)
+  radius =
+    saturate(fields.wall_at(center).dew * 2.8) * (0.09 + square_random(at / spacing).powi(2) * 0.17)
   add_drop(under, stage, at - center, radius, light)
 }
 
@@ -70,8 +71,8 @@ fn add_trickle(under: Rgba, stage: Stage, at: Vec2, dew: F32, light: Rgb) -> Rgb
 // A drop is dark above, bright below where it gathers the light, and has a glint.
 fn add_drop(under: Rgba, stage: Stage, offset: Vec2, radius: F32, light: Rgb) -> Rgba {
   coverage = stage.cover(offset.length() - radius) * smoothstep(0, 0.05, radius)
-  water = rgb(0, 0.08, 0.2)
-    .mix(rgb(0.4, 0.72, 0.95), saturate(0.5 + offset.y / max(radius, 0.01) * 0.7))
+  water =
+    rgb(0, 0.08, 0.2).mix(rgb(0.4, 0.72, 0.95), saturate(0.5 + offset.y / max(radius, 0.01) * 0.7))
   glint = stage.cover((offset + vec2(0.3, 0.3) * radius).length() - radius * 0.28) * coverage
   over(over(under, water * (light + 0.15), coverage * 0.7), shading.white, glint * 0.85)
 }

@@ -1,6 +1,6 @@
 // Draws the things that the player can change, and the coal heap.
 import shading { Vec2, direction, noise, random, sqrt, vec2 }
-import ../house/plan { Area, Opening }
+import ../house/plan { Opening }
 import ../house/stoves { Stove }
 import ../rules/stores { Coal, winter_coal_grams }
 import ./leather
@@ -10,8 +10,8 @@ const iron = 0x35323a
 const brass = 0xd9a441
 const woods: [u32; 3] = [0x8a4b2a, 0x4f7d78, 0x9c6a35]
 
-pub fn add_wardrobe(edit sketch: Sketch, area: Area, number: Size) {
-  sketch.move_to(vec2(area.center().x, F32(area.bottom)))
+pub fn add_wardrobe(edit sketch: Sketch, center: Vec2, number: Size) {
+  sketch.move_to(center + vec2(0, 3.5))
   wood = woods[number % woods.size]
   for side in both_sides { sketch.box(side * 0.9, -0.6, side * 1.3, 0, wood) }
   sketch.box(-1.4, -6.7, 1.4, -0.4, wood)

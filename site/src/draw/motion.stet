@@ -1,22 +1,30 @@
 // The things that move only for show, and that the house knows nothing about.
-import shading { mix }
+import shading { Vec2, mix }
+import ../house/fittings { Fittings }
 import ../house/house { House }
 import ../house/plan { Room }
 import ./motes { Motes }
 
 // `swings` says how far each of the plan's openings has opened, and `lamps` how bright each room's
-// lamp is. `seconds` is how long the viewer has been watching, and `progress` is how much of the
-// house's next minute has passed.
+// lamp is. `wardrobes` has their centers, which glide to where they've been put. `seconds` is how
+// long the viewer has been watching, and `progress` is how much of the house's next minute has
+// passed.
 pub type Motion {
   pub motes: Motes,
   pub readonly swings: List<F32>,
   pub readonly lamps: List<F32>,
+  pub readonly wardrobes: List<Vec2>,
   pub readonly seconds: F64 = 0.0,
   pub progress: F32 = 0,
 }
 
 pub fn Motion.new() -> Motion {
-  Motion { motes: Motes(), swings: List.filled(plan.openings.size, 0), lamps: List.filled(Room.all.size, 0) }
+  Motion {
+    motes: Motes(),
+    wardrobes: Fittings().wardrobes.map(area => area.center()),
+    swings: List.filled(plan.openings.size, 0),
+    lamps: List.filled(Room.all.size, 0),
+  }
 }
 
 pub fn Motion.advance(edit self, house: House, seconds: F64) {
@@ -24,6 +32,10 @@ pub fn Motion.advance(edit self, house: House, seconds: F64) {
   easing = F32(min(seconds * 10.0, 1.0))
   for i in 0..@swings.size {
     @swings[i] = mix(@swings[i], if house.is_open(i) { 1 } else { 0 }, easing)
+  }
+
+  for i, area in house.fittings.wardrobes {
+    @wardrobes[i] = @wardrobes[i].mix(area.center(), easing)
   }
 
   for room in Room.all {

@@ -1,12 +1,13 @@
 // Draws the whole picture, from back to front.
 import browser
 import graphics { Frame, RenderPass, Texture }
-import shading { Rgba, Vec2, black, transparent, vec2 }
+import shading { Rgba, Vec2, black, transparent }
 import ../house/boot
 import ../house/house { House }
 import ../house/plan
 import ../house/residents { Resident }
 import ../house/weather
+import ../play/game { Game }
 import ./damp
 import ./fields
 import ./fixtures
@@ -15,6 +16,7 @@ import ./leather
 import ./lighting { light_at }
 import ./motion { Motion }
 import ./people
+import ./pointing
 import ./quilts
 import ./rooms
 import ./sketch { Sketch }
@@ -22,9 +24,10 @@ import ./sky
 import ./stage { Stage }
 import ./trimmings
 
-pub fn draw(canvas: HTMLCanvasElement, house: House, motion: Motion) {
+pub fn draw(canvas: HTMLCanvasElement, game: Game) {
+  (house, motion) = (game.house, game.motion)
   var frame = Frame.new(canvas)
-  camera = stage.whole_view(vec2(F32(frame.width), F32(frame.height)))
+  camera = game.viewport.camera()
   (hour, snowfall) = (weather.hour_of(house.minute), weather.at(house.minute).snowfall)
   now = Stage(camera, frame.height, F32(motion.seconds), F32(hour), F32(snowfall))
   light = lighting.render(edit frame, now, house, motion.lamps)
@@ -38,12 +41,18 @@ pub fn draw(canvas: HTMLCanvasElement, house: House, motion: Motion) {
     rooms.draw_windows(edit pass, now)
     draw_indoors(edit pass, now, light, hangings(house))
     cover_rooms(edit pass, at => damp.on_wall(now, readings, at, light_at(light, at)))
-    draw_indoors(edit pass, now, light, contents(house, motion, now))
+    draw_indoors(edit pass, now, light, contents(game, now))
     cover_rooms(edit pass, at => damp.mist(now, readings, at, light_at(light, at)))
     draw_indoors(edit pass, now, light, structure(motion))
     leather.draw(edit pass, now)
     draw_outdoors(edit pass, now, exterior(house, motion, now))
-    draw_indoors(edit pass, now, light, motion.motes.sketch(motion.progress, 1 - now.daylight * 0.45))
+    draw_indoors(
+      edit pass,
+      now,
+      light,
+      motion.motes.sketch(motion.progress, 1 - now.daylight * 0.45),
+    )
+    draw_indoors(edit pass, now, light, pointing.sketch(game.hand, house.fittings))
     sky.draw_ground(edit pass, now)
   })
 }
@@ -63,9 +72,21 @@ fn hangings(house: House) -> Sketch {
   sketch
 }
 
-fn contents(house: House, motion: Motion, now: Stage) -> Sketch {
+// The wardrobe under the hand turns to glass, to show what's growing behind it.
+fn wardrobes(game: Game) -> Sketch {
   var sketch = Sketch {}
-  for i, area in house.fittings.wardrobes { fixtures.add_wardrobe(edit sketch, area, i) }
+  pointed_at = game.hand.target(game.house.fittings)
+  for i, center in game.motion.wardrobes {
+    sketch.alpha = if pointed_at == :wardrobe(i) and game.hand.held is none { 0.14 } else { 1 }
+    fixtures.add_wardrobe(edit sketch, center, i)
+  }
+
+  Sketch { shapes: sketch.shapes }
+}
+
+fn contents(game: Game, now: Stage) -> Sketch {
+  (house, motion) = (game.house, game.motion)
+  var sketch = wardrobes(game)
   for room in plan.living_rooms {
     furniture.add_bulb(edit sketch, room, motion.lamps[Int(room)])
   }

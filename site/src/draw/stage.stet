@@ -1,10 +1,6 @@
 // What every shader needs to know about a frame: where the camera is, and what the light is like.
 import math { tau }
-import shading { Camera2d, Rgb, Vec2, cos, rgb, saturate, smoothstep, vec2 }
-
-// The part of the world that always fits in the picture.
-const subject_center = vec2(35.5, 31.5)
-const subject_size = vec2(84, 75)
+import shading { Camera2d, Rgb, cos, rgb, saturate, smoothstep }
 
 pub const ground_y: F32 = 65
 
@@ -18,12 +14,6 @@ pub data Stage {
   daylight: F32,
   dusk: F32,
   snowfall: F32,
-}
-
-// A camera that shows the whole house, in a picture of this size.
-pub fn whole_view(picture: Vec2) -> Camera2d {
-  size = picture * max(subject_size.x / picture.x, subject_size.y / picture.y)
-  Camera2d { top_left: subject_center - size / 2, size }
 }
 
 pub fn Stage.new(camera: Camera2d, rows: Int, seconds: F32, hour: F32, snowfall: F32) -> Stage {

@@ -1,0 +1,66 @@
+// The page's state. The game itself is too large to keep in a var, so a task runs it, and takes the
+// player's input from here once a frame.
+import browser
+import gpu
+import graphics
+import shading { vec2 }
+import extra/gestures
+import ../draw/scene
+import ../play/game { Choices, Game, Input, Speed }
+import ../play/hand { Tool }
+
+// A hidden tab gets no frames, and a slow one few, so a frame counts for no more than this.
+const longest_frame_seconds = 0.25
+
+pub var has_gpu: Bool? = none
+pub var choices = Choices {}
+pub var zoom = 1.0
+var screen: HTMLCanvasElement? = none
+var inputs: List<Input> = []
+
+pub fn show_on(canvas: HTMLCanvasElement) { @screen = canvas }
+pub fn send(input: Input) { @inputs.push(input) }
+pub fn choose_tool(tool: Tool) { @choices.tool = tool }
+pub fn choose_speed(speed: Speed) { @choices.speed = speed }
+
+// Zooms about the middle of the canvas.
+pub fn zoom_by(scale: F64) {
+  canvas = @screen else return
+  send(:gesture(gestures.Motion {
+    x: F64(canvas.client_width) / 2.0,
+    y: F64(canvas.client_height) / 2.0,
+    scale: max(scale, 0.01),
+  }))
+}
+
+// A browser may take its GPU away, as after a long sleep, and then have none for a while.
+task find_gpu {
+  loop {
+    @has_gpu = await gpu.start()
+    if @has_gpu == true {
+      await gpu.lost()
+      @has_gpu = none
+    }
+
+    await sleep(2s)
+  }
+}
+
+// Nothing lasts on the GPU from one frame to the next, so the game outlives losing it.
+task play {
+  var game = Game()
+  var last_frame = await Window.next_frame()
+  loop {
+    now = await Window.next_frame()
+    canvas = @screen else continue
+    game.viewport.size = vec2(F32(max(canvas.client_width, 1)), F32(max(canvas.client_height, 1)))
+    seconds = min((now - last_frame) / 1000.0, longest_frame_seconds)
+    game.advance(seconds, @choices, replace(edit @inputs, []))
+    last_frame = now
+    @zoom = game.viewport.zoom.scale
+    if @has_gpu == true {
+      graphics.resize_to_display(canvas)
+      scene.draw(canvas, game)
+    }
+  }
+}

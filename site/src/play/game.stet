@@ -1,0 +1,81 @@
+// A game in progress, which runs the house by the viewer's clock and does what the player asks.
+import shading { Vec2, vec2 }
+import extra/gestures
+import ../draw/motion { Motion }
+import ../house/house { House }
+import ./hand { Hand, Tool }
+import ./viewport { Viewport }
+
+// The house runs this long unseen, so that the first picture has steam and dew in it.
+const head_start_minutes = 230
+
+// At the usual speed, a day takes 72 seconds.
+pub table Speed | title: Str | minutes_per_second: F64 {
+  paused        | "Pause"    | 0.0
+  usual         | "Play"     | 20.0
+  fast          | "Hurry"    | 120.0
+}
+
+// What the player has chosen in the toolbox.
+pub data Choices { tool: Tool = :hand, speed: Speed = :usual }
+
+// Something that the player did. Places are in the canvas's pixels.
+pub type Input = press(Vec2) | move(Vec2) | lift(is_tap: Bool) | leave | gesture(gestures.Motion)
+
+// `unspent` is the part of the next minute that has passed.
+pub type Game {
+  pub readonly house: House,
+  pub readonly motion: Motion,
+  pub readonly hand: Hand,
+  pub viewport: Viewport,
+  unspent: F64 = 0.0,
+}
+
+pub fn Game.new() -> Game {
+  var game = Game {
+    house: House(),
+    motion: Motion(),
+    hand: Hand(),
+    viewport: Viewport { size: vec2(1, 1) },
+  }
+
+  for _ in 0..head_start_minutes { game.step() }
+  game.motion.advance(game.house, 1.0)
+  game
+}
+
+pub fn Game.advance(edit self, seconds: F64, choices: Choices, inputs: [Input]) {
+  @hand.tool = choices.tool
+  for input in inputs { @obey(input) }
+
+  @unspent += seconds * choices.speed.minutes_per_second
+  while @unspent >= 1.0 {
+    @step()
+    @unspent -= 1.0
+  }
+
+  @motion.advance(@house, seconds)
+  @motion.progress = F32(@unspent)
+}
+
+fn Game.obey(edit self, input: Input) {
+  match input {
+    :press(pixel) => @hand.press(edit @house.fittings, @viewport.place_under(pixel))
+    :move(pixel) => @hand.move(edit @house.fittings, @viewport.place_under(pixel))
+    :lift(is_tap) => {
+      @hand.let_go()
+      if is_tap { @hand.tap(edit @house.fittings) }
+    }
+    :leave => @hand.leave()
+    :gesture(gesture) => {
+      // A second finger means a pinch, whatever the first was doing.
+      if gesture.pointer_count > 1 { @hand.let_go() }
+      if not @hand.is_working() { @viewport.follow(gesture) }
+    }
+  }
+}
+
+fn Game.step(edit self) {
+  @house.step()
+  @motion.motes.step(@house)
+}

@@ -1,0 +1,102 @@
+// The player's hand: what it's over, and what pressing, dragging and tapping do there.
+import shading { Vec2, vec2 }
+import ../house/fittings { Fittings }
+import ../house/plan { Area, Opening }
+
+pub table Tool | title: Str {
+  hand         | "Hand"
+  quilt        | "Hang quilts"
+  unpick       | "Take down"
+}
+
+// Each holds a position in one of the lists in Fittings.
+pub type Target = opening(Size) | stove(Size) | wardrobe(Size)
+
+// `held` is the wardrobe that's being dragged.
+pub type Hand {
+  pub tool: Tool = :hand,
+  pub readonly at: Vec2? = none,
+  pub readonly held: Size? = none,
+  is_pressed: Bool = false,
+}
+
+pub fn Hand.new() -> Hand { Hand {} }
+
+// While the hand is at work, dragging doesn't move the camera.
+pub fn Hand.is_working(self) -> Bool { @held is not none or (@is_pressed and @tool != :hand) }
+
+pub fn Hand.press(edit self, edit fittings: Fittings, at: Vec2) {
+  (@at, @is_pressed) = (at, true)
+  if @target(fittings) is some(:wardrobe(wardrobe)) { @held = wardrobe }
+  @dab(edit fittings, at)
+}
+
+pub fn Hand.move(edit self, edit fittings: Fittings, to: Vec2) {
+  from = @at else to
+  @at = to
+  if @held is some(wardrobe) { fittings.move_wardrobe(wardrobe, to) }
+  if not @is_pressed { return }
+
+  // A quick stroke still leaves an unbroken strip.
+  dabs = (to - from).length().ceil().to_int_clamped(1, 200)
+  for k in 1..=dabs { @dab(edit fittings, from.mix(to, F32(k) / F32(dabs))) }
+}
+
+pub fn Hand.let_go(edit self) { (@held, @is_pressed) = (none, false) }
+pub fn Hand.leave(edit self) { @at = none }
+
+pub fn Hand.tap(self, edit fittings: Fittings) {
+  match @target(fittings) {
+    some(:opening(opening)) => fittings.toggle(opening)
+    some(:stove(stove)) => fittings.turn_stove(stove)
+    else => {}
+  }
+}
+
+fn Hand.dab(self, edit fittings: Fittings, at: Vec2) {
+  match @tool {
+    :hand => {}
+    :quilt => fittings.hang_quilts(at)
+    :unpick => fittings.take_down_quilts(at)
+  }
+}
+
+// What a press would work on. Small things come first, so that a wardrobe can't hide them.
+pub fn Hand.target(self, fittings: Fittings) -> Target? {
+  if @held is some(wardrobe) { return :wardrobe(wardrobe) }
+  at = try @at
+  if @tool != :hand { return none }
+  if fittings.stoves.find_where(stove => is_near(at, stove.area(), vec2(0.3, 0.2))) is some(stove) {
+    return :stove(stove)
+  }
+
+  if plan.openings.find_where(opening => is_near(at, opening.area, reach_of(opening)))
+      is some(opening) {
+    return :opening(opening)
+  }
+
+  :wardrobe(try fittings.wardrobes.find_where(area => is_near(at, area, Vec2.zero())))
+}
+
+pub fn Target.area(self, fittings: Fittings) -> Area {
+  match self {
+    :opening(opening) => plan.openings[opening].area
+    :stove(stove) => fittings.stoves[stove].area()
+    :wardrobe(wardrobe) => fittings.wardrobes[wardrobe]
+  }
+}
+
+// Doors and grates are thin, so a press beside one counts.
+fn reach_of(opening: Opening) -> Vec2 {
+  match opening.kind {
+    :door => vec2(1.1, 0)
+    :grate => vec2(0.2, 0.7)
+    :trapdoor => vec2(0.6, 1.6)
+    :vent => vec2(0.4, 0.2)
+  }
+}
+
+fn is_near(at: Vec2, area: Area, reach: Vec2) -> Bool {
+  beyond = (at - area.center()).abs() - area.size() / 2 - reach
+  beyond.x <= 0 and beyond.y <= 0
+}

@@ -1,0 +1,58 @@
+import ../rules/grid
+import ../rules/stores { quilt_count }
+
+fn click(edit fittings: Fittings, at: Vec2, tool: Tool = :hand) {
+  var hand = Hand { tool }
+  hand.press(edit fittings, at)
+  hand.let_go()
+  hand.tap(edit fittings)
+}
+
+fn drag(edit fittings: Fittings, from: Vec2, to: Vec2, tool: Tool = :hand) {
+  var hand = Hand { tool }
+  hand.press(edit fittings, from)
+  hand.move(edit fittings, to)
+  hand.let_go()
+  hand.move(edit fittings, vec2(30, 55))
+}
+
+test "a click on any door, grate or vent changes that one alone" {
+  for i, opening in plan.openings {
+    var fittings = Fittings()
+    click(edit fittings, opening.area.center())
+    for other, was_open in Fittings().open {
+      expect (fittings.open[other] != was_open) == (other == i)
+    }
+  }
+}
+
+test "clicks turn a stove from low to high, out, and low again" {
+  var fittings = Fittings()
+  for setting in ["high", "out", "low"] {
+    click(edit fittings, vec2(13, 46.5))
+    expect fittings.stoves[5].setting.name == setting
+  }
+}
+
+test "a wardrobe follows a drag, and stays where it's let go" {
+  var fittings = Fittings()
+  drag(edit fittings, vec2(4, 44), vec2(9.5, 44))
+  expect fittings.wardrobes[4] == Area(8, 41, 3, 7)
+}
+
+test "one quick stroke hangs a whole strip of quilt, and another takes it down" {
+  var fittings = Fittings()
+  drag(edit fittings, vec2(4.5, 46.5), vec2(14.5, 46.5), tool: :quilt)
+  expect fittings.quilts.spare == quilt_count - 39
+  expect Area(3, 45, 13, 3).cells().all(cell => fittings.quilts.hung[cell])
+  expect fittings.wardrobes == Fittings().wardrobes
+
+  drag(edit fittings, vec2(4.5, 46.5), vec2(14.5, 46.5), tool: :unpick)
+  expect fittings.quilts.spare == quilt_count
+}
+
+test "quilting over a vent doesn't open it" {
+  var fittings = Fittings()
+  click(edit fittings, vec2(4, 39), tool: :quilt)
+  expect fittings.open == Fittings().open and fittings.quilts.hung[grid.cell_at(4, 39)]
+}
