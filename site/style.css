@@ -2,9 +2,82 @@
 
 @palette { color: #9a4a26; gray: warm }
 
-html, body { margin: 0; height: 100%; }
-main { height: 100dvh; display: grid; }
+:root {
+  --font-size: 14px;
+  --font-heading: "Iowan Old Style", Palatino, Georgia, serif;
+  --paper: #f8f1e3;
+  --rule: #e3d5bb;
+  --panel-width: 23.5rem;
+}
 
-.picture { position: relative; min-width: 0; overflow: hidden; background: #1b2440; }
+html, body { margin: 0; height: 100%; background: var(--paper); }
+main { height: 100dvh; display: grid; grid-template: 100% / 1fr var(--panel-width); background: var(--paper); }
+
+/* The picture, and what floats over it. */
+.picture { grid-area: 1 / 1; position: relative; min-width: 0; overflow: hidden; background: #1b2440; }
 .picture canvas { position: absolute; inset: 0; width: 100%; height: 100%; touch-action: none; }
 .picture .alert { position: absolute; inset: 45% 2rem auto; }
+
+.toolbox {
+  grid-area: 1 / 1; place-self: start end; z-index: 1; display: grid; gap: 0.5rem;
+  width: 18.5rem; margin: 0.75rem; padding: 0.6rem;
+  border-radius: 0.7rem; background: var(--paper); box-shadow: 0 2px 12px #10142a55;
+}
+.toolbox .segmented { display: flex; width: 100%; }
+.toolbox .segmented button { flex: auto; padding-inline: 0.4rem; gap: 0.3rem; white-space: nowrap; }
+.segmented { background: #eadfc8; }
+.hint { margin: 0 0.2rem; font-size: 0.8rem; line-height: 1.35; color: var(--muted-foreground); }
+.hint b { color: var(--foreground); }
+
+/* These are the colors in lenses.stet. */
+.scale-vapor { background: linear-gradient(to right, #1c2238, #27507c, #3095ad, #89d3ce, #f3fcf1); }
+.scale-warmth { background: linear-gradient(to right, #273081, #597ccb, #c495bc, #f9ad6f, #ffefb3); }
+
+/* The panel. */
+.panel {
+  display: flex; flex-direction: column; gap: 0.6rem; padding: 0.8rem 1rem; overflow-y: auto;
+  border-left: 4px solid #6e3a22; font-variant-numeric: tabular-nums;
+}
+.panel > * { flex: none; }
+.panel h1 { margin: 0; font-size: 1.65rem; line-height: 1.15; color: #5a2c16; }
+.panel h2 { margin: 0; font-size: 0.95rem; line-height: 1.4; }
+.panel h2.date { font-size: 1.1rem; }
+.panel header p { margin: 0; color: var(--muted-foreground); }
+.panel section { display: grid; gap: 0.25rem; padding-top: 0.55rem; border-top: 1px solid var(--rule); }
+.line { display: flex; justify-content: space-between; align-items: center; gap: 0.5rem; }
+
+:where(.bar) { display: flex; height: 0.55rem; border-radius: 0.3rem; overflow: hidden; background: var(--rule); }
+.bar i { background: var(--part); }
+.fuel { --part: #35323a; }
+.account { display: grid; gap: 0.25rem; }
+.account dl { display: grid; grid-template-columns: repeat(4, 1fr); margin: 0; font-size: 0.78rem; line-height: 1.25; }
+.account dl > div { display: grid; grid-template-columns: auto 1fr; column-gap: 0.3rem; align-items: center; }
+.account dl > div::before { content: ""; width: 0.5rem; height: 0.5rem; border-radius: 50%; background: var(--part); }
+.account dt { color: var(--muted-foreground); font-size: inherit; font-weight: normal; white-space: nowrap; }
+.account dd { grid-column: 2; margin: 0; font-size: 0.85rem; }
+
+/* The first three are the colors of the motes. */
+.source .part-0 { --part: #f29a26; }
+.source .part-1 { --part: #26b0e8; }
+.source .part-2 { --part: #c678ea; }
+.source .part-3, .place .part-2 { --part: #b9b2a2; }
+.place .part-0 { --part: #74c7b4; }
+.place .part-1 { --part: #2b5f9e; }
+
+.panel .rooms { --row-background: var(--paper); border: 0; border-radius: 0; background: none; font-size: 0.82rem; }
+.panel .rooms :is(th, td) { height: 1.7rem; padding: 0 0.25rem; white-space: nowrap; background: var(--paper); border-color: var(--rule); }
+.wet { color: #1f5ca8; font-weight: 600; }
+.moldy { color: #4a6412; font-weight: 600; }
+.switch { display: inline-grid; place-items: center; width: 1.5rem; height: 1.5rem; vertical-align: middle; border-radius: 0.3rem; color: #a09580; }
+.switch:hover { background: var(--rule); }
+.switch.stove-low { color: #c9741a; }
+.switch.stove-high { color: #c23a14; }
+.switch.stove-high svg { fill: #ffae3d; }
+.switch[aria-pressed="true"] { color: white; background: #3f8a76; }
+
+@media (max-width: 56rem) {
+  main { height: auto; display: block; }
+  .picture { height: min(89vw, 75dvh); }
+  .toolbox { width: auto; margin: 0; border-radius: 0; box-shadow: none; }
+  .panel { border-left: 0; overflow: visible; }
+}

@@ -1,6 +1,14 @@
-// The page.
+// The page: a picture of the house, with tools over it and figures beside it.
+import widgets/tooltips { Tooltips }
+import ./page/panel { Panel }
 import ./page/picture { Picture }
+import ./page/toolbox { Toolbox }
 
 view Page() {
-  <main><Picture/></main>
+  <main class="light">
+    <Picture/>
+    <Toolbox/>
+    <Panel/>
+    <Tooltips/>
+  </main>
 }

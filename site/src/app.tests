@@ -19,7 +19,7 @@ fn open_house() -> BrowserTab {
 
 fn look(tab: BrowserTab) {
   tab.set_gpu_drawing(true)
-  wait(500ms)
+  wait(250ms)
   tab.set_gpu_drawing(false)
 }
 
@@ -80,17 +80,23 @@ test "the boot stands against the sky, with its rooms papered and furnished" {
   expect ceiling.any(color => color.r > 190 and color.b < 110)
 }
 
-test "dew beads in the washhouse's corner, and a day later mildew has darkened it" {
-  set_time_limit(3m)
+test "dew beads behind a wardrobe, and two days later mildew has blackened the wall there" {
+  set_time_limit(4m)
   tab = open_house()
+  point_at(tab, 4.5, 46)
   look(tab)
-  (corner, warm_wall) = (colors_around(tab, 4.5, 54), colors_around(tab, 28, 41))
-  expect corner.count(color => color.b > color.r + 15) >= 2
+  corner = colors_around(tab, 4.5, 43)
+  expect corner.count(color => color.b > color.r) >= 12
+  expect colors_around(tab, 13, 43.5).count(color => color.b > color.r) == 0
+  expect corner.all(color => brightness(color) > 90)
 
-  wait(71s)
+  tab.click("Hurry")
+  wait(23500ms)
+  tab.click("Pause")
+  point_at(tab, 4.5, 46)
   look(tab)
-  expect colors_around(tab, 4.5, 54).sum(brightness) < corner.sum(brightness) * 9 / 10
-  expect (warm_wall + colors_around(tab, 28, 41)).all(color => brightness(color) > 150)
+  expect colors_around(tab, 4.5, 43).count(color => brightness(color) < 90) >= 12
+  expect colors_around(tab, 28, 41).all(color => brightness(color) > 150)
 }
 
 fn point_at(tab: BrowserTab, x: F32, y: F32) {
@@ -123,9 +129,44 @@ test "a wardrobe can be dragged, a vent opened and a stove put out" {
   drag(tab, 22, 35.5, 29.5)
   click_at(tab, 66, 51)
   click_at(tab, 27, 46.5)
-  point_at(tab, 60, 20)
+  point_at(tab, 60, 30)
   look(tab)
   expect not is_green(color_at(tab, 35.5, 24.5)) and is_green(color_at(tab, 28.6, 20))
   expect brightness(color_at(tab, 66.45, 51.05)) < 80
   expect brightness(color_at(tab, 27, 46.9)) < 50
+}
+
+test "quilts show where they're hung, and come down again" {
+  set_time_limit(3m)
+  tab = open_house()
+  tab.click("Quilt")
+  drag(tab, 46.5, 29.5, 30.5)
+  point_at(tab, 60, 30)
+  look(tab)
+  expect tab.texts(css(".spare")) == ["228 squares left."]
+  quilted = color_at(tab, 29.5, 46.2)
+
+  tab.click("Take down")
+  drag(tab, 46.5, 29.5, 30.5)
+  point_at(tab, 60, 30)
+  look(tab)
+  expect tab.texts(css(".spare")) == ["240 squares left."]
+  tiled = color_at(tab, 29.5, 46.2)
+  expect quilted.r > quilted.g and tiled.g > tiled.r
+}
+
+test "the lenses show the kettle's plume and the cold corners" {
+  set_time_limit(3m)
+  tab = open_house()
+  tab.click("Vapor")
+  look(tab)
+  expect tab.texts(css(".key")) == ["4 g/m³ Vapor in the air 14 g/m³"]
+  (plume, attic) = (color_at(tab, 43, 51), color_at(tab, 14, 10))
+  expect brightness(plume) > 180 and brightness(attic) < 130 and attic.b > attic.r + 50
+
+  tab.click("Warmth")
+  look(tab)
+  expect tab.texts(css(".key")) == ["0°C Walls, hatched where wet 20°C"]
+  (corner, over_stove) = (color_at(tab, 5, 14.4), color_at(tab, 27, 42))
+  expect corner.b > corner.r + 40 and over_stove.r > over_stove.b + 40
 }

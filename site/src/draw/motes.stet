@@ -128,8 +128,8 @@ fn Mote.add_to(self, edit sketch: Sketch, progress: F32, color: Rgb) {
   }
 
   // A mote is drawn out along its path, and spreads as it soaks into a wall.
-  radius = 0.1 + (if @state == :settled { age * 0.012 } else { 0 })
-  tail = (@at - @was_at) * 1.3
+  radius = 0.075 + (if @state == :settled { age * 0.012 } else { 0 })
+  tail = (@at - @was_at) * 1.1
   sketch.add(Shape {
     center: at - tail,
     half: vec2(radius + tail.length(), radius),
@@ -137,6 +137,6 @@ fn Mote.add_to(self, edit sketch: Sketch, progress: F32, color: Rgb) {
     color,
     rounding: radius,
     finish: :glow,
-    alpha: (if @state == :floating { smoothstep(0, 12, age) } else { freshness }) * 0.85,
+    alpha: (if @state == :floating { smoothstep(0, 12, age) } else { freshness }) * 0.8,
   })
 }

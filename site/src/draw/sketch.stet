@@ -11,8 +11,8 @@ const ink_width: F32 = 0.085
 pub const both_sides: [F32; 2] = [-1, 1]
 
 // Paper has an edge and takes the light that falls on it, and paint has no edge. A glow gives its
-// own light, and mist fades out from its middle.
-pub type Finish = paper | paint | glow | mist
+// own light, mist fades out from its middle, and an outline is only a white edge.
+pub type Finish = paper | paint | glow | mist | outline
 
 // A box with round corners, whose width lies along `axis`. With a `taper` of 1.0, its top narrows
 // to a point.
@@ -34,6 +34,7 @@ pub data Sketch {
   origin: Vec2 = Vec2.zero(),
   scale: Vec2 = vec2(1, 1),
   alpha: F32 = 1,
+  outlines_only: Bool = false,
 }
 
 pub fn Sketch.move_to(edit self, origin: Vec2, scale: F32 = 1, facing: F32 = 1) {
@@ -41,19 +42,24 @@ pub fn Sketch.move_to(edit self, origin: Vec2, scale: F32 = 1, facing: F32 = 1) 
 }
 
 pub fn Sketch.add(edit self, shape: Shape) {
-  @shapes.push(Shape {
+  @push(Shape {
     ..shape,
     center: @origin + shape.center * @scale,
     half: shape.half * @scale.y,
     rounding: min(shape.rounding, min(shape.half.x, shape.half.y)) * @scale.y,
     axis: vec2(shape.axis.x, shape.axis.y * shading.sign(@scale.x)),
-    alpha: shape.alpha * @alpha,
   })
 }
 
 // Adds another sketch's shapes where they already are.
 pub fn Sketch.extend(edit self, other: Sketch) {
-  for shape in other.shapes { @shapes.push(Shape { ..shape, alpha: shape.alpha * @alpha }) }
+  for shape in other.shapes { @push(shape) }
+}
+
+fn Sketch.push(edit self, shape: Shape) {
+  if @outlines_only and shape.finish != :paper { return }
+  finish = if @outlines_only { Finish.outline } else { shape.finish }
+  @shapes.push(Shape { ..shape, finish, alpha: shape.alpha * @alpha })
 }
 
 pub fn Sketch.box(
@@ -131,6 +137,7 @@ fn Shape.color_at(self, at: Vec2, stage: Stage, light: Rgb) -> Rgba {
   match @finish {
     :glow => @color.with_alpha(coverage)
     :mist => (@color * light).with_alpha(smoothstep(0, -@half.x, distance) * @alpha)
+    :outline => white.with_alpha(coverage * stage.cover(-distance - ink_width))
     :paint => (@color * light).with_alpha(coverage)
     :paper => {
       shade =

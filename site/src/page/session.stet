@@ -5,15 +5,21 @@ import gpu
 import graphics
 import shading { vec2 }
 import extra/gestures
+import ../draw/lenses { Lens }
 import ../draw/scene
 import ../play/game { Choices, Game, Input, Speed }
 import ../play/hand { Tool }
+import ../play/survey { Survey }
 
 // A hidden tab gets no frames, and a slow one few, so a frame counts for no more than this.
 const longest_frame_seconds = 0.25
 
+// Figures that changed on every frame would be hard to read.
+const survey_milliseconds = 240.0
+
 pub var has_gpu: Bool? = none
 pub var choices = Choices {}
+pub var survey: Survey? = none
 pub var zoom = 1.0
 var screen: HTMLCanvasElement? = none
 var inputs: List<Input> = []
@@ -21,6 +27,7 @@ var inputs: List<Input> = []
 pub fn show_on(canvas: HTMLCanvasElement) { @screen = canvas }
 pub fn send(input: Input) { @inputs.push(input) }
 pub fn choose_tool(tool: Tool) { @choices.tool = tool }
+pub fn choose_lens(lens: Lens) { @choices.lens = lens }
 pub fn choose_speed(speed: Speed) { @choices.speed = speed }
 
 // Zooms about the middle of the canvas.
@@ -49,18 +56,23 @@ task find_gpu {
 // Nothing lasts on the GPU from one frame to the next, so the game outlives losing it.
 task play {
   var game = Game()
-  var last_frame = await Window.next_frame()
+  var last_frame = await Window.next_frame(), next_survey = 0.0
   loop {
     now = await Window.next_frame()
     canvas = @screen else continue
     game.viewport.size = vec2(F32(max(canvas.client_width, 1)), F32(max(canvas.client_height, 1)))
     seconds = min((now - last_frame) / 1000.0, longest_frame_seconds)
-    game.advance(seconds, @choices, replace(edit @inputs, []))
+    done = replace(edit @inputs, [])
+    game.advance(seconds, @choices, done)
+    if now >= next_survey or done.any(input => input is not :move(_) | :gesture(_)) {
+      (@survey, next_survey) = (Survey(game.house), now + survey_milliseconds)
+    }
+
     last_frame = now
     @zoom = game.viewport.zoom.scale
     if @has_gpu == true {
       graphics.resize_to_display(canvas)
-      scene.draw(canvas, game)
+      scene.draw(canvas, game, @choices.lens)
     }
   }
 }

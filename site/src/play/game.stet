@@ -1,8 +1,10 @@
 // A game in progress, which runs the house by the viewer's clock and does what the player asks.
 import shading { Vec2, vec2 }
 import extra/gestures
+import ../draw/lenses { Lens }
 import ../draw/motion { Motion }
 import ../house/house { House }
+import ../house/plan { Room }
 import ./hand { Hand, Tool }
 import ./viewport { Viewport }
 
@@ -17,10 +19,17 @@ pub table Speed | title: Str | minutes_per_second: F64 {
 }
 
 // What the player has chosen in the toolbox.
-pub data Choices { tool: Tool = :hand, speed: Speed = :usual }
+pub data Choices { tool: Tool = :hand, speed: Speed = :usual, lens: Lens = :house }
 
 // Something that the player did. Places are in the canvas's pixels.
-pub type Input = press(Vec2) | move(Vec2) | lift(is_tap: Bool) | leave | gesture(gestures.Motion)
+pub type Input =
+  | press(Vec2)
+  | move(Vec2)
+  | lift(is_tap: Bool)
+  | leave
+  | gesture(gestures.Motion)
+  | turn_stove(Room)
+  | toggle_vent(Room)
 
 // `unspent` is the part of the next minute that has passed.
 pub type Game {
@@ -71,6 +80,13 @@ fn Game.obey(edit self, input: Input) {
       // A second finger means a pinch, whatever the first was doing.
       if gesture.pointer_count > 1 { @hand.let_go() }
       if not @hand.is_working() { @viewport.follow(gesture) }
+    }
+    :turn_stove(room) => if @house.fittings.stoves.find_where(stove => stove.room == room)
+        is some(stove) {
+      @house.fittings.turn_stove(stove)
+    }
+    :toggle_vent(room) => if plan.find_opening(room, :vent) is some(vent) {
+      @house.fittings.toggle(vent)
     }
   }
 }

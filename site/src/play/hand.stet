@@ -5,7 +5,7 @@ import ../house/plan { Area, Opening }
 
 pub table Tool | title: Str {
   hand         | "Hand"
-  quilt        | "Hang quilts"
+  quilt        | "Quilt"
   unpick       | "Take down"
 }
 

@@ -1,0 +1,109 @@
+// Gathers the things that are drawn as cut paper into the layers of the scene.
+import ../house/house { House }
+import ../house/plan { Kind }
+import ../house/residents { Resident }
+import ../play/game { Game }
+import ./fixtures
+import ./furniture
+import ./motion { Motion }
+import ./people
+import ./quilts
+import ./rooms
+import ./sketch { Sketch }
+import ./trimmings
+
+// What's flat against the wall, and so gets damp with it.
+pub fn hangings(house: House) -> Sketch {
+  var sketch = Sketch {}
+  quilts.add_quilts(edit sketch, house.fittings.quilts)
+  rooms.add_window_frames(edit sketch)
+  sketch
+}
+
+// The wardrobe under the hand turns to glass, to show what's growing behind it.
+pub fn wardrobes(game: Game) -> Sketch {
+  var sketch = Sketch {}
+  pointed_at = game.hand.target(game.house.fittings)
+  for i, center in game.motion.wardrobes {
+    sketch.alpha = if pointed_at == :wardrobe(i) and game.hand.held is none { 0.12 } else { 1 }
+    fixtures.add_wardrobe(edit sketch, center, i)
+  }
+
+  sketch
+}
+
+pub fn contents(house: House, motion: Motion) -> Sketch {
+  var sketch = Sketch {}
+  for room in plan.living_rooms {
+    furniture.add_bulb(edit sketch, room, motion.lamps[Int(room)])
+  }
+
+  sketch.extend(furniture.behind)
+  add_stoves(edit sketch, house, motion)
+  add_openings(edit sketch, motion, :door)
+  add_people(edit sketch, house.residents.filter(is_tucked_in), motion)
+  sketch.extend(furniture.in_front)
+  add_people(edit sketch, house.residents.filter(resident => not is_tucked_in(resident)), motion)
+  sketch
+}
+
+// Those who are in bed, in the bath or at the kitchen table go behind it.
+fn is_tucked_in(resident: Resident) -> Bool {
+  errand = resident.errand
+  resident.has_arrived() and (errand.activity is :sleep | :bathe or errand.room == :kitchen)
+}
+
+// The contents of the rooms as they're seen through a lens.
+pub fn outlines(house: House, motion: Motion) -> Sketch {
+  var sketch = Sketch { outlines_only: true, alpha: 0.4 }
+  quilts.add_quilts(edit sketch, house.fittings.quilts)
+  for window in plan.windows { add_area(edit sketch, window) }
+  for i, center in motion.wardrobes { fixtures.add_wardrobe(edit sketch, center, i) }
+  sketch.extend(furniture.in_front)
+  (sketch.outlines_only, sketch.alpha) = (false, 1)
+  add_stoves(edit sketch, house, motion)
+  add_openings(edit sketch, motion, :door)
+  add_people(edit sketch, house.residents, motion)
+  sketch
+}
+
+fn add_area(edit sketch: Sketch, area: plan.Area) {
+  half = area.size() / 2
+  sketch.move_to(area.center())
+  sketch.box(-half.x, -half.y, half.x, half.y, 0xffffff)
+}
+
+pub fn structure(motion: Motion) -> Sketch {
+  var sketch = Sketch {}
+  sketch.extend(rooms.timbers)
+  add_openings(edit sketch, motion, :trapdoor)
+  add_openings(edit sketch, motion, :grate)
+  sketch
+}
+
+pub fn exterior(house: House, motion: Motion) -> Sketch {
+  var sketch = Sketch {}
+  fixtures.add_coal(edit sketch, house.coal)
+  add_openings(edit sketch, motion, :vent)
+  sketch.extend(trimmings.in_front)
+  trimmings.add_bow(edit sketch, F32(motion.seconds))
+  burning = house.fittings.stoves.sum(stove => stove.burning)
+  trimmings.add_smoke(edit sketch, F32(motion.seconds), burning)
+  sketch
+}
+
+fn add_stoves(edit sketch: Sketch, house: House, motion: Motion) {
+  for stove in house.fittings.stoves { fixtures.add_stove(edit sketch, stove, F32(motion.seconds)) }
+}
+
+fn add_people(edit sketch: Sketch, residents: [Resident], motion: Motion) {
+  for resident in residents {
+    people.add_resident(edit sketch, resident, motion.progress, F32(motion.seconds))
+  }
+}
+
+fn add_openings(edit sketch: Sketch, motion: Motion, kind: Kind) {
+  for i, opening in plan.openings {
+    if opening.kind == kind { fixtures.add_opening(edit sketch, opening, motion.swings[i]) }
+  }
+}

@@ -1,0 +1,126 @@
+// The panel beside the picture: the date, the coal, the water's accounts and the rooms.
+import icons { Icon }
+import extra/data_table
+import ../house/weather
+import ../play/survey { RoomSurvey, Survey }
+import ../rules/stores { winter_coal_grams }
+import ./session
+import ./toolbox { Speeds }
+
+pub view Panel() {
+  <aside class="panel">
+    <header>
+      <h1>"The Damp Corner"</h1>
+      <p>"Keep four families warm and dry until spring."</p>
+    </header>
+    if session.survey is some(survey) {
+      <Today survey={survey}/>
+      <section aria-label="Water">
+        <Account
+          title="Water from"
+          labels={["Kettles", "Baths", "Sleepers", "Fresh air"]}
+          tenths={survey.came_from}
+          kind="source"
+        />
+        <Account
+          title="Where it is"
+          labels={["In the air", "On walls", "Vented"]}
+          tenths={survey.went_to}
+          kind="place"
+        />
+      </section>
+      <Rooms rooms={survey.rooms}/>
+    }
+  </aside>
+}
+
+view Today(survey: Survey) {
+  <section aria-label="Today">
+    <div class="line">
+      <div>
+        <h2 class="date">
+          "Day {weather.day_of(survey.minute)} of {weather.day_count}, {clock_time(survey.minute)}"
+        </h2>
+        <small class="weather">
+          "{survey.outdoor_celsius}°C outside"
+          if survey.shivering > 0 { <b class="danger">", {survey.shivering} shivering"</b> }
+        </small>
+      </div>
+      <Speeds/>
+    </div>
+    <div class="line coal">
+      <h2>"Coal"</h2><span>"{survey.coal_kilograms.with_commas()} kg"</span>
+    </div>
+    <div class="bar">
+      <i class="fuel" style.width="{survey.coal_kilograms * 100_000 / winter_coal_grams}%"></i>
+    </div>
+  </section>
+}
+
+fn clock_time(minute: Size) -> Text {
+  "{(minute / 60 % 24).zero_pad(2)}:{(minute % 60 / 10 * 10).zero_pad(2)}"
+}
+
+expect clock_time(1440 + 7 * 60 + 59) == "07:50"
+
+fn liters(tenths: Int) -> Text { "{tenths / 10}.{tenths % 10}" }
+
+view Account(title: Str, labels: [Text], tenths: [Int], kind: Literal) {
+  <div class="account {kind}">
+    <div class="line"><h2>{title}</h2><span class="total">"{liters(tenths.sum())} L"</span></div>
+    <div class="bar">
+      for i, amount in tenths key i { <i class="part-{i}" style.flex-grow="{amount}"></i> }
+    </div>
+    <dl>
+      for i, label in labels key i {
+        <div class="part-{i}"><dt>{label}</dt><dd>{liters(tenths[i])}</dd></div>
+      }
+    </dl>
+  </div>
+}
+
+const columns: List<data_table.Column> = [
+  data_table.column("title", "Room", width: 104),
+  data_table.column("celsius", "°C", width: 48, numeric: true),
+  data_table.column("dew", "Dew", width: 62, numeric: true),
+  data_table.column("mildew", "Mildew", width: 66, numeric: true),
+  data_table.actions_column("Stove and vent"),
+]
+
+view Rooms(rooms: List<RoomSurvey>) {
+  live table = data_table.table(rooms, row => row.room.name, columns, is_paged: false)
+
+  <data_table.Table table={@table} label="Rooms" cards={false} class="rooms">
+    view cell(row, field) {
+      match field {
+        "celsius" => "{row.celsius}"
+        "dew" => <span class.wet={row.dew >= 200}>"{row.dew} ml"</span>
+        "mildew" => <span class.moldy={row.mildew >= 20}>"{row.mildew}%"</span>
+        "actions" => <Switches row={row}/>
+        else => "{row.title}"
+      }
+    }
+  </data_table.Table>
+}
+
+view Switches(row: RoomSurvey) {
+  setting = row.stove else return
+
+  <button
+    class="plain switch stove-{setting.name}"
+    aria-label="{row.title} stove: {setting.name}"
+    data-tip="Stove: {setting.name}"
+    on.click={session.send(:turn_stove(row.room))}
+  >
+    <Icon name={icons.flame}/>
+  </button>
+  <button
+    class="plain switch vent"
+    aria-label="{row.title} vent"
+    data-tip={if row.is_vented { "Vent: open" } else { "Vent: shut" }}
+    aria-pressed={row.is_vented}
+    on.click={session.send(:toggle_vent(row.room))}
+  >
+    <Icon name={icons.wind}/>
+  </button>
+}

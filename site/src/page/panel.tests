@@ -1,0 +1,64 @@
+import test_tabs { BrowserTab, css, open_blank_tab, wait }
+
+with test_tabs
+
+// The game runs without a GPU too, and much more quickly.
+pub fn open_page() -> BrowserTab {
+  tab = open_blank_tab()
+  tab.set_frame_rate(4)
+  tab.visit("/")
+  wait(500ms)
+  tab
+}
+
+fn tenths_in(tab: BrowserTab, selector: Str) -> List<Int> {
+  tab.texts(css(selector))
+    .map(text => text.replace(".", "").replace(" L", "").to_int() else panic("not a number"))
+}
+
+test "the panel shows the first afternoon" {
+  tab = open_page()
+  expect tab.is_visible("This page needs WebGPU to draw the house.")
+  expect tab.texts(css(".date")) == ["Day 1 of 10, 17:00"]
+  expect tab.texts(css(".weather")) == ["0°C outside"]
+  expect tab.texts(css(".coal span")) == ["1,380 kg"]
+  expect tab.texts(css(".source dt")) == ["Kettles", "Baths", "Sleepers", "Fresh air"]
+  expect tab.texts(css(".place dt")) == ["In the air", "On walls", "Vented"]
+  expect tab.texts(css("tbody tr")).size == 11
+  expect tab.texts(css("tbody tr"))[10] == "Stairs 13 0 ml 0%"
+}
+
+test "a day later, both sides of the water's accounts add up to the same total" {
+  tab = open_page()
+  tab.click("Hurry")
+  wait(12s)
+  expect tab.has_text(css(".date"), "Day 2 of 10, 17:00")
+  (from, to) = (tenths_in(tab, ".source dd"), tenths_in(tab, ".place dd"))
+  expect tenths_in(tab, ".total") == [from.sum(), from.sum()] and to.sum() == from.sum()
+  expect from.all(tenths => tenths > 10) and to[1] < to[0] < to[2]
+}
+
+test "the clock stops while it's paused, and the switches still work" {
+  tab = open_page()
+  tab.click("Pause")
+  wait(500ms)
+  date = tab.texts(css(".date"))
+  tab.click("Nursery stove: high")
+  tab.click("Nursery vent")
+  wait(5s)
+  expect tab.texts(css(".date")) == date
+  expect tab.is_visible("Nursery stove: out") and tab.is_visible("Parlor stove: high")
+  expect tab.attribute("Nursery vent", "aria-pressed") == "true"
+  expect tab.attribute("Parlor vent", "aria-pressed") == "false"
+
+  tab.click("Hurry")
+  wait(3s)
+  expect tab.has_text(css(".weather"), "2 shivering")
+}
+
+test "the page fits a phone" {
+  tab = open_page()
+  tab.resize(390, 800)
+  expect not tab.overflows_horizontally(css("html"))
+  expect tab.bounding_box(css("canvas")).height > 300.0
+}

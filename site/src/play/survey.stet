@@ -1,0 +1,83 @@
+// The figures that the page shows.
+import fields
+import ../house/house { House }
+import ../house/plan { Room }
+import ../house/stoves { Setting }
+import ../house/weather
+import ../rules/grid
+import ../rules/mildew { fully_grown }
+
+// `dew` is in milliliters. `mildew` is a percentage of a wall that's black all over. The stairs
+// have no stove and no vent.
+pub data RoomSurvey {
+  room: Room,
+  title: Text,
+  celsius: Int,
+  dew: Int,
+  mildew: Int,
+  stove: Setting?,
+  is_vented: Bool,
+}
+
+pub RoomSurvey is fields.Fields
+
+// `came_from` has an amount for each Source, and `went_to` has the air's, the walls' and what was
+// vented. They're in tenths of a liter.
+pub data Survey {
+  minute: Size,
+  outdoor_celsius: Int,
+  coal_kilograms: Int,
+  spare_quilts: Int,
+  shivering: Int,
+  came_from: List<Int>,
+  went_to: List<Int>,
+  rooms: List<RoomSurvey>,
+}
+
+pub fn Survey.new(house: House) -> Survey {
+  claim result.came_from.sum() == result.went_to.sum()
+
+  water = house.moisture
+  Survey {
+    minute: house.minute,
+    outdoor_celsius: whole_degrees(weather.at(house.minute).temperature),
+    coal_kilograms: house.coal.left.ceil_div(1000),
+    spare_quilts: house.fittings.quilts.spare,
+    shivering: house.residents.count(resident => resident.is_shivering),
+    came_from: in_tenths_of_liters(water.released),
+    went_to: in_tenths_of_liters([water.vapor.sum(), water.dew.sum(), water.vented]),
+    rooms: Room.all.map(room => survey_room(house, room)),
+  }
+}
+
+fn survey_room(house: House, room: Room) -> RoomSurvey {
+  RoomSurvey {
+    room,
+    title: room.title,
+    celsius: whole_degrees(house.air.mean_temperature(room)),
+    dew: room.cells().sum(cell => house.moisture.dew[cell]).ceil_div(1_000_000),
+    mildew: mildew_percent(house, room.cells()),
+    stove: house.fittings.stoves.first_where(stove => stove.room == room)?.setting,
+    is_vented: plan.find_opening(room, :vent) is some(vent) and house.fittings.open[vent],
+  }
+}
+
+// This rounds up, so that only a spotless wall shows as 0.
+pub fn mildew_percent(house: House, cells: [grid.Cell]) -> Int {
+  (cells.sum(cell => Int(house.mildew[cell].growth)) * 100).ceil_div(cells.size * fully_grown)
+}
+
+pub fn whole_degrees(celsius: F64) -> Int { celsius.round().to_int_clamped(-99, 99) }
+
+const tenth_of_liter = 100_000_000
+
+// The last amount takes up what the others lose by being rounded down, so both sides of the
+// accounts still add up to the same total.
+fn in_tenths_of_liters(micrograms: [Size]) -> List<Int> {
+  require micrograms.size > 0
+  claim result.size == micrograms.size and result.sum() == micrograms.sum() / tenth_of_liter
+
+  var tenths = micrograms[..micrograms.size - 1].map(amount => Int(amount) / tenth_of_liter)
+  tenths.push(micrograms.sum() / tenth_of_liter - tenths.sum())
+  tenths
+}
