@@ -17,6 +17,15 @@ main { height: 100dvh; display: grid; grid-template: 100% / 1fr var(--panel-widt
 .picture { grid-area: 1 / 1; position: relative; min-width: 0; overflow: hidden; background: #1b2440; }
 .picture canvas { position: absolute; inset: 0; width: 100%; height: 100%; touch-action: none; }
 .picture .alert { position: absolute; inset: 45% 2rem auto; }
+.cursor-pointer { cursor: pointer; }
+.cursor-grab { cursor: grab; }
+.cursor-crosshair { cursor: crosshair; }
+
+.note {
+  position: absolute; top: 12rem; right: 0.75rem; width: 18.5rem; padding: 0.55rem 0.8rem; pointer-events: none;
+  border-radius: 0.7rem; font-size: 0.85rem; line-height: 1.4; color: #fbf3e0; background: #241812d9;
+}
+.note p { margin: 0; color: #e4d6bc; }
 
 .toolbox {
   grid-area: 1 / 1; place-self: start end; z-index: 1; display: grid; gap: 0.5rem;
@@ -66,6 +75,7 @@ main { height: 100dvh; display: grid; grid-template: 100% / 1fr var(--panel-widt
 
 .panel .rooms { --row-background: var(--paper); border: 0; border-radius: 0; background: none; font-size: 0.82rem; }
 .panel .rooms :is(th, td) { height: 1.7rem; padding: 0 0.25rem; white-space: nowrap; background: var(--paper); border-color: var(--rule); }
+.room { display: block; cursor: default; }
 .wet { color: #1f5ca8; font-weight: 600; }
 .moldy { color: #4a6412; font-weight: 600; }
 .switch { display: inline-grid; place-items: center; width: 1.5rem; height: 1.5rem; vertical-align: middle; border-radius: 0.3rem; color: #a09580; }
@@ -78,6 +88,7 @@ main { height: 100dvh; display: grid; grid-template: 100% / 1fr var(--panel-widt
 @media (max-width: 56rem) {
   main { height: auto; display: block; }
   .picture { height: min(89vw, 75dvh); }
+  .note { top: 0.4rem; right: 0.4rem; width: 40%; padding: 0.3rem 0.5rem; font-size: 0.7rem; }
   .toolbox { width: auto; margin: 0; border-radius: 0; box-shadow: none; }
   .panel { border-left: 0; overflow: visible; }
 }

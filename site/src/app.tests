@@ -85,6 +85,7 @@ test "dew beads behind a wardrobe, and two days later mildew has blackened the w
   tab = open_house()
   point_at(tab, 4.5, 46)
   look(tab)
+  expect tab.texts(css(".note b")) == ["Wardrobe"]
   corner = colors_around(tab, 4.5, 43)
   expect corner.count(color => color.b > color.r) >= 12
   expect colors_around(tab, 13, 43.5).count(color => color.b > color.r) == 0
@@ -134,6 +135,16 @@ test "a wardrobe can be dragged, a vent opened and a stove put out" {
   expect not is_green(color_at(tab, 35.5, 24.5)) and is_green(color_at(tab, 28.6, 20))
   expect brightness(color_at(tab, 66.45, 51.05)) < 80
   expect brightness(color_at(tab, 27, 46.9)) < 50
+
+  point_at(tab, 27, 46.5)
+  wait(250ms)
+  expect tab.texts(css(".note"))
+    == ["Bathroom: stove out It's burning 0.0 kg an hour. Click to light it."]
+
+  expect brightness(color_at(tab, 37, 23.5)) < 200
+  tab.hover(css(".room", text: "Parlor"))
+  look(tab)
+  expect brightness(color_at(tab, 37, 23.5)) > 215 and tab.count(css(".note")) == 0
 }
 
 test "quilts show where they're hung, and come down again" {

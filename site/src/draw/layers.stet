@@ -20,12 +20,14 @@ pub fn hangings(house: House) -> Sketch {
   sketch
 }
 
-// The wardrobe under the hand turns to glass, to show what's growing behind it.
+// The wardrobe under the hand turns to glass, to show what's growing behind it. They all do while
+// the player is quilting.
 pub fn wardrobes(game: Game) -> Sketch {
   var sketch = Sketch {}
   pointed_at = game.hand.target(game.house.fittings)
   for i, center in game.motion.wardrobes {
-    sketch.alpha = if pointed_at == :wardrobe(i) and game.hand.held is none { 0.12 } else { 1 }
+    is_looked_into = pointed_at == :wardrobe(i) and game.hand.held is none
+    sketch.alpha = if is_looked_into or game.hand.tool != :hand { 0.12 } else { 1 }
     fixtures.add_wardrobe(edit sketch, center, i)
   }
 

@@ -1,12 +1,13 @@
-// Shows what the hand is about to work on.
+// Shows what the hand is about to work on, and which room a row of the table is about.
 import shading { Vec2, vec2 }
 import ../house/fittings { Fittings }
-import ../house/plan { Area }
+import ../house/plan { Area, Room }
 import ../play/hand { Hand }
 import ./sketch { Sketch, both_sides }
 
-pub fn sketch(hand: Hand, furnishings: Fittings) -> Sketch {
+pub fn sketch(hand: Hand, furnishings: Fittings, picked_out: Room?) -> Sketch {
   var marks = Sketch {}
+  if picked_out is some(room) { add_border(edit marks, room) }
   if hand.target(furnishings) is some(target) { add_brackets(edit marks, target.area(furnishings)) }
   if hand.tool != :hand and hand.at is some(at) {
     marks.alpha = 0.5
@@ -26,6 +27,18 @@ pub fn sketch(hand: Hand, furnishings: Fittings) -> Sketch {
   marks
 }
 
+// A dash runs along each side of a cell that's on the edge of the room.
+fn add_border(edit marks: Sketch, room: Room) {
+  for cell in room.cells() {
+    for outward in [vec2(1, 0), vec2(-1, 0), vec2(0, 1), vec2(0, -1)] {
+      if plan.room_under(plan.center_of(cell) + outward) == room { continue }
+      side = plan.center_of(cell) + outward * 0.5
+      along = outward.perpendicular() * 0.25
+      add_stroke(edit marks, side - along, side + along)
+    }
+  }
+}
+
 fn add_brackets(edit marks: Sketch, area: Area) {
   marks.move_to(area.center())
   for x in both_sides {
@@ -39,6 +52,6 @@ fn add_brackets(edit marks: Sketch, area: Area) {
 
 // A dark edge keeps a light stroke visible on any wall.
 fn add_stroke(edit marks: Sketch, from: Vec2, to: Vec2) {
-  marks.line(from, to, 0.19, 0x2a1a10, finish: :glow)
-  marks.line(from, to, 0.11, 0xfff2b8, finish: :glow)
+  marks.line(from, to, 0.24, 0x2a1a10, finish: :glow)
+  marks.line(from, to, 0.15, 0xfff2b8, finish: :glow)
 }

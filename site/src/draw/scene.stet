@@ -4,7 +4,7 @@ import graphics { Frame, RenderPass, Texture }
 import shading { Rgba, Vec2, black, transparent, white }
 import ../house/boot
 import ../house/weather
-import ../play/game { Game }
+import ../play/game { Choices, Game }
 import ./damp
 import ./fields { Fields }
 import ./layers
@@ -21,9 +21,9 @@ import ./trimmings
 // What the passes before the last one have worked out.
 data Scene { stage: Stage, light: Texture, fields: Fields }
 
-pub fn draw(canvas: HTMLCanvasElement, game: Game, lens: Lens) {
+pub fn draw(canvas: HTMLCanvasElement, game: Game, choices: Choices) {
   var frame = Frame.new(canvas)
-  (house, motion) = (game.house, game.motion)
+  (house, motion, lens) = (game.house, game.motion, choices.lens)
   (hour, snowfall) = (weather.hour_of(house.minute), weather.at(house.minute).snowfall)
   now = Stage(game.viewport.camera(), frame.height, F32(motion.seconds), F32(hour), F32(snowfall))
   scene = Scene {
@@ -47,7 +47,7 @@ pub fn draw(canvas: HTMLCanvasElement, game: Game, lens: Lens) {
     leather.draw(edit pass, now)
     scene.draw_outdoors(edit pass, layers.exterior(house, motion))
     scene.draw_indoors(edit pass, motion.motes.sketch(motion.progress, mote_brightness(now, lens)))
-    scene.draw_indoors(edit pass, pointing.sketch(game.hand, house.fittings))
+    scene.draw_indoors(edit pass, pointing.sketch(game.hand, house.fittings, choices.picked_out))
     sky.draw_ground(edit pass, now)
   })
 }

@@ -97,10 +97,20 @@ view Rooms(rooms: List<RoomSurvey>) {
         "dew" => <span class.wet={row.dew >= 200}>"{row.dew} ml"</span>
         "mildew" => <span class.moldy={row.mildew >= 20}>"{row.mildew}%"</span>
         "actions" => <Switches row={row}/>
-        else => "{row.title}"
+        else => <RoomName row={row}/>
       }
     }
   </data_table.Table>
+}
+
+view RoomName(row: RoomSurvey) {
+  <span
+    class="room"
+    on.pointerenter={session.pick_out(row.room)}
+    on.pointerleave={session.pick_out(none)}
+  >
+    {row.title}
+  </span>
 }
 
 view Switches(row: RoomSurvey) {

@@ -3,6 +3,7 @@ import browser
 import shading { Vec2, vec2 }
 import extra/gestures
 import extra/zoomable/buttons
+import ../play/probe { Note }
 import ../play/viewport { most_zoom }
 import ./session { send }
 
@@ -24,6 +25,7 @@ pub view Picture() {
 
   <div class="picture">
     <canvas
+      class="cursor-{(session.note?.cursor else :plain).name}"
       role="img"
       aria-label="A tall house in the shape of a boot, cut away to show its rooms."
       on.mount={session.show_on(element)}
@@ -37,6 +39,7 @@ pub view Picture() {
       on.pointerleave={send(:leave)}
       on.wheel.prevent={send(:gesture(gestures.wheel(event, always_zooms: true)))}
     ></canvas>
+    if session.note is some(note) { <NoteCard note={note}/> }
     <buttons.Buttons
       can_zoom_in={session.zoom < most_zoom}
       can_zoom_out={session.zoom > 1.0}
@@ -45,5 +48,13 @@ pub view Picture() {
     if session.has_gpu == false {
       <p class="alert">"This page needs WebGPU to draw the house."</p>
     }
+  </div>
+}
+
+// The card stays up in the sky, where it hides none of the house.
+view NoteCard(note: Note) {
+  <div class="note">
+    <b>{note.title}</b>
+    for i, line in note.lines key i { <p>{line}</p> }
   </div>
 }

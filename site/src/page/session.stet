@@ -7,8 +7,10 @@ import shading { vec2 }
 import extra/gestures
 import ../draw/lenses { Lens }
 import ../draw/scene
+import ../house/plan { Room }
 import ../play/game { Choices, Game, Input, Speed }
 import ../play/hand { Tool }
+import ../play/probe { Note }
 import ../play/survey { Survey }
 
 // A hidden tab gets no frames, and a slow one few, so a frame counts for no more than this.
@@ -20,6 +22,7 @@ const survey_milliseconds = 240.0
 pub var has_gpu: Bool? = none
 pub var choices = Choices {}
 pub var survey: Survey? = none
+pub var note: Note? = none
 pub var zoom = 1.0
 var screen: HTMLCanvasElement? = none
 var inputs: List<Input> = []
@@ -28,6 +31,7 @@ pub fn show_on(canvas: HTMLCanvasElement) { @screen = canvas }
 pub fn send(input: Input) { @inputs.push(input) }
 pub fn choose_tool(tool: Tool) { @choices.tool = tool }
 pub fn choose_lens(lens: Lens) { @choices.lens = lens }
+pub fn pick_out(room: Room?) { @choices.picked_out = room }
 pub fn choose_speed(speed: Speed) { @choices.speed = speed }
 
 // Zooms about the middle of the canvas.
@@ -69,10 +73,11 @@ task play {
     }
 
     last_frame = now
+    @note = probe.note_for(game.house, game.hand)
     @zoom = game.viewport.zoom.scale
     if @has_gpu == true {
       graphics.resize_to_display(canvas)
-      scene.draw(canvas, game, @choices.lens)
+      scene.draw(canvas, game, @choices)
     }
   }
 }

@@ -18,8 +18,14 @@ pub table Speed | title: Str | minutes_per_second: F64 {
   fast          | "Hurry"    | 120.0
 }
 
-// What the player has chosen in the toolbox.
-pub data Choices { tool: Tool = :hand, speed: Speed = :usual, lens: Lens = :house }
+// What the player has chosen in the toolbox. `picked_out` is the room whose row is under the
+// pointer.
+pub data Choices {
+  tool: Tool = :hand,
+  speed: Speed = :usual,
+  lens: Lens = :house,
+  picked_out: Room? = none,
+}
 
 // Something that the player did. Places are in the canvas's pixels.
 pub type Input =

@@ -1,0 +1,89 @@
+// Says what's under the hand: a thing to work on, or the state of the wall.
+import ../house/house { House }
+import ../house/plan { Opening }
+import ../house/stoves { Stove }
+import ../rules/grid { Cell }
+import ../rules/mildew { fully_grown, spell_needed }
+import ../rules/saturation { Tenths }
+import ./hand { Hand, Target }
+
+pub type Cursor = plain | pointer | grab | crosshair
+
+pub data Note { title: Text, lines: List<Text>, cursor: Cursor }
+
+pub fn note_for(house: House, hand: Hand) -> Note? {
+  if hand.target(house.fittings) is some(target) { return describe_target(house, target) }
+  cell = try plan.cell_under(try hand.at)
+  room = try plan.room_at(cell)
+  Note {
+    title: room.title,
+    lines: describe_wall(house, cell),
+    cursor: if hand.tool == :hand { :plain } else { :crosshair },
+  }
+}
+
+fn describe_target(house: House, target: Target) -> Note {
+  match target {
+    :opening(i) => describe_opening(plan.openings[i], house.fittings.open[i])
+    :stove(i) => describe_stove(house.fittings.stoves[i])
+    :wardrobe(_) => Note {
+      title: "Wardrobe",
+      lines: ["It keeps the warmth off the wall, but not the vapor.", "Drag it to any room."],
+      cursor: :grab,
+    }
+  }
+}
+
+fn describe_opening(opening: Opening, is_open: Bool) -> Note {
+  purpose = match opening.kind {
+    :door | :trapdoor => "It shares warmth and vapor with the next room."
+    :grate => "It shares warmth and vapor with the room above."
+    :vent => "It swaps damp air for dry, and warm for cold."
+  }
+
+  (state, action) = if is_open { ("open", "shut") } else { ("shut", "open") }
+  Note {
+    title: "{opening.room.title}: {opening.kind.name} {state}",
+    lines: [purpose, "Click to {action} it."],
+    cursor: :pointer,
+  }
+}
+
+fn describe_stove(stove: Stove) -> Note {
+  action = match stove.setting.next() {
+    :out => "put it out"
+    :low => "light it"
+    :high => "turn it up"
+  }
+
+  burning = "It's burning {(F64(stove.burning) * 0.06).to_fixed(1)} kg an hour."
+  Note {
+    title: "{stove.room.title}: stove {stove.setting.name}",
+    lines: [burning, "Click to {action}."],
+    cursor: :pointer,
+  }
+}
+
+fn describe_wall(house: House, cell: Cell) -> List<Text> {
+  surface = if plan.is_glass(cell) { "Glass" } else { "Wall" }
+  dew_point = saturation.dew_point(house.moisture.vapor[cell])
+  var lines: List<Text> = [
+    "{surface} {degrees(house.surface(cell))}, dew point {degrees(dew_point)}",
+    describe_damp(house, cell, is_too_cold: house.surface(cell) < dew_point),
+  ]
+
+  growth = Int(house.mildew[cell].growth)
+  if growth > 0 { lines.push("Mildew {(growth * 100).ceil_div(fully_grown)}%") }
+  lines
+}
+
+fn describe_damp(house: House, cell: Cell, is_too_cold: Bool = false) -> Text {
+  if house.moisture.dew[cell] == 0 { return "Dry" }
+  change = if is_too_cold { "Dew is forming" } else { "Drying" }
+  spell = house.mildew[cell].spell
+  if plan.is_glass(cell) { return change }
+  if spell == spell_needed { return "{change}. Damp for over {spell_needed / 60} hours" }
+  "{change}. Damp for {spell / 60} of the {spell_needed / 60} hours that mildew needs"
+}
+
+fn degrees(temperature: Tenths) -> Text { "{(F64(temperature) / 10.0).to_fixed(1)}°C" }
