@@ -57,6 +57,7 @@ main { height: 100dvh; display: grid; grid-template: 100% / 1fr var(--panel-widt
 
 :where(.bar) { display: flex; height: 0.55rem; border-radius: 0.3rem; overflow: hidden; background: var(--rule); }
 .bar i { background: var(--part); }
+.outlook { flex: 1; }
 .fuel { --part: #35323a; }
 .account { display: grid; gap: 0.25rem; }
 .account dl { display: grid; grid-template-columns: repeat(4, 1fr); margin: 0; font-size: 0.78rem; line-height: 1.25; }
@@ -76,6 +77,9 @@ main { height: 100dvh; display: grid; grid-template: 100% / 1fr var(--panel-widt
 .panel .rooms { --row-background: var(--paper); border: 0; border-radius: 0; background: none; font-size: 0.82rem; }
 .panel .rooms :is(th, td) { height: 1.7rem; padding: 0 0.25rem; white-space: nowrap; background: var(--paper); border-color: var(--rule); }
 .room { display: block; cursor: default; }
+.trend svg { width: 0.8rem; height: 0.8rem; stroke-width: 3; }
+.trend.wetter { color: #b5381a; }
+.trend.drier { color: #2c7a58; }
 .wet { color: #1f5ca8; font-weight: 600; }
 .moldy { color: #4a6412; font-weight: 600; }
 .switch { display: inline-grid; place-items: center; width: 1.5rem; height: 1.5rem; vertical-align: middle; border-radius: 0.3rem; color: #a09580; }
@@ -84,6 +88,8 @@ main { height: 100dvh; display: grid; grid-template: 100% / 1fr var(--panel-widt
 .switch.stove-high { color: #c23a14; }
 .switch.stove-high svg { fill: #ffae3d; }
 .switch[aria-pressed="true"] { color: white; background: #3f8a76; }
+
+.toasts { --toasts-inset: auto 0.75rem 0.75rem auto; width: 22rem; max-width: calc(100vw - 1.5rem); }
 
 @media (max-width: 56rem) {
   main { height: auto; display: block; }

@@ -1,4 +1,5 @@
 // The page: a picture of the house, with tools over it and figures beside it.
+import widgets/toasts { ToastList }
 import widgets/tooltips { Tooltips }
 import ./page/panel { Panel }
 import ./page/picture { Picture }
@@ -9,6 +10,7 @@ view Page() {
     <Picture/>
     <Toolbox/>
     <Panel/>
+    <ToastList/>
     <Tooltips/>
   </main>
 }

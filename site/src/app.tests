@@ -1,10 +1,7 @@
-import shading { vec2 }
 import test_tabs { BrowserTab, TestColor, css, open_blank_tab, wait }
-import ./play/viewport { Viewport }
+import ./page/steps { canvas, click_at, drag, pixel_of, point_at }
 
 with test_tabs
-
-const canvas = css("canvas")
 
 // Opens the page with a GPU, which draws only when a test calls `look`, since it's slow.
 fn open_house() -> BrowserTab {
@@ -21,15 +18,6 @@ fn look(tab: BrowserTab) {
   tab.set_gpu_drawing(true)
   wait(250ms)
   tab.set_gpu_drawing(false)
-}
-
-// The canvas's pixel for a place in the house.
-fn pixel_of(tab: BrowserTab, x: F32, y: F32) -> (F64, F64) {
-  box = tab.bounding_box(canvas)
-  size = vec2(F32(box.width), F32(box.height))
-  camera = Viewport { size }.camera()
-  pixel = (vec2(x, y) - camera.top_left) / camera.size * size
-  (F64(pixel.x), F64(pixel.y))
 }
 
 fn color_at(tab: BrowserTab, x: F32, y: F32) -> TestColor {
@@ -98,24 +86,6 @@ test "dew beads behind a wardrobe, and two days later mildew has blackened the w
   look(tab)
   expect colors_around(tab, 4.5, 43).count(color => brightness(color) < 90) >= 12
   expect colors_around(tab, 28, 41).all(color => brightness(color) > 150)
-}
-
-fn point_at(tab: BrowserTab, x: F32, y: F32) {
-  (column, row) = pixel_of(tab, x, y)
-  tab.point_at(canvas, column, row)
-}
-
-fn click_at(tab: BrowserTab, x: F32, y: F32) {
-  point_at(tab, x, y)
-  tab.pointer_down()
-  tab.pointer_up()
-}
-
-fn drag(tab: BrowserTab, y: F32, from_x: F32, to_x: F32) {
-  point_at(tab, from_x, y)
-  tab.pointer_down()
-  point_at(tab, to_x, y)
-  tab.pointer_up()
 }
 
 fn is_green(color: TestColor) -> Bool { color.g > color.r + 10 and brightness(color) < 150 }

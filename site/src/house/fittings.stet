@@ -1,6 +1,6 @@
 // All that the player can change: the doors, grates and vents, the stoves, the wardrobes and the
 // quilts.
-import shading { Vec2 }
+import shading { Vec2, vec2 }
 import ../rules/grid { Cell }
 import ../rules/stores { Quilts }
 import ./plan { Area, Room }
@@ -44,6 +44,27 @@ fn wardrobe_in(room: Room, column: Int) -> Area {
 }
 
 pub fn Fittings.toggle(edit self, opening: Size) { @open[opening] = not @open[opening] }
+
+pub fn Fittings.is_open(self, room: Room, kind: plan.Kind) -> Bool {
+  plan.find_opening(room, kind) is some(opening) and @open[opening]
+}
+
+// Whether air can rise from one room to another, by the grate between them or by the stairs.
+pub fn Fittings.leads_up(self, from: Room, to: Room) -> Bool {
+  if plan.find_opening(from, :grate) is some(grate) and @open[grate] {
+    if plan.room_under(plan.openings[grate].area.center() - vec2(0, 1)) == to { return true }
+  }
+
+  to.area.bottom < from.area.bottom and @opens_on_stairs(from) and @opens_on_stairs(to)
+}
+
+fn Fittings.opens_on_stairs(self, room: Room) -> Bool {
+  match room {
+    :attic => @is_open(:attic, :trapdoor)
+    :toe => @is_open(:toe, :door) and @is_open(:kitchen, :door)
+    else => @is_open(room, :door)
+  }
+}
 
 pub fn Fittings.turn_stove(edit self, stove: Size) {
   @stoves[stove].setting = @stoves[stove].setting.next()

@@ -1,5 +1,3 @@
-import shading { vec2 }
-
 test "a wardrobe goes where it's put, even in another room" {
   var fittings = Fittings()
   fittings.move_wardrobe(0, vec2(30.5, 52))

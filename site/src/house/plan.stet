@@ -54,6 +54,11 @@ pub table Room | title: Str      | area: Area {
   stairs       | "Stairs"        | Area(18, 16, 4, 43)
 }
 
+// Its name in the middle of a sentence.
+pub fn Room.phrase(self) -> Text {
+  if self is :aglets | :brogues | :welts { @title } else { @title.lower_ascii() }
+}
+
 pub fn Room.floor(self) -> F32 { F32(@area.bottom) }
 
 // Every room but the stairs has a stove and a vent.

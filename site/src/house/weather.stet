@@ -9,6 +9,9 @@ pub const day_count = 10
 const mean_temperatures: [F64; day_count + 1] = [-2, -2, -1, -4, -2, 0, -6, -10, -7, -1, 6]
 const snowfalls: [F64; day_count + 1] = [0.3, 0.4, 0.1, 0.7, 0, 0.5, 1, 0.6, 0, 0.1, 0]
 
+// The coldest of those midnights.
+pub const cold_snap_minute = 7 * day_minutes
+
 // `vapor` is what a cell of outdoor air holds, in micrograms. `snowfall` runs from 0.0 to 1.0.
 pub data Weather { temperature: F64, vapor: F64, snowfall: F64 }
 

@@ -49,12 +49,25 @@ view Today(survey: Survey) {
       <Speeds/>
     </div>
     <div class="line coal">
-      <h2>"Coal"</h2><span>"{survey.coal_kilograms.with_commas()} kg"</span>
+      <h2>"Coal"</h2>
+      <small
+        class="outlook"
+        class.danger={survey.coal_kilograms == 0 or survey.last_day_of_coal is not none}
+      >
+        {coal_outlook(survey)}
+      </small>
+      <span>"{survey.coal_kilograms.with_commas()} kg"</span>
     </div>
     <div class="bar">
       <i class="fuel" style.width="{survey.coal_kilograms * 100_000 / winter_coal_grams}%"></i>
     </div>
   </section>
+}
+
+fn coal_outlook(survey: Survey) -> Text {
+  if survey.coal_kilograms == 0 { return "all gone" }
+  day = survey.last_day_of_coal else return "will last, at this rate"
+  "gone on day {day}, at this rate"
 }
 
 fn clock_time(minute: Size) -> Text {
@@ -80,10 +93,10 @@ view Account(title: Str, labels: [Text], tenths: [Int], kind: Literal) {
 }
 
 const columns: List<data_table.Column> = [
-  data_table.column("title", "Room", width: 104),
+  data_table.column("title", "Room", width: 100),
   data_table.column("celsius", "°C", width: 48, numeric: true),
-  data_table.column("dew", "Dew", width: 62, numeric: true),
-  data_table.column("mildew", "Mildew", width: 66, numeric: true),
+  data_table.column("dew", "Dew", width: 74, numeric: true),
+  data_table.column("mildew", "Mildew", width: 62, numeric: true),
   data_table.actions_column("Stove and vent"),
 ]
 
@@ -94,7 +107,7 @@ view Rooms(rooms: List<RoomSurvey>) {
     view cell(row, field) {
       match field {
         "celsius" => "{row.celsius}"
-        "dew" => <span class.wet={row.dew >= 200}>"{row.dew} ml"</span>
+        "dew" => <Dew row={row}/>
         "mildew" => <span class.moldy={row.mildew >= 20}>"{row.mildew}%"</span>
         "actions" => <Switches row={row}/>
         else => <RoomName row={row}/>
@@ -111,6 +124,20 @@ view RoomName(row: RoomSurvey) {
   >
     {row.title}
   </span>
+}
+
+view Dew(row: RoomSurvey) {
+  if row.trend != :steady {
+    <span
+      class="trend {row.trend.name}"
+      role="img"
+      aria-label="{row.trend.name} than yesterday"
+      data-tip="More of the wall is {if row.trend == :wetter { "wet" } else { "dry" }} than yesterday"
+    >
+      <Icon name={if row.trend == :wetter { icons.arrow_up } else { icons.arrow_down }}/>
+    </span>
+  }
+  <span class.wet={row.dew >= 200}>"{row.dew} ml"</span>
 }
 
 view Switches(row: RoomSurvey) {

@@ -1,15 +1,8 @@
-import test_tabs { BrowserTab, css, open_blank_tab, wait }
+import test_tabs { BrowserTab, becomes_true, css, in_row, wait }
+import ../house/plan
+import ./steps { click_at, open_page }
 
 with test_tabs
-
-// The game runs without a GPU too, and much more quickly.
-pub fn open_page() -> BrowserTab {
-  tab = open_blank_tab()
-  tab.set_frame_rate(4)
-  tab.visit("/")
-  wait(500ms)
-  tab
-}
 
 fn tenths_in(tab: BrowserTab, selector: Str) -> List<Int> {
   tab.texts(css(selector))
@@ -61,4 +54,28 @@ test "the page fits a phone" {
   tab.resize(390, 800)
   expect not tab.overflows_horizontally(css("html"))
   expect tab.bounding_box(css("canvas")).height > 300.0
+}
+
+test "opening the washhouse's grate is reported to have moved the damp upstairs" {
+  set_time_limit(2m)
+  tab = open_page()
+  tab.click("Hurry")
+  expect becomes_true(4s, () => tab.has_text(css("body"), "The first mildew has appeared"))
+  wait(18s)
+  expect not tab.has_text(css("body"), "The washhouse is drier")
+
+  click_at(tab, 8, 48.5)
+  news = "The washhouse is drier than yesterday, but upstairs the Welts' room is wetter."
+  expect becomes_true(18s, () => tab.has_text(css("body"), news))
+  expect tab.is_visible(in_row("Washhouse", css(".drier")))
+  expect tab.is_visible(in_row("Welts' room", css(".wetter")))
+}
+
+test "with every vent open, the panel warns that the coal won't last" {
+  tab = open_page()
+  expect tab.texts(css(".outlook")) == ["will last, at this rate"]
+  for room in plan.living_rooms { tab.click("{room.title} vent") }
+  tab.click("Hurry")
+  wait(12s)
+  expect tab.texts(css(".outlook")) == ["gone on day 8, at this rate"]
 }

@@ -5,6 +5,7 @@ import gpu
 import graphics
 import shading { vec2 }
 import extra/gestures
+import widgets/toasts
 import ../draw/lenses { Lens }
 import ../draw/scene
 import ../house/plan { Room }
@@ -69,10 +70,11 @@ task play {
     done = replace(edit @inputs, [])
     game.advance(seconds, @choices, done)
     if now >= next_survey or done.any(input => input is not :move(_) | :gesture(_)) {
-      (@survey, next_survey) = (Survey(game.house), now + survey_milliseconds)
+      (@survey, next_survey) = (Survey(game.house, game.diary), now + survey_milliseconds)
     }
 
     last_frame = now
+    for news in game.take_news() { toasts.show(news, duration: 9s) }
     @note = probe.note_for(game.house, game.hand)
     @zoom = game.viewport.zoom.scale
     if @has_gpu == true {

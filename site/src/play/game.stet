@@ -5,6 +5,7 @@ import ../draw/lenses { Lens }
 import ../draw/motion { Motion }
 import ../house/house { House }
 import ../house/plan { Room }
+import ./diary { Diary, Entry }
 import ./hand { Hand, Tool }
 import ./viewport { Viewport }
 
@@ -42,7 +43,9 @@ pub type Game {
   pub readonly house: House,
   pub readonly motion: Motion,
   pub readonly hand: Hand,
+  pub readonly diary: Diary = Diary {},
   pub viewport: Viewport,
+  news: List<Text> = [],
   unspent: F64 = 0.0,
 }
 
@@ -100,4 +103,8 @@ fn Game.obey(edit self, input: Input) {
 fn Game.step(edit self) {
   @house.step()
   @motion.motes.step(@house)
+  if @house.minute % 60 == 0 { @news.append(@diary.record(Entry(@house), @house.fittings)) }
 }
+
+// Returns the news since this was last called.
+pub fn Game.take_news(edit self) -> List<Text> { replace(edit @news, []) }

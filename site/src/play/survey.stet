@@ -6,6 +6,7 @@ import ../house/stoves { Setting }
 import ../house/weather
 import ../rules/grid
 import ../rules/mildew { fully_grown }
+import ./diary { Diary, Trend }
 
 // `dew` is in milliliters. `mildew` is a percentage of a wall that's black all over. The stairs
 // have no stove and no vent.
@@ -14,6 +15,7 @@ pub data RoomSurvey {
   title: Text,
   celsius: Int,
   dew: Int,
+  trend: Trend,
   mildew: Int,
   stove: Setting?,
   is_vented: Bool,
@@ -27,6 +29,7 @@ pub data Survey {
   minute: Size,
   outdoor_celsius: Int,
   coal_kilograms: Int,
+  last_day_of_coal: Int?,
   spare_quilts: Int,
   shivering: Int,
   came_from: List<Int>,
@@ -34,7 +37,7 @@ pub data Survey {
   rooms: List<RoomSurvey>,
 }
 
-pub fn Survey.new(house: House) -> Survey {
+pub fn Survey.new(house: House, diary: Diary) -> Survey {
   claim result.came_from.sum() == result.went_to.sum()
 
   water = house.moisture
@@ -42,23 +45,25 @@ pub fn Survey.new(house: House) -> Survey {
     minute: house.minute,
     outdoor_celsius: whole_degrees(weather.at(house.minute).temperature),
     coal_kilograms: house.coal.left.ceil_div(1000),
+    last_day_of_coal: diary.last_day_of_coal(),
     spare_quilts: house.fittings.quilts.spare,
     shivering: house.residents.count(resident => resident.is_shivering),
     came_from: in_tenths_of_liters(water.released),
     went_to: in_tenths_of_liters([water.vapor.sum(), water.dew.sum(), water.vented]),
-    rooms: Room.all.map(room => survey_room(house, room)),
+    rooms: Room.all.map(room => survey_room(house, room, diary.trend(room))),
   }
 }
 
-fn survey_room(house: House, room: Room) -> RoomSurvey {
+fn survey_room(house: House, room: Room, trend: Trend) -> RoomSurvey {
   RoomSurvey {
     room,
     title: room.title,
     celsius: whole_degrees(house.air.mean_temperature(room)),
     dew: room.cells().sum(cell => house.moisture.dew[cell]).ceil_div(1_000_000),
+    trend,
     mildew: mildew_percent(house, room.cells()),
     stove: house.fittings.stoves.first_where(stove => stove.room == room)?.setting,
-    is_vented: plan.find_opening(room, :vent) is some(vent) and house.fittings.open[vent],
+    is_vented: house.fittings.is_open(room, :vent),
   }
 }
 

@@ -4,7 +4,7 @@ test in_tenths_of_liters {
 }
 
 test "a new house is dry and clean, with its first air all from the weather" {
-  survey = Survey(House())
+  survey = Survey(House(), Diary {})
   tenths = plan.air_cells.size * 47 / 1000
   expect survey.came_from == [0, 0, 0, tenths] and survey.went_to == [tenths, 0, 0]
   expect survey.coal_kilograms == 1400
@@ -16,7 +16,7 @@ test "a new house is dry and clean, with its first air all from the weather" {
 test "after a day, the washhouse is the wettest and the most mildewed room" {
   var house = House()
   for _ in 0..weather.day_minutes { house.step() }
-  rooms = Survey(house).rooms
+  rooms = Survey(house, Diary {}).rooms
   expect rooms.max_by(room => room.dew)?.room == :washhouse
   expect rooms.max_by(room => room.mildew)?.room == :washhouse
   expect 5 < rooms[Int(Room.washhouse)].mildew < 20

@@ -1,0 +1,41 @@
+// Steps that the page's tests share. Places are in the house's cells.
+import shading { vec2 }
+import test_tabs { BrowserTab, css, open_blank_tab, wait }
+import ../play/viewport { Viewport }
+
+pub const canvas = css("canvas")
+
+// The game runs without a GPU too, and much more quickly.
+pub fn open_page() -> BrowserTab {
+  tab = open_blank_tab()
+  tab.set_frame_rate(4)
+  tab.visit("/")
+  wait(500ms)
+  tab
+}
+
+pub fn pixel_of(tab: BrowserTab, x: F32, y: F32) -> (F64, F64) {
+  box = tab.bounding_box(canvas)
+  size = vec2(F32(box.width), F32(box.height))
+  camera = Viewport { size }.camera()
+  pixel = (vec2(x, y) - camera.top_left) / camera.size * size
+  (F64(pixel.x), F64(pixel.y))
+}
+
+pub fn point_at(tab: BrowserTab, x: F32, y: F32) {
+  (column, row) = pixel_of(tab, x, y)
+  tab.point_at(canvas, column, row)
+}
+
+pub fn click_at(tab: BrowserTab, x: F32, y: F32) {
+  point_at(tab, x, y)
+  tab.pointer_down()
+  tab.pointer_up()
+}
+
+pub fn drag(tab: BrowserTab, y: F32, from_x: F32, to_x: F32) {
+  point_at(tab, from_x, y)
+  tab.pointer_down()
+  point_at(tab, to_x, y)
+  tab.pointer_up()
+}
