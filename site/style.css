@@ -89,6 +89,11 @@ main { height: 100dvh; display: grid; grid-template: 100% / 1fr var(--panel-widt
 .switch.stove-high svg { fill: #ffae3d; }
 .switch[aria-pressed="true"] { color: white; background: #3f8a76; }
 
+.spring { background: var(--paper); }
+.spring h2 { margin: 0 0 1rem; font: bold 1.8rem var(--font-heading); color: #5a2c16; }
+.spring .stats { grid-template-columns: repeat(3, 1fr); }
+.again { position: fixed; left: 1rem; top: 1rem; z-index: 2; }
+
 .toasts { --toasts-inset: auto 0.75rem 0.75rem auto; width: 22rem; max-width: calc(100vw - 1.5rem); }
 
 @media (max-width: 56rem) {

@@ -3,6 +3,8 @@ import widgets/toasts { ToastList }
 import widgets/tooltips { Tooltips }
 import ./page/panel { Panel }
 import ./page/picture { Picture }
+import ./page/session
+import ./page/spring { Spring }
 import ./page/toolbox { Toolbox }
 
 view Page() {
@@ -10,6 +12,9 @@ view Page() {
     <Picture/>
     <Toolbox/>
     <Panel/>
+    if session.verdict is some(verdict) {
+      <Spring verdict={verdict} last_year={session.last_year}/>
+    }
     <ToastList/>
     <Tooltips/>
   </main>

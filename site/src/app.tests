@@ -68,7 +68,7 @@ test "the boot stands against the sky, with its rooms papered and furnished" {
   expect ceiling.any(color => color.r > 190 and color.b < 110)
 }
 
-test "dew beads behind a wardrobe, and two days later mildew has blackened the wall there" {
+test "dew beads behind a wardrobe, and three days later mildew has blackened the wall there" {
   set_time_limit(4m)
   tab = open_house()
   point_at(tab, 4.5, 46)
@@ -80,7 +80,7 @@ test "dew beads behind a wardrobe, and two days later mildew has blackened the w
   expect corner.all(color => brightness(color) > 90)
 
   tab.click("Hurry")
-  wait(23500ms)
+  wait(35500ms)
   tab.click("Pause")
   point_at(tab, 4.5, 46)
   look(tab)

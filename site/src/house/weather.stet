@@ -9,6 +9,9 @@ pub const day_count = 10
 const mean_temperatures: [F64; day_count + 1] = [-2, -2, -1, -4, -2, 0, -6, -10, -7, -1, 6]
 const snowfalls: [F64; day_count + 1] = [0.3, 0.4, 0.1, 0.7, 0, 0.5, 1, 0.6, 0, 0.1, 0]
 
+// A winter is over on the morning after its last day.
+pub const spring_minute = day_count * day_minutes + 9 * 60
+
 // The coldest of those midnights.
 pub const cold_snap_minute = 7 * day_minutes
 

@@ -38,9 +38,7 @@ view Today(survey: Survey) {
   <section aria-label="Today">
     <div class="line">
       <div>
-        <h2 class="date">
-          "Day {weather.day_of(survey.minute)} of {weather.day_count}, {clock_time(survey.minute)}"
-        </h2>
+        <h2 class="date">"{day_name(survey.minute)}, {clock_time(survey.minute)}"</h2>
         <small class="weather">
           "{survey.outdoor_celsius}°C outside"
           if survey.shivering > 0 { <b class="danger">", {survey.shivering} shivering"</b> }
@@ -70,6 +68,11 @@ fn coal_outlook(survey: Survey) -> Text {
   "gone on day {day}, at this rate"
 }
 
+fn day_name(minute: Size) -> Text {
+  day = weather.day_of(minute)
+  if day > weather.day_count { "Spring" } else { "Day {day} of {weather.day_count}" }
+}
+
 fn clock_time(minute: Size) -> Text {
   "{(minute / 60 % 24).zero_pad(2)}:{(minute % 60 / 10 * 10).zero_pad(2)}"
 }
@@ -93,10 +96,10 @@ view Account(title: Str, labels: [Text], tenths: [Int], kind: Literal) {
 }
 
 const columns: List<data_table.Column> = [
-  data_table.column("title", "Room", width: 100),
+  data_table.column("title", "Room", width: 98),
   data_table.column("celsius", "°C", width: 48, numeric: true),
-  data_table.column("dew", "Dew", width: 74, numeric: true),
-  data_table.column("mildew", "Mildew", width: 62, numeric: true),
+  data_table.column("dew", "Dew", width: 72, numeric: true),
+  data_table.column("mildew", "Mildew", width: 68, numeric: true),
   data_table.actions_column("Stove and vent"),
 ]
 

@@ -13,6 +13,7 @@ import ../play/game { Choices, Game, Input, Speed }
 import ../play/hand { Tool }
 import ../play/probe { Note }
 import ../play/survey { Survey }
+import ../play/verdict { Verdict }
 
 // A hidden tab gets no frames, and a slow one few, so a frame counts for no more than this.
 const longest_frame_seconds = 0.25
@@ -24,6 +25,8 @@ pub var has_gpu: Bool? = none
 pub var choices = Choices {}
 pub var survey: Survey? = none
 pub var note: Note? = none
+pub var verdict: Verdict? = none
+pub var last_year: Verdict? = none
 pub var zoom = 1.0
 var screen: HTMLCanvasElement? = none
 var inputs: List<Input> = []
@@ -66,20 +69,25 @@ task play {
     now = await Window.next_frame()
     canvas = @screen else continue
     game.viewport.size = vec2(F32(max(canvas.client_width, 1)), F32(max(canvas.client_height, 1)))
-    seconds = min((now - last_frame) / 1000.0, longest_frame_seconds)
     done = replace(edit @inputs, [])
-    game.advance(seconds, @choices, done)
+    game.advance(min((now - last_frame) / 1000.0, longest_frame_seconds), @choices, done)
+    last_frame = now
+
     if now >= next_survey or done.any(input => input is not :move(_) | :gesture(_)) {
       (@survey, next_survey) = (Survey(game.house, game.diary), now + survey_milliseconds)
     }
 
-    last_frame = now
-    for news in game.take_news() { toasts.show(news, duration: 9s) }
-    @note = probe.note_for(game.house, game.hand)
-    @zoom = game.viewport.zoom.scale
+    publish(edit game)
     if @has_gpu == true {
       graphics.resize_to_display(canvas)
       scene.draw(canvas, game, @choices)
     }
   }
+}
+
+fn publish(edit game: Game) {
+  for news in game.take_news() { toasts.show(news, duration: 9s) }
+  @note = probe.note_for(game.house, game.hand)
+  (@verdict, @last_year) = (game.verdict, game.last_year)
+  @zoom = game.viewport.zoom.scale
 }

@@ -2,11 +2,14 @@
 import shading { Vec2, vec2 }
 import extra/gestures
 import ../draw/lenses { Lens }
+import ../draw/motes { Motes }
 import ../draw/motion { Motion }
 import ../house/house { House }
 import ../house/plan { Room }
+import ../house/weather
 import ./diary { Diary, Entry }
 import ./hand { Hand, Tool }
+import ./verdict { Verdict }
 import ./viewport { Viewport }
 
 // The house runs this long unseen, so that the first picture has steam and dew in it.
@@ -37,13 +40,17 @@ pub type Input =
   | gesture(gestures.Motion)
   | turn_stove(Room)
   | toggle_vent(Room)
+  | next_winter
 
-// `unspent` is the part of the next minute that has passed.
+// `unspent` is the part of the next minute that has passed. The house stops once there's a
+// `verdict`.
 pub type Game {
   pub readonly house: House,
   pub readonly motion: Motion,
   pub readonly hand: Hand,
   pub readonly diary: Diary = Diary {},
+  pub readonly verdict: Verdict? = none,
+  pub readonly last_year: Verdict? = none,
   pub viewport: Viewport,
   news: List<Text> = [],
   unspent: F64 = 0.0,
@@ -57,9 +64,20 @@ pub fn Game.new() -> Game {
     viewport: Viewport { size: vec2(1, 1) },
   }
 
-  for _ in 0..head_start_minutes { game.step() }
-  game.motion.advance(game.house, 1.0)
+  game.get_ahead()
   game
+}
+
+fn Game.get_ahead(edit self) {
+  for _ in 0..head_start_minutes { @step() }
+  @motion.advance(@house, 1.0)
+}
+
+// The house starts clean, with a new heap of coal and with the fittings as they were left.
+fn Game.begin_next_winter(edit self) {
+  @last_year = @verdict.take() else return
+  (@house, @diary, @motion.motes) = (House(@house.fittings), Diary {}, Motes())
+  @get_ahead()
 }
 
 pub fn Game.advance(edit self, seconds: F64, choices: Choices, inputs: [Input]) {
@@ -73,7 +91,7 @@ pub fn Game.advance(edit self, seconds: F64, choices: Choices, inputs: [Input]) 
   }
 
   @motion.advance(@house, seconds)
-  @motion.progress = F32(@unspent)
+  @motion.progress = if @verdict is none { F32(@unspent) } else { 1 }
 }
 
 fn Game.obey(edit self, input: Input) {
@@ -84,6 +102,7 @@ fn Game.obey(edit self, input: Input) {
       @hand.let_go()
       if is_tap { @hand.tap(edit @house.fittings) }
     }
+    :next_winter => @begin_next_winter()
     :leave => @hand.leave()
     :gesture(gesture) => {
       // A second finger means a pinch, whatever the first was doing.
@@ -101,9 +120,11 @@ fn Game.obey(edit self, input: Input) {
 }
 
 fn Game.step(edit self) {
+  if @verdict is not none { return }
   @house.step()
   @motion.motes.step(@house)
   if @house.minute % 60 == 0 { @news.append(@diary.record(Entry(@house), @house.fittings)) }
+  if @house.minute == weather.spring_minute { @verdict = Verdict(@house) }
 }
 
 // Returns the news since this was last called.

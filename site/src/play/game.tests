@@ -29,3 +29,20 @@ test "each speed runs the house at its own rate" {
     expect game.house.minute == before + minutes
   }
 }
+
+test "the house stops in spring, and the next winter keeps only the player's changes" {
+  set_time_limit(2m)
+  var game = Game()
+  game.advance(0.0, Choices {}, [:toggle_vent(:washhouse), :next_winter])
+  expect game.last_year is none and game.house.fittings.is_open(:washhouse, :vent)
+
+  game.advance(150.0, Choices { speed: :fast }, [])
+  expect game.house.minute == weather.spring_minute
+  verdict = game.verdict else panic("it's still winter")
+
+  game.advance(0.0, Choices {}, [:next_winter])
+  expect game.verdict is none and game.last_year == verdict
+  expect game.house.minute == Game().house.minute and game.house.coal.burned < 30_000
+  expect game.house.fittings.is_open(:washhouse, :vent)
+  expect game.house.mildew.all(patch => patch.growth == 0)
+}

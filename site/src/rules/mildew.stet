@@ -4,7 +4,7 @@
 pub const spell_needed = 8 * 60
 
 // It takes this many more damp minutes for a patch to turn black.
-pub const fully_grown = 3 * 24 * 60
+pub const fully_grown = 5 * 24 * 60
 
 // `spell` counts the minutes since the wall was last dry, up to the number that's needed.
 pub type Patch {

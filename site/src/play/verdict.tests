@@ -1,0 +1,54 @@
+import shading { vec2 }
+import ../house/fittings { Fittings }
+import ../house/weather
+
+fn winter_with(take fittings: Fittings) -> Verdict {
+  var house = House(fittings)
+  while house.minute < weather.spring_minute { house.step() }
+  Verdict(house)
+}
+
+fn open(edit fittings: Fittings, kind: plan.Kind, rooms: [Room]) {
+  for room in rooms {
+    fittings.toggle(plan.find_opening(room, kind) else panic("there's none"))
+  }
+}
+
+test "left alone, the coal only just lasts, and the house is black with mildew" {
+  set_time_limit(2m)
+  verdict = winter_with(Fittings())
+  expect verdict.headline() == "Warm, but black with mildew" and verdict.worst_room == :washhouse
+  expect 0 < verdict.coal_kilograms < 100
+}
+
+test "opening every vent burns the coal too soon" {
+  set_time_limit(2m)
+  var fittings = Fittings()
+  open(edit fittings, :vent, plan.living_rooms)
+  verdict = winter_with(fittings)
+  expect verdict.headline() == "Cold and clammy" and verdict.coal_kilograms == 0
+}
+
+test "with some care, the house can be kept both warm and dry" {
+  set_time_limit(2m)
+  var fittings = Fittings()
+  for edit stove in fittings.stoves { stove.setting = :low }
+  open(edit fittings, :vent, [:washhouse, :bathroom, :parlor, :attic])
+  open(edit fittings, :door, [:aglets, :brogues, :nursery, :welts, :toe])
+  for i, at in [
+    vec2(15, 22), vec2(24, 22), vec2(15, 33), vec2(24, 33), vec2(15, 44), vec2(53, 55),
+  ] {
+    fittings.move_wardrobe(i, at)
+  }
+
+  for y in [17, 24, 28, 35, 39, 46, 50, 53, 57] { fittings.hang_quilts(vec2(4.5, F32(y) + 0.5)) }
+  for y in [17, 28, 39, 50] { fittings.hang_quilts(vec2(7.5, F32(y) + 0.5)) }
+  for x in [5, 8, 11, 28, 31, 34] { fittings.hang_quilts(vec2(F32(x) + 0.5, 13.5)) }
+  for y in [17, 24, 28, 35] { fittings.hang_quilts(vec2(35.5, F32(y) + 0.5)) }
+  for at in [vec2(44.5, 46.5), vec2(49.5, 50.5), vec2(46.5, 50.5), vec2(36.5, 39.5)] {
+    fittings.hang_quilts(at)
+  }
+
+  verdict = winter_with(fittings)
+  expect verdict.headline() == "Snug as an old boot"
+}
