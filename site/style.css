@@ -38,6 +38,8 @@ main { height: 100dvh; display: grid; grid-template: 100% / 1fr var(--panel-widt
 .hint { margin: 0 0.2rem; font-size: 0.8rem; line-height: 1.35; color: var(--muted-foreground); }
 .hint b { color: var(--foreground); }
 
+.hint.source b { text-decoration: underline 3px var(--part); text-decoration-skip-ink: none; }
+
 /* These are the colors in lenses.stet. */
 .scale-vapor { background: linear-gradient(to right, #1c2238, #27507c, #3095ad, #89d3ce, #f3fcf1); }
 .scale-warmth { background: linear-gradient(to right, #273081, #597ccb, #c495bc, #f9ad6f, #ffefb3); }

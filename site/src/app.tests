@@ -90,21 +90,24 @@ test "dew beads behind a wardrobe, and three days later mildew has blackened the
 
 fn is_green(color: TestColor) -> Bool { color.g > color.r + 10 and brightness(color) < 150 }
 
-test "a wardrobe can be dragged, a vent opened and a stove put out" {
+test "a wardrobe can be dragged, vents opened and a stove put out" {
   set_time_limit(3m)
   tab = open_house()
   look(tab)
   expect is_green(color_at(tab, 35.5, 24.5)) and not is_green(color_at(tab, 28.6, 20))
   expect brightness(color_at(tab, 66.45, 51.2)) > 110
+  clear_sky = color_at(tab, 30.5, 2.9)
 
   drag(tab, 22, 35.5, 29.5)
   click_at(tab, 66, 51)
   click_at(tab, 27, 46.5)
+  tab.click("Attic vent")
   point_at(tab, 60, 30)
   look(tab)
   expect not is_green(color_at(tab, 35.5, 24.5)) and is_green(color_at(tab, 28.6, 20))
   expect brightness(color_at(tab, 66.45, 51.05)) < 80
   expect brightness(color_at(tab, 27, 46.9)) < 50
+  expect brightness(color_at(tab, 30.5, 2.9)) > brightness(clear_sky) + 30
 
   point_at(tab, 27, 46.5)
   wait(250ms)

@@ -79,8 +79,8 @@ fn add_drop(under: Rgba, stage: Stage, offset: Vec2, radius: F32, light: Rgb) ->
 
 // Air that's nearly full of vapor turns misty.
 pub fn mist(stage: Stage, fields: Fields, at: Vec2, light: Rgb) -> Rgba {
-  thickness = smoothstep(0.74, 1.25, fields.air_at(at).humidity)
+  thickness = smoothstep(0.86, 1.4, fields.air_at(at).humidity)
   if thickness <= 0 { return transparent }
   swirl = clouds(at * 0.45 + vec2(noise(at * 0.3 + stage.seconds * 0.3) * 1.5, stage.seconds * 0.5))
-  over(transparent, light.mix(shading.white, 0.35), thickness * (0.12 + swirl * swirl * 0.8))
+  over(transparent, light.mix(shading.white, 0.35), thickness * (0.06 + swirl * swirl * 0.8))
 }

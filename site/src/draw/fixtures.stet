@@ -1,5 +1,5 @@
 // Draws the things that the player can change, and the coal heap.
-import shading { Vec2, direction, noise, random, sqrt, vec2 }
+import shading { Vec2, direction, fract, gray, noise, random, sqrt, vec2 }
 import ../house/plan { Opening }
 import ../house/stoves { Stove }
 import ../rules/stores { Coal, winter_coal_grams }
@@ -132,16 +132,26 @@ fn add_vent(edit sketch: Sketch, vent: Opening, swing: F32) {
   }
 }
 
+// Vented air steams as it meets the cold. `thickness` runs from 0.0 to 1.0.
+pub fn add_plume(edit sketch: Sketch, vent: Opening, thickness: F32, seconds: F32) {
+  sketch.move_to(outlet(vent))
+  for k in 0..12 {
+    age = fract(seconds * 0.45 + F32(k) / 12)
+    drift = vent.outward * (sqrt(age) * 3) + vec2((random(k) - 0.5) * age, age * age * -4)
+    sketch.puff(drift, 0.5 + age * 1.5, gray(1.5), thickness * (1 - age) * 0.5)
+  }
+}
+
 // The heap is under the arch of the boot, and shrinks from the top.
 pub fn add_coal(edit sketch: Sketch, coal: Coal) {
-  sketch.move_to(vec2(26, 65.2))
+  sketch.move_to(vec2(26, 64.9))
   var lumps = (coal.left * 50).ceil_div(winter_coal_grams)
   for row in 0..5 {
     in_row = min(14 - row * 2, lumps)
     lumps -= in_row
     for k in 0..in_row {
       (x, size) = ((F32(k) - F32(in_row - 1) / 2) * 1.05, 0.55 + random(row * 20 + k) * 0.2)
-      y = F32(row) * -0.66 - random(row * 20 + k + 500) * 0.25
+      y = F32(row) * -0.6 - random(row * 20 + k + 500) * 0.25
       sketch.box(
         x - size,
         y - size,

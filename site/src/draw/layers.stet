@@ -1,7 +1,9 @@
 // Gathers the things that are drawn as cut paper into the layers of the scene.
+import shading { saturate }
 import ../house/house { House }
 import ../house/plan { Kind }
 import ../house/residents { Resident }
+import ../house/weather
 import ../play/game { Game }
 import ./fixtures
 import ./furniture
@@ -88,10 +90,20 @@ pub fn exterior(house: House, motion: Motion) -> Sketch {
   fixtures.add_coal(edit sketch, house.coal)
   add_openings(edit sketch, motion, :vent)
   sketch.extend(trimmings.in_front)
+  add_plumes(edit sketch, house, motion)
   trimmings.add_bow(edit sketch, F32(motion.seconds))
   burning = house.fittings.stoves.sum(stove => stove.burning)
   trimmings.add_smoke(edit sketch, F32(motion.seconds), burning)
   sketch
+}
+
+// A plume is as thick as the air behind its vent is damper than the air outside.
+fn add_plumes(edit sketch: Sketch, house: House, motion: Motion) {
+  for i, vent in plan.openings {
+    if vent.kind != :vent or not house.fittings.open[i] { continue }
+    excess = F64(house.moisture.vapor[vent.area.cells()[0]]) - weather.at(house.minute).vapor
+    fixtures.add_plume(edit sketch, vent, saturate(F32(excess) / 1_500_000), F32(motion.seconds))
+  }
 }
 
 fn add_stoves(edit sketch: Sketch, house: House, motion: Motion) {

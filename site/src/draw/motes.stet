@@ -128,15 +128,15 @@ fn Mote.add_to(self, edit sketch: Sketch, progress: F32, color: Rgb) {
   }
 
   // A mote is drawn out along its path, and spreads as it soaks into a wall.
-  radius = 0.075 + (if @state == :settled { age * 0.012 } else { 0 })
-  tail = (@at - @was_at) * 1.1
+  radius = 0.17 + (if @state == :settled { age * 0.012 } else { 0 })
+  tail = (@at - @was_at) * 1.8
   sketch.add(Shape {
     center: at - tail,
     half: vec2(radius + tail.length(), radius),
     axis: tail.normalize() else vec2(1, 0),
     color,
     rounding: radius,
-    finish: :glow,
-    alpha: (if @state == :floating { smoothstep(0, 12, age) } else { freshness }) * 0.8,
+    finish: :comet,
+    alpha: (if @state == :floating { smoothstep(0, 12, age) } else { freshness }),
   })
 }

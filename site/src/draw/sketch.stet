@@ -11,8 +11,9 @@ const ink_width: F32 = 0.085
 pub const both_sides: [F32; 2] = [-1, 1]
 
 // Paper has an edge and takes the light that falls on it, and paint has no edge. A glow gives its
-// own light, mist fades out from its middle, and an outline is only a white edge.
-pub type Finish = paper | paint | glow | mist | outline
+// own light, as does a comet, which fades toward its tail. Mist fades out from its middle, and an
+// outline is only a white edge.
+pub type Finish = paper | paint | glow | comet | mist | outline
 
 // A box with round corners, whose width lies along `axis`. With a `taper` of 1.0, its top narrows
 // to a point.
@@ -138,6 +139,10 @@ fn Shape.color_at(self, at: Vec2, stage: Stage, light: Rgb) -> Rgba {
     :glow => @color.with_alpha(coverage)
     :mist => (@color * light).with_alpha(smoothstep(0, -@half.x, distance) * @alpha)
     :outline => white.with_alpha(coverage * stage.cover(-distance - ink_width))
+    :comet => {
+      softness = smoothstep(0, -@half.y, distance)
+      @color.with_alpha(softness * smoothstep(-@half.x * 1.4, @half.x * 0.5, local.x) * @alpha)
+    }
     :paint => (@color * light).with_alpha(coverage)
     :paper => {
       shade =

@@ -76,7 +76,7 @@ fn routine(person: Person) -> List<Errand> {
     :wren => [rest(7.5, :kitchen, 32), play(13, :nursery, 31), bed_right(19.5, :nursery)]
     :winnie => [rest(7, :welts, 15), launder(14), rest(19, :kitchen, 37), bed_left(21, :welts)]
     :walter => [rest(6, :kitchen, 38), rest(11, :welts, 9), bathe(19), bed_right(23, :welts)]
-    :granny => [cook(5.5), rest(9, :toe, 53.6), rest(16, :kitchen, 29), bed_left(20.5, :tackets)]
+    :granny => [cook(5.5), rest(9, :toe, 53.6), rest(16, :kitchen, 26.5), bed_left(20.5, :tackets)]
     :grandad => [
       rest(9, :toe, 61), bed_right(13, :tackets), rest(16, :toe, 62), bed_right(21, :tackets),
     ]
