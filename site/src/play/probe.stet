@@ -1,6 +1,9 @@
-// Says what's under the hand: a thing to work on, or the state of the wall.
+// Says what's under the hand: a thing to work on, a resident, or the state of the wall.
+import shading { Vec2 }
 import ../house/house { House }
 import ../house/plan { Opening }
+import ../house/residents { Resident }
+import ../house/routines { Activity }
 import ../house/stoves { Stove }
 import ../rules/grid { Cell }
 import ../rules/mildew { fully_grown, spell_needed }
@@ -13,13 +16,50 @@ pub data Note { title: Text, lines: List<Text>, cursor: Cursor }
 
 pub fn note_for(house: House, hand: Hand) -> Note? {
   if hand.target(house.fittings) is some(target) { return describe_target(house, target) }
-  cell = try plan.cell_under(try hand.at)
+  at = try hand.at
+  if hand.tool == :hand
+      and house.residents.first_where(resident => is_over(resident, at)) is some(resident) {
+    return describe_resident(resident)
+  }
+
+  cell = try plan.cell_under(at)
   room = try plan.room_at(cell)
   Note {
     title: room.title,
     lines: describe_wall(house, cell),
     cursor: if hand.tool == :hand { :plain } else { :crosshair },
   }
+}
+
+fn is_over(resident: Resident, at: Vec2) -> Bool {
+  height = if resident.is_doing(:sleep) { 3.6 } else { resident.person.height }
+  (at.x - resident.at.x).abs() < 1 and 0 < resident.at.y - at.y < height
+}
+
+table doing(activity: Activity) -> Str {
+  :sleep   => "Asleep"
+  :cook    => "At the kettle"
+  :bathe   => "In the bath"
+  :launder => "Boiling the washing"
+  :rest    => "Passing the time"
+  :play    => "Playing"
+}
+
+fn describe_resident(resident: Resident) -> Note {
+  errand = resident.errand
+  var lines: List<Text> = [
+    if resident.has_arrived() {
+      doing(errand.activity)
+    } else {
+      "Going to the {errand.room.phrase()}"
+    },
+  ]
+  if resident.steam is some(steam) {
+    lines.push("That gives off {steam.amount * 60 / 1_000_000} ml of water an hour.")
+  }
+
+  if resident.is_shivering { lines.push("Shivering") }
+  Note { title: resident.person.title, lines, cursor: :plain }
 }
 
 fn describe_target(house: House, target: Target) -> Note {

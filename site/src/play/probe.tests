@@ -29,3 +29,11 @@ test "things that can be worked say what a click will do, and the sky says nothi
   expect note_at(edit house, 44, 58)?.lines.last() == "Click to put it out."
   expect note_at(edit house, 60, 10) is none
 }
+
+test "a resident's note says how much water they're giving off" {
+  var house = House()
+  house.step()
+  note = note_at(edit house, 46.8, 55) else panic("no note")
+  expect note.title == "Bea Brogue"
+  expect note.lines == ["At the kettle", "That gives off 144 ml of water an hour."]
+}
