@@ -50,7 +50,8 @@ pub fn Diary.last_day_of_coal(self) -> Int? {
   earlier = @entries[max(@entries.size - 25, 0)]
   if earlier.coal <= now.coal { return none }
   gone_at = now.minute + now.coal * (now.minute - earlier.minute) / (earlier.coal - now.coal)
-  if gone_at < weather.day_count * weather.day_minutes { weather.day_of(gone_at) } else { none }
+  if gone_at >= weather.spring_minute { return none }
+  min(weather.day_of(gone_at), weather.day_count)
 }
 
 // Returns what there is to say about the new entry. Nothing is said twice in a winter.
