@@ -154,3 +154,20 @@ test "the lenses show the kettle's plume and the cold corners" {
   (corner, over_stove) = (color_at(tab, 5, 14.4), color_at(tab, 27, 42))
   expect corner.b > corner.r + 40 and over_stove.r > over_stove.b + 40
 }
+
+test "the picture zooms in, and comes back as it was after the GPU is lost" {
+  set_time_limit(3m)
+  tab = open_house()
+  tab.click("Pause")
+  tab.click("Attic vent")
+  look(tab)
+  expect brightness(color_at(tab, 35.5, 61.5)) < 130 and tab.is_disabled("Zoom out")
+
+  // At twice the size, the white bathtub is where the sole was.
+  tab.click("Zoom in")
+  tab.lose_gpu(missing_for: 1s)
+  wait(5s)
+  look(tab)
+  expect brightness(color_at(tab, 35.5, 61.5)) > 170 and tab.is_enabled("Zoom out")
+  expect tab.attribute("Attic vent", "aria-pressed") == "true"
+}

@@ -1,3 +1,5 @@
+import shading
+
 pub fn run(edit house: House, hours: Int) {
   for _ in 0..hours * 60 { house.step() }
 }
@@ -78,4 +80,48 @@ test "pulling a wardrobe out of the corner cuts the mildew there" {
   run(edit moved, 48)
   behind = grid.cell_at(4, 33)
   expect moved.mildew[behind].growth < left.mildew[behind].growth / 2
+}
+
+type Meddling = toggle(u8) | turn(u8) | wardrobe(u8, u8) | quilt(u8, u8)
+type Meddlings = List<Meddling> where it.size <= 8
+
+fn meddle(edit fittings: Fittings, meddling: Meddling) {
+  match meddling {
+    :toggle(which) => fittings.toggle(Int(which) % plan.openings.size)
+    :turn(which) => fittings.turn_stove(Int(which) % fittings.stoves.size)
+    :wardrobe(x, y) => fittings.move_wardrobe(Int(x) % 6, place(x, y))
+    :quilt(x, y) => fittings.hang_quilts(place(x, y))
+  }
+}
+
+fn place(x: u8, y: u8) -> shading.Vec2 {
+  plan.center_of(grid.cell_at(Int(x) % grid.width, Int(y) % grid.height))
+}
+
+test "whatever is changed, temperatures stay sensible and water stays in the rooms" (
+  meddlings: Meddlings,
+) {
+  set_time_limit(2m)
+  var house = House()
+  for meddling in meddlings {
+    meddle(edit house.fittings, meddling)
+    for _ in 0..15 { house.step() }
+  }
+
+  expect plan.air_cells.all(cell => -15.0 < house.air.temperature[cell] < 60.0)
+  expect plan.air_cells.sum(cell => house.moisture.vapor[cell]) == house.moisture.vapor.sum()
+  expect plan.room_cells.sum(cell => house.moisture.dew[cell]) == house.moisture.dew.sum()
+}
+
+test "with everything open and every stove high, the air stays sensible through two days" {
+  var house = House()
+  for i, is_open in Fittings().open {
+    if not is_open { house.fittings.toggle(i) }
+  }
+
+  for edit stove in house.fittings.stoves { stove.setting = :high }
+  for _ in 0..48 {
+    run(edit house, 1)
+    expect plan.air_cells.all(cell => -15.0 < house.air.temperature[cell] < 60.0)
+  }
 }
