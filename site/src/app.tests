@@ -32,16 +32,20 @@ fn colors_around(tab: BrowserTab, x: F32, y: F32) -> List<TestColor> {
   List.filled_by(36, k => color_at(tab, x - 1.25 + F32(k % 6) / 2, y - 1.25 + F32(k / 6) / 2))
 }
 
-test "night falls on the snow" {
+test "night falls on the snow, lamps are lit where people are up, and the children go to bed" {
   set_time_limit(2m)
   tab = open_house()
   look(tab)
   (sky, snow) = (color_at(tab, 46, 3), color_at(tab, 50, 67))
   expect sky.b > sky.r and brightness(snow) > 170
+  empty_pillow = color_at(tab, 29.6, 34.7)
 
   wait(12s)
   look(tab)
   expect brightness(color_at(tab, 46, 3)) < brightness(sky) - 40
+  expect brightness(color_at(tab, 32, 52)) > brightness(color_at(tab, 15, 52)) + 40
+  pillow = color_at(tab, 29.6, 34.7)
+  expect empty_pillow.b > 170 and pillow.b < 90
 }
 
 test "the boot stands against the sky, with its rooms papered and furnished" {
@@ -68,12 +72,13 @@ test "the boot stands against the sky, with its rooms papered and furnished" {
   expect ceiling.any(color => color.r > 190 and color.b < 110)
 }
 
-test "dew beads behind a wardrobe, and three days later mildew has blackened the wall there" {
+test "dew beads behind a wardrobe, and in three days there's mildew there and less coal" {
   set_time_limit(4m)
   tab = open_house()
   point_at(tab, 4.5, 46)
   look(tab)
   expect tab.texts(css(".note b")) == ["Wardrobe"]
+  top_of_heap = color_at(tab, 26, 62.6)
   corner = colors_around(tab, 4.5, 43)
   expect corner.count(color => color.b > color.r) >= 12
   expect colors_around(tab, 13, 43.5).count(color => color.b > color.r) == 0
@@ -85,6 +90,8 @@ test "dew beads behind a wardrobe, and three days later mildew has blackened the
   point_at(tab, 4.5, 46)
   look(tab)
   expect colors_around(tab, 4.5, 43).count(color => brightness(color) < 90) >= 12
+  expect colors_around(tab, 4.5, 43).any(color => color.b > 140 and color.b > color.r + 25)
+  expect brightness(color_at(tab, 26, 62.6)) > brightness(top_of_heap) + 60
   expect colors_around(tab, 28, 41).all(color => brightness(color) > 150)
 }
 
@@ -170,4 +177,19 @@ test "the picture zooms in, and comes back as it was after the GPU is lost" {
   look(tab)
   expect brightness(color_at(tab, 35.5, 61.5)) > 170 and tab.is_enabled("Zoom out")
   expect tab.attribute("Attic vent", "aria-pressed") == "true"
+}
+
+test "a door and a grate look open once they're clicked" {
+  set_time_limit(3m)
+  tab = open_house()
+  tab.click("Pause")
+  look(tab)
+  (doorway, grate) = (color_at(tab, 16, 22.6), color_at(tab, 14, 26.15))
+
+  click_at(tab, 17.5, 22)
+  click_at(tab, 14, 26.5)
+  point_at(tab, 60, 35)
+  look(tab)
+  expect color_at(tab, 16, 22.6).b < doorway.b - 50
+  expect color_at(tab, 14, 26.15).b > grate.b + 50
 }
