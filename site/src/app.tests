@@ -67,6 +67,9 @@ test "the boot stands against the sky, with its rooms papered and furnished" {
   dress = color_at(tab, 11.2, 57.6)
   expect dress.g > dress.r + 20 and dress.g > dress.b + 20
 
+  // Mist hangs in front of the copper's firebox, which is otherwise nearly black.
+  expect 40 < brightness(color_at(tab, 7.5, 58.4)) < 120
+
   // The kettle's amber motes are drifting along the kitchen ceiling.
   ceiling = colors_around(tab, 35, 50.5) + colors_around(tab, 38, 50.5) + colors_around(tab, 47, 52)
   expect ceiling.any(color => color.r > 190 and color.b < 110)
