@@ -66,6 +66,10 @@ fn Fittings.opens_on_stairs(self, room: Room) -> Bool {
   }
 }
 
+pub fn Fittings.find_stove(self, room: Room) -> Size? {
+  @stoves.find_where(stove => stove.room == room)
+}
+
 pub fn Fittings.turn_stove(edit self, stove: Size) {
   @stoves[stove].setting = @stoves[stove].setting.next()
 }

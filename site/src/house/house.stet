@@ -11,7 +11,7 @@ import ./residents { Resident }
 import ./walls { Walls }
 import ./weather { Weather }
 
-// A winter begins on an afternoon, with the air already close from the autumn.
+// A winter begins at one in the afternoon, with the air still damp from the autumn.
 const first_minute = 13 * 60
 const first_temperature = 16.0
 const first_vapor = 4_700_000

@@ -52,7 +52,9 @@ view Lenses() {
   </div>
   match @lens {
     :house => <p class="hint source">
-      "Streaks follow the moisture from " <b class="part-0">"kettles"</b> ", " <b class="part-1">"baths"</b>
+      "Streaks follow the moisture from "
+      <b class="part-0">"kettles"</b> ", "
+      <b class="part-1">"baths"</b>
       " and " <b class="part-2">"sleepers"</b> "."
     </p>
     :vapor => <Key lens={@lens} unit=" g/m³" caption="Vapor in the air"/>

@@ -109,8 +109,7 @@ fn Game.obey(edit self, input: Input) {
       if gesture.pointer_count > 1 { @hand.let_go() }
       if not @hand.is_working() { @viewport.follow(gesture) }
     }
-    :turn_stove(room) => if @house.fittings.stoves.find_where(stove => stove.room == room)
-        is some(stove) {
+    :turn_stove(room) => if @house.fittings.find_stove(room) is some(stove) {
       @house.fittings.turn_stove(stove)
     }
     :toggle_vent(room) => if plan.find_opening(room, :vent) is some(vent) {
