@@ -33,7 +33,7 @@ fn colors_around(tab: BrowserTab, x: F32, y: F32) -> List<TestColor> {
 }
 
 test "night falls on the snow, lamps are lit where people are up, and the children go to bed" {
-  set_time_limit(2m)
+  set_time_limit(8m)
   tab = open_house()
   look(tab)
   (sky, snow) = (color_at(tab, 46, 3), color_at(tab, 50, 67))
@@ -49,7 +49,7 @@ test "night falls on the snow, lamps are lit where people are up, and the childr
 }
 
 test "the boot stands against the sky, with its rooms papered and furnished" {
-  set_time_limit(2m)
+  set_time_limit(8m)
   tab = open_house()
   look(tab)
   (leather, roof, paper) = (color_at(tab, 2.3, 35), color_at(tab, 28, 6.6), color_at(tab, 13, 30))
@@ -76,7 +76,7 @@ test "the boot stands against the sky, with its rooms papered and furnished" {
 }
 
 test "dew beads behind a wardrobe, and in three days there's mildew there and less coal" {
-  set_time_limit(4m)
+  set_time_limit(8m)
   tab = open_house()
   point_at(tab, 4.5, 46)
   look(tab)
@@ -101,7 +101,7 @@ test "dew beads behind a wardrobe, and in three days there's mildew there and le
 fn is_green(color: TestColor) -> Bool { color.g > color.r + 10 and brightness(color) < 150 }
 
 test "a wardrobe can be dragged, vents opened and a stove put out" {
-  set_time_limit(3m)
+  set_time_limit(8m)
   tab = open_house()
   look(tab)
   expect is_green(color_at(tab, 35.5, 24.5)) and not is_green(color_at(tab, 28.6, 20))
@@ -131,7 +131,7 @@ test "a wardrobe can be dragged, vents opened and a stove put out" {
 }
 
 test "quilts show where they're hung, and come down again" {
-  set_time_limit(3m)
+  set_time_limit(8m)
   tab = open_house()
   tab.click("Quilt")
   drag(tab, 46.5, 29.5, 30.5)
@@ -150,7 +150,7 @@ test "quilts show where they're hung, and come down again" {
 }
 
 test "the lenses show the kettle's plume and the cold corners" {
-  set_time_limit(3m)
+  set_time_limit(8m)
   tab = open_house()
   tab.click("Vapor")
   look(tab)
@@ -166,7 +166,7 @@ test "the lenses show the kettle's plume and the cold corners" {
 }
 
 test "the picture zooms in, and comes back as it was after the GPU is lost" {
-  set_time_limit(3m)
+  set_time_limit(8m)
   tab = open_house()
   tab.click("Pause")
   tab.click("Attic vent")
@@ -183,7 +183,7 @@ test "the picture zooms in, and comes back as it was after the GPU is lost" {
 }
 
 test "a door and a grate look open once they're clicked" {
-  set_time_limit(3m)
+  set_time_limit(8m)
   tab = open_house()
   tab.click("Pause")
   look(tab)

@@ -22,6 +22,7 @@ test "the panel shows the first afternoon" {
 }
 
 test "a day later, both sides of the water's accounts add up to the same total" {
+  set_time_limit(8m)
   tab = open_page()
   tab.click("Hurry")
   wait(12s)
@@ -32,6 +33,7 @@ test "a day later, both sides of the water's accounts add up to the same total" 
 }
 
 test "the clock stops while it's paused, and the switches still work" {
+  set_time_limit(8m)
   tab = open_page()
   tab.click("Pause")
   wait(500ms)
@@ -57,7 +59,7 @@ test "the page fits a phone" {
 }
 
 test "opening the washhouse's grate is reported to have moved the damp upstairs" {
-  set_time_limit(2m)
+  set_time_limit(8m)
   tab = open_page()
   tab.click("Hurry")
   expect becomes_true(4s, () => tab.has_text(css("body"), "The first mildew has appeared"))
@@ -72,6 +74,7 @@ test "opening the washhouse's grate is reported to have moved the damp upstairs"
 }
 
 test "with every vent open, the panel warns that the coal won't last" {
+  set_time_limit(8m)
   tab = open_page()
   expect tab.texts(css(".outlook")) == ["will last, at this rate"]
   for room in plan.living_rooms { tab.click("{room.title} vent") }

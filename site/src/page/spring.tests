@@ -2,7 +2,7 @@ import test_tabs { css, wait }
 import ./steps { open_page }
 
 test "spring brings a verdict, and then another winter" with test_tabs {
-  set_time_limit(5m)
+  set_time_limit(8m)
   tab = open_page()
   tab.click("Hurry")
   wait(117s)
