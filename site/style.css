@@ -22,7 +22,7 @@ main { height: 100dvh; display: grid; grid-template: 100% / 1fr var(--panel-widt
 .cursor-crosshair { cursor: crosshair; }
 
 .note {
-  position: absolute; top: 12rem; right: 0.75rem; width: 18.5rem; padding: 0.55rem 0.8rem; pointer-events: none;
+  position: absolute; top: 14rem; right: 0.75rem; width: 18.5rem; padding: 0.55rem 0.8rem; pointer-events: none;
   border-radius: 0.7rem; font-size: 0.85rem; line-height: 1.4; color: #fbf3e0; background: #241812d9;
 }
 .note p { margin: 0; color: #e4d6bc; }
@@ -98,7 +98,7 @@ main { height: 100dvh; display: grid; grid-template: 100% / 1fr var(--panel-widt
 
 .toasts { --toasts-inset: auto 0.75rem 0.75rem auto; width: 22rem; max-width: calc(100vw - 1.5rem); }
 
-@media (max-width: 56rem) {
+@media (max-width: 64rem) {
   main { height: auto; display: block; }
   .picture { height: min(89vw, 75dvh); }
   .note { top: 0.4rem; right: 0.4rem; width: 40%; padding: 0.3rem 0.5rem; font-size: 0.7rem; }

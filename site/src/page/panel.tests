@@ -1,6 +1,6 @@
 import test_tabs { BrowserTab, becomes_true, css, in_row, wait }
 import ../house/plan
-import ./steps { click_at, open_page }
+import ./steps { click_at, open_page, point_at }
 
 with test_tabs
 
@@ -81,4 +81,13 @@ test "with every vent open, the panel warns that the coal won't last" {
   tab.click("Hurry")
   wait(12s)
   expect tab.texts(css(".outlook")) == ["gone on day 8, at this rate"]
+}
+
+test "a wall's note is clear of the toolbox, even when that's at its tallest" {
+  tab = open_page()
+  tab.click("Quilt")
+  point_at(tab, 13, 44)
+  wait(250ms)
+  expect tab.texts(css(".note b")) == ["Welts' room"]
+  expect not tab.bounding_box(css(".note")).overlaps(tab.bounding_box(css(".toolbox")))
 }
