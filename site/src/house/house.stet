@@ -1,7 +1,7 @@
 // The whole house, which moves on a minute at a time.
 import ../rules/grid { Cell, cell_count }
 import ../rules/mildew { Patch }
-import ../rules/moisture { Moisture, micrograms }
+import ../rules/moisture { Moisture, keeps_dew_rule, micrograms }
 import ../rules/saturation { Tenths, capacity }
 import ../rules/stores { Coal }
 import ./air { Air }
@@ -57,6 +57,11 @@ pub fn House.step(edit self) {
     if @moisture.dew[cell] > (old @moisture).dew[cell] {
       @moisture.vapor[cell] > capacity(@surface(cell))
     }
+  }
+
+  // The wall of every room, the stairs too, takes dew when it should and dries when it should.
+  claim every cell in 0..cell_count {
+    has_settled(cell, (old @moisture).dew[cell], @moisture, @walls)
   }
 
   // Every patch of mildew is told of every minute, and is damp only if there's dew on it.
@@ -123,8 +128,21 @@ fn let_in(edit air: Air, edit moisture: Moisture, cell: Cell, share: F64, outdoo
   air.temperature[cell] += (outdoors.temperature - air.temperature[cell]) * share
 }
 
+// A doorway or a grate has no wall behind it.
+spec fn has_settled(cell: Cell, dew_before: Size, moisture: Moisture, walls: Walls) -> Bool {
+  if plan.room_at(cell) is none { return moisture.dew[cell] == dew_before }
+  surface = saturation.to_tenths(walls.temperature[cell])
+  keeps_dew_rule(dew_before, moisture.dew[cell], moisture.vapor[cell], surface)
+}
+
 fn form_dew(edit moisture: Moisture, walls: Walls) {
-  for cell in plan.room_cells {
+  claim every cell in 0..cell_count { has_settled(cell, (old moisture).dew[cell], moisture, walls) }
+
+  for cell in 0..cell_count {
+    invariant every done in 0..cell { has_settled(done, (old moisture).dew[done], moisture, walls) }
+    invariant every later in cell..cell_count { moisture.dew[later] == (old moisture).dew[later] }
+
+    if plan.room_at(cell) is none { continue }
     moisture.settle(cell, saturation.to_tenths(walls.temperature[cell]))
   }
 }

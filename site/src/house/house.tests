@@ -13,6 +13,21 @@ test "overnight, dew comes to a bedroom's corner and its glass, and mildew to th
   expect house.moisture.dew[middle] == 0 and house.mildew[middle].growth == 0
 }
 
+test "steam leaves dew on the wall of every room, and of the stairs, and then it dries" {
+  var house = House()
+  for cell in plan.air_cells { house.moisture.release(cell, :kettles, 20_000_000) }
+  house.step()
+  for room in plan.Room.all {
+    expect room.cells().all(cell => house.moisture.dew[cell] > 0)
+  }
+
+  expect house.moisture.dew[grid.cell_at(20, 30)] > 0
+
+  for cell in plan.air_cells { house.moisture.vent(cell, 100_000_000) }
+  run(edit house, 1)
+  expect house.moisture.dew.sum() == 0
+}
+
 test "a stove holds its room near its setting, and a higher one burns more coal" {
   var house = House()
   run(edit house, 12)

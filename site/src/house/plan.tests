@@ -36,6 +36,17 @@ test "each living room has a whole window" {
   for i, room in living_rooms { expect windows[i].cells().all(cell => room_at(cell) == room) }
 }
 
+// The claims about dew and mildew take the plan's word for what's wall and what's glass.
+test "every indoor cell of a room's area has a wall, and only its window is glass" {
+  for room in Room.all {
+    expect room.cells() == room.area.cells().filter(is_indoors) and room.cells().size > 100
+  }
+
+  expect room_cells == all_cells.filter(cell => Room.all.any(room => room.cells().has(cell)))
+  expect all_cells.filter(is_glass) == windows.flat_map(window => window.cells()).sorted()
+  expect all_cells.count(is_glass) == 115
+}
+
 test "a place off the grid has no cell" {
   expect cell_under(vec2(-0.5, 3)) is none and cell_under(vec2(72, 3)) is none
   expect cell_under(vec2(2.9, 1.1)) == 74

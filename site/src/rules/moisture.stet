@@ -23,6 +23,7 @@ pub type Moisture {
 } where vapor.size == cell_count and dew.size == cell_count and released.size == 4
   // All moisture is in the air, on the walls or vented.
   claim @vapor.sum() + @dew.sum() + @vented == @released.sum()
+  claim every water in @dew { water <= sodden }
 
 // Rounds an amount that the physics has worked out down to one that can be counted.
 pub fn micrograms(amount: F64) -> Size { amount.to_int_clamped(0, 1_000_000_000) }
@@ -60,6 +61,19 @@ pub fn Moisture.vent(edit self, cell: Cell, amount: Size) {
   @vented += lost
 }
 
+// Whether it's right for a wall at `surface` to have gone from `dew_before` to `dew` in a minute,
+// leaving `vapor` in the air beside it.
+pub spec fn keeps_dew_rule(dew_before: Size, dew: Size, vapor: Size, surface: Tenths) -> Bool {
+  excess = vapor - capacity(surface)
+
+  // It gets wetter only if it's too cold for the vapor, and drier only if it isn't.
+  (dew <= dew_before or excess > 0)
+    and (dew >= dew_before or excess <= 0)
+    // It does get wetter if it's clearly too cold, and does get drier if it's warm enough.
+    and (excess < slowness or dew_before == sodden or dew > dew_before)
+    and (excess >= 0 or dew_before == 0 or dew < dew_before)
+}
+
 // For one minute, a cell's air trades water with its wall, whose temperature is `surface`. This is
 // the only way that a wall gets wetter or drier.
 pub fn Moisture.settle(edit self, cell: Cell, surface: Tenths) {
@@ -71,6 +85,7 @@ pub fn Moisture.settle(edit self, cell: Cell, surface: Tenths) {
   // It does form there, and it does dry off a surface that's warm enough.
   claim if excess >= slowness and old @dew[cell] < sodden { @dew[cell] > old @dew[cell] }
   claim if excess < 0 and old @dew[cell] > 0 { @dew[cell] < old @dew[cell] }
+  claim keeps_dew_rule(old @dew[cell], @dew[cell], @vapor[cell], surface)
 
   // The water comes from this cell's own air, or goes to it.
   claim @vapor[cell] + @dew[cell] == old @vapor[cell] + old @dew[cell]

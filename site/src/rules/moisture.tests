@@ -17,6 +17,17 @@ test "a cold wall takes the vapor that its air can't hold, and gives it back whe
   expect moisture.dew[7] == 0 and moisture.vapor[7] == 6_000_000
 }
 
+test "in a minute, a wall trades an eightieth of what its air has too much or too little" {
+  var moisture = with_vapor(capacity(chilly) + 800_000)
+  moisture.settle(7, chilly)
+  expect moisture.dew[7] == 10_000
+
+  // Drying is rounded up, so that the last of the dew does go.
+  moisture.vent(7, 790_000 + 8040)
+  moisture.settle(7, chilly)
+  expect moisture.dew[7] == 10_000 - 101
+}
+
 test "air that's exactly full leaves no dew" {
   var moisture = with_vapor(capacity(chilly))
   moisture.settle(7, chilly)
