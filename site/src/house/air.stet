@@ -152,6 +152,7 @@ fn Air.carry_heat(edit self) {
 // However the flows come out, Moisture sees to it that no water is made or lost.
 pub fn Air.carry_vapor(self, edit moisture: Moisture) {
   claim moisture.dew == old moisture.dew and moisture.vented == old moisture.vented
+  claim moisture.released == old moisture.released
 
   before = moisture.vapor.map(amount => F64(amount))
   for cell in plan.air_cells {

@@ -1,13 +1,14 @@
 // The whole house, which moves on a minute at a time.
 import ../rules/grid { Cell, cell_count }
 import ../rules/mildew { Patch }
-import ../rules/moisture { Moisture, keeps_dew_rule, micrograms }
+import ../rules/moisture { Moisture, Source, keeps_dew_rule, micrograms }
 import ../rules/saturation { Tenths, capacity }
 import ../rules/stores { Coal }
 import ./air { Air }
 import ./fittings { Fittings }
 import ./plan
 import ./residents { Resident }
+import ./stoves { Stove }
 import ./walls { Walls }
 import ./weather { Weather }
 
@@ -33,6 +34,15 @@ pub type House {
   pub readonly shivering_minutes: Size = 0,
 } where mildew.size == cell_count
 
+// Within a winter no coal arrives, no mildew shrinks, and nothing is struck out of the accounts.
+pub spec fn House.carries_on_from(self, earlier: House) -> Bool {
+  @minute >= earlier.minute
+    and @coal.left <= earlier.coal.left
+    and @shivering_minutes >= earlier.shivering_minutes
+    and @moisture.carries_on_from(earlier.moisture)
+    and every cell in 0..cell_count { @mildew[cell].growth >= earlier.mildew[cell].growth }
+}
+
 pub fn House.new(take fittings: Fittings = Fittings()) -> House {
   var moisture = Moisture()
   for cell in plan.air_cells { moisture.release(cell, :weather, first_vapor) }
@@ -52,6 +62,8 @@ pub fn House.new(take fittings: Fittings = Fittings()) -> House {
 pub fn House.surface(self, cell: Cell) -> Tenths { saturation.to_tenths(@walls.temperature[cell]) }
 
 pub fn House.step(edit self) {
+  claim @minute == old @minute + 1 and @carries_on_from(old self)
+
   // A wall gets wetter only if it's too cold for the vapor beside it.
   claim every cell in 0..cell_count {
     if @moisture.dew[cell] > (old @moisture).dew[cell] {
@@ -70,9 +82,19 @@ pub fn House.step(edit self) {
     @mildew[cell] == (old @mildew)[cell].after_minute(is_damp)
   }
 
+  // The accounts for kettles, baths and sleepers go up by just what those residents gave off.
+  claim every source: Source {
+    given_off = @moisture.released[Int(source)] - (old @moisture).released[Int(source)]
+    source == :weather or given_off == steam_from(@residents, source)
+  }
+
+  // Every stove and every kettle takes its coal from the heap, and nothing else takes any, apart
+  // from the last scraps.
+  claim @coal.is_down_by(burning(@fittings.stoves) + boiling(@residents), old @coal)
+
   @minute += 1
   outdoors = weather.at(@minute)
-  for edit stove in @fittings.stoves { stove.step(edit @air, edit @coal) }
+  feed_stoves(edit @fittings.stoves, edit @air, edit @coal)
   @move_residents()
   @open_doors()
   @ventilate(outdoors)
@@ -84,8 +106,38 @@ pub fn House.step(edit self) {
   grow_mildew(edit @mildew, @moisture)
 }
 
+spec fn burning(stoves: [Stove]) -> Int { stoves.sum(stove => stove.burning) }
+spec fn boiling(everyone: [Resident]) -> Int { everyone.sum(resident => resident.coal_used()) }
+
+spec fn steam_from(everyone: [Resident], source: Source) -> Int {
+  everyone.sum(resident => resident.gave_off(source))
+}
+
+fn feed_stoves(edit all: List<Stove>, edit air: Air, edit coal: Coal) {
+  claim coal.left == old coal.left - burning(all)
+
+  for i, edit stove in all {
+    invariant coal.left == old coal.left - burning(all[..i])
+
+    stove.step(edit air, edit coal)
+  }
+}
+
 fn House.move_residents(edit self) {
-  for edit resident in @residents {
+  claim @coal.is_down_by(boiling(@residents), old @coal) and @carries_on_from(old self)
+  claim @moisture.dew == (old @moisture).dew
+  claim every source: Source {
+    @moisture.released[Int(source)]
+      == (old @moisture).released[Int(source)] + steam_from(@residents, source)
+  }
+
+  for i, edit resident in @residents {
+    invariant @coal.is_down_by(boiling(@residents[..i]), old @coal)
+    invariant every source: Source {
+      @moisture.released[Int(source)]
+        == (old @moisture).released[Int(source)] + steam_from(@residents[..i], source)
+    }
+
     resident.walk(weather.hour_of(@minute))
     resident.work(edit @air, edit @moisture, edit @coal)
     if resident.is_shivering { @shivering_minutes += 1 }
@@ -112,6 +164,8 @@ fn House.open_doors(edit self) {
 }
 
 fn House.ventilate(edit self, outdoors: Weather) {
+  claim is_only_aired(old @moisture, @moisture)
+
   for cell in plan.room_cells { let_in(edit @air, edit @moisture, cell, leak, outdoors) }
   for i, opening in plan.openings {
     if opening.kind != :vent or not @fittings.open[i] { continue }
@@ -121,8 +175,17 @@ fn House.ventilate(edit self, outdoors: Weather) {
   }
 }
 
+// No wall has changed, and any new water is put down to the weather.
+spec fn is_only_aired(before: Moisture, now: Moisture) -> Bool {
+  now.dew == before.dew and now.carries_on_from(before) and every i in 0..4 {
+    i == Int(Source.weather) or now.released[i] == before.released[i]
+  }
+}
+
 // Swaps a share of a cell's air for fresh.
 fn let_in(edit air: Air, edit moisture: Moisture, cell: Cell, share: F64, outdoors: Weather) {
+  claim is_only_aired(old moisture, moisture)
+
   moisture.vent(cell, micrograms(F64(moisture.vapor[cell]) * share))
   moisture.release(cell, :weather, micrograms(outdoors.vapor * share))
   air.temperature[cell] += (outdoors.temperature - air.temperature[cell]) * share
@@ -137,6 +200,7 @@ spec fn has_settled(cell: Cell, dew_before: Size, moisture: Moisture, walls: Wal
 
 fn form_dew(edit moisture: Moisture, walls: Walls) {
   claim every cell in 0..cell_count { has_settled(cell, (old moisture).dew[cell], moisture, walls) }
+  claim moisture.released == old moisture.released and moisture.vented == old moisture.vented
 
   for cell in 0..cell_count {
     invariant every done in 0..cell { has_settled(done, (old moisture).dew[done], moisture, walls) }
@@ -149,6 +213,13 @@ fn form_dew(edit moisture: Moisture, walls: Walls) {
 
 // Nothing grows on glass.
 fn grow_mildew(edit patches: List<Patch>, moisture: Moisture) {
+  require patches.size == cell_count
+  claim patches.size == cell_count
+  claim every cell in 0..cell_count {
+    is_damp = moisture.dew[cell] > 0 and not plan.is_glass(cell)
+    patches[cell] == (old patches)[cell].after_minute(is_damp)
+  }
+
   for cell in 0..cell_count {
     patches[cell] = patches[cell].after_minute(moisture.dew[cell] > 0 and not plan.is_glass(cell))
   }

@@ -58,6 +58,24 @@ test "an open vent dries its room, and costs coal" {
   expect aired.moisture.vented > shut.moisture.vented and aired.coal.left < shut.coal.left
 }
 
+test "drafts swap 0.12% of every room's air for fresh in a minute, and an open vent 10% of its own" {
+  outdoors = Weather { temperature: -4.0, vapor: 1_000_000.0, snowfall: 0.0 }
+  var shut = House(), aired = House()
+  aired.fittings.toggle(plan.find_opening(:nursery, :vent) else panic("no vent"))
+  shut.ventilate(outdoors)
+  aired.ventilate(outdoors)
+
+  // Each amount is rounded down, which may lose a microgram.
+  (cells, fresh) = (plan.room_cells.size, shut.moisture.released[3] - House().moisture.released[3])
+  expect cells * 5639 <= shut.moisture.vented <= cells * 5640
+  expect cells * 1199 <= fresh <= cells * 1200
+  expect plan.room_cells.all(cell => (shut.air.temperature[cell] - 15.976).abs() < 1e-9)
+
+  expect aired.moisture.vented - shut.moisture.vented == 4 * 469_556
+  expect aired.moisture.released[3] - shut.moisture.released[3] == 4 * 100_000
+  expect (aired.air.temperature[grid.cell_at(35, 27)] - 13.9784).abs() < 1e-9
+}
+
 test "kettles, baths and sleepers all give off steam in a day, and nobody is cold" {
   var house = House()
   run(edit house, 24)

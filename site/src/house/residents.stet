@@ -67,8 +67,39 @@ fn toward(from: F32, to: F32, stride: F32) -> F32 {
   if (to - from).abs() <= stride { to } else { from + shading.sign(to - from) * stride }
 }
 
+// What the panel calls the steam from each activity.
+spec fn source_of(activity: Activity) -> Source? {
+  match activity {
+    :sleep => :sleepers
+    :cook => :kettles
+    :bathe | :launder => :baths
+    :rest | :play => none
+  }
+}
+
+// How much of the last minute's vapor from this source was theirs, going by what they were doing.
+pub spec fn Resident.gave_off(self, source: Source) -> Int {
+  if @steam is some(steam) and source_of(@errand.activity) == source { steam.amount } else { 0 }
+}
+
+// The grams of coal that it took to make their steam.
+pub spec fn Resident.coal_used(self) -> Int {
+  if @steam is none { return 0 }
+  match @errand.activity {
+    :cook => 2
+    :bathe | :launder => 3
+    else => 0
+  }
+}
+
 pub fn Resident.work(edit self, edit air: Air, edit moisture: Moisture, edit coal: Coal) {
-  claim moisture.dew == old moisture.dew and coal.left <= old coal.left
+  claim moisture.dew == old moisture.dew and moisture.vented == old moisture.vented
+  claim every source: Source {
+    moisture.released[Int(source)] == (old moisture).released[Int(source)] + @gave_off(source)
+  }
+
+  claim if @steam is some(steam) { source_of(@errand.activity) == steam.source }
+  claim coal.is_down_by(@coal_used(), old coal)
 
   (@steam, @is_shivering) = (none, false)
   if not @has_arrived() { return }

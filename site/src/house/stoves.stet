@@ -43,6 +43,8 @@ pub fn Stove.area(self) -> Area { Area(@column, @room.area.bottom - 3, 2, 3) }
 
 pub fn Stove.step(edit self, edit air: Air, edit coal: Coal) {
   claim coal.left == old coal.left - @burning
+  claim @burning <= most_grams and (@setting != :out or @burning == 0)
+  claim self == Stove { ..old self, burning: @burning }
 
   @burning = coal.burn(@appetite(air))
   cells = @area().cells()

@@ -24,6 +24,12 @@ pub type Moisture {
   // All moisture is in the air, on the walls or vented.
   claim @vapor.sum() + @dew.sum() + @vented == @released.sum()
   claim every water in @dew { water <= sodden }
+  claim every method { @carries_on_from(old self) }
+
+// Nothing is ever struck out of the accounts.
+pub spec fn Moisture.carries_on_from(self, earlier: Moisture) -> Bool {
+  @vented >= earlier.vented and every i in 0..4 { @released[i] >= earlier.released[i] }
+}
 
 // Rounds an amount that the physics has worked out down to one that can be counted.
 pub fn micrograms(amount: F64) -> Size { amount.to_int_clamped(0, 1_000_000_000) }
@@ -34,7 +40,10 @@ pub fn Moisture.new() -> Moisture {
 
 pub fn Moisture.release(edit self, cell: Cell, source: Source, amount: Size) {
   claim @vapor[cell] == old @vapor[cell] + amount
-  claim @released[Int(source)] == old @released[Int(source)] + amount
+  claim every i in 0..4 {
+    @released[i] == (old @released)[i] + (if i == Int(source) { amount } else { 0 })
+  }
+
   claim @dew == old @dew and @vented == old @vented
 
   @vapor[cell] += amount

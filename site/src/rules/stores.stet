@@ -10,6 +10,13 @@ pub type Coal { pub readonly left: Size = winter_coal_grams, pub readonly burned
 
 pub fn Coal.new() -> Coal { Coal {} }
 
+// The heap had that many grams, and has lost just those. But its last gram or two may be burned
+// without boiling anything.
+pub spec fn Coal.is_down_by(self, grams: Int, earlier: Coal) -> Bool {
+  spare = earlier.left - grams
+  @left == spare or (@left == 0 and 0 <= spare <= 2)
+}
+
 // Returns how many grams there were to burn.
 pub fn Coal.burn(edit self, grams: Size) -> Size {
   claim result == min(grams, old @left) and @left == old @left - result
