@@ -33,6 +33,12 @@ pub type House {
   pub readonly residents: List<Resident>,
   pub readonly shivering_minutes: Size = 0,
 } where mildew.size == cell_count
+  // Nothing changes but by a minute, so a new method can't get round the claims of `step`.
+  claim every pub method {
+    @minute == old @minute + 1
+      or (@minute, @coal, @moisture, @mildew)
+        == (old @minute, old @coal, old @moisture, old @mildew)
+  }
 
 // Within a winter no coal arrives, no mildew shrinks, and nothing is struck out of the accounts.
 pub spec fn House.carries_on_from(self, earlier: House) -> Bool {
@@ -43,7 +49,16 @@ pub spec fn House.carries_on_from(self, earlier: House) -> Bool {
     and every cell in 0..cell_count { @mildew[cell].growth >= earlier.mildew[cell].growth }
 }
 
+pub spec fn House.is_refitting_of(self, earlier: House) -> Bool {
+  identical(self, House { ..earlier, fittings: @fittings })
+}
+
 pub fn House.new(take fittings: Fittings = Fittings()) -> House {
+  claim result.minute == first_minute and result.coal.burned == 0
+  claim every cell in 0..cell_count {
+    result.moisture.dew[cell] == 0 and result.mildew[cell] == Patch()
+  }
+
   var moisture = Moisture()
   for cell in plan.air_cells { moisture.release(cell, :weather, first_vapor) }
 

@@ -55,6 +55,14 @@ pub type Game {
   news: List<Text> = [],
   unspent: F64 = 0.0,
 }
+  // There's a verdict just when it's spring, and the clock never runs past that.
+  claim @house.minute <= weather.spring_minute
+  claim (@verdict is not none) == (@house.minute == weather.spring_minute)
+
+  // Until then, nothing that the player does brings more coal, cleaner walls or fresh accounts.
+  claim every method {
+    old @verdict is not none or @house.carries_on_from(old @house)
+  }
 
 pub fn Game.new() -> Game {
   var game = Game {
@@ -82,10 +90,16 @@ fn Game.begin_next_winter(edit self) {
 
 pub fn Game.advance(edit self, seconds: F64, choices: Choices, inputs: [Input]) {
   @hand.tool = choices.tool
-  for input in inputs { @obey(input) }
+  for input in inputs {
+    invariant old @verdict is not none or (@verdict is none and @house.carries_on_from(old @house))
+
+    @obey(input)
+  }
 
   @unspent += seconds * choices.speed.minutes_per_second
   while @unspent >= 1.0 {
+    invariant old @verdict is not none or @house.carries_on_from(old @house)
+
     @step()
     @unspent -= 1.0
   }
@@ -95,6 +109,10 @@ pub fn Game.advance(edit self, seconds: F64, choices: Choices, inputs: [Input]) 
 }
 
 fn Game.obey(edit self, input: Input) {
+  // Unless it begins a new winter, an input changes nothing in the house but its fittings.
+  claim (input is :next_winter and old @verdict is not none)
+    or (@house.is_refitting_of(old @house) and @verdict == old @verdict)
+
   match input {
     :press(pixel) => @hand.press(edit @house.fittings, @viewport.place_under(pixel))
     :move(pixel) => @hand.move(edit @house.fittings, @viewport.place_under(pixel))
@@ -119,6 +137,12 @@ fn Game.obey(edit self, input: Input) {
 }
 
 fn Game.step(edit self) {
+  claim if old @verdict is none {
+    @house.minute == old @house.minute + 1
+  } else {
+    identical(self, old self)
+  }
+
   if @verdict is not none { return }
   @house.step()
   @motion.motes.step(@house)

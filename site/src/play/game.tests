@@ -1,3 +1,5 @@
+import ../house/fittings { Fittings }
+
 fn zoomed_in() -> Game {
   var game = Game()
   game.viewport.size = vec2(820, 730)
@@ -30,6 +32,23 @@ test "each speed runs the house at its own rate" {
   }
 }
 
+test "frames of any length add up to the same minutes" {
+  var game = Game()
+  before = game.house.minute
+  for _ in 0..64 { game.advance(1.0 / 64.0, Choices {}, []) }
+  expect game.house.minute == before + 20
+}
+
+test "asking for another winter before spring changes nothing" {
+  var game = Game()
+  game.advance(5.0, Choices { speed: :fast }, [])
+  expect game.house.coal.burned > 30_000 and game.house.mildew.any(patch => patch.growth > 0)
+
+  var asked = copy game
+  asked.advance(0.0, Choices {}, [:next_winter])
+  expect asked.house == game.house and asked.diary == game.diary and asked.last_year is none
+}
+
 test "the house stops in spring, and the next winter keeps only the player's changes" {
   set_time_limit(2m)
   var game = Game()
@@ -39,10 +58,22 @@ test "the house stops in spring, and the next winter keeps only the player's cha
   game.advance(150.0, Choices { speed: :fast }, [])
   expect game.house.minute == weather.spring_minute
   verdict = game.verdict else panic("it's still winter")
+  expect verdict == Verdict(game.house) and weather.spring_minute == (10 * 24 + 9) * 60
 
-  game.advance(0.0, Choices {}, [:next_winter])
+  // A double click asks twice.
+  game.advance(0.0, Choices {}, [:turn_stove(:toe), :next_winter, :next_winter])
   expect game.verdict is none and game.last_year == verdict
   expect game.house.minute == Game().house.minute and game.house.coal.burned < 30_000
   expect game.house.fittings.is_open(:washhouse, :vent)
   expect game.house.mildew.all(patch => patch.growth == 0)
+
+  // It's just as a first winter would have been with those changes.
+  var fittings = Fittings()
+  fittings.toggle(plan.find_opening(:washhouse, :vent) else panic("no vent"))
+  fittings.turn_stove(fittings.find_stove(:toe) else panic("no stove"))
+  var first = House(fittings)
+  for _ in 0..230 { first.step() }
+  expect game.house == first
+  expect game.diary.entries.map(entry => entry.minute) == [14 * 60, 15 * 60, 16 * 60]
+  expect game.diary.said.is_empty()
 }

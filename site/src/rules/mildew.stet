@@ -42,6 +42,23 @@ pub proof fn needs_unbroken_spell(record: [Bool], now: Int) {
   spell_was_damp(record, now)
 }
 
+// After such a spell it does grow, unless it's black already.
+pub proof fn grows_after_unbroken_spell(record: [Bool], now: Int) {
+  require 8 * 60 <= now < record.size
+  require every minute in now - 8 * 60..=now { record[minute] }
+  claim after(record, now + 1).growth == min(after(record, now).growth + 1, fully_grown)
+
+  spell_is_counted(record, now, 8 * 60)
+}
+
+proof fn spell_is_counted(record: [Bool], now: Int, minutes: Int) {
+  require 0 <= minutes <= spell_needed and minutes <= now <= record.size
+  require every minute in now - minutes..now { record[minute] }
+  claim after(record, now).spell >= minutes
+
+  if minutes > 0 { spell_is_counted(record, now - 1, minutes - 1) }
+}
+
 proof fn spell_was_damp(record: [Bool], now: Int) {
   require 0 <= now <= record.size
   claim after(record, now).spell <= now

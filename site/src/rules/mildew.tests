@@ -20,6 +20,14 @@ test "one dry minute in every eight hours keeps a wall clean for a week" {
   expect patch.growth == 0
 }
 
+test "a patch turns black after five more damp days, and stays so" {
+  var patch = Patch()
+  keep(edit patch, true, 480 + 5 * 1440 - 1)
+  expect patch.growth == fully_grown - 1
+  keep(edit patch, true, 100)
+  expect patch.growth == fully_grown
+}
+
 test "drying stops mildew, but leaves its stain" {
   var patch = Patch()
   keep(edit patch, true, 600)
