@@ -1,7 +1,7 @@
 // All that the player can change: the doors, grates and vents, the stoves, the wardrobes and the
 // quilts.
 import shading { Vec2, vec2 }
-import ../rules/grid { Cell }
+import ../rules/grid { Cell, cell_count }
 import ../rules/stores { Quilts }
 import ./plan { Area, Room }
 import ./stoves { Stove }
@@ -15,6 +15,12 @@ pub type Fittings {
   pub stoves: List<Stove>,
   pub readonly wardrobes: List<Area>,
   pub readonly quilts: Quilts,
+}
+  // No quilt is wasted on glass, on a floor or outdoors.
+  claim every cell in 0..cell_count { not @quilts.hung[cell] or is_papered(cell) }
+
+spec fn is_papered(cell: Cell) -> Bool {
+  plan.room_at(cell) is not none and not plan.is_glass(cell)
 }
 
 // The families have done the obvious things. They keep out the cold air, leave the kitchen doors
@@ -99,6 +105,8 @@ fn Fittings.has_space(self, room: Room, place: Area, wardrobe: Size) -> Bool {
 
 // The cells that one dab of quilting covers. They're all in one room, and none is glass.
 pub fn dab_at(at: Vec2) -> List<Cell> {
+  claim every cell in result { is_papered(cell) }
+
   room = plan.room_under(at) else return []
   (column, row) = (at.x.to_int_clamped(0, grid.width), at.y.to_int_clamped(0, grid.height))
   around = Area(column - 1, row - 1, 3, 3).cells()

@@ -107,6 +107,8 @@ pub fn House.step(edit self) {
   // from the last scraps.
   claim @coal.is_down_by(burning(@fittings.stoves) + boiling(@residents), old @coal)
 
+  claim @walls.is_quilted_by(@fittings.quilts) and @fittings.quilts == old @fittings.quilts
+
   @minute += 1
   outdoors = weather.at(@minute)
   feed_stoves(edit @fittings.stoves, edit @air, edit @coal)

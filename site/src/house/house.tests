@@ -115,7 +115,65 @@ test "pulling a wardrobe out of the corner cuts the mildew there" {
   expect moved.mildew[behind].growth < left.mildew[behind].growth / 2
 }
 
-type Meddling = toggle(u8) | turn(u8) | wardrobe(u8, u8) | quilt(u8, u8)
+test "a quilt warms its wall while it hangs, and no longer" {
+  (at, cell) = (shading.vec2(4.5, 28.5), grid.cell_at(4, 28))
+  var bare = House(), quilted = House()
+  quilted.fittings.hang_quilts(at)
+  run(edit bare, 3)
+  run(edit quilted, 3)
+  expect quilted.surface(cell) > bare.surface(cell) + 30
+
+  quilted.fittings.take_down_quilts(at)
+  run(edit bare, 5)
+  run(edit quilted, 5)
+  expect (quilted.surface(cell) - bare.surface(cell)).abs() < 5
+}
+
+// How many of an opening's cells the air can pass through.
+fn gap_in(house: House, opening: Size) -> Int {
+  plan.openings[opening].area.cells().count(cell => house.air.is_open(cell))
+}
+
+test "a shut grate or trapdoor is tight, and a shut door has a gap under it" {
+  var house = House()
+  for is_open in [true, false, true] {
+    for i, was_open in copy house.fittings.open {
+      if was_open != is_open { house.fittings.toggle(i) }
+    }
+
+    house.open_doors()
+    for i, opening in plan.openings {
+      expect gap_in(house, i) == match opening.kind {
+        :door => if is_open { 7 } else { 1 }
+        :grate | :trapdoor => if is_open { 4 } else { 0 }
+        :vent => 4
+      }
+    }
+
+    expect house.air.is_open(grid.cell_at(17, 58))
+  }
+}
+
+test "a shut door opens for whoever passes, and shuts behind them" {
+  var house = House()
+  door = plan.find_opening(:washhouse, :door) else panic("no door")
+  var crossings = 0, open_minutes = 0
+  for _ in 0..weather.day_minutes {
+    house.step()
+    if gap_in(house, door) == 7 { open_minutes += 1 }
+    for resident in house.residents {
+      if resident.at.y == 59 and (resident.was_at.x < 17.5) != (resident.at.x < 17.5) {
+        crossings += 1
+        expect gap_in(house, door) == 7
+      }
+    }
+  }
+
+  // Ada and Winnie each go in and come out.
+  expect crossings == 4 and open_minutes < 90 and not house.fittings.open[door]
+}
+
+type Meddling = toggle(u8) | turn(u8) | wardrobe(u8, u8) | quilt(u8, u8) | unpick(u8, u8)
 type Meddlings = List<Meddling> where it.size <= 8
 
 fn meddle(edit fittings: Fittings, meddling: Meddling) {
@@ -124,6 +182,7 @@ fn meddle(edit fittings: Fittings, meddling: Meddling) {
     :turn(which) => fittings.turn_stove(Int(which) % fittings.stoves.size)
     :wardrobe(x, y) => fittings.move_wardrobe(Int(x) % 6, place(x, y))
     :quilt(x, y) => fittings.hang_quilts(place(x, y))
+    :unpick(x, y) => fittings.take_down_quilts(place(x, y))
   }
 }
 
@@ -138,7 +197,11 @@ test "whatever is changed, temperatures stay sensible and water stays in the roo
   var house = House()
   for meddling in meddlings {
     meddle(edit house.fittings, meddling)
+    chosen = copy house.fittings
     for _ in 0..15 { house.step() }
+    expect house.fittings.open == chosen.open and house.fittings.wardrobes == chosen.wardrobes
+    expect house.fittings.stoves.map(stove => stove.setting)
+      == chosen.stoves.map(stove => stove.setting)
   }
 
   expect plan.air_cells.all(cell => -15.0 < house.air.temperature[cell] < 60.0)

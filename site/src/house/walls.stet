@@ -36,7 +36,7 @@ fn exposure(cell: Cell) -> F32 {
 
 // `warming` and `loss` scale each wall's trade with the air and with the outdoors.
 pub type Walls { pub readonly temperature: List<F64>, warming: List<F64>, loss: List<F64> }
-  where temperature.size == cell_count
+  where temperature.size == cell_count and loss.size == cell_count
 
 // Each wall begins as it would end up, between air at these two temperatures.
 pub fn Walls.new(indoors: F64, outdoors: F64) -> Walls {
@@ -48,7 +48,17 @@ pub fn Walls.new(indoors: F64, outdoors: F64) -> Walls {
   Walls { temperature, warming: List.filled(cell_count, 1.0), loss: exposures }
 }
 
+// A wall is insulated just where a quilt hangs now, whatever hung there before.
+pub spec fn Walls.is_quilted_by(self, quilts: Quilts) -> Bool {
+  every cell in plan.room_cells {
+    share = if quilts.hung[cell] { loss_through_quilt } else { 1.0 }
+    identical(@loss[cell], exposures[cell] * share)
+  }
+}
+
 pub fn Walls.furnish(edit self, quilts: Quilts, wardrobes: [plan.Area]) {
+  claim @is_quilted_by(quilts)
+
   for cell in plan.room_cells {
     @loss[cell] = exposures[cell] * (if quilts.hung[cell] { loss_through_quilt } else { 1.0 })
     @warming[cell] = 1.0
@@ -60,6 +70,8 @@ pub fn Walls.furnish(edit self, quilts: Quilts, wardrobes: [plan.Area]) {
 }
 
 pub fn Walls.step(edit self, edit air: Air, outdoors: F64) {
+  claim identical(@loss, old @loss)
+
   for cell in plan.room_cells {
     gap = (air.temperature[cell] - @temperature[cell]) * @warming[cell]
     air.temperature[cell] -= gap * cooling_of_air

@@ -33,6 +33,31 @@ test "a quilt warms a wall, and a wardrobe chills it" {
   expect settled(covered).temperature[behind] < bare - 3.0
 }
 
+test "a wall is as it was once its quilt is taken down and its wardrobe has gone" {
+  var walls = Walls(18.0, -5.0), quilts = Quilts()
+  quilts.hang(corner)
+  walls.furnish(quilts, [plan.Area(3, 41, 3, 7)])
+  expect walls.loss[corner] == exposures[corner] * 0.2 and walls.warming[corner] == 0.22
+
+  quilts.take_down(corner)
+  walls.furnish(quilts, [])
+  expect walls == Walls(18.0, -5.0)
+}
+
+test "a warm room warms the wall of the room above it, and of the stairs beside it" {
+  var cold = Walls(0.0, 0.0), warmed = Walls(0.0, 0.0), air = Air(0.0)
+  for _ in 0..300 {
+    air.temperature.fill(0.0)
+    cold.step(edit air, 0.0)
+    for cell in plan.Room.welts.cells() { air.temperature[cell] = 20.0 }
+    warmed.step(edit air, 0.0)
+  }
+
+  for cell in [grid.cell_at(13, 36), grid.cell_at(18, 43)] {
+    expect cold.temperature[cell] == 0.0 and 0.5 < warmed.temperature[cell] < 5.0
+  }
+}
+
 test "cold walls cool the air" {
   var walls = Walls(0.0, 0.0), air = Air(18.0)
   walls.step(edit air, 0.0)
