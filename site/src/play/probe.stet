@@ -7,6 +7,7 @@ import ../house/routines { Activity }
 import ../house/stoves { Stove }
 import ../rules/grid { Cell }
 import ../rules/mildew { fully_grown, spell_needed }
+import ../rules/moisture { keeps_dew_rule, sodden }
 import ../rules/saturation { Tenths }
 import ./hand { Hand, Target }
 
@@ -109,7 +110,7 @@ fn describe_wall(house: House, cell: Cell) -> List<Text> {
   dew_point = saturation.dew_point(house.moisture.vapor[cell])
   var lines: List<Text> = [
     "{surface} {degrees(house.surface(cell))}, dew point {degrees(dew_point)}",
-    describe_damp(house, cell, is_too_cold: house.surface(cell) < dew_point),
+    describe_damp(house, cell),
   ]
 
   growth = Int(house.mildew[cell].growth)
@@ -117,13 +118,41 @@ fn describe_wall(house: House, cell: Cell) -> List<Text> {
   lines
 }
 
-fn describe_damp(house: House, cell: Cell, is_too_cold: Bool = false) -> Text {
-  if house.moisture.dew[cell] == 0 { return "Dry" }
-  change = if is_too_cold { "Dew is forming" } else { "Drying" }
+table Damp | title: Str {
+  dry      | "Dry"
+  forming  | "Dew is forming"
+  sodden   | "Sodden"
+  drying   | "Drying"
+}
+
+fn damp_of(dew: Size, vapor: Size, surface: Tenths) -> Damp {
+  require dew <= sodden
+  claim (result == :dry) == (dew == 0)
+  claim if result == :sodden { dew == sodden }
+  claim if result == :forming { dew < sodden }
+
+  // It never contradicts what the wall has just done.
+  claim every before: Size {
+    if keeps_dew_rule(before, dew, vapor, surface) {
+      (dew <= before or result is :forming | :sodden)
+        and (dew >= before or result is :drying | :dry)
+    }
+  }
+
+  if dew == 0 { return :dry }
+  if vapor <= saturation.capacity(surface) { return :drying }
+  if dew == sodden { :sodden } else { :forming }
+}
+
+fn describe_damp(house: House, cell: Cell) -> Text {
+  damp = damp_of(house.moisture.dew[cell], house.moisture.vapor[cell], house.surface(cell))
   spell = house.mildew[cell].spell
-  if plan.is_glass(cell) { return change }
-  if spell == spell_needed { return "{change}. Damp for over {spell_needed / 60} hours" }
-  "{change}. Damp for {spell / 60} of the {spell_needed / 60} hours that mildew needs"
+  if damp == :dry or plan.is_glass(cell) { return damp.title }
+  if spell == spell_needed {
+    return "{damp.title}. Damp for over {spell_needed / 60} hours"
+  }
+
+  "{damp.title}. Damp for {spell / 60} of the {spell_needed / 60} hours that mildew needs"
 }
 
 fn degrees(temperature: Tenths) -> Text { "{(F64(temperature) / 10.0).to_fixed(1)}°C" }
