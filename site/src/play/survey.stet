@@ -39,6 +39,12 @@ pub data Survey {
 
 pub fn Survey.new(house: House, diary: Diary) -> Survey {
   claim result.came_from.sum() == result.went_to.sum()
+  claim rounds_to(house.moisture.released, result.came_from)
+  claim rounds_to(
+    [house.moisture.vapor.sum(), house.moisture.dew.sum(), house.moisture.vented],
+    result.went_to,
+  )
+  claim (result.coal_kilograms == 0) == (house.coal.left == 0)
 
   water = house.moisture
   Survey {
@@ -76,11 +82,18 @@ pub fn whole_degrees(celsius: F64) -> Int { celsius.round().to_int_clamped(-99, 
 
 const tenth_of_liter = 100_000_000
 
+// Each figure but the last is its own amount rounded down, and their total is the true one's.
+spec fn rounds_to(micrograms: [Int], tenths: [Int]) -> Bool {
+  tenths.size == micrograms.size
+    and tenths.sum() == micrograms.sum() / 100_000_000
+    and every i in 0..tenths.size - 1 { tenths[i] == micrograms[i] / 100_000_000 }
+}
+
 // The last amount takes up what the others lose by being rounded down, so both sides of the
 // accounts still add up to the same total.
 fn in_tenths_of_liters(micrograms: [Size]) -> List<Int> {
   require micrograms.size > 0
-  claim result.size == micrograms.size and result.sum() == micrograms.sum() / tenth_of_liter
+  claim rounds_to(micrograms, result)
 
   var tenths = micrograms[..micrograms.size - 1].map(amount => Int(amount) / tenth_of_liter)
   tenths.push(micrograms.sum() / tenth_of_liter - tenths.sum())

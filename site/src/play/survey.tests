@@ -21,3 +21,30 @@ test "after a day, the washhouse is the wettest and the most mildewed room" {
   expect rooms.max_by(room => room.mildew)?.room == :washhouse
   expect 5 < rooms[Int(Room.washhouse)].mildew < 20
 }
+
+// The least whole number that isn't below `part / whole`.
+fn is_rounded_up(figure: Int, part: Int, whole: Int) -> Bool {
+  (figure - 1) * whole < part <= figure * whole
+}
+
+test "each room's row has that room's own figures" {
+  var house = House()
+  house.fittings.toggle(plan.find_opening(:toe, :vent) else panic("no vent"))
+  for edit stove in house.fittings.stoves[..2] { stove.setting = :out }
+  for _ in 0..14 * 60 { house.step() }
+  survey = Survey(house, Diary {})
+  expect survey.rooms.map(row => row.room) == Room.all
+  for row in survey.rooms {
+    cells = row.room.area.cells().filter(plan.is_indoors)
+    celsius = cells.sum(cell => house.air.temperature[cell]) / F64(cells.size)
+    expect (F64(row.celsius) - celsius).abs() <= 0.5
+    expect is_rounded_up(row.dew, cells.sum(cell => house.moisture.dew[cell]), 1_000_000)
+    growth = cells.sum(cell => Int(house.mildew[cell].growth))
+    expect is_rounded_up(row.mildew, growth * 100, cells.size * 5 * 24 * 60)
+    expect row.is_vented == (row.room == :toe)
+    expect (row.stove == :out) == (row.room is :attic | :aglets)
+  }
+
+  // At three in the morning, four children are in the attic and their parents are below them.
+  expect survey.shivering == 6
+}

@@ -13,6 +13,10 @@ pub data Verdict {
 }
 
 pub fn Verdict.new(house: House) -> Verdict {
+  claim every room in Room.all { mildew_percent(house, room.cells()) <= result.worst_mildew }
+  claim result.worst_mildew == mildew_percent(house, result.worst_room.cells())
+  claim 0 <= house.shivering_minutes - result.shivering_hours * 60 < 60
+
   worst_room =
     Room.all.max_by(room => mildew_percent(house, room.cells())) else panic("there are rooms")
   Verdict {
@@ -24,7 +28,12 @@ pub fn Verdict.new(house: House) -> Verdict {
   }
 }
 
-pub fn Verdict.headline(self) -> Str { headline_for(@shivering_hours > 24, @mildew) }
+pub fn Verdict.headline(self) -> Str {
+  claim (result is "Dry, but bitterly cold" | "Cold and clammy") == (@shivering_hours > 24)
+  claim (result == "Snug as an old boot") == (@shivering_hours <= 24 and 0 <= @mildew <= 10)
+
+  headline_for(@shivering_hours > 24, @mildew)
+}
 
 table headline_for(was_cold: Bool, mildew: Int) -> Str {
   true  | 0..=10  => "Dry, but bitterly cold"

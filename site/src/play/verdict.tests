@@ -14,6 +14,42 @@ fn open(edit fittings: Fittings, kind: plan.Kind, rooms: [Room]) {
   }
 }
 
+fn headline_of(shivering_hours: Int, mildew: Int) -> Text {
+  Verdict {
+    mildew,
+    worst_room: :toe,
+    worst_mildew: mildew,
+    shivering_hours,
+    coal_kilograms: 0,
+  }.headline()
+}
+
+test headline_of {
+  0, 0      => "Snug as an old boot"
+  24, 10    => "Snug as an old boot"
+  24, 11    => "A little musty"
+  24, 16    => "A little musty"
+  24, 17    => "Warm, but black with mildew"
+  0, 100    => "Warm, but black with mildew"
+  25, 0     => "Dry, but bitterly cold"
+  25, 10    => "Dry, but bitterly cold"
+  25, 11    => "Cold and clammy"
+  3000, 100 => "Cold and clammy"
+}
+
+test "a verdict's hours of shivering are added up over everyone" {
+  var house = House(), minutes = 0
+  for edit stove in house.fittings.stoves { stove.setting = :out }
+  for _ in 0..weather.day_minutes {
+    house.step()
+    minutes += house.residents.count(resident => resident.is_shivering)
+  }
+
+  verdict = Verdict(house)
+  expect minutes > 100 * 60 and verdict.shivering_hours == minutes / 60
+  expect verdict.headline() == "Dry, but bitterly cold"
+}
+
 test "left alone, the coal only just lasts, and the house is black with mildew" {
   set_time_limit(2m)
   verdict = winter_with(Fittings())
