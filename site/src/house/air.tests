@@ -53,3 +53,16 @@ test "stirring evenly damp air leaves it even, to within 3%" {
 
   expect plan.air_cells.all(cell => (moisture.vapor[cell] - 4_000_000).abs() < 120_000)
 }
+
+test "no air crosses a wall, and the flow dies away toward one" {
+  var air = Air(10.0)
+  _ = boil(edit air)
+  for cell in 0..cell_count - width {
+    if not air.is_open(cell) or not air.is_open(cell + 1) { expect air.east[cell] == 0.0 }
+    if not air.is_open(cell) or not air.is_open(cell + width) { expect air.south[cell] == 0.0 }
+  }
+
+  expect air.velocity(vec2(3, 57.5)).x == 0 and air.velocity(vec2(3.5, 57.5)).x != 0
+  expect air.velocity(vec2(8.5, 49)).y == 0 and air.velocity(vec2(8.5, 49.5)).y != 0
+  expect air.velocity(vec2(0.5, 0.5)) == Vec2.zero()
+}

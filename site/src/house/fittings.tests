@@ -36,3 +36,12 @@ test "quilts go on one room's wall, and not on its glass or its floor" {
   expect dab_at(vec2(3.5, 47.5)).size == 4
   expect dab_at(vec2(60, 10)).is_empty()
 }
+
+test "air rises from the toe only if both its door and the kitchen's are open" {
+  var fittings = Fittings()
+  expect fittings.leads_up(:kitchen, :attic) and not fittings.leads_up(:toe, :attic)
+  fittings.toggle(plan.find_opening(:toe, :door) else panic("no door"))
+  expect fittings.leads_up(:toe, :attic) and not fittings.leads_up(:attic, :toe)
+  fittings.toggle(plan.find_opening(:kitchen, :door) else panic("no door"))
+  expect not fittings.leads_up(:toe, :attic)
+}

@@ -154,6 +154,16 @@ test "a shut grate or trapdoor is tight, and a shut door has a gap under it" {
   }
 }
 
+test "air is drawn up through one half of an open grate and down the other, and nowhere else" {
+  var house = House()
+  house.fittings.toggle(plan.find_opening(:washhouse, :grate) else panic("no grate"))
+  house.open_doors()
+  flows = plan.air_cells.map(cell => (cell, house.air.velocity(plan.center_of(cell)).y))
+  rising = flows.filter(flow => flow.1 < 0).map(flow => flow.0)
+  sinking = flows.filter(flow => flow.1 > 0).map(flow => flow.0)
+  expect rising == plan.Area(6, 48, 2, 2).cells() and sinking == plan.Area(8, 48, 2, 2).cells()
+}
+
 test "a shut door opens for whoever passes, and shuts behind them" {
   var house = House()
   door = plan.find_opening(:washhouse, :door) else panic("no door")

@@ -39,6 +39,10 @@ test "everyone is in bed at three in the morning, and out of it at noon" {
   expect everyone(12.0).all(resident => resident.errand.activity != Activity.sleep)
 }
 
+test "someone who has arrived is in their errand's room" {
+  expect everyone(12.0).all(resident => resident.room() == resident.errand.room)
+}
+
 data Minute { resident: Resident, air: Air, moisture: Moisture, coal_grams: Int }
 
 // A minute of one person's work, in air at `celsius`.

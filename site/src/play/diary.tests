@@ -25,6 +25,14 @@ test "a small change is no trend" {
   expect [Room.attic, :toe, :parlor].map(room => diary.trend(room)) == [:steady, :wetter, :drier]
 }
 
+test "in a very wet room, a trend takes a change of more than a tenth" {
+  for (wet, trend) in [(89, Trend.drier), (90, :steady), (110, :steady), (111, :wetter)] {
+    var diary = with_wet([(:attic, wet)])
+    for edit entry in diary.entries[..6] { entry.wet[Int(Room.attic)] = 100 }
+    expect diary.trend(:attic) == trend
+  }
+}
+
 test "trouble is said to have gone upstairs only if the air could have taken it there" {
   var fittings = Fittings()
   diary = with_wet([(:bathroom, 20), (:nursery, 60), (:attic, 60), (:kitchen, 60)])
@@ -45,6 +53,40 @@ test "the coal's last day is worked out from the last day's burning" {
   expect uneventful(1_000_000).last_day_of_coal() == 10  // It would go on the last night.
   expect uneventful(1_100_000).last_day_of_coal() is none
   expect Diary {}.last_day_of_coal() is none
+}
+
+test "the forecast goes by the last day alone, in which nothing may have been burned" {
+  var diary = uneventful(240_000)
+  for edit entry in diary.entries[..5] { entry.coal = 1_400_000 }
+  expect diary.last_day_of_coal() == 4
+
+  for edit entry in diary.entries[5..] { entry.coal = 240_000 }
+  expect diary.last_day_of_coal() is none
+}
+
+test "an entry counts wet wall but not wet glass, and notices the first mildew" {
+  var house = House()
+  for _ in 0..8 * 60 { house.step() }
+  entry = Entry(house)
+  wet = Room.welts.cells().filter(cell => house.moisture.dew[cell] > 0)
+  panes = wet.count(plan.is_glass)
+  expect 0 < panes < wet.size - panes
+  expect entry.wet[Int(Room.welts)] == wet.size - panes and entry.coal == house.coal.left
+  expect remarks_on(entry).is_empty()
+
+  house.step()
+  expect remarks_on(Entry(house))
+    == ["The first mildew has appeared, where a wall stayed wet for eight hours."]
+}
+
+test "the diary tells of shivering, and warns of the frost before it comes" {
+  quiet = uneventful(5000).entries[0]
+  expect remarks_on(Entry { ..quiet, is_anyone_cold: true })
+    == ["Someone is shivering. A room needs to be 11°C or more."]
+
+  hours = List.filled_by(250, hour => Entry { ..quiet, minute: hour * 60 })
+  warnings = hours.filter(entry => not remarks_on(entry).is_empty())
+  expect warnings.map(entry => entry.minute) == [(5 * 24 + 12) * 60]
 }
 
 test "nothing is said twice" {

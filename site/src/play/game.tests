@@ -23,6 +23,57 @@ test "dragging a wardrobe moves it and not the camera, and dragging a wall does 
   expect game.house.fittings.wardrobes[4].left == 6 and game.viewport.zoom != zoom
 }
 
+test "a second finger drops the wardrobe, and pinches" {
+  var game = zoomed_in()
+  pinch = gestures.Motion { x: 130.0, y: 490.0, scale: 1.5, pointer_count: 2 }
+  game.advance(0.0, Choices {}, [:press(vec2(100, 490))])
+  expect game.hand.held == 4
+
+  game.advance(0.0, Choices {}, [:gesture(pinch), :move(vec2(160, 490))])
+  expect game.house.fittings.wardrobes == Fittings().wardrobes and game.viewport.zoom.scale == 3.0
+}
+
+test "a tap works a stove, a drag doesn't, and a quilt is hung only while pressing" {
+  // At this size a cell is ten pixels, and the Welts' stove is here.
+  stove = vec2(185, 515)
+  var game = Game()
+  game.viewport.size = vec2(820, 730)
+  game.advance(0.0, Choices {}, [:press(stove), :lift(false)])
+  expect game.house.fittings.stoves[5].setting == :low
+  game.advance(0.0, Choices {}, [:press(stove), :lift(true)])
+  expect game.house.fittings.stoves[5].setting == :high
+
+  game.advance(0.0, Choices { tool: :quilt }, [:move(stove)])
+  expect game.house.fittings.quilts.spare == 240
+  game.advance(0.0, Choices { tool: :quilt }, [:press(stove), :lift(true)])
+  expect game.house.fittings.quilts.spare == 231 and game.house.fittings.stoves[5].setting == :high
+}
+
+test "each room's switches work that room's own stove and vent" {
+  var game = Game()
+  for room in Room.all {
+    before = copy game.house.fittings
+    game.advance(0.0, Choices {}, [:turn_stove(room), :toggle_vent(room)])
+    for i, stove in game.house.fittings.stoves {
+      expect (stove.setting != before.stoves[i].setting) == (stove.room == room)
+    }
+
+    for i, opening in plan.openings {
+      expect (game.house.fittings.open[i] != before.open[i])
+        == (opening.room == room and opening.kind == :vent)
+    }
+  }
+}
+
+test "what's only for show keeps up with the house" {
+  var game = Game()
+  expect game.motion.lamps[Int(Room.kitchen)] == 1 and not game.motion.motes.all.is_empty()
+
+  game.advance(0.125, Choices {}, [:toggle_vent(:toe)])
+  expect game.motion.swings[plan.find_opening(:toe, :vent) else panic("no vent")] == 1
+  expect game.motion.progress == 0.5
+}
+
 test "each speed runs the house at its own rate" {
   var game = Game()
   for (speed, minutes) in [(Speed.paused, 0), (:usual, 10), (:fast, 60)] {

@@ -56,3 +56,16 @@ test "quilting over a vent doesn't open it" {
   click(edit fittings, vec2(4, 39), tool: :quilt)
   expect fittings.open == Fittings().open and fittings.quilts.hung[grid.cell_at(4, 39)]
 }
+
+test "a new hand hangs nothing until it's pressed" {
+  var fittings = Fittings(), hand = Hand { tool: :quilt }
+  hand.move(edit fittings, vec2(13.5, 43.5))
+  expect fittings.quilts.spare == quilt_count
+}
+
+test "a wardrobe that's dragged over a stove is still what's in hand" {
+  var fittings = Fittings(), hand = Hand()
+  hand.press(edit fittings, vec2(4, 44))
+  hand.move(edit fittings, vec2(13, 46.5))
+  expect hand.target(fittings) == :wardrobe(4)
+}

@@ -73,6 +73,7 @@ test "a note gives the wall's own temperature and its air's dew point, and glass
 
   for _ in 0..30 { house.step() }
   note = note_at(edit house, 9.5, 41.5) else panic("no note")
+  expect note.cursor == :plain
   expect note.title == "Welts' room" and note.lines[0].starts_with("Glass ")
   expect note.lines[1..] == ["Dew is forming"]
 }

@@ -36,3 +36,11 @@ test "zooming in keeps the place under the pointer there" {
   expect (viewport.place_under(vec2(200, 500)) - before).length() < 0.01
   expect viewport.camera().size.y < 25
 }
+
+test "the whole boot is in view, on a wide screen or a tall one" {
+  for size in [vec2(1600, 500), vec2(390, 800)] {
+    viewport = Viewport { size }
+    (first, last) = (viewport.place_under(Vec2.zero()), viewport.place_under(size))
+    expect first.x < 0 and first.y < 0 and last.x > 72 and last.y > 62
+  }
+}
