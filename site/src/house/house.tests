@@ -219,6 +219,38 @@ test "whatever is changed, temperatures stay sensible and water stays in the roo
   expect plan.room_cells.sum(cell => house.moisture.dew[cell]) == house.moisture.dew.sum()
 }
 
+// Micrograms in a cell of air that's full. This is Buck's formula, and the house uses another.
+fn full_at(celsius: F64) -> F64 {
+  pascals = 611.21 * ((18.678 - celsius / 234.5) * celsius / (257.14 + celsius)).exp()
+  pascals * 18.015 / (8.314 * (celsius + 273.15)) * 0.5e6
+}
+
+// The claims share the table of capacities with the code, so this watches without it. It allows 1%
+// for the two formulas, and for rounding a wall's temperature to a tenth of a degree.
+test "through two days, an onlooker sees dew and mildew just where they should be" {
+  set_time_limit(2m)
+  var house = House(), damp_minutes = List.filled(cell_count, 0)
+  for minute in 0..2 * weather.day_minutes {
+    if minute % 100 == 0 { house.fittings.toggle(minute / 100 % plan.openings.size) }
+    (dew_before, mildew_before) = (copy house.moisture.dew, copy house.mildew)
+    house.step()
+    for cell in plan.room_cells {
+      (before, dew) = (dew_before[cell], house.moisture.dew[cell])
+      humidity = F64(house.moisture.vapor[cell]) / full_at(house.walls.temperature[cell])
+      if humidity > 1.01 { expect dew > before or dew == moisture.sodden }
+      if humidity < 0.99 { expect dew < before or dew == 0 }
+
+      damp_minutes[cell] = if dew > 0 { damp_minutes[cell] + 1 } else { 0 }
+      has_grown = house.mildew[cell].growth > mildew_before[cell].growth
+      expect has_grown == (damp_minutes[cell] > 8 * 60 and not plan.is_glass(cell))
+    }
+  }
+
+  // Some walls were still growing mildew, and some had dried after it began.
+  expect plan.room_cells.any(cell => damp_minutes[cell] > 8 * 60)
+  expect plan.room_cells.any(cell => damp_minutes[cell] == 0 and house.mildew[cell].growth > 0)
+}
+
 test "with everything open and every stove high, the air stays sensible through two days" {
   var house = House()
   for i, is_open in Fittings().open {

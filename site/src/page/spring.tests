@@ -1,5 +1,22 @@
-import test_tabs { css, wait }
+import test_tabs { BrowserTab, css, wait }
+import ../house/house { House }
+import ../house/plan
+import ../house/weather
+import ../play/diary { Diary }
+import ../play/survey { Survey }
 import ./steps { open_page }
+
+// The clock stops in spring, so the panel can be compared with a house that was left alone.
+fn expect_figures_of_spring(tab: BrowserTab) {
+  var house = House()
+  while house.minute < weather.spring_minute { house.step() }
+  figures = Survey(house, Diary {})
+  expect tab.texts(css("tbody tr"))
+    == figures.rooms.map(row => "{row.title} {row.celsius} {row.dew} ml {row.mildew}%")
+
+  liters = (figures.came_from + figures.went_to).map(tenths => (F64(tenths) / 10.0).to_fixed(1))
+  expect tab.texts(css(".account dd")) == liters
+}
 
 test "spring brings a verdict, and then another winter" with test_tabs {
   set_time_limit(8m)
@@ -12,9 +29,27 @@ test "spring brings a verdict, and then another winter" with test_tabs {
 
   tab.click("Look round")
   expect tab.texts(css(".date")) == ["Spring, 09:00"]
+  expect_figures_of_spring(tab)
   tab.click("Play")
   tab.click("Another winter")
   wait(250ms)
   expect tab.texts(css(".date")) == ["Day 1 of 10, 16:50"]
   expect not tab.is_visible("Another winter")
+}
+
+test "the second winter's verdict is set beside the first's" with test_tabs {
+  set_time_limit(8m)
+  tab = open_page()
+  tab.click("Hurry")
+  wait(117s)
+  tab.click("Look round")
+  for room in plan.living_rooms { tab.click("{room.title} vent") }
+  tab.click("Another winter")
+  wait(118s)
+  expect tab.texts(css("dialog h2")) == ["Cold and clammy"]
+  figures = tab.texts(css("dialog dd"))
+  expect figures.size == 6 and figures[4] == "0 kg"
+  expect [figures[1], figures[3], figures[5]]
+    == ["Last year 22%", "Last year 0 h", "Last year 50 kg"]
+  expect tab.texts(css(".outlook")) == ["all gone"]
 }
