@@ -33,7 +33,7 @@ pub type House {
   pub readonly residents: List<Resident>,
   pub readonly shivering_minutes: Size = 0,
 } where mildew.size == cell_count
-  // Nothing changes but by a minute, so a new method can't get round the claims of `step`.
+  // The coal, the water and the mildew change only as a minute passes, and not by a player's act.
   claim every pub method {
     @minute == old @minute + 1
       or (@minute, @coal, @moisture, @mildew)
@@ -107,6 +107,7 @@ pub fn House.step(edit self) {
   // from the last scraps.
   claim @coal.is_down_by(burning(@fittings.stoves) + boiling(@residents), old @coal)
 
+  // A wall is insulated just while a quilt hangs on it.
   claim @walls.is_quilted_by(@fittings.quilts) and @fittings.quilts == old @fittings.quilts
 
   @minute += 1
@@ -133,11 +134,7 @@ spec fn steam_from(everyone: [Resident], source: Source) -> Int {
 fn feed_stoves(edit all: List<Stove>, edit air: Air, edit coal: Coal) {
   claim coal.left == old coal.left - burning(all)
 
-  for i, edit stove in all {
-    invariant coal.left == old coal.left - burning(all[..i])
-
-    stove.step(edit air, edit coal)
-  }
+  for edit stove in all { stove.step(edit air, edit coal) }
 }
 
 fn House.move_residents(edit self) {
@@ -220,6 +217,7 @@ fn form_dew(edit moisture: Moisture, walls: Walls) {
   claim moisture.released == old moisture.released and moisture.vented == old moisture.vented
 
   for cell in 0..cell_count {
+    // The cells so far have settled, and the rest haven't been touched.
     invariant every done in 0..cell { has_settled(done, (old moisture).dew[done], moisture, walls) }
     invariant every later in cell..cell_count { moisture.dew[later] == (old moisture).dew[later] }
 

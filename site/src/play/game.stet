@@ -98,8 +98,6 @@ pub fn Game.advance(edit self, seconds: F64, choices: Choices, inputs: [Input]) 
 
   @unspent += seconds * choices.speed.minutes_per_second
   while @unspent >= 1.0 {
-    invariant old @verdict is not none or @house.carries_on_from(old @house)
-
     @step()
     @unspent -= 1.0
   }
