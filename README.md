@@ -25,26 +25,51 @@ The next winter has the same weather and starts with your changes, so you can tr
 These are **proved**:
 
 - **All moisture is accounted for.** What's in the air, on the walls and vented always adds up to what
-  was given off, to the microgram. The two totals on the panel are equal even after rounding.
+  was given off, to the microgram. What's been given off and what's been vented never go down in a
+  winter. Each minute, the accounts for kettles, baths and sleepers go up by just the steam of those who
+  were cooking, bathing or washing clothes, and asleep. Any other new water counts as fresh air.
 - **Dew forms only where a surface is too cold.** If a wall gets wetter in a minute, the air beside it
-  holds more vapor than it could at that wall's temperature. When air and wall trade water, dew does
-  form on a wall that's clearly too cold, unless it's sodden, and does dry off one that's warm enough.
+  holds more vapor than it could at that wall's temperature, and if it gets drier, the air doesn't. In
+  every minute and every room, the stairs too, dew does form on a wall that's clearly too cold, unless
+  it's sodden, and does dry off one that's warm enough.
 - **Mildew needs an unbroken spell of damp.** A patch grows in a minute only if it was damp then and in
   every minute of the eight hours before. After such a spell it does grow, until it's black, and it never
-  shrinks in a winter. Every patch is updated once a minute, and is damp just when it has dew on it and
-  isn't glass.
+  shrinks in a winter. Every patch starts clean, is updated once a minute, and is damp just when it has
+  dew on it and isn't glass.
 - **The stores are limited.** The coal that's left and the coal that's been burned add up to the
-  winter's supply, and the quilts that are hung and spare add up to 240.
+  winter's supply. Each minute the heap loses just what the stoves, the kettles and the hot water used,
+  though its last gram or two may be wasted. Nobody cooks or washes without coal, and a stove that's out
+  burns none. The quilts that are hung and spare add up to 240, and hang only on a room's wall.
+- **A quilt insulates while it hangs.** Each minute, a wall's rate of losing heat is set to a fifth of
+  its bare rate if it has a quilt, and to its bare rate if it hasn't.
+- **A winter can't be started over.** Before spring, no input to a game brings more coal, less mildew or
+  fresh accounts. There's a verdict just when it's spring, and the clock never runs past that.
+- **The figures match the house.** Both totals for water are the true one, rounded down to a tenth of a
+  liter. Each part is rounded down too, except Fresh air and Vented, which take up the difference. The
+  coal reads 0 kg just when it's all gone. A verdict is cold just when there were over 24 whole hours of
+  shivering, and no room has a higher percentage of mildew than the one that it names. Given a wall's
+  dew, vapor and temperature, the word for it never contradicts what its dew has just done.
 
-These are **only tested**:
+The proofs take these on trust, so they're **only tested**:
 
-- How much vapor air holds at each temperature. The rule for dew relies on that table.
-- How air and heat move. They're in floating point, and heat isn't exactly conserved.
-- That each drop is put down to the right source, and that stoves and kettles need coal.
+- How much vapor air holds at each temperature, and the rounding of a wall's temperature. The tests
+  compare those with a handbook, and watch two days of dew with a different formula.
+- The floor plan, which says which cells are wall and which are glass.
+- That residents do cook, wash and sleep when they should, how much steam that makes and where, and who
+  shivers. How much air the drafts and the vents swap, and that vapor stays in the rooms.
+- How air and heat move, and so what a quilt, a wardrobe, a stove, a door or a grate does to a
+  temperature. That's in floating point, and heat isn't exactly conserved.
 - That corners, glass and the backs of wardrobes are the cold places, that a grate can move the
   trouble upstairs, and that a careful player can end the winter warm and dry.
-- All that's drawn, and the rest of the page's text. The tests read the picture from a GPU that's drawn
-  in software, so the frame rate on a real one hasn't been measured.
+- That a click or a drag works the right thing, and that the next winter keeps the player's changes.
+- Each room's figures, the percentages of mildew, the trends, the coal's forecast and the news, and that
+  a note reads the wall that's pointed at.
+- The page. The proofs stop at the game's values, and don't say that the page keeps to one game or
+  shows them. The tests read the picture from a GPU that's drawn in software, so the frame rate on a
+  real one hasn't been measured. A pinch is tested in the game, but not with fingers on the page.
+
+Indexes and overflow are **checked at run time** wherever they aren't proved. A claim says nothing about
+a minute that panics.
 
 ## Where the brief was silent
 
@@ -52,10 +77,13 @@ These are **only tested**:
   wallpaper. Furniture doesn't block the air. A wardrobe keeps warmth from its wall, but not vapor.
 - Fresh air is a fourth source of water, and includes the air that the house starts with. "Vented"
   counts drafts as well as open vents.
-- A sodden wall takes no more water. Trickles and streaks are for show, and aren't in the accounts.
+- A sodden wall takes no more water, and its note says so. Trickles and streaks are for show, and aren't
+  in the accounts.
 - A shut door has a gap under it, and opens for anyone who passes.
 - Cooking and washing burn coal whatever the stoves are set to, and stop when it's gone. People shiver
-  in a room that's below 11°C.
+  in a room that's below 11°C, unless they're walking.
+- A winter is cold after more than 24 whole hours of shivering, added up over everyone. It's dry with up
+  to 10% mildew, and musty with up to 16%.
 
 ## The code
 
