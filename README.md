@@ -26,8 +26,8 @@ These are **proved**:
 
 - **All moisture is accounted for.** What's in the air, on the walls and vented always adds up to what
   was given off, to the microgram. What's been given off and what's been vented never go down in a
-  winter. Each minute, the accounts for kettles, baths and sleepers go up by just the steam of those who
-  were cooking, bathing or washing clothes, and asleep. Any other new water counts as fresh air.
+  winter. Each minute, the steam from cooking is put down to kettles, from bathing and laundry to baths,
+  and from sleep to sleepers. Any other new water counts as fresh air.
 - **Dew forms only where a surface is too cold.** If a wall gets wetter in a minute, the air beside it
   holds more vapor than it could at that wall's temperature, and if it gets drier, the air doesn't. In
   every minute and every room, the stairs too, dew does form on a wall that's clearly too cold, unless
@@ -38,8 +38,8 @@ These are **proved**:
   dew on it and isn't glass.
 - **The stores are limited.** The coal that's left and the coal that's been burned add up to the
   winter's supply. Each minute the heap loses just what the stoves, the kettles and the hot water used,
-  though its last gram or two may be wasted. Nobody cooks or washes without coal, and a stove that's out
-  burns none. The quilts that are hung and spare add up to 240, and hang only on a room's wall.
+  though its last gram or two may be wasted. Cooking and washing make no steam without coal, and a stove
+  that's out burns none. The quilts that are hung and spare add up to 240, and hang only on a room's wall.
 - **A quilt insulates while it hangs.** Each minute, a wall's rate of losing heat is set to a fifth of
   its bare rate if it has a quilt, and to its bare rate if it hasn't.
 - **A winter can't be started over.** Before spring, no input to a game brings more coal, less mildew or
