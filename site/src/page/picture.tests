@@ -1,0 +1,43 @@
+import test_tabs { BrowserTab, css, wait }
+import ./steps { canvas, click_at, open_page, point_at }
+
+with test_tabs
+
+// One finger rests on the bathroom's wall, and another slides away from it.
+fn pinch_bathroom(tab: BrowserTab) {
+  (x, y) = steps.pixel_of(tab, 26, 42)
+  tab.finger_down(canvas, x, y, finger: 1)
+  tab.finger_down(canvas, x + 60.0, y + 20.0, finger: 2)
+  tab.finger_move(canvas, x + 120.0, y + 40.0, finger: 2)
+  tab.finger_up(finger: 1)
+  tab.finger_up(finger: 2)
+  wait(250ms)
+}
+
+test "a pinch zooms, and hangs no quilt" {
+  tab = open_page()
+  tab.click("Quilt")
+  pinch_bathroom(tab)
+  expect tab.is_enabled("Zoom out") and tab.texts(css(".spare")) == ["240 squares left."]
+}
+
+test "a pinch takes no quilt down" {
+  tab = open_page()
+  tab.click("Quilt")
+  click_at(tab, 26, 42)
+  wait(250ms)
+  tab.click("Take down")
+  pinch_bathroom(tab)
+  expect tab.is_enabled("Zoom out") and tab.texts(css(".spare")) == ["231 squares left."]
+}
+
+test "a click that slips by a pixel leaves a wardrobe in its corner" {
+  tab = open_page()
+  point_at(tab, 5.5, 43)
+  tab.pointer_down()
+  point_at(tab, 5.6, 43)
+  tab.pointer_up()
+  point_at(tab, 3.3, 43)
+  wait(250ms)
+  expect tab.texts(css(".note b")) == ["Wardrobe"]
+}
