@@ -42,6 +42,16 @@ pub type Input =
   | toggle_vent(Room)
   | next_winter
 
+// A press may yet turn out to be a pinch, and a small move may be a slip during a tap.
+spec fn Input.only_looks(self) -> Bool {
+  match self {
+    :press(_) | :move(_) | :leave => true
+    :lift(is_tap) => not is_tap
+    :gesture(gesture) => gesture.pointer_count != 1
+    :turn_stove(_) | :toggle_vent(_) | :next_winter => false
+  }
+}
+
 // `unspent` is the part of the next minute that has passed. The house stops once there's a
 // `verdict`.
 pub type Game {
@@ -110,6 +120,9 @@ fn Game.obey(edit self, input: Input) {
   // Unless it begins a new winter, an input changes nothing in the house but its fittings.
   claim (input is :next_winter and old @verdict is not none)
     or (@house.is_refitting_of(old @house) and @verdict == old @verdict)
+
+  // Pointing, zooming and pinching leave the fittings as they are.
+  claim if input.only_looks() { identical(@house.fittings, old @house.fittings) }
 
   match input {
     :press(pixel) => @hand.press(edit @house.fittings, @viewport.place_under(pixel))
