@@ -44,6 +44,8 @@ These are **proved**:
   its bare rate if it has a quilt, and to its bare rate if it hasn't.
 - **A winter can't be started over.** Before spring, no input to a game brings more coal, less mildew or
   fresh accounts. There's a verdict just when it's spring, and the clock never runs past that.
+- **Looking changes nothing.** Pointing, zooming and pinching never move a wardrobe, hang or take down a
+  quilt, or work a stove or an opening.
 - **The figures match the house.** Both totals for water are the true one, rounded down to a tenth of a
   liter. Each part is rounded down too, except Fresh air and Vented, which take up the difference. The
   coal reads 0 kg just when it's all gone. A verdict is cold just when there were over 24 whole hours of
@@ -61,12 +63,13 @@ The proofs take these on trust, so they're **only tested**:
   temperature. That's in floating point, and heat isn't exactly conserved.
 - That corners, glass and the backs of wardrobes are the cold places, that a grate can move the
   trouble upstairs, and that a careful player can end the winter warm and dry.
-- That a click or a drag works the right thing, and that the next winter keeps the player's changes.
+- Telling a click, a drag and a pinch apart, that each works the right thing, and that the next winter
+  keeps the player's changes.
 - Each room's figures, the percentages of mildew, the trends, the coal's forecast and the news, and that
   a note reads the wall that's pointed at.
 - The page. The proofs stop at the game's values, and don't say that the page keeps to one game or
   shows them. The tests read the picture from a GPU that's drawn in software, so the frame rate on a
-  real one hasn't been measured. A pinch is tested in the game, but not with fingers on the page.
+  real one hasn't been measured.
 
 Indexes and overflow are **checked at run time** wherever they aren't proved. A claim says nothing about
 a minute that panics.

@@ -41,3 +41,20 @@ test "a click that slips by a pixel leaves a wardrobe in its corner" {
   wait(250ms)
   expect tab.texts(css(".note b")) == ["Wardrobe"]
 }
+
+test "one finger hangs a strip of quilt from where it first touched, and a tap hangs a patch" {
+  tab = open_page()
+  tab.click("Quilt")
+  (from, to) = (steps.pixel_of(tab, 25.5, 43.5), steps.pixel_of(tab, 30.5, 43.5))
+  tab.finger_down(canvas, from.0, from.1)
+  tab.finger_move(canvas, to.0, to.1)
+  tab.finger_up()
+  wait(250ms)
+  expect tab.texts(css(".spare")) == ["216 squares left."] and tab.is_disabled("Zoom out")
+
+  (x, y) = steps.pixel_of(tab, 27.5, 55.5)
+  tab.finger_down(canvas, x, y)
+  tab.finger_up()
+  wait(250ms)
+  expect tab.texts(css(".spare")) == ["207 squares left."]
+}

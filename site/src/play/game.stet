@@ -31,7 +31,8 @@ pub data Choices {
   picked_out: Room? = none,
 }
 
-// Something that the player did. Places are in the canvas's pixels.
+// Something that the player did. Places are in the canvas's pixels. A drag is a gesture by one
+// pointer.
 pub type Input =
   | press(Vec2)
   | move(Vec2)
@@ -125,18 +126,23 @@ fn Game.obey(edit self, input: Input) {
   claim if input.only_looks() { identical(@house.fittings, old @house.fittings) }
 
   match input {
-    :press(pixel) => @hand.press(edit @house.fittings, @viewport.place_under(pixel))
-    :move(pixel) => @hand.move(edit @house.fittings, @viewport.place_under(pixel))
+    :press(pixel) => @hand.press(@house.fittings, @viewport.place_under(pixel))
+    :move(pixel) => @hand.at = @viewport.place_under(pixel)
     :lift(is_tap) => {
       @hand.let_go()
       if is_tap { @hand.tap(edit @house.fittings) }
     }
     :next_winter => @begin_next_winter()
-    :leave => @hand.leave()
+    :leave => @hand.at = none
     :gesture(gesture) => {
       // A second finger means a pinch, whatever the first was doing.
       if gesture.pointer_count > 1 { @hand.let_go() }
-      if not @hand.is_working() { @viewport.follow(gesture) }
+      if not @hand.is_working() {
+        @viewport.follow(gesture)
+      } else if gesture.pointer_count == 1 {
+        to = @viewport.place_under(vec2(F32(gesture.x), F32(gesture.y)))
+        @hand.drag(edit @house.fittings, to)
+      }
     }
     :turn_stove(room) => if @house.fittings.find_stove(room) is some(stove) {
       @house.fittings.turn_stove(stove)

@@ -29,11 +29,11 @@ test "a second finger drops the wardrobe, and pinches" {
   game.advance(0.0, Choices {}, [:press(vec2(100, 490))])
   expect game.hand.held == 4
 
-  game.advance(0.0, Choices {}, [:gesture(pinch), :move(vec2(160, 490))])
+  game.advance(0.0, Choices {}, [:gesture(pinch)] + drag_from(vec2(100, 490))[1..])
   expect game.house.fittings.wardrobes == Fittings().wardrobes and game.viewport.zoom.scale == 3.0
 }
 
-test "a tap works a stove, a drag doesn't, and a quilt is hung only while pressing" {
+test "a tap works a stove, a drag doesn't, and a quilt is hung by a tap but not by pointing" {
   // At this size a cell is ten pixels, and the Welts' stove is here.
   stove = vec2(185, 515)
   var game = Game()

@@ -12,44 +12,45 @@ pub table Tool | title: Str {
 // Each holds a position in one of the lists in Fittings.
 pub type Target = opening(Size) | stove(Size) | wardrobe(Size)
 
-// `held` is the wardrobe that's being dragged.
+// `held` is the wardrobe that was pressed on. While the hand is pressed, `dragged_to` is where its
+// stroke has got to.
 pub type Hand {
   pub tool: Tool = :hand,
-  pub readonly at: Vec2? = none,
+  pub at: Vec2? = none,
   pub readonly held: Size? = none,
-  is_pressed: Bool = false,
+  dragged_to: Vec2? = none,
 }
 
 pub fn Hand.new() -> Hand { Hand {} }
 
 // While the hand is at work, dragging doesn't move the camera.
-pub fn Hand.is_working(self) -> Bool { @held is not none or (@is_pressed and @tool != :hand) }
-
-pub fn Hand.press(edit self, edit fittings: Fittings, at: Vec2) {
-  (@at, @is_pressed) = (at, true)
-  if @target(fittings) is some(:wardrobe(wardrobe)) { @held = wardrobe }
-  @dab(edit fittings, at)
+pub fn Hand.is_working(self) -> Bool {
+  @held is not none or (@dragged_to is not none and @tool != :hand)
 }
 
-pub fn Hand.move(edit self, edit fittings: Fittings, to: Vec2) {
-  from = @at else to
-  @at = to
+// A press changes nothing until it turns out to be a drag or a tap.
+pub fn Hand.press(edit self, fittings: Fittings, at: Vec2) {
+  (@at, @dragged_to) = (at, at)
+  if @target(fittings) is some(:wardrobe(wardrobe)) { @held = wardrobe }
+}
+
+pub fn Hand.drag(edit self, edit fittings: Fittings, to: Vec2) {
+  from = @dragged_to else return
+  @dragged_to = to
   if @held is some(wardrobe) { fittings.move_wardrobe(wardrobe, to) }
-  if not @is_pressed { return }
 
   // A quick stroke still leaves an unbroken strip.
   dabs = (to - from).length().ceil().to_int_clamped(1, 200)
-  for k in 1..=dabs { @dab(edit fittings, from.mix(to, F32(k) / F32(dabs))) }
+  for k in 0..=dabs { @dab(edit fittings, from.mix(to, F32(k) / F32(dabs))) }
 }
 
-pub fn Hand.let_go(edit self) { (@held, @is_pressed) = (none, false) }
-pub fn Hand.leave(edit self) { @at = none }
+pub fn Hand.let_go(edit self) { (@held, @dragged_to) = (none, none) }
 
 pub fn Hand.tap(self, edit fittings: Fittings) {
   match @target(fittings) {
     some(:opening(opening)) => fittings.toggle(opening)
     some(:stove(stove)) => fittings.turn_stove(stove)
-    else => {}
+    else => if @at is some(at) { @dab(edit fittings, at) }
   }
 }
 

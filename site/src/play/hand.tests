@@ -3,17 +3,17 @@ import ../rules/stores { quilt_count }
 
 fn click(edit fittings: Fittings, at: Vec2, tool: Tool = :hand) {
   var hand = Hand { tool }
-  hand.press(edit fittings, at)
+  hand.press(fittings, at)
   hand.let_go()
   hand.tap(edit fittings)
 }
 
 fn drag(edit fittings: Fittings, from: Vec2, to: Vec2, tool: Tool = :hand) {
   var hand = Hand { tool }
-  hand.press(edit fittings, from)
-  hand.move(edit fittings, to)
+  hand.press(fittings, from)
+  hand.drag(edit fittings, to)
   hand.let_go()
-  hand.move(edit fittings, vec2(30, 55))
+  hand.drag(edit fittings, vec2(30, 55))
 }
 
 test "a click on any door, grate or vent changes that one alone" {
@@ -59,13 +59,14 @@ test "quilting over a vent doesn't open it" {
 
 test "a new hand hangs nothing until it's pressed" {
   var fittings = Fittings(), hand = Hand { tool: :quilt }
-  hand.move(edit fittings, vec2(13.5, 43.5))
+  hand.drag(edit fittings, vec2(13.5, 43.5))
   expect fittings.quilts.spare == quilt_count
 }
 
 test "a wardrobe that's dragged over a stove is still what's in hand" {
   var fittings = Fittings(), hand = Hand()
-  hand.press(edit fittings, vec2(4, 44))
-  hand.move(edit fittings, vec2(13, 46.5))
+  hand.press(fittings, vec2(4, 44))
+  hand.at = vec2(13, 46.5)
+  hand.drag(edit fittings, vec2(13, 46.5))
   expect hand.target(fittings) == :wardrobe(4)
 }

@@ -1,40 +1,40 @@
 import shading { vec2 }
 
-fn note_at(edit house: House, x: F32, y: F32) -> Note? {
+fn note_at(house: House, x: F32, y: F32) -> Note? {
   var hand = Hand()
-  hand.move(edit house.fittings, vec2(x, y))
+  hand.at = vec2(x, y)
   note_for(house, hand)
 }
 
-fn damp_at(edit house: House, x: F32, y: F32) -> List<Text> {
-  note = note_at(edit house, x, y) else panic("no note")
+fn damp_at(house: House, x: F32, y: F32) -> List<Text> {
+  note = note_at(house, x, y) else panic("no note")
   note.lines[1..]
 }
 
 test "a corner's note counts the hours of damp, and then the mildew" {
   var house = House()
   for _ in 0..330 { house.step() }
-  expect damp_at(edit house, 3.5, 57.5)
+  expect damp_at(house, 3.5, 57.5)
     == ["Dew is forming. Damp for 5 of the 8 hours that mildew needs"]
-  expect damp_at(edit house, 26, 42) == ["Dry"]
+  expect damp_at(house, 26, 42) == ["Dry"]
 
   for _ in 0..180 { house.step() }
   expect house.moisture.dew[grid.cell_at(3, 57)] == sodden
-  expect damp_at(edit house, 3.5, 57.5) == ["Sodden. Damp for over 8 hours", "Mildew 1%"]
+  expect damp_at(house, 3.5, 57.5) == ["Sodden. Damp for over 8 hours", "Mildew 1%"]
 }
 
 test "things that can be worked say what a click will do, and the sky says nothing" {
   var house = House()
-  expect note_at(edit house, 4, 50)?.title == "Washhouse: vent shut"
-  expect note_at(edit house, 22.5, 55)?.lines.last() == "Click to shut it."
-  expect note_at(edit house, 44, 58)?.lines.last() == "Click to put it out."
-  expect note_at(edit house, 60, 10) is none
+  expect note_at(house, 4, 50)?.title == "Washhouse: vent shut"
+  expect note_at(house, 22.5, 55)?.lines.last() == "Click to shut it."
+  expect note_at(house, 44, 58)?.lines.last() == "Click to put it out."
+  expect note_at(house, 60, 10) is none
 }
 
 test "a resident's note says how much water they're giving off" {
   var house = House()
   house.step()
-  note = note_at(edit house, 46.8, 55) else panic("no note")
+  note = note_at(house, 46.8, 55) else panic("no note")
   expect note.title == "Bea Brogue"
   expect note.lines == ["At the kettle", "That gives off 144 ml of water an hour."]
 }
@@ -67,12 +67,11 @@ test "a note gives the wall's own temperature and its air's dew point, and glass
 
   // The first air has 9.4 grams in a cubic meter, which a handbook says is full at 10°C.
   wall = F64(house.surface(grid.cell_at(13, 43))) / 10.0
-  expect note_at(edit house, 13.5, 43.5)?.lines
-    == ["Wall {wall.to_fixed(1)}°C, dew point 10.1°C", "Dry"]
+  expect note_at(house, 13.5, 43.5)?.lines == ["Wall {wall.to_fixed(1)}°C, dew point 10.1°C", "Dry"]
   expect 11.0 < wall < 15.0
 
   for _ in 0..30 { house.step() }
-  note = note_at(edit house, 9.5, 41.5) else panic("no note")
+  note = note_at(house, 9.5, 41.5) else panic("no note")
   expect note.cursor == :plain
   expect note.title == "Welts' room" and note.lines[0].starts_with("Glass ")
   expect note.lines[1..] == ["Dew is forming"]
