@@ -58,3 +58,19 @@ test "one finger hangs a strip of quilt from where it first touched, and a tap h
   wait(250ms)
   expect tab.texts(css(".spare")) == ["207 squares left."]
 }
+
+test "after the picture is dragged, the note is still about what's under the pointer" {
+  tab = open_page()
+  tab.click("Pause")
+  tab.click("Zoom in")
+  tab.point_at(canvas, 300.0, 300.0)
+  wait(250ms)
+  note = tab.texts(css(".note"))
+  expect note.size == 1
+
+  tab.pointer_down()
+  tab.point_at(canvas, 400.0, 450.0)
+  tab.pointer_up()
+  wait(250ms)
+  expect tab.texts(css(".note")) == note
+}

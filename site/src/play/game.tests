@@ -1,4 +1,5 @@
 import ../house/fittings { Fittings }
+import ./probe
 
 fn zoomed_in() -> Game {
   var game = Game()
@@ -127,4 +128,14 @@ test "the house stops in spring, and the next winter keeps only the player's cha
   expect game.house == first
   expect game.diary.entries.map(entry => entry.minute) == [14 * 60, 15 * 60, 16 * 60]
   expect game.diary.said.is_empty()
+}
+
+test "after zooming out by the wheel, the note is about what's now under the pointer" {
+  var game = zoomed_in()
+  pan = gestures.Motion { x: 185.0, y: 515.0, dx: -300.0, dy: 200.0, pointer_count: 1 }
+  game.advance(0.0, Choices {}, [:gesture(pan), :move(vec2(185, 515))])
+  expect probe.note_for(game.house, game.hand)?.title != "Welts' room: stove low"
+
+  game.advance(0.0, Choices {}, [:gesture(gestures.Motion { x: 185.0, y: 515.0, scale: 0.5 })])
+  expect probe.note_for(game.house, game.hand)?.title == "Welts' room: stove low"
 }
