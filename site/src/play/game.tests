@@ -139,3 +139,57 @@ test "after zooming out by the wheel, the note is about what's now under the poi
   game.advance(0.0, Choices {}, [:gesture(gestures.Motion { x: 185.0, y: 515.0, scale: 0.5 })])
   expect probe.note_for(game.house, game.hand)?.title == "Welts' room: stove low"
 }
+
+// Each number is a few pixels, or a part of a zoom.
+type Look =
+  | point(u8, u8)
+  | press(u8, u8)
+  | pan(i8, i8)
+  | zoom(u8, u8, u8)
+  | resize(u8, u8)
+  | lift
+  | leave
+
+test "however the picture is moved, the hand is at the place under the pointer" (
+  looks: List<Look>,
+) {
+  var game = Game {
+    house: House(),
+    motion: Motion(),
+    hand: Hand(),
+    viewport: Viewport { size: vec2(820, 730) },
+  }
+
+  var pointer: Vec2? = none
+  for look in looks {
+    var inputs = List<Input>()
+    match look {
+      :point(x, y) | :press(x, y) => {
+        pixel = vec2(F32(x), F32(y)) * 3
+        inputs.push(if look is :press(_, _) { :press(pixel) } else { :move(pixel) })
+        pointer = pixel
+      }
+      :pan(dx, dy) => inputs.push(:gesture(gestures.Motion {
+        x: 400.0,
+        y: 400.0,
+        dx: F64(dx),
+        dy: F64(dy),
+        pointer_count: 1,
+      }))
+      :zoom(x, y, amount) => inputs.push(:gesture(gestures.Motion {
+        x: F64(x) * 3.0,
+        y: F64(y) * 3.0,
+        scale: 0.5 + F64(amount % 8) / 4.0,
+      }))
+      :resize(width, height) => game.viewport.size = vec2(F32(width), F32(height)) * 4 + 200
+      :lift => inputs.push(:lift(false))
+      :leave => {
+        inputs.push(:leave)
+        pointer = none
+      }
+    }
+
+    game.advance(0.0, Choices {}, inputs)
+    expect game.hand.at == pointer.map(pixel => game.viewport.place_under(pixel))
+  }
+}
