@@ -66,7 +66,7 @@ The proofs take these on trust, so they're **only tested**:
 - Telling a click, a drag and a pinch apart, that each works the right thing, and that the next winter
   keeps the player's changes.
 - Each room's figures, the percentages of mildew, the trends, the coal's forecast and the news, and that
-  a note reads the wall that's pointed at.
+  a note reads the wall that's pointed at, however the picture is moved.
 - The page. The proofs stop at the game's values, and don't say that the page keeps to one game or
   shows them. The tests read the picture from a GPU that's drawn in software, so the frame rate on a
   real one hasn't been measured.

@@ -53,8 +53,8 @@ spec fn Input.only_looks(self) -> Bool {
   }
 }
 
-// `unspent` is the part of the next minute that has passed. The house stops once there's a
-// `verdict`.
+// `pointer` is in the canvas's pixels. `unspent` is the part of the next minute that has passed.
+// The house stops once there's a `verdict`.
 pub type Game {
   pub readonly house: House,
   pub readonly motion: Motion,
@@ -63,6 +63,7 @@ pub type Game {
   pub readonly verdict: Verdict? = none,
   pub readonly last_year: Verdict? = none,
   pub viewport: Viewport,
+  pointer: Vec2? = none,
   news: List<Text> = [],
   unspent: F64 = 0.0,
 }
@@ -101,10 +102,12 @@ fn Game.begin_next_winter(edit self) {
 
 pub fn Game.advance(edit self, seconds: F64, choices: Choices, inputs: [Input]) {
   @hand.tool = choices.tool
+  @aim_hand()
   for input in inputs {
     invariant old @verdict is not none or (@verdict is none and @house.carries_on_from(old @house))
 
     @obey(input)
+    @aim_hand()
   }
 
   @unspent += seconds * choices.speed.minutes_per_second
@@ -117,6 +120,11 @@ pub fn Game.advance(edit self, seconds: F64, choices: Choices, inputs: [Input]) 
   @motion.progress = if @verdict is none { F32(@unspent) } else { 1 }
 }
 
+// The picture can move under a pointer that's still, as it does in a zoom or a resize.
+fn Game.aim_hand(edit self) {
+  @hand.at = @pointer.map(pixel => @viewport.place_under(pixel))
+}
+
 fn Game.obey(edit self, input: Input) {
   // Unless it begins a new winter, an input changes nothing in the house but its fittings.
   claim (input is :next_winter and old @verdict is not none)
@@ -126,14 +134,17 @@ fn Game.obey(edit self, input: Input) {
   claim if input.only_looks() { identical(@house.fittings, old @house.fittings) }
 
   match input {
-    :press(pixel) => @hand.press(@house.fittings, @viewport.place_under(pixel))
-    :move(pixel) => @hand.at = @viewport.place_under(pixel)
+    :press(pixel) => {
+      @pointer = pixel
+      @hand.press(@house.fittings, @viewport.place_under(pixel))
+    }
+    :move(pixel) => @pointer = pixel
     :lift(is_tap) => {
       @hand.let_go()
       if is_tap { @hand.tap(edit @house.fittings) }
     }
     :next_winter => @begin_next_winter()
-    :leave => @hand.at = none
+    :leave => @pointer = none
     :gesture(gesture) => {
       // A second finger means a pinch, whatever the first was doing.
       if gesture.pointer_count > 1 { @hand.let_go() }
