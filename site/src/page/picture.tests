@@ -74,3 +74,17 @@ test "after the picture is dragged, the note is still about what's under the poi
   wait(250ms)
   expect tab.texts(css(".note")) == note
 }
+
+test "a stove that's put out while the clock is paused stops burning" {
+  tab = open_page()
+  tab.click("Pause")
+  point_at(tab, 44, 57.5)
+  wait(250ms)
+  expect tab.texts(css(".note"))
+    == ["Kitchen: stove high It's burning 0.8 kg an hour. Click to put it out."]
+
+  click_at(tab, 44, 57.5)
+  wait(250ms)
+  expect tab.texts(css(".note"))
+    == ["Kitchen: stove out It's burning 0.0 kg an hour. Click to light it."]
+}
