@@ -77,7 +77,7 @@ pub fn Fittings.find_stove(self, room: Room) -> Size? {
 }
 
 pub fn Fittings.turn_stove(edit self, stove: Size) {
-  @stoves[stove].setting = @stoves[stove].setting.next()
+  @stoves[stove].turn_to(@stoves[stove].setting.next())
 }
 
 // Stands a wardrobe in the room at `at`, as near to that as it fits. It stays where it is if

@@ -35,7 +35,7 @@ test "a stove holds its room near its setting, and a higher one burns more coal"
   expect (house.air.mean_temperature(:nursery) - 20.0).abs() < 1.0
 
   var thrifty = House()
-  for edit stove in thrifty.fittings.stoves { stove.setting = :low }
+  for edit stove in thrifty.fittings.stoves { stove.turn_to(:low) }
   run(edit thrifty, 12)
   expect 0 < thrifty.coal.burned < house.coal.burned * 3 / 4
 }
@@ -257,7 +257,7 @@ test "with everything open and every stove high, the air stays sensible through 
     if not is_open { house.fittings.toggle(i) }
   }
 
-  for edit stove in house.fittings.stoves { stove.setting = :high }
+  for edit stove in house.fittings.stoves { stove.turn_to(:high) }
   for _ in 0..48 {
     run(edit house, 1)
     expect plan.air_cells.all(cell => -15.0 < house.air.temperature[cell] < 60.0)

@@ -24,7 +24,14 @@ const grams_per_degree_short = 5.0
 pub const most_grams = 18
 
 // `burning` is how many grams it burned in the last minute.
-pub data Stove { room: Room, column: Int, setting: Setting, burning: Size = 0 }
+pub type Stove {
+  pub readonly room: Room,
+  pub readonly column: Int,
+  pub readonly setting: Setting,
+  pub readonly burning: Size = 0,
+}
+  // A stove that's out isn't burning, even while the clock is stopped.
+  claim @setting != :out or @burning == 0
 
 pub const first_stoves: List<Stove> = [
   Stove { room: :attic, column: 16, setting: :low },
@@ -40,6 +47,12 @@ pub const first_stoves: List<Stove> = [
 ]
 
 pub fn Stove.area(self) -> Area { Area(@column, @room.area.bottom - 3, 2, 3) }
+
+pub fn Stove.turn_to(edit self, setting: Setting) {
+  claim @setting == setting
+
+  @setting = setting
+}
 
 pub fn Stove.step(edit self, edit air: Air, edit coal: Coal) {
   claim coal.left == old coal.left - @burning

@@ -1,4 +1,6 @@
 import shading { vec2 }
+import ../house/air { Air }
+import ../rules/stores { Coal }
 
 fn note_at(house: House, x: F32, y: F32) -> Note? {
   var hand = Hand()
@@ -78,7 +80,8 @@ test "a note gives the wall's own temperature and its air's dew point, and glass
 }
 
 test "a stove's note says what it's burning" {
-  stove = Stove { room: :toe, column: 55, setting: :low, burning: 15 }
+  var stove = stoves.first_stoves[0], air = Air(12.0), coal = Coal()
+  stove.step(edit air, edit coal)
   expect describe_stove(stove).lines == ["It's burning 0.9 kg an hour.", "Click to turn it up."]
 }
 

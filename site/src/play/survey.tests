@@ -30,7 +30,7 @@ fn is_rounded_up(figure: Int, part: Int, whole: Int) -> Bool {
 test "each room's row has that room's own figures" {
   var house = House()
   house.fittings.toggle(plan.find_opening(:toe, :vent) else panic("no vent"))
-  for edit stove in house.fittings.stoves[..2] { stove.setting = :out }
+  for edit stove in house.fittings.stoves[..2] { stove.turn_to(:out) }
   for _ in 0..14 * 60 { house.step() }
   survey = Survey(house, Diary {})
   expect survey.rooms.map(row => row.room) == Room.all

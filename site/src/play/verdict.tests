@@ -39,7 +39,7 @@ test headline_of {
 
 test "a verdict's hours of shivering are added up over everyone" {
   var house = House(), minutes = 0
-  for edit stove in house.fittings.stoves { stove.setting = :out }
+  for edit stove in house.fittings.stoves { stove.turn_to(:out) }
   for _ in 0..weather.day_minutes {
     house.step()
     minutes += house.residents.count(resident => resident.is_shivering)
@@ -68,7 +68,7 @@ test "opening every vent burns the coal too soon" {
 test "with some care, the house can be kept both warm and dry" {
   set_time_limit(2m)
   var fittings = Fittings()
-  for edit stove in fittings.stoves { stove.setting = :low }
+  for edit stove in fittings.stoves { stove.turn_to(:low) }
   open(edit fittings, :vent, [:washhouse, :bathroom, :parlor, :attic])
   open(edit fittings, :door, [:aglets, :brogues, :nursery, :welts, :toe])
   for i, at in [
