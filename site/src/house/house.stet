@@ -106,7 +106,6 @@ pub fn House.step(edit self) {
   // Every stove and every kettle takes its coal from the heap, and nothing else takes any, apart
   // from the last scraps.
   claim @coal.is_down_by(burning(@fittings.stoves) + boiling(@residents), old @coal)
-  claim every stove in @fittings.stoves { stove.setting != :out or stove.burning == 0 }
 
   // A wall is insulated just while a quilt hangs on it.
   claim @walls.is_quilted_by(@fittings.quilts) and @fittings.quilts == old @fittings.quilts
@@ -134,7 +133,6 @@ spec fn steam_from(everyone: [Resident], source: Source) -> Int {
 
 fn feed_stoves(edit all: List<Stove>, edit air: Air, edit coal: Coal) {
   claim coal.left == old coal.left - burning(all)
-  claim every stove in all { stove.setting != :out or stove.burning == 0 }
 
   for edit stove in all { stove.step(edit air, edit coal) }
 }

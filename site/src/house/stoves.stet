@@ -23,7 +23,7 @@ const degrees_per_gram = 1.0
 const grams_per_degree_short = 5.0
 pub const most_grams = 18
 
-// `burning` is how many grams it burned in the last minute.
+// `burning` is how many grams it burned in the last minute, unless it has since been put out.
 pub type Stove {
   pub readonly room: Room,
   pub readonly column: Int,
@@ -52,11 +52,12 @@ pub fn Stove.turn_to(edit self, setting: Setting) {
   claim @setting == setting
 
   @setting = setting
+  if setting == :out { @burning = 0 }
 }
 
 pub fn Stove.step(edit self, edit air: Air, edit coal: Coal) {
   claim coal.left == old coal.left - @burning
-  claim @burning <= most_grams and (@setting != :out or @burning == 0)
+  claim @burning <= most_grams
   claim self == Stove { ..old self, burning: @burning }
 
   @burning = coal.burn(@appetite(air))
