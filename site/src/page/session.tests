@@ -1,6 +1,9 @@
 import test_tabs { BrowserTab, becomes_true, css, wait }
 import ../house/fittings { Fittings }
+import ../house/house { House }
 import ../house/plan
+import ../house/weather
+import ../play/diary { Diary, Entry }
 import ./steps { click_at, open_page }
 
 with test_tabs
@@ -35,4 +38,36 @@ test "a warning isn't pushed off the page by other news" {
   expect becomes_true(1s, () => shows(tab, "Someone is shivering"))
   wait(3s)
   expect shows(tab, "is drier than yesterday") and shows(tab, "Someone is shivering")
+}
+
+// All that a game has had to say by this minute, if its doors and vents were opened at 17:00.
+fn said_by(minute: Size) -> List<Text> {
+  var house = House(), diary = Diary {}
+  while house.minute < minute {
+    for i, opening in plan.openings {
+      is_shut = opening.kind is :door | :vent and not house.fittings.open[i]
+      if is_shut and house.minute == 17 * 60 { house.fittings.toggle(i) }
+    }
+
+    house.step()
+    if house.minute % 60 == 0 { _ = diary.record(Entry(house), house.fittings) }
+  }
+
+  diary.said
+}
+
+test "at the usual speed, all the news stays on the page long enough to be read" {
+  set_time_limit(8m)
+  tab = open_drafty_house()
+  news = said_by(2 * weather.day_minutes)
+  var seconds_shown = List.filled(news.size, 0)
+  tab.click("Play")
+  for _ in 0..105 {
+    wait(1s)
+    for i, text in news {
+      if shows(tab, text) { seconds_shown[i] += 1 }
+    }
+  }
+
+  expect news.size > 5 and seconds_shown.all(seconds => seconds >= 8)
 }
