@@ -86,7 +86,11 @@ task play {
 }
 
 fn publish(edit game: Game) {
-  for news in game.take_news() { toasts.show(news, duration: 9s) }
+  // A fourth toast replaces the oldest, unless that's a warning.
+  for news in game.take_news() {
+    toasts.show(news.text, kind: if news.is_warning { :warning } else { :info }, duration: 9s)
+  }
+
   @note = probe.note_for(game.house, game.hand)
   (@verdict, @last_year) = (game.verdict, game.last_year)
   @zoom = game.viewport.zoom.scale

@@ -54,11 +54,19 @@ pub fn Diary.last_day_of_coal(self) -> Int? {
   min(weather.day_of(gone_at), weather.day_count)
 }
 
-// Returns what there is to say about the new entry. Nothing is said twice in a winter.
-pub fn Diary.record(edit self, entry: Entry, fittings: Fittings) -> List<Text> {
+pub data News { text: Text, is_warning: Bool }
+
+// Returns what there is to say about the new entry. Nothing is said twice in a winter. Many rooms
+// can turn at once, so their trends are told one an hour, for as long as they hold.
+pub fn Diary.record(edit self, entry: Entry, fittings: Fittings) -> List<News> {
   @entries.push(entry)
-  news = (remarks_on(entry) + @remarks_on_trends(fittings)).filter(remark => not @said.has(remark))
-  @said.extend(news)
+  warnings = remarks_on(entry).filter(text => not @said.has(text))
+  var news = warnings.map(text => News { text, is_warning: true })
+  if @remarks_on_trends(fittings).first_where(text => not @said.has(text)) is some(text) {
+    news.push(News { text, is_warning: false })
+  }
+
+  @said.append(news.map(item => item.text))
   news
 }
 

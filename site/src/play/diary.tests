@@ -92,6 +92,17 @@ test "the diary tells of shivering, and warns of the frost before it comes" {
 test "nothing is said twice" {
   var diary = uneventful(5000)
   entry = Entry { ..diary.entries[29], coal: 0 }
-  expect diary.record(entry, Fittings()) == ["The coal has run out."]
+  expect diary.record(entry, Fittings())
+    == [News { text: "The coal has run out.", is_warning: true }]
   expect diary.record(entry, Fittings()).is_empty()
+}
+
+test "when two rooms turn at once, one is told of now and the other an hour later" {
+  var diary = with_wet([(:kitchen, 0), (:parlor, 0), (:attic, 100)])
+  hours = List.filled_by(3, _ => diary.record(copy diary.entries[29], Fittings()))
+  expect hours.map(news => news.map(item => item.text)) == [
+    ["The parlor is drier than yesterday, but upstairs the attic is wetter."],
+    ["The kitchen is drier than yesterday, but upstairs the attic is wetter."],
+    [],
+  ]
 }

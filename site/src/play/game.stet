@@ -7,7 +7,7 @@ import ../draw/motion { Motion }
 import ../house/house { House }
 import ../house/plan { Room }
 import ../house/weather
-import ./diary { Diary, Entry }
+import ./diary { Diary, Entry, News }
 import ./hand { Hand, Tool }
 import ./verdict { Verdict }
 import ./viewport { Viewport }
@@ -64,7 +64,7 @@ pub type Game {
   pub readonly last_year: Verdict? = none,
   pub viewport: Viewport,
   pointer: Vec2? = none,
-  news: List<Text> = [],
+  news: List<News> = [],
   unspent: F64 = 0.0,
 }
   // There's a verdict just when it's spring, and the clock never runs past that.
@@ -179,4 +179,4 @@ fn Game.step(edit self) {
 }
 
 // Returns the news since this was last called.
-pub fn Game.take_news(edit self) -> List<Text> { replace(edit @news, []) }
+pub fn Game.take_news(edit self) -> List<News> { replace(edit @news, []) }
