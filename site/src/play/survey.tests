@@ -48,3 +48,17 @@ test "each room's row has that room's own figures" {
   // At three in the morning, four children are in the attic and their parents are below them.
   expect survey.shivering == 6
 }
+
+test "as the nursery cools, its row never says that it's warm enough while children shiver there" {
+  var house = House(), minutes = 0
+  house.fittings.turn_stove(house.fittings.find_stove(:nursery) else panic("no stove"))
+  for _ in 0..5 * 60 {
+    house.step()
+    survey = Survey(house, Diary {})
+    if survey.shivering == 0 { continue }
+    expect survey.rooms[Int(Room.nursery)].celsius < 11
+    minutes += 1
+  }
+
+  expect minutes > 60
+}
