@@ -2,6 +2,7 @@
 import fields
 import ../house/house { House }
 import ../house/plan { Room }
+import ../house/residents { too_cold }
 import ../house/stoves { Setting }
 import ../house/weather
 import ../rules/grid
@@ -64,7 +65,7 @@ fn survey_room(house: House, room: Room, trend: Trend) -> RoomSurvey {
   RoomSurvey {
     room,
     title: room.title,
-    celsius: whole_degrees(house.air.mean_temperature(room)),
+    celsius: room_degrees(house.air.mean_temperature(room)),
     dew: room.cells().sum(cell => house.moisture.dew[cell]).ceil_div(1_000_000),
     trend,
     mildew: mildew_percent(house, room.cells()),
@@ -79,6 +80,14 @@ pub fn mildew_percent(house: House, cells: [grid.Cell]) -> Int {
 }
 
 pub fn whole_degrees(celsius: F64) -> Int { celsius.round().to_int_clamped(-99, 99) }
+
+fn room_degrees(celsius: F64) -> Int {
+  // A room reads as warm enough just when it is.
+  claim if celsius < too_cold { F64(result) < too_cold }
+  claim if celsius >= too_cold { F64(result) >= too_cold }
+
+  whole_degrees(celsius)
+}
 
 const tenth_of_liter = 100_000_000
 
