@@ -84,7 +84,7 @@ a minute that panics.
   in the accounts.
 - A shut door has a gap under it, and opens for anyone who passes.
 - Cooking and washing burn coal whatever the stoves are set to, and stop when it's gone. People shiver
-  in a room that's below 11°C, unless they're walking.
+  in a room that's below 11°C, unless they're walking. The table rounds a room's temperature down.
 - Each piece of news is told once a winter. Warnings come on the hour, and later news never pushes one off
   the page. News of damp that has moved upstairs comes one item an hour, for as long as it's true.
 - A winter is cold after more than 24 whole hours of shivering, added up over everyone. It's dry with up

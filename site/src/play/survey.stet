@@ -86,7 +86,7 @@ fn room_degrees(celsius: F64) -> Int {
   claim if celsius < too_cold { F64(result) < too_cold }
   claim if celsius >= too_cold { F64(result) >= too_cold }
 
-  whole_degrees(celsius)
+  whole_degrees(celsius.floor())
 }
 
 const tenth_of_liter = 100_000_000

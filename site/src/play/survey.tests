@@ -37,7 +37,7 @@ test "each room's row has that room's own figures" {
   for row in survey.rooms {
     cells = row.room.area.cells().filter(plan.is_indoors)
     celsius = cells.sum(cell => house.air.temperature[cell]) / F64(cells.size)
-    expect (F64(row.celsius) - celsius).abs() <= 0.5
+    expect F64(row.celsius) <= celsius < F64(row.celsius + 1)
     expect is_rounded_up(row.dew, cells.sum(cell => house.moisture.dew[cell]), 1_000_000)
     growth = cells.sum(cell => Int(house.mildew[cell].growth))
     expect is_rounded_up(row.mildew, growth * 100, cells.size * 5 * 24 * 60)
