@@ -1,5 +1,7 @@
 import test_tabs { BrowserTab, becomes_true, css, in_row, wait }
+import ../house/house { House }
 import ../house/plan
+import ../play/diary { Diary, Entry }
 import ./steps { click_at, open_page, point_at }
 
 with test_tabs
@@ -90,4 +92,11 @@ test "a wall's note is clear of the toolbox, even when that's at its tallest" {
   wait(250ms)
   expect tab.texts(css(".note b")) == ["Welts' room"]
   expect not tab.bounding_box(css(".note")).overlaps(tab.bounding_box(css(".toolbox")))
+}
+
+test "coal that will be gone in the winter's last hours isn't said to go on the day before" {
+  // It's 03:00 after the tenth day, and 10 kg will last two hours.
+  entry = Entry { ..Entry(House()), minute: (10 * 24 + 3) * 60, coal: 10_000 }
+  diary = Diary { entries: [Entry { ..entry, minute: entry.minute - 60, coal: 15_000 }, entry] }
+  expect coal_outlook(Survey(House(), diary)) == "gone on the last morning, at this rate"
 }

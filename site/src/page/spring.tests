@@ -22,7 +22,10 @@ test "spring brings a verdict, and then another winter" with test_tabs {
   set_time_limit(8m)
   tab = open_page()
   tab.click("Hurry")
-  wait(117s)
+  wait(113s)
+  expect tab.texts(css(".date")) == ["Last morning, 03:00"] and tab.count(css("dialog")) == 0
+
+  wait(4s)
   expect tab.texts(css("dialog h2")) == ["Warm, but black with mildew"]
   expect tab.texts(css("dialog dl > div")) == ["Mildew 22%", "Shivering 0 h", "Coal left 50 kg"]
   expect tab.has_text(css("dialog"), "The damp corner was in the washhouse")
