@@ -69,6 +69,8 @@ fn coal_outlook(survey: Survey) -> Text {
 }
 
 fn day_name(minute: Size) -> Text {
+  claim (result == "Spring") == (minute >= weather.spring_minute)
+
   day = weather.day_of(minute)
   if day > weather.day_count { "Spring" } else { "Day {day} of {weather.day_count}" }
 }

@@ -46,6 +46,11 @@ fn Diary.wet_cell_hours(self, room: Room, hours_ago: Int) -> Int {
 // The day on which the coal will be gone if it's burned as fast as in the last day, unless spring
 // comes first.
 pub fn Diary.last_day_of_coal(self) -> Int? {
+  // It never names a day that's over.
+  claim if result is some(day) and @entries.last() is some(latest) {
+    day >= weather.day_of(latest.minute) or any entry in @entries { entry.minute > latest.minute }
+  }
+
   now = try @entries.last()
   earlier = @entries[max(@entries.size - 25, 0)]
   if earlier.coal <= now.coal { return none }
