@@ -65,14 +65,16 @@ view Today(survey: Survey) {
 fn coal_outlook(survey: Survey) -> Text {
   if survey.coal_kilograms == 0 { return "all gone" }
   day = survey.last_day_of_coal else return "will last, at this rate"
+  if day > weather.day_count { return "gone on the last morning, at this rate" }
   "gone on day {day}, at this rate"
 }
 
 fn day_name(minute: Size) -> Text {
   claim (result == "Spring") == (minute >= weather.spring_minute)
 
+  if minute >= weather.spring_minute { return "Spring" }
   day = weather.day_of(minute)
-  if day > weather.day_count { "Spring" } else { "Day {day} of {weather.day_count}" }
+  if day > weather.day_count { "Last morning" } else { "Day {day} of {weather.day_count}" }
 }
 
 fn clock_time(minute: Size) -> Text {

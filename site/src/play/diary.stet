@@ -56,7 +56,7 @@ pub fn Diary.last_day_of_coal(self) -> Int? {
   if earlier.coal <= now.coal { return none }
   gone_at = now.minute + now.coal * (now.minute - earlier.minute) / (earlier.coal - now.coal)
   if gone_at >= weather.spring_minute { return none }
-  min(weather.day_of(gone_at), weather.day_count)
+  weather.day_of(gone_at)
 }
 
 pub data News { text: Text, is_warning: Bool }

@@ -50,7 +50,7 @@ test "trouble is said to have gone upstairs only if the air could have taken it 
 test "the coal's last day is worked out from the last day's burning" {
   // It's 20:00 on day 2, and 240 kg will last 48 hours.
   expect uneventful(240_000).last_day_of_coal() == 4
-  expect uneventful(1_000_000).last_day_of_coal() == 10  // It would go on the last night.
+  expect uneventful(1_000_000).last_day_of_coal() == 11  // That's the last morning.
   expect uneventful(1_100_000).last_day_of_coal() is none
   expect Diary {}.last_day_of_coal() is none
 }
