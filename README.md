@@ -8,6 +8,23 @@ and if it stays, mildew follows. You have ten winter days and one heap of coal.
     stet prove   # proves the claims
     stet test    # runs the tests, some of them in Chromium
 
+## Questions for the owner
+
+- **Should a game outlast a reload?** Nothing is saved, so a reload loses the winter, the player's changes
+  and last year's verdict. Keeping just the changes would be a small job.
+- **Should all of it work without a mouse?** The keyboard works stoves and vents, but not doors, grates,
+  wardrobes or quilts, and can't bring up a note. On a touch screen a note shows only while a finger is
+  down, and a finger on a wardrobe doesn't show what's behind it.
+- **May Fresh air and Vented tick backward?** They take up the rounding so that the panel's sums come
+  out, and so they often slip back a tenth of a liter or two. If they didn't, the parts could fall up to
+  0.3 L short of their total.
+- **Should "drier" mean less wet wall, or less water?** The arrows and the news go by how much of the
+  wall was wet in the last six hours. So a room can be called drier while it holds twice yesterday's dew.
+- **Is the air's flow exact enough?** No water is lost, but the flow bunches it up. Evenly damp air
+  becomes up to 16% uneven, or 50% in a spot under an open grate, which can leave a speck of mildew
+  there. Fifty times the work on the pressure doesn't cure the grates, and moved no room's mildew by more
+  than a point in the two winters that were tried.
+
 ## What you can do
 
 - **Click** a vent, a door or a floor grate to open or shut it, and a stove to turn it up or put it out.
@@ -39,18 +56,20 @@ These are **proved**:
 - **The stores are limited.** The coal that's left and the coal that's been burned add up to the
   winter's supply. Each minute the heap loses just what the stoves, the kettles and the hot water used,
   though its last gram or two may be wasted. Cooking and washing make no steam without coal, and a stove
-  that's out burns none. The quilts that are hung and spare add up to 240, and hang only on a room's wall.
+  that's out burns none, even in a pause. The quilts that are hung and spare add up to 240, and hang only
+  on a room's wall.
 - **A quilt insulates while it hangs.** Each minute, a wall's rate of losing heat is set to a fifth of
   its bare rate if it has a quilt, and to its bare rate if it hasn't.
 - **A winter can't be started over.** Before spring, no input to a game brings more coal, less mildew or
   fresh accounts. There's a verdict just when it's spring, and the clock never runs past that.
 - **Looking changes nothing.** Pointing, zooming and pinching never move a wardrobe, hang or take down a
-  quilt, or work a stove or an opening.
+  quilt, or work a stove, a vent, a door or a grate. Telling them from a click or a drag is only tested.
 - **The figures match the house.** Both totals for water are the true one, rounded down to a tenth of a
   liter. Each part is rounded down too, except Fresh air and Vented, which take up the difference. The
   coal reads 0 kg just when it's all gone. A verdict is cold just when there were over 24 whole hours of
   shivering, and no room has a higher percentage of mildew than the one that it names. Given a wall's
-  dew, vapor and temperature, the word for it never contradicts what its dew has just done.
+  dew, vapor and temperature, the word for it never contradicts what its dew has just done. Given a
+  room's temperature, it reads below 11°C just when it is. The date says Spring just when it is.
 
 The proofs take these on trust, so they're **only tested**:
 
@@ -63,8 +82,7 @@ The proofs take these on trust, so they're **only tested**:
   temperature. That's in floating point, and heat isn't exactly conserved.
 - That corners, glass and the backs of wardrobes are the cold places, that a grate can move the
   trouble upstairs, and that a careful player can end the winter warm and dry.
-- Telling a click, a drag and a pinch apart, that each works the right thing, and that the next winter
-  keeps the player's changes.
+- That a click or a drag works the right thing, and that the next winter keeps the player's changes.
 - Each room's figures, the percentages of mildew, the trends, the coal's forecast and the news, and that
   a note reads the wall that's pointed at, however the picture is moved.
 - The page. The proofs stop at the game's values, and don't say that the page keeps to one game or
@@ -85,8 +103,9 @@ a minute that panics.
 - A shut door has a gap under it, and opens for anyone who passes.
 - Cooking and washing burn coal whatever the stoves are set to, and stop when it's gone. People shiver
   in a room that's below 11°C, unless they're walking. The table rounds a room's temperature down.
-- Each piece of news is told once a winter. Warnings come on the hour, and later news never pushes one off
-  the page. News of damp that has moved upstairs comes one item an hour, for as long as it's true.
+- Each piece of news is told once a winter, on the hour, and later news never pushes a warning off the
+  page. If damp has moved upstairs from several rooms, one is told of each hour, while it's still true.
+- Spring comes at 09:00 after the tenth day. The nine hours before that are called the last morning.
 - A winter is cold after more than 24 whole hours of shivering, added up over everyone. It's dry with up
   to 10% mildew, and musty with up to 16%.
 
@@ -106,5 +125,4 @@ The page uses Stet's look, icons, data table, dialog, toasts, tooltips and gestu
 buttons of extra/zoomable. It leaves out the `Zoomable` view, since the canvas is drawn afresh for its
 own camera and a drag may be moving a wardrobe. It leaves out tabs, since the tools and lenses don't
 switch between panels, and tooltips for things in the picture, since those aren't elements. It has no
-keyboard shortcuts. The table's switches work the stoves and vents by keyboard, but doors, grates,
-wardrobes and quilts need a pointer.
+keyboard shortcuts.
