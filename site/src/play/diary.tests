@@ -106,3 +106,28 @@ test "when two rooms turn at once, one is told of now and the other an hour late
     [],
   ]
 }
+
+// Runs a house to this hour of a day, and returns the news of trends that came on the way.
+fn run_to(edit house: House, edit diary: Diary, day: Int, hour: Int) -> List<Text> {
+  var told = List<Text>()
+  while house.minute < ((day - 1) * 24 + hour) * 60 {
+    house.step()
+    if house.minute % 60 != 0 { continue }
+    news = diary.record(Entry(house), house.fittings)
+    told.append(news.filter(item => not item.is_warning).map(item => item.text))
+  }
+
+  told
+}
+
+test "left alone, the rooms whose dew has grown by the second evening are the wetter ones" {
+  var house = House(), diary = Diary {}
+  expect run_to(edit house, edit diary, 2, 19).is_empty()
+  expect diary.trend(:kitchen) == :steady
+
+  news = run_to(edit house, edit diary, 2, 20)
+  expect [Room.aglets, :toe, :kitchen, :stairs].map(room => diary.trend(room))
+    == [:wetter, :wetter, :drier, :steady]
+  expect news == ["The kitchen is drier than yesterday, but upstairs the parlor is wetter."]
+  expect run_to(edit house, edit diary, 11, 9).is_empty()
+}
