@@ -1,3 +1,6 @@
+import random
+import ./diary { Entry }
+
 test in_tenths_of_liters {
   [160_000_000, 160_000_000, 80_000_000] => [1, 1, 2]
   [0, 99_999_999]                        => [0, 0]
@@ -61,4 +64,45 @@ test "as the nursery cools, its row never says that it's warm enough while child
   }
 
   expect minutes > 60
+}
+
+// What the panel shows every ten minutes of a winter, in which a player now and then works an
+// opening or a stove at random.
+fn surveys_of_winter(seed: u64) -> List<Survey> {
+  var house = House(), diary = Diary {}, surveys = List<Survey>(), dice = random.new(seed)
+  while house.minute < weather.spring_minute {
+    if dice.below(120) == 0 { house.fittings.toggle(dice.below(plan.openings.size)) }
+    if dice.below(360) == 0 {
+      house.fittings.turn_stove(dice.below(house.fittings.stoves.size))
+    }
+
+    house.step()
+    if house.minute % 60 == 0 { _ = diary.record(Entry(house), house.fittings) }
+    if house.minute % 10 == 0 { surveys.push(Survey(house, diary)) }
+  }
+
+  surveys
+}
+
+test "whatever the player does, an arrow goes by the table's Dew on the hour and a day before" {
+  set_time_limit(2m)
+  surveys = surveys_of_winter(each(1, 2, 3))
+  for survey in surveys {
+    hour = survey.minute / 60 * 60
+    (now, before) = (
+      surveys.first_where(other => other.minute == hour),
+      surveys.first_where(other => other.minute == hour - 24 * 60),
+    )
+
+    for i, row in survey.rooms {
+      (some(today), some(yesterday)) = (now?.rooms[i].dew, before?.rooms[i].dew) else {
+        expect row.trend == :steady
+        continue
+      }
+
+      margin = max(10.0, F64(yesterday) / 10.0)
+      expect (row.trend == :wetter) == (F64(today - yesterday) > margin)
+      expect (row.trend == :drier) == (F64(yesterday - today) > margin)
+    }
+  }
 }
