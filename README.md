@@ -18,8 +18,6 @@ and if it stays, mildew follows. You have ten winter days and one heap of coal.
 - **May Fresh air and Vented tick backward?** They take up the rounding so that the panel's sums come
   out, and so they often slip back a tenth of a liter or two. If they didn't, the parts could fall up to
   0.3 L short of their total.
-- **Should "drier" mean less wet wall, or less water?** The arrows and the news go by how much of the
-  wall was wet in the last six hours. So a room can be called drier while it holds twice yesterday's dew.
 - **Is the air's flow exact enough?** No water is lost, but the flow bunches it up. Evenly damp air
   becomes up to 16% uneven, or 50% in a spot under an open grate, which can leave a speck of mildew
   there. Fifty times the work on the pressure doesn't cure the grates, and moved no room's mildew by more
@@ -103,6 +101,10 @@ a minute that panics.
 - A shut door has a gap under it, and opens for anyone who passes.
 - Cooking and washing burn coal whatever the stoves are set to, and stop when it's gone. People shiver
   in a room that's below 11°C, unless they're walking. The table rounds a room's temperature down.
+- Drier means less water. On each hour, a room's Dew figure is compared with its figure 24 hours earlier
+  in the same winter. It gets an arrow if the change is more than 10 ml and more than a tenth of the
+  earlier figure. The arrow stays until the next hour, and its tip gives the hour and both figures. The
+  news that damp has moved upstairs goes by the arrows.
 - Each piece of news is told once a winter, on the hour, and later news never pushes a warning off the
   page. If damp has moved upstairs from several rooms, one is told of each hour, while it's still true.
 - Spring comes at 09:00 after the tenth day. The nine hours before that are called the last morning.

@@ -1,4 +1,4 @@
-import test_tabs { BrowserTab, becomes_true, css, in_row, wait }
+import test_tabs { BrowserTab, becomes_true, css, in_row, role, wait }
 import ../house/house { House }
 import ../house/plan
 import ../play/diary { Diary, Entry }
@@ -99,4 +99,23 @@ test "coal that will be gone in the winter's last hours isn't said to go on the 
   entry = Entry { ..Entry(House()), minute: (10 * 24 + 3) * 60, coal: 10_000 }
   diary = Diary { entries: [Entry { ..entry, minute: entry.minute - 60, coal: 15_000 }, entry] }
   expect coal_outlook(Survey(House(), diary)) == "gone on the last morning, at this rate"
+}
+
+test "an arrow's tip gives the hour and both figures, and keeps to them until the next hour" {
+  set_time_limit(8m)
+  tab = open_page()
+  tab.click("Hurry")
+  wait(13s)
+  tab.click("Play")
+  arrow = in_row("Aglets' room", css(".wetter"))
+  for time in ["20:00", "20:50"] {
+    expect becomes_true(5s, () => tab.has_text(css(".date"), "Day 2 of 10, {time}"))
+    expect tab.attribute(arrow, "data-tip") == "At 20:00: 110 ml today, 47 ml yesterday"
+    expect tab.is_visible(in_row("Kitchen", css(".drier")))
+    expect not tab.is_visible(in_row("Stairs", css(".trend")))
+  }
+
+  tab.hover(arrow)
+  wait(1s)
+  expect tab.has_text(role(:tooltip), "At 21:00: ")
 }

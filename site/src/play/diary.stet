@@ -5,16 +5,20 @@ import ../house/plan { Room }
 import ../house/residents
 import ../house/weather
 
-// `wet` counts each room's cells of wet wall, leaving out the glass. `coal` is in grams.
-pub data Entry { minute: Size, coal: Size, wet: List<Int>, has_mildew: Bool, is_anyone_cold: Bool }
+// A room's Dew figure. It's rounded up, so that only a dry room shows as 0.
+pub fn dew_milliliters(house: House, room: Room) -> Int {
+  room.cells().sum(cell => house.moisture.dew[cell]).ceil_div(1_000_000)
+}
+
+// `dew` has each room's figure, and `coal` is in grams.
+pub data Entry { minute: Size, coal: Size, dew: List<Int>, has_mildew: Bool, is_anyone_cold: Bool }
+  where dew.size == Room.all.size
 
 pub fn Entry.new(house: House) -> Entry {
   Entry {
     minute: house.minute,
     coal: house.coal.left,
-    wet: Room.all.map(
-      room => room.cells().count(cell => house.moisture.dew[cell] > 0 and not plan.is_glass(cell))
-    ),
+    dew: Room.all.map(room => dew_milliliters(house, room)),
     has_mildew: house.mildew.any(patch => patch.growth > 0),
     is_anyone_cold: house.residents.any(resident => resident.is_shivering),
   }
@@ -22,25 +26,43 @@ pub fn Entry.new(house: House) -> Entry {
 
 pub type Trend = drier | steady | wetter
 
-pub data Diary { entries: List<Entry> = [], said: List<Text> = [] }
+// A room's Dew figure at `minute`, and 24 hours earlier.
+pub data Change { minute: Size, today: Int, yesterday: Int }
 
-// Compares the last six hours with the same hours yesterday, since every room has a daily rhythm.
-pub fn Diary.trend(self, room: Room) -> Trend {
-  if @entries.size < 30 { return :steady }
-  (today, yesterday) = (@wet_cell_hours(room, 0), @wet_cell_hours(room, 24))
-  margin = max(yesterday / 10, 24)
-  if today > yesterday + margin {
+pub fn Change.trend(self) -> Trend {
+  // A trend takes more than 10 ml, and more than a tenth of yesterday's figure.
+  claim (result == :wetter) == (@today > @yesterday + 10 and @today * 10 > @yesterday * 11)
+  claim (result == :drier) == (@today < @yesterday - 10 and @today * 10 < @yesterday * 9)
+
+  margin = max(@yesterday / 10, 10)
+  if @today > @yesterday + margin {
     :wetter
-  } else if today < yesterday - margin {
+  } else if @today < @yesterday - margin {
     :drier
   } else {
     :steady
   }
 }
 
-fn Diary.wet_cell_hours(self, room: Room, hours_ago: Int) -> Int {
-  end = @entries.size - hours_ago
-  @entries[end - 6..end].sum(entry => entry.wet[Int(room)])
+pub data Diary { entries: List<Entry> = [], said: List<Text> = [] }
+
+// Compares the latest hour with the same hour yesterday, since every room has a daily rhythm.
+pub fn Diary.change(self, room: Room) -> Change? {
+  now = try @entries.last()
+  earlier = try @entries.last_where(entry => entry.minute == now.minute - weather.day_minutes)
+  Change { minute: now.minute, today: now.dew[Int(room)], yesterday: earlier.dew[Int(room)] }
+}
+
+pub fn Diary.trend(self, room: Room) -> Trend {
+  // A room is never called drier unless it has less water than a day before, or wetter unless more.
+  claim result == :steady
+    or (@entries.last() is some(now) and any earlier in @entries {
+      (today, yesterday) = (now.dew[Int(room)], earlier.dew[Int(room)])
+      now.minute - earlier.minute == 24 * 60
+        and if result == :drier { today < yesterday } else { today > yesterday }
+    })
+
+  @change(room)?.trend() else :steady
 }
 
 // The day on which the coal will be gone if it's burned as fast as in the last day, unless spring

@@ -1,41 +1,45 @@
-// A diary of 30 hours, in which every room has 40 wet cells and 5 kg of coal is burned each hour.
+// A diary of 30 hours, in which every room has 40 ml of dew and 5 kg of coal is burned each hour.
 fn uneventful(coal_at_end: Size) -> Diary {
   Diary {
     entries: List.filled_by(30, hour => Entry {
       minute: (hour + 15) * 60,
       coal: coal_at_end + (29 - hour) * 5000,
-      wet: List.filled(Room.all.size, 40),
+      dew: List.filled(Room.all.size, 40),
       has_mildew: false,
       is_anyone_cold: false,
     }),
   }
 }
 
-fn with_wet(changes: [(Room, Int)]) -> Diary {
+fn with_dew(changes: [(Room, Int)]) -> Diary {
   var diary = uneventful(2_000_000)
   for edit entry in diary.entries[24..] {
-    for (room, wet) in changes { entry.wet[Int(room)] = wet }
+    for (room, dew) in changes { entry.dew[Int(room)] = dew }
   }
 
   diary
 }
 
-test "a small change is no trend" {
-  diary = with_wet([(:attic, 44), (:toe, 50), (:parlor, 30)])
-  expect [Room.attic, :toe, :parlor].map(room => diary.trend(room)) == [:steady, :wetter, :drier]
-}
+test "a trend takes a change of more than 10 ml, and of more than a tenth" {
+  cases = [
+    (100, 110, Trend.steady),
+    (200, 180, :steady),
+    (5, 15, :steady),
+    (100, 111, :wetter),
+    (5, 16, :wetter),
+    (200, 179, :drier),
+  ]
 
-test "in a very wet room, a trend takes a change of more than a tenth" {
-  for (wet, trend) in [(89, Trend.drier), (90, :steady), (110, :steady), (111, :wetter)] {
-    var diary = with_wet([(:attic, wet)])
-    for edit entry in diary.entries[..6] { entry.wet[Int(Room.attic)] = 100 }
+  for (yesterday, today, trend) in cases {
+    var diary = with_dew([(:attic, today)])
+    diary.entries[5].dew[Int(Room.attic)] = yesterday
     expect diary.trend(:attic) == trend
   }
 }
 
 test "trouble is said to have gone upstairs only if the air could have taken it there" {
   var fittings = Fittings()
-  diary = with_wet([(:bathroom, 20), (:nursery, 60), (:attic, 60), (:kitchen, 60)])
+  diary = with_dew([(:bathroom, 20), (:nursery, 60), (:attic, 60), (:kitchen, 60)])
   expect diary.remarks_on_trends(fittings).is_empty()
 
   fittings.toggle(plan.find_opening(:bathroom, :door) else panic("no door"))
@@ -64,14 +68,15 @@ test "the forecast goes by the last day alone, in which nothing may have been bu
   expect diary.last_day_of_coal() is none
 }
 
-test "an entry counts wet wall but not wet glass, and notices the first mildew" {
+test "an entry has the dew on a room's walls and glass, and notices the first mildew" {
   var house = House()
   for _ in 0..8 * 60 { house.step() }
   entry = Entry(house)
-  wet = Room.welts.cells().filter(cell => house.moisture.dew[cell] > 0)
-  panes = wet.count(plan.is_glass)
-  expect 0 < panes < wet.size - panes
-  expect entry.wet[Int(Room.welts)] == wet.size - panes and entry.coal == house.coal.left
+  on_glass = Room.welts.cells().filter(plan.is_glass).sum(cell => house.moisture.dew[cell])
+  in_all = Room.welts.cells().sum(cell => house.moisture.dew[cell])
+  expect 1_000_000 < on_glass < in_all - 1_000_000
+  expect entry.dew[Int(Room.welts)] == (in_all + 999_999) / 1_000_000
+  expect entry.coal == house.coal.left
   expect remarks_on(entry).is_empty()
 
   house.step()
@@ -98,7 +103,7 @@ test "nothing is said twice" {
 }
 
 test "when two rooms turn at once, one is told of now and the other an hour later" {
-  var diary = with_wet([(:kitchen, 0), (:parlor, 0), (:attic, 100)])
+  var diary = with_dew([(:kitchen, 0), (:parlor, 0), (:attic, 100)])
   hours = List.filled_by(3, _ => diary.record(copy diary.entries[29], Fittings()))
   expect hours.map(news => news.map(item => item.text)) == [
     ["The parlor is drier than yesterday, but upstairs the attic is wetter."],
@@ -120,14 +125,32 @@ fn run_to(edit house: House, edit diary: Diary, day: Int, hour: Int) -> List<Tex
   told
 }
 
+fn figures(diary: Diary, room: Room) -> (Int, Int)? {
+  diary.change(room).map(change => (change.yesterday, change.today))
+}
+
 test "left alone, the rooms whose dew has grown by the second evening are the wetter ones" {
   var house = House(), diary = Diary {}
+  expect run_to(edit house, edit diary, 2, 13).is_empty()
+  expect Room.all.all(room => diary.trend(room) == :steady)
   expect run_to(edit house, edit diary, 2, 19).is_empty()
-  expect diary.trend(:kitchen) == :steady
+  expect diary.trend(:kitchen) == :steady and figures(diary, :kitchen) == (123, 123)
 
   news = run_to(edit house, edit diary, 2, 20)
   expect [Room.aglets, :toe, :kitchen, :stairs].map(room => diary.trend(room))
     == [:wetter, :wetter, :drier, :steady]
+  expect [Room.aglets, :toe, :kitchen, :stairs].map(room => figures(diary, room))
+    == [(47, 110), (29, 40), (152, 132), (1, 0)]
   expect news == ["The kitchen is drier than yesterday, but upstairs the parlor is wetter."]
   expect run_to(edit house, edit diary, 11, 9).is_empty()
+}
+
+test "nine hours after the washhouse's grate is opened, its damp is said to have gone upstairs" {
+  var house = House(), diary = Diary {}
+  _ = run_to(edit house, edit diary, 5, 12)
+  house.fittings.toggle(plan.find_opening(:washhouse, :grate) else panic("no grate"))
+  expect run_to(edit house, edit diary, 5, 20).is_empty()
+  expect run_to(edit house, edit diary, 5, 21)
+    == ["The washhouse is drier than yesterday, but upstairs the Welts' room is wetter."]
+  expect figures(diary, :washhouse) == (677, 593) and figures(diary, :welts) == (153, 224)
 }

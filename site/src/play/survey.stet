@@ -7,16 +7,17 @@ import ../house/stoves { Setting }
 import ../house/weather
 import ../rules/grid
 import ../rules/mildew { fully_grown }
-import ./diary { Diary, Trend }
+import ./diary { Change, Diary, Trend, dew_milliliters }
 
-// `dew` is in milliliters. `mildew` is a percentage of a wall that's black all over. The stairs
-// have no stove and no vent.
+// `dew` is in milliliters, and `change` has the figures that `trend` goes by. `mildew` is a
+// percentage of a wall that's black all over. The stairs have no stove and no vent.
 pub data RoomSurvey {
   room: Room,
   title: Text,
   celsius: Int,
   dew: Int,
   trend: Trend,
+  change: Change?,
   mildew: Int,
   stove: Setting?,
   is_vented: Bool,
@@ -57,17 +58,18 @@ pub fn Survey.new(house: House, diary: Diary) -> Survey {
     shivering: house.residents.count(resident => resident.is_shivering),
     came_from: in_tenths_of_liters(water.released),
     went_to: in_tenths_of_liters([water.vapor.sum(), water.dew.sum(), water.vented]),
-    rooms: Room.all.map(room => survey_room(house, room, diary.trend(room))),
+    rooms: Room.all.map(room => survey_room(house, room, diary)),
   }
 }
 
-fn survey_room(house: House, room: Room, trend: Trend) -> RoomSurvey {
+fn survey_room(house: House, room: Room, diary: Diary) -> RoomSurvey {
   RoomSurvey {
     room,
     title: room.title,
     celsius: room_degrees(house.air.mean_temperature(room)),
-    dew: room.cells().sum(cell => house.moisture.dew[cell]).ceil_div(1_000_000),
-    trend,
+    dew: dew_milliliters(house, room),
+    trend: diary.trend(room),
+    change: diary.change(room),
     mildew: mildew_percent(house, room.cells()),
     stove: house.fittings.stoves.first_where(stove => stove.room == room)?.setting,
     is_vented: house.fittings.is_open(room, :vent),
