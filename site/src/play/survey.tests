@@ -107,3 +107,15 @@ test "whatever the player does, an arrow goes by the table's Dew on the hour and
     }
   }
 }
+
+test "on the first evening, Fresh air and Vented are their own amounts" {
+  var house = House()
+  while house.minute < 18 * 60 + 40 { house.step() }
+  earlier = Survey(house, Diary {})
+  for _ in 0..10 { house.step() }
+  later = Survey(house, Diary {})
+
+  expect later.came_from[3] >= earlier.came_from[3]
+  expect earlier.came_from == [7, 9, 0, 110] and earlier.went_to == [85, 7, 34]
+  expect later.came_from == [8, 10, 0, 110] and later.went_to == [86, 7, 35]
+}
