@@ -62,6 +62,20 @@ pub fn Survey.new(house: House, diary: Diary) -> Survey {
   }
 }
 
+// Within a winter no source goes down on the panel, and nor does either total, or Vented.
+pub proof fn totals_never_go_back(earlier: House, later: House, diaries: (Diary, Diary)) {
+  require later.carries_on_from(earlier)
+
+  claim if Survey(earlier, diaries.0) returns before {
+    if Survey(later, diaries.1) returns now {
+      (every source in 0..4 { now.came_from[source] >= before.came_from[source] })
+        and now.came_from.sum() >= before.came_from.sum()
+        and now.went_to.sum() >= before.went_to.sum()
+        and now.went_to[2] >= before.went_to[2]
+    }
+  }
+}
+
 fn survey_room(house: House, room: Room, diary: Diary) -> RoomSurvey {
   RoomSurvey {
     room,
