@@ -15,9 +15,6 @@ and if it stays, mildew follows. You have ten winter days and one heap of coal.
 - **Should all of it work without a mouse?** The keyboard works stoves and vents, but not doors, grates,
   wardrobes or quilts, and can't bring up a note. On a touch screen a note shows only while a finger is
   down, and a finger on a wardrobe doesn't show what's behind it.
-- **May Fresh air and Vented tick backward?** They take up the rounding so that the panel's sums come
-  out, and so they often slip back a tenth of a liter or two. If they didn't, the parts could fall up to
-  0.3 L short of their total.
 - **Is the air's flow exact enough?** No water is lost, but the flow bunches it up. Evenly damp air
   becomes up to 16% uneven, or 50% in a spot under an open grate, which can leave a speck of mildew
   there. Fifty times the work on the pressure doesn't cure the grates, and moved no room's mildew by more
@@ -62,8 +59,12 @@ These are **proved**:
   fresh accounts. There's a verdict just when it's spring, and the clock never runs past that.
 - **Looking changes nothing.** Pointing, zooming and pinching never move a wardrobe, hang or take down a
   quilt, or work a stove, a vent, a door or a grate. Telling them from a click or a drag is only tested.
-- **The figures match the house.** Both totals for water are the true one, rounded down to a tenth of a
-  liter. Each part is rounded down too, except Fresh air and Vented, which take up the difference. The
+- **The figures match the house.** Each source, On walls and Vented is its own amount, rounded down to a
+  tenth of a liter. Both totals are the sum of the sources as shown, and In the air takes up the
+  difference, so a total can be up to 0.3 L below the true one rounded down. No source, total or Vented
+  figure goes down in a winter. Given the diary's hourly Dew figures, a room is called wetter or drier
+  only if it has more or less water than 24 hours before, and two figures make a trend just when they
+  differ by over 10 ml and over a tenth. The
   coal reads 0 kg just when it's all gone. A verdict is cold just when there were over 24 whole hours of
   shivering, and no room has a higher percentage of mildew than the one that it names. Given a wall's
   dew, vapor and temperature, the word for it never contradicts what its dew has just done. Given a

@@ -7,6 +7,7 @@ import ../house/stoves { Setting }
 import ../house/weather
 import ../rules/grid
 import ../rules/mildew { fully_grown }
+import ../rules/moisture { Moisture }
 import ./diary { Change, Diary, Trend, dew_milliliters }
 
 // `dew` is in milliliters, and `change` has the figures that `trend` goes by. `mildew` is a
@@ -40,15 +41,10 @@ pub data Survey {
 }
 
 pub fn Survey.new(house: House, diary: Diary) -> Survey {
-  claim result.came_from.sum() == result.went_to.sum()
-  claim rounds_to(house.moisture.released, result.came_from)
-  claim rounds_to(
-    [house.moisture.vapor.sum(), house.moisture.dew.sum(), house.moisture.vented],
-    result.went_to,
-  )
+  claim shows_accounts(house.moisture, result.came_from, result.went_to)
   claim (result.coal_kilograms == 0) == (house.coal.left == 0)
 
-  water = house.moisture
+  (came_from, went_to) = accounts_of(house.moisture)
   Survey {
     minute: house.minute,
     outdoor_celsius: whole_degrees(weather.at(house.minute).temperature),
@@ -56,8 +52,8 @@ pub fn Survey.new(house: House, diary: Diary) -> Survey {
     last_day_of_coal: diary.last_day_of_coal(),
     spare_quilts: house.fittings.quilts.spare,
     shivering: house.residents.count(resident => resident.is_shivering),
-    came_from: in_tenths_of_liters(water.released),
-    went_to: in_tenths_of_liters([water.vapor.sum(), water.dew.sum(), water.vented]),
+    came_from,
+    went_to,
     rooms: Room.all.map(room => survey_room(house, room, diary)),
   }
 }
@@ -107,20 +103,23 @@ fn room_degrees(celsius: F64) -> Int {
 
 const tenth_of_liter = 100_000_000
 
-// Each figure but the last is its own amount rounded down, and their total is the true one's.
-spec fn rounds_to(micrograms: [Int], tenths: [Int]) -> Bool {
-  tenths.size == micrograms.size
-    and tenths.sum() == micrograms.sum() / 100_000_000
-    and every i in 0..tenths.size - 1 { tenths[i] == micrograms[i] / 100_000_000 }
+// Each source, the walls and what's vented are their own amounts rounded down, and the two sides
+// have the same total. That's at most 0.3 L below the true one, rounded down.
+spec fn shows_accounts(water: Moisture, came_from: [Int], went_to: [Int]) -> Bool {
+  came_from.size == 4
+    and went_to.size == 3
+    and (every source in 0..4 { came_from[source] == water.released[source] / 100_000_000 })
+    and went_to[1] == water.dew.sum() / 100_000_000
+    and went_to[2] == water.vented / 100_000_000
+    and went_to.sum() == came_from.sum()
+    and 0 <= water.released.sum() / 100_000_000 - came_from.sum() <= 3
 }
 
-// The last amount takes up what the others lose by being rounded down, so both sides of the
-// accounts still add up to the same total.
-fn in_tenths_of_liters(micrograms: [Size]) -> List<Int> {
-  require micrograms.size > 0
-  claim rounds_to(micrograms, result)
+// The air takes up the rounding, since its figure goes up and down anyway.
+fn accounts_of(water: Moisture) -> (List<Int>, List<Int>) {
+  claim shows_accounts(water, result.0, result.1)
 
-  var tenths = micrograms[..micrograms.size - 1].map(amount => Int(amount) / tenth_of_liter)
-  tenths.push(micrograms.sum() / tenth_of_liter - tenths.sum())
-  tenths
+  came_from = water.released.map(amount => Int(amount) / tenth_of_liter)
+  (on_walls, vented) = (water.dew.sum() / tenth_of_liter, water.vented / tenth_of_liter)
+  (came_from, [came_from.sum() - on_walls - vented, on_walls, vented])
 }

@@ -1,9 +1,11 @@
 import random
 import ./diary { Entry }
 
-test in_tenths_of_liters {
-  [160_000_000, 160_000_000, 80_000_000] => [1, 1, 2]
-  [0, 99_999_999]                        => [0, 0]
+test "the air takes up what the other figures lose by being rounded down" {
+  var water = Moisture()
+  for source in moisture.Source.all { water.release(0, source, 199_999_999) }
+  water.vent(0, 160_000_000)
+  expect accounts_of(water) == ([1, 1, 1, 1], [3, 0, 1])
 }
 
 test "a new house is dry and clean, with its first air all from the weather" {
@@ -118,4 +120,17 @@ test "on the first evening, Fresh air and Vented are their own amounts" {
   expect later.came_from[3] >= earlier.came_from[3]
   expect earlier.came_from == [7, 9, 0, 110] and earlier.went_to == [85, 7, 34]
   expect later.came_from == [8, 10, 0, 110] and later.went_to == [86, 7, 35]
+}
+
+test "even a house with every vent open never reads as having less than no water in its air" {
+  set_time_limit(2m)
+  var house = House()
+  for i, opening in plan.openings {
+    if opening.kind == :vent { house.fittings.toggle(i) }
+  }
+
+  while house.minute < weather.spring_minute {
+    house.step()
+    expect accounts_of(house.moisture).1[0] > 0
+  }
 }
