@@ -32,6 +32,7 @@ test "spring brings a verdict, and then another winter" with test_tabs {
 
   tab.click("Look round")
   expect tab.texts(css(".date")) == ["Spring, 09:00"]
+  expect tab.texts(css(".outlook")) == ["lasted the winter"]
   expect_figures_of_spring(tab)
   tab.click("Play")
   tab.click("Another winter")
