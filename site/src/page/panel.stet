@@ -63,6 +63,11 @@ view Today(survey: Survey) {
 }
 
 fn coal_outlook(survey: Survey) -> Text {
+  // In spring it says how things turned out, and until then it doesn't say that the coal lasted.
+  claim (result == "all gone") == (survey.coal_kilograms == 0)
+  claim (result == "lasted the winter")
+    == (survey.minute >= weather.spring_minute and survey.coal_kilograms != 0)
+
   if survey.coal_kilograms == 0 { return "all gone" }
   day = survey.last_day_of_coal else return "will last, at this rate"
   if day > weather.day_count { return "gone on the last morning, at this rate" }
