@@ -65,7 +65,8 @@ These are **proved**:
   figure goes down in a winter. Given the diary's hourly Dew figures, a room is called wetter or drier
   only if it has more or less water than 24 hours before, and two figures make a trend just when they
   differ by over 10 ml and over a tenth. The
-  coal reads 0 kg just when it's all gone. A verdict is cold just when there were over 24 whole hours of
+  coal reads 0 kg just when it's all gone, and is said to have lasted just when it's spring and some is
+  left. A verdict is cold just when there were over 24 whole hours of
   shivering, and no room has a higher percentage of mildew than the one that it names. Given a wall's
   dew, vapor and temperature, the word for it never contradicts what its dew has just done. Given a
   room's temperature, it reads below 11°C just when it is. The date says Spring just when it is.

@@ -69,6 +69,7 @@ fn coal_outlook(survey: Survey) -> Text {
     == (survey.minute >= weather.spring_minute and survey.coal_kilograms != 0)
 
   if survey.coal_kilograms == 0 { return "all gone" }
+  if survey.minute >= weather.spring_minute { return "lasted the winter" }
   day = survey.last_day_of_coal else return "will last, at this rate"
   if day > weather.day_count { return "gone on the last morning, at this rate" }
   "gone on day {day}, at this rate"
