@@ -2,7 +2,7 @@ import test_tabs { BrowserTab, becomes_true, css, in_row, role, wait }
 import ../house/house { House }
 import ../house/plan
 import ../play/diary { Diary, Entry }
-import ./steps { click_at, open_page, point_at }
+import ./steps { canvas, click_at, open_page, point_at }
 
 with test_tabs
 
@@ -118,4 +118,24 @@ test "an arrow's tip gives the hour and both figures, and keeps to them until th
   tab.hover(arrow)
   wait(1s)
   expect tab.has_text(role(:tooltip), "At 21:00: ")
+}
+
+// The picture always fits the whole house, so that's in view if the canvas is.
+fn expect_house_and_clock_in_view(tab: BrowserTab, width: Int, height: Int) {
+  tab.resize(width, height)
+  parts = [canvas, css(".date"), role(:group, "Speed"), css(".coal"), css(".fuel")]
+  boxes = parts.map(part => tab.bounding_box(part))
+  for box in boxes {
+    expect box.x >= 0.0 and box.x + box.width <= F64(width)
+    expect box.y >= 0.0 and box.y + box.height <= F64(height)
+  }
+
+  toolbox = tab.bounding_box(css(".toolbox"))
+  expect boxes[1..].all(box => not box.overlaps(toolbox))
+}
+
+test "at 1024 by 640 the whole house, the date, the speeds and the coal are in view" {
+  tab = open_page()
+  expect_house_and_clock_in_view(tab, 1024, 640)
+  expect not tab.bounding_box(css(".toolbox")).overlaps(tab.bounding_box(canvas))
 }
