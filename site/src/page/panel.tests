@@ -139,3 +139,19 @@ test "at 1024 by 640 the whole house, the date, the speeds and the coal are in v
   expect_house_and_clock_in_view(tab, 1024, 640)
   expect not tab.bounding_box(css(".toolbox")).overlaps(tab.bounding_box(canvas))
 }
+
+test "the house and the clock are in view together, in a window of any usual size" {
+  set_time_limit(4m)
+  tab = open_page()
+  for tool in ["Hand", "Quilt"] {
+    tab.resize(1280, 800)
+    tab.click(tool)
+    for width in [667, 768, 844, 1000, 1024, 1025, 1280, 1920] {
+      for height in [375, 500, 640, 768, 1024] {
+        expect_house_and_clock_in_view(tab, width, height)
+      }
+    }
+
+    expect_house_and_clock_in_view(tab, 390, 800)
+  }
+}
