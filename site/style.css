@@ -102,6 +102,16 @@ main { height: 100dvh; display: grid; grid-template: 100% / 1fr var(--panel-widt
   main { height: auto; display: block; }
   .picture { height: min(89vw, 75dvh); }
   .note { top: 0.4rem; right: 0.4rem; width: 40%; padding: 0.3rem 0.5rem; font-size: 0.7rem; }
-  .toolbox { width: auto; margin: 0; border-radius: 0; box-shadow: none; }
+  .toolbox { place-self: start stretch; width: auto; margin: 0; border-radius: 0; box-shadow: none; }
   .panel { border-left: 0; overflow: visible; }
+}
+
+/* Where there's room, the date and the coal go beside the tools, so that they're in view with the house. */
+@media (min-width: 40rem) and (max-width: 64rem) {
+  main { display: grid; grid-template: auto minmax(10rem, auto) / 1fr 1fr; column-gap: 1rem; padding-inline: 1rem; }
+  .picture { grid-area: 1 / 1 / auto / -1; height: min(89vw, 75dvh, 100dvh - 7rem); margin-inline: -1rem; }
+  .toolbox { grid-area: 2 / 2; padding-inline: 0; }
+  .panel { display: contents; }
+  .panel > * { grid-column: 1 / -1; margin-bottom: 0.6rem; }
+  .panel .today { grid-area: 2 / 1; align-self: start; border-top: 0; }
 }

@@ -35,7 +35,7 @@ pub view Panel() {
 }
 
 view Today(survey: Survey) {
-  <section aria-label="Today">
+  <section class="today" aria-label="Today">
     <div class="line">
       <div>
         <h2 class="date">"{day_name(survey.minute)}, {clock_time(survey.minute)}"</h2>
