@@ -8,18 +8,6 @@ and if it stays, mildew follows. You have ten winter days and one heap of coal.
     stet prove   # proves the claims
     stet test    # runs the tests, some of them in Chromium
 
-## Questions for the owner
-
-- **Should a game outlast a reload?** Nothing is saved, so a reload loses the winter, the player's changes
-  and last year's verdict. Keeping just the changes would be a small job.
-- **Should all of it work without a mouse?** The keyboard works stoves and vents, but not doors, grates,
-  wardrobes or quilts, and can't bring up a note. On a touch screen a note shows only while a finger is
-  down, and a finger on a wardrobe doesn't show what's behind it.
-- **Is the air's flow exact enough?** No water is lost, but the flow bunches it up. Evenly damp air
-  becomes up to 16% uneven, or 50% in a spot under an open grate, which can leave a speck of mildew
-  there. Fifty times the work on the pressure doesn't cure the grates, and moved no room's mildew by more
-  than a point in the two winters that were tried.
-
 ## What you can do
 
 - **Click** a vent, a door or a floor grate to open or shut it, and a stove to turn it up or put it out.
@@ -28,6 +16,16 @@ and if it stays, mildew follows. You have ten winter days and one heap of coal.
 - **Follow the moisture.** Each streak is colored by its source. The lenses show the vapor in the air
   and the warmth of the walls, and pointing at a wall gives its temperature and the dew point.
 - Pause or hurry the clock, and zoom with the wheel or a pinch. A day takes 72 seconds.
+
+Without a mouse:
+
+- **Tab** to the picture, and a marker shows on one square. The **arrow keys** move it one square, or five
+  with **Shift**, and it brings up the note that pointing there would. A zoomed picture pans to follow it.
+- **Enter** or **Space** does what a click there does, with the chosen tool. With the Hand on a wardrobe
+  it takes hold, and the marker carries the wardrobe as a drag would. Enter, Space, **Escape**, a change
+  of tool or leaving the picture lets go, where the wardrobe stands.
+- On a touch screen, a **tap** leaves its note up until the next touch on the picture, and a tap on a
+  wardrobe shows what's behind it for as long.
 
 Try opening the grate above the washhouse, and then watch the Welts' room. Spring brings a verdict.
 The next winter has the same weather and starts with your changes, so you can try to do better.
@@ -109,9 +107,21 @@ a minute that panics.
   news that damp has moved upstairs goes by the arrows.
 - Each piece of news is told once a winter, on the hour, and later news never pushes a warning off the
   page. If damp has moved upstairs from several rooms, one is told of each hour, while it's still true.
+- Whichever of the marker and the pointer moved last has the note, and Enter or Space brings it back to
+  the marker. The marker keeps its square while the keyboard is elsewhere. A click or a tap on the
+  picture doesn't bring it up, but the next of its keys does, and Enter or Space then does nothing more.
+- A wardrobe's note gives the figures of the wall behind that spot. If a wardrobe that's being carried
+  can't follow the hand, they're of the nearest spot that it covers.
 - Spring comes at 09:00 after the tenth day. The nine hours before that are called the last morning.
 - A winter is cold after more than 24 whole hours of shivering, added up over everyone. It's dry with up
   to 10% mildew, and musty with up to 16%.
+
+## Limits
+
+- **A reload begins a new game.** Nothing is saved, so it loses the winter, the player's changes and last
+  year's verdict.
+- **The flow bunches vapor up,** though it loses none. Evenly damp air becomes up to 16% uneven, or 50% in
+  a spot under an open grate, which can leave a speck of mildew there.
 
 ## The code
 
