@@ -1,7 +1,7 @@
 // Says what's under the hand: a thing to work on, a resident, or the state of the wall.
 import shading { Vec2 }
 import ../house/house { House }
-import ../house/plan { Opening }
+import ../house/plan { Area, Opening }
 import ../house/residents { Resident }
 import ../house/routines { Activity }
 import ../house/stoves { Stove }
@@ -16,7 +16,7 @@ pub type Cursor = plain | pointer | grab | crosshair
 pub data Note { title: Text, lines: List<Text>, cursor: Cursor }
 
 pub fn note_for(house: House, hand: Hand) -> Note? {
-  if hand.target(house.fittings) is some(target) { return describe_target(house, target) }
+  if hand.target(house.fittings) is some(target) { return describe_target(house, target, hand.at) }
   at = try hand.at
   if hand.tool == :hand
       and house.residents.first_where(resident => is_over(resident, at)) is some(resident) {
@@ -63,16 +63,28 @@ fn describe_resident(resident: Resident) -> Note {
   Note { title: resident.person.title, lines, cursor: :plain }
 }
 
-fn describe_target(house: House, target: Target) -> Note {
+fn describe_target(house: House, target: Target, at: Vec2?) -> Note {
   match target {
     :opening(i) => describe_opening(plan.openings[i], house.fittings.open[i])
     :stove(i) => describe_stove(house.fittings.stoves[i])
-    :wardrobe(_) => Note {
-      title: "Wardrobe",
-      lines: ["It keeps the warmth off the wall, but not the vapor.", "Drag it to any room."],
-      cursor: :grab,
-    }
+    :wardrobe(i) => describe_wardrobe(house, house.fittings.wardrobes[i], at)
   }
+}
+
+// The hand can be off a wardrobe that it's carrying, so this reads the nearest wall that's behind
+// it.
+fn describe_wardrobe(house: House, area: Area, at: Vec2?) -> Note {
+  spot = at else area.center()
+  cell = grid.cell_at(
+    spot.x.to_int_clamped(area.left, area.right - 1),
+    spot.y.to_int_clamped(area.top, area.bottom - 1),
+  )
+
+  about: List<Text> = [
+    "It keeps the warmth off the wall, but not the vapor.",
+    "Drag it to any room.",
+  ]
+  Note { title: "Wardrobe", lines: about + describe_wall(house, cell), cursor: :grab }
 }
 
 fn describe_opening(opening: Opening, is_open: Bool) -> Note {

@@ -93,3 +93,24 @@ test "a resident's note says where they're going, and whether they're cold" {
   pip = Resident { ..House().residents[2], is_shivering: true }
   expect describe_resident(pip).lines == ["Playing", "Shivering"]
 }
+
+test "a wardrobe's note ends with the figures of the wall behind that very spot" {
+  var house = House()
+  for _ in 0..10 * 60 { house.step() }
+  for cell in house.fittings.wardrobes.flat_map(area => area.cells()) {
+    at = plan.center_of(cell)
+    note = note_at(house, at.x, at.y) else panic("no note")
+    expect note.title == "Wardrobe" and note.lines[2..] == describe_wall(house, cell)
+  }
+
+  expect damp_at(house, 3.5, 47.5)[2..] == ["Dew is forming. Damp for over 8 hours", "Mildew 2%"]
+}
+
+test "a wardrobe that can't follow the hand still gives the figures of a wall that's behind it" {
+  var house = House(), hand = Hand()
+  for _ in 0..60 { house.step() }
+  hand.press(house.fittings, vec2(4.5, 44.5))
+  hand.at = vec2(20.5, 30.5)
+  note = note_for(house, hand) else panic("no note")
+  expect note.title == "Wardrobe" and note.lines[2..] == describe_wall(house, grid.cell_at(5, 41))
+}
