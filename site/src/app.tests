@@ -1,5 +1,5 @@
 import test_tabs { BrowserTab, TestColor, css, open_blank_tab, wait }
-import ./page/steps { canvas, click_at, drag, pixel_of, point_at }
+import ./page/steps { canvas, click_at, drag, pixel_of, point_at, tap_at }
 
 with test_tabs
 
@@ -195,4 +195,19 @@ test "a door and a grate look open once they're clicked" {
   look(tab)
   expect color_at(tab, 16, 22.6).b < doorway.b - 50
   expect color_at(tab, 14, 26.15).b > grate.b + 50
+}
+
+test "a tap on a wardrobe shows the wall behind it, until the next touch" {
+  set_time_limit(8m)
+  tab = open_house()
+  tab.click("Pause")
+  tap_at(tab, 4.5, 46)
+  wait(2s)
+  look(tab)
+  expect colors_around(tab, 4.5, 43).count(color => color.b > color.r) >= 12
+  expect brightness(color_at(tab, 3.9, 43)) > 140
+
+  tap_at(tab, 50, 35)
+  look(tab)
+  expect is_green(color_at(tab, 3.9, 43))
 }

@@ -23,6 +23,12 @@ pub view Picture() {
     if @pointers.move(event) is some(gesture) { send(:gesture(gesture)) }
   }
 
+  fn lift(event: PointerEvent) {
+    is_tap = @pointers.lift(event)
+    send(:lift(is_tap))
+    if is_tap and event.touch { send(:linger) }
+  }
+
   <div class="picture">
     <canvas
       class="cursor-{(session.note?.cursor else :plain).name}"
@@ -31,7 +37,7 @@ pub view Picture() {
       on.mount={session.show_on(element)}
       on.pointerdown={press(event)}
       on.pointermove={move(event)}
-      on.pointerup={send(:lift(@pointers.lift(event)))}
+      on.pointerup={lift(event)}
       on.pointercancel={
         @pointers.cancel(event)
         send(:lift(false))

@@ -1,5 +1,5 @@
 import test_tabs { BrowserTab, css, wait }
-import ./steps { canvas, click_at, open_page, point_at }
+import ./steps { canvas, click_at, open_page, point_at, tap_at }
 
 with test_tabs
 
@@ -87,4 +87,48 @@ test "a stove that's put out while the clock is paused stops burning" {
   wait(250ms)
   expect tab.texts(css(".note"))
     == ["Kitchen: stove out It's burning 0.0 kg an hour. Click to light it."]
+}
+
+test "a tapped wardrobe's note stays and keeps up with the clock, until the sky is tapped" {
+  tab = open_page()
+  tap_at(tab, 5.5, 46.5)
+  wait(250ms)
+  first = tab.texts(css(".note p"))
+  expect tab.texts(css(".note b")) == ["Wardrobe"]
+  expect first[2].starts_with("Wall ") and first[2].contains("°C, dew point ")
+
+  wait(6s)
+  later = tab.texts(css(".note p"))
+  expect later[2].starts_with("Wall ") and later[2] != first[2] and later[3].contains("Damp for ")
+
+  // It's still in its corner.
+  tap_at(tab, 3.2, 46.5)
+  wait(250ms)
+  expect tab.texts(css(".note b")) == ["Wardrobe"]
+
+  tap_at(tab, 0, 3)
+  wait(250ms)
+  expect tab.count(css(".note")) == 0
+}
+
+test "a tap's note stays with its place when the picture is zoomed by a button" {
+  tab = open_page()
+  tap_at(tab, 8, 48.5)
+  tab.tap("Zoom in")
+  wait(250ms)
+  expect tab.is_enabled("Zoom out") and tab.texts(css(".note b")) == ["Washhouse: grate open"]
+}
+
+test "a pinch leaves no note behind, and nor does a click once the mouse has gone" {
+  tab = open_page()
+  click_at(tab, 26, 42)
+  wait(250ms)
+  expect tab.count(css(".note")) == 1
+  tab.hover("Pause")
+  wait(250ms)
+  expect tab.count(css(".note")) == 0
+
+  tap_at(tab, 26, 42)
+  pinch_bathroom(tab)
+  expect tab.count(css(".note")) == 0
 }

@@ -33,6 +33,12 @@ pub fn click_at(tab: BrowserTab, x: F32, y: F32) {
   tab.pointer_up()
 }
 
+pub fn tap_at(tab: BrowserTab, x: F32, y: F32) {
+  (column, row) = pixel_of(tab, x, y)
+  tab.finger_down(canvas, column, row)
+  tab.finger_up()
+}
+
 pub fn drag(tab: BrowserTab, y: F32, from_x: F32, to_x: F32) {
   point_at(tab, from_x, y)
   tab.pointer_down()

@@ -32,12 +32,13 @@ pub data Choices {
 }
 
 // Something that the player did. Places are in the canvas's pixels. A drag is a gesture by one
-// pointer.
+// pointer. A finger that has tapped goes by `linger`, which leaves the hand at that place.
 pub type Input =
   | press(Vec2)
   | move(Vec2)
   | lift(is_tap: Bool)
   | leave
+  | linger
   | gesture(gestures.Motion)
   | turn_stove(Room)
   | toggle_vent(Room)
@@ -46,7 +47,7 @@ pub type Input =
 // A press may yet turn out to be a pinch, and a small move may be a slip during a tap.
 spec fn Input.only_looks(self) -> Bool {
   match self {
-    :press(_) | :move(_) | :leave => true
+    :press(_) | :move(_) | :leave | :linger => true
     :lift(is_tap) => not is_tap
     :gesture(gesture) => gesture.pointer_count != 1
     :turn_stove(_) | :toggle_vent(_) | :next_winter => false
@@ -122,7 +123,7 @@ pub fn Game.advance(edit self, seconds: F64, choices: Choices, inputs: [Input]) 
 
 // The picture can move under a pointer that's still, as it does in a zoom or a resize.
 fn Game.aim_hand(edit self) {
-  @hand.at = @pointer.map(pixel => @viewport.place_under(pixel))
+  if @pointer is some(pixel) { @hand.at = @viewport.place_under(pixel) }
 }
 
 fn Game.obey(edit self, input: Input) {
@@ -144,7 +145,8 @@ fn Game.obey(edit self, input: Input) {
       if is_tap { @hand.tap(edit @house.fittings) }
     }
     :next_winter => @begin_next_winter()
-    :leave => @pointer = none
+    :leave => if @pointer is not none { (@pointer, @hand.at) = (none, none) }
+    :linger => @pointer = none
     :gesture(gesture) => {
       // A second finger means a pinch, whatever the first was doing.
       if gesture.pointer_count > 1 { @hand.let_go() }
