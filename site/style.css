@@ -27,6 +27,18 @@ main { height: 100dvh; display: grid; grid-template: 100% / 1fr var(--panel-widt
 }
 .note p { margin: 0; color: #e4d6bc; }
 
+.picture canvas:focus-visible { outline: 3px solid #fff2b8; outline-offset: -3px; }
+.marker {
+  position: absolute; z-index: 2; aspect-ratio: 1; pointer-events: none; border-radius: 1px;
+  outline: 3px solid #ff2d87; box-shadow: 0 0 0 5px white, 0 0 0 6.5px #2a1a10;
+}
+.keys {
+  position: absolute; left: 0.5rem; bottom: 0.5rem; max-width: calc(100% - 8.5rem); margin: 0; padding: 0.15rem 0.6rem;
+  display: flex; flex-wrap: wrap; column-gap: 0.8rem; pointer-events: none;
+  border-radius: 0.5rem; font-size: 0.75rem; color: #e4d6bc; background: #241812d9;
+}
+.keys kbd { all: unset; font-weight: 600; color: white; }
+
 .toolbox {
   grid-area: 1 / 1; place-self: start end; z-index: 1; display: grid; gap: 0.5rem;
   width: 18.5rem; margin: 0.75rem; padding: 0.6rem;

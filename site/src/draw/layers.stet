@@ -26,10 +26,11 @@ pub fn hangings(house: House) -> Sketch {
 // the player is quilting.
 pub fn wardrobes(game: Game) -> Sketch {
   var sketch = Sketch {}
-  pointed_at = game.hand.target(game.house.fittings)
+  hand = game.leading_hand()
+  pointed_at = hand.target(game.house.fittings)
   for i, center in game.motion.wardrobes {
-    is_looked_into = pointed_at == :wardrobe(i) and game.hand.held is none
-    sketch.alpha = if is_looked_into or game.hand.tool != :hand { 0.12 } else { 1 }
+    is_looked_into = pointed_at == :wardrobe(i) and hand.held is none
+    sketch.alpha = if is_looked_into or hand.tool != :hand { 0.12 } else { 1 }
     fixtures.add_wardrobe(edit sketch, center, i)
   }
 

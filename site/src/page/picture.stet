@@ -1,13 +1,30 @@
-// The canvas, which passes on what the pointer does.
+// The canvas, which passes on what the pointer and the keys do.
 import browser
 import shading { Vec2, vec2 }
 import extra/gestures
 import extra/zoomable/buttons
+import widgets/shortcuts
+import ../play/game { Input }
+import ../play/marker { Direction }
 import ../play/probe { Note }
 import ../play/viewport { most_zoom }
-import ./session { send }
+import ./session { Square, send }
 
 fn pixel_of(event: PointerEvent) -> Vec2 { vec2(F32(event.x), F32(event.y)) }
+
+// What a key asks for, given its name as a shortcut.
+fn inputs_for(keys: Str) -> List<Input> {
+  (key, squares) = if keys.strip_prefix("shift+") is some(rest) { (rest, 5) } else { (keys, 1) }
+  direction = Direction.from_name(key) else return []
+  List.filled(squares, Input.step_marker(direction))
+}
+
+fn press_key(event: KeyEvent) {
+  inputs = inputs_for(shortcuts.keys_of(event) else return)
+  if inputs.is_empty() { return }
+  event.prevent_default()
+  for input in inputs { send(input) }
+}
 
 pub view Picture() {
   var pointers = gestures.Pointers()
@@ -31,10 +48,14 @@ pub view Picture() {
 
   <div class="picture">
     <canvas
-      class="cursor-{(session.note?.cursor else :plain).name}"
+      class="cursor-{session.cursor.name}"
       role="img"
       aria-label="A tall house in the shape of a boot, cut away to show its rooms."
+      tabindex="0"
       on.mount={session.show_on(element)}
+      on.focus={session.take_focus()}
+      on.blur={send(:hide_marker)}
+      on.keydown={press_key(event)}
       on.pointerdown={press(event)}
       on.pointermove={move(event)}
       on.pointerup={lift(event)}
@@ -46,6 +67,7 @@ pub view Picture() {
       on.wheel.prevent={send(:gesture(gestures.wheel(event, always_zooms: true)))}
     ></canvas>
     if session.note is some(note) { <NoteCard note={note}/> }
+    if session.marker is some(square) { <Marker square={square}/> }
     <buttons.Buttons
       can_zoom_in={session.zoom < most_zoom}
       can_zoom_out={session.zoom > 1.0}
@@ -63,4 +85,18 @@ view NoteCard(note: Note) {
     <b>{note.title}</b>
     for i, line in note.lines key i { <p>{line}</p> }
   </div>
+}
+
+// The marker is an element, so that it shows even over the cards.
+view Marker(square: Square) {
+  <div
+    class="marker"
+    style.left="{square.corner.x}px"
+    style.top="{square.corner.y}px"
+    style.width="{square.side}px"
+  ></div>
+  <p class="keys" role="status">
+    <span><kbd>"Arrow keys"</kbd> " move"</span>
+    <span><kbd>"Shift"</kbd> " five squares"</span>
+  </p>
 }

@@ -1,5 +1,5 @@
 import test_tabs { BrowserTab, css, wait }
-import ./steps { canvas, click_at, open_page, point_at, tap_at }
+import ./steps { canvas, click_at, marked_square, move_marker_to, open_page, point_at, tap_at }
 
 with test_tabs
 
@@ -131,4 +131,86 @@ test "a pinch leaves no note behind, and nor does a click once the mouse has gon
   tap_at(tab, 26, 42)
   pinch_bathroom(tab)
   expect tab.count(css(".note")) == 0
+}
+
+test "Tab reaches the picture and leaves it, and the marker and its hint show only in between" {
+  tab = open_page()
+  expect tab.count(css(".marker, .keys, .note")) == 0
+  tab.press("tab")
+  expect tab.is_focused(canvas) and marked_square(tab) == (26, 42)
+  expect tab.has_text(css(".keys"), "Arrow keys") and tab.texts(css(".note b")) == ["Bathroom"]
+
+  tab.press("right")
+  tab.press("tab")
+  wait(250ms)
+  expect tab.is_focused("Zoom in") and tab.count(css(".marker, .keys, .note")) == 0
+
+  tab.press("shift+tab")
+  expect marked_square(tab) == (27, 42)
+}
+
+test "the arrow keys move the marker one square, or five with Shift, and never scroll the page" {
+  tab = open_page()
+  tab.resize(1024, 640)
+  tab.press("tab")
+  moves = [
+    ("down", 26, 43),
+    ("shift+down", 26, 48),
+    ("left", 25, 48),
+    ("shift+left", 20, 48),
+    ("up", 20, 47),
+    ("shift+up", 20, 42),
+    ("right", 21, 42),
+    ("shift+right", 26, 42),
+    ("ctrl+right", 26, 42),
+  ]
+
+  for (key, column, row) in moves {
+    tab.press(key)
+    expect marked_square(tab) == (column, row) and tab.bounding_box(canvas).y == 0.0
+  }
+
+  for _ in 0..5 { tab.press("shift+down") }
+  expect marked_square(tab) == (26, 61) and tab.bounding_box(canvas).y == 0.0
+}
+
+test "a zoomed picture pans to keep the marker in view, and clear of the cards" {
+  tab = open_page()
+  tab.click("Zoom in")
+  tab.click("Zoom in")
+  tab.press("shift+tab")
+  for key in ["up", "up", "up", "right", "right", "down", "down", "down", "down", "left"] {
+    for _ in 0..2 { tab.press("shift+{key}") }
+    wait(250ms)
+    marker = tab.bounding_box(css(".marker"))
+    expect marker.width > 40.0 and marker.overlaps(tab.bounding_box(canvas))
+    expect not tab.bounding_boxes(css(".toolbox, .note, .keys")).any(card => card.overlaps(marker))
+  }
+
+  expect tab.texts(css(".note b")) == ["Kitchen"]
+}
+
+test "whichever of the marker and the pointer moved last has the note, and the cursor is the pointer's" {
+  tab = open_page()
+  tab.press("tab")
+  point_at(tab, 44, 57.5)
+  expect marked_square(tab) == (26, 42) and tab.texts(css(".note b")) == ["Kitchen: stove high"]
+
+  move_marker_to(tab, 4, 44)
+  expect tab.texts(css(".note b")) == ["Wardrobe"]
+  expect tab.attribute(canvas, "class") == "cursor-pointer"
+
+  point_at(tab, 8, 48.5)
+  wait(250ms)
+  expect tab.texts(css(".note b")) == ["Washhouse: grate shut"]
+}
+
+test "a click or a tap brings up no marker, but an arrow key then does" {
+  tab = open_page()
+  click_at(tab, 30, 44)
+  tap_at(tab, 30, 44)
+  wait(250ms)
+  expect tab.count(css(".marker, .keys")) == 0
+  tab.press("up")
+  expect marked_square(tab) == (26, 41)
 }

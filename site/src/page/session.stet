@@ -3,7 +3,7 @@
 import browser
 import gpu
 import graphics
-import shading { vec2 }
+import shading { Vec2, vec2 }
 import extra/gestures
 import widgets/toasts
 import ../draw/lenses { Lens }
@@ -11,7 +11,7 @@ import ../draw/scene
 import ../house/plan { Room }
 import ../play/game { Choices, Game, Input, Speed }
 import ../play/hand { Tool }
-import ../play/probe { Note }
+import ../play/probe { Cursor, Note }
 import ../play/survey { Survey }
 import ../play/verdict { Verdict }
 
@@ -21,10 +21,15 @@ const longest_frame_seconds = 0.25
 // Figures that changed on every frame would be hard to read.
 const survey_milliseconds = 240.0
 
+// Where the marker is, in the canvas's pixels.
+pub data Square { corner: Vec2, side: F32 }
+
 pub var has_gpu: Bool? = none
 pub var choices = Choices {}
 pub var survey: Survey? = none
 pub var note: Note? = none
+pub var cursor = Cursor.plain
+pub var marker: Square? = none
 pub var verdict: Verdict? = none
 pub var last_year: Verdict? = none
 pub var zoom = 1.0
@@ -37,6 +42,11 @@ pub fn choose_tool(tool: Tool) { @choices.tool = tool }
 pub fn choose_lens(lens: Lens) { @choices.lens = lens }
 pub fn pick_out(room: Room?) { @choices.picked_out = room }
 pub fn choose_speed(speed: Speed) { @choices.speed = speed }
+
+// A click or a tap gives the canvas the focus too, and that's no reason to show the marker.
+pub fn take_focus() {
+  if @screen is some(canvas) and canvas.matches(":focus-visible") { send(:show_marker) }
+}
 
 // Zooms about the middle of the canvas.
 pub fn zoom_by(scale: F64) {
@@ -73,7 +83,7 @@ task play {
     game.advance(min((now - last_frame) / 1000.0, longest_frame_seconds), @choices, done)
     last_frame = now
 
-    if now >= next_survey or done.any(input => input is not :move(_) | :gesture(_)) {
+    if now >= next_survey or done.any(input => input is not :move(_) | :gesture(_) | :step_marker(_)) {
       (@survey, next_survey) = (Survey(game.house, game.diary), now + survey_milliseconds)
     }
 
@@ -91,7 +101,15 @@ fn publish(edit game: Game) {
     toasts.show(news.text, kind: if news.is_warning { :warning } else { :info }, duration: 9s)
   }
 
-  @note = probe.note_for(game.house, game.hand)
+  @note = probe.note_for(game.house, game.leading_hand())
+  @cursor = probe.note_for(game.house, game.hand)?.cursor else :plain
+  @marker = square_of_marker(game)
   (@verdict, @last_year) = (game.verdict, game.last_year)
   @zoom = game.viewport.zoom.scale
+}
+
+fn square_of_marker(game: Game) -> Square? {
+  if not game.marker.is_shown { return none }
+  corner = game.viewport.pixel_of(game.marker.place() - 0.5)
+  Square { corner, side: game.viewport.pixel_of(game.marker.place() + 0.5).x - corner.x }
 }

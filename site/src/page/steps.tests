@@ -45,3 +45,23 @@ pub fn drag(tab: BrowserTab, y: F32, from_x: F32, to_x: F32) {
   point_at(tab, to_x, y)
   tab.pointer_up()
 }
+
+// The square of the house that the marker is drawn on, while the picture isn't zoomed.
+pub fn marked_square(tab: BrowserTab) -> (Int, Int) {
+  wait(250ms)
+  (frame, box) = (tab.bounding_box(canvas), tab.bounding_box(css(".marker")))
+  middle = vec2(F32(box.x + box.width / 2.0 - frame.x), F32(box.y + box.height / 2.0 - frame.y))
+  place = Viewport { size: vec2(F32(frame.width), F32(frame.height)) }.place_under(middle)
+  (place.x.to_int_clamped(), place.y.to_int_clamped())
+}
+
+pub fn move_marker_to(tab: BrowserTab, column: Int, row: Int) {
+  (from_column, from_row) = marked_square(tab)
+  for (squares, back, on) in [(column - from_column, "left", "right"), (row - from_row, "up", "down")] {
+    key = if squares < 0 { back } else { on }
+    for _ in 0..squares.abs() / 5 { tab.press("shift+{key}") }
+    for _ in 0..squares.abs() % 5 { tab.press(key) }
+  }
+
+  expect marked_square(tab) == (column, row)
+}

@@ -9,6 +9,7 @@ import ../house/plan { Room }
 import ../house/weather
 import ./diary { Diary, Entry, News }
 import ./hand { Hand, Tool }
+import ./marker { Direction, Marker }
 import ./verdict { Verdict }
 import ./viewport { Viewport }
 
@@ -40,6 +41,9 @@ pub type Input =
   | leave
   | linger
   | gesture(gestures.Motion)
+  | show_marker
+  | hide_marker
+  | step_marker(Direction)
   | turn_stove(Room)
   | toggle_vent(Room)
   | next_winter
@@ -47,24 +51,26 @@ pub type Input =
 // A press may yet turn out to be a pinch, and a small move may be a slip during a tap.
 spec fn Input.only_looks(self) -> Bool {
   match self {
-    :press(_) | :move(_) | :leave | :linger => true
+    :press(_) | :move(_) | :leave | :linger | :show_marker | :hide_marker | :step_marker(_) => true
     :lift(is_tap) => not is_tap
     :gesture(gesture) => gesture.pointer_count != 1
     :turn_stove(_) | :toggle_vent(_) | :next_winter => false
   }
 }
 
-// `pointer` is in the canvas's pixels. `unspent` is the part of the next minute that has passed.
-// The house stops once there's a `verdict`.
+// `hand` is the pointer's, and `pointer` is in the canvas's pixels. `unspent` is the part of the
+// next minute that has passed. The house stops once there's a `verdict`.
 pub type Game {
   pub readonly house: House,
   pub readonly motion: Motion,
   pub readonly hand: Hand,
+  pub readonly marker: Marker = Marker(),
   pub readonly diary: Diary = Diary {},
   pub readonly verdict: Verdict? = none,
   pub readonly last_year: Verdict? = none,
   pub viewport: Viewport,
   pointer: Vec2? = none,
+  marker_moved_last: Bool = false,
   news: List<News> = [],
   unspent: F64 = 0.0,
 }
@@ -103,12 +109,13 @@ fn Game.begin_next_winter(edit self) {
 
 pub fn Game.advance(edit self, seconds: F64, choices: Choices, inputs: [Input]) {
   @hand.tool = choices.tool
-  @aim_hand()
+  @marker.choose(choices.tool)
+  @aim()
   for input in inputs {
     invariant old @verdict is not none or (@verdict is none and @house.carries_on_from(old @house))
 
     @obey(input)
-    @aim_hand()
+    @aim()
   }
 
   @unspent += seconds * choices.speed.minutes_per_second
@@ -121,8 +128,14 @@ pub fn Game.advance(edit self, seconds: F64, choices: Choices, inputs: [Input]) 
   @motion.progress = if @verdict is none { F32(@unspent) } else { 1 }
 }
 
-// The picture can move under a pointer that's still, as it does in a zoom or a resize.
-fn Game.aim_hand(edit self) {
+// The hand that has the note, which is the marker's or the pointer's.
+pub fn Game.leading_hand(self) -> read Hand {
+  if @marker_moved_last { @marker.hand } else { @hand }
+}
+
+// The picture can move under a marker or a pointer that's still, as it does in a zoom or a resize.
+fn Game.aim(edit self) {
+  if @marker_moved_last { @viewport.reveal(@marker.place()) }
   if @pointer is some(pixel) { @hand.at = @viewport.place_under(pixel) }
 }
 
@@ -136,10 +149,10 @@ fn Game.obey(edit self, input: Input) {
 
   match input {
     :press(pixel) => {
-      @pointer = pixel
+      (@pointer, @marker_moved_last) = (pixel, false)
       @hand.press(@house.fittings, @viewport.place_under(pixel))
     }
-    :move(pixel) => @pointer = pixel
+    :move(pixel) => if @pointer != pixel { (@pointer, @marker_moved_last) = (pixel, false) }
     :lift(is_tap) => {
       @hand.let_go()
       if is_tap { @hand.tap(edit @house.fittings) }
@@ -156,6 +169,18 @@ fn Game.obey(edit self, input: Input) {
         to = @viewport.place_under(vec2(F32(gesture.x), F32(gesture.y)))
         @hand.drag(edit @house.fittings, to)
       }
+    }
+    :show_marker => {
+      @marker.show()
+      @marker_moved_last = true
+    }
+    :hide_marker => {
+      @marker.hide()
+      @marker_moved_last = false
+    }
+    :step_marker(direction) => {
+      @marker.step(direction)
+      @marker_moved_last = true
     }
     :turn_stove(room) => if @house.fittings.find_stove(room) is some(stove) {
       @house.fittings.turn_stove(stove)

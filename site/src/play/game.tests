@@ -153,13 +153,7 @@ type Look =
 test "however the picture is moved, the hand is at the place under the pointer" (
   looks: List<Look>,
 ) {
-  var game = Game {
-    house: House(),
-    motion: Motion(),
-    hand: Hand(),
-    viewport: Viewport { size: vec2(820, 730) },
-  }
-
+  var game = unplayed()
   var pointer: Vec2? = none
   for look in looks {
     var inputs = List<Input>()
@@ -191,5 +185,25 @@ test "however the picture is moved, the hand is at the place under the pointer" 
 
     game.advance(0.0, Choices {}, inputs)
     expect game.hand.at == pointer.map(pixel => game.viewport.place_under(pixel))
+  }
+}
+
+fn unplayed(size: Vec2 = vec2(820, 730)) -> Game {
+  Game { house: House(), motion: Motion(), hand: Hand(), viewport: Viewport { size } }
+}
+
+test "at any size and zoom, the whole of the marker's square stays in view" (
+  size: (u8, u8),
+  zoom: u8,
+  walk: List<(Direction, u8)>,
+) {
+  var game = unplayed(vec2(F32(size.0), F32(size.1)) * 6 + 200)
+  zoom_in = gestures.Motion { x: 0.0, y: 0.0, scale: 1.0 + F64(zoom % 9) / 2.0 }
+  game.advance(0.0, Choices {}, [:gesture(zoom_in), :show_marker])
+  for (direction, squares) in walk {
+    game.advance(0.0, Choices {}, List.filled(Int(squares), Input.step_marker(direction)))
+    camera = game.viewport.camera()
+    room = camera.size / 2 - (game.marker.place() - camera.top_left - camera.size / 2).abs()
+    expect room.x > 0.5 and room.y > 0.5 and game.viewport.zoom.scale == zoom_in.scale
   }
 }

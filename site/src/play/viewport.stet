@@ -24,6 +24,20 @@ pub fn Viewport.place_under(self, pixel: Vec2) -> Vec2 {
   camera.top_left + pixel / @size * camera.size
 }
 
+pub fn Viewport.pixel_of(self, place: Vec2) -> Vec2 {
+  camera = @camera()
+  (place - camera.top_left) / camera.size * @size
+}
+
+// Pans a zoomed picture so that a place is well in view, and left of the cards that float over it.
+pub fn Viewport.reveal(edit self, place: Vec2) {
+  from = @pixel_of(place)
+  to = from.max(@size * vec2(0.2, 0.25)).min(@size * vec2(0.45, 0.75))
+  if to == from { return }
+  shift = to - from
+  @follow(gestures.Motion { x: F64(to.x), y: F64(to.y), dx: F64(shift.x), dy: F64(shift.y) })
+}
+
 pub fn Viewport.follow(edit self, gesture: gestures.Motion) {
   (width, height) = (F64(@size.x), F64(@size.y))
   @zoom.follow(gesture, Extent(width, width), Extent(height, height), most_zoom)

@@ -1,0 +1,37 @@
+// The keyboard's marker, which is a hand of its own that goes from square to square.
+import shading { Vec2 }
+import ../house/plan
+import ../rules/grid { Cell }
+import ./hand { Hand, Tool }
+
+pub table Direction | columns: Int | rows: Int {
+  left              | -1          | 0
+  right             | 1           | 0
+  up                | 0           | -1
+  down              | 0           | 1
+}
+
+// It's shown while the keyboard is on the picture, and keeps its square in between.
+pub type Marker { pub readonly square: Cell, pub readonly hand: Hand, pub readonly is_shown: Bool }
+
+// It starts on the bathroom's wall, near the middle of the house.
+pub fn Marker.new() -> Marker {
+  var marker = Marker { square: grid.cell_at(26, 42), hand: Hand(), is_shown: false }
+  marker.hand.at = marker.place()
+  marker
+}
+
+pub fn Marker.place(self) -> Vec2 { plan.center_of(@square) }
+
+pub fn Marker.show(edit self) { @is_shown = true }
+pub fn Marker.hide(edit self) { @is_shown = false }
+pub fn Marker.choose(edit self, tool: Tool) { @hand.tool = tool }
+
+pub fn Marker.step(edit self, direction: Direction) {
+  @show()
+  (column, row) =
+    (grid.column_of(@square) + direction.columns, grid.row_of(@square) + direction.rows)
+  if not (0 <= column < grid.width and 0 <= row < grid.height) { return }
+  @square = grid.cell_at(column, row)
+  @hand.at = @place()
+}
