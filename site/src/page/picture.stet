@@ -4,7 +4,6 @@ import shading { Vec2, vec2 }
 import extra/gestures
 import extra/zoomable/buttons
 import widgets/shortcuts
-import ../play/game { Input }
 import ../play/marker { Direction }
 import ../play/probe { Note }
 import ../play/viewport { most_zoom }
@@ -12,18 +11,19 @@ import ./session { Square, send }
 
 fn pixel_of(event: PointerEvent) -> Vec2 { vec2(F32(event.x), F32(event.y)) }
 
-// What a key asks for, given its name as a shortcut.
-fn inputs_for(keys: Str) -> List<Input> {
-  (key, squares) = if keys.strip_prefix("shift+") is some(rest) { (rest, 5) } else { (keys, 1) }
-  direction = Direction.from_name(key) else return []
-  List.filled(squares, Input.step_marker(direction))
-}
-
 fn press_key(event: KeyEvent) {
-  inputs = inputs_for(shortcuts.keys_of(event) else return)
-  if inputs.is_empty() { return }
+  keys = shortcuts.keys_of(event) else return
+  match keys.strip_prefix("shift+") else keys {
+    // A key that's held down would flap a door.
+    "enter" | "space" => if not event.repeat { send(:press_marker) }
+    "escape" => send(:empty_marker)
+    key => {
+      direction = Direction.from_name(key) else return
+      for _ in 0..(if event.shift { 5 } else { 1 }) { send(:step_marker(direction)) }
+    }
+  }
+
   event.prevent_default()
-  for input in inputs { send(input) }
 }
 
 pub view Picture() {
@@ -98,5 +98,12 @@ view Marker(square: Square) {
   <p class="keys" role="status">
     <span><kbd>"Arrow keys"</kbd> " move"</span>
     <span><kbd>"Shift"</kbd> " five squares"</span>
+    if square.is_carrying {
+      <span>
+        <kbd>"Enter"</kbd> ", " <kbd>"Space"</kbd> " or " <kbd>"Esc"</kbd> " let go of the wardrobe"
+      </span>
+    } else {
+      <span><kbd>"Enter"</kbd> " or " <kbd>"Space"</kbd> " click, or take hold"</span>
+    }
   </p>
 }

@@ -214,3 +214,66 @@ test "a click or a tap brings up no marker, but an arrow key then does" {
   tab.press("up")
   expect marked_square(tab) == (26, 41)
 }
+
+fn press_and_read(tab: BrowserTab, key: Str, selector: Str) -> List<Text> {
+  tab.press(key)
+  wait(250ms)
+  tab.texts(css(selector))
+}
+
+// Goes from the picture to a tool's button by Tab, presses it, and goes back.
+fn choose_by_keys(tab: BrowserTab, tool: Str) {
+  var tabs = 0
+  while not tab.is_focused(tool) {
+    tab.press("tab")
+    tabs += 1
+  }
+
+  tab.press("enter")
+  for _ in 0..tabs { tab.press("shift+tab") }
+}
+
+test "by keyboard alone, a grate is opened, and a quilt is hung and taken down" {
+  tab = open_page()
+  tab.resize(1024, 640)
+  tab.press("tab")
+  move_marker_to(tab, 8, 48)
+  expect tab.texts(css(".note b")) == ["Washhouse: grate shut"]
+  expect press_and_read(tab, "enter", ".note b") == ["Washhouse: grate open"]
+  expect press_and_read(tab, "space", ".note b") == ["Washhouse: grate shut"]
+  expect tab.bounding_box(canvas).y == 0.0
+
+  choose_by_keys(tab, "Quilt")
+  move_marker_to(tab, 27, 41)
+  expect press_and_read(tab, "enter", ".spare") == ["231 squares left."]
+  choose_by_keys(tab, "Take down")
+  expect press_and_read(tab, "enter", ".spare") == ["240 squares left."]
+}
+
+test "Enter that's held down works a grate once" {
+  tab = open_page()
+  tab.press("tab")
+  move_marker_to(tab, 8, 48)
+  tab.key_down("enter")
+  tab.key_repeat("enter")
+  tab.key_up("enter")
+  wait(250ms)
+  expect tab.texts(css(".note b")) == ["Washhouse: grate open"]
+}
+
+test "by keyboard alone, the Aglets' wardrobe is carried to the parlor and left there" {
+  tab = open_page()
+  tab.press("tab")
+  move_marker_to(tab, 4, 20)
+  expect press_and_read(tab, "enter", ".keys")[0].contains("let go of the wardrobe")
+  move_marker_to(tab, 30, 20)
+  expect press_and_read(tab, "escape", ".keys")[0].contains("take hold")
+
+  // It covers columns 29 to 31, and stays there.
+  titles = ["right", "right", "shift+left", "right", "right"].flat_map(
+    key => press_and_read(tab, key, ".note b")
+  )
+  expect titles == ["Wardrobe", "Parlor", "Parlor", "Parlor", "Wardrobe"]
+  move_marker_to(tab, 4, 20)
+  expect tab.texts(css(".note b")) == ["Aglets' room"]
+}

@@ -22,7 +22,7 @@ const longest_frame_seconds = 0.25
 const survey_milliseconds = 240.0
 
 // Where the marker is, in the canvas's pixels.
-pub data Square { corner: Vec2, side: F32 }
+pub data Square { corner: Vec2, side: F32, is_carrying: Bool }
 
 pub var has_gpu: Bool? = none
 pub var choices = Choices {}
@@ -111,5 +111,6 @@ fn publish(edit game: Game) {
 fn square_of_marker(game: Game) -> Square? {
   if not game.marker.is_shown { return none }
   corner = game.viewport.pixel_of(game.marker.place() - 0.5)
-  Square { corner, side: game.viewport.pixel_of(game.marker.place() + 0.5).x - corner.x }
+  side = game.viewport.pixel_of(game.marker.place() + 0.5).x - corner.x
+  Square { corner, side, is_carrying: game.marker.hand.held is not none }
 }

@@ -44,17 +44,20 @@ pub type Input =
   | show_marker
   | hide_marker
   | step_marker(Direction)
+  | press_marker
+  | empty_marker
   | turn_stove(Room)
   | toggle_vent(Room)
   | next_winter
 
 // A press may yet turn out to be a pinch, and a small move may be a slip during a tap.
-spec fn Input.only_looks(self) -> Bool {
+spec fn Input.only_looks(self, marker: Marker) -> Bool {
   match self {
-    :press(_) | :move(_) | :leave | :linger | :show_marker | :hide_marker | :step_marker(_) => true
+    :press(_) | :move(_) | :leave | :linger | :show_marker | :hide_marker | :empty_marker => true
+    :step_marker(_) => marker.hand.held is none
     :lift(is_tap) => not is_tap
     :gesture(gesture) => gesture.pointer_count != 1
-    :turn_stove(_) | :toggle_vent(_) | :next_winter => false
+    :press_marker | :turn_stove(_) | :toggle_vent(_) | :next_winter => false
   }
 }
 
@@ -144,8 +147,8 @@ fn Game.obey(edit self, input: Input) {
   claim (input is :next_winter and old @verdict is not none)
     or (@house.is_refitting_of(old @house) and @verdict == old @verdict)
 
-  // Pointing, zooming and pinching leave the fittings as they are.
-  claim if input.only_looks() { identical(@house.fittings, old @house.fittings) }
+  // Pointing, zooming, pinching and moving an empty-handed marker leave the fittings as they are.
+  claim if input.only_looks(old @marker) { identical(@house.fittings, old @house.fittings) }
 
   match input {
     :press(pixel) => {
@@ -179,9 +182,14 @@ fn Game.obey(edit self, input: Input) {
       @marker_moved_last = false
     }
     :step_marker(direction) => {
-      @marker.step(direction)
+      @marker.step(edit @house.fittings, direction)
       @marker_moved_last = true
     }
+    :press_marker => {
+      @marker.press(edit @house.fittings)
+      @marker_moved_last = true
+    }
+    :empty_marker => @marker.let_go()
     :turn_stove(room) => if @house.fittings.find_stove(room) is some(stove) {
       @house.fittings.turn_stove(stove)
     }

@@ -1,4 +1,5 @@
 import ../house/fittings { Fittings }
+import ../rules/grid
 import ./probe
 
 fn zoomed_in() -> Game {
@@ -205,5 +206,91 @@ test "at any size and zoom, the whole of the marker's square stays in view" (
     camera = game.viewport.camera()
     room = camera.size / 2 - (game.marker.place() - camera.top_left - camera.size / 2).abs()
     expect room.x > 0.5 and room.y > 0.5 and game.viewport.zoom.scale == zoom_in.scale
+  }
+}
+
+// The steps that take a marker to a square, going across first.
+fn steps_to(marker: Marker, column: Int, row: Int) -> List<Input> {
+  (across, down) = (column - grid.column_of(marker.square), row - grid.row_of(marker.square))
+  List.filled(across.abs(), Input.step_marker(if across < 0 { :left } else { :right }))
+    + List.filled(down.abs(), Input.step_marker(if down < 0 { :up } else { :down }))
+}
+
+test "Enter, Escape, a change of tool or leaving the picture lets go, where the wardrobe stands" {
+  (tool, inputs) = each<(Tool, List<Input>)>(
+    (:hand, [:press_marker]),
+    (:hand, [:empty_marker]),
+    (:hand, [:hide_marker, :show_marker]),
+    (:quilt, []),
+  )
+
+  var game = unplayed()
+  game.advance(0.0, Choices {}, steps_to(game.marker, 4, 20) + [:press_marker])
+  expect game.marker.hand.held == 0 and game.house.fittings == Fittings()
+  game.advance(0.0, Choices {}, steps_to(game.marker, 30, 20))
+  carried = copy game.house.fittings
+  expect carried.wardrobes[0] == plan.Area(29, 19, 3, 7)
+
+  game.advance(0.0, Choices { tool }, inputs)
+  game.advance(0.0, Choices {}, steps_to(game.marker, 8, 31))
+  expect game.house.fittings == carried
+}
+
+test "after a click on the picture, Enter only shows the marker" {
+  var game = unplayed()
+  game.advance(0.0, Choices { tool: :quilt }, [:press_marker])
+  expect game.marker.is_shown and game.house.fittings == Fittings()
+}
+
+// Where a job is done. A wardrobe is then carried to `to`, if the tool is the Hand.
+type Spot = square(grid.Cell) | opening(u8) | stove(u8) | wardrobe(u8)
+data Job { tool: Tool, spot: Spot, to: grid.Cell }
+type Jobs = List<Job> where it.size <= 8
+
+fn Spot.place(self, fittings: Fittings) -> Vec2 {
+  match self {
+    :square(cell) => plan.center_of(cell)
+    :opening(i) => plan.openings[Int(i) % plan.openings.size].area.center()
+    :stove(i) => fittings.stoves[Int(i) % fittings.stoves.size].area().center()
+    :wardrobe(i) => fittings.wardrobes[Int(i) % fittings.wardrobes.size].center()
+  }
+}
+
+test "the same jobs give the same notes and the same house, by keyboard, mouse or finger" (
+  jobs: Jobs,
+) {
+  var keyboard = unplayed(), pointers = [unplayed(), unplayed()]
+  endings: List<List<Input>> = [[], [:linger, :leave]]
+  for job in jobs {
+    choices = Choices { tool: job.tool }
+    cell = plan.cell_under(job.spot.place(keyboard.house.fittings)) else panic("off the grid")
+    keyboard.advance(
+      0.0,
+      choices,
+      [Input.show_marker] + steps_to(keyboard.marker, grid.column_of(cell), grid.row_of(cell)),
+    )
+
+    note = probe.note_for(keyboard.house, keyboard.leading_hand())
+    pixel = keyboard.viewport.pixel_of(keyboard.marker.place())
+    keyboard.advance(0.0, choices, [:press_marker])
+
+    var gesture: List<Input> = [:press(pixel)]
+    if keyboard.marker.hand.held is not none {
+      for step in steps_to(keyboard.marker, grid.column_of(job.to), grid.row_of(job.to)) {
+        keyboard.advance(0.0, choices, [step])
+        to = keyboard.viewport.pixel_of(keyboard.marker.place())
+        drag = gestures.Motion { x: F64(to.x), y: F64(to.y), pointer_count: 1 }
+        gesture.append([:move(to), :gesture(drag)])
+      }
+    }
+
+    gesture.push(:lift(gesture.size == 1))
+    keyboard.advance(0.1, choices, [:empty_marker])
+    for i, edit game in pointers {
+      game.advance(0.0, choices, [:move(pixel)])
+      expect probe.note_for(game.house, game.leading_hand()) == note
+      game.advance(0.1, choices, gesture + endings[i])
+      expect game.house == keyboard.house
+    }
   }
 }

@@ -1,5 +1,6 @@
 // The keyboard's marker, which is a hand of its own that goes from square to square.
 import shading { Vec2 }
+import ../house/fittings { Fittings }
 import ../house/plan
 import ../rules/grid { Cell }
 import ./hand { Hand, Tool }
@@ -13,6 +14,8 @@ pub table Direction | columns: Int | rows: Int {
 
 // It's shown while the keyboard is on the picture, and keeps its square in between.
 pub type Marker { pub readonly square: Cell, pub readonly hand: Hand, pub readonly is_shown: Bool }
+  // It carries nothing once the keyboard has left the picture, or with any tool but the Hand.
+  claim @hand.held is none or (@is_shown and @hand.tool == :hand)
 
 // It starts on the bathroom's wall, near the middle of the house.
 pub fn Marker.new() -> Marker {
@@ -24,14 +27,38 @@ pub fn Marker.new() -> Marker {
 pub fn Marker.place(self) -> Vec2 { plan.center_of(@square) }
 
 pub fn Marker.show(edit self) { @is_shown = true }
-pub fn Marker.hide(edit self) { @is_shown = false }
-pub fn Marker.choose(edit self, tool: Tool) { @hand.tool = tool }
+pub fn Marker.let_go(edit self) { @hand.let_go() }
 
-pub fn Marker.step(edit self, direction: Direction) {
+pub fn Marker.hide(edit self) {
+  @let_go()
+  @is_shown = false
+}
+
+pub fn Marker.choose(edit self, tool: Tool) {
+  if tool != @hand.tool { @let_go() }
+  @hand.tool = tool
+}
+
+pub fn Marker.step(edit self, edit fittings: Fittings, direction: Direction) {
   @show()
   (column, row) =
     (grid.column_of(@square) + direction.columns, grid.row_of(@square) + direction.rows)
   if not (0 <= column < grid.width and 0 <= row < grid.height) { return }
   @square = grid.cell_at(column, row)
   @hand.at = @place()
+  if @hand.held is not none { @hand.drag(edit fittings, @place()) }
+}
+
+// It's a click, except that it takes hold of a wardrobe or lets it go. A marker that couldn't be
+// seen only shows itself.
+pub fn Marker.press(edit self, edit fittings: Fittings) {
+  if not @is_shown {
+    @show()
+  } else if @hand.held is not none {
+    @let_go()
+  } else if @hand.target(fittings) is some(:wardrobe(_)) {
+    @hand.press(fittings, @place())
+  } else {
+    @hand.tap(edit fittings)
+  }
 }
