@@ -1,5 +1,5 @@
 import test_tabs { BrowserTab, TestColor, css, open_blank_tab, wait }
-import ./page/steps { canvas, click_at, drag, pixel_of, point_at, tap_at }
+import ./page/steps { canvas, click_at, drag, move_marker_to, pixel_of, point_at, tap_at }
 
 with test_tabs
 
@@ -208,6 +208,19 @@ test "a tap on a wardrobe shows the wall behind it, until the next touch" {
   expect brightness(color_at(tab, 3.9, 43)) > 140
 
   tap_at(tab, 50, 35)
+  look(tab)
+  expect is_green(color_at(tab, 3.9, 43))
+}
+
+test "the marker shows the wall behind a wardrobe, and the wardrobe while it's carried" {
+  set_time_limit(8m)
+  tab = open_house()
+  tab.press("tab")
+  move_marker_to(tab, 4, 46)
+  look(tab)
+  expect brightness(color_at(tab, 3.9, 43)) > 140
+
+  tab.press("enter")
   look(tab)
   expect is_green(color_at(tab, 3.9, 43))
 }

@@ -47,7 +47,10 @@ pub fn draw(canvas: HTMLCanvasElement, game: Game, choices: Choices) {
     leather.draw(edit pass, now)
     scene.draw_outdoors(edit pass, layers.exterior(house, motion))
     scene.draw_indoors(edit pass, motion.motes.sketch(motion.progress, mote_brightness(now, lens)))
-    scene.draw_indoors(edit pass, pointing.sketch(game.leading_hand(), house.fittings, choices.picked_out))
+    scene.draw_indoors(
+      edit pass,
+      pointing.sketch(game.leading_hand(), house.fittings, choices.picked_out),
+    )
     sky.draw_ground(edit pass, now)
   })
 }

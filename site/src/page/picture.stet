@@ -104,6 +104,7 @@ view Marker(square: Square) {
       </span>
     } else {
       <span><kbd>"Enter"</kbd> " or " <kbd>"Space"</kbd> " click, or take hold"</span>
+      <span><kbd>"Esc"</kbd> " let go"</span>
     }
   </p>
 }

@@ -83,7 +83,8 @@ task play {
     game.advance(min((now - last_frame) / 1000.0, longest_frame_seconds), @choices, done)
     last_frame = now
 
-    if now >= next_survey or done.any(input => input is not :move(_) | :gesture(_) | :step_marker(_)) {
+    if now >= next_survey
+        or done.any(input => input is not :move(_) | :gesture(_) | :step_marker(_)) {
       (@survey, next_survey) = (Survey(game.house, game.diary), now + survey_milliseconds)
     }
 

@@ -57,7 +57,10 @@ pub fn marked_square(tab: BrowserTab) -> (Int, Int) {
 
 pub fn move_marker_to(tab: BrowserTab, column: Int, row: Int) {
   (from_column, from_row) = marked_square(tab)
-  for (squares, back, on) in [(column - from_column, "left", "right"), (row - from_row, "up", "down")] {
+  for (squares, back, on) in [
+    (column - from_column, "left", "right"),
+    (row - from_row, "up", "down"),
+  ] {
     key = if squares < 0 { back } else { on }
     for _ in 0..squares.abs() / 5 { tab.press("shift+{key}") }
     for _ in 0..squares.abs() % 5 { tab.press(key) }

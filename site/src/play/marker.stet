@@ -6,10 +6,10 @@ import ../rules/grid { Cell }
 import ./hand { Hand, Tool }
 
 pub table Direction | columns: Int | rows: Int {
-  left              | -1          | 0
-  right             | 1           | 0
-  up                | 0           | -1
-  down              | 0           | 1
+  left              | -1           | 0
+  right             | 1            | 0
+  up                | 0            | -1
+  down              | 0            | 1
 }
 
 // It's shown while the keyboard is on the picture, and keeps its square in between.
@@ -40,6 +40,9 @@ pub fn Marker.choose(edit self, tool: Tool) {
 }
 
 pub fn Marker.step(edit self, edit fittings: Fittings, direction: Direction) {
+  // A step neither picks a wardrobe up nor drops one.
+  claim @hand.held == old @hand.held
+
   @show()
   (column, row) =
     (grid.column_of(@square) + direction.columns, grid.row_of(@square) + direction.rows)
