@@ -55,19 +55,22 @@ These are **proved**:
   its bare rate if it has a quilt, and to its bare rate if it hasn't.
 - **A winter can't be started over.** Before spring, no input to a game brings more coal, less mildew or
   fresh accounts. There's a verdict just when it's spring, and the clock never runs past that.
-- **Looking changes nothing.** Pointing, zooming and pinching never move a wardrobe, hang or take down a
-  quilt, or work a stove, a vent, a door or a grate. Telling them from a click or a drag is only tested.
-- **The figures match the house.** Each source, On walls and Vented is its own amount, rounded down to a
+- **Looking changes nothing.** Pointing, zooming, pinching and moving an empty-handed marker never move a
+  wardrobe, hang or take down a quilt, or work a stove, a vent, a door or a grate. Telling them from a
+  click or a drag is only tested. The marker carries nothing while it's hidden, or with another tool
+  than the Hand.
+- **Running totals never go back.** Each source, On walls and Vented is its own amount, rounded down to a
   tenth of a liter. Both totals are the sum of the sources as shown, and In the air takes up the
   difference, so a total can be up to 0.3 L below the true one rounded down. No source, total or Vented
-  figure goes down in a winter. Given the diary's hourly Dew figures, a room is called wetter or drier
-  only if it has more or less water than 24 hours before, and two figures make a trend just when they
-  differ by over 10 ml and over a tenth. The
-  coal reads 0 kg just when it's all gone, and is said to have lasted just when it's spring and some is
-  left. A verdict is cold just when there were over 24 whole hours of
-  shivering, and no room has a higher percentage of mildew than the one that it names. Given a wall's
-  dew, vapor and temperature, the word for it never contradicts what its dew has just done. Given a
-  room's temperature, it reads below 11°C just when it is. The date says Spring just when it is.
+  figure goes down in a winter.
+- **Drier means less water.** A room is called wetter or drier only if its latest Dew figure in the diary
+  is above or below the one 24 hours before. Two figures make an arrow just when they differ by over
+  10 ml and over a tenth of the earlier. That those are the table's figures is only tested.
+- **The figures match the house.** The coal reads 0 kg just when it's all gone, and is said to have
+  lasted just when it's spring and some is left. A verdict is cold just when there were over 24 whole
+  hours of shivering, and no room has a higher percentage of mildew than the one that it names. Given a
+  wall's dew, vapor and temperature, the word for it never contradicts what its dew has just done. Given
+  a room's temperature, it reads below 11°C just when it is. The date says Spring just when it is.
 
 The proofs take these on trust, so they're **only tested**:
 
@@ -80,9 +83,11 @@ The proofs take these on trust, so they're **only tested**:
   temperature. That's in floating point, and heat isn't exactly conserved.
 - That corners, glass and the backs of wardrobes are the cold places, that a grate can move the
   trouble upstairs, and that a careful player can end the winter warm and dry.
-- That a click or a drag works the right thing, and that the next winter keeps the player's changes.
-- Each room's figures, the percentages of mildew, the trends, the coal's forecast and the news, and that
-  a note reads the wall that's pointed at, however the picture is moved.
+- That a click, a drag or a key works the right thing, that the same changes give the same house by
+  mouse, finger or keyboard, and that the next winter keeps the player's changes.
+- Each room's figures, the percentages of mildew, that every arrow that's due is shown, the coal's
+  forecast and the news. That a note reads the wall that's pointed at, however the picture is moved, that
+  a tap's note stays, and that the picture follows the marker.
 - The page. The proofs stop at the game's values, and don't say that the page keeps to one game or
   shows them. The tests read the picture from a GPU that's drawn in software, so the frame rate on a
   real one hasn't been measured.
@@ -101,17 +106,21 @@ a minute that panics.
 - A shut door has a gap under it, and opens for anyone who passes.
 - Cooking and washing burn coal whatever the stoves are set to, and stop when it's gone. People shiver
   in a room that's below 11°C, unless they're walking. The table rounds a room's temperature down.
-- Drier means less water. On each hour, a room's Dew figure is compared with its figure 24 hours earlier
-  in the same winter. It gets an arrow if the change is more than 10 ml and more than a tenth of the
-  earlier figure. The arrow stays until the next hour, and its tip gives the hour and both figures. The
-  news that damp has moved upstairs goes by the arrows.
+- On each hour, a room's Dew figure is compared with its figure 24 hours earlier in the same winter, so
+  there are no arrows until 14:00 on day 2. An arrow stays until the next hour, and its tip gives the
+  hour and both figures. The news that damp has moved upstairs goes by the arrows.
 - Each piece of news is told once a winter, on the hour, and later news never pushes a warning off the
   page. If damp has moved upstairs from several rooms, one is told of each hour, while it's still true.
 - Whichever of the marker and the pointer moved last has the note, and Enter or Space brings it back to
-  the marker. The marker keeps its square while the keyboard is elsewhere. A click or a tap on the
-  picture doesn't bring it up, but the next of its keys does, and Enter or Space then does nothing more.
+  the marker. The picture follows the marker while that has the note. So the pointer can pan away from it,
+  and the next key pans back.
+- The marker keeps its square while the keyboard is elsewhere. A click or a tap on the picture doesn't
+  bring it up. An arrow key then does, and so does Enter or Space, which that once does nothing more.
+- A tap's note stays with its place, and outlasts a touch on the tools, the speeds or the zoom buttons.
 - A wardrobe's note gives the figures of the wall behind that spot. If a wardrobe that's being carried
   can't follow the hand, they're of the nearest spot that it covers.
+- In a window from 640 to 1024 pixels wide, the date, the speeds and the coal sit beside the tools, under
+  the house.
 - Spring comes at 09:00 after the tenth day. The nine hours before that are called the last morning.
 - A winter is cold after more than 24 whole hours of shivering, added up over everyone. It's dry with up
   to 10% mildew, and musty with up to 16%.
@@ -131,12 +140,13 @@ It's all in site/src. Start with house/house.stet, which moves everything on by 
 |-|-|
 | rules/ | Water, mildew, coal and quilts, in whole numbers, with their claims |
 | house/ | The floor plan, the air, the walls, the weather and the residents |
-| play/ | The game: the player's hand, the figures, the diary and the verdict |
+| play/ | The game: the player's hand and marker, the figures, the diary and the verdict |
 | draw/ | The picture, from scene.stet down. There are no images, only shapes and shaders |
 | page/ | The canvas, the toolbox and the panel |
 
 The page uses Stet's look, icons, data table, dialog, toasts, tooltips and gestures, and the rules and
 buttons of extra/zoomable. It leaves out the `Zoomable` view, since the canvas is drawn afresh for its
 own camera and a drag may be moving a wardrobe. It leaves out tabs, since the tools and lenses don't
-switch between panels, and tooltips for things in the picture, since those aren't elements. It has no
-keyboard shortcuts.
+switch between panels, and tooltips for things in the picture, since those aren't elements. It reads keys
+by widgets/shortcuts, but has no list of commands, palette or help sheet, since the keys only work on the
+picture, which has its own hint.
