@@ -28,7 +28,26 @@ Without a mouse:
   wardrobe shows what's behind it for as long.
 
 Try opening the grate above the washhouse, and then watch the Welts' room. Spring brings a verdict.
-The next winter has the same weather and starts with your changes, so you can try to do better.
+The next winter has the same weather and starts with your changes, at Play, so you can try to do better.
+
+## What your changes did
+
+The winter is set beside a **yardstick**, which you can switch at any time. *Left alone* is the winter of
+a new game in which nothing is touched. *Last winter* is the one just finished, as it was played, and
+every winter but the first starts on it. The two are compared at the same whole hour, the latest unless
+you pick one, by the figures as the page rounds them.
+
+- **The panel** has this winter's figure minus the yardstick's beside each room's Mildew and beside the
+  coal, unless they're equal. Its tip gives the hour and both figures.
+- **The Change lens** maps that difference in mildew square by square, behind wardrobes too. Blue is
+  better, orange is worse and gray is the same. A wall's or a wardrobe's note adds both percentages.
+- **A room's name** opens its chart of Dew and Mildew in both winters. Point, tap or use the arrow keys
+  to pick an hour. A mark is an hour at which you'd left the room's stove, vent, doors, grates, quilts or
+  wardrobes different from the hour before, and picking it says how. A door, a trapdoor or a grate counts
+  for both its rooms. What you change in spring carries over unmarked.
+- **The news** says when a room is drier than in the yardstick and one upstairs is wetter.
+- **The verdict** gives the yardstick's figures under its own, and names the rooms whose mildew is
+  furthest below and above the yardstick's. A tie goes to the first in the table.
 
 ## The rules it keeps
 
@@ -108,9 +127,15 @@ a minute that panics.
   in a room that's below 11°C, unless they're walking. The table rounds a room's temperature down.
 - On each hour, a room's Dew figure is compared with its figure 24 hours earlier in the same winter, so
   there are no arrows until 14:00 on day 2. An arrow stays until the next hour, and its tip gives the
-  hour and both figures. The news that damp has moved upstairs goes by the arrows.
+  hour and both figures. The news that damp has moved upstairs has the arrows' margins, but goes by the
+  yardstick, from the first hour on.
 - Each piece of news is told once a winter, on the hour, and later news never pushes a warning off the
   page. If damp has moved upstairs from several rooms, one is told of each hour, while it's still true.
+  Each yardstick has its own such news, so after a switch the same rooms may be told of on the next hour.
+- A picked hour is the hour of the panel's differences, the Change lens and its notes too. The house, the
+  panel's own figures, the news and the verdict don't follow it.
+- Pointing picks an hour until the pointer leaves the chart. A click, a tap or a key keeps it, even on
+  another room's chart, until Latest or End is pressed, the chart is closed or another winter begins.
 - Whichever of the marker and the pointer moved last has the note, and Enter or Space brings it back to
   the marker. The picture follows the marker while that has the note. So the pointer can pan away from it,
   and the next key pans back.
@@ -128,7 +153,7 @@ a minute that panics.
 ## Limits
 
 - **A reload begins a new game.** Nothing is saved, so it loses the winter, the player's changes and last
-  year's verdict.
+  winter's record.
 - **The flow bunches vapor up,** though it loses none. Evenly damp air becomes up to 16% uneven, or 50% in
   a spot under an open grate, which can leave a speck of mildew there.
 
