@@ -43,6 +43,11 @@ pub fn choose_lens(lens: Lens) { @choices.lens = lens }
 pub fn pick_out(room: Room?) { @choices.picked_out = room }
 pub fn choose_speed(speed: Speed) { @choices.speed = speed }
 
+pub fn begin_next_winter() {
+  choose_speed(:usual)
+  send(:next_winter)
+}
+
 // A click or a tap gives the canvas the focus too, and that's no reason to show the marker.
 pub fn take_focus() {
   if @screen is some(canvas) and canvas.matches(":focus-visible") { send(:show_marker) }

@@ -49,5 +49,5 @@ view Figure(label: Str, value: Int, before: Int?, unit: Str) {
 }
 
 view Again() {
-  <button class="primary" on.click={session.send(:next_winter)}>"Another winter"</button>
+  <button class="primary" on.click={session.begin_next_winter()}>"Another winter"</button>
 }

@@ -34,9 +34,9 @@ test "spring brings a verdict, and then another winter" with test_tabs {
   expect tab.texts(css(".date")) == ["Spring, 09:00"]
   expect tab.texts(css(".outlook")) == ["lasted the winter"]
   expect_figures_of_spring(tab)
-  tab.click("Play")
   tab.click("Another winter")
   wait(250ms)
+  expect tab.attribute("Play", "aria-pressed") == "true"
   expect tab.texts(css(".date")) == ["Day 1 of 10, 16:50"]
   expect not tab.is_visible("Another winter")
 }
@@ -49,6 +49,7 @@ test "the second winter's verdict is set beside the first's" with test_tabs {
   tab.click("Look round")
   for room in plan.living_rooms { tab.click("{room.title} vent") }
   tab.click("Another winter")
+  tab.click("Hurry")
   wait(118s)
   expect tab.texts(css("dialog h2")) == ["Cold and clammy"]
   figures = tab.texts(css("dialog dd"))
