@@ -17,6 +17,9 @@ main { height: 100dvh; display: grid; grid-template: 100% / 1fr var(--panel-widt
 .picture { grid-area: 1 / 1; position: relative; min-width: 0; overflow: hidden; background: #1b2440; }
 .picture canvas { position: absolute; inset: 0; width: 100%; height: 100%; touch-action: none; }
 .picture .alert { position: absolute; inset: 45% 2rem auto; }
+/* They're dark against the snow, and have a light edge against the night. */
+.picture .zoomable-buttons button { opacity: 1; color: white; background: #35231a; border: 1px solid #e4d6bc; }
+.picture .zoomable-buttons button[aria-disabled="true"] { color: #a8977f; }
 .cursor-pointer { cursor: pointer; }
 .cursor-grab { cursor: grab; }
 .cursor-crosshair { cursor: crosshair; }
