@@ -4,21 +4,41 @@ import ../house/house { House }
 import ../house/plan { Room }
 import ../house/residents
 import ../house/weather
+import ../rules/grid
+import ../rules/mildew { fully_grown }
 
 // A room's Dew figure. It's rounded up, so that only a dry room shows as 0.
 pub fn dew_milliliters(house: House, room: Room) -> Int {
   room.cells().sum(cell => house.moisture.dew[cell]).ceil_div(1_000_000)
 }
 
-// `dew` has each room's figure, and `coal` is in grams.
-pub data Entry { minute: Size, coal: Size, dew: List<Int>, has_mildew: Bool, is_anyone_cold: Bool }
+// This rounds up, so that only a spotless wall shows as 0.
+pub fn mildew_percent(house: House, cells: [grid.Cell]) -> Int {
+  (cells.sum(cell => Int(house.mildew[cell].growth)) * 100).ceil_div(cells.size * fully_grown)
+}
+
+// `dew` and `mildew` have each room's figure, and `squares` has each cell's percentage of mildew.
+// `coal` is in grams.
+pub data Entry {
+  minute: Size,
+  coal: Size,
+  dew: List<Int>,
+  mildew: List<Int>,
+  squares: List<u8>,
+  has_mildew: Bool,
+  is_anyone_cold: Bool,
+}
   where dew.size == Room.all.size
+    and mildew.size == Room.all.size
+    and squares.size == grid.cell_count
 
 pub fn Entry.new(house: House) -> Entry {
   Entry {
     minute: house.minute,
     coal: house.coal.left,
     dew: Room.all.map(room => dew_milliliters(house, room)),
+    mildew: Room.all.map(room => mildew_percent(house, room.cells())),
+    squares: house.mildew.map(patch => u8(patch.percent())),
     has_mildew: house.mildew.any(patch => patch.growth > 0),
     is_anyone_cold: house.residents.any(resident => resident.is_shivering),
   }

@@ -5,6 +5,8 @@ fn uneventful(coal_at_end: Size) -> Diary {
       minute: (hour + 15) * 60,
       coal: coal_at_end + (29 - hour) * 5000,
       dew: List.filled(Room.all.size, 40),
+      mildew: List.filled(Room.all.size, 0),
+      squares: List.filled(grid.cell_count, u8(0)),
       has_mildew: false,
       is_anyone_cold: false,
     }),

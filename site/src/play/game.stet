@@ -7,11 +7,13 @@ import ../draw/motion { Motion }
 import ../house/house { House }
 import ../house/plan { Room }
 import ../house/weather
+import ./comparison { Comparison, Yardstick }
 import ./diary { Diary, Entry, News }
 import ./hand { Hand, Tool }
 import ./marker { Direction, Marker }
 import ./verdict { Verdict }
 import ./viewport { Viewport }
+import ./yardsticks { Winter, Yardsticks }
 
 // The house runs this long unseen, so that the first picture has steam and dew in it.
 const head_start_minutes = 230
@@ -48,12 +50,14 @@ pub type Input =
   | empty_marker
   | turn_stove(Room)
   | toggle_vent(Room)
+  | choose_yardstick(Yardstick)
   | next_winter
 
 // A press may yet turn out to be a pinch, and a small move may be a slip during a tap.
 spec fn Input.only_looks(self, marker: Marker) -> Bool {
   match self {
     :press(_) | :move(_) | :leave | :linger | :show_marker | :hide_marker | :empty_marker => true
+    :choose_yardstick(_) => true
     :step_marker(_) => marker.hand.held is none
     :lift(is_tap) => not is_tap
     :gesture(gesture) => gesture.pointer_count != 1
@@ -71,6 +75,7 @@ pub type Game {
   pub readonly diary: Diary = Diary {},
   pub readonly verdict: Verdict? = none,
   pub readonly last_year: Verdict? = none,
+  pub readonly yardsticks: Yardsticks = Yardsticks(),
   pub viewport: Viewport,
   pointer: Vec2? = none,
   marker_moved_last: Bool = false,
@@ -106,6 +111,7 @@ fn Game.get_ahead(edit self) {
 // The house starts clean, with a new heap of coal and with the fittings as they were left.
 fn Game.begin_next_winter(edit self) {
   @last_year = @verdict.take() else return
+  @yardsticks.begin_winter_after(Winter { hours: @diary.entries, verdict: @last_year })
   (@house, @diary, @motion.motes) = (House(@house.fittings), Diary {}, Motes())
   @get_ahead()
 }
@@ -129,6 +135,13 @@ pub fn Game.advance(edit self, seconds: F64, choices: Choices, inputs: [Input]) 
 
   @motion.advance(@house, seconds)
   @motion.progress = if @verdict is none { F32(@unspent) } else { 1 }
+}
+
+// Sets the two winters side by side at the hour that begins at `minute`, or else at the latest.
+pub fn Game.compare(self, minute: Size?) -> Comparison? {
+  @yardsticks.beside(
+    try @diary.entries.last_where(entry => minute is none or entry.minute == minute)
+  )
 }
 
 // The hand that has the note, which is the marker's or the pointer's.
@@ -160,6 +173,7 @@ fn Game.obey(edit self, input: Input) {
       @hand.let_go()
       if is_tap { @hand.tap(edit @house.fittings) }
     }
+    :choose_yardstick(yardstick) => @yardsticks.choose(yardstick)
     :next_winter => @begin_next_winter()
     :leave => if @pointer is not none { (@pointer, @hand.at) = (none, none) }
     :linger => @pointer = none
@@ -208,6 +222,7 @@ fn Game.step(edit self) {
 
   if @verdict is not none { return }
   @house.step()
+  @yardsticks.step()
   @motion.motes.step(@house)
   if @house.minute % 60 == 0 { @news.append(@diary.record(Entry(@house), @house.fittings)) }
   if @house.minute == weather.spring_minute { @verdict = Verdict(@house) }

@@ -6,7 +6,7 @@ import ../house/residents { Resident }
 import ../house/routines { Activity }
 import ../house/stoves { Stove }
 import ../rules/grid { Cell }
-import ../rules/mildew { fully_grown, spell_needed }
+import ../rules/mildew { spell_needed }
 import ../rules/moisture { keeps_dew_rule, sodden }
 import ../rules/saturation { Tenths }
 import ./hand { Hand, Target }
@@ -125,8 +125,8 @@ fn describe_wall(house: House, cell: Cell) -> List<Text> {
     describe_damp(house, cell),
   ]
 
-  growth = Int(house.mildew[cell].growth)
-  if growth > 0 { lines.push("Mildew {(growth * 100).ceil_div(fully_grown)}%") }
+  percent = house.mildew[cell].percent()
+  if percent > 0 { lines.push("Mildew {percent}%") }
   lines
 }
 

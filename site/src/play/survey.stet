@@ -5,10 +5,8 @@ import ../house/plan { Room }
 import ../house/residents { too_cold }
 import ../house/stoves { Setting }
 import ../house/weather
-import ../rules/grid
-import ../rules/mildew { fully_grown }
 import ../rules/moisture { Moisture }
-import ./diary { Change, Diary, Trend, dew_milliliters }
+import ./diary { Change, Diary, Trend, dew_milliliters, mildew_percent }
 
 // `dew` is in milliliters, and `change` has the figures that `trend` goes by. `mildew` is a
 // percentage of a wall that's black all over. The stairs have no stove and no vent.
@@ -84,11 +82,6 @@ fn survey_room(house: House, room: Room, diary: Diary) -> RoomSurvey {
     stove: house.fittings.stoves.first_where(stove => stove.room == room)?.setting,
     is_vented: house.fittings.is_open(room, :vent),
   }
-}
-
-// This rounds up, so that only a spotless wall shows as 0.
-pub fn mildew_percent(house: House, cells: [grid.Cell]) -> Int {
-  (cells.sum(cell => Int(house.mildew[cell].growth)) * 100).ceil_div(cells.size * fully_grown)
 }
 
 pub fn whole_degrees(celsius: F64) -> Int { celsius.round().to_int_clamped(-99, 99) }

@@ -1,7 +1,7 @@
 // How a winter turned out.
 import ../house/house { House }
 import ../house/plan { Room }
-import ./survey { mildew_percent }
+import ./diary { mildew_percent }
 
 // `mildew` and `worst_mildew` are percentages, for the whole house and for its worst room.
 pub data Verdict {

@@ -14,6 +14,9 @@ pub type Patch {
 
 pub fn Patch.new() -> Patch { Patch { spell: 0, growth: 0 } }
 
+// This rounds up, so that only a spotless patch shows as 0.
+pub fn Patch.percent(self) -> Int { (Int(@growth) * 100).ceil_div(fully_grown) }
+
 pub fn Patch.after_minute(self, is_damp: Bool) -> Patch {
   spec grows = is_damp and @spell == spell_needed and @growth < fully_grown
 

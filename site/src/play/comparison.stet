@@ -1,0 +1,36 @@
+// This winter and a yardstick, side by side at one whole hour.
+import ../house/plan { Room }
+import ../rules/grid { Cell }
+import ./diary { Entry }
+
+// `phrase` goes after a figure or "than", as in "47% last winter".
+pub table Yardstick | title: Str    | phrase: Str {
+  left_alone        | "Left alone"  | "if left alone"
+  last_winter       | "Last winter" | "last winter"
+}
+
+// One figure, as the page rounds it. `ours` is this winter's, and `theirs` is the yardstick's.
+pub data Figures { ours: Int, theirs: Int }
+
+pub fn Figures.difference(self) -> Int { @ours - @theirs }
+
+pub data Comparison { yardstick: Yardstick, ours: Entry, theirs: Entry }
+  where ours.minute == theirs.minute
+
+pub fn Comparison.minute(self) -> Size { @ours.minute }
+
+pub fn Comparison.coal(self) -> Figures {
+  Figures { ours: @ours.coal.ceil_div(1000), theirs: @theirs.coal.ceil_div(1000) }
+}
+
+pub fn Comparison.dew(self, room: Room) -> Figures {
+  Figures { ours: @ours.dew[Int(room)], theirs: @theirs.dew[Int(room)] }
+}
+
+pub fn Comparison.mildew(self, room: Room) -> Figures {
+  Figures { ours: @ours.mildew[Int(room)], theirs: @theirs.mildew[Int(room)] }
+}
+
+pub fn Comparison.square(self, cell: Cell) -> Figures {
+  Figures { ours: @ours.squares[cell], theirs: @theirs.squares[cell] }
+}
