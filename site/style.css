@@ -7,6 +7,8 @@
   --font-heading: "Iowan Old Style", Palatino, Georgia, serif;
   --paper: #f8f1e3;
   --rule: #e3d5bb;
+  --better: #14609f;
+  --worse: #a84a00;
   --panel-width: 23.5rem;
 }
 
@@ -99,6 +101,13 @@ main { height: 100dvh; display: grid; grid-template: 100% / 1fr var(--panel-widt
 .trend.drier { color: #2c7a58; }
 .wet { color: #1f5ca8; font-weight: 600; }
 .moldy { color: #4a6412; font-weight: 600; }
+.beside { display: inline-block; width: 1.8rem; text-align: end; }
+.difference { white-space: nowrap; font-size: 0.78rem; color: var(--worse); cursor: help; }
+.difference b { padding: 0.3rem; margin: -0.3rem; }
+.difference.better { color: var(--better); }
+.tip { width: max-content; pointer-events: none; white-space: normal; text-align: start; }
+.yardstick { margin-top: 0.15rem; font-size: 0.8rem; color: var(--muted-foreground); }
+.yardstick button { white-space: nowrap; }
 .switch { display: inline-grid; place-items: center; width: 1.5rem; height: 1.5rem; vertical-align: middle; border-radius: 0.3rem; color: #a09580; }
 .switch:hover { background: var(--rule); }
 .switch.stove-low { color: #c9741a; }

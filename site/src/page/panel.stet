@@ -4,6 +4,7 @@ import extra/data_table
 import ../house/weather
 import ../play/survey { RoomSurvey, Survey }
 import ../rules/stores { winter_coal_grams }
+import ./differences { Difference, YardstickChoice }
 import ./session
 import ./toolbox { Speeds }
 
@@ -54,11 +55,15 @@ view Today(survey: Survey) {
       >
         {coal_outlook(survey)}
       </small>
-      <span>"{survey.coal_kilograms.with_commas()} kg"</span>
+      if session.comparison is some(hour) {
+        <Difference id="tip-coal" hour={hour} figures={hour.coal()} measure={:coal}/>
+      }
+      <span class="left">"{survey.coal_kilograms.with_commas()} kg"</span>
     </div>
     <div class="bar">
       <i class="fuel" style.width="{survey.coal_kilograms * 100_000 / winter_coal_grams}%"></i>
     </div>
+    <div class="line yardstick"><span>"Compared with"</span><YardstickChoice/></div>
   </section>
 }
 
@@ -106,10 +111,10 @@ view Account(title: Str, labels: [Text], tenths: [Int], kind: Literal) {
 }
 
 const columns: List<data_table.Column> = [
-  data_table.column("title", "Room", width: 98),
+  data_table.column("title", "Room", width: 92),
   data_table.column("celsius", "°C", width: 48, numeric: true),
   data_table.column("dew", "Dew", width: 72, numeric: true),
-  data_table.column("mildew", "Mildew", width: 68, numeric: true),
+  data_table.column("mildew", "Mildew", width: 74, numeric: true),
   data_table.actions_column("Stove and vent"),
 ]
 
@@ -121,7 +126,7 @@ view Rooms(rooms: List<RoomSurvey>) {
       match field {
         "celsius" => "{row.celsius}"
         "dew" => <Dew row={row}/>
-        "mildew" => <span class.moldy={row.mildew >= 20}>"{row.mildew}%"</span>
+        "mildew" => <Mildew row={row}/>
         "actions" => <Switches row={row}/>
         else => <RoomName row={row}/>
       }
@@ -153,6 +158,20 @@ view Dew(row: RoomSurvey) {
     </span>
   }
   <span class.wet={row.dew >= 200}>"{row.dew} ml"</span>
+}
+
+view Mildew(row: RoomSurvey) {
+  <span class.moldy={row.mildew >= 20}>"{row.mildew}%"</span>
+  <span class="beside">
+    if session.comparison is some(hour) {
+      <Difference
+        id="tip-{row.room.name}"
+        hour={hour}
+        figures={hour.mildew(row.room)}
+        measure={:mildew}
+      />
+    }
+  </span>
 }
 
 view Switches(row: RoomSurvey) {

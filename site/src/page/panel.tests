@@ -16,7 +16,7 @@ test "the panel shows the first afternoon" {
   expect tab.is_visible("This page needs WebGPU to draw the house.")
   expect tab.texts(css(".date")) == ["Day 1 of 10, 17:00"]
   expect tab.texts(css(".weather")) == ["0°C outside"]
-  expect tab.texts(css(".coal span")) == ["1,380 kg"]
+  expect tab.texts(css(".coal .left")) == ["1,380 kg"]
   expect tab.texts(css(".source dt")) == ["Kettles", "Baths", "Sleepers", "Fresh air"]
   expect tab.texts(css(".place dt")) == ["In the air", "On walls", "Vented"]
   expect tab.texts(css("tbody tr")).size == 11

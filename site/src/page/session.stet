@@ -9,6 +9,7 @@ import widgets/toasts
 import ../draw/lenses { Lens }
 import ../draw/scene
 import ../house/plan { Room }
+import ../play/comparison { Comparison, Yardstick }
 import ../play/game { Choices, Game, Input, Speed }
 import ../play/hand { Tool }
 import ../play/probe { Cursor, Note }
@@ -27,6 +28,8 @@ pub data Square { corner: Vec2, side: F32, is_carrying: Bool }
 pub var has_gpu: Bool? = none
 pub var choices = Choices {}
 pub var survey: Survey? = none
+pub var yardsticks: List<Yardstick> = []
+pub var comparison: Comparison? = none
 pub var note: Note? = none
 pub var cursor = Cursor.plain
 pub var marker: Square? = none
@@ -91,6 +94,7 @@ task play {
     if now >= next_survey
         or done.any(input => input is not :move(_) | :gesture(_) | :step_marker(_)) {
       (@survey, next_survey) = (Survey(game.house, game.diary), now + survey_milliseconds)
+      (@yardsticks, @comparison) = (game.yardsticks.offered(), game.compare(none))
     }
 
     publish(edit game)

@@ -1,17 +1,31 @@
 // Steps that the page's tests share. Places are in the house's cells.
 import shading { vec2 }
-import test_tabs { BrowserTab, css, open_blank_tab, wait }
+import test_tabs { BrowserTab, becomes_true, css, open_blank_tab, wait }
 import ../play/viewport { Viewport }
 
 pub const canvas = css("canvas")
 
 // The game runs without a GPU too, and much more quickly.
-pub fn open_page() -> BrowserTab {
+pub fn open_page() -> BrowserTab { open_page_and(_ => {}) }
+
+// Opens the page, and has `steps` done before its first frame, at exactly 16:50 on day 1.
+pub fn open_page_and(steps: fn(BrowserTab)) -> BrowserTab {
   tab = open_blank_tab()
   tab.set_frame_rate(4)
   tab.visit("/")
+  steps(tab)
   wait(500ms)
   tab
+}
+
+pub fn open_washhouse_grate(tab: BrowserTab) { click_at(tab, 8, 48.5) }
+
+// Runs the clock from 17:00 on day 1, or from any later hour, and pauses it at `to`. In a hurry, a
+// frame takes half an hour.
+pub fn hurry_to(tab: BrowserTab, to: Str) {
+  tab.click("Hurry")
+  expect becomes_true(120s, () => tab.texts(css(".date")) == [to])
+  if not to.starts_with("Spring") { tab.click("Pause") }
 }
 
 pub fn pixel_of(tab: BrowserTab, x: F32, y: F32) -> (F64, F64) {

@@ -1,5 +1,6 @@
 // This winter and a yardstick, side by side at one whole hour.
 import ../house/plan { Room }
+import ../house/weather
 import ../rules/grid { Cell }
 import ./diary { Entry }
 
@@ -33,4 +34,26 @@ pub fn Comparison.mildew(self, room: Room) -> Figures {
 
 pub fn Comparison.square(self, cell: Cell) -> Figures {
   Figures { ours: @ours.squares[cell], theirs: @theirs.squares[cell] }
+}
+
+pub fn Comparison.name(self) -> Text { hour_name(@minute()) }
+
+pub fn hour_name(minute: Size) -> Text {
+  (time, day) = ("{(minute / 60 % 24).zero_pad(2)}:00", weather.day_of(minute))
+  if minute >= weather.spring_minute { return "{time} in spring" }
+  if day > weather.day_count { "{time} on the last morning" } else { "{time} on day {day}" }
+}
+
+expect [14, 24, 239, 240, 249].map(hour => hour_name(hour * 60)) == [
+  "14:00 on day 1",
+  "00:00 on day 2",
+  "23:00 on day 10",
+  "00:00 on the last morning",
+  "09:00 in spring",
+]
+
+// As in "36%, against 47% last winter".
+pub fn Comparison.against(self, figures: Figures, unit: Str) -> Text {
+  (ours, theirs) = (figures.ours.with_commas(), figures.theirs.with_commas())
+  "{ours}{unit}, against {theirs}{unit} {@yardstick.phrase}"
 }
