@@ -69,9 +69,11 @@ test "opening the washhouse's grate is reported to have moved the damp upstairs"
   expect not tab.has_text(css("body"), "The washhouse is drier")
 
   click_at(tab, 8, 48.5)
-  news = "The washhouse is drier than yesterday, but upstairs the Welts' room is wetter."
+  news = "The washhouse is drier than if left alone, but upstairs the Welts' room is wetter."
   expect becomes_true(18s, () => tab.has_text(css("body"), news))
-  expect tab.is_visible(in_row("Washhouse", css(".drier")))
+
+  // The arrows go by yesterday, and take longer to turn.
+  expect becomes_true(12s, () => tab.is_visible(in_row("Washhouse", css(".drier"))))
   expect tab.is_visible(in_row("Welts' room", css(".wetter")))
 }
 

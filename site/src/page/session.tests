@@ -1,20 +1,20 @@
 import test_tabs { BrowserTab, becomes_true, css, wait }
 import ../house/fittings { Fittings }
-import ../house/house { House }
 import ../house/plan
 import ../house/weather
-import ../play/diary { Diary, Entry }
+import ../play/game { Game }
+import ../play/playing
 import ./steps { click_at, open_page }
 
 with test_tabs
 
-// With every door and vent open, most rooms are drier on the second evening than on the first, and
-// the attic is wetter. That's a lot of news at once.
+// With every door open and every vent but the attic's, most rooms are soon drier than if left
+// alone, and the attic is wetter. That's a lot of news at once.
 fn open_drafty_house() -> BrowserTab {
   tab = open_page()
   tab.click("Pause")
   for i, opening in plan.openings {
-    if opening.kind == :vent { tab.click("{opening.room.title} vent") }
+    if opening.kind == :vent and opening.room != :attic { tab.click("{opening.room.title} vent") }
     if opening.kind == :door and not Fittings().open[i] {
       click_at(tab, opening.area.center().x, opening.room.floor() - 1)
     }
@@ -28,32 +28,31 @@ fn shows(tab: BrowserTab, text: Str) -> Bool { tab.has_text(css("body"), text) }
 test "a warning isn't pushed off the page by other news" {
   set_time_limit(8m)
   tab = open_drafty_house()
+  tab.click("Attic stove: low")
+  wait(250ms)
+  tab.click("Attic stove: high")
   tab.click("Hurry")
-  expect becomes_true(15s, () => shows(tab, "Day 2 of 10, 16:"))
-  tab.click("Play")
-  expect becomes_true(5s, () => shows(tab, "Day 2 of 10, 16:50"))
-  tab.click("Toe stove: high")
-  tab.click("Hurry")
-  expect becomes_true(2s, () => shows(tab, "2 shivering"))
+  expect becomes_true(2s, () => tab.has_text(css(".weather"), "shivering"))
   expect becomes_true(1s, () => shows(tab, "Someone is shivering"))
   wait(3s)
-  expect shows(tab, "is drier than yesterday") and shows(tab, "Someone is shivering")
+
+  // That's the sixth room to be told of.
+  expect shows(tab, "The bathroom is drier than if left alone")
+    and shows(tab, "Someone is shivering")
 }
 
-// All that a game has had to say by this minute, if its doors and vents were opened at 17:00.
+// All that a game has had to say by this minute, if those doors and vents were opened at 17:00.
 fn said_by(minute: Size) -> List<Text> {
-  var house = House(), diary = Diary {}
-  while house.minute < minute {
-    for i, opening in plan.openings {
-      is_shut = opening.kind is :door | :vent and not house.fittings.open[i]
-      if is_shut and house.minute == 17 * 60 { house.fittings.toggle(i) }
+  var game = Game()
+  playing.play_to(edit game, 17 * 60)
+  for i, opening in plan.openings {
+    if opening.kind is :door | :vent and opening.room != :attic and not Fittings().open[i] {
+      playing.click(edit game, opening.area.center())
     }
-
-    house.step()
-    if house.minute % 60 == 0 { _ = diary.record(Entry(house), house.fittings) }
   }
 
-  diary.said
+  playing.play_to(edit game, minute)
+  game.diary.said
 }
 
 test "at the usual speed, all the news stays on the page long enough to be read" {

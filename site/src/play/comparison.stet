@@ -2,7 +2,7 @@
 import ../house/plan { Room }
 import ../house/weather
 import ../rules/grid { Cell }
-import ./diary { Entry }
+import ./diary { Entry, Trend, trend_from }
 
 // `phrase` goes after a figure or "than", as in "47% last winter".
 pub table Yardstick | title: Str    | phrase: Str {
@@ -27,6 +27,8 @@ pub fn Comparison.coal(self) -> Figures {
 pub fn Comparison.dew(self, room: Room) -> Figures {
   Figures { ours: @ours.dew[Int(room)], theirs: @theirs.dew[Int(room)] }
 }
+
+pub fn Comparison.trend(self, room: Room) -> Trend { trend_from(@dew(room).theirs, @dew(room).ours) }
 
 pub fn Comparison.mildew(self, room: Room) -> Figures {
   Figures { ours: @ours.mildew[Int(room)], theirs: @theirs.mildew[Int(room)] }

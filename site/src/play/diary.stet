@@ -6,6 +6,7 @@ import ../house/residents
 import ../house/weather
 import ../rules/grid
 import ../rules/mildew { fully_grown }
+import ./comparison { Comparison }
 
 // A room's Dew figure. It's rounded up, so that only a dry room shows as 0.
 pub fn dew_milliliters(house: House, room: Room) -> Int {
@@ -49,19 +50,15 @@ pub type Trend = drier | steady | wetter
 // A room's Dew figure at `minute`, and 24 hours earlier.
 pub data Change { minute: Size, today: Int, yesterday: Int }
 
-pub fn Change.trend(self) -> Trend {
-  // A trend takes more than 10 ml, and more than a tenth of yesterday's figure.
-  claim (result == :wetter) == (@today > @yesterday + 10 and @today * 10 > @yesterday * 11)
-  claim (result == :drier) == (@today < @yesterday - 10 and @today * 10 < @yesterday * 9)
+pub fn Change.trend(self) -> Trend { trend_from(@yesterday, @today) }
 
-  margin = max(@yesterday / 10, 10)
-  if @today > @yesterday + margin {
-    :wetter
-  } else if @today < @yesterday - margin {
-    :drier
-  } else {
-    :steady
-  }
+pub fn trend_from(earlier: Int, now: Int) -> Trend {
+  // A trend takes more than 10 ml, and more than a tenth of the earlier figure.
+  claim (result == :wetter) == (now > earlier + 10 and now * 10 > earlier * 11)
+  claim (result == :drier) == (now < earlier - 10 and now * 10 < earlier * 9)
+
+  margin = max(earlier / 10, 10)
+  if now > earlier + margin { :wetter } else if now < earlier - margin { :drier } else { :steady }
 }
 
 pub data Diary { entries: List<Entry> = [], said: List<Text> = [] }
@@ -103,13 +100,13 @@ pub fn Diary.last_day_of_coal(self) -> Int? {
 
 pub data News { text: Text, is_warning: Bool }
 
-// Returns what there is to say about the new entry. Nothing is said twice in a winter. Many rooms
+// Returns what there is to say about the new hour. Nothing is said twice in a winter. Many rooms
 // can turn at once, so their trends are told one an hour, for as long as they hold.
-pub fn Diary.record(edit self, entry: Entry, fittings: Fittings) -> List<News> {
-  @entries.push(entry)
-  warnings = remarks_on(entry).filter(text => not @said.has(text))
+pub fn Diary.record(edit self, hour: Comparison, fittings: Fittings) -> List<News> {
+  @entries.push(hour.ours)
+  warnings = remarks_on(hour.ours).filter(text => not @said.has(text))
   var news = warnings.map(text => News { text, is_warning: true })
-  if @remarks_on_trends(fittings).first_where(text => not @said.has(text)) is some(text) {
+  if remarks_on_trends(hour, fittings).first_where(text => not @said.has(text)) is some(text) {
     news.push(News { text, is_warning: false })
   }
 
@@ -137,12 +134,12 @@ fn remarks_on(entry: Entry) -> List<Text> {
   remarks
 }
 
-// For each room that's getting drier, this looks for the nearest that's getting wetter and that its
-// air can rise to.
-fn Diary.remarks_on_trends(self, fittings: Fittings) -> List<Text> {
-  wetter = plan.living_rooms.filter(room => @trend(room) == :wetter)
-  plan.living_rooms.filter(room => @trend(room) == :drier).filter_map(from => {
+// For each room that's drier than in the yardstick, this looks for the nearest that's wetter and
+// that its air can rise to.
+fn remarks_on_trends(hour: Comparison, fittings: Fittings) -> List<Text> {
+  wetter = plan.living_rooms.filter(room => hour.trend(room) == :wetter)
+  plan.living_rooms.filter(room => hour.trend(room) == :drier).filter_map(from => {
     to = try wetter.filter(room => fittings.leads_up(from, room)).max_by(room => room.area.bottom)
-    "The {from.phrase()} is drier than yesterday, but upstairs the {to.phrase()} is wetter."
+    "The {from.phrase()} is drier than {hour.yardstick.phrase}, but upstairs the {to.phrase()} is wetter."
   })
 }

@@ -1,3 +1,6 @@
+import ./game { Game }
+import ./playing { alike, click, latest, play_to, send, washhouse_grate }
+
 // A diary of 30 hours, in which every room has 40 ml of dew and 5 kg of coal is burned each hour.
 fn uneventful(coal_at_end: Size) -> Diary {
   Diary {
@@ -22,6 +25,11 @@ fn with_dew(changes: [(Room, Int)]) -> Diary {
   diary
 }
 
+// An hour with these figures, beside a yardstick in which every room has 40 ml.
+fn hour_with(changes: [(Room, Int)]) -> Comparison {
+  Comparison { ..alike(with_dew([]).entries[29]), ours: with_dew(changes).entries[29] }
+}
+
 test "a trend takes a change of more than 10 ml, and of more than a tenth" {
   cases = [
     (100, 110, Trend.steady),
@@ -36,21 +44,25 @@ test "a trend takes a change of more than 10 ml, and of more than a tenth" {
     var diary = with_dew([(:attic, today)])
     diary.entries[5].dew[Int(Room.attic)] = yesterday
     expect diary.trend(:attic) == trend
+
+    var hour = hour_with([(:attic, today)])
+    hour.theirs.dew[Int(Room.attic)] = yesterday
+    expect hour.trend(:attic) == trend
   }
 }
 
 test "trouble is said to have gone upstairs only if the air could have taken it there" {
   var fittings = Fittings()
-  diary = with_dew([(:bathroom, 20), (:nursery, 60), (:attic, 60), (:kitchen, 60)])
-  expect diary.remarks_on_trends(fittings).is_empty()
+  hour = hour_with([(:bathroom, 20), (:nursery, 60), (:attic, 60), (:kitchen, 60)])
+  expect remarks_on_trends(hour, fittings).is_empty()
 
   fittings.toggle(plan.find_opening(:bathroom, :door) else panic("no door"))
-  expect diary.remarks_on_trends(fittings)
-    == ["The bathroom is drier than yesterday, but upstairs the attic is wetter."]
+  expect remarks_on_trends(hour, fittings)
+    == ["The bathroom is drier than if left alone, but upstairs the attic is wetter."]
 
   fittings.toggle(plan.find_opening(:bathroom, :grate) else panic("no grate"))
-  expect diary.remarks_on_trends(fittings)
-    == ["The bathroom is drier than yesterday, but upstairs the nursery is wetter."]
+  expect remarks_on_trends(hour, fittings)
+    == ["The bathroom is drier than if left alone, but upstairs the nursery is wetter."]
 }
 
 test "the coal's last day is worked out from the last day's burning" {
@@ -99,60 +111,81 @@ test "the diary tells of shivering, and warns of the frost before it comes" {
 test "nothing is said twice" {
   var diary = uneventful(5000)
   entry = Entry { ..diary.entries[29], coal: 0 }
-  expect diary.record(entry, Fittings())
+  expect diary.record(alike(entry), Fittings())
     == [News { text: "The coal has run out.", is_warning: true }]
-  expect diary.record(entry, Fittings()).is_empty()
+  expect diary.record(alike(entry), Fittings()).is_empty()
 }
 
 test "when two rooms turn at once, one is told of now and the other an hour later" {
-  var diary = with_dew([(:kitchen, 0), (:parlor, 0), (:attic, 100)])
-  hours = List.filled_by(3, _ => diary.record(copy diary.entries[29], Fittings()))
+  var diary = Diary {}
+  hour = hour_with([(:kitchen, 0), (:parlor, 0), (:attic, 100)])
+  hours = List.filled_by(3, _ => diary.record(hour, Fittings()))
   expect hours.map(news => news.map(item => item.text)) == [
-    ["The parlor is drier than yesterday, but upstairs the attic is wetter."],
-    ["The kitchen is drier than yesterday, but upstairs the attic is wetter."],
+    ["The parlor is drier than if left alone, but upstairs the attic is wetter."],
+    ["The kitchen is drier than if left alone, but upstairs the attic is wetter."],
     [],
   ]
 }
 
-// Runs a house to this hour of a day, and returns the news of trends that came on the way.
-fn run_to(edit house: House, edit diary: Diary, day: Int, hour: Int) -> List<Text> {
-  var told = List<Text>()
-  while house.minute < ((day - 1) * 24 + hour) * 60 {
-    house.step()
-    if house.minute % 60 != 0 { continue }
-    news = diary.record(Entry(house), house.fittings)
-    told.append(news.filter(item => not item.is_warning).map(item => item.text))
-  }
-
-  told
+// Plays on to this hour of a day, and returns the news of trends that came on the way.
+fn run_to(edit game: Game, day: Int, hour: Int) -> List<Text> {
+  play_to(edit game, playing.hour(day, hour))
+  game.take_news().filter(item => not item.is_warning).map(item => item.text)
 }
 
 fn figures(diary: Diary, room: Room) -> (Int, Int)? {
   diary.change(room).map(change => (change.yesterday, change.today))
 }
 
-test "left alone, the rooms whose dew has grown by the second evening are the wetter ones" {
-  var house = House(), diary = Diary {}
-  expect run_to(edit house, edit diary, 2, 13).is_empty()
-  expect Room.all.all(room => diary.trend(room) == :steady)
-  expect run_to(edit house, edit diary, 2, 19).is_empty()
-  expect diary.trend(:kitchen) == :steady and figures(diary, :kitchen) == (123, 123)
+test "left alone, the arrows go by yesterday's dew, and there's no news of damp going upstairs" {
+  set_time_limit(2m)
+  var game = Game()
+  expect run_to(edit game, 2, 13).is_empty()
+  expect Room.all.all(room => game.diary.trend(room) == :steady)
+  expect run_to(edit game, 2, 19).is_empty()
+  expect game.diary.trend(:kitchen) == :steady and figures(game.diary, :kitchen) == (123, 123)
 
-  news = run_to(edit house, edit diary, 2, 20)
-  expect [Room.aglets, :toe, :kitchen, :stairs].map(room => diary.trend(room))
+  expect run_to(edit game, 2, 20).is_empty()
+  expect [Room.aglets, :toe, :kitchen, :stairs].map(room => game.diary.trend(room))
     == [:wetter, :wetter, :drier, :steady]
-  expect [Room.aglets, :toe, :kitchen, :stairs].map(room => figures(diary, room))
+  expect [Room.aglets, :toe, :kitchen, :stairs].map(room => figures(game.diary, room))
     == [(47, 110), (29, 40), (152, 132), (1, 0)]
-  expect news == ["The kitchen is drier than yesterday, but upstairs the parlor is wetter."]
-  expect run_to(edit house, edit diary, 11, 9).is_empty()
+  expect run_to(edit game, 11, 9).is_empty()
 }
 
-test "nine hours after the washhouse's grate is opened, its damp is said to have gone upstairs" {
-  var house = House(), diary = Diary {}
-  _ = run_to(edit house, edit diary, 5, 12)
-  house.fittings.toggle(plan.find_opening(:washhouse, :grate) else panic("no grate"))
-  expect run_to(edit house, edit diary, 5, 20).is_empty()
-  expect run_to(edit house, edit diary, 5, 21)
-    == ["The washhouse is drier than yesterday, but upstairs the Welts' room is wetter."]
-  expect figures(diary, :washhouse) == (677, 593) and figures(diary, :welts) == (153, 224)
+const washhouse_news =
+  "The washhouse is drier than if left alone, but upstairs the Welts' room is wetter."
+
+fn dew_of(game: Game, room: Room) -> (Int, Int) {
+  (latest(game).dew(room).ours, latest(game).dew(room).theirs)
+}
+
+test "a grate that's opened at the start makes the news at midnight, and only then" {
+  set_time_limit(2m)
+  var game = Game()
+  click(edit game, washhouse_grate)
+  expect run_to(edit game, 1, 23).is_empty() and dew_of(game, :washhouse) == (439, 487)
+  expect run_to(edit game, 2, 0) == [washhouse_news]
+  expect dew_of(game, :washhouse) == (434, 487) and dew_of(game, :welts) == (140, 78)
+  expect run_to(edit game, 11, 9).is_empty()
+}
+
+test "a grate that's opened on day 5 makes the news that evening, and as the next winter opens" {
+  set_time_limit(2m)
+  var game = Game()
+  expect run_to(edit game, 5, 12).is_empty()
+  click(edit game, washhouse_grate)
+  expect run_to(edit game, 5, 19).is_empty()
+  expect run_to(edit game, 5, 20) == [washhouse_news]
+  expect dew_of(game, :washhouse) == (572, 636) and dew_of(game, :welts) == (216, 146)
+  expect run_to(edit game, 5, 21).is_empty()
+  expect figures(game.diary, :washhouse) == (677, 593) and figures(game.diary, :welts) == (153, 224)
+
+  _ = run_to(edit game, 11, 9)
+  send(edit game, :next_winter)
+  expect run_to(edit game, 1, 16)
+    == ["The washhouse is drier than last winter, but upstairs the Welts' room is wetter."]
+
+  send(edit game, :choose_yardstick(:left_alone))
+  expect run_to(edit game, 1, 16).is_empty() and run_to(edit game, 2, 12) == [washhouse_news]
 }

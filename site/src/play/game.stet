@@ -224,7 +224,7 @@ fn Game.step(edit self) {
   @house.step()
   @yardsticks.step()
   @motion.motes.step(@house)
-  if @house.minute % 60 == 0 { @news.append(@diary.record(Entry(@house), @house.fittings)) }
+  if @house.minute % 60 == 0 { @news.append(@diary.record(@yardsticks.beside(Entry(@house)), @house.fittings)) }
   if @house.minute == weather.spring_minute { @verdict = Verdict(@house) }
 }
 

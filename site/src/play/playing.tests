@@ -2,6 +2,7 @@
 import shading { Vec2, vec2 }
 import ../house/weather
 import ./comparison { Comparison }
+import ./diary { Entry }
 import ./game { Choices, Game, Input }
 import ./hand { Tool }
 
@@ -24,3 +25,8 @@ pub fn play_to(edit game: Game, minute: Size) {
 pub fn play_to_spring(edit game: Game) { play_to(edit game, weather.spring_minute) }
 
 pub fn latest(game: Game) -> Comparison { game.compare(none) else panic("no hour has passed") }
+
+// An hour beside a yardstick that's just the same.
+pub fn alike(entry: Entry) -> Comparison {
+  Comparison { yardstick: :left_alone, ours: entry, theirs: entry }
+}
