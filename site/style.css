@@ -118,6 +118,11 @@ main { height: 100dvh; display: grid; grid-template: 100% / 1fr var(--panel-widt
 .spring { background: var(--paper); }
 .spring h2 { margin: 0 0 1rem; font: bold 1.8rem var(--font-heading); color: #5a2c16; }
 .spring .stats { grid-template-columns: repeat(3, 1fr); }
+.spring .yardstick { margin-top: 0.8rem; }
+.extremes { display: grid; gap: 0.3rem; padding: 0; list-style: none; }
+.extremes li { margin: 0; padding-left: 0.6rem; border-left: 4px solid var(--rule); }
+.extremes .better { border-color: var(--better); }
+.extremes .worse { border-color: var(--worse); }
 .again { position: fixed; left: 1rem; top: 1rem; z-index: 2; }
 
 .toasts { --toasts-inset: auto 0.75rem 0.75rem auto; width: 22rem; max-width: calc(100vw - 1.5rem); }

@@ -12,9 +12,7 @@ view Page() {
     <Picture/>
     <Toolbox/>
     <Panel/>
-    if session.verdict is some(verdict) {
-      <Spring verdict={verdict} last_year={session.last_year}/>
-    }
+    if session.outcome is some(outcome) { <Spring outcome={outcome}/> }
     <ToastList/>
     <Tooltips/>
   </main>

@@ -10,11 +10,10 @@ import ../draw/lenses { Lens }
 import ../draw/scene
 import ../house/plan { Room }
 import ../play/comparison { Comparison, Yardstick }
-import ../play/game { Choices, Game, Input, Speed }
+import ../play/game { Choices, Game, Input, Outcome, Speed }
 import ../play/hand { Tool }
 import ../play/probe { Cursor, Note }
 import ../play/survey { Survey }
-import ../play/verdict { Verdict }
 
 // A hidden tab gets no frames, and a slow one few, so a frame counts for no more than this.
 const longest_frame_seconds = 0.25
@@ -33,8 +32,7 @@ pub var comparison: Comparison? = none
 pub var note: Note? = none
 pub var cursor = Cursor.plain
 pub var marker: Square? = none
-pub var verdict: Verdict? = none
-pub var last_year: Verdict? = none
+pub var outcome: Outcome? = none
 pub var zoom = 1.0
 var screen: HTMLCanvasElement? = none
 var inputs: List<Input> = []
@@ -114,7 +112,7 @@ fn publish(edit game: Game) {
   @note = probe.note_for(game.house, game.leading_hand())
   @cursor = probe.note_for(game.house, game.hand)?.cursor else :plain
   @marker = square_of_marker(game)
-  (@verdict, @last_year) = (game.verdict, game.last_year)
+  @outcome = game.outcome()
   @zoom = game.viewport.zoom.scale
 }
 

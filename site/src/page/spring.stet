@@ -1,37 +1,53 @@
 // The end of a winter.
 import widgets/dialog { Dialog }
-import ../play/verdict { Verdict }
+import ../play/comparison { Comparison, Yardstick }
+import ../play/game { Outcome }
+import ./differences { YardstickChoice }
 import ./session
 
 // The player can put the verdict away to look round the house, and a button is left behind.
-pub view Spring(verdict: Verdict, last_year: Verdict?) {
+pub view Spring(outcome: Outcome) {
   var is_open = true
+
+  (verdict, theirs, yardstick) = (outcome.ours, outcome.theirs, outcome.last_hour.yardstick)
 
   if @is_open {
     <Dialog aria-label="Spring" class="spring" on.close={@is_open = false}>
       <small>"Spring has come"</small>
       <h2>{verdict.headline()}</h2>
       <dl class="stats">
-        <Figure label="Mildew" value={verdict.mildew} before={last_year?.mildew} unit="%"/>
+        <Figure
+          label="Mildew"
+          value={verdict.mildew}
+          yardstick={yardstick}
+          theirs={theirs.mildew}
+          unit="%"
+        />
         <Figure
           label="Shivering"
           value={verdict.shivering_hours}
-          before={last_year?.shivering_hours}
+          yardstick={yardstick}
+          theirs={theirs.shivering_hours}
           unit=" h"
         />
         <Figure
           label="Coal left"
           value={verdict.coal_kilograms}
-          before={last_year?.coal_kilograms}
+          yardstick={yardstick}
+          theirs={theirs.coal_kilograms}
           unit=" kg"
         />
       </dl>
+      if session.yardsticks.size > 1 {
+        <div class="line yardstick"><span>"Compared with"</span><YardstickChoice/></div>
+      }
+      <Extremes hour={outcome.last_hour}/>
       <p>
         "The damp corner was in the {verdict.worst_room.phrase()}, with {verdict.worst_mildew}% mildew. "
         "The walls will be scrubbed over the summer, and everything else will stay as you've left it."
       </p>
       <footer>
-        <button on.click={@is_open = false}>"Look round"</button>
+        <button autofocus on.click={@is_open = false}>"Look round"</button>
         <Again/>
       </footer>
     </Dialog>
@@ -40,12 +56,30 @@ pub view Spring(verdict: Verdict, last_year: Verdict?) {
   }
 }
 
-view Figure(label: Str, value: Int, before: Int?, unit: Str) {
+view Figure(label: Str, value: Int, yardstick: Yardstick, theirs: Int, unit: Str) {
   <div>
     <dt>{label}</dt>
     <dd>"{value}{unit}"</dd>
-    if before is some(amount) { <dd>"Last year {amount}{unit}"</dd> }
+    <dd>"{yardstick.title} {theirs}{unit}"</dd>
   </div>
+}
+
+view Extremes(hour: Comparison) {
+  (best, worst) = (hour.best_room(), hour.worst_room())
+
+  <ul class="extremes">
+    if best is some(room) {
+      <li class="better">
+        "Mildew is down most in the {room.phrase()}: {hour.against(hour.mildew(room), "%")}."
+      </li>
+    }
+    if worst is some(room) {
+      <li class="worse">
+        "Mildew is up most in the {room.phrase()}: {hour.against(hour.mildew(room), "%")}."
+      </li>
+    }
+    if best is none and worst is none { <li>"No room's mildew differs."</li> }
+  </ul>
 }
 
 view Again() {

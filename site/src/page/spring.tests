@@ -4,7 +4,7 @@ import ../house/plan
 import ../house/weather
 import ../play/diary { Diary }
 import ../play/survey { Survey }
-import ./steps { open_page }
+import ./steps { hurry_to, open_page, open_page_and, open_washhouse_grate }
 
 // The clock stops in spring, so the panel can be compared with a house that was left alone.
 fn expect_figures_of_spring(tab: BrowserTab) {
@@ -27,7 +27,12 @@ test "spring brings a verdict, and then another winter" with test_tabs {
 
   wait(4s)
   expect tab.texts(css("dialog h2")) == ["Warm, but black with mildew"]
-  expect tab.texts(css("dialog dl > div")) == ["Mildew 22%", "Shivering 0 h", "Coal left 50 kg"]
+  expect tab.texts(css("dialog dl > div")) == [
+    "Mildew 22% Left alone 22%",
+    "Shivering 0 h Left alone 0 h",
+    "Coal left 50 kg Left alone 50 kg",
+  ]
+  expect tab.texts(css(".extremes li")) == ["No room's mildew differs."]
   expect tab.has_text(css("dialog"), "The damp corner was in the washhouse")
 
   tab.click("Look round")
@@ -55,6 +60,49 @@ test "the second winter's verdict is set beside the first's" with test_tabs {
   figures = tab.texts(css("dialog dd"))
   expect figures.size == 6 and figures[4] == "0 kg"
   expect [figures[1], figures[3], figures[5]]
-    == ["Last year 22%", "Last year 0 h", "Last year 50 kg"]
+    == ["Last winter 22%", "Last winter 0 h", "Last winter 50 kg"]
   expect tab.texts(css(".outlook")) == ["all gone"]
+}
+
+fn verdict_of(tab: BrowserTab) -> List<Text> {
+  wait(250ms)
+  tab.texts(css("dialog dd, .extremes li"))
+}
+
+test "the verdict names the rooms that changed most, against either yardstick" with test_tabs {
+  set_time_limit(8m)
+  tab = open_page_and(open_washhouse_grate)
+  hurry_to(tab, "Spring, 09:00")
+  expect verdict_of(tab) == [
+    "22%",
+    "Left alone 22%",
+    "0 h",
+    "Left alone 0 h",
+    "47 kg",
+    "Left alone 50 kg",
+    "Mildew is down most in the washhouse: 57%, against 81% if left alone.",
+    "Mildew is up most in the Welts' room: 42%, against 24% if left alone.",
+  ]
+
+  // Both are done before the next frame, so the vent is opened at 16:50.
+  tab.click("Look round")
+  tab.click("Another winter")
+  tab.click("Welts' room vent")
+  wait(500ms)
+  hurry_to(tab, "Spring, 09:00")
+  expect tab.is_focused("Look round")
+  expect verdict_of(tab) == [
+    "19%",
+    "Last winter 22%",
+    "0 h",
+    "Last winter 0 h",
+    "0 kg",
+    "Last winter 47 kg",
+    "Mildew is down most in the Welts' room: 15%, against 42% last winter.",
+  ]
+
+  tab.click(css("dialog button", text: "Left alone"))
+  expect verdict_of(tab)[..6]
+    == ["19%", "Left alone 22%", "0 h", "Left alone 0 h", "0 kg", "Left alone 50 kg"]
+  expect verdict_of(tab)[6].starts_with("Mildew is down most in the washhouse")
 }

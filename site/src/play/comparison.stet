@@ -38,6 +38,18 @@ pub fn Comparison.square(self, cell: Cell) -> Figures {
   Figures { ours: @ours.squares[cell], theirs: @theirs.squares[cell] }
 }
 
+// The room whose mildew is furthest below the yardstick's. A tie goes to the first in the table.
+pub fn Comparison.best_room(self) -> Room? {
+  best = try Room.all.min_by(room => @mildew(room).difference())
+  if @mildew(best).difference() < 0 { best } else { none }
+}
+
+// The same, for the one that's furthest above.
+pub fn Comparison.worst_room(self) -> Room? {
+  worst = try Room.all.min_by(room => -@mildew(room).difference())
+  if @mildew(worst).difference() > 0 { worst } else { none }
+}
+
 pub fn Comparison.name(self) -> Text { hour_name(@minute()) }
 
 pub fn hour_name(minute: Size) -> Text {

@@ -74,7 +74,6 @@ pub type Game {
   pub readonly marker: Marker = Marker(),
   pub readonly diary: Diary = Diary {},
   pub readonly verdict: Verdict? = none,
-  pub readonly last_year: Verdict? = none,
   pub readonly yardsticks: Yardsticks = Yardsticks(),
   pub viewport: Viewport,
   pointer: Vec2? = none,
@@ -110,8 +109,8 @@ fn Game.get_ahead(edit self) {
 
 // The house starts clean, with a new heap of coal and with the fittings as they were left.
 fn Game.begin_next_winter(edit self) {
-  @last_year = @verdict.take() else return
-  @yardsticks.begin_winter_after(Winter { hours: @diary.entries, verdict: @last_year })
+  verdict = @verdict.take() else return
+  @yardsticks.begin_winter_after(Winter { hours: @diary.entries, verdict })
   (@house, @diary, @motion.motes) = (House(@house.fittings), Diary {}, Motes())
   @get_ahead()
 }
@@ -142,6 +141,17 @@ pub fn Game.compare(self, minute: Size?) -> Comparison? {
   @yardsticks.beside(
     try @diary.entries.last_where(entry => minute is none or entry.minute == minute)
   )
+}
+
+// This winter's verdict and the chosen yardstick's, and the hour at which both were given.
+pub data Outcome { ours: Verdict, theirs: Verdict, last_hour: Comparison }
+
+pub fn Game.outcome(self) -> Outcome? {
+  Outcome {
+    ours: try @verdict,
+    theirs: try @yardsticks.winter().verdict,
+    last_hour: try @compare(none),
+  }
 }
 
 // The hand that has the note, which is the marker's or the pointer's.
@@ -224,7 +234,10 @@ fn Game.step(edit self) {
   @house.step()
   @yardsticks.step()
   @motion.motes.step(@house)
-  if @house.minute % 60 == 0 { @news.append(@diary.record(@yardsticks.beside(Entry(@house)), @house.fittings)) }
+  if @house.minute % 60 == 0 {
+    @news.append(@diary.record(@yardsticks.beside(Entry(@house)), @house.fittings))
+  }
+
   if @house.minute == weather.spring_minute { @verdict = Verdict(@house) }
 }
 

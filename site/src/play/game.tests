@@ -99,14 +99,16 @@ test "asking for another winter before spring changes nothing" {
 
   var asked = copy game
   asked.advance(0.0, Choices {}, [:next_winter])
-  expect asked.house == game.house and asked.diary == game.diary and asked.last_year is none
+  expect asked.house == game.house
+    and asked.diary == game.diary
+    and asked.yardsticks == game.yardsticks
 }
 
 test "the house stops in spring, and the next winter keeps only the player's changes" {
   set_time_limit(2m)
   var game = Game()
   game.advance(0.0, Choices {}, [:toggle_vent(:washhouse), :next_winter])
-  expect game.last_year is none and game.house.fittings.is_open(:washhouse, :vent)
+  expect game.yardsticks.last_winter is none and game.house.fittings.is_open(:washhouse, :vent)
 
   game.advance(150.0, Choices { speed: :fast }, [])
   expect game.house.minute == weather.spring_minute
@@ -115,7 +117,7 @@ test "the house stops in spring, and the next winter keeps only the player's cha
 
   // A double click asks twice.
   game.advance(0.0, Choices {}, [:turn_stove(:toe), :next_winter, :next_winter])
-  expect game.verdict is none and game.last_year == verdict
+  expect game.verdict is none and game.yardsticks.last_winter?.verdict == verdict
   expect game.house.minute == Game().house.minute and game.house.coal.burned < 30_000
   expect game.house.fittings.is_open(:washhouse, :vent)
   expect game.house.mildew.all(patch => patch.growth == 0)

@@ -1,9 +1,10 @@
 import random
 import ../house/plan { Room }
+import ../house/stoves
 import ../rules/grid
 import ./comparison { Figures }
 import ./diary { Diary }
-import ./game { Choices, Game, Input }
+import ./game { Choices, Game, Input, Outcome }
 import ./playing { click, hour, latest, play_to, play_to_spring, send, washhouse_grate }
 import ./survey { Survey }
 
@@ -141,4 +142,22 @@ test "two winters that are played alike have the same record, to the last square
 
   expect game.yardsticks.winter() == Winter { hours: game.diary.entries, verdict: game.verdict }
   expect game.yardsticks.winter() != game.yardsticks.left_alone
+}
+
+test "with every stove high, the nursery ties with the toe as the worst, and comes first" {
+  set_time_limit(4m)
+  var game = Game()
+  for stove in stoves.first_stoves {
+    if stove.setting == :low { send(edit game, :turn_stove(stove.room)) }
+  }
+
+  play_to_spring(edit game)
+  Outcome { ours, last_hour, .. } = game.outcome() else panic("it's still winter")
+  expect (ours.mildew, ours.shivering_hours, ours.coal_kilograms) == (18, 263, 0)
+  expect last_hour.best_room() == :washhouse and last_hour.worst_room() == :nursery
+  expect [Room.washhouse, :nursery, :toe].map(room => last_hour.mildew(room)) == [
+    Figures { ours: 51, theirs: 81 },
+    Figures { ours: 20, theirs: 17 },
+    Figures { ours: 10, theirs: 7 },
+  ]
 }
