@@ -51,6 +51,8 @@ main { height: 100dvh; display: grid; grid-template: 100% / 1fr var(--panel-widt
 }
 .toolbox .segmented { display: flex; width: 100%; }
 .toolbox .segmented button { flex: auto; padding-inline: 0.4rem; gap: 0.3rem; white-space: nowrap; }
+.toolbox .lenses button { padding-inline: 0.2rem; gap: 0.2rem; font-size: 0.8rem; }
+.toolbox .lenses svg { width: 0.8rem; height: 0.8rem; }
 .segmented { background: #eadfc8; }
 .hint { margin: 0 0.2rem; font-size: 0.8rem; line-height: 1.35; color: var(--muted-foreground); }
 .hint b { color: var(--foreground); }
@@ -60,6 +62,7 @@ main { height: 100dvh; display: grid; grid-template: 100% / 1fr var(--panel-widt
 /* These are the colors in lenses.stet. */
 .scale-vapor { background: linear-gradient(to right, #1c2238, #27507c, #3095ad, #89d3ce, #f3fcf1); }
 .scale-warmth { background: linear-gradient(to right, #273081, #597ccb, #c495bc, #f9ad6f, #ffefb3); }
+.scale-change { background: linear-gradient(to right, #3fb0ff, #448dc7, #495a6d 47%, #4a4a4a 47% 53%, #6d5347 53%, #c77638, #ff9020); }
 
 /* The panel. */
 .panel {

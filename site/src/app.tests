@@ -1,5 +1,8 @@
 import test_tabs { BrowserTab, TestColor, css, open_blank_tab, wait }
-import ./page/steps { canvas, click_at, drag, move_marker_to, pixel_of, point_at, tap_at }
+import ./page/steps {
+  canvas, click_at, drag, hurry_to, move_marker_to, open_washhouse_grate, pixel_of, point_at,
+  tap_at,
+}
 
 with test_tabs
 
@@ -223,4 +226,40 @@ test "the marker shows the wall behind a wardrobe, and the wardrobe while it's c
   tab.press("enter")
   look(tab)
   expect is_green(color_at(tab, 3.9, 43))
+}
+
+fn note_at(tab: BrowserTab, x: F32, y: F32) -> Text? {
+  point_at(tab, x, y)
+  wait(250ms)
+  tab.texts(css(".note p")).last()
+}
+
+fn is_neutral(color: TestColor) -> Bool { color.r == color.g == color.b and 60 < color.r < 90 }
+
+test "the Change lens maps what a grate did to each square's mildew, and a note gives the figures" {
+  set_time_limit(8m)
+  tab = open_house()
+  open_washhouse_grate(tab)
+  tab.click("Change")
+  look(tab)
+  expect tab.texts(css(".key")) == ["−100 better Same mildew +100 worse"]
+  expect [(14.5, 51.5), (7.5, 44.5), (4.2, 44.5)].all(
+    ((x, y)) => is_neutral(color_at(tab, F32(x), F32(y)))
+  )
+
+  wait(250ms)
+  hurry_to(tab, "Spring, 09:00")
+  tab.click("Look round")
+  look(tab)
+  (better, worse) = (color_at(tab, 14.5, 51.5), color_at(tab, 7.5, 44.5))
+  expect better.b > better.r + 150 and worse.r > worse.b + 150
+  expect is_neutral(color_at(tab, 4.2, 44.5))
+
+  expect note_at(tab, 14.5, 51.5) == "Mildew at 09:00 in spring: 0%, against 87% if left alone"
+  expect note_at(tab, 7.5, 44.5) == "Mildew at 09:00 in spring: 100%, against 1% if left alone"
+  expect note_at(tab, 4.5, 44.5) == "Mildew at 09:00 in spring: 100%, against 100% if left alone"
+  expect tab.texts(css(".note b")) == ["Wardrobe"]
+
+  tab.click("Warmth")
+  expect note_at(tab, 7.5, 44.5) == "Mildew 100%"
 }

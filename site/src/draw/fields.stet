@@ -1,9 +1,10 @@
 // Puts the house's cells in textures, so that a shader can read them smoothly at any place.
 import gpu
 import graphics { Frame, Texture }
-import shading { Rgba, Vec2, rgba, sqrt, transparent, vec2 }
+import shading { Rgba, Vec2, floor, rgba, sqrt, transparent, vec2 }
 import ../house/house { House }
 import ../house/plan
+import ../play/comparison { Comparison }
 import ../rules/grid { Cell, cell_count }
 import ../rules/mildew { fully_grown }
 import ../rules/moisture { sodden }
@@ -27,6 +28,11 @@ pub fn render(edit frame: Frame, house: House) -> Fields {
   }
 
   Fields { walls: upload(edit frame, walls), air: upload(edit frame, air) }
+}
+
+// Each cell's percentage of mildew, less the yardstick's.
+pub fn render_differences(edit frame: Frame, hour: Comparison) -> Texture {
+  upload(edit frame, List.filled_by(cell_count, cell => rgba(F32(hour.square(cell).difference()), 0, 0, 1)))
 }
 
 fn wall_texel(house: House, cell: Cell) -> Rgba {
@@ -65,3 +71,6 @@ pub fn Fields.air_at(self, at: Vec2) -> AirReading {
   texel = read(@air, at)
   AirReading { grams: texel.r, humidity: texel.g }
 }
+
+// A cell's own figure, with none of its neighbors' blended in.
+pub fn square_at(differences: Texture, at: Vec2) -> F32 { read(differences, at.map(floor) + 0.5).r }

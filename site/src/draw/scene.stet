@@ -18,8 +18,8 @@ import ./sky
 import ./stage { Stage }
 import ./trimmings
 
-// What the passes before the last one have worked out.
-data Scene { stage: Stage, light: Texture, fields: Fields }
+// What the passes before the last one have worked out. Only the Change lens has `differences`.
+data Scene { stage: Stage, light: Texture, fields: Fields, differences: Texture? }
 
 pub fn draw(canvas: HTMLCanvasElement, game: Game, choices: Choices) {
   var frame = Frame.new(canvas)
@@ -30,6 +30,7 @@ pub fn draw(canvas: HTMLCanvasElement, game: Game, choices: Choices) {
     stage: now,
     light: lighting.render(edit frame, now, house, motion.lamps),
     fields: fields.render(edit frame, house),
+    differences: game.mapped_hour(choices).map(mapped => fields.render_differences(edit frame, mapped)),
   }
 
   frame.render_to_screen(black, (edit pass) => {
@@ -46,7 +47,12 @@ pub fn draw(canvas: HTMLCanvasElement, game: Game, choices: Choices) {
     scene.draw_indoors(edit pass, layers.structure(motion))
     leather.draw(edit pass, now)
     scene.draw_outdoors(edit pass, layers.exterior(house, motion))
-    scene.draw_indoors(edit pass, motion.motes.sketch(motion.progress, mote_brightness(now, lens)))
+
+    // Motes are blue and orange too, and would look like differences.
+    if lens != :change {
+      scene.draw_indoors(edit pass, motion.motes.sketch(motion.progress, mote_brightness(now, lens)))
+    }
+
     scene.draw_indoors(
       edit pass,
       pointing.sketch(game.leading_hand(), house.fittings, choices.picked_out),
@@ -73,7 +79,9 @@ fn Scene.draw_rooms(self, edit pass: RenderPass, game: Game) {
 // Through a lens the furniture is only outlined, so that it hides nothing.
 fn Scene.draw_through(self, edit pass: RenderPass, game: Game, lens: Lens) {
   (now, readings) = (@stage, @fields)
-  if lens == :vapor {
+  if @differences is some(differences) {
+    cover_rooms(edit pass, at => lenses.change(differences, at))
+  } else if lens == :vapor {
     cover_rooms(edit pass, at => lenses.vapor(now, readings, at))
   } else {
     cover_rooms(edit pass, at => lenses.warmth(now, readings, at))

@@ -109,7 +109,7 @@ fn publish(edit game: Game) {
     toasts.show(news.text, kind: if news.is_warning { :warning } else { :info }, duration: 9s)
   }
 
-  @note = probe.note_for(game.house, game.leading_hand())
+  @note = probe.note_for(game.house, game.leading_hand(), game.mapped_hour(@choices))
   @cursor = probe.note_for(game.house, game.hand)?.cursor else :plain
   @marker = square_of_marker(game)
   @outcome = game.outcome()

@@ -38,13 +38,14 @@ pub view Toolbox() {
 view Lenses() {
   live lens = session.choices.lens
 
-  <div class="segmented" role="group" aria-label="Lens">
+  <div class="segmented lenses" role="group" aria-label="Lens">
     for choice in Lens.all {
       <button aria-pressed={@lens == choice} on.click={session.choose_lens(choice)}>
         match choice {
           :house => <Icon name={icons.house}/>
           :vapor => <Icon name={icons.cloud_fog}/>
           :warmth => <Icon name={icons.thermometer}/>
+          :change => <Icon name={icons.diff}/>
         }
         {choice.title}
       </button>
@@ -59,6 +60,10 @@ view Lenses() {
     </p>
     :vapor => <Key lens={@lens} unit=" g/m³" caption="Vapor in the air"/>
     :warmth => <Key lens={@lens} unit="°C" caption="Walls, hatched where wet"/>
+    :change => <div class="key hint">
+      <div class="bar scale-change"></div>
+      <div class="line"><span>"−100 better"</span><b>"Same mildew"</b><span>"+100 worse"</span></div>
+    </div>
   }
 }
 

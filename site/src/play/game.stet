@@ -143,6 +143,11 @@ pub fn Game.compare(self, minute: Size?) -> Comparison? {
   )
 }
 
+// The hour that the Change lens maps, if that's the lens.
+pub fn Game.mapped_hour(self, choices: Choices) -> Comparison? {
+  if choices.lens == :change { @compare(none) } else { none }
+}
+
 // This winter's verdict and the chosen yardstick's, and the hour at which both were given.
 pub data Outcome { ours: Verdict, theirs: Verdict, last_hour: Comparison }
 

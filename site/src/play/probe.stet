@@ -9,14 +9,16 @@ import ../rules/grid { Cell }
 import ../rules/mildew { spell_needed }
 import ../rules/moisture { keeps_dew_rule, sodden }
 import ../rules/saturation { Tenths }
+import ./comparison { Comparison }
 import ./hand { Hand, Target }
 
 pub type Cursor = plain | pointer | grab | crosshair
 
 pub data Note { title: Text, lines: List<Text>, cursor: Cursor }
 
-pub fn note_for(house: House, hand: Hand) -> Note? {
-  if hand.target(house.fittings) is some(target) { return describe_target(house, target, hand.at) }
+// `mapped` is the hour that the Change lens shows.
+pub fn note_for(house: House, hand: Hand, mapped: Comparison? = none) -> Note? {
+  if hand.target(house.fittings) is some(target) { return describe_target(house, target, hand.at, mapped) }
   at = try hand.at
   if hand.tool == :hand
       and house.residents.first_where(resident => is_over(resident, at)) is some(resident) {
@@ -27,7 +29,7 @@ pub fn note_for(house: House, hand: Hand) -> Note? {
   room = try plan.room_at(cell)
   Note {
     title: room.title,
-    lines: describe_wall(house, cell),
+    lines: describe_wall(house, cell) + describe_change(mapped, cell),
     cursor: if hand.tool == :hand { :plain } else { :crosshair },
   }
 }
@@ -63,17 +65,17 @@ fn describe_resident(resident: Resident) -> Note {
   Note { title: resident.person.title, lines, cursor: :plain }
 }
 
-fn describe_target(house: House, target: Target, at: Vec2?) -> Note {
+fn describe_target(house: House, target: Target, at: Vec2?, mapped: Comparison?) -> Note {
   match target {
     :opening(i) => describe_opening(plan.openings[i], house.fittings.open[i])
     :stove(i) => describe_stove(house.fittings.stoves[i])
-    :wardrobe(i) => describe_wardrobe(house, house.fittings.wardrobes[i], at)
+    :wardrobe(i) => describe_wardrobe(house, house.fittings.wardrobes[i], at, mapped)
   }
 }
 
 // The hand can be off a wardrobe that it's carrying, so this reads the nearest wall that's behind
 // it.
-fn describe_wardrobe(house: House, area: Area, at: Vec2?) -> Note {
+fn describe_wardrobe(house: House, area: Area, at: Vec2?, mapped: Comparison?) -> Note {
   spot = at else area.center()
   cell = grid.cell_at(
     spot.x.to_int_clamped(area.left, area.right - 1),
@@ -84,7 +86,7 @@ fn describe_wardrobe(house: House, area: Area, at: Vec2?) -> Note {
     "It keeps the warmth off the wall, but not the vapor.",
     "Drag it to any room.",
   ]
-  Note { title: "Wardrobe", lines: about + describe_wall(house, cell), cursor: :grab }
+  Note { title: "Wardrobe", lines: about + describe_wall(house, cell) + describe_change(mapped, cell), cursor: :grab }
 }
 
 fn describe_opening(opening: Opening, is_open: Bool) -> Note {
@@ -128,6 +130,11 @@ fn describe_wall(house: House, cell: Cell) -> List<Text> {
   percent = house.mildew[cell].percent()
   if percent > 0 { lines.push("Mildew {percent}%") }
   lines
+}
+
+fn describe_change(mapped: Comparison?, cell: Cell) -> List<Text> {
+  hour = mapped else return []
+  ["Mildew at {hour.name()}: {hour.against(hour.square(cell), "%")}"]
 }
 
 table Damp | title: Str {
