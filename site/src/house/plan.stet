@@ -125,6 +125,18 @@ pub const openings: List<Opening> = [
   vent(:toe, 65, 50, vec2(0.8, -0.6)),
 ]
 
+// The other room that it joins. A vent has none.
+pub fn Opening.far_side(self) -> Room? {
+  across = match @kind {
+    :door => vec2(1, 0)
+    :trapdoor | :grate => vec2(0, 1)
+    :vent => return none
+  }
+
+  one_side = room_under(@area.center() + across)
+  if one_side == @room { room_under(@area.center() - across) } else { one_side }
+}
+
 // The position in `openings` of one of a room's own.
 pub fn find_opening(room: Room, kind: Kind) -> Size? {
   openings.find_where(opening => opening.room == room and opening.kind == kind)

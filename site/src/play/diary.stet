@@ -6,6 +6,7 @@ import ../house/residents
 import ../house/weather
 import ../rules/grid
 import ../rules/mildew { fully_grown }
+import ./alterations { alterations }
 import ./comparison { Comparison }
 
 // A room's Dew figure. It's rounded up, so that only a dry room shows as 0.
@@ -61,7 +62,16 @@ pub fn trend_from(earlier: Int, now: Int) -> Trend {
   if now > earlier + margin { :wetter } else if now < earlier - margin { :drier } else { :steady }
 }
 
-pub data Diary { entries: List<Entry> = [], said: List<Text> = [] }
+// One way in which a room was different at `minute` from an hour before.
+pub data Mark { minute: Size, room: Room, text: Text }
+
+// `fittings` are as they were at the latest entry.
+pub data Diary {
+  entries: List<Entry> = [],
+  marks: List<Mark> = [],
+  fittings: Fittings? = none,
+  said: List<Text> = [],
+}
 
 // Compares the latest hour with the same hour yesterday, since every room has a daily rhythm.
 pub fn Diary.change(self, room: Room) -> Change? {
@@ -104,6 +114,7 @@ pub data News { text: Text, is_warning: Bool }
 // can turn at once, so their trends are told one an hour, for as long as they hold.
 pub fn Diary.record(edit self, hour: Comparison, fittings: Fittings) -> List<News> {
   @entries.push(hour.ours)
+  @mark(hour.minute(), fittings)
   warnings = remarks_on(hour.ours).filter(text => not @said.has(text))
   var news = warnings.map(text => News { text, is_warning: true })
   if remarks_on_trends(hour, fittings).first_where(text => not @said.has(text)) is some(text) {
@@ -112,6 +123,13 @@ pub fn Diary.record(edit self, hour: Comparison, fittings: Fittings) -> List<New
 
   @said.append(news.map(item => item.text))
   news
+}
+
+fn Diary.mark(edit self, minute: Size, fittings: Fittings) {
+  before = replace(edit @fittings, fittings) else return
+  for room in Room.all {
+    for text in alterations(room, before, fittings) { @marks.push(Mark { minute, room, text }) }
+  }
 }
 
 fn remarks_on(entry: Entry) -> List<Text> {

@@ -1,0 +1,60 @@
+// Says how the player has left a room different. It goes by the fittings alone, so a door that
+// opens for a resident doesn't count.
+import ../house/fittings { Fittings }
+import ../house/plan { Opening, Room }
+
+// Returns a sentence for each difference.
+pub fn alterations(room: Room, before: Fittings, now: Fittings) -> List<Text> {
+  of_stove(room, before, now)
+    + of_openings(room, before, now)
+    + of_quilts(room, before, now)
+    + of_wardrobes(room, before, now)
+}
+
+fn of_stove(room: Room, before: Fittings, now: Fittings) -> List<Text> {
+  stove = now.find_stove(room) else return []
+  (was, setting) = (before.stoves[stove].setting, now.stoves[stove].setting)
+  if setting == was { [] } else { ["The stove was turned from {was.name} to {setting.name}."] }
+}
+
+fn of_openings(room: Room, before: Fittings, now: Fittings) -> List<Text> {
+  var said = List<Text>()
+  for i, opening in plan.openings {
+    if now.open[i] != before.open[i] and (opening.room == room or opening.far_side() == room) {
+      said.push("The {name_of(opening)} was {if now.open[i] { "opened" } else { "shut" }}.")
+    }
+  }
+
+  said
+}
+
+fn name_of(opening: Opening) -> Text {
+  far_side = opening.far_side() else return opening.kind.name
+  "{opening.kind.name} between the {opening.room.phrase()} and the {far_side.phrase()}"
+}
+
+fn of_quilts(room: Room, before: Fittings, now: Fittings) -> List<Text> {
+  hung = room.cells().count(cell => now.quilts.hung[cell] and not before.quilts.hung[cell])
+  taken_down = room.cells().count(cell => before.quilts.hung[cell] and not now.quilts.hung[cell])
+  squares_that_were(hung, "hung") + squares_that_were(taken_down, "taken down")
+}
+
+fn squares_that_were(count: Int, done: Str) -> List<Text> {
+  if count == 0 { return [] }
+  ["{count.with_noun("square of quilt was", "squares of quilt were")} {done}."]
+}
+
+fn of_wardrobes(room: Room, before: Fittings, now: Fittings) -> List<Text> {
+  var said = List<Text>()
+  for i, place in now.wardrobes {
+    if place == before.wardrobes[i] { continue }
+    match (before.wardrobes[i].overlaps(room.area), place.overlaps(room.area)) {
+      (true, true) => said.push("A wardrobe was moved.")
+      (true, false) => said.push("A wardrobe was taken out.")
+      (false, true) => said.push("A wardrobe was brought in.")
+      (false, false) => {}
+    }
+  }
+
+  said
+}
