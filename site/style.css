@@ -98,7 +98,8 @@ main { height: 100dvh; display: grid; grid-template: 100% / 1fr var(--panel-widt
 
 .panel .rooms { --row-background: var(--paper); border: 0; border-radius: 0; background: none; font-size: 0.82rem; }
 .panel .rooms :is(th, td) { height: 1.7rem; padding: 0 0.25rem; white-space: nowrap; background: var(--paper); border-color: var(--rule); }
-.room { display: block; cursor: default; }
+.room { display: block; width: 100%; text-align: start; cursor: pointer; text-decoration: underline dotted #a09580; text-underline-offset: 0.2em; }
+.room:hover, .room[aria-current="true"] { color: #9a4a26; text-decoration: underline solid; }
 .trend svg { width: 0.8rem; height: 0.8rem; stroke-width: 3; }
 .trend.wetter { color: #b5381a; }
 .trend.drier { color: #2c7a58; }
@@ -117,6 +118,30 @@ main { height: 100dvh; display: grid; grid-template: 100% / 1fr var(--panel-widt
 .switch.stove-high { color: #c23a14; }
 .switch.stove-high svg { fill: #ffae3d; }
 .switch[aria-pressed="true"] { color: white; background: #3f8a76; }
+
+/* A room's chart. */
+.panel .chart { gap: 0.1rem; align-content: start; font-size: 0.82rem; scroll-margin-block: 0.5rem; }
+.chart h2 { flex: 1; }
+.chart small { color: var(--muted-foreground); white-space: nowrap; }
+.ours { --ink: #d0703a; }
+.theirs { --ink: #241812; }
+.legend::before { content: ""; display: inline-block; width: 1.1rem; margin-right: 0.25rem; vertical-align: middle; border-top: 3px solid var(--ink); }
+.legend.theirs::before { border-top: 2px dashed var(--ink); }
+.plots { position: relative; margin-inline: 0.3rem; border-radius: 2px; }
+.reading { margin: 0.15rem 0; white-space: nowrap; }
+.plot { position: relative; background: #fffaf0; border-bottom: 1px solid #a09580; }
+.plot small { position: absolute; top: 0; left: 0.2rem; font-size: 0.68rem; }
+.plot svg { display: block; width: 100%; height: 3.6rem; overflow: visible; }
+.plot svg * { fill: none; stroke: var(--ink); stroke-linejoin: round; vector-effect: non-scaling-stroke; }
+.plot .midnight { --ink: var(--rule); }
+.plot .ours { stroke-width: 2.5; }
+.plot .theirs { stroke-width: 1.25; stroke-dasharray: 4 3; }
+.marks { position: relative; height: 22px; }
+.mark { position: absolute; top: 50%; width: 0.5rem; height: 0.5rem; translate: -50% -50%; rotate: 45deg; background: #3f8a76; }
+.mark.picked { background: #17483b; scale: 1.4; }
+.axis { margin-top: -0.2rem; }
+.changes { min-height: 2.6em; margin: 0; padding: 0; list-style: none; line-height: 1.3; color: #17483b; }
+.changes li { margin: 0; }
 
 .spring { background: var(--paper); }
 .spring h2 { margin: 0 0 1rem; font: bold 1.8rem var(--font-heading); color: #5a2c16; }
@@ -146,4 +171,20 @@ main { height: 100dvh; display: grid; grid-template: 100% / 1fr var(--panel-widt
   .panel { display: contents; }
   .panel > * { grid-column: 1 / -1; margin-bottom: 0.6rem; }
   .panel .today { grid-area: 2 / 1; align-self: start; border-top: 0; }
+}
+
+/* A chart goes beside the table if there's room. */
+@media (min-width: 48rem) and (max-width: 64rem) {
+  .panel:has(.chart) .rooms { grid-column: 1; }
+  .panel .chart { grid-column: 2; }
+}
+
+/* The news keeps off an open chart, and a panel that has scrolled to one keeps the clock in view. */
+main:has(.chart) .toasts { --toasts-inset: 0.75rem 0.75rem auto auto; }
+@media (width > 64rem) {
+  main:has(.chart) .toasts { --toasts-inset: 0.75rem auto auto 0.75rem; }
+}
+@media (width > 64rem) and (min-height: 32rem) {
+  .panel:has(.chart) { scroll-padding-top: 9rem; }
+  .panel:has(.chart) .today { position: sticky; top: -0.8rem; z-index: 3; padding-bottom: 0.3rem; margin-bottom: -0.3rem; background: var(--paper); }
 }

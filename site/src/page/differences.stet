@@ -33,7 +33,7 @@ pub view Difference(id: HtmlName, hour: Comparison, figures: Figures, measure: M
   if figures.difference() == 0 { return }
 
   <span class="difference" class.better={figures.difference() * measure.better > 0}>
-    <Tipped id={id} tip="At {hour.name()}: {hour.against(figures, measure.unit)}">
+    <Tipped id={id} tip="At {hour.name()}: {figures.against(hour.yardstick, measure.unit)}">
       "{signed(figures.difference())}{measure.difference_unit}"
     </Tipped>
   </span>

@@ -4,6 +4,7 @@ import extra/data_table
 import ../house/weather
 import ../play/survey { RoomSurvey, Survey }
 import ../rules/stores { winter_coal_grams }
+import ./chart { Chart, show_chart }
 import ./differences { Difference, YardstickChoice }
 import ./session
 import ./toolbox { Speeds }
@@ -31,6 +32,7 @@ pub view Panel() {
         />
       </section>
       <Rooms rooms={survey.rooms}/>
+      if session.history is some(history) { <Chart key={history.room} history={history}/> }
     }
   </aside>
 }
@@ -135,13 +137,16 @@ view Rooms(rooms: List<RoomSurvey>) {
 }
 
 view RoomName(row: RoomSurvey) {
-  <span
-    class="room"
+  <button
+    id="room-{row.room.name}"
+    class="plain room"
+    aria-current={session.choices.charted == row.room}
+    on.click={show_chart(row.room)}
     on.pointerenter={session.pick_out(row.room)}
     on.pointerleave={session.pick_out(none)}
   >
     {row.title}
-  </span>
+  </button>
 }
 
 view Dew(row: RoomSurvey) {

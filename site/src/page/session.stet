@@ -12,6 +12,7 @@ import ../house/plan { Room }
 import ../play/comparison { Comparison, Yardstick }
 import ../play/game { Choices, Game, Input, Outcome, Speed }
 import ../play/hand { Tool }
+import ../play/history { History }
 import ../play/probe { Cursor, Note }
 import ../play/survey { Survey }
 
@@ -29,6 +30,7 @@ pub var choices = Choices {}
 pub var survey: Survey? = none
 pub var yardsticks: List<Yardstick> = []
 pub var comparison: Comparison? = none
+pub var history: History? = none
 pub var note: Note? = none
 pub var cursor = Cursor.plain
 pub var marker: Square? = none
@@ -43,6 +45,8 @@ pub fn choose_tool(tool: Tool) { @choices.tool = tool }
 pub fn choose_lens(lens: Lens) { @choices.lens = lens }
 pub fn pick_out(room: Room?) { @choices.picked_out = room }
 pub fn choose_speed(speed: Speed) { @choices.speed = speed }
+pub fn open_chart(room: Room) { @choices.charted = room }
+pub fn close_chart() { @choices.charted = none }
 
 pub fn begin_next_winter() {
   choose_speed(:usual)
@@ -80,7 +84,7 @@ task find_gpu {
 // Nothing lasts on the GPU from one frame to the next, so the game outlives losing it.
 task play {
   var game = Game()
-  var last_frame = await Window.next_frame(), next_survey = 0.0
+  var last_frame = await Window.next_frame(), next_survey = 0.0, surveyed = Choices {}
   loop {
     now = await Window.next_frame()
     canvas = @screen else continue
@@ -90,9 +94,10 @@ task play {
     last_frame = now
 
     if now >= next_survey
+        or @choices != surveyed
         or done.any(input => input is not :move(_) | :gesture(_) | :step_marker(_)) {
-      (@survey, next_survey) = (Survey(game.house, game.diary), now + survey_milliseconds)
-      (@yardsticks, @comparison) = (game.yardsticks.offered(), game.compare(none))
+      publish_figures(game)
+      (next_survey, surveyed) = (now + survey_milliseconds, @choices)
     }
 
     publish(edit game)
@@ -101,6 +106,12 @@ task play {
       scene.draw(canvas, game, @choices)
     }
   }
+}
+
+fn publish_figures(game: Game) {
+  @survey = Survey(game.house, game.diary)
+  (@yardsticks, @comparison) = (game.yardsticks.offered(), game.compare(none))
+  @history = @choices.charted.map(room => History(room, game.diary, game.yardsticks))
 }
 
 fn publish(edit game: Game) {

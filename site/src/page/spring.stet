@@ -70,12 +70,12 @@ view Extremes(hour: Comparison) {
   <ul class="extremes">
     if best is some(room) {
       <li class="better">
-        "Mildew is down most in the {room.phrase()}: {hour.against(hour.mildew(room), "%")}."
+        "Mildew is down most in the {room.phrase()}: {hour.mildew(room).against(hour.yardstick, "%")}."
       </li>
     }
     if worst is some(room) {
       <li class="worse">
-        "Mildew is up most in the {room.phrase()}: {hour.against(hour.mildew(room), "%")}."
+        "Mildew is up most in the {room.phrase()}: {hour.mildew(room).against(hour.yardstick, "%")}."
       </li>
     }
     if best is none and worst is none { <li>"No room's mildew differs."</li> }

@@ -15,6 +15,11 @@ pub data Figures { ours: Int, theirs: Int }
 
 pub fn Figures.difference(self) -> Int { @ours - @theirs }
 
+// As in "36%, against 47% last winter".
+pub fn Figures.against(self, yardstick: Yardstick, unit: Str) -> Text {
+  "{@ours.with_commas()}{unit}, against {@theirs.with_commas()}{unit} {yardstick.phrase}"
+}
+
 pub data Comparison { yardstick: Yardstick, ours: Entry, theirs: Entry }
   where ours.minute == theirs.minute
 
@@ -65,9 +70,3 @@ expect [14, 24, 239, 240, 249].map(hour => hour_name(hour * 60)) == [
   "00:00 on the last morning",
   "09:00 in spring",
 ]
-
-// As in "36%, against 47% last winter".
-pub fn Comparison.against(self, figures: Figures, unit: Str) -> Text {
-  (ours, theirs) = (figures.ours.with_commas(), figures.theirs.with_commas())
-  "{ours}{unit}, against {theirs}{unit} {@yardstick.phrase}"
-}

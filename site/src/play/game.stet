@@ -26,12 +26,13 @@ pub table Speed | title: Str | minutes_per_second: F64 {
 }
 
 // What the player has chosen in the toolbox. `picked_out` is the room whose row is under the
-// pointer.
+// pointer, and `charted` is the one whose chart is open.
 pub data Choices {
   tool: Tool = :hand,
   speed: Speed = :usual,
   lens: Lens = :house,
   picked_out: Room? = none,
+  charted: Room? = none,
 }
 
 // Something that the player did. Places are in the canvas's pixels. A drag is a gesture by one

@@ -134,7 +134,7 @@ fn describe_wall(house: House, cell: Cell) -> List<Text> {
 
 fn describe_change(mapped: Comparison?, cell: Cell) -> List<Text> {
   hour = mapped else return []
-  ["Mildew at {hour.name()}: {hour.against(hour.square(cell), "%")}"]
+  ["Mildew at {hour.name()}: {hour.square(cell).against(hour.yardstick, "%")}"]
 }
 
 table Damp | title: Str {
