@@ -98,7 +98,10 @@ main { height: 100dvh; display: grid; grid-template: 100% / 1fr var(--panel-widt
 
 .panel .rooms { --row-background: var(--paper); border: 0; border-radius: 0; background: none; font-size: 0.82rem; }
 .panel .rooms :is(th, td) { height: 1.7rem; padding: 0 0.25rem; white-space: nowrap; background: var(--paper); border-color: var(--rule); }
-.room { display: block; width: 100%; text-align: start; cursor: pointer; text-decoration: underline dotted #a09580; text-underline-offset: 0.2em; }
+.room {
+  display: block; width: 100%; text-align: start; white-space: nowrap; cursor: pointer;
+  text-decoration: underline dotted #a09580; text-underline-offset: 0.2em;
+}
 .room:hover, .room[aria-current="true"] { color: #9a4a26; text-decoration: underline solid; }
 .trend svg { width: 0.8rem; height: 0.8rem; stroke-width: 3; }
 .trend.wetter { color: #b5381a; }
@@ -110,7 +113,9 @@ main { height: 100dvh; display: grid; grid-template: 100% / 1fr var(--panel-widt
 .difference b { padding: 0.3rem; margin: -0.3rem; }
 .difference.better { color: var(--better); }
 .tip { width: max-content; pointer-events: none; white-space: normal; text-align: start; }
-.yardstick { margin-top: 0.15rem; font-size: 0.8rem; color: var(--muted-foreground); }
+.yardstick { margin-top: 0.15rem; font-size: 0.8rem; line-height: 1.1; color: var(--muted-foreground); }
+.yardstick b { color: #17483b; }
+.yardstick .segmented { flex: none; }
 .yardstick button { white-space: nowrap; }
 .switch { display: inline-grid; place-items: center; width: 1.5rem; height: 1.5rem; vertical-align: middle; border-radius: 0.3rem; color: #a09580; }
 .switch:hover { background: var(--rule); }
@@ -121,24 +126,26 @@ main { height: 100dvh; display: grid; grid-template: 100% / 1fr var(--panel-widt
 
 /* A room's chart. */
 .panel .chart { gap: 0.1rem; align-content: start; font-size: 0.82rem; scroll-margin-block: 0.5rem; }
-.chart h2 { flex: 1; }
+.chart h2, .chart .hour { flex: 1; }
 .chart small { color: var(--muted-foreground); white-space: nowrap; }
-.ours { --ink: #d0703a; }
+.ours { --ink: #9670cc; }
 .theirs { --ink: #241812; }
 .legend::before { content: ""; display: inline-block; width: 1.1rem; margin-right: 0.25rem; vertical-align: middle; border-top: 3px solid var(--ink); }
 .legend.theirs::before { border-top: 2px dashed var(--ink); }
-.plots { position: relative; margin-inline: 0.3rem; border-radius: 2px; }
+.plots { position: relative; margin-inline: 0.3rem; border-radius: 2px; cursor: crosshair; touch-action: pan-y; user-select: none; }
 .reading { margin: 0.15rem 0; white-space: nowrap; }
 .plot { position: relative; background: #fffaf0; border-bottom: 1px solid #a09580; }
 .plot small { position: absolute; top: 0; left: 0.2rem; font-size: 0.68rem; }
 .plot svg { display: block; width: 100%; height: 3.6rem; overflow: visible; }
 .plot svg * { fill: none; stroke: var(--ink); stroke-linejoin: round; vector-effect: non-scaling-stroke; }
 .plot .midnight { --ink: var(--rule); }
+.plot .picked { --ink: #3f8a76; stroke-width: 1.5; }
 .plot .ours { stroke-width: 2.5; }
 .plot .theirs { stroke-width: 1.25; stroke-dasharray: 4 3; }
-.marks { position: relative; height: 22px; }
+.marks { position: relative; }
 .mark { position: absolute; top: 50%; width: 0.5rem; height: 0.5rem; translate: -50% -50%; rotate: 45deg; background: #3f8a76; }
 .mark.picked { background: #17483b; scale: 1.4; }
+.chart button[aria-pressed="true"] { color: white; background: #2f7562; }
 .axis { margin-top: -0.2rem; }
 .changes { min-height: 2.6em; margin: 0; padding: 0; list-style: none; line-height: 1.3; color: #17483b; }
 .changes li { margin: 0; }
@@ -182,7 +189,7 @@ main { height: 100dvh; display: grid; grid-template: 100% / 1fr var(--panel-widt
 /* The news keeps off an open chart, and a panel that has scrolled to one keeps the clock in view. */
 main:has(.chart) .toasts { --toasts-inset: 0.75rem 0.75rem auto auto; }
 @media (width > 64rem) {
-  main:has(.chart) .toasts { --toasts-inset: 0.75rem auto auto 0.75rem; }
+  main:has(.chart) .toasts { --toasts-inset: min(26rem, 55dvh) calc(var(--panel-width) + 0.75rem) auto auto; width: 18.5rem; }
 }
 @media (width > 64rem) and (min-height: 32rem) {
   .panel:has(.chart) { scroll-padding-top: 9rem; }

@@ -1,9 +1,10 @@
 // A room's chart of Dew and Mildew, in this winter and the yardstick.
 import icons { Icon }
+import widgets/shortcuts
 import ../house/plan { Room }
 import ../house/weather
-import ../play/comparison { Figures, hour_name }
-import ../play/history { History }
+import ../play/comparison { Figures, Yardstick, hour_name }
+import ../play/history { History, Point }
 import ./session
 
 // A chart that has just been opened isn't there until the next frame, and then brings itself up.
@@ -17,6 +18,32 @@ fn bring_up() {
   Window.focus("plots")
 }
 
+// The row of marks is along the bottom of the plots, and is this many pixels high.
+const marks_height = 22.0
+
+fn hour_under(history: History, event: PointerEvent) -> Size {
+  reach = if event.y >= event.height - marks_height { marks_height / 2.0 } else { 0.0 }
+  history.hour_near(event.x / event.width, reach / event.width)
+}
+
+fn move_pick(history: History, hours: Int) {
+  session.keep_hour(history.hour_after(session.choices.picked_hour, hours))
+}
+
+fn press_key(history: History, event: KeyEvent) {
+  match shortcuts.keys_of(event) else "" {
+    "left" | "down" => move_pick(history, -1)
+    "right" | "up" => move_pick(history, 1)
+    "shift+left" | "shift+down" => move_pick(history, -24)
+    "shift+right" | "shift+up" => move_pick(history, 24)
+    "home" => move_pick(history, -history.points.size)
+    "end" => session.keep_hour(none)
+    else => return
+  }
+
+  event.prevent_default()
+}
+
 pub view Chart(history: History) {
   fn close() {
     session.close_chart()
@@ -24,7 +51,7 @@ pub view Chart(history: History) {
   }
 
   points = history.points
-  shown = points.size - 1
+  shown = history.index_of(session.choices.picked_hour)
   point = points.get(shown) else return
 
   <section
@@ -42,7 +69,21 @@ pub view Chart(history: History) {
         <Icon name={icons.x}/>
       </button>
     </div>
-    <div id="plots" class="plots" tabindex="0">
+    <div
+      id="plots"
+      class="plots"
+      role="slider"
+      tabindex="0"
+      aria-label="Hour"
+      aria-valuemin="0"
+      aria-valuemax="{points.size - 1}"
+      aria-valuenow="{shown}"
+      aria-valuetext={describe(point, history.yardstick)}
+      on.keydown={press_key(history, event)}
+      on.pointermove={session.point_at_hour(hour_under(history, event))}
+      on.pointerup={if event.button == 0 { session.keep_hour(hour_under(history, event)) }}
+      on.pointerleave={session.point_at_hour(none)}
+    >
       <Plot
         history={history}
         title="Dew"
@@ -57,7 +98,7 @@ pub view Chart(history: History) {
         figures={points.map(at => at.mildew)}
         shown={shown}
       />
-      <div class="marks">
+      <div class="marks" style.height="{marks_height}px">
         for i, at in points {
           if not at.changes.is_empty() {
             <i
@@ -73,11 +114,32 @@ pub view Chart(history: History) {
       <small>{hour_name(points[0].minute)}</small>
       <small>{hour_name(points[points.size - 1].minute)}</small>
     </div>
-    <b class="hour">{hour_name(point.minute)}</b>
+    <div class="line">
+      <b class="hour">{hour_name(point.minute)}</b>
+      <button class="icon small" aria-label="An hour earlier" on.click={move_pick(history, -1)}>
+        <Icon name={icons.chevron_left}/>
+      </button>
+      <button class="icon small" aria-label="An hour later" on.click={move_pick(history, 1)}>
+        <Icon name={icons.chevron_right}/>
+      </button>
+      <button
+        class="small"
+        aria-pressed={session.choices.picked_hour is none}
+        on.click={session.keep_hour(none)}
+      >
+        "Latest"
+      </button>
+    </div>
     <ul class="changes">
       for i, change in point.changes key i { <li>{change}</li> }
     </ul>
   </section>
+}
+
+// What a screen reader says of an hour.
+fn describe(point: Point, yardstick: Yardstick) -> Text {
+  (dew, mildew) = (point.dew.against(yardstick, " ml"), point.mildew.against(yardstick, "%"))
+  "{hour_name(point.minute)}. Dew {dew}. Mildew {mildew}. {point.changes.join(" ")}"
 }
 
 // The drawing has a unit across for each hour, and a unit up for each of the figures'.
@@ -95,6 +157,7 @@ view Plot(history: History, title: Str, unit: Str, figures: List<Figures>, shown
       for i, point in history.points {
         if point.minute % weather.day_minutes == 0 { <path class="midnight" d="M{i} 0V{-top}"/> }
       }
+      <path class="picked" d="M{shown} 0V{-top}"/>
       <polyline class="ours" points={line_through(figures.map(pair => pair.ours))}/>
       <polyline class="theirs" points={line_through(figures.map(pair => pair.theirs))}/>
     </svg>

@@ -1,6 +1,9 @@
-import test_tabs { BrowserTab, css, wait }
+import test_tabs { BrowserTab, becomes_true, css, role, wait }
 import ../house/plan { Room }
-import ./steps { canvas, hurry_to, open_page, open_page_and, open_washhouse_grate }
+import ./steps {
+  canvas, choose_by_keys, hurry_to, move_marker_to, open_page, open_page_and, open_washhouse_grate,
+  tap_at,
+}
 
 with test_tabs
 
@@ -72,4 +75,121 @@ test "a chart comes into view, and covers neither the house nor the table" {
     wait(250ms)
     expect tab.count(css(".chart")) == 0
   }
+}
+
+const plots = css(".plots")
+
+fn picked(tab: BrowserTab) -> List<Text> {
+  wait(250ms)
+  tab.texts(css(".hour, .reading, .changes li"))
+}
+
+// How far across the plots an hour is, in pixels, once spring has come.
+fn across(tab: BrowserTab, day: Int, hour: Int) -> F64 {
+  tab.bounding_box(plots).width * F64((day - 1) * 24 + hour - 14) / 235.0
+}
+
+const welts_at_noon: List<Text> = [
+  "Dew 338 ml, against 203 ml if left alone",
+  "Mildew 23%, against 16% if left alone",
+  "12:00 on day 5",
+]
+
+test "an hour is picked by mouse, finger or keys, and the panel and the lens go by it" {
+  set_time_limit(8m)
+  tab = open_page_and(open_washhouse_grate)
+  open_chart(tab, "Welts' room")
+  wait(1250ms)
+  hurry_to(tab, "Day 5 of 10, 12:00")
+  expect picked(tab) == welts_at_noon
+  tab.press_in(plots, "right")
+  hurry_to(tab, "Spring, 09:00")
+  expect tab.has_text(css("dialog"), "42%, against 24%")
+  tab.click("Look round")
+  expect picked(tab) == welts_at_noon and tab.texts(css(".difference")) == ["+7", "−1", "−11"]
+  expect tab.texts(css(".yardstick b")) == ["At 12:00 on day 5, against"]
+
+  tab.click("Change")
+  tap_at(tab, 14.5, 51.5)
+  wait(250ms)
+  expect tab.has_text(css(".note"), "Mildew at 12:00 on day 5: 0%, against ")
+  tab.click("Latest")
+  expect picked(tab)[2] == "09:00 in spring" and tab.has_text(css(".note"), "against 87%")
+
+  // Pointing lasts until the pointer leaves, and a click outlasts that.
+  for is_clicked in [false, true] {
+    tab.point_at(plots, across(tab, 5, 12), 40.0)
+    expect picked(tab) == welts_at_noon
+    if is_clicked {
+      tab.pointer_down()
+      tab.pointer_up()
+    }
+
+    tab.hover(css(".chart h2"))
+    expect picked(tab)[2] == if is_clicked { "12:00 on day 5" } else { "09:00 in spring" }
+  }
+
+  // A finger needn't be exact on a mark, and has buttons to go an hour at a time.
+  tab.finger_down(plots, across(tab, 1, 22), tab.bounding_box(plots).height - 8.0)
+  tab.finger_up()
+  expect picked(tab)[2..]
+    == ["17:00 on day 1", "The grate between the washhouse and the Welts' room was opened."]
+  tab.finger_down(plots, across(tab, 5, 11), 40.0)
+  tab.finger_up()
+  for button in ["An hour later", "An hour later", "An hour earlier"] { tab.tap(button) }
+  expect picked(tab) == welts_at_noon
+
+  for (key, hour) in [
+    ("shift+left", "12:00 on day 4"),
+    ("up", "13:00 on day 4"),
+    ("home", "14:00 on day 1"),
+    ("left", "14:00 on day 1"),
+    ("end", "09:00 in spring"),
+    ("left", "08:00 on the last morning"),
+  ] {
+    tab.press_in(plots, key)
+    expect picked(tab)[2] == hour
+  }
+
+  tab.click("Another winter")
+  expect picked(tab)[2..] == ["16:00 on day 1"] and tab.count(css(".mark, .yardstick b")) == 0
+  expect tab.texts(css(".legend")) == ["This winter", "Last winter"]
+}
+
+fn open_chart_by_keys(tab: BrowserTab, room: Str) {
+  while not tab.is_focused(css(".room", text: room)) { tab.press("tab") }
+  tab.press("enter")
+  wait(250ms)
+  expect tab.texts(css(".chart h2")) == [room] and tab.is_focused(plots)
+}
+
+test "by keyboard alone, a vent that's opened and shut leaves no mark, and a quilt leaves one" {
+  set_time_limit(4m)
+  tab = open_page()
+  tab.press("tab")
+  for (time, is_open) in [("17:10", "true"), ("17:40", "false")] {
+    expect becomes_true(3s, () => tab.has_text(css(".date"), time))
+    choose_by_keys(tab, "Attic vent")
+    wait(250ms)
+    expect tab.attribute("Attic vent", "aria-pressed") == is_open
+  }
+
+  choose_by_keys(tab, role(:button, "Pause"))
+  choose_by_keys(tab, "Quilt")
+  move_marker_to(tab, 27, 41)
+  tab.press("enter")
+  choose_by_keys(tab, role(:button, "Play"))
+  expect becomes_true(6s, () => tab.has_text(css(".date"), "19:10"))
+
+  open_chart_by_keys(tab, "Attic")
+  expect tab.count(css(".mark")) == 0
+  while not tab.is_focused("Attic vent") { tab.press("shift+tab") }
+  open_chart_by_keys(tab, "Bathroom")
+  expect tab.count(css(".mark")) == 1 and picked(tab)[2..] == ["19:00 on day 1"]
+  tab.press("left")
+  expect picked(tab)[2..] == ["18:00 on day 1", "9 squares of quilt were hung."]
+
+  tab.press("escape")
+  wait(250ms)
+  expect tab.count(css(".chart, .yardstick b")) == 0
 }

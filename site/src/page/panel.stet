@@ -2,6 +2,7 @@
 import icons { Icon }
 import extra/data_table
 import ../house/weather
+import ../play/comparison { hour_name }
 import ../play/survey { RoomSurvey, Survey }
 import ../rules/stores { winter_coal_grams }
 import ./chart { Chart, show_chart }
@@ -65,7 +66,14 @@ view Today(survey: Survey) {
     <div class="bar">
       <i class="fuel" style.width="{survey.coal_kilograms * 100_000 / winter_coal_grams}%"></i>
     </div>
-    <div class="line yardstick"><span>"Compared with"</span><YardstickChoice/></div>
+    <div class="line yardstick">
+      if session.choices.picked_hour is some(minute) {
+        <b>"At {hour_name(minute)}, against"</b>
+      } else {
+        <span>"Compared with"</span>
+      }
+      <YardstickChoice/>
+    </div>
   </section>
 }
 

@@ -157,3 +157,16 @@ test "the house and the clock are in view together, in a window of any usual siz
     expect_house_and_clock_in_view(tab, 390, 800)
   }
 }
+
+test "at 1024 by 640 the tools, every lens with its key, and the yardstick are in view" {
+  tab = open_page()
+  tab.resize(1024, 640)
+  tab.click("Quilt")
+  for lens in ["House", "Vapor", "Warmth", "Change"] {
+    tab.click(lens)
+    expect_house_and_clock_in_view(tab, 1024, 640)
+    for box in tab.bounding_boxes(css(".toolbox .segmented, .toolbox .hint, .yardstick")) {
+      expect box.x + box.width <= 1024.0 and box.y + box.height <= 640.0
+    }
+  }
+}

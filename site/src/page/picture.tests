@@ -1,5 +1,7 @@
 import test_tabs { BrowserTab, css, wait }
-import ./steps { canvas, click_at, marked_square, move_marker_to, open_page, point_at, tap_at }
+import ./steps {
+  canvas, choose_by_keys, click_at, marked_square, move_marker_to, open_page, point_at, tap_at,
+}
 
 with test_tabs
 
@@ -219,18 +221,6 @@ fn press_and_read(tab: BrowserTab, key: Str, selector: Str) -> List<Text> {
   tab.press(key)
   wait(250ms)
   tab.texts(css(selector))
-}
-
-// Goes from the picture to a tool's button by Tab, presses it, and goes back.
-fn choose_by_keys(tab: BrowserTab, tool: Str) {
-  var tabs = 0
-  while not tab.is_focused(tool) {
-    tab.press("tab")
-    tabs += 1
-  }
-
-  tab.press("enter")
-  for _ in 0..tabs { tab.press("shift+tab") }
 }
 
 test "by keyboard alone, a grate is opened, and a quilt is hung and taken down" {

@@ -36,6 +36,7 @@ pub var cursor = Cursor.plain
 pub var marker: Square? = none
 pub var outcome: Outcome? = none
 pub var zoom = 1.0
+var kept_hour: Size? = none
 var screen: HTMLCanvasElement? = none
 var inputs: List<Input> = []
 
@@ -46,10 +47,19 @@ pub fn choose_lens(lens: Lens) { @choices.lens = lens }
 pub fn pick_out(room: Room?) { @choices.picked_out = room }
 pub fn choose_speed(speed: Speed) { @choices.speed = speed }
 pub fn open_chart(room: Room) { @choices.charted = room }
-pub fn close_chart() { @choices.charted = none }
+
+pub fn close_chart() {
+  @choices.charted = none
+  keep_hour(none)
+}
+
+// An hour that's only pointed at gives way to the one that was kept, once the pointer has gone.
+pub fn point_at_hour(minute: Size?) { @choices.picked_hour = if minute is none { @kept_hour } else { minute } }
+pub fn keep_hour(minute: Size?) { (@kept_hour, @choices.picked_hour) = (minute, minute) }
 
 pub fn begin_next_winter() {
   choose_speed(:usual)
+  keep_hour(none)
   send(:next_winter)
 }
 
@@ -110,7 +120,7 @@ task play {
 
 fn publish_figures(game: Game) {
   @survey = Survey(game.house, game.diary)
-  (@yardsticks, @comparison) = (game.yardsticks.offered(), game.compare(none))
+  (@yardsticks, @comparison) = (game.yardsticks.offered(), game.compare(@choices.picked_hour))
   @history = @choices.charted.map(room => History(room, game.diary, game.yardsticks))
 }
 

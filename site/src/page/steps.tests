@@ -82,3 +82,15 @@ pub fn move_marker_to(tab: BrowserTab, column: Int, row: Int) {
 
   expect marked_square(tab) == (column, row)
 }
+
+// Goes from the picture to a button by Tab, presses it, and goes back.
+pub fn choose_by_keys(tab: BrowserTab, button: Str) {
+  var tabs = 0
+  while not tab.is_focused(button) {
+    tab.press("tab")
+    tabs += 1
+  }
+
+  tab.press("enter")
+  for _ in 0..tabs { tab.press("shift+tab") }
+}

@@ -26,13 +26,14 @@ pub table Speed | title: Str | minutes_per_second: F64 {
 }
 
 // What the player has chosen in the toolbox. `picked_out` is the room whose row is under the
-// pointer, and `charted` is the one whose chart is open.
+// pointer, and `charted` is the one whose chart is open. `picked_hour` is in minutes.
 pub data Choices {
   tool: Tool = :hand,
   speed: Speed = :usual,
   lens: Lens = :house,
   picked_out: Room? = none,
   charted: Room? = none,
+  picked_hour: Size? = none,
 }
 
 // Something that the player did. Places are in the canvas's pixels. A drag is a gesture by one
@@ -137,16 +138,16 @@ pub fn Game.advance(edit self, seconds: F64, choices: Choices, inputs: [Input]) 
   @motion.progress = if @verdict is none { F32(@unspent) } else { 1 }
 }
 
-// Sets the two winters side by side at the hour that begins at `minute`, or else at the latest.
+// Sets the two winters side by side at the latest hour, or at the latest that had come by `minute`.
 pub fn Game.compare(self, minute: Size?) -> Comparison? {
   @yardsticks.beside(
-    try @diary.entries.last_where(entry => minute is none or entry.minute == minute)
+    try @diary.entries.last_where(entry => entry.minute <= (minute else entry.minute))
   )
 }
 
 // The hour that the Change lens maps, if that's the lens.
 pub fn Game.mapped_hour(self, choices: Choices) -> Comparison? {
-  if choices.lens == :change { @compare(none) } else { none }
+  if choices.lens == :change { @compare(choices.picked_hour) } else { none }
 }
 
 // This winter's verdict and the chosen yardstick's, and the hour at which both were given.
