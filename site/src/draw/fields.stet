@@ -32,7 +32,10 @@ pub fn render(edit frame: Frame, house: House) -> Fields {
 
 // Each cell's percentage of mildew, less the yardstick's.
 pub fn render_differences(edit frame: Frame, hour: Comparison) -> Texture {
-  upload(edit frame, List.filled_by(cell_count, cell => rgba(F32(hour.square(cell).difference()), 0, 0, 1)))
+  upload(
+    edit frame,
+    List.filled_by(cell_count, cell => rgba(F32(hour.square(cell).difference()), 0, 0, 1)),
+  )
 }
 
 fn wall_texel(house: House, cell: Cell) -> Rgba {

@@ -52,7 +52,8 @@ pub fn warmth(stage: Stage, fields: Fields, at: Vec2) -> Rgba {
 // How the mildew on each square differs from the yardstick's. Even a difference of one is tinted.
 pub fn change(differences: Texture, at: Vec2) -> Rgba {
   difference = square_at(differences, at)
-  strength = smoothstep(0.25, 0.75, difference.abs()) * mix(0.08, 1, difference.abs() / Lens.change.high)
+  strength =
+    smoothstep(0.25, 0.75, difference.abs()) * mix(0.08, 1, difference.abs() / Lens.change.high)
   same_color.mix(if difference < 0 { better_color } else { worse_color }, strength).opaque()
 }
 

@@ -30,7 +30,8 @@ pub fn draw(canvas: HTMLCanvasElement, game: Game, choices: Choices) {
     stage: now,
     light: lighting.render(edit frame, now, house, motion.lamps),
     fields: fields.render(edit frame, house),
-    differences: game.mapped_hour(choices).map(mapped => fields.render_differences(edit frame, mapped)),
+    differences: game.mapped_hour(choices)
+      .map(mapped => fields.render_differences(edit frame, mapped)),
   }
 
   frame.render_to_screen(black, (edit pass) => {
@@ -50,7 +51,10 @@ pub fn draw(canvas: HTMLCanvasElement, game: Game, choices: Choices) {
 
     // Motes are blue and orange too, and would look like differences.
     if lens != :change {
-      scene.draw_indoors(edit pass, motion.motes.sketch(motion.progress, mote_brightness(now, lens)))
+      scene.draw_indoors(
+        edit pass,
+        motion.motes.sketch(motion.progress, mote_brightness(now, lens)),
+      )
     }
 
     scene.draw_indoors(

@@ -54,7 +54,10 @@ pub fn close_chart() {
 }
 
 // An hour that's only pointed at gives way to the one that was kept, once the pointer has gone.
-pub fn point_at_hour(minute: Size?) { @choices.picked_hour = if minute is none { @kept_hour } else { minute } }
+pub fn point_at_hour(minute: Size?) {
+  @choices.picked_hour = if minute is none { @kept_hour } else { minute }
+}
+
 pub fn keep_hour(minute: Size?) { (@kept_hour, @choices.picked_hour) = (minute, minute) }
 
 pub fn begin_next_winter() {

@@ -6,7 +6,9 @@ import ../play/viewport { Viewport }
 pub const canvas = css("canvas")
 
 // The game runs without a GPU too, and much more quickly.
-pub fn open_page() -> BrowserTab { open_page_and(_ => {}) }
+pub fn open_page() -> BrowserTab {
+  open_page_and(_ => {})
+}
 
 // Opens the page, and has `steps` done before its first frame, at exactly 16:50 on day 1.
 pub fn open_page_and(steps: fn(BrowserTab)) -> BrowserTab {

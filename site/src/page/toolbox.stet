@@ -62,7 +62,9 @@ view Lenses() {
     :warmth => <Key lens={@lens} unit="°C" caption="Walls, hatched where wet"/>
     :change => <div class="key hint">
       <div class="bar scale-change"></div>
-      <div class="line"><span>"−100 better"</span><b>"Same mildew"</b><span>"+100 worse"</span></div>
+      <div class="line">
+        <span>"−100 better"</span><b>"Same mildew"</b><span>"+100 worse"</span>
+      </div>
     </div>
   }
 }

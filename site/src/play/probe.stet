@@ -18,7 +18,10 @@ pub data Note { title: Text, lines: List<Text>, cursor: Cursor }
 
 // `mapped` is the hour that the Change lens shows.
 pub fn note_for(house: House, hand: Hand, mapped: Comparison? = none) -> Note? {
-  if hand.target(house.fittings) is some(target) { return describe_target(house, target, hand.at, mapped) }
+  if hand.target(house.fittings) is some(target) {
+    return describe_target(house, target, hand.at, mapped)
+  }
+
   at = try hand.at
   if hand.tool == :hand
       and house.residents.first_where(resident => is_over(resident, at)) is some(resident) {
@@ -86,7 +89,11 @@ fn describe_wardrobe(house: House, area: Area, at: Vec2?, mapped: Comparison?) -
     "It keeps the warmth off the wall, but not the vapor.",
     "Drag it to any room.",
   ]
-  Note { title: "Wardrobe", lines: about + describe_wall(house, cell) + describe_change(mapped, cell), cursor: :grab }
+  Note {
+    title: "Wardrobe",
+    lines: about + describe_wall(house, cell) + describe_change(mapped, cell),
+    cursor: :grab,
+  }
 }
 
 fn describe_opening(opening: Opening, is_open: Bool) -> Note {
