@@ -5,10 +5,37 @@ import ../house/plan { Opening, Room }
 
 // Returns a sentence for each difference.
 pub fn alterations(room: Room, before: Fittings, now: Fittings) -> List<Text> {
+  claim result.is_empty()
+    == (has_same_stove(room, before, now)
+      and has_same_openings(room, before, now)
+      and has_same_quilts(room, before, now)
+      and has_same_wardrobes(room, before, now))
+
   of_stove(room, before, now)
     + of_openings(room, before, now)
     + of_quilts(room, before, now)
     + of_wardrobes(room, before, now)
+}
+
+spec fn has_same_stove(room: Room, before: Fittings, now: Fittings) -> Bool {
+  if now.find_stove(room) is some(i) { now.stoves[i].setting == before.stoves[i].setting }
+}
+
+spec fn has_same_openings(room: Room, before: Fittings, now: Fittings) -> Bool {
+  every i, opening in plan.openings {
+    now.open[i] == before.open[i] or (opening.room != room and opening.far_side() != room)
+  }
+}
+
+spec fn has_same_quilts(room: Room, before: Fittings, now: Fittings) -> Bool {
+  every cell in room.cells() { now.quilts.hung[cell] == before.quilts.hung[cell] }
+}
+
+spec fn has_same_wardrobes(room: Room, before: Fittings, now: Fittings) -> Bool {
+  every i, place in now.wardrobes {
+    place == before.wardrobes[i]
+      or not (place.overlaps(room.area) or before.wardrobes[i].overlaps(room.area))
+  }
 }
 
 fn of_stove(room: Room, before: Fittings, now: Fittings) -> List<Text> {
@@ -18,6 +45,8 @@ fn of_stove(room: Room, before: Fittings, now: Fittings) -> List<Text> {
 }
 
 fn of_openings(room: Room, before: Fittings, now: Fittings) -> List<Text> {
+  claim result.is_empty() == has_same_openings(room, before, now)
+
   var said = List<Text>()
   for i, opening in plan.openings {
     if now.open[i] != before.open[i] and (opening.room == room or opening.far_side() == room) {
@@ -34,6 +63,8 @@ fn name_of(opening: Opening) -> Text {
 }
 
 fn of_quilts(room: Room, before: Fittings, now: Fittings) -> List<Text> {
+  claim result.is_empty() == has_same_quilts(room, before, now)
+
   hung = room.cells().count(cell => now.quilts.hung[cell] and not before.quilts.hung[cell])
   taken_down = room.cells().count(cell => before.quilts.hung[cell] and not now.quilts.hung[cell])
   squares_that_were(hung, "hung") + squares_that_were(taken_down, "taken down")
@@ -45,6 +76,8 @@ fn squares_that_were(count: Int, done: Str) -> List<Text> {
 }
 
 fn of_wardrobes(room: Room, before: Fittings, now: Fittings) -> List<Text> {
+  claim result.is_empty() == has_same_wardrobes(room, before, now)
+
   var said = List<Text>()
   for i, place in now.wardrobes {
     if place == before.wardrobes[i] { continue }

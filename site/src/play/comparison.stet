@@ -33,7 +33,14 @@ pub fn Comparison.dew(self, room: Room) -> Figures {
   Figures { ours: @ours.dew[Int(room)], theirs: @theirs.dew[Int(room)] }
 }
 
-pub fn Comparison.trend(self, room: Room) -> Trend { trend_from(@dew(room).theirs, @dew(room).ours) }
+pub fn Comparison.trend(self, room: Room) -> Trend {
+  // The news never calls a room drier unless it has less water than in the yardstick, or wetter
+  // unless more.
+  claim if result == :drier { @ours.dew[Int(room)] < @theirs.dew[Int(room)] }
+  claim if result == :wetter { @ours.dew[Int(room)] > @theirs.dew[Int(room)] }
+
+  trend_from(@dew(room).theirs, @dew(room).ours)
+}
 
 pub fn Comparison.mildew(self, room: Room) -> Figures {
   Figures { ours: @ours.mildew[Int(room)], theirs: @theirs.mildew[Int(room)] }
@@ -45,14 +52,39 @@ pub fn Comparison.square(self, cell: Cell) -> Figures {
 
 // The room whose mildew is furthest below the yardstick's. A tie goes to the first in the table.
 pub fn Comparison.best_room(self) -> Room? {
+  claim is_furthest(self, result, -1)
+
   best = try Room.all.min_by(room => @mildew(room).difference())
   if @mildew(best).difference() < 0 { best } else { none }
 }
 
 // The same, for the one that's furthest above.
 pub fn Comparison.worst_room(self) -> Room? {
+  claim is_furthest(self, result, 1)
+
   worst = try Room.all.min_by(room => -@mildew(room).difference())
   if @mildew(worst).difference() > 0 { worst } else { none }
+}
+
+// `sign` is 1 for above the yardstick, and -1 for below it.
+spec fn is_furthest(hour: Comparison, named: Room?, sign: Int) -> Bool {
+  every other: Room {
+    gap = (hour.ours.mildew[Int(other)] - hour.theirs.mildew[Int(other)]) * sign
+    if named is some(room) {
+      furthest = (hour.ours.mildew[Int(room)] - hour.theirs.mildew[Int(room)]) * sign
+      furthest > 0 and (gap < furthest or (gap == furthest and Int(room) <= Int(other)))
+    } else {
+      gap <= 0
+    }
+  }
+}
+
+// Two hours with the same record show no difference, make no news and name no room.
+pub proof fn alike_hours_never_differ(hour: Comparison, room: Room, cell: Cell) {
+  require hour.ours == hour.theirs
+  claim hour.coal().difference() == 0 and hour.square(cell).difference() == 0
+  claim hour.dew(room).difference() == 0 and hour.mildew(room).difference() == 0
+  claim hour.trend(room) == :steady and hour.best_room() is none and hour.worst_room() is none
 }
 
 pub fn Comparison.name(self) -> Text { hour_name(@minute()) }

@@ -92,6 +92,12 @@ pub type Game {
     old @verdict is not none or @house.carries_on_from(old @house)
   }
 
+  // Nor does anything alter Last winter, and nothing ever alters an hour of Left alone.
+  claim every method {
+    (old @verdict is not none or @yardsticks.last_winter == old @yardsticks.last_winter)
+      and @yardsticks.left_alone.carries_on_from(old @yardsticks.left_alone)
+  }
+
 pub fn Game.new() -> Game {
   var game = Game {
     house: House(),
@@ -111,6 +117,14 @@ fn Game.get_ahead(edit self) {
 
 // The house starts clean, with a new heap of coal and with the fittings as they were left.
 fn Game.begin_next_winter(edit self) {
+  // The new winter starts on the one that has just finished.
+  claim if old @verdict is not none {
+    @yardsticks.chosen == :last_winter
+      and @yardsticks.last_winter is some(winter)
+      and winter.hours == old @diary.entries
+      and winter.verdict == old @verdict
+  }
+
   verdict = @verdict.take() else return
   @yardsticks.begin_winter_after(Winter { hours: @diary.entries, verdict })
   (@house, @diary, @motion.motes) = (House(@house.fittings), Diary {}, Motes())
@@ -140,6 +154,14 @@ pub fn Game.advance(edit self, seconds: F64, choices: Choices, inputs: [Input]) 
 
 // Sets the two winters side by side at the latest hour, or at the latest that had come by `minute`.
 pub fn Game.compare(self, minute: Size?) -> Comparison? {
+  claim if result is some(hour) {
+    @diary.entries.has(hour.ours)
+      and hour.yardstick == @yardsticks.chosen
+      and @yardsticks.has_recorded(hour)
+  }
+
+  claim if minute is none { result?.ours == @diary.entries.last() }
+
   @yardsticks.beside(
     try @diary.entries.last_where(entry => entry.minute <= (minute else entry.minute))
   )
@@ -176,6 +198,12 @@ fn Game.obey(edit self, input: Input) {
   // Unless it begins a new winter, an input changes nothing in the house but its fittings.
   claim (input is :next_winter and old @verdict is not none)
     or (@house.is_refitting_of(old @house) and @verdict == old @verdict)
+
+  // Nor does it change this winter's record, even in spring.
+  claim (input is :next_winter and old @verdict is not none) or identical(@diary, old @diary)
+
+  // Choosing a yardstick changes nothing in the house at all.
+  claim if input is :choose_yardstick(_) { identical(@house, old @house) }
 
   // Pointing, zooming, pinching and moving an empty-handed marker leave the fittings as they are.
   claim if input.only_looks(old @marker) { identical(@house.fittings, old @house.fittings) }

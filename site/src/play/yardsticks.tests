@@ -1,4 +1,5 @@
 import random
+import ../draw/lenses { Lens }
 import ../house/plan { Room }
 import ../house/stoves
 import ../rules/grid
@@ -78,6 +79,7 @@ test "a third winter starts on the second, whose record a change in spring doesn
   expect latest(game).yardstick == :last_winter
   expect latest(game).mildew(:welts) == Figures { ours: 23, theirs: 9 }
   expect latest(game).coal() == Figures { ours: 872, theirs: 853 }
+  expect game.diary.marks.is_empty()
 }
 
 // Plays a winter at random, with the same moves for the same seed. The stoves and vents are put
@@ -160,4 +162,27 @@ test "with every stove high, the nursery ties with the toe as the worst, and com
     Figures { ours: 20, theirs: 17 },
     Figures { ours: 10, theirs: 7 },
   ]
+}
+
+test "however yardsticks, lenses and charts are chosen, an untouched winter is the one left alone" {
+  set_time_limit(4m)
+  var house = House(), game = Game(), dice = random.new(1)
+  while house.minute < weather.spring_minute { house.step() }
+  for _ in 0..2 {
+    send(edit game, :next_winter)
+    while game.verdict is none {
+      choices = Choices {
+        lens: Lens.all[dice.below(Lens.all.size)],
+        charted: Room.all.get(dice.below(Room.all.size + 1)),
+        picked_hour: game.diary.entries.get(dice.below(240))?.minute,
+      }
+
+      game.advance(1.0, choices, [:choose_yardstick(Yardstick.all[dice.below(2)])])
+      shown = game.compare(choices.picked_hour) else panic("no such hour")
+      expect shown.ours == shown.theirs
+      expect shown.minute() == (choices.picked_hour else (game.house.minute / 60 * 60))
+    }
+
+    expect game.house == house and game.diary.marks.is_empty()
+  }
 }
