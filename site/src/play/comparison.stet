@@ -34,10 +34,12 @@ pub fn Comparison.dew(self, room: Room) -> Figures {
 }
 
 pub fn Comparison.trend(self, room: Room) -> Trend {
-  // The news never calls a room drier unless it has less water than in the yardstick, or wetter
-  // unless more.
-  claim if result == :drier { @ours.dew[Int(room)] < @theirs.dew[Int(room)] }
-  claim if result == :wetter { @ours.dew[Int(room)] > @theirs.dew[Int(room)] }
+  spec now = @ours.dew[Int(room)]
+  spec earlier = @theirs.dew[Int(room)]
+
+  // The margins are the arrows', with the yardstick's figure as the earlier one.
+  claim (result == :wetter) == (now > earlier + 10 and now * 10 > earlier * 11)
+  claim (result == :drier) == (now < earlier - 10 and now * 10 < earlier * 9)
 
   trend_from(@dew(room).theirs, @dew(room).ours)
 }

@@ -51,13 +51,15 @@ pub type Trend = drier | steady | wetter
 // A room's Dew figure at `minute`, and 24 hours earlier.
 pub data Change { minute: Size, today: Int, yesterday: Int }
 
-pub fn Change.trend(self) -> Trend { trend_from(@yesterday, @today) }
+pub fn Change.trend(self) -> Trend {
+  // A trend takes more than 10 ml, and more than a tenth of yesterday's figure.
+  claim (result == :wetter) == (@today > @yesterday + 10 and @today * 10 > @yesterday * 11)
+  claim (result == :drier) == (@today < @yesterday - 10 and @today * 10 < @yesterday * 9)
+
+  trend_from(@yesterday, @today)
+}
 
 pub fn trend_from(earlier: Int, now: Int) -> Trend {
-  // A trend takes more than 10 ml, and more than a tenth of the earlier figure.
-  claim (result == :wetter) == (now > earlier + 10 and now * 10 > earlier * 11)
-  claim (result == :drier) == (now < earlier - 10 and now * 10 < earlier * 9)
-
   margin = max(earlier / 10, 10)
   if now > earlier + margin { :wetter } else if now < earlier - margin { :drier } else { :steady }
 }
