@@ -42,9 +42,10 @@ you pick one, by the figures as the page rounds them.
 - **The Change lens** maps that difference in mildew square by square, behind wardrobes too. Blue is
   better, orange is worse and gray is the same. A wall's or a wardrobe's note adds both percentages.
 - **A room's name** opens its chart of Dew and Mildew in both winters. Point, tap or use the arrow keys
-  to pick an hour. A mark is an hour at which you'd left the room's stove, vent, doors, grates, quilts or
-  wardrobes different from the hour before, and picking it says how. A door, a trapdoor or a grate counts
-  for both its rooms. What you change in spring carries over unmarked.
+  to pick an hour. With Shift they go a day at a time, Home goes to the first hour, and Escape closes it.
+- **A mark** under the chart is an hour at which you'd left the room's stove, vent, doors, grates, quilts
+  or wardrobes different from the hour before, and picking it says how. A door, a trapdoor or a grate
+  counts for both its rooms. What you change in spring carries over unmarked.
 - **The news** says when a room is drier than in the yardstick and one upstairs is wetter.
 - **The verdict** gives the yardstick's figures under its own, and names the rooms whose mildew is
   furthest below and above the yardstick's. A tie goes to the first in the table.
@@ -77,7 +78,17 @@ These are **proved**:
 - **Looking changes nothing.** Pointing, zooming, pinching and moving an empty-handed marker never move a
   wardrobe, hang or take down a quilt, or work a stove, a vent, a door or a grate. Telling them from a
   click or a drag is only tested. The marker carries nothing while it's hidden, or with another tool
-  than the Hand.
+  than the Hand. Choosing a yardstick changes nothing in the house, its coal or its water.
+- **A yardstick's record is kept.** No hour of Left alone is ever changed or struck out. A new winter
+  starts on the hours and the verdict of the one just finished, and nothing alters those before its own
+  spring. No other input changes this winter's record, even in spring. A comparison is of one hour in
+  this winter's record and the same hour in the chosen yardstick's.
+- **Only a difference is called one.** Two hours with the same record show none in the coal, a room or a
+  square. A room counts as drier or wetter than the yardstick just when its Dew figure is past the arrows'
+  margins. The rooms that count as best and worst are those whose mildew is furthest below and above the
+  yardstick's, or the first of any that tie, and there's one just when some room is below or above.
+- **A mark means a change.** Given the fittings at two hours, there's something to say of a room just
+  when its stove's setting, its vent, one of its doors or grates, its quilts or its wardrobes differ.
 - **Running totals never go back.** Each source, On walls and Vented is its own amount, rounded down to a
   tenth of a liter. Both totals are the sum of the sources as shown, and In the air takes up the
   difference, so a total can be up to 0.3 L below the true one rounded down. No source, total or Vented
@@ -107,6 +118,11 @@ The proofs take these on trust, so they're **only tested**:
 - Each room's figures, the percentages of mildew, that every arrow that's due is shown, the coal's
   forecast and the news. That a note reads the wall that's pointed at, however the picture is moved, that
   a tap's note stays, and that the picture follows the marker.
+- That a winter's record has what its panel showed on each hour, that Left alone is a new game's winter,
+  that two winters played alike have the same record, and that a lens or a chart changes nothing in the
+  house. Those rest on the floating-point sums repeating exactly, and are tested over whole winters.
+- Which rooms a door or a grate joins, the hour and the words of a mark, a chart's lines, which hour is
+  picked, and the Change lens's colors.
 - The page. The proofs stop at the game's values, and don't say that the page keeps to one game or
   shows them. The tests read the picture from a GPU that's drawn in software, so the frame rate on a
   real one hasn't been measured.
@@ -136,6 +152,11 @@ a minute that panics.
   panel's own figures, the news and the verdict don't follow it.
 - Pointing picks an hour until the pointer leaves the chart. A click, a tap or a key keeps it, even on
   another room's chart, until Latest or End is pressed, the chart is closed or another winter begins.
+  In the row of marks, the pointer takes a mark that's near. Two buttons move the pick by an hour.
+- A chart opens under the table, or beside it in a window from 768 to 1024 pixels wide. It scrolls into
+  view and takes the focus, and the news moves aside while it's open.
+- The verdict has its own switch of yardstick, since it blocks the panel's.
+- The Change lens leaves out the streaks, whose blue and orange would look like differences.
 - Whichever of the marker and the pointer moved last has the note, and Enter or Space brings it back to
   the marker. The picture follows the marker while that has the note. So the pointer can pan away from it,
   and the next key pans back.
@@ -154,6 +175,8 @@ a minute that panics.
 
 - **A reload begins a new game.** Nothing is saved, so it loses the winter, the player's changes and last
   winter's record.
+- **The first winter takes twice the sums,** since the house that's left alone runs beside the player's.
+  That's about 0.4 ms more for each of its minutes, or under 1 ms a frame in a hurry.
 - **The flow bunches vapor up,** though it loses none. Evenly damp air becomes up to 16% uneven, or 50% in
   a spot under an open grate, which can leave a speck of mildew there.
 
@@ -165,13 +188,15 @@ It's all in site/src. Start with house/house.stet, which moves everything on by 
 |-|-|
 | rules/ | Water, mildew, coal and quilts, in whole numbers, with their claims |
 | house/ | The floor plan, the air, the walls, the weather and the residents |
-| play/ | The game: the player's hand and marker, the figures, the diary and the verdict |
+| play/ | The game: the player's hand and marker, the figures, the diary, the yardsticks and the verdict |
 | draw/ | The picture, from scene.stet down. There are no images, only shapes and shaders |
-| page/ | The canvas, the toolbox and the panel |
+| page/ | The canvas, the toolbox, the panel and the chart |
 
 The page uses Stet's look, icons, data table, dialog, toasts, tooltips and gestures, and the rules and
 buttons of extra/zoomable. It leaves out the `Zoomable` view, since the canvas is drawn afresh for its
 own camera and a drag may be moving a wardrobe. It leaves out tabs, since the tools and lenses don't
 switch between panels, and tooltips for things in the picture, since those aren't elements. It reads keys
 by widgets/shortcuts, but has no list of commands, palette or help sheet, since the keys only work on the
-picture, which has its own hint.
+picture, which has its own hint, and on a chart. A difference's tip is a widgets/floating panel, since a
+tap brings up no hover card, and a tooltip's words don't keep up with the clock. The chart leaves out
+widgets/list_keys, since Shift moves it by a day and End lets go of the pick.
