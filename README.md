@@ -13,6 +13,11 @@ and if it stays, mildew follows. You have ten winter days and one heap of coal.
 - **Click** a vent, a door or a floor grate to open or shut it, and a stove to turn it up or put it out.
 - **Drag** a wardrobe to any room, or point at one to see what's growing behind it.
 - **Hang quilts** on cold walls. There are 240 squares, and you can take them down again.
+- **Wipe up dew** with the Cloth, by a click or a drag, even in a pause. A dab takes all the dew off the
+  squares that a quilt's would cover, quilted or not, and off glass too, but not from behind a wardrobe.
+  The picture shows which those are. The water counts as Vented, and mildew that has grown stays.
+- **A cloth is good for 200 ml.** The dab that reaches that is finished in full, and then it's soaked. A
+  dry one comes at each midnight and with each winter. In spring it does nothing.
 - **Follow the moisture.** Each streak is colored by its source. The lenses show the vapor in the air
   and the warmth of the walls, and pointing at a wall gives its temperature and the dew point.
 - Pause or hurry the clock, and zoom with the wheel or a pinch. A day takes 72 seconds.
@@ -45,7 +50,8 @@ you pick one, by the figures as the page rounds them.
   to pick an hour. With Shift they go a day at a time, Home goes to the first hour, and Escape closes it.
 - **A mark** under the chart is an hour at which you'd left the room's stove, vent, doors, grates, quilts
   or wardrobes different from the hour before, and picking it says how. A door, a trapdoor or a grate
-  counts for both its rooms. What you change in spring carries over unmarked.
+  counts for both its rooms. What you change in spring carries over unmarked. An hour also has a mark if
+  dew was wiped up in the room since the hour before, which gives all of it, rounded up.
 - **The news** says when a room is drier than in the yardstick and one upstairs is wetter.
 - **The verdict** gives the yardstick's figures under its own, and names the rooms whose mildew is
   furthest below and above the yardstick's. A tie goes to the first in the table.
@@ -138,6 +144,12 @@ a minute that panics.
   counts drafts as well as open vents.
 - A sodden wall takes no more water, and its note says so. Trickles and streaks are for show, and aren't
   in the accounts.
+- A wipe breaks a square's spell of damp, even if dew is back the next minute. So its mildew needs
+  another eight hours before it grows again.
+- A cloth is soaked by its true amount, and its figure is rounded up. So it can read "200 of 200 ml" and
+  have one dab left. A drag is a row of dabs, and can soak it partway. In spring it reads as it was left.
+- Wardrobes stay solid while the Cloth is chosen, since it can't reach behind them. The squares in its
+  reach are shown even when it's soaked or it's spring, as the Quilt's are when there's none left.
 - A shut door has a gap under it, and opens for anyone who passes.
 - Cooking and washing burn coal whatever the stoves are set to, and stop when it's gone. People shiver
   in a room that's below 11°C, unless they're walking. The table rounds a room's temperature down.
@@ -167,6 +179,7 @@ a minute that panics.
   can't follow the hand, they're of the nearest spot that it covers.
 - In a window from 640 to 1024 pixels wide, the date, the speeds and the coal sit beside the tools, under
   the house.
+- After "Look round", "Another winter" is in the picture's top corner, and scrolls with the picture.
 - Spring comes at 09:00 after the tenth day. The nine hours before that are called the last morning.
 - A winter is cold after more than 24 whole hours of shivering, added up over everyone. It's dry with up
   to 10% mildew, and musty with up to 16%.
