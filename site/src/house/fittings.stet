@@ -103,14 +103,24 @@ fn Fittings.has_space(self, room: Room, place: Area, wardrobe: Size) -> Bool {
     and not @stoves.any(stove => stove.area().overlaps(place))
 }
 
+// A cell, and those of its eight neighbors that are in the same room.
+fn cells_around(center: Cell) -> List<Cell> {
+  room = plan.room_at(center) else return []
+  around = Area(grid.column_of(center) - 1, grid.row_of(center) - 1, 3, 3).cells()
+  around.filter(cell => plan.room_at(cell) == room)
+}
+
 // The cells that one dab of quilting covers. They're all in one room, and none is glass.
 pub fn dab_at(at: Vec2) -> List<Cell> {
   claim every cell in result { is_papered(cell) }
 
-  room = plan.room_under(at) else return []
-  (column, row) = (at.x.to_int_clamped(0, grid.width), at.y.to_int_clamped(0, grid.height))
-  around = Area(column - 1, row - 1, 3, 3).cells()
-  around.filter(cell => plan.room_at(cell) == room and not plan.is_glass(cell))
+  center = plan.cell_under(at) else return []
+  cells_around(center).filter(cell => not plan.is_glass(cell))
+}
+
+// The cells that one dab of the cloth reaches, which may be glass but aren't behind a wardrobe.
+pub fn Fittings.reach_of_cloth(self, center: Cell) -> List<Cell> {
+  cells_around(center).filter(cell => not @wardrobes.any(wardrobe => wardrobe.has(cell)))
 }
 
 pub fn Fittings.hang_quilts(edit self, at: Vec2) {

@@ -45,3 +45,15 @@ test "air rises from the toe only if both its door and the kitchen's are open" {
   fittings.toggle(plan.find_opening(:kitchen, :door) else panic("no door"))
   expect not fittings.leads_up(:toe, :attic)
 }
+
+test "the cloth reaches what a quilt would, and glass, but not behind a wardrobe" {
+  fittings = Fittings()
+  expect fittings.reach_of_cloth(grid.cell_at(11, 41)) == Area(10, 40, 3, 3).cells()
+  expect fittings.reach_of_cloth(grid.cell_at(4, 40)) == Area(3, 39, 3, 2).cells()
+  expect fittings.reach_of_cloth(grid.cell_at(5, 44)) == Area(6, 43, 1, 3).cells()
+  for center in 0..cell_count {
+    expect fittings.reach_of_cloth(center).filter(cell => not plan.is_glass(cell))
+      == dab_at(plan.center_of(center))
+        .filter(cell => not fittings.wardrobes.any(area => area.cells().has(cell)))
+  }
+}

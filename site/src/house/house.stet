@@ -3,7 +3,7 @@ import ../rules/grid { Cell, cell_count }
 import ../rules/mildew { Patch }
 import ../rules/moisture { Moisture, Source, keeps_dew_rule, micrograms }
 import ../rules/saturation { Tenths, capacity }
-import ../rules/stores { Coal }
+import ../rules/stores { Cloth, Coal }
 import ./air { Air }
 import ./fittings { Fittings }
 import ./plan
@@ -26,6 +26,7 @@ pub type House {
   pub fittings: Fittings,
   pub readonly minute: Size,
   pub readonly coal: Coal,
+  pub readonly cloth: Cloth = Cloth {},
   pub readonly air: Air,
   pub readonly walls: Walls,
   pub readonly moisture: Moisture,
@@ -33,12 +34,21 @@ pub type House {
   pub readonly residents: List<Resident>,
   pub readonly shivering_minutes: Size = 0,
 } where mildew.size == cell_count
-  // The coal, the water and the mildew change only as a minute passes, and not by a player's act.
+  // The coal, the water and the mildew change only as a minute passes, or as dew is wiped up.
   claim every pub method {
     @minute == old @minute + 1
-      or (@minute, @coal, @moisture, @mildew)
-        == (old @minute, old @coal, old @moisture, old @mildew)
+      or ((@minute, @coal) == (old @minute, old @coal)
+        and is_at_most_wiped(old @moisture, old @mildew, @moisture, @mildew))
   }
+
+// Each cell is as it was, or has been wiped dry, which breaks its spell of damp. No water has come,
+// and none has gone to the air.
+spec fn is_at_most_wiped(before: Moisture, was: [Patch], now: Moisture, patches: [Patch]) -> Bool {
+  now.vapor == before.vapor and now.released == before.released and every cell in 0..cell_count {
+    (now.dew[cell] == before.dew[cell] and patches[cell] == was[cell])
+      or (now.dew[cell] == 0 and patches[cell] == was[cell].after_minute(false))
+  }
+}
 
 // Within a winter no coal arrives, no mildew shrinks, and nothing is struck out of the accounts.
 pub spec fn House.carries_on_from(self, earlier: House) -> Bool {
@@ -111,6 +121,7 @@ pub fn House.step(edit self) {
   claim @walls.is_quilted_by(@fittings.quilts) and @fittings.quilts == old @fittings.quilts
 
   @minute += 1
+  if @minute % weather.day_minutes == 0 { @cloth = Cloth {} }
   outdoors = weather.at(@minute)
   feed_stoves(edit @fittings.stoves, edit @air, edit @coal)
   @move_residents()
@@ -122,6 +133,16 @@ pub fn House.step(edit self) {
   @walls.step(edit @air, outdoors.temperature)
   form_dew(edit @moisture, @walls)
   grow_mildew(edit @mildew, @moisture)
+}
+
+// One dab of the cloth, which is finished in full even if that soaks it.
+pub fn House.wipe(edit self, center: Cell) {
+  if @cloth.is_soaked() or @minute >= weather.spring_minute { return }
+  for cell in @fittings.reach_of_cloth(center) {
+    if @moisture.dew[cell] == 0 { continue }
+    @cloth.taken += @moisture.wipe(cell)
+    @mildew[cell] = @mildew[cell].after_wipe()
+  }
 }
 
 spec fn burning(stoves: [Stove]) -> Int { stoves.sum(stove => stove.burning) }

@@ -263,3 +263,60 @@ test "with everything open and every stove high, the air stays sensible through 
     expect plan.air_cells.all(cell => -15.0 < house.air.temperature[cell] < 60.0)
   }
 }
+
+test "a wipe takes the dew from under a quilt, leaves the mildew, and breaks the spell of damp" {
+  var house = House()
+  run(edit house, 14)
+  corner = grid.cell_at(3, 51)
+  house.fittings.hang_quilts(plan.center_of(corner))
+  before = copy house
+  growth = before.mildew[corner].growth
+  expect growth > 0 and house.fittings.quilts.hung[corner]
+
+  house.wipe(corner)
+  wiped = plan.Area(3, 50, 2, 3).cells()
+  water = wiped.sum(cell => before.moisture.dew[cell])
+  expect house.cloth.taken == water and house.moisture.vented == before.moisture.vented + water
+  for cell in 0..cell_count {
+    expect house.moisture.dew[cell] == if wiped.has(cell) { 0 } else { before.moisture.dew[cell] }
+  }
+
+  // The wall is wet again in the very next minute, and stays so.
+  house.fittings.take_down_quilts(plan.center_of(corner))
+  for cell in plan.Room.washhouse.cells() { house.moisture.release(cell, :baths, 20_000_000) }
+  run(edit house, 8)
+  expect house.mildew[corner].spell == 8 * 60 and house.mildew[corner].growth == growth
+  house.step()
+  expect house.mildew[corner].growth == growth + 1
+}
+
+test "a cloth is soaked at just 200 ml, and the dab that reaches that is finished in full" {
+  var house = House()
+  run(edit house, 4)
+  window = grid.cell_at(35, 52)
+  before = copy house
+  house.cloth.taken = 200_000_000
+  house.wipe(window)
+  expect house.moisture == before.moisture
+
+  house.cloth.taken -= 1
+  house.wipe(window)
+  expect plan.Area(34, 51, 3, 3)
+    .cells()
+    .all(cell => before.moisture.dew[cell] > 0 == house.moisture.dew[cell])
+}
+
+test "each midnight brings a dry cloth, and in spring it does nothing" {
+  set_time_limit(2m)
+  var house = House(), replaced = List<Size>()
+  while house.minute < weather.spring_minute {
+    house.cloth.taken = 1
+    house.step()
+    if house.cloth.taken == 0 { replaced.push(house.minute) }
+  }
+
+  expect replaced == List.filled_by(10, day => (day + 1) * 24 * 60)
+  in_spring = copy house
+  for cell in plan.room_cells { house.wipe(cell) }
+  expect house == in_spring and house.moisture.dew[grid.cell_at(35, 52)] > 0
+}

@@ -28,6 +28,9 @@ pub fn Patch.after_minute(self, is_damp: Bool) -> Patch {
   Patch { spell: @spell, growth: min(@growth + 1, fully_grown) }
 }
 
+// A wipe breaks the spell as a dry minute would, however soon the dew is back.
+pub fn Patch.after_wipe(self) -> Patch { @after_minute(false) }
+
 // A clean patch, after the first `minutes` of a record of whether it was damp in each minute.
 spec fn after(record: [Bool], minutes: Int) -> Patch {
   if minutes <= 0 or minutes > record.size { return Patch() }

@@ -70,6 +70,17 @@ pub fn Moisture.vent(edit self, cell: Cell, amount: Size) {
   @vented += lost
 }
 
+// Takes all the dew off a wall and straight out of the house, and returns how much that was.
+pub fn Moisture.wipe(edit self, cell: Cell) -> Size {
+  claim result == old @dew[cell] and @dew[cell] == 0 and @vented == old @vented + result
+  claim every other in 0..cell_count { other == cell or @dew[other] == (old @dew)[other] }
+  claim @vapor == old @vapor and @released == old @released
+
+  water = replace(edit @dew[cell], 0)
+  @vented += water
+  water
+}
+
 // Whether it's right for a wall at `surface` to have gone from `dew_before` to `dew` in a minute,
 // leaving `vapor` in the air beside it.
 pub spec fn keeps_dew_rule(dew_before: Size, dew: Size, vapor: Size, surface: Tenths) -> Bool {
@@ -84,7 +95,7 @@ pub spec fn keeps_dew_rule(dew_before: Size, dew: Size, vapor: Size, surface: Te
 }
 
 // For one minute, a cell's air trades water with its wall, whose temperature is `surface`. This is
-// the only way that a wall gets wetter or drier.
+// the only way that a wall gets wetter, and unless it's wiped, the only way that it gets drier.
 pub fn Moisture.settle(edit self, cell: Cell, surface: Tenths) {
   spec excess = old @vapor[cell] - capacity(surface)
 

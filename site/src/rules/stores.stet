@@ -1,8 +1,9 @@
-// What the house has to get through a winter on: a heap of coal, and a stack of quilts.
+// What the house has to get through a winter on: a heap of coal, a stack of quilts and a cloth.
 import ./grid { Cell, cell_count }
 
 pub const winter_coal_grams = 1_400_000
 pub const quilt_count = 240
+pub const cloth_milliliters = 200
 
 // No coal arrives during a winter, and none is burned twice.
 pub type Coal { pub readonly left: Size = winter_coal_grams, pub readonly burned: Size = 0 }
@@ -51,3 +52,8 @@ pub fn Quilts.take_down(edit self, cell: Cell) {
   @hung[cell] = false
   @spare += 1
 }
+
+// `taken` is the water that it has wiped up, in micrograms.
+pub data Cloth { taken: Size = 0 }
+
+pub fn Cloth.is_soaked(self) -> Bool { @taken >= cloth_milliliters * 1_000_000 }
