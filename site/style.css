@@ -56,6 +56,7 @@ main { height: 100dvh; display: grid; grid-template: 100% / 1fr var(--panel-widt
 .segmented { background: #eadfc8; }
 .hint { margin: 0 0.2rem; font-size: 0.8rem; line-height: 1.35; color: var(--muted-foreground); }
 .hint b { color: var(--foreground); }
+.hint .cloth { white-space: nowrap; }
 
 .hint.source b { text-decoration: underline 3px var(--part); text-decoration-skip-ink: none; }
 

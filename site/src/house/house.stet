@@ -63,6 +63,17 @@ pub spec fn House.is_refitting_of(self, earlier: House) -> Bool {
   identical(self, House { ..earlier, fittings: @fittings })
 }
 
+// Nothing has happened since, but that fittings were changed and dew was wiped up.
+pub spec fn House.is_same_minute_of(self, earlier: House) -> Bool {
+  is_at_most_wiped(earlier.moisture, earlier.mildew, @moisture, @mildew) and identical(self, House {
+    ..earlier,
+    fittings: @fittings,
+    cloth: @cloth,
+    moisture: @moisture,
+    mildew: @mildew,
+  })
+}
+
 pub fn House.new(take fittings: Fittings = Fittings()) -> House {
   claim result.minute == first_minute and result.coal.burned == 0
   claim every cell in 0..cell_count {

@@ -1,6 +1,7 @@
 import test_tabs { BrowserTab, css, wait }
 import ./steps {
-  canvas, choose_by_keys, click_at, marked_square, move_marker_to, open_page, point_at, tap_at,
+  canvas, choose_by_keys, click_at, marked_square, move_marker_to, open_page, open_with_cloth,
+  point_at, tap_at,
 }
 
 with test_tabs
@@ -31,6 +32,23 @@ test "a pinch takes no quilt down" {
   tab.click("Take down")
   pinch_bathroom(tab)
   expect tab.is_enabled("Zoom out") and tab.texts(css(".spare")) == ["231 squares left."]
+}
+
+test "a pinch wipes nothing, though a tap where it began does" {
+  tab = open_with_cloth()
+  (x, y) = steps.pixel_of(tab, 35.5, 52.5)
+  tab.finger_down(canvas, x, y, finger: 1)
+  tab.finger_down(canvas, x + 60.0, y, finger: 2)
+  tab.finger_move(canvas, x + 120.0, y, finger: 2)
+  tab.finger_up(finger: 2)
+  tab.finger_up(finger: 1)
+  wait(250ms)
+  expect tab.is_enabled("Zoom out") and tab.texts(css(".cloth")) == ["0 of 200 ml"]
+
+  tab.finger_down(canvas, x, y)
+  tab.finger_up()
+  wait(250ms)
+  expect tab.texts(css(".cloth")) == ["25 of 200 ml"]
 }
 
 test "a click that slips by a pixel leaves a wardrobe in its corner" {

@@ -20,6 +20,20 @@ pub fn open_page_and(steps: fn(BrowserTab)) -> BrowserTab {
   tab
 }
 
+// A new game with the Cloth in hand, paused at exactly 16:50 on day 1.
+pub fn open_with_cloth() -> BrowserTab {
+  open_page_and(tab => {
+    tab.click("Pause")
+    tab.click("Cloth")
+  })
+}
+
+// Clicks the middle of a square, and waits for the page to show what that did.
+pub fn dab(tab: BrowserTab, column: Int, row: Int) {
+  click_at(tab, F32(column) + 0.5, F32(row) + 0.5)
+  wait(250ms)
+}
+
 pub fn open_washhouse_grate(tab: BrowserTab) { click_at(tab, 8, 48.5) }
 
 // Runs the clock from 17:00 on day 1, or from any later hour, and pauses it at `to`. In a hurry, a

@@ -3,13 +3,24 @@ import icons { Icon }
 import ../draw/lenses { Lens }
 import ../play/game { Speed }
 import ../play/hand { Tool }
+import ../rules/stores { Cloth, cloth_milliliters }
 import ./session
 
 table hint_for(tool: Tool) -> Str {
   :hand   => "Click a vent, door, grate or stove. Drag a wardrobe, or point at one to see behind it."
   :quilt  => "Drag over a cold wall. A quilt keeps it warm, but the water has to go somewhere."
   :unpick => "Drag over a quilt to take it down, and use it somewhere else."
+  :cloth  => "Drag over dew to wipe it up, on a wall or glass, but not behind a wardrobe."
 }
+
+// It rounds up, as a room's Dew figure does.
+fn state_of(cloth: Cloth) -> Text {
+  if cloth.is_soaked() { return "Soaked until midnight" }
+  "{cloth.taken.ceil_div(1_000_000)} of {cloth_milliliters} ml"
+}
+
+expect [0, 1, 1_000_000, 199_999_999, 200_000_000].map(taken => state_of(Cloth { taken }))
+  == ["0 of 200 ml", "1 of 200 ml", "1 of 200 ml", "200 of 200 ml", "Soaked until midnight"]
 
 pub view Toolbox() {
   <section class="toolbox" aria-label="Tools">
@@ -20,6 +31,7 @@ pub view Toolbox() {
             :hand => <Icon name={icons.hand}/>
             :quilt => <Icon name={icons.grid_3x3}/>
             :unpick => <Icon name={icons.scissors}/>
+            :cloth => <Icon name={icons.droplet_off}/>
           }
           {tool.title}
         </button>
@@ -28,7 +40,12 @@ pub view Toolbox() {
     <p class="hint">
       {hint_for(session.choices.tool)}
       if session.choices.tool != :hand and session.survey is some(survey) {
-        " " <b class="spare">"{survey.spare_quilts.with_noun("square", "squares")} left."</b>
+        " "
+        if session.choices.tool == :cloth {
+          <b class="cloth">{state_of(survey.cloth)}</b>
+        } else {
+          <b class="spare">"{survey.spare_quilts.with_noun("square", "squares")} left."</b>
+        }
       }
     </p>
     <Lenses/>

@@ -195,18 +195,23 @@ fn Game.aim(edit self) {
 }
 
 fn Game.obey(edit self, input: Input) {
-  // Unless it begins a new winter, an input changes nothing in the house but its fittings.
+  // Unless it begins a new winter, an input changes nothing in the house but its fittings and what
+  // the cloth wipes.
   claim (input is :next_winter and old @verdict is not none)
-    or (@house.is_refitting_of(old @house) and @verdict == old @verdict)
+    or (@house.is_same_minute_of(old @house) and @verdict == old @verdict)
+
+  // With any other tool, or in spring, that leaves just the fittings.
+  claim if (old @hand.tool != :cloth and old @marker.hand.tool != :cloth)
+      or old @verdict is not none {
+    input is :next_winter or @house.is_refitting_of(old @house)
+  }
 
   // Nor does it change this winter's record, even in spring.
   claim (input is :next_winter and old @verdict is not none) or identical(@diary, old @diary)
 
-  // Choosing a yardstick changes nothing in the house at all.
-  claim if input is :choose_yardstick(_) { identical(@house, old @house) }
-
-  // Pointing, zooming, pinching and moving an empty-handed marker leave the fittings as they are.
-  claim if input.only_looks(old @marker) { identical(@house.fittings, old @house.fittings) }
+  // Pointing, zooming, pinching, moving an empty-handed marker and choosing a yardstick change
+  // nothing in the house at all.
+  claim if input.only_looks(old @marker) { identical(@house, old @house) }
 
   match input {
     :press(pixel) => {
@@ -216,7 +221,7 @@ fn Game.obey(edit self, input: Input) {
     :move(pixel) => if @pointer != pixel { (@pointer, @marker_moved_last) = (pixel, false) }
     :lift(is_tap) => {
       @hand.let_go()
-      if is_tap { @hand.tap(edit @house.fittings) }
+      if is_tap { @hand.tap(edit @house) }
     }
     :choose_yardstick(yardstick) => @yardsticks.choose(yardstick)
     :next_winter => @begin_next_winter()
@@ -229,7 +234,7 @@ fn Game.obey(edit self, input: Input) {
         @viewport.follow(gesture)
       } else if gesture.pointer_count == 1 {
         to = @viewport.place_under(vec2(F32(gesture.x), F32(gesture.y)))
-        @hand.drag(edit @house.fittings, to)
+        @hand.drag(edit @house, to)
       }
     }
     :show_marker => {
@@ -241,11 +246,11 @@ fn Game.obey(edit self, input: Input) {
       @marker_moved_last = false
     }
     :step_marker(direction) => {
-      @marker.step(edit @house.fittings, direction)
+      @marker.step(edit @house, direction)
       @marker_moved_last = true
     }
     :press_marker => {
-      @marker.press(edit @house.fittings)
+      @marker.press(edit @house)
       @marker_moved_last = true
     }
     :empty_marker => @marker.let_go()

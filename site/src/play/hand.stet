@@ -1,12 +1,14 @@
 // The player's hand: what it's over, and what pressing, dragging and tapping do there.
 import shading { Vec2, vec2 }
 import ../house/fittings { Fittings }
+import ../house/house { House }
 import ../house/plan { Area, Opening }
 
 pub table Tool | title: Str {
   hand         | "Hand"
   quilt        | "Quilt"
   unpick       | "Take down"
+  cloth        | "Cloth"
 }
 
 // Each holds a position in one of the lists in Fittings.
@@ -34,31 +36,32 @@ pub fn Hand.press(edit self, fittings: Fittings, at: Vec2) {
   if @target(fittings) is some(:wardrobe(wardrobe)) { @held = wardrobe }
 }
 
-pub fn Hand.drag(edit self, edit fittings: Fittings, to: Vec2) {
+pub fn Hand.drag(edit self, edit house: House, to: Vec2) {
   from = @dragged_to else return
   @dragged_to = to
-  if @held is some(wardrobe) { fittings.move_wardrobe(wardrobe, to) }
+  if @held is some(wardrobe) { house.fittings.move_wardrobe(wardrobe, to) }
 
   // A quick stroke still leaves an unbroken strip.
   dabs = (to - from).length().ceil().to_int_clamped(1, 200)
-  for k in 0..=dabs { @dab(edit fittings, from.mix(to, F32(k) / F32(dabs))) }
+  for k in 0..=dabs { @dab(edit house, from.mix(to, F32(k) / F32(dabs))) }
 }
 
 pub fn Hand.let_go(edit self) { (@held, @dragged_to) = (none, none) }
 
-pub fn Hand.tap(self, edit fittings: Fittings) {
-  match @target(fittings) {
-    some(:opening(opening)) => fittings.toggle(opening)
-    some(:stove(stove)) => fittings.turn_stove(stove)
-    else => if @at is some(at) { @dab(edit fittings, at) }
+pub fn Hand.tap(self, edit house: House) {
+  match @target(house.fittings) {
+    some(:opening(opening)) => house.fittings.toggle(opening)
+    some(:stove(stove)) => house.fittings.turn_stove(stove)
+    else => if @at is some(at) { @dab(edit house, at) }
   }
 }
 
-fn Hand.dab(self, edit fittings: Fittings, at: Vec2) {
+fn Hand.dab(self, edit house: House, at: Vec2) {
   match @tool {
     :hand => {}
-    :quilt => fittings.hang_quilts(at)
-    :unpick => fittings.take_down_quilts(at)
+    :quilt => house.fittings.hang_quilts(at)
+    :unpick => house.fittings.take_down_quilts(at)
+    :cloth => if plan.cell_under(at) is some(cell) { house.wipe(cell) }
   }
 }
 

@@ -1,6 +1,6 @@
 // The keyboard's marker, which is a hand of its own that goes from square to square.
 import shading { Vec2 }
-import ../house/fittings { Fittings }
+import ../house/house { House }
 import ../house/plan
 import ../rules/grid { Cell }
 import ./hand { Hand, Tool }
@@ -39,7 +39,7 @@ pub fn Marker.choose(edit self, tool: Tool) {
   @hand.tool = tool
 }
 
-pub fn Marker.step(edit self, edit fittings: Fittings, direction: Direction) {
+pub fn Marker.step(edit self, edit house: House, direction: Direction) {
   // A step neither picks a wardrobe up nor drops one.
   claim @hand.held == old @hand.held
 
@@ -49,19 +49,19 @@ pub fn Marker.step(edit self, edit fittings: Fittings, direction: Direction) {
   if not (0 <= column < grid.width and 0 <= row < grid.height) { return }
   @square = grid.cell_at(column, row)
   @hand.at = @place()
-  if @hand.held is not none { @hand.drag(edit fittings, @place()) }
+  if @hand.held is not none { @hand.drag(edit house, @place()) }
 }
 
 // It's a click, except that it takes hold of a wardrobe or lets it go. A marker that couldn't be
 // seen only shows itself.
-pub fn Marker.press(edit self, edit fittings: Fittings) {
+pub fn Marker.press(edit self, edit house: House) {
   if not @is_shown {
     @show()
   } else if @hand.held is not none {
     @let_go()
-  } else if @hand.target(fittings) is some(:wardrobe(_)) {
-    @hand.press(fittings, @place())
+  } else if @hand.target(house.fittings) is some(:wardrobe(_)) {
+    @hand.press(house.fittings, @place())
   } else {
-    @hand.tap(edit fittings)
+    @hand.tap(edit house)
   }
 }

@@ -6,6 +6,7 @@ import ../house/residents { too_cold }
 import ../house/stoves { Setting }
 import ../house/weather
 import ../rules/moisture { Moisture }
+import ../rules/stores { Cloth }
 import ./diary { Change, Diary, Trend, dew_milliliters, mildew_percent }
 
 // `dew` is in milliliters, and `change` has the figures that `trend` goes by. `mildew` is a
@@ -32,6 +33,7 @@ pub data Survey {
   coal_kilograms: Int,
   last_day_of_coal: Int?,
   spare_quilts: Int,
+  cloth: Cloth,
   shivering: Int,
   came_from: List<Int>,
   went_to: List<Int>,
@@ -49,6 +51,7 @@ pub fn Survey.new(house: House, diary: Diary) -> Survey {
     coal_kilograms: house.coal.left.ceil_div(1000),
     last_day_of_coal: diary.last_day_of_coal(),
     spare_quilts: house.fittings.quilts.spare,
+    cloth: house.cloth,
     shivering: house.residents.count(resident => resident.is_shivering),
     came_from,
     went_to,

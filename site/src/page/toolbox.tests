@@ -1,0 +1,106 @@
+import test_tabs { BrowserTab, css, role, wait }
+import ../house/plan { Room }
+import ./steps {
+  canvas, choose_by_keys, dab, drag, move_marker_to, open_page_and, open_with_cloth, pixel_of,
+  tap_at,
+}
+
+with test_tabs
+
+fn cloth(tab: BrowserTab) -> Text { tab.texts(css(".cloth")).join("") }
+fn dew(tab: BrowserTab) -> List<Text> { tab.texts(css("tbody td:nth-child(3)")) }
+fn dew_in(tab: BrowserTab, room: Room) -> Text { dew(tab)[Int(room)] }
+
+// On walls, Vented, and the two totals.
+fn liters(tab: BrowserTab) -> List<Text> {
+  tab.texts(css(".place dd"))[1..] + tab.texts(css(".total"))
+}
+
+test "a dab dries the kitchen's window in a pause, and a second changes nothing" {
+  tab = open_with_cloth()
+  var figures = dew(tab)
+  expect [Room.kitchen, :welts, :washhouse].map(room => dew_in(tab, room))
+    == ["64 ml", "49 ml", "209 ml"]
+  expect cloth(tab) == "0 of 200 ml" and tab.count(css(".spare")) == 0
+
+  figures[Int(Room.kitchen)] = "40 ml"
+  for _ in 0..2 {
+    dab(tab, 35, 52)
+    expect dew(tab) == figures and cloth(tab) == "25 of 200 ml"
+    expect tab.texts(css(".note p"))[1] == "Dry"
+  }
+
+  tab.click("Quilt")
+  expect tab.count(css(".cloth")) == 0 and tab.texts(css(".spare")) == ["240 squares left."]
+}
+
+test "the cloth stops at a wardrobe's edge" {
+  tab = open_with_cloth()
+  dab(tab, 9, 41)
+  expect dew_in(tab, :welts) == "38 ml" and cloth(tab) == "12 of 200 ml"
+  dab(tab, 4, 40)
+  expect dew_in(tab, :welts) == "33 ml" and cloth(tab) == "17 of 200 ml"
+}
+
+test "the cloth reaches a wall as soon as its wardrobe is dragged away" {
+  tab = open_with_cloth()
+  tab.click("Hand")
+  drag(tab, 44.5, 4.5, 15.5)
+  wait(250ms)
+  tab.click("Cloth")
+  dab(tab, 4, 44)
+  expect dew_in(tab, :welts) == "40 ml" and cloth(tab) == "9 of 200 ml"
+}
+
+type Device = mouse | finger | keyboard
+
+// Wipes along a row. The marker does that by a dab on each square.
+fn wipe(tab: BrowserTab, device: Device, row: Int, from: Int, to: Int) {
+  (y, from_x, to_x) = (F32(row) + 0.5, F32(from) + 0.5, F32(to) + 0.5)
+  match device {
+    :mouse => drag(tab, y, from_x, to_x)
+    :finger => {
+      (start, end) = (pixel_of(tab, from_x, y), pixel_of(tab, to_x, y))
+      tab.finger_down(canvas, start.0, start.1)
+      tab.finger_move(canvas, end.0, end.1)
+      tab.finger_up()
+    }
+    :keyboard => for column in from..=to {
+      move_marker_to(tab, column, row)
+      tab.press("enter")
+    }
+  }
+
+  wait(250ms)
+}
+
+test "by mouse, finger or keys, the dab that soaks the cloth is finished, and is its last" {
+  set_time_limit(4m)
+  device = each(Device.mouse, :finger, :keyboard)
+  tab = open_with_cloth()
+  while device == :keyboard and not tab.is_focused(canvas) { tab.press("shift+tab") }
+  expect liters(tab) == ["0.4", "2.3", "11.5 L", "11.5 L"]
+  wipe(tab, device, 50, 4, 7)
+  expect dew_in(tab, :washhouse) == "150 ml" and cloth(tab) == "60 of 200 ml"
+
+  for (column, row) in [(4, 53), (7, 53), (4, 56), (7, 56), (12, 52)] {
+    wipe(tab, device, row, column, column)
+  }
+
+  expect dew_in(tab, :washhouse) == "29 ml" and cloth(tab) == "180 of 200 ml"
+  wipe(tab, device, 52, 35, 35)
+  expect dew_in(tab, :kitchen) == "40 ml" and cloth(tab) == "Soaked until midnight"
+  expect liters(tab) == ["0.2", "2.5", "11.5 L", "11.5 L"]
+  wipe(tab, device, 41, 9, 9)
+  expect dew_in(tab, :welts) == "49 ml" and cloth(tab) == "Soaked until midnight"
+}
+
+test "by keyboard alone, a dab on a dry wall or on a wardrobe changes nothing" {
+  tab = open_page_and(tab => tab.click("Pause"))
+  while not tab.is_focused(canvas) { tab.press("shift+tab") }
+  choose_by_keys(tab, "Cloth")
+  before = tab.texts(css(".panel"))
+  wipe(tab, :keyboard, 42, 26, 26)
+  wipe(tab, :keyboard, 44, 4, 4)
+  expect tab.texts(css(".panel")) == before and cloth(tab) == "0 of 200 ml"
+}
