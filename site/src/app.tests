@@ -152,6 +152,28 @@ test "quilts show where they're hung, and come down again" {
   expect quilted.r > quilted.g and tiled.g > tiled.r
 }
 
+fn is_pink(color: TestColor) -> Bool { color.r > color.g + 50 and color.b > color.g }
+
+test "the squares that the cloth would reach are shown, and a wardrobe stays in its way" {
+  set_time_limit(8m)
+  tab = open_house()
+  tab.click("Pause")
+  tab.click("Cloth")
+
+  // The right-hand column is the window's.
+  point_at(tab, 7.5, 41.5)
+  look(tab)
+  expect [6.5, 7.5, 8.5, 9.5].map(x => is_pink(color_at(tab, F32(x), 41.5)))
+    == [true, true, true, false]
+
+  // The bottom row is behind the wardrobe.
+  point_at(tab, 4.5, 40.5)
+  look(tab)
+  expect [38.5, 39.5, 40.5, 41.5].map(y => is_pink(color_at(tab, 5.5, F32(y))))
+    == [false, true, true, false]
+  expect is_green(color_at(tab, 3.9, 43))
+}
+
 test "the lenses show the kettle's plume and the cold corners" {
   set_time_limit(8m)
   tab = open_house()

@@ -3,28 +3,32 @@ import shading { Vec2, vec2 }
 import ../house/fittings { Fittings }
 import ../house/plan { Area, Room }
 import ../play/hand { Hand }
+import ../rules/grid { Cell }
 import ./sketch { Sketch, both_sides }
 
 pub fn sketch(hand: Hand, furnishings: Fittings, picked_out: Room?) -> Sketch {
   var marks = Sketch {}
   if picked_out is some(room) { add_border(edit marks, room) }
   if hand.target(furnishings) is some(target) { add_brackets(edit marks, target.area(furnishings)) }
-  if hand.tool != :hand and hand.at is some(at) {
-    marks.alpha = 0.5
-    for cell in fittings.dab_at(at) {
-      marks.move_to(plan.center_of(cell))
-      marks.box(
-        -0.45,
-        -0.45,
-        0.45,
-        0.45,
-        if hand.tool == :quilt { 0xffc94a } else { 0x20304a },
-        finish: :glow,
-      )
+  at = hand.at else return marks
+  match hand.tool {
+    :hand => {}
+    :quilt => add_squares(edit marks, fittings.dab_at(at), 0xffc94a)
+    :unpick => add_squares(edit marks, fittings.dab_at(at), 0x20304a)
+    :cloth => if plan.cell_under(at) is some(center) {
+      add_squares(edit marks, furnishings.reach_of_cloth(center), 0xd4107a, alpha: 0.7)
     }
   }
 
   marks
+}
+
+fn add_squares(edit marks: Sketch, cells: [Cell], color: u32, alpha: F32 = 0.5) {
+  marks.alpha = alpha
+  for cell in cells {
+    marks.move_to(plan.center_of(cell))
+    marks.box(-0.45, -0.45, 0.45, 0.45, color, finish: :glow)
+  }
 }
 
 // A dash runs along each side of a cell that's on the edge of the room.
