@@ -50,9 +50,8 @@ main { height: 100dvh; display: grid; grid-template: 100% / 1fr var(--panel-widt
   border-radius: 0.7rem; background: var(--paper); box-shadow: 0 2px 12px #10142a55;
 }
 .toolbox .segmented { display: flex; width: 100%; }
-.toolbox .segmented button { flex: auto; padding-inline: 0.4rem; gap: 0.3rem; white-space: nowrap; }
-.toolbox .lenses button { padding-inline: 0.2rem; gap: 0.2rem; font-size: 0.8rem; }
-.toolbox .lenses svg { width: 0.8rem; height: 0.8rem; }
+.toolbox .segmented button { flex: auto; padding-inline: 0.2rem; gap: 0.2rem; font-size: 0.8rem; white-space: nowrap; }
+.toolbox .segmented svg { width: 0.8rem; height: 0.8rem; }
 .segmented { background: #eadfc8; }
 .hint { margin: 0 0.2rem; font-size: 0.8rem; line-height: 1.35; color: var(--muted-foreground); }
 .hint b { color: var(--foreground); }

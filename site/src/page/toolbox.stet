@@ -10,7 +10,7 @@ table hint_for(tool: Tool) -> Str {
   :hand   => "Click a vent, door, grate or stove. Drag a wardrobe, or point at one to see behind it."
   :quilt  => "Drag over a cold wall. A quilt keeps it warm, but the water has to go somewhere."
   :unpick => "Drag over a quilt to take it down, and use it somewhere else."
-  :cloth  => "Drag over dew to wipe it up, on a wall or glass, but not behind a wardrobe."
+  :cloth  => "Drag over dew to wipe it up. It can't reach behind a wardrobe."
 }
 
 // It rounds up, as a room's Dew figure does.
@@ -55,7 +55,7 @@ pub view Toolbox() {
 view Lenses() {
   live lens = session.choices.lens
 
-  <div class="segmented lenses" role="group" aria-label="Lens">
+  <div class="segmented" role="group" aria-label="Lens">
     for choice in Lens.all {
       <button aria-pressed={@lens == choice} on.click={session.choose_lens(choice)}>
         match choice {

@@ -104,3 +104,24 @@ test "by keyboard alone, a dab on a dry wall or on a wardrobe changes nothing" {
   wipe(tab, :keyboard, 44, 4, 4)
   expect tab.texts(css(".panel")) == before and cloth(tab) == "0 of 200 ml"
 }
+
+test "all four tools and the cloth's figure fit in the toolbox, and are in view" {
+  set_time_limit(4m)
+  tab = open_with_cloth()
+  for row in [50, 53, 56] { wipe(tab, :mouse, row, 4, 14) }
+  wipe(tab, :mouse, 52, 35, 35)
+  expect cloth(tab) == "Soaked until midnight"
+  tools = css("[aria-label=Tool] button")
+  expect tab.texts(tools) == ["Hand", "Quilt", "Take down", "Cloth"]
+  for (width, height) in [
+    (320, 640), (390, 800), (640, 640), (1024, 640), (1025, 640), (1280, 800),
+  ] {
+    tab.resize(width, height)
+    card = tab.bounding_box(css(".toolbox"))
+    expect not tab.overflows_horizontally(css("html"))
+    for box in tab.bounding_boxes(tools) + tab.bounding_boxes(css(".cloth")) {
+      expect card.x <= box.x and box.x + box.width <= card.x + card.width <= F64(width)
+      expect 0.0 <= box.y and box.y + box.height <= F64(height)
+    }
+  }
+}
