@@ -6,7 +6,7 @@ import ../rules/saturation { Tenths, capacity }
 import ../rules/stores { Cloth, Coal }
 import ./air { Air }
 import ./fittings { Fittings }
-import ./plan
+import ./plan { Room }
 import ./residents { Resident }
 import ./stoves { Stove }
 import ./walls { Walls }
@@ -21,7 +21,8 @@ const first_vapor = 4_700_000
 pub const leak = 0.0012
 pub const through_vent = 0.1
 
-// `shivering_minutes` is added up over all the residents.
+// `shivering_minutes` is added up over all the residents. `wiped` has all the dew that has been
+// wiped up in each Room this winter, in micrograms.
 pub type House {
   pub fittings: Fittings,
   pub readonly minute: Size,
@@ -31,9 +32,10 @@ pub type House {
   pub readonly walls: Walls,
   pub readonly moisture: Moisture,
   pub readonly mildew: List<Patch>,
+  pub readonly wiped: List<Size>,
   pub readonly residents: List<Resident>,
   pub readonly shivering_minutes: Size = 0,
-} where mildew.size == cell_count
+} where mildew.size == cell_count and wiped.size == Room.all.size
   // The coal, the water and the mildew change only as a minute passes, or as dew is wiped up.
   claim every pub method {
     @minute == old @minute + 1
@@ -69,6 +71,7 @@ pub spec fn House.is_same_minute_of(self, earlier: House) -> Bool {
     ..earlier,
     fittings: @fittings,
     cloth: @cloth,
+    wiped: @wiped,
     moisture: @moisture,
     mildew: @mildew,
   })
@@ -91,6 +94,7 @@ pub fn House.new(take fittings: Fittings = Fittings()) -> House {
     walls: Walls(first_temperature, weather.at(first_minute).temperature),
     moisture,
     mildew: List.filled(cell_count, Patch()),
+    wiped: List.filled(Room.all.size, 0),
     residents: residents.everyone(weather.hour_of(first_minute)),
   }
 }
@@ -149,9 +153,12 @@ pub fn House.step(edit self) {
 // One dab of the cloth, which is finished in full even if that soaks it.
 pub fn House.wipe(edit self, center: Cell) {
   if @cloth.is_soaked() or @minute >= weather.spring_minute { return }
+  room = plan.room_at(center) else return
   for cell in @fittings.reach_of_cloth(center) {
     if @moisture.dew[cell] == 0 { continue }
-    @cloth.taken += @moisture.wipe(cell)
+    water = @moisture.wipe(cell)
+    @cloth.taken += water
+    @wiped[Int(room)] += water
     @mildew[cell] = @mildew[cell].after_wipe()
   }
 }

@@ -1,8 +1,8 @@
 import test_tabs { BrowserTab, becomes_true, css, role, wait }
 import ../house/plan { Room }
 import ./steps {
-  canvas, choose_by_keys, hurry_to, move_marker_to, open_page, open_page_and, open_washhouse_grate,
-  tap_at,
+  canvas, choose_by_keys, dab, dew_in, hurry_to, move_marker_to, open_page, open_page_and,
+  open_washhouse_grate, tap_at,
 }
 
 with test_tabs
@@ -192,4 +192,34 @@ test "by keyboard alone, a vent that's opened and shut leaves no mark, and a qui
   tab.press("escape")
   wait(250ms)
   expect tab.count(css(".chart, .yardstick b")) == 0
+}
+
+test "a wipe on the hour leaves that hour's figures, and is marked on the next" {
+  set_time_limit(8m)
+  tab = open_page()
+  hurry_to(tab, "Day 5 of 10, 12:00")
+  tab.click("Cloth")
+  rooms = [(Room.kitchen, 92, 48, 43, 45), (:washhouse, 530, 477, 484, 54)]
+  for (room, before, _, _, _) in rooms { expect dew_in(tab, room) == "{before} ml" }
+
+  dab(tab, 35, 52)
+  dab(tab, 12, 52)
+  expect tab.texts(css(".cloth")) == ["98 of 200 ml"]
+  for (room, before, after, _, _) in rooms {
+    open_chart(tab, room.title)
+    expect dew_in(tab, room) == "{after} ml" and tab.count(css(".mark")) == 0
+    expect picked(tab)[0] == "Dew {before} ml, against {before} ml if left alone"
+  }
+
+  hurry_to(tab, "Day 5 of 10, 13:00")
+  for (room, _, _, later, wiped) in rooms {
+    open_chart(tab, room.title)
+    expect picked(tab)[0].starts_with("Dew {later} ml, against ") and tab.count(css(".mark")) == 1
+    expect picked(tab)[2..] == ["13:00 on day 5", "{wiped} ml of dew was wiped up."]
+  }
+
+  hurry_to(tab, "Day 5 of 10, 23:30")
+  expect tab.texts(css(".cloth")) == ["98 of 200 ml"]
+  hurry_to(tab, "Day 6 of 10, 00:00")
+  expect tab.texts(css(".cloth")) == ["0 of 200 ml"]
 }

@@ -1,6 +1,7 @@
 // Steps that the page's tests share. Places are in the house's cells.
 import shading { vec2 }
 import test_tabs { BrowserTab, becomes_true, css, open_blank_tab, wait }
+import ../house/plan { Room }
 import ../play/viewport { Viewport }
 
 pub const canvas = css("canvas")
@@ -33,6 +34,10 @@ pub fn dab(tab: BrowserTab, column: Int, row: Int) {
   click_at(tab, F32(column) + 0.5, F32(row) + 0.5)
   wait(250ms)
 }
+
+// The table's Dew figures.
+pub fn dew(tab: BrowserTab) -> List<Text> { tab.texts(css("tbody td:nth-child(3)")) }
+pub fn dew_in(tab: BrowserTab, room: Room) -> Text { dew(tab)[Int(room)] }
 
 pub fn open_washhouse_grate(tab: BrowserTab) { click_at(tab, 8, 48.5) }
 

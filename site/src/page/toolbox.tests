@@ -1,15 +1,13 @@
 import test_tabs { BrowserTab, css, role, wait }
 import ../house/plan { Room }
 import ./steps {
-  canvas, choose_by_keys, dab, drag, move_marker_to, open_page_and, open_with_cloth, pixel_of,
-  tap_at,
+  canvas, choose_by_keys, dab, dew, dew_in, drag, move_marker_to, open_page_and, open_with_cloth,
+  pixel_of, tap_at,
 }
 
 with test_tabs
 
 fn cloth(tab: BrowserTab) -> Text { tab.texts(css(".cloth")).join("") }
-fn dew(tab: BrowserTab) -> List<Text> { tab.texts(css("tbody td:nth-child(3)")) }
-fn dew_in(tab: BrowserTab, room: Room) -> Text { dew(tab)[Int(room)] }
 
 // On walls, Vented, and the two totals.
 fn liters(tab: BrowserTab) -> List<Text> {

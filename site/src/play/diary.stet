@@ -20,18 +20,20 @@ pub fn mildew_percent(house: House, cells: [grid.Cell]) -> Int {
 }
 
 // `dew` and `mildew` have each room's figure, and `squares` has each cell's percentage of mildew.
-// `coal` is in grams.
+// `coal` is in grams, and `wiped` has the micrograms wiped up in each room so far this winter.
 pub data Entry {
   minute: Size,
   coal: Size,
   dew: List<Int>,
   mildew: List<Int>,
   squares: List<u8>,
+  wiped: List<Size>,
   has_mildew: Bool,
   is_anyone_cold: Bool,
 }
   where dew.size == Room.all.size
     and mildew.size == Room.all.size
+    and wiped.size == Room.all.size
     and squares.size == grid.cell_count
 
 pub fn Entry.new(house: House) -> Entry {
@@ -41,6 +43,7 @@ pub fn Entry.new(house: House) -> Entry {
     dew: Room.all.map(room => dew_milliliters(house, room)),
     mildew: Room.all.map(room => mildew_percent(house, room.cells())),
     squares: house.mildew.map(patch => u8(patch.percent())),
+    wiped: house.wiped,
     has_mildew: house.mildew.any(patch => patch.growth > 0),
     is_anyone_cold: house.residents.any(resident => resident.is_shivering),
   }
@@ -64,7 +67,8 @@ pub fn trend_from(earlier: Int, now: Int) -> Trend {
   if now > earlier + margin { :wetter } else if now < earlier - margin { :drier } else { :steady }
 }
 
-// One way in which a room was different at `minute` from an hour before.
+// One way in which a room was different at `minute` from an hour before, or what was wiped up there
+// in between.
 pub data Mark { minute: Size, room: Room, text: Text }
 
 // `fittings` are as they were at the latest entry.
@@ -115,8 +119,8 @@ pub data News { text: Text, is_warning: Bool }
 // Returns what there is to say about the new hour. Nothing is said twice in a winter. Many rooms
 // can turn at once, so their trends are told one an hour, for as long as they hold.
 pub fn Diary.record(edit self, hour: Comparison, fittings: Fittings) -> List<News> {
+  @mark(hour.ours, fittings)
   @entries.push(hour.ours)
-  @mark(hour.minute(), fittings)
   warnings = remarks_on(hour.ours).filter(text => not @said.has(text))
   var news = warnings.map(text => News { text, is_warning: true })
   if remarks_on_trends(hour, fittings).first_where(text => not @said.has(text)) is some(text) {
@@ -127,11 +131,19 @@ pub fn Diary.record(edit self, hour: Comparison, fittings: Fittings) -> List<New
   news
 }
 
-fn Diary.mark(edit self, minute: Size, fittings: Fittings) {
+fn Diary.mark(edit self, now: Entry, fittings: Fittings) {
   before = replace(edit @fittings, fittings) else return
+  earlier = @entries.last() else panic("the fittings are kept with an entry")
   for room in Room.all {
-    for text in alterations(room, before, fittings) { @marks.push(Mark { minute, room, text }) }
+    for text in alterations(room, before, fittings) + wiping(room, earlier, now) {
+      @marks.push(Mark { minute: now.minute, room, text })
+    }
   }
+}
+
+fn wiping(room: Room, earlier: Entry, now: Entry) -> List<Text> {
+  water = now.wiped[Int(room)] - earlier.wiped[Int(room)]
+  if water == 0 { [] } else { ["{water.ceil_div(1_000_000)} ml of dew was wiped up."] }
 }
 
 fn remarks_on(entry: Entry) -> List<Text> {

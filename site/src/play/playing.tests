@@ -17,6 +17,10 @@ pub fn click(edit game: Game, place: Vec2, tool: Tool = :hand) {
   game.advance(0.0, Choices { tool }, [:press(game.viewport.pixel_of(place)), :lift(true)])
 }
 
+pub fn dab(edit game: Game, column: Int, row: Int) {
+  click(edit game, vec2(F32(column), F32(row)) + 0.5, tool: :cloth)
+}
+
 // At the usual speed, a minute takes a twentieth of a second.
 pub fn play_to(edit game: Game, minute: Size) {
   while game.house.minute < minute { game.advance(0.05, Choices {}, []) }
