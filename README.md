@@ -179,7 +179,8 @@ a minute that panics.
   can't follow the hand, they're of the nearest spot that it covers.
 - In a window from 640 to 1024 pixels wide, the date, the speeds and the coal sit beside the tools, under
   the house.
-- After "Look round", "Another winter" is in the picture's top corner, and scrolls with the picture.
+- After "Look round", "Another winter" scrolls with the page. It's in the picture's top corner, or under
+  the tools in a window less than 640 pixels wide, where it would hide the attic's vent.
 - Spring comes at 09:00 after the tenth day. The nine hours before that are called the last morning.
 - A winter is cold after more than 24 whole hours of shivering, added up over everyone. It's dry with up
   to 10% mildew, and musty with up to 16%.

@@ -11,8 +11,8 @@ view Page() {
   <main class="light">
     <Picture/>
     <Toolbox/>
-    <Panel/>
     if session.outcome is some(outcome) { <Spring outcome={outcome}/> }
+    <Panel/>
     <ToastList/>
     <Tooltips/>
   </main>

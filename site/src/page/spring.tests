@@ -4,7 +4,7 @@ import ../house/plan
 import ../house/weather
 import ../play/diary { Diary }
 import ../play/survey { Survey }
-import ./steps { hurry_to, open_page, open_page_and, open_washhouse_grate }
+import ./steps { canvas, hurry_to, open_page, open_page_and, open_washhouse_grate }
 
 // The clock stops in spring, so the panel can be compared with a house that was left alone.
 fn expect_figures_of_spring(tab: BrowserTab) {
@@ -105,4 +105,34 @@ test "the verdict names the rooms that changed most, against either yardstick" w
   expect verdict_of(tab)[..6]
     == ["19%", "Left alone 22%", "0 h", "Left alone 0 h", "0 kg", "Left alone 50 kg"]
   expect verdict_of(tab)[6].starts_with("Mildew is down most in the washhouse")
+}
+
+test "Another winter covers no figure or control, however the page is scrolled" with test_tabs {
+  set_time_limit(8m)
+  tab = open_page()
+  hurry_to(tab, "Spring, 09:00")
+  tab.click("Look round")
+  for (width, height) in [
+    (1280, 800), (1025, 640), (1024, 640), (700, 500), (320, 640), (390, 800),
+  ] {
+    tab.resize(width, height)
+    tab.click(css(".room", text: "Welts' room"))
+    wait(250ms)
+    button = tab.bounding_box(css(".again"))
+    others = tab.bounding_boxes(css(".panel > *, .toolbox, .zoomable-buttons"))
+    expect tab.count(css(".chart")) == 1 and not others.any(box => box.overlaps(button))
+
+    // It keeps its place on the page, so no other scroll would bring it over them.
+    (picture, tools) = (tab.bounding_box(canvas), tab.bounding_box(css(".toolbox")))
+    if width < 640 {
+      expect button.y == tools.y + tools.height
+    } else {
+      expect (button.x - picture.x, button.y - picture.y) == (16.0, 16.0)
+    }
+  }
+
+  expect tab.bounding_box(canvas).y < 0.0
+  tab.tap("Another winter")
+  wait(250ms)
+  expect tab.texts(css(".date")) == ["Day 1 of 10, 16:50"]
 }
