@@ -120,7 +120,20 @@ pub fn dab_at(at: Vec2) -> List<Cell> {
 
 // The cells that one dab of the cloth reaches, which may be glass but aren't behind a wardrobe.
 pub fn Fittings.reach_of_cloth(self, center: Cell) -> List<Cell> {
+  claim every cell in 0..cell_count { result.has(cell) == @lets_cloth_reach(cell, center) }
+
   cells_around(center).filter(cell => not @wardrobes.any(wardrobe => wardrobe.has(cell)))
+}
+
+pub spec fn Fittings.lets_cloth_reach(self, cell: Cell, center: Cell) -> Bool {
+  (column, row) = (grid.column_of(cell), grid.row_of(cell))
+  (column - grid.column_of(center)).abs() <= 1
+    and (row - grid.row_of(center)).abs() <= 1
+    and plan.room_at(center) is not none
+    and plan.room_at(cell) == plan.room_at(center)
+    and every area in @wardrobes {
+      not (area.left <= column < area.right and area.top <= row < area.bottom)
+    }
 }
 
 pub fn Fittings.hang_quilts(edit self, at: Vec2) {

@@ -67,18 +67,20 @@ pub spec fn House.is_refitting_of(self, earlier: House) -> Bool {
 
 // Nothing has happened since, but that fittings were changed and dew was wiped up.
 pub spec fn House.is_same_minute_of(self, earlier: House) -> Bool {
-  is_at_most_wiped(earlier.moisture, earlier.mildew, @moisture, @mildew) and identical(self, House {
-    ..earlier,
-    fittings: @fittings,
-    cloth: @cloth,
-    wiped: @wiped,
-    moisture: @moisture,
-    mildew: @mildew,
-  })
+  is_at_most_wiped(earlier.moisture, earlier.mildew, @moisture, @mildew)
+    and @cloth.taken - earlier.cloth.taken == @moisture.vented - earlier.moisture.vented >= 0
+    and identical(self, House {
+      ..earlier,
+      fittings: @fittings,
+      cloth: @cloth,
+      wiped: @wiped,
+      moisture: @moisture,
+      mildew: @mildew,
+    })
 }
 
 pub fn House.new(take fittings: Fittings = Fittings()) -> House {
-  claim result.minute == first_minute and result.coal.burned == 0
+  claim result.minute == first_minute and result.coal.burned == 0 and result.cloth.taken == 0
   claim every cell in 0..cell_count {
     result.moisture.dew[cell] == 0 and result.mildew[cell] == Patch()
   }
@@ -135,6 +137,10 @@ pub fn House.step(edit self) {
   // A wall is insulated just while a quilt hangs on it.
   claim @walls.is_quilted_by(@fittings.quilts) and @fittings.quilts == old @fittings.quilts
 
+  // A dry cloth comes at midnight, and at no other time.
+  claim @cloth.taken == (if @minute % (24 * 60) == 0 { 0 } else { old @cloth.taken })
+  claim @wiped == old @wiped
+
   @minute += 1
   if @minute % weather.day_minutes == 0 { @cloth = Cloth {} }
   outdoors = weather.at(@minute)
@@ -152,9 +158,42 @@ pub fn House.step(edit self) {
 
 // One dab of the cloth, which is finished in full even if that soaks it.
 pub fn House.wipe(edit self, center: Cell) {
+  spec can_wipe = old @cloth.taken < 200_000_000 and old @minute < weather.spring_minute
+
+  // It takes all the dew off the cells in its reach, and none off any other.
+  claim every cell in 0..cell_count {
+    is_wiped = can_wipe and @fittings.lets_cloth_reach(cell, center)
+    @moisture.dew[cell] == if is_wiped { 0 } else { (old @moisture).dew[cell] }
+  }
+
+  // Just that much goes to the cloth, to Vented and to this room's tally.
+  claim @cloth.taken - old @cloth.taken == (old @moisture).dew.sum() - @moisture.dew.sum()
+  claim @moisture.vented - old @moisture.vented == @cloth.taken - old @cloth.taken
+  claim every room: Room {
+    lost = @cloth.taken - old @cloth.taken
+    @wiped[Int(room)]
+      == (old @wiped)[Int(room)] + (if plan.room_at(center) == room { lost } else { 0 })
+  }
+
+  // Mildew that has grown stays, and a spell of damp is broken just where dew was taken.
+  claim every cell in 0..cell_count {
+    (patch, was) = (@mildew[cell], (old @mildew)[cell])
+    is_dried = @moisture.dew[cell] < (old @moisture).dew[cell]
+    patch.growth == was.growth and patch.spell == if is_dried { 0 } else { was.spell }
+  }
+
+  // Nothing else changes, and nothing at all unless some dew was taken.
+  claim @is_same_minute_of(old self) and identical(@fittings, old @fittings)
+  claim if @cloth.taken == old @cloth.taken { identical(self, old self) }
+
   if @cloth.is_soaked() or @minute >= weather.spring_minute { return }
   room = plan.room_at(center) else return
-  for cell in @fittings.reach_of_cloth(center) {
+  reach = @fittings.reach_of_cloth(center)
+  for i, cell in reach {
+    invariant every other in 0..cell_count {
+      @moisture.dew[other] == if reach[..i].has(other) { 0 } else { (old @moisture).dew[other] }
+    }
+
     if @moisture.dew[cell] == 0 { continue }
     water = @moisture.wipe(cell)
     @cloth.taken += water

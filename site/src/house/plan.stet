@@ -15,9 +15,21 @@ pub fn Area.has(self, cell: Cell) -> Bool {
 }
 
 pub fn Area.cells(self) -> List<Cell> {
+  claim every cell in 0..cell_count { result.has(cell) == @has(cell) }
+
   var cells = List<Cell>()
   for row in max(@top, 0)..min(@bottom, grid.height) {
-    for column in max(@left, 0)..min(@right, grid.width) { cells.push(grid.cell_at(column, row)) }
+    invariant every cell in 0..cell_count {
+      cells.has(cell) == (@has(cell) and cell < row * grid.width)
+    }
+
+    for column in max(@left, 0)..min(@right, grid.width) {
+      invariant every cell in 0..cell_count {
+        cells.has(cell) == (@has(cell) and cell < row * grid.width + column)
+      }
+
+      cells.push(grid.cell_at(column, row))
+    }
   }
 
   cells

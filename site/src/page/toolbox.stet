@@ -15,6 +15,8 @@ table hint_for(tool: Tool) -> Str {
 
 // It rounds up, as a room's Dew figure does.
 fn state_of(cloth: Cloth) -> Text {
+  claim (result == "Soaked until midnight") == (cloth.taken >= 200_000_000)
+
   if cloth.is_soaked() { return "Soaked until midnight" }
   "{cloth.taken.ceil_div(1_000_000)} of {cloth_milliliters} ml"
 }

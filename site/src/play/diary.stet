@@ -142,6 +142,8 @@ fn Diary.mark(edit self, now: Entry, fittings: Fittings) {
 }
 
 fn wiping(room: Room, earlier: Entry, now: Entry) -> List<Text> {
+  claim result.is_empty() == (now.wiped[Int(room)] == earlier.wiped[Int(room)])
+
   water = now.wiped[Int(room)] - earlier.wiped[Int(room)]
   if water == 0 { [] } else { ["{water.ceil_div(1_000_000)} ml of dew was wiped up."] }
 }

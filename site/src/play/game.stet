@@ -206,6 +206,11 @@ fn Game.obey(edit self, input: Input) {
     input is :next_winter or @house.is_refitting_of(old @house)
   }
 
+  // So it does whenever the cloth has taken nothing.
+  claim if @house.cloth == old @house.cloth {
+    input is :next_winter or @house.is_refitting_of(old @house)
+  }
+
   // Nor does it change this winter's record, even in spring.
   claim (input is :next_winter and old @verdict is not none) or identical(@diary, old @diary)
 

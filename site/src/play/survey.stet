@@ -43,6 +43,7 @@ pub data Survey {
 pub fn Survey.new(house: House, diary: Diary) -> Survey {
   claim shows_accounts(house.moisture, result.came_from, result.went_to)
   claim (result.coal_kilograms == 0) == (house.coal.left == 0)
+  claim result.cloth == house.cloth
 
   (came_from, went_to) = accounts_of(house.moisture)
   Survey {
