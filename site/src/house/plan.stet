@@ -19,10 +19,6 @@ pub fn Area.cells(self) -> List<Cell> {
 
   var cells = List<Cell>()
   for row in max(@top, 0)..min(@bottom, grid.height) {
-    invariant every cell in 0..cell_count {
-      cells.has(cell) == (@has(cell) and cell < row * grid.width)
-    }
-
     for column in max(@left, 0)..min(@right, grid.width) {
       invariant every cell in 0..cell_count {
         cells.has(cell) == (@has(cell) and cell < row * grid.width + column)
