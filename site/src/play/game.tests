@@ -1,3 +1,4 @@
+import random
 import ../house/fittings { Fittings }
 import ../rules/grid
 import ./probe
@@ -295,4 +296,66 @@ test "the same jobs give the same notes and the same house, by keyboard, mouse o
       expect game.house == keyboard.house
     }
   }
+}
+
+// What dabs on these squares should leave on each wall, and in the cloth, by the ticket's words.
+fn after_dabs(house: House, squares: [(Int, Int)]) -> (List<Size>, Size) {
+  var dew = copy house.moisture.dew, taken = house.cloth.taken
+  for (column, row) in squares {
+    room = plan.room_at(grid.cell_at(column, row)) else continue
+    if taken >= 200_000_000 { break }
+    for cell in room.cells() {
+      (x, y) = (grid.column_of(cell), grid.row_of(cell))
+      is_hidden = house.fittings.wardrobes.any(
+        area => area.left <= x < area.right and area.top <= y < area.bottom
+      )
+      if (x - column).abs() <= 1 and (y - row).abs() <= 1 and not is_hidden {
+        taken += replace(edit dew[cell], 0)
+      }
+    }
+  }
+
+  (dew, taken)
+}
+
+test "strokes of the cloth take what a plain model says, by keyboard, mouse or finger" {
+  set_time_limit(4m)
+  choices = Choices { tool: :cloth }
+  var game = Game(), dice = random.new(17), soaked_partway = 0
+  game.viewport.size = vec2(820, 730)
+  game.advance(0.0, choices, [:show_marker])
+  for _ in 0..200 {
+    (column, row, length) = (dice.below(40), dice.below(50) + 4, dice.below(8) + 1)
+    (across, down) = if dice.below(2) == 0 { (1, 0) } else { (0, 1) }
+    squares = List.filled_by(length, k => (column + k * across, row + k * down))
+    expected = after_dabs(game.house, squares)
+    if game.house.cloth.taken < 200_000_000 <= after_dabs(game.house, squares[..length - 1]).1 {
+      soaked_partway += 1
+    }
+
+    // The mouse goes to the end in one move, and the finger a square at a time.
+    pixels = squares.map(((x, y)) => game.viewport.pixel_of(vec2(F32(x), F32(y)) + 0.5))
+    moves = pixels[1..].map(to => Input.gesture(gestures.Motion {
+      x: F64(to.x),
+      y: F64(to.y),
+      pointer_count: 1,
+    }))
+
+    var mouse = copy game, finger = copy game
+    mouse.advance(
+      0.0,
+      choices,
+      [Input.press(pixels[0])] + moves[max(moves.size - 1, 0)..] + [:lift(length == 1)],
+    )
+    finger.advance(0.0, choices, [Input.press(pixels[0])] + moves + [:lift(length == 1), :leave])
+    for (x, y) in squares {
+      game.advance(0.0, choices, steps_to(game.marker, x, y) + [:press_marker])
+    }
+
+    expect (game.house.moisture.dew, game.house.cloth.taken) == expected
+    expect mouse.house == game.house and finger.house == game.house
+    game.advance(1.0, choices, [])
+  }
+
+  expect soaked_partway > 0
 }
