@@ -67,11 +67,11 @@ These are **proved**:
 - **Dew forms only where a surface is too cold.** If a wall gets wetter in a minute, the air beside it
   holds more vapor than it could at that wall's temperature, and if it gets drier, the air doesn't. In
   every minute and every room, the stairs too, dew does form on a wall that's clearly too cold, unless
-  it's sodden, and does dry off one that's warm enough.
+  it's sodden, and does dry off one that's warm enough. Between minutes, only a wipe changes a wall's dew.
 - **Mildew needs an unbroken spell of damp.** A patch grows in a minute only if it was damp then and in
   every minute of the eight hours before. After such a spell it does grow, until it's black, and it never
   shrinks in a winter. Every patch starts clean, is updated once a minute, and is damp just when it has
-  dew on it and isn't glass.
+  dew on it and isn't glass. A wipe that takes its dew breaks the spell, as a dry minute would.
 - **The stores are limited.** The coal that's left and the coal that's been burned add up to the
   winter's supply. Each minute the heap loses just what the stoves, the kettles and the hot water used,
   though its last gram or two may be wasted. Cooking and washing make no steam without coal, and a stove
@@ -79,12 +79,19 @@ These are **proved**:
   on a room's wall.
 - **A quilt insulates while it hangs.** Each minute, a wall's rate of losing heat is set to a fifth of
   its bare rate if it has a quilt, and to its bare rate if it hasn't.
+- **The cloth takes just the dew that it reaches.** A dab on a square takes all the dew off that square
+  and those of its eight neighbors that are in the same room, unless they're behind a wardrobe, and none
+  off any other. Just that much is added to the cloth, to Vented and to that room's tally, and no mildew
+  shifts. A dab does nothing in spring, or once the cloth has 200 ml, and it's called soaked just then.
+  The cloth is dry in a new winter and at each midnight, and nothing else dries it.
+- **Wiping nothing changes nothing.** A dab that takes no dew leaves the whole house just as it was. So
+  does any input by which the cloth takes nothing, apart from the fittings or a new winter.
 - **A winter can't be started over.** Before spring, no input to a game brings more coal, less mildew or
   fresh accounts. There's a verdict just when it's spring, and the clock never runs past that.
 - **Looking changes nothing.** Pointing, zooming, pinching and moving an empty-handed marker never move a
-  wardrobe, hang or take down a quilt, or work a stove, a vent, a door or a grate. Telling them from a
-  click or a drag is only tested. The marker carries nothing while it's hidden, or with another tool
-  than the Hand. Choosing a yardstick changes nothing in the house, its coal or its water.
+  wardrobe, hang or take down a quilt, wipe up dew, or work a stove, a vent, a door or a grate. Telling
+  them from a click or a drag is only tested. The marker carries nothing while it's hidden, or with another
+  tool than the Hand. Choosing a yardstick changes nothing in the house, its coal or its water.
 - **A yardstick's record is kept.** No hour of Left alone is ever changed or struck out. A new winter
   starts on the hours and the verdict of the one just finished, and nothing alters those before its own
   spring. No other input changes this winter's record, even in spring. A comparison is of one hour in
@@ -95,6 +102,7 @@ These are **proved**:
   yardstick's, or the first of any that tie, and there's one just when some room is below or above.
 - **A mark means a change.** Given the fittings at two hours, there's something to say of a room just
   when its stove's setting, its vent, one of its doors or grates, its quilts or its wardrobes differ.
+  Given its tally of wiped dew at two hours, there's a wipe to tell of just when those differ.
 - **Running totals never go back.** Each source, On walls and Vented is its own amount, rounded down to a
   tenth of a liter. Both totals are the sum of the sources as shown, and In the air takes up the
   difference, so a total can be up to 0.3 L below the true one rounded down. No source, total or Vented
@@ -121,6 +129,9 @@ The proofs take these on trust, so they're **only tested**:
   trouble upstairs, and that a careful player can end the winter warm and dry.
 - That a click, a drag or a key works the right thing, that the same changes give the same house by
   mouse, finger or keyboard, and that the next winter keeps the player's changes.
+- Which squares a stroke of the cloth dabs, which the picture shows, and the milliliters in the toolbox and
+  in a mark. That a winter with nothing wiped goes as it did before there was a cloth rests on the older
+  tests of whole winters, whose figures haven't changed.
 - Each room's figures, the percentages of mildew, that every arrow that's due is shown, the coal's
   forecast and the news. That a note reads the wall that's pointed at, however the picture is moved, that
   a tap's note stays, and that the picture follows the marker.
@@ -200,7 +211,7 @@ It's all in site/src. Start with house/house.stet, which moves everything on by 
 
 | Folder | What's in it |
 |-|-|
-| rules/ | Water, mildew, coal and quilts, in whole numbers, with their claims |
+| rules/ | Water, mildew, coal, quilts and the cloth, in whole numbers, with their claims |
 | house/ | The floor plan, the air, the walls, the weather and the residents |
 | play/ | The game: the player's hand and marker, the figures, the diary, the yardsticks and the verdict |
 | draw/ | The picture, from scene.stet down. There are no images, only shapes and shaders |
