@@ -79,42 +79,41 @@ These are **proved**:
   on a room's wall.
 - **A quilt insulates while it hangs.** Each minute, a wall's rate of losing heat is set to a fifth of
   its bare rate if it has a quilt, and to its bare rate if it hasn't.
-- **The cloth takes just the dew that it reaches.** A dab on a square takes all the dew off that square
-  and those of its eight neighbors that are in the same room, unless they're behind a wardrobe, and none
-  off any other. Just that much is added to the cloth, to Vented and to that room's tally, and no mildew
-  shifts. A dab does nothing in spring, or once the cloth has 200 ml, and it's called soaked just then.
-  The cloth is dry in a new winter and at each midnight, and nothing else dries it.
-- **Wiping nothing changes nothing.** A dab that takes no dew leaves the whole house just as it was. So
-  does any input by which the cloth takes nothing, apart from the fittings or a new winter.
+- **The cloth takes just the dew that it reaches.** A dab takes all the dew off its square and the eight
+  around it, apart from any that are outside its room or behind a wardrobe. It takes no other water, and
+  shifts no mildew. What it takes is added to the cloth and to Vented, and put down to that room.
+- **A cloth is good for 200 ml.** It's called soaked just when it has that much. A dab does nothing then,
+  or in spring. The cloth is dry in a new winter and at each midnight, and nothing else dries it.
+- **Wiping nothing changes nothing.** A dab that takes no dew leaves the whole house just as it was.
 - **A winter can't be started over.** Before spring, no input to a game brings more coal, less mildew or
   fresh accounts. There's a verdict just when it's spring, and the clock never runs past that.
-- **Looking changes nothing.** Pointing, zooming, pinching and moving an empty-handed marker never move a
-  wardrobe, hang or take down a quilt, wipe up dew, or work a stove, a vent, a door or a grate. Telling
-  them from a click or a drag is only tested. The marker carries nothing while it's hidden, or with another
-  tool than the Hand. Choosing a yardstick changes nothing in the house, its coal or its water.
-- **A yardstick's record is kept.** No hour of Left alone is ever changed or struck out. A new winter
-  starts on the hours and the verdict of the one just finished, and nothing alters those before its own
-  spring. No other input changes this winter's record, even in spring. A comparison is of one hour in
-  this winter's record and the same hour in the chosen yardstick's.
+- **Looking changes nothing.** Pointing, zooming, pinching, moving an empty-handed marker and choosing a
+  yardstick change nothing in the house, its coal or its water. The marker carries a wardrobe only while
+  it's shown and the tool is the Hand.
+- **A yardstick's record is kept.** No hour of Left alone is ever changed or struck out. When a new winter
+  begins, Last winter becomes the hours and the verdict of the one just finished, and stays so all winter.
+  Nothing else that you do rewrites this winter's hours, even in spring. A comparison sets one of them
+  beside the same hour of the chosen yardstick.
 - **Only a difference is called one.** Two hours with the same record show none in the coal, a room or a
-  square. A room counts as drier or wetter than the yardstick just when its Dew figure is past the arrows'
-  margins. The rooms that count as best and worst are those whose mildew is furthest below and above the
-  yardstick's, or the first of any that tie, and there's one just when some room is below or above.
-- **A mark means a change.** Given the fittings at two hours, there's something to say of a room just
-  when its stove's setting, its vent, one of its doors or grates, its quilts or its wardrobes differ.
-  Given its tally of wiped dew at two hours, there's a wipe to tell of just when those differ.
+  square. The best and worst rooms are those whose mildew is furthest below and above the yardstick's, or
+  the first of any that tie. There's a best just when some room is below, and a worst just when one is above.
+- **A mark means a change.** Comparing a room at two hours finds something to say just when its stove's
+  setting, vent, doors, grates, quilts or wardrobes differ, or more dew has been wiped up there. That this
+  becomes a mark on the right chart, at the right hour, is only tested.
 - **Running totals never go back.** Each source, On walls and Vented is its own amount, rounded down to a
   tenth of a liter. Both totals are the sum of the sources as shown, and In the air takes up the
   difference, so a total can be up to 0.3 L below the true one rounded down. No source, total or Vented
   figure goes down in a winter.
-- **Drier means less water.** A room is called wetter or drier only if its latest Dew figure in the diary
-  is above or below the one 24 hours before. Two figures make an arrow just when they differ by over
-  10 ml and over a tenth of the earlier. That those are the table's figures is only tested.
-- **The figures match the house.** The coal reads 0 kg just when it's all gone, and is said to have
+- **Drier means less water.** Two Dew figures count as wetter or drier just when they differ by over 10 ml
+  and over a tenth of the one that's compared against, which is yesterday's or the yardstick's. A room's
+  arrow never contradicts its figures for the latest whole hour and for 24 hours before. It doesn't follow
+  what has happened since that hour, such as a wipe.
+- **The words match the figures.** The panel's coal reads 0 kg just when it's all gone, and is said to have
   lasted just when it's spring and some is left. A verdict is cold just when there were over 24 whole
-  hours of shivering, and no room has a higher percentage of mildew than the one that it names. Given a
-  wall's dew, vapor and temperature, the word for it never contradicts what its dew has just done. Given
-  a room's temperature, it reads below 11°C just when it is. The date says Spring just when it is.
+  hours of shivering, and no room has a higher percentage of mildew than the one that it names. The word
+  for a wall, such as Drying, never contradicts what its dew has just done. Rounding never takes a room's
+  temperature across 11°C. The date says Spring just when it is. Working out each room's temperature, Dew
+  and Mildew is only tested.
 
 The proofs take these on trust, so they're **only tested**:
 
@@ -127,19 +126,21 @@ The proofs take these on trust, so they're **only tested**:
   temperature. That's in floating point, and heat isn't exactly conserved.
 - That corners, glass and the backs of wardrobes are the cold places, that a grate can move the
   trouble upstairs, and that a careful player can end the winter warm and dry.
-- That a click, a drag or a key works the right thing, that the same changes give the same house by
-  mouse, finger or keyboard, and that the next winter keeps the player's changes.
-- Which squares a stroke of the cloth dabs, which the picture shows, and the milliliters in the toolbox and
-  in a mark. That a winter with nothing wiped goes as it did before there was a cloth rests on the older
-  tests of whole winters, whose figures haven't changed.
+- Telling a click, a drag and a pinch apart, that each works the right thing, as a key does, and that the
+  next winter keeps the player's changes.
+- That the same changes give the same house by mouse, finger or keyboard. They don't for a drag of a square
+  or two on a small picture, and a slanting drag can depend on its speed. REVIEWS.md has both cases.
+- Which squares a click or a stroke of the cloth dabs, which the picture shows, and the milliliters in the
+  toolbox and in a mark. That a winter with nothing wiped goes as it did before there was a cloth rests on
+  the older tests of whole winters, whose figures haven't changed.
 - Each room's figures, the percentages of mildew, that every arrow that's due is shown, the coal's
   forecast and the news. That a note reads the wall that's pointed at, however the picture is moved, that
   a tap's note stays, and that the picture follows the marker.
 - That a winter's record has what its panel showed on each hour, that Left alone is a new game's winter,
   that two winters played alike have the same record, and that a lens or a chart changes nothing in the
   house. Those rest on the floating-point sums repeating exactly, and are tested over whole winters.
-- Which rooms a door or a grate joins, the hour and the words of a mark, a chart's lines, which hour is
-  picked, and the Change lens's colors.
+- Which rooms a door or a grate joins, the words of a mark, a chart's lines, which hour is picked, and the
+  Change lens's colors.
 - The page. The proofs stop at the game's values, and don't say that the page keeps to one game or
   shows them. The tests read the picture from a GPU that's drawn in software, so the frame rate on a
   real one hasn't been measured.
