@@ -52,3 +52,61 @@ Squares are given as column and row, counted as for the marker. Touch was Chromi
 - "Another winter" at eight sizes from 320 to 1025 pixels wide, scrolled from top to bottom with a chart
   open. It covered nothing in the panel or the toolbox. A double click on it began one winter, and the
   next winter's cloth was dry.
+
+## 2027-01-09, of 6546e8d, a second look
+
+The code is the same as above, so those bugs are still open. This review looked at the charts, the table,
+the verdict and the marker, in Chromium. Touch was its emulation, with a phone's larger controls.
+
+### Bugs
+
+**1. A double click on a room's name fixes the panel on an old hour, or opens another room's chart.**
+
+- *Input:* At 1280 by 800, open the washhouse's grate at 16:50 on day 1, and pause at 12:00 on day 5. The
+  table shows +7, −1 and −11. Double-click "Welts' room", and move the pointer away to the picture.
+- *Right answer:* The Welts' chart opens, and the differences stay. README.md says that a room's name opens
+  its chart, and that the winters are compared at the latest hour "unless you pick one". None was picked.
+- *What it did:* All three differences went, and the panel said "At 02:00 on day 2, against". It still said
+  so, and showed no difference, after playing on to day 6.
+- *Also seen:* The same at 1366 by 650 and 1536 by 730, and by a double tap at 390 by 800. After a single
+  click, moving the mouse one pixel picks 03:00 on day 2. In a test's tab, the same double click opened the
+  kitchen's chart at 1920 by 950, and so did one on "Attic" at 1280 by 800. It's right at 1024 by 640.
+
+**2. At 1024 by 640, the marker hides which squares the cloth would reach.**
+
+- *Input:* In a new game at that size, pause, choose the Cloth, and move the marker to 4, 40, where the
+  ticket's case 4 dabs.
+- *Right answer:* Six squares are shown in reach, and not the three behind the wardrobe, as they are when
+  the mouse points there. TICKET.md says that the Cloth is worked by the marker too, and "The picture shows
+  which squares a dab would reach".
+- *What it did:* The marker's own pink, white and black ring covered all eight squares around it, but for a
+  pixel or two at the corners. It looks the same over the wardrobe as over the squares in reach.
+- *Also seen:* At 1280 by 800 the outer edges of those squares do show.
+
+**3. On a short screen, the verdict opens already scrolled past its headline.**
+
+- *Input:* On a touch screen of 844 by 390, open the washhouse's grate at the start, and wait for spring.
+- *Right answer:* It opens at its top, with "Spring has come", "Warm, but black with mildew" and the names
+  of its three figures. The headline is the winter's result, and is nowhere else on the page.
+- *What it did:* It began with a bare "22%", "0 h" and "47 kg". The rest is there if you think to scroll up.
+- *Also seen:* At 360 by 640 and 375 by 553 the headline is out of sight too. At 390 by 664 it all fits.
+
+### For the owner to decide
+
+- **Should the coal's forecast say that it goes by the last day?** Open every vent at the start, and put out
+  every stove at 12:00 on day 4. The heap then goes from 833 kg to 831 in nine hours, and all that time the
+  forecast has it gone before spring, "at this rate", beginning with day 8. README.md doesn't say which rate.
+- **Should an arrow's tip come up without a mouse?** A tap or a long press on an arrow shows nothing, and Tab
+  passes it by. A difference's tip works all three ways.
+- **Does a phone 320 pixels wide matter?** There, the verdict cut off the last digit of "215 kg" of coal, and
+  the table's stoves and vents are off its right edge. From 360 pixels up, even the widest verdict fits.
+
+### What else was tried, and held
+
+- Forty-eight whole winters at the extremes of vents, doors, grates and stoves, with no panic. Every vent is
+  inside its room, and every wardrobe can be put back where it began.
+- Four winters on end, left alone. Each had the first one's verdict, and memory stayed near 5 MB.
+- Sorting the table while the clock runs, which keeps the keyboard on its room. A swipe that begins on a
+  chart, a tap on the news, and a double click on either of the verdict's buttons.
+- Pointing along a chart in a hurry on day 9, dark mode, a zoomed picture on a dense screen, and 200 random
+  steps.
