@@ -81,6 +81,28 @@ pub fn drag(tab: BrowserTab, y: F32, from_x: F32, to_x: F32) {
   tab.pointer_up()
 }
 
+pub type Pointer = mouse | finger
+
+// Drags straight from the middle of one square to the middle of another, in this many parts.
+pub fn stroke(tab: BrowserTab, pointer: Pointer, from: (Int, Int), to: (Int, Int), parts: Int = 1) {
+  (start, end) = (vec2(F32(from.0), F32(from.1)) + 0.5, vec2(F32(to.0), F32(to.1)) + 0.5)
+  for part in 0..=parts {
+    place = start.mix(end, F32(part) / F32(parts))
+    (x, y) = pixel_of(tab, place.x, place.y)
+    if pointer == :mouse {
+      tab.point_at(canvas, x, y)
+      if part == 0 { tab.pointer_down() }
+    } else if part == 0 {
+      tab.finger_down(canvas, x, y)
+    } else {
+      tab.finger_move(canvas, x, y)
+    }
+  }
+
+  if pointer == :mouse { tab.pointer_up() } else { tab.finger_up() }
+  wait(250ms)
+}
+
 // The square of the house that the marker is drawn on, while the picture isn't zoomed.
 pub fn marked_square(tab: BrowserTab) -> (Int, Int) {
   wait(250ms)

@@ -1,0 +1,76 @@
+// Strokes of the Quilt, Take down and the Cloth, as the browser reports them.
+import test_tabs { BrowserTab, css, wait }
+import ./steps { Pointer, canvas, dew_in, open_with_cloth, pixel_of, point_at, stroke }
+
+with test_tabs
+
+fn open_at(width: Int, height: Int) -> BrowserTab {
+  tab = open_with_cloth()
+  tab.resize(width, height)
+  wait(250ms)
+  tab
+}
+
+// The washhouse's Dew figure, and the cloth's.
+fn wiped(tab: BrowserTab) -> List<Text> { [dew_in(tab, :washhouse)] + tab.texts(css(".cloth")) }
+
+test "on a small picture, a short drag wipes every square from where it came down" {
+  set_time_limit(8m)
+  pointer = each(Pointer.finger, :mouse)
+  (width, height) = each((390, 800), (360, 640), (1024, 640))
+  for (column, room, cloth) in [(6, 157, 53), (5, 167, 43), (4, 178, 32)] {
+    tab = open_at(width, height)
+    stroke(tab, pointer, (4, 50), (column, 50))
+    expect wiped(tab) == ["{room} ml", "{cloth} of 200 ml"]
+    point_at(tab, 4.5, 51.5)
+    wait(250ms)
+    expect tab.texts(css(".note p"))[1] == "Dry"
+    tab.close()
+  }
+}
+
+test "a short drag by finger hangs quilt on every square, and takes it down" {
+  tab = open_at(390, 800)
+  tab.click("Quilt")
+  stroke(tab, :finger, (4, 50), (6, 50))
+  expect tab.texts(css(".spare")) == ["225 squares left."]
+  tab.click("Take down")
+  stroke(tab, :finger, (4, 50), (5, 50))
+  expect tab.texts(css(".spare")) == ["237 squares left."]
+}
+
+test "a slanting drag does the same in one move as in thirty" {
+  set_time_limit(4m)
+  moves = each(1, 30)
+  tab = open_at(1280, 800)
+  stroke(tab, :mouse, (4, 50), (9, 54), parts: moves)
+  expect wiped(tab) == ["93 ml", "116 of 200 ml"]
+  tab.click("Quilt")
+  stroke(tab, :mouse, (4, 50), (9, 54), parts: moves)
+  expect tab.texts(css(".spare")) == ["204 squares left."]
+}
+
+test "the Hand's tap on a grate opens it, though it slips by five pixels" {
+  tab = open_at(390, 800)
+  tab.click("Hand")
+  (x, y) = pixel_of(tab, 8, 48.5)
+  tab.finger_down(canvas, x, y)
+  tab.finger_move(canvas, x + 5.0, y)
+  tab.finger_up()
+  wait(250ms)
+  expect tab.texts(css(".note b")) == ["Washhouse: grate open"]
+}
+
+test "a pinch wipes nothing, even if the first finger had slipped into the next square" {
+  slip = each(0.0, 5.0)
+  tab = open_at(390, 800)
+  (x, y) = pixel_of(tab, 4.5, 50.5)
+  tab.finger_down(canvas, x, y, finger: 1)
+  tab.finger_move(canvas, x + slip, y, finger: 1)
+  tab.finger_down(canvas, x + 30.0, y + 20.0, finger: 2)
+  tab.finger_move(canvas, x + 90.0, y + 40.0, finger: 2)
+  tab.finger_up(finger: 2)
+  tab.finger_up(finger: 1)
+  wait(250ms)
+  expect tab.is_enabled("Zoom out") and wiped(tab) == ["209 ml", "0 of 200 ml"]
+}
