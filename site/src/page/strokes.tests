@@ -1,6 +1,6 @@
 // Strokes of the Quilt, Take down and the Cloth, as the browser reports them.
 import test_tabs { BrowserTab, css, wait }
-import ./steps { Pointer, canvas, dew_in, open_with_cloth, pixel_of, point_at, stroke }
+import ./steps { Pointer, canvas, dab, dew_in, open_with_cloth, pixel_of, point_at, stroke }
 
 with test_tabs
 
@@ -73,4 +73,23 @@ test "a pinch wipes nothing, even if the first finger had slipped into the next 
   tab.finger_up(finger: 1)
   wait(250ms)
   expect tab.is_enabled("Zoom out") and wiped(tab) == ["209 ml", "0 of 200 ml"]
+}
+
+test "a drag through exact corners passes just below them, in either direction and at any speed" {
+  set_time_limit(8m)
+  (width, height) = each((1280, 800), (1024, 640))
+  tab = open_at(width, height)
+  for (from, to, squares) in [
+    ((6, 54), (8, 56), [(6, 54), (6, 55), (7, 55), (7, 56), (8, 56)]),
+    ((8, 54), (6, 56), [(8, 54), (8, 55), (7, 55), (7, 56), (6, 56)]),
+  ] {
+    for (start, end, parts) in [(from, to, 1), (from, to, 4), (to, from, 1), (to, from, 4)] {
+      tab.click("Quilt")
+      stroke(tab, :mouse, start, end, parts: parts)
+      expect tab.texts(css(".spare")) == ["219 squares left."]
+      tab.click("Take down")
+      for (column, row) in squares { dab(tab, column, row) }
+      expect tab.texts(css(".spare")) == ["240 squares left."]
+    }
+  }
 }

@@ -359,3 +359,92 @@ test "strokes of the cloth take what a plain model says, by keyboard, mouse or f
 
   expect soaked_partway > 0
 }
+
+// A place in quarters of a square. None that's drawn here is on a square's edge.
+data Quarters { x: Int, y: Int }
+
+// The squares that a straight line enters, in order. It's in those that have a corner on each side
+// of it, and a corner that it meets exactly counts as being above it.
+fn squares_along(from: Quarters, to: Quarters) -> List<(Int, Int)> {
+  (left, right) = if from.x <= to.x { (from, to) } else { (to, from) }
+  var squares = List<(Int, Int)>()
+  for column in left.x.floor_div(4)..=right.x.floor_div(4) {
+    for row in min(from.y, to.y).floor_div(4)..=max(from.y, to.y).floor_div(4) {
+      corners_above = [(0, 0), (4, 0), (0, 4), (4, 4)].count(((x, y)) => {
+        (row * 4 + y - left.y) * (right.x - left.x)
+          <= (column * 4 + x - left.x) * (right.y - left.y)
+      })
+
+      if 0 < corners_above < 4 or left.x == right.x { squares.push((column, row)) }
+    }
+  }
+
+  squares.sorted_by(((column, row)) => {
+    (column - from.x.floor_div(4)).abs() + (row - from.y.floor_div(4)).abs()
+  })[1..]
+}
+
+expect squares_along(Quarters { x: 18, y: 202 }, Quarters { x: 38, y: 218 })
+  == [(5, 50), (5, 51), (6, 51), (6, 52), (7, 52), (7, 53), (8, 53), (8, 54), (9, 54)]
+
+// The turns of a stroke, which may begin outdoors, leave the grid and double back.
+fn draw_turns(edit dice: random.Rng) -> List<Quarters> {
+  var turns = List<Quarters>(), column = dice.below(40), row = dice.below(58) + 4
+  reach = [1, 2, 5, 11][dice.below(4)]
+  for _ in 0..=dice.below(4) {
+    turns.push(Quarters { x: column * 4 + dice.below(3) + 1, y: row * 4 + dice.below(3) + 1 })
+    column += dice.below(2 * reach + 1) - reach
+    row += dice.below(2 * reach + 1) - reach
+  }
+
+  turns
+}
+
+// What the page would report of a stroke, with each straight stretch in this many moves. The first
+// `slips` of them might still be a tap, and it's one if that's all of them.
+fn report(viewport: Viewport, turns: [Quarters], parts: Int, slips: Int) -> List<Input> {
+  places = turns.map(turn => vec2(F32(turn.x), F32(turn.y)) / 4)
+  var inputs: List<Input> = [:press(viewport.pixel_of(places[0]))], moves = 0
+  for i in 1..places.size {
+    for part in 1..=parts {
+      to = viewport.pixel_of(places[i - 1].mix(places[i], F32(part) / F32(parts)))
+      inputs.push(:move(to))
+      moves += 1
+      if moves > slips {
+        inputs.push(:gesture(gestures.Motion { x: F64(to.x), y: F64(to.y), pointer_count: 1 }))
+      }
+    }
+  }
+
+  inputs + [:lift(moves <= slips)]
+}
+
+test "at any speed and size, a stroke gives the same house as Enter on each of its squares" (
+  seed: u64,
+) {
+  set_time_limit(4m)
+  var game = Game(), dice = random.new(seed)
+  game.advance(0.0, Choices {}, [:show_marker])
+  for _ in 0..40 {
+    choices = Choices { tool: [Tool.quilt, :unpick, :cloth][dice.below(3)] }
+    turns = draw_turns(edit dice)
+
+    var pointer = copy game
+    pointer.viewport.size = vec2(F32(dice.below(1200) + 360), F32(dice.below(700) + 250))
+    zoom = gestures.Motion { x: 100.0, y: 200.0, scale: F64(dice.below(3) + 1) }
+    pointer.advance(0.0, choices, [:hide_marker, :gesture(zoom)])
+    (parts, slips) = ([1, 2, 8, 30][dice.below(4)], [0, 1, 5, 100][dice.below(4)])
+    pointer.advance(0.0, choices, report(pointer.viewport, turns, parts, slips))
+
+    var squares: List<(Int, Int)> = [(turns[0].x / 4, turns[0].y / 4)]
+    for i in 1..turns.size { squares.append(squares_along(turns[i - 1], turns[i])) }
+    for (column, row) in squares {
+      if 0 <= column < grid.width and 0 <= row < grid.height {
+        game.advance(0.0, choices, steps_to(game.marker, column, row) + [:press_marker])
+      }
+    }
+
+    expect pointer.house == game.house
+    game.advance(0.25, choices, [])
+  }
+}
