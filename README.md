@@ -18,6 +18,10 @@ and if it stays, mildew follows. You have ten winter days and one heap of coal.
   The picture shows which those are. The water counts as Vented, and mildew that has grown stays.
 - **A cloth is good for 200 ml.** The dab that reaches that is finished in full, and then it's soaked. A
   dry one comes at each midnight and with each winter. In spring it does nothing.
+- **A stroke** of the Quilt, Take down or the Cloth dabs each square as the pointer enters it, from where
+  it came down to where it lifted, so a tap that slips into the next square dabs both. Between two reported
+  positions it goes straight. **At an exact corner** it passes just below, so it dabs the lower of the two
+  squares beside the corner, and not the upper.
 - **Follow the moisture.** Each streak is colored by its source. The lenses show the vapor in the air
   and the warmth of the walls, and pointing at a wall gives its temperature and the dew point.
 - Pause or hurry the clock, and zoom with the wheel or a pinch. A day takes 72 seconds.
@@ -85,6 +89,9 @@ These are **proved**:
 - **A cloth is good for 200 ml.** It's called soaked just when it has that much. A dab does nothing then,
   or in spring. The cloth is dry in a new winter and at each midnight, and nothing else dries it.
 - **Wiping nothing changes nothing.** A dab that takes no dew leaves the whole house just as it was.
+- **A straight line skips no square.** The squares between two places run from the first one's to the
+  second one's, each beside the one before, and the line touches them all. Making a stroke of such lines,
+  and dabbing its squares, is only tested.
 - **A winter can't be started over.** Before spring, no input to a game brings more coal, less mildew or
   fresh accounts. There's a verdict just when it's spring, and the clock never runs past that.
 - **Looking changes nothing.** Pointing, zooming, pinching, moving an empty-handed marker and choosing a
@@ -128,8 +135,8 @@ The proofs take these on trust, so they're **only tested**:
   trouble upstairs, and that a careful player can end the winter warm and dry.
 - Telling a click, a drag and a pinch apart, that each works the right thing, as a key does, and that the
   next winter keeps the player's changes.
-- That the same changes give the same house by mouse, finger or keyboard. They don't for a drag of a square
-  or two on a small picture, and a slanting drag can depend on its speed. REVIEWS.md has both cases.
+- That the same changes give the same house by mouse, finger or keyboard. Drawn strokes, at many speeds and
+  sizes, are compared with Enter on each of their squares, exact corners included.
 - Which squares a click or a stroke of the cloth dabs, which the picture shows, and the milliliters in the
   toolbox and in a mark. That a winter with nothing wiped goes as it did before there was a cloth rests on
   the older tests of whole winters, whose figures haven't changed.
@@ -158,6 +165,8 @@ a minute that panics.
   in the accounts.
 - A wipe breaks a square's spell of damp, even if dew is back the next minute. So its mildew needs
   another eight hours before it grows again.
+- A stroke dabs nothing until it's too long for a tap, or lifts, since it may yet be a pinch. The pointer
+  counts as a 256th of a square lower than it is, which is what takes it below a corner.
 - A cloth is soaked by its true amount, and its figure is rounded up. So it can read "200 of 200 ml" and
   have one dab left. A drag is a row of dabs, and can soak it partway. In spring it reads as it was left.
 - Wardrobes stay solid while the Cloth is chosen, since it can't reach behind them. The squares in its
@@ -212,7 +221,7 @@ It's all in site/src. Start with house/house.stet, which moves everything on by 
 
 | Folder | What's in it |
 |-|-|
-| rules/ | Water, mildew, coal, quilts and the cloth, in whole numbers, with their claims |
+| rules/ | Water, mildew, coal, quilts, the cloth and a stroke's squares, in whole numbers, with their claims |
 | house/ | The floor plan, the air, the walls, the weather and the residents |
 | play/ | The game: the player's hand and marker, the figures, the diary, the yardsticks and the verdict |
 | draw/ | The picture, from scene.stet down. There are no images, only shapes and shaders |

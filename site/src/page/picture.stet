@@ -41,6 +41,8 @@ pub view Picture() {
   }
 
   fn lift(event: PointerEvent) {
+    // A pointer can lift at a place that no move has reported.
+    move(event)
     is_tap = @pointers.lift(event)
     send(:lift(is_tap))
     if is_tap and event.touch { send(:linger) }

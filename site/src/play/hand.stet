@@ -3,6 +3,7 @@ import shading { Vec2, vec2 }
 import ../house/fittings { Fittings }
 import ../house/house { House }
 import ../house/plan { Area, Opening }
+import ../rules/stroke { Place, Square }
 
 pub table Tool | title: Str {
   hand         | "Hand"
@@ -15,12 +16,14 @@ pub table Tool | title: Str {
 pub type Target = opening(Size) | stove(Size) | wardrobe(Size)
 
 // `held` is the wardrobe that was pressed on. While the hand is pressed, `dragged_to` is where its
-// stroke has got to.
+// stroke has got to, and `undabbed` has the squares that it has passed through but not yet worked
+// on.
 pub type Hand {
   pub tool: Tool = :hand,
   pub at: Vec2? = none,
   pub readonly held: Size? = none,
   dragged_to: Vec2? = none,
+  undabbed: List<Square> = [],
 }
 
 pub fn Hand.new() -> Hand { Hand {} }
@@ -32,27 +35,50 @@ pub fn Hand.is_working(self) -> Bool {
 
 // A press changes nothing until it turns out to be a drag or a tap.
 pub fn Hand.press(edit self, fittings: Fittings, at: Vec2) {
-  (@at, @dragged_to) = (at, at)
+  (@at, @dragged_to, @undabbed) = (at, at, [place_of(at).square()])
   if @target(fittings) is some(:wardrobe(wardrobe)) { @held = wardrobe }
 }
 
-pub fn Hand.drag(edit self, edit house: House, to: Vec2) {
+// Nor does a move, which may be the start of a pinch.
+pub fn Hand.move(edit self, to: Vec2) {
   from = @dragged_to else return
   @dragged_to = to
-  if @held is some(wardrobe) { house.fittings.move_wardrobe(wardrobe, to) }
-
-  // A quick stroke still leaves an unbroken strip.
-  dabs = (to - from).length().ceil().to_int_clamped(1, 200)
-  for k in 0..=dabs { @dab(edit house, from.mix(to, F32(k) / F32(dabs))) }
+  if @tool != :hand {
+    @undabbed.extend(stroke.squares_between(place_of(from), place_of(to))[1..])
+  }
 }
 
-pub fn Hand.let_go(edit self) { (@held, @dragged_to) = (none, none) }
+fn place_of(at: Vec2) -> Place {
+  fine = at * F32(stroke.parts)
+  Place { x: fine.x.floor().to_int_clamped(), y: fine.y.floor().to_int_clamped() }
+}
+
+pub fn Hand.drag(edit self, edit house: House, to: Vec2) {
+  @move(to)
+  if @held is some(wardrobe) { house.fittings.move_wardrobe(wardrobe, to) }
+  @dab_stroke(edit house)
+}
+
+// Ends a press that went nowhere, or so little a way that it counts as a tap.
+pub fn Hand.lift_from_tap(edit self, edit house: House) {
+  @dab_stroke(edit house)
+  @let_go()
+  if @tool == :hand { @tap(edit house) }
+}
+
+pub fn Hand.let_go(edit self) { (@held, @dragged_to, @undabbed) = (none, none, []) }
 
 pub fn Hand.tap(self, edit house: House) {
   match @target(house.fittings) {
     some(:opening(opening)) => house.fittings.toggle(opening)
     some(:stove(stove)) => house.fittings.turn_stove(stove)
     else => if @at is some(at) { @dab(edit house, at) }
+  }
+}
+
+fn Hand.dab_stroke(edit self, edit house: House) {
+  for square in replace(edit @undabbed, []) {
+    @dab(edit house, vec2(F32(square.column), F32(square.row)) + 0.5)
   }
 }
 

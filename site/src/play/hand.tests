@@ -4,8 +4,7 @@ import ../rules/stores { quilt_count }
 fn click(edit house: House, at: Vec2, tool: Tool = :hand) {
   var hand = Hand { tool }
   hand.press(house.fittings, at)
-  hand.let_go()
-  hand.tap(edit house)
+  hand.lift_from_tap(edit house)
 }
 
 fn drag(edit house: House, from: Vec2, to: Vec2, tool: Tool = :hand) {

@@ -19,9 +19,11 @@ pub fn Viewport.camera(self) -> Camera2d {
   Camera2d { top_left: center - size / 2, size }
 }
 
+// It's a hair lower than the pixel, so that a stroke that's aimed through a corner passes below it.
+// Otherwise the rounding of each reported position would choose the side.
 pub fn Viewport.place_under(self, pixel: Vec2) -> Vec2 {
   camera = @camera()
-  camera.top_left + pixel / @size * camera.size
+  camera.top_left + pixel / @size * camera.size + vec2(0, 1.0 / 256.0)
 }
 
 pub fn Viewport.pixel_of(self, place: Vec2) -> Vec2 {
