@@ -1,6 +1,11 @@
 // Where the news lies on the page.
-import test_tabs { BoundingBox, BrowserTab, becomes_true, css, wait }
-import ./steps { open_page_and, open_washhouse_grate }
+import shading { vec2 }
+import test_tabs { BoundingBox, BrowserTab, becomes_true, css, open_blank_tab, wait }
+import ../house/plan
+import ../play/viewport { Viewport }
+import ./steps {
+  canvas, hurry_to, make_drafty, move_marker_to, open_page_and, open_washhouse_grate,
+}
 
 with test_tabs
 
@@ -47,4 +52,124 @@ test "just after the first midnight, the news is in view and leaves Cloth and Pa
     tab.click(button)
     expect tab.attribute(button, "aria-pressed") == "true"
   }
+}
+
+// Phones both ways up, tablets and desktops, and each side of each width at which the layout
+// changes.
+const sizes: List<(Int, Int)> = [
+  (360, 640), (390, 664), (390, 800), (559, 640), (560, 400), (639, 700), (640, 400), (768, 1024),
+  (844, 390), (1024, 640), (1025, 640), (1280, 720), (1366, 800), (1920, 950),
+]
+
+// A touch screen has larger controls.
+fn open_on(has_touch_screen: Bool) -> BrowserTab {
+  tab = open_blank_tab()
+  if has_touch_screen { tab.add_touch_screen() }
+  tab.set_frame_rate(4)
+  tab.visit("/")
+  wait(500ms)
+  tab
+}
+
+fn stir_up_news(tab: BrowserTab) {
+  make_drafty(tab)
+  for setting in ["low", "high"] {
+    tab.click("Attic stove: {setting}")
+    wait(250ms)
+  }
+}
+
+// No time passes on the page, so the news stays.
+fn expect_clear_at_every_size(tab: BrowserTab) {
+  for (width, height) in sizes {
+    tab.resize(width, height)
+    expect_nothing_covered(tab)
+    if tab.bounding_box(canvas).y == 0.0 { expect_in_view(tab, width, height) }
+  }
+}
+
+fn buttons_at_every_size(tab: BrowserTab) -> List<List<BoundingBox>> {
+  sizes.map(((width, height)) => {
+    tab.resize(width, height)
+    expect tab.bounding_box(canvas).y == 0.0
+    tab.bounding_boxes(css("button:not(.toast *)"))
+  })
+}
+
+fn expect_no_button_moves_as_it_goes(tab: BrowserTab) {
+  before = buttons_at_every_size(tab)
+  wait(10s)
+  expect tab.count(news) == 0 and buttons_at_every_size(tab) == before
+}
+
+test "at any size, five pieces of news cover no button, figure or note, and move no button" {
+  set_time_limit(8m)
+  tab = open_on(each(false, true))
+  tab.click("Pause")
+  stir_up_news(tab)
+  tab.click("Hurry")
+  expect becomes_true(9s, () => tab.count(news) == 5)
+  tab.click("Pause")
+
+  // The toolbox is at its tallest with the Cloth, and a wardrobe's is the longest note.
+  tab.click("Cloth")
+  tab.click("Change")
+  wait(250ms)
+  expect_clear_at_every_size(tab)
+  tab.click("Hand")
+  tab.press_in(canvas, "left")
+  move_marker_to(tab, 4, 44)
+  expect tab.texts(css(".note b")) == ["Wardrobe"]
+  expect_clear_at_every_size(tab)
+  expect tab.count(news) == 5
+  expect_no_button_moves_as_it_goes(tab)
+}
+
+test "two pieces of news lie over no room, and stay with the picture when the page is scrolled" {
+  set_time_limit(8m)
+  tab = open_page_and(open_washhouse_grate)
+  hurry_to(tab, "Day 2 of 10, 00:30")
+  expect tab.count(news) == 2
+  for (width, height) in sizes {
+    tab.resize(width, height)
+    frame = tab.bounding_box(canvas)
+    viewport = Viewport { size: vec2(F32(frame.width), F32(frame.height)) }
+    pieces = tab.bounding_boxes(news)
+    expect not plan.room_cells.any(cell => {
+      middle = viewport.pixel_of(plan.center_of(cell))
+      spot = BoundingBox { x: F64(middle.x), y: F64(middle.y), width: 1.0, height: 1.0 }
+      pieces.any(piece => piece.overlaps(spot))
+    })
+  }
+
+  tab.click(css(".room", text: "Stairs"))
+  wait(250ms)
+  for (width, height) in sizes {
+    tab.resize(width, height)
+    tab.focus("Latest")
+    expect_nothing_covered(tab)
+    expect tab.bounding_boxes(news).all(piece => is_inside(piece, tab.bounding_box(canvas)))
+    tab.focus("Close the chart")
+  }
+}
+
+test "at any size, the last morning's news keeps off the verdict and the buttons that it leaves" {
+  set_time_limit(8m)
+  tab = open_on(true)
+  hurry_to(tab, "Day 10 of 10, 22:00")
+  stir_up_news(tab)
+  hurry_to(tab, "Spring, 09:00")
+  expect tab.count(css("dialog")) == 1 and tab.count(news) == 4
+  expect_clear_at_every_size(tab)
+  before = buttons_at_every_size(tab)
+  tab.click(css(".toast:last-child button"))
+  wait(250ms)
+  expect buttons_at_every_size(tab) == before
+
+  tab.click("Look round")
+  tab.press_in(canvas, "left")
+  wait(250ms)
+  expect tab.count(css(".note")) == 1
+  expect_clear_at_every_size(tab)
+  expect_no_button_moves_as_it_goes(tab)
 }

@@ -4,22 +4,14 @@ import ../house/plan
 import ../house/weather
 import ../play/game { Game }
 import ../play/playing
-import ./steps { click_at, open_page }
+import ./steps { make_drafty, open_page }
 
 with test_tabs
 
-// With every door open and every vent but the attic's, most rooms are soon drier than if left
-// alone, and the attic is wetter. That's a lot of news at once.
 fn open_drafty_house() -> BrowserTab {
   tab = open_page()
   tab.click("Pause")
-  for i, opening in plan.openings {
-    if opening.kind == :vent and opening.room != :attic { tab.click("{opening.room.title} vent") }
-    if opening.kind == :door and not Fittings().open[i] {
-      click_at(tab, opening.area.center().x, opening.room.floor() - 1)
-    }
-  }
-
+  make_drafty(tab)
   tab
 }
 
