@@ -181,13 +181,19 @@ a minute that panics.
 - Each piece of news is told once a winter, on the hour, and later news never pushes a warning off the
   page. If damp has moved upstairs from several rooms, one is told of each hour, while it's still true.
   Each yardstick has its own such news, so after a switch the same rooms may be told of on the next hour.
+- The news lies in the sky over the boot's toe, with the newest last. **It's part of the picture, and scrolls
+  out of view with it,** so it never passes over a button or a figure. While it's there, a note goes to
+  the picture's top left corner. Three pieces or more can reach over the house, and any that the picture
+  has no room for are a scroll away in the list.
+- A verdict that opens while there's news stands beside it, or below it in a window less than 560 pixels
+  wide, and stays there when the news goes.
 - A picked hour is the hour of the panel's differences, the Change lens and its notes too. The house, the
   panel's own figures, the news and the verdict don't follow it.
 - Pointing picks an hour until the pointer leaves the chart. A click, a tap or a key keeps it, even on
   another room's chart, until Latest or End is pressed, the chart is closed or another winter begins.
   In the row of marks, the pointer takes a mark that's near. Two buttons move the pick by an hour.
 - A chart opens under the table, or beside it in a window from 768 to 1024 pixels wide. It scrolls into
-  view and takes the focus, and the news moves aside while it's open.
+  view and takes the focus.
 - The verdict has its own switch of yardstick, since it blocks the panel's.
 - The Change lens leaves out the streaks, whose blue and orange would look like differences.
 - Whichever of the marker and the pointer moved last has the note, and Enter or Space brings it back to

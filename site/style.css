@@ -10,6 +10,10 @@
   --better: #14609f;
   --worse: #a84a00;
   --panel-width: 23.5rem;
+  --picture-height: 100dvh;
+  --news-top: 14.5rem;
+  --news-right: calc(var(--panel-width) + 0.75rem);
+  --news-width: min(18.5rem, (100vw - var(--panel-width)) * 0.38);
 }
 
 html, body { margin: 0; height: 100%; background: var(--paper); }
@@ -164,11 +168,38 @@ main { height: 100dvh; display: grid; grid-template: 100% / 1fr var(--panel-widt
   .again { position: absolute; left: 1rem; top: 1rem; z-index: 2; padding: 0; }
 }
 
-.toasts { --toasts-inset: auto 0.75rem 0.75rem auto; width: 22rem; max-width: calc(100vw - 1.5rem); }
+/* The news is in the sky over the toe, and stops short of the zoom buttons. It scrolls with the page, so
+   that nothing passes under it. The widget sets its own position and height inline. */
+.toasts {
+  --toasts-inset: var(--news-top) var(--news-right) auto auto;
+  position: absolute !important; display: flex; flex-direction: column-reverse; gap: 0.2rem; width: var(--news-width); overflow: hidden auto;
+  max-height: calc(var(--picture-height) - var(--news-top) - 2.75rem) !important;
+}
+.toast { flex: none; gap: 0; margin: 0; padding: 0.3rem 0 0.3rem 0.55rem; font-size: 0.85rem; line-height: 1.2; box-shadow: none; }
+/* A piece that slid in would be cut off by the list's edge. */
+.toast { animation: none; }
+.toast button { width: 1.5rem; height: 1.5rem; min-width: 0; min-height: 0; margin: -0.3rem 0; padding: 0; }
+
+/* The note and the verdict make way for it. */
+main:has(.toast) .note { top: 0.4rem; left: 0.4rem; width: var(--news-width); }
+@media (min-width: 40rem) {
+  main:has(.toast):has(.again) .note { top: 4.25rem; }
+}
+@media (min-width: 35rem) {
+  .spring.with-news { right: calc(var(--news-right) + var(--news-width)); max-width: calc(100% - var(--news-right) - var(--news-width) - 1.5rem); }
+}
+@media (width < 35rem) {
+  .toasts:has(.toast:nth-child(3)) { width: calc(60% - 1.2rem); }
+  .spring.with-news { top: 12rem; max-height: calc(100% - 12.8rem); }
+  main:has(.spring.with-news) .toasts { width: calc(100% - 0.8rem); max-height: 11.6rem !important; }
+  main:has(.spring.with-news) .note { display: none; }
+}
 
 @media (max-width: 64rem) {
+  :root { --picture-height: min(89vw, 75dvh); --news-top: 0.4rem; --news-right: 0.4rem; --news-width: min(17rem, 40vw); }
   main { height: auto; display: block; }
-  .picture { height: min(89vw, 75dvh); }
+  .picture { height: var(--picture-height); }
+  .toast { font-size: 0.72rem; }
   .note { top: 0.4rem; right: 0.4rem; width: 40%; padding: 0.3rem 0.5rem; font-size: 0.7rem; }
   .toolbox { place-self: start stretch; width: auto; margin: 0; border-radius: 0; box-shadow: none; }
   .panel { border-left: 0; overflow: visible; }
@@ -176,8 +207,9 @@ main { height: 100dvh; display: grid; grid-template: 100% / 1fr var(--panel-widt
 
 /* Where there's room, the date and the coal go beside the tools, so that they're in view with the house. */
 @media (min-width: 40rem) and (max-width: 64rem) {
+  :root { --picture-height: min(89vw, 75dvh, 100dvh - 7rem); }
   main { display: grid; grid-template: auto minmax(10rem, auto) / 1fr 1fr; column-gap: 1rem; padding-inline: 1rem; }
-  .picture { grid-area: 1 / 1 / auto / -1; height: min(89vw, 75dvh, 100dvh - 7rem); margin-inline: -1rem; }
+  .picture { grid-area: 1 / 1 / auto / -1; margin-inline: -1rem; }
   .toolbox { grid-area: 2 / 2; padding-inline: 0; }
   .panel { display: contents; }
   .panel > * { grid-column: 1 / -1; margin-bottom: 0.6rem; }
@@ -190,11 +222,7 @@ main { height: 100dvh; display: grid; grid-template: 100% / 1fr var(--panel-widt
   .panel .chart { grid-column: 2; }
 }
 
-/* The news keeps off an open chart, and a panel that has scrolled to one keeps the clock in view. */
-main:has(.chart) .toasts { --toasts-inset: 0.75rem 0.75rem auto auto; }
-@media (width > 64rem) {
-  main:has(.chart) .toasts { --toasts-inset: min(26rem, 55dvh) calc(var(--panel-width) + 0.75rem) auto auto; width: 18.5rem; }
-}
+/* A panel that has scrolled to a chart keeps the clock in view. */
 @media (width > 64rem) and (min-height: 32rem) {
   .panel:has(.chart) { scroll-padding-top: 9rem; }
   .panel:has(.chart) .today { position: sticky; top: -0.8rem; z-index: 3; padding-bottom: 0.3rem; margin-bottom: -0.3rem; background: var(--paper); }

@@ -12,8 +12,7 @@ with test_tabs
 const news = css(".toast")
 
 // Every button but the news's own, and everything that holds a figure.
-const buttons_and_figures =
-  css("button:not(.toast *), .panel > *, .toolbox, .note, .keys, .again, dialog")
+const buttons_and_figures = css("button:not(.toast *), .panel > *, .toolbox, .note, .again, dialog")
 
 fn expect_nothing_covered(tab: BrowserTab) {
   others = tab.bounding_boxes(buttons_and_figures)

@@ -81,7 +81,7 @@ pub view Picture() {
   </div>
 }
 
-// The card stays up in the sky, where it hides none of the house.
+// The card stays up in the sky, where it hides none of the house, unless the news has its place.
 view NoteCard(note: Note) {
   <div class="note">
     <b>{note.title}</b>

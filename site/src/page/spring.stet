@@ -9,10 +9,20 @@ import ./session
 pub view Spring(outcome: Outcome) {
   var is_open = true
 
+  // No news comes once the clock has stopped. So the verdict makes way for any that's there when it
+  // opens, and stays put when that goes.
+  var has_news = false
+
   (verdict, theirs, yardstick) = (outcome.ours, outcome.theirs, outcome.last_hour.yardstick)
 
   if @is_open {
-    <Dialog aria-label="Spring" class="spring" on.close={@is_open = false}>
+    <Dialog
+      aria-label="Spring"
+      class="spring"
+      class.with-news={@has_news}
+      on.mount={@has_news = not Window.find(".toast", "").is_empty()}
+      on.close={@is_open = false}
+    >
       <small>"Spring has come"</small>
       <h2>{verdict.headline()}</h2>
       <dl class="stats">
