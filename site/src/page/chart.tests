@@ -1,8 +1,8 @@
 import test_tabs { BrowserTab, becomes_true, css, role, wait }
 import ../house/plan { Room }
 import ./steps {
-  canvas, choose_by_keys, dab, dew_in, hurry_to, move_marker_to, open_page, open_page_and,
-  open_washhouse_grate, tap_at,
+  Pointer, canvas, choose_by_keys, dab, dew_in, hurry_to, move_marker_to, open_page, open_page_and,
+  open_washhouse_grate, press_twice, tap_at,
 }
 
 with test_tabs
@@ -154,6 +154,33 @@ test "an hour is picked by mouse, finger or keys, and the panel and the lens go 
   tab.click("Another winter")
   expect picked(tab)[2..] == ["16:00 on day 1"] and tab.count(css(".mark, .yardstick b")) == 0
   expect tab.texts(css(".legend")) == ["This winter", "Last winter"]
+}
+
+test "a double click or a double tap on a room's name opens its chart, and keeps no hour" {
+  set_time_limit(8m)
+  tab = open_page_and(open_washhouse_grate)
+  hurry_to(tab, "Day 5 of 10, 12:00")
+  name = css(".room", text: "Welts' room")
+  for (width, height, pointer) in [
+    (1280, 800, Pointer.mouse),
+    (1920, 950, :mouse),
+    (390, 800, :finger),
+  ] {
+    tab.resize(width, height)
+    press_twice(tab, pointer, name)
+    if pointer == :mouse { tab.hover(canvas) }
+    expect picked(tab) == welts_at_noon and tab.texts(css(".chart h2")) == ["Welts' room"]
+    expect tab.texts(css(".yardstick > span")) == ["Compared with"]
+    expect tab.texts(css(".difference")) == ["+7", "−1", "−11"]
+
+    // A later click keeps one.
+    tab.click(plots)
+    tab.hover(css(".chart h2"))
+    wait(250ms)
+    expect tab.count(css(".yardstick b")) == 1
+    tab.press("escape")
+    wait(1s)
+  }
 }
 
 fn open_chart_by_keys(tab: BrowserTab, room: Str) {

@@ -115,6 +115,27 @@ pub fn stroke(tab: BrowserTab, pointer: Pointer, from: (Int, Int), to: (Int, Int
   wait(250ms)
 }
 
+// Presses the middle of a control, and then the same spot of the window a frame later, whatever has
+// come there. A finger is a few pixels out the second time.
+pub fn press_twice(tab: BrowserTab, pointer: Pointer, control: Str) {
+  tab.focus(control)
+  box = tab.bounding_box(control)
+  if pointer == :mouse { tab.click(control) } else { tab.tap(control) }
+  wait(250ms)
+  (page, origin) = (css("main"), tab.bounding_box(css("main")))
+  (x, y) = (box.x + box.width / 2.0 - origin.x, box.y + box.height / 2.0 - origin.y)
+  if pointer == :mouse {
+    tab.point_at(page, x, y)
+    tab.pointer_down()
+    tab.pointer_up()
+  } else {
+    tab.finger_down(page, x + 4.0, y + 3.0)
+    tab.finger_up()
+  }
+
+  wait(250ms)
+}
+
 // The square of the house that the marker is drawn on, while the picture isn't zoomed.
 pub fn marked_square(tab: BrowserTab) -> (Int, Int) {
   wait(250ms)
