@@ -194,6 +194,9 @@ a minute that panics.
   In the row of marks, the pointer takes a mark that's near. Two buttons move the pick by an hour.
 - A chart opens under the table, or beside it in a window from 768 to 1024 pixels wide. It scrolls into
   view and takes the focus.
+- A double click or a double tap on a room's name, or on the button that closes a chart, does what one
+  does. The second press is ignored if it's on the same spot within half a second, or if the browser counts
+  it as a double click.
 - The verdict has its own switch of yardstick, since it blocks the panel's.
 - The Change lens leaves out the streaks, whose blue and orange would look like differences.
 - Whichever of the marker and the pointer moved last has the note, and Enter or Space brings it back to
@@ -240,4 +243,5 @@ switch between panels, and tooltips for things in the picture, since those aren'
 by widgets/shortcuts, but has no list of commands, palette or help sheet, since the keys only work on the
 picture, which has its own hint, and on a chart. A difference's tip is a widgets/floating panel, since a
 tap brings up no hover card, and a tooltip's words don't keep up with the clock. The chart leaves out
-widgets/list_keys, since Shift moves it by a day and End lets go of the pick.
+widgets/list_keys, since Shift moves it by a day and End lets go of the pick. A double click isn't found by
+the `Taps` of extra/gestures, since that knows of one only when it's over, and on a single element.

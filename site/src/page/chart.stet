@@ -5,6 +5,7 @@ import ../house/plan { Room }
 import ../house/weather
 import ../play/comparison { Figures, Yardstick, hour_name }
 import ../play/history { History, Point }
+import ./double_clicks
 import ./session
 
 // A chart that has just been opened isn't there until the next frame, and then brings itself up.
@@ -65,7 +66,14 @@ pub view Chart(history: History) {
       <h2>{history.room.title}</h2>
       <small class="legend ours">"This winter"</small>
       <small class="legend theirs">{history.yardstick.title}</small>
-      <button class="icon small ghost" aria-label="Close the chart" on.click={close()}>
+      <button
+        class="icon small ghost"
+        aria-label="Close the chart"
+        on.click={
+          double_clicks.ignore_second(event)
+          close()
+        }
+      >
         <Icon name={icons.x}/>
       </button>
     </div>

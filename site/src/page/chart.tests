@@ -168,7 +168,7 @@ test "a double click or a double tap on a room's name opens its chart, and keeps
   ] {
     tab.resize(width, height)
     press_twice(tab, pointer, name)
-    if pointer == :mouse { tab.hover(canvas) }
+    tab.hover(canvas)
     expect picked(tab) == welts_at_noon and tab.texts(css(".chart h2")) == ["Welts' room"]
     expect tab.texts(css(".yardstick > span")) == ["Compared with"]
     expect tab.texts(css(".difference")) == ["+7", "−1", "−11"]

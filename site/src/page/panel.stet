@@ -7,6 +7,7 @@ import ../play/survey { RoomSurvey, Survey }
 import ../rules/stores { winter_coal_grams }
 import ./chart { Chart, show_chart }
 import ./differences { Difference, YardstickChoice }
+import ./double_clicks
 import ./session
 import ./toolbox { Speeds }
 
@@ -149,7 +150,10 @@ view RoomName(row: RoomSurvey) {
     id="room-{row.room.name}"
     class="plain room"
     aria-current={session.choices.charted == row.room}
-    on.click={show_chart(row.room)}
+    on.click={
+      double_clicks.ignore_second(event)
+      show_chart(row.room)
+    }
     on.pointerenter={session.pick_out(row.room)}
     on.pointerleave={session.pick_out(none)}
   >

@@ -118,7 +118,7 @@ pub fn stroke(tab: BrowserTab, pointer: Pointer, from: (Int, Int), to: (Int, Int
 // Presses the middle of a control, and then the same spot of the window a frame later, whatever has
 // come there. A finger is a few pixels out the second time.
 pub fn press_twice(tab: BrowserTab, pointer: Pointer, control: Str) {
-  tab.focus(control)
+  tab.hover(control)
   box = tab.bounding_box(control)
   if pointer == :mouse { tab.click(control) } else { tab.tap(control) }
   wait(250ms)
