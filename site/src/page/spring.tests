@@ -1,4 +1,4 @@
-import test_tabs { BrowserTab, css, wait }
+import test_tabs { BrowserTab, css, role, wait }
 import ../house/house { House }
 import ../house/plan
 import ../house/weather
@@ -105,6 +105,38 @@ test "the verdict names the rooms that changed most, against either yardstick" w
   expect verdict_of(tab)[..6]
     == ["19%", "Left alone 22%", "0 h", "Left alone 0 h", "0 kg", "Left alone 50 kg"]
   expect verdict_of(tab)[6].starts_with("Mildew is down most in the washhouse")
+}
+
+test "Verdict brings back what spring came with, after a stray dab and a change" with test_tabs {
+  set_time_limit(8m)
+  tab = open_page_and(open_washhouse_grate)
+  tab.click("Cloth")
+  expect tab.count(role(:button, "Verdict")) == 0
+  hurry_to(tab, "Spring, 09:00")
+  first = verdict_of(tab)
+  expect first[..6]
+    == ["22%", "Left alone 22%", "0 h", "Left alone 0 h", "47 kg", "Left alone 50 kg"]
+  stray_click(tab)
+  expect tab.count(css("dialog")) == 0
+
+  tab.click("Hand")
+  open_washhouse_grate(tab)
+  wait(250ms)
+  expect tab.texts(css(".note b")) == ["Washhouse: grate shut"]
+  tab.click("Verdict")
+  expect verdict_of(tab) == first and tab.texts(css("dialog h2")) == ["Warm, but black with mildew"]
+
+  tab.click("Another winter")
+  wait(250ms)
+  expect tab.count(role(:button, "Verdict")) == 0
+}
+
+// A click that was meant for the house, and falls outside the verdict.
+fn stray_click(tab: BrowserTab) {
+  box = tab.bounding_box(css("dialog"))
+  tab.point_at(css("dialog"), 100.0 - box.x, 600.0 - box.y)
+  tab.pointer_down()
+  tab.pointer_up()
 }
 
 test "Another winter covers no figure or control, however the page is scrolled" with test_tabs {
