@@ -4,7 +4,9 @@ import ../house/plan
 import ../house/weather
 import ../play/diary { Diary }
 import ../play/survey { Survey }
-import ./steps { canvas, hurry_to, open_page, open_page_and, open_washhouse_grate }
+import ./steps {
+  Pointer, canvas, hurry_to, open_page, open_page_and, open_washhouse_grate, press_twice,
+}
 
 // The clock stops in spring, so the panel can be compared with a house that was left alone.
 fn expect_figures_of_spring(tab: BrowserTab) {
@@ -105,6 +107,12 @@ test "the verdict names the rooms that changed most, against either yardstick" w
   expect verdict_of(tab)[..6]
     == ["19%", "Left alone 22%", "0 h", "Left alone 0 h", "0 kg", "Left alone 50 kg"]
   expect verdict_of(tab)[6].starts_with("Mildew is down most in the washhouse")
+
+  // It comes back against whichever yardstick has been chosen since.
+  tab.click("Look round")
+  tab.click("Last winter")
+  tab.click("Verdict")
+  expect verdict_of(tab)[..2] == ["19%", "Last winter 22%"]
 }
 
 test "Verdict brings back what spring came with, after a stray dab and a change" with test_tabs {
@@ -131,10 +139,65 @@ test "Verdict brings back what spring came with, after a stray dab and a change"
   expect tab.count(role(:button, "Verdict")) == 0
 }
 
+type Away = button | double_click | escape | outside
+type Back = click | tap | double_click | double_tap | keys
+
+fn put_away(tab: BrowserTab, way: Away) {
+  match way {
+    :button => tab.click("Look round")
+    :double_click => press_twice(tab, :mouse, "Look round")
+    :escape => tab.press("escape")
+    :outside => stray_click(tab)
+  }
+
+  wait(1s)
+}
+
+fn bring_back(tab: BrowserTab, way: Back) {
+  match way {
+    :click => tab.click("Verdict")
+    :tap => tab.tap("Verdict")
+    :double_click => press_twice(tab, :mouse, "Verdict")
+    :double_tap => press_twice(tab, :finger, "Verdict")
+    :keys => {
+      while not tab.is_focused("Verdict") { tab.press("tab") }
+      tab.press("enter")
+    }
+  }
+
+  wait(1s)
+}
+
+test "however the verdict is put away, it comes back the same, and nothing else changes"
+    with test_tabs {
+  set_time_limit(8m)
+  tab = open_page()
+  tab.click("Quilt")
+  hurry_to(tab, "Spring, 09:00")
+  spring = tab.texts(css("dialog, .panel, .toolbox"))
+  for (width, height) in [(1280, 800), (390, 800)] {
+    tab.resize(width, height)
+    for i, back in Back.all {
+      put_away(tab, Away.all[i % Away.all.size])
+      expect tab.count(css("dialog")) == 0 and (i == 0 or tab.is_focused("Verdict"))
+      (verdict, again) = (tab.bounding_box("Verdict"), tab.bounding_box("Another winter"))
+      expect verdict.y == again.y and not verdict.overlaps(again)
+      bring_back(tab, back)
+      expect tab.texts(css("dialog, .panel, .toolbox")) == spring
+    }
+  }
+
+  // Nor does a second click on Another winter fall on the house.
+  tab.resize(1280, 800)
+  press_twice(tab, :mouse, "Another winter")
+  expect tab.has_text(css(".date"), "Day 1 of 10")
+  expect tab.texts(css(".spare")) == ["240 squares left."] and not tab.is_focused(canvas)
+}
+
 // A click that was meant for the house, and falls outside the verdict.
 fn stray_click(tab: BrowserTab) {
   box = tab.bounding_box(css("dialog"))
-  tab.point_at(css("dialog"), 100.0 - box.x, 600.0 - box.y)
+  tab.point_at(css("dialog"), 10.0 - box.x, 300.0 - box.y)
   tab.pointer_down()
   tab.pointer_up()
 }
