@@ -37,7 +37,8 @@ Without a mouse:
   wardrobe shows what's behind it for as long.
 
 Try opening the grate above the washhouse, and then watch the Welts' room. Spring brings a verdict.
-The next winter has the same weather and starts with your changes, at Play, so you can try to do better.
+Once it's put away, **Verdict** brings it back, with the figures that spring came with, until the next
+winter begins. The next winter has the same weather and starts with your changes, at Play, so you can try to do better.
 
 ## What your changes did
 
@@ -194,9 +195,9 @@ a minute that panics.
   In the row of marks, the pointer takes a mark that's near. Two buttons move the pick by an hour.
 - A chart opens under the table, or beside it in a window from 768 to 1024 pixels wide. It scrolls into
   view and takes the focus.
-- A double click or a double tap on a room's name, or on the button that closes a chart, does what one
-  does. The second press is ignored if it's on the same spot within half a second, or if the browser counts
-  it as a double click.
+- A double click or a double tap does what a single one does on a room's name, the button that closes a
+  chart, "Look round", "Verdict" and "Another winter". The second press is ignored if it's on the same spot
+  within half a second, or if the browser counts it as a double click.
 - The verdict has its own switch of yardstick, since it blocks the panel's.
 - The Change lens leaves out the streaks, whose blue and orange would look like differences.
 - Whichever of the marker and the pointer moved last has the note, and Enter or Space brings it back to
@@ -209,8 +210,8 @@ a minute that panics.
   can't follow the hand, they're of the nearest spot that it covers.
 - In a window from 640 to 1024 pixels wide, the date, the speeds and the coal sit beside the tools, under
   the house.
-- After "Look round", "Another winter" scrolls with the page. It's in the picture's top corner, or under
-  the tools in a window less than 640 pixels wide, where it would hide the attic's vent.
+- After "Look round", "Verdict" and "Another winter" scroll with the page. They're in the picture's top
+  corner, or under the tools in a window less than 640 pixels wide, where they would hide the attic's vent.
 - Spring comes at 09:00 after the tenth day. The nine hours before that are called the last morning.
 - A winter is cold after more than 24 whole hours of shivering, added up over everyone. It's dry with up
   to 10% mildew, and musty with up to 16%.

@@ -162,8 +162,8 @@ main { height: 100dvh; display: grid; grid-template: 100% / 1fr var(--panel-widt
 .extremes li { margin: 0; padding-left: 0.6rem; border-left: 4px solid var(--rule); }
 .extremes .better { border-color: var(--better); }
 .extremes .worse { border-color: var(--worse); }
-/* It scrolls with the page, so that nothing passes under it. A phone's picture has no sky to spare. */
-.again { display: grid; padding-inline: 0.6rem; }
+/* They scroll with the page, so that nothing passes under them. A phone's picture has no sky to spare. */
+.again { display: grid; grid-template-columns: auto auto; gap: 0.5rem; padding-inline: 0.6rem; }
 @media (min-width: 40rem) {
   .again { position: absolute; left: 1rem; top: 1rem; z-index: 2; padding: 0; }
 }

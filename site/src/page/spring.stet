@@ -3,15 +3,27 @@ import widgets/dialog { Dialog }
 import ../play/comparison { Comparison, Yardstick }
 import ../play/game { Outcome }
 import ./differences { YardstickChoice }
+import ./double_clicks
 import ./session
 
-// The player can put the verdict away to look round the house, and a button is left behind.
+// The player can put the verdict away to look round the house, and bring it back again.
 pub view Spring(outcome: Outcome) {
   var is_open = true
+  var was_brought_back = false
 
   // No news comes once the clock has stopped. So the verdict makes way for any that's there when it
   // opens, and stays put when that goes.
   var has_news = false
+
+  fn look_round(click: PointerEvent) {
+    double_clicks.ignore_second(click)
+    @is_open = false
+  }
+
+  fn bring_back(click: PointerEvent) {
+    double_clicks.ignore_second(click)
+    (@is_open, @was_brought_back) = (true, true)
+  }
 
   (verdict, theirs, yardstick) = (outcome.ours, outcome.theirs, outcome.last_hour.yardstick)
 
@@ -57,12 +69,15 @@ pub view Spring(outcome: Outcome) {
         "The walls will be scrubbed over the summer, and everything else will stay as you've left it."
       </p>
       <footer>
-        <button autofocus on.click={@is_open = false}>"Look round"</button>
+        <button autofocus on.click={look_round(event)}>"Look round"</button>
         <Again/>
       </footer>
     </Dialog>
   } else {
-    <div class="again"><Again/></div>
+    <div class="again">
+      <button autofocus={@was_brought_back} on.click={bring_back(event)}>"Verdict"</button>
+      <Again/>
+    </div>
   }
 }
 
@@ -93,5 +108,13 @@ view Extremes(hour: Comparison) {
 }
 
 view Again() {
-  <button class="primary" on.click={session.begin_next_winter()}>"Another winter"</button>
+  <button
+    class="primary"
+    on.click={
+      double_clicks.ignore_second(event)
+      session.begin_next_winter()
+    }
+  >
+    "Another winter"
+  </button>
 }

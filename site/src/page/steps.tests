@@ -122,7 +122,8 @@ pub fn press_twice(tab: BrowserTab, pointer: Pointer, control: Str) {
   box = tab.bounding_box(control)
   if pointer == :mouse { tab.click(control) } else { tab.tap(control) }
   wait(250ms)
-  (page, origin) = (css("main"), tab.bounding_box(css("main")))
+  page = css(if tab.count(css("dialog")) == 0 { "main" } else { "dialog" })
+  origin = tab.bounding_box(page)
   (x, y) = (box.x + box.width / 2.0 - origin.x, box.y + box.height / 2.0 - origin.y)
   if pointer == :mouse {
     tab.point_at(page, x, y)
