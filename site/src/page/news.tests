@@ -1,10 +1,10 @@
 // Where the news lies on the page.
 import shading { vec2 }
-import test_tabs { BoundingBox, BrowserTab, becomes_true, css, open_blank_tab, wait }
+import test_tabs { BoundingBox, BrowserTab, becomes_true, css, wait }
 import ../house/plan
 import ../play/viewport { Viewport }
 import ./steps {
-  canvas, hurry_to, make_drafty, move_marker_to, open_page_and, open_washhouse_grate,
+  canvas, hurry_to, is_inside, make_drafty, move_marker_to, open_on, open_page_and, open_washhouse_grate, sizes,
 }
 
 with test_tabs
@@ -17,13 +17,6 @@ const buttons_and_figures = css("button:not(.toast *), .panel > *, .toolbox, .no
 fn expect_nothing_covered(tab: BrowserTab) {
   others = tab.bounding_boxes(buttons_and_figures)
   for piece in tab.bounding_boxes(news) { expect others.filter(box => box.overlaps(piece)) == [] }
-}
-
-fn is_inside(box: BoundingBox, frame: BoundingBox) -> Bool {
-  frame.x <= box.x
-    and frame.y <= box.y
-    and box.x + box.width <= frame.x + frame.width
-    and box.y + box.height <= frame.y + frame.height
 }
 
 fn expect_in_view(tab: BrowserTab, width: Int, height: Int) {
@@ -51,23 +44,6 @@ test "just after the first midnight, the news is in view and leaves Cloth and Pa
     tab.click(button)
     expect tab.attribute(button, "aria-pressed") == "true"
   }
-}
-
-// Phones both ways up, tablets and desktops, and each side of each width at which the layout
-// changes.
-const sizes: List<(Int, Int)> = [
-  (360, 640), (390, 664), (390, 800), (559, 640), (560, 400), (639, 700), (640, 400), (768, 1024),
-  (844, 390), (1024, 640), (1025, 640), (1280, 720), (1366, 800), (1920, 950),
-]
-
-// A touch screen has larger controls.
-fn open_on(has_touch_screen: Bool) -> BrowserTab {
-  tab = open_blank_tab()
-  if has_touch_screen { tab.add_touch_screen() }
-  tab.set_frame_rate(4)
-  tab.visit("/")
-  wait(500ms)
-  tab
 }
 
 fn stir_up_news(tab: BrowserTab) {

@@ -5,7 +5,8 @@ import ../house/weather
 import ../play/diary { Diary }
 import ../play/survey { Survey }
 import ./steps {
-  Pointer, canvas, hurry_to, open_page, open_page_and, open_washhouse_grate, press_twice,
+  Pointer, canvas, hurry_to, is_inside, open_on, open_page, open_page_and, open_washhouse_grate,
+  press_twice,
 }
 
 // The clock stops in spring, so the panel can be compared with a house that was left alone.
@@ -200,6 +201,33 @@ fn stray_click(tab: BrowserTab) {
   tab.point_at(css("dialog"), 10.0 - box.x, 300.0 - box.y)
   tab.pointer_down()
   tab.pointer_up()
+}
+
+// Whether the verdict shows all of something, without being scrolled any further.
+fn is_in_view(tab: BrowserTab, target: Str) -> Bool {
+  is_inside(tab.bounding_box(target), tab.bounding_box(css("dialog")))
+}
+
+fn expect_at_its_top(tab: BrowserTab) {
+  expect is_in_view(tab, css("dialog small", text: "Spring has come"))
+  expect is_in_view(tab, css("dialog h2"))
+}
+
+test "on a short screen, the verdict opens at its top, at first and when it's brought back"
+    with test_tabs {
+  set_time_limit(8m)
+  tab = open_on(true)
+  for (width, height) in [(844, 390), (360, 640)] {
+    tab.resize(width, height)
+    hurry_to(tab, "Spring, 09:00")
+    expect_at_its_top(tab)
+    tab.click("Look round")
+    wait(1s)
+    tab.click("Verdict")
+    expect_at_its_top(tab)
+    tab.click("Another winter")
+    wait(1s)
+  }
 }
 
 test "Another winter covers no figure or control, however the page is scrolled" with test_tabs {

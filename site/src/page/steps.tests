@@ -1,6 +1,6 @@
 // Steps that the page's tests share. Places are in the house's cells.
 import shading { vec2 }
-import test_tabs { BrowserTab, becomes_true, css, open_blank_tab, wait }
+import test_tabs { BoundingBox, BrowserTab, becomes_true, css, open_blank_tab, wait }
 import ../house/fittings { Fittings }
 import ../house/plan { Room }
 import ../play/viewport { Viewport }
@@ -20,6 +20,30 @@ pub fn open_page_and(steps: fn(BrowserTab)) -> BrowserTab {
   steps(tab)
   wait(500ms)
   tab
+}
+
+// Phones both ways up, tablets and desktops, and each side of each width at which the layout
+// changes.
+pub const sizes: List<(Int, Int)> = [
+  (360, 640), (390, 664), (390, 800), (559, 640), (560, 400), (639, 700), (640, 400), (768, 1024),
+  (844, 390), (1024, 640), (1025, 640), (1280, 720), (1366, 800), (1920, 950),
+]
+
+// A touch screen has larger controls.
+pub fn open_on(has_touch_screen: Bool) -> BrowserTab {
+  tab = open_blank_tab()
+  if has_touch_screen { tab.add_touch_screen() }
+  tab.set_frame_rate(4)
+  tab.visit("/")
+  wait(500ms)
+  tab
+}
+
+pub fn is_inside(box: BoundingBox, frame: BoundingBox) -> Bool {
+  frame.x <= box.x
+    and frame.y <= box.y
+    and box.x + box.width <= frame.x + frame.width
+    and box.y + box.height <= frame.y + frame.height
 }
 
 // A new game with the Cloth in hand, paused at exactly 16:50 on day 1.
