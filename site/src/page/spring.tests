@@ -1,4 +1,4 @@
-import test_tabs { BrowserTab, css, role, wait }
+import test_tabs { BoundingBox, BrowserTab, css, role, wait }
 import ../house/house { House }
 import ../house/plan
 import ../house/weather
@@ -6,7 +6,7 @@ import ../play/diary { Diary }
 import ../play/survey { Survey }
 import ./steps {
   Pointer, canvas, hurry_to, is_inside, open_on, open_page, open_page_and, open_washhouse_grate,
-  press_twice,
+  press_twice, sizes,
 }
 
 // The clock stops in spring, so the panel can be compared with a house that was left alone.
@@ -227,6 +227,26 @@ test "on a short screen, the verdict opens at its top, at first and when it's br
     expect_at_its_top(tab)
     tab.click("Another winter")
     wait(1s)
+  }
+}
+
+test "at any size, the verdict opens at its top, and Tab brings each button into view"
+    with test_tabs {
+  set_time_limit(8m)
+  tab = open_on(true)
+  hurry_to(tab, "Spring, 09:00")
+  for (width, height) in sizes {
+    tab.press("escape")
+    tab.resize(width, height)
+    tab.press_in("Verdict", "enter")
+    expect_at_its_top(tab)
+    window = BoundingBox { x: 0.0, y: 0.0, width: F64(width), height: F64(height) }
+    expect is_inside(tab.bounding_box(css("dialog h2")), window)
+    for button in ["Look round", "Another winter"] {
+      tab.press("tab")
+      expect tab.is_focused(button)
+        and tab.bounding_box(button).overlaps(tab.bounding_box(css("dialog")))
+    }
   }
 }
 
