@@ -198,6 +198,7 @@ a minute that panics.
 - A double click or a double tap does what a single one does on a room's name, the button that closes a
   chart, "Look round", "Verdict" and "Another winter". The second press is ignored if it's on the same spot
   within half a second, or if the browser counts it as a double click.
+- The verdict opens with the focus on its headline, so a stray Enter doesn't put it away.
 - The verdict has its own switch of yardstick, since it blocks the panel's.
 - The Change lens leaves out the streaks, whose blue and orange would look like differences.
 - Whichever of the marker and the pointer moved last has the note, and Enter or Space brings it back to
@@ -218,6 +219,11 @@ a minute that panics.
 
 ## Limits
 
+- **The page is made for widths from 360 pixels.** Below that, a figure or a switch can be cut off.
+- **On a small picture, the marker's ring can hide the cloth's reach.**
+- **An arrow's tip needs a mouse.**
+- **The coal's forecast goes by the last 24 hours,** so it's slow to follow a change to the stoves.
+- **The cloth says "Soaked until midnight" even when no midnight is left,** on the last morning and in spring.
 - **A reload begins a new game.** Nothing is saved, so it loses the winter, the player's changes and last
   winter's record.
 - **The first winter takes twice the sums,** since the house that's left alone runs beside the player's.

@@ -155,6 +155,7 @@ main { height: 100dvh; display: grid; grid-template: 100% / 1fr var(--panel-widt
 .changes li { margin: 0; }
 
 .spring { background: var(--paper); }
+.headline { outline: none; }
 .spring h2 { margin: 0 0 1rem; font: bold 1.8rem var(--font-heading); color: #5a2c16; }
 .spring .stats { grid-template-columns: repeat(3, 1fr); }
 .spring .yardstick { margin-top: 0.8rem; }

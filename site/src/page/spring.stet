@@ -35,8 +35,11 @@ pub view Spring(outcome: Outcome) {
       on.mount={@has_news = not Window.find(".toast", "").is_empty()}
       on.close={@is_open = false}
     >
-      <small>"Spring has come"</small>
-      <h2>{verdict.headline()}</h2>
+      // A dialog scrolls to whatever has the focus, so that starts at the top.
+      <div class="headline" tabindex="-1" autofocus>
+        <small>"Spring has come"</small>
+        <h2>{verdict.headline()}</h2>
+      </div>
       <dl class="stats">
         <Figure
           label="Mildew"
@@ -69,7 +72,7 @@ pub view Spring(outcome: Outcome) {
         "The walls will be scrubbed over the summer, and everything else will stay as you've left it."
       </p>
       <footer>
-        <button autofocus on.click={look_round(event)}>"Look round"</button>
+        <button on.click={look_round(event)}>"Look round"</button>
         <Again/>
       </footer>
     </Dialog>

@@ -93,7 +93,7 @@ test "the verdict names the rooms that changed most, against either yardstick" w
   tab.click("Welts' room vent")
   wait(500ms)
   hurry_to(tab, "Spring, 09:00")
-  expect tab.is_focused("Look round")
+  expect tab.is_focused(css(".headline"))
   expect verdict_of(tab) == [
     "19%",
     "Last winter 22%",
