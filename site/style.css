@@ -187,7 +187,7 @@ main:has(.toast) .note { top: 0.4rem; left: 0.4rem; width: var(--news-width); }
   main:has(.toast):has(.again) .note { top: 4.25rem; }
 }
 @media (min-width: 35rem) {
-  .spring.with-news { right: calc(var(--news-right) + var(--news-width)); max-width: calc(100% - var(--news-right) - var(--news-width) - 1.5rem); }
+  .spring.with-news { right: calc(var(--news-right) + var(--news-width)); max-width: calc(100% - var(--news-right) - var(--news-width) - 0.5rem); }
 }
 @media (width < 35rem) {
   .toasts:has(.toast:nth-child(3)) { width: calc(60% - 1.2rem); }

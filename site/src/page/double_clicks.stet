@@ -47,4 +47,5 @@ fn follow_press(event: MouseEvent) {
 
 fn end_press(event: MouseEvent) {
   if @is_ignoring and event.detail > 0 { event.stop_propagation() } else { @first = none }
+  @is_ignoring = false
 }
