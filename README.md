@@ -149,6 +149,8 @@ The proofs take these on trust, so they're **only tested**:
   house. Those rest on the floating-point sums repeating exactly, and are tested over whole winters.
 - Which rooms a door or a grate joins, the words of a mark, a chart's lines, which hour is picked, and the
   Change lens's colors.
+- That the news covers and moves no button or figure, and that the verdict opens at its top, each at
+  fourteen sizes. That a double click does what one click does, and that Verdict brings the verdict back.
 - The page. The proofs stop at the game's values, and don't say that the page keeps to one game or
   shows them. The tests read the picture from a GPU that's drawn in software, so the frame rate on a
   real one hasn't been measured.

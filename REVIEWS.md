@@ -1,5 +1,8 @@
 # Reviews
 
+Each review describes the commit that it names. Everything in the two below has since been fixed, or is
+among the Limits in README.md.
+
 ## 2027-01-09, of de67818, after the Cloth was added
 
 Squares are given as column and row, counted as for the marker. Touch was Chromium's emulation.
