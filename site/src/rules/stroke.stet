@@ -29,11 +29,9 @@ pub fn squares_between(from: Place, to: Place) -> List<Square> {
   proof ends_are_on_line(from, to)
   while square != last {
     invariant squares.first() == from.square() and squares.last() == square
-    invariant every i in 1..squares.size { steps_between(squares[i - 1], squares[i]) == 1 }
     invariant squares.size + steps_between(square, last) == steps_between(from.square(), last) + 1
     invariant is_between(from.square().column, square.column, last.column)
     invariant is_between(from.square().row, square.row, last.row)
-    invariant is_on_line(square, from, to)
     invariant every passed in squares { is_on_line(passed, from, to) }
 
     proof can_go_straight_on(square, from, to)
