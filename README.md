@@ -38,7 +38,8 @@ Without a mouse:
 
 Try opening the grate above the washhouse, and then watch the Welts' room. Spring brings a verdict.
 Once it's put away, **Verdict** brings it back, with the figures that spring came with, until the next
-winter begins. The next winter has the same weather and starts with your changes, at Play, so you can try to do better.
+winter begins. That one has the same weather and starts with your changes, at Play, so you can try to
+do better.
 
 ## What your changes did
 
@@ -186,8 +187,8 @@ a minute that panics.
   Each yardstick has its own such news, so after a switch the same rooms may be told of on the next hour.
 - The news lies in the sky over the boot's toe, with the newest last. **It's part of the picture, and scrolls
   out of view with it,** so it never passes over a button or a figure. While it's there, a note goes to
-  the picture's top left corner. Three pieces or more can reach over the house, and any that the picture
-  has no room for are a scroll away in the list.
+  the picture's top left corner. Where the sky is too small, it reaches over the house, and any pieces that
+  the picture has no room for are a scroll away in the list.
 - A verdict that opens while there's news stands beside it, or below it in a window less than 560 pixels
   wide, and stays there when the news goes.
 - A picked hour is the hour of the panel's differences, the Change lens and its notes too. The house, the
