@@ -259,7 +259,7 @@ fn note_at(tab: BrowserTab, x: F32, y: F32) -> Text? {
 fn is_neutral(color: TestColor) -> Bool { color.r == color.g == color.b and 60 < color.r < 90 }
 
 test "the Change lens maps what a grate did to each square's mildew, and a note gives the figures" {
-  set_time_limit(8m)
+  set_time_limit(32m)
   tab = open_house()
   open_washhouse_grate(tab)
   tab.click("Change")

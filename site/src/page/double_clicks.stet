@@ -1,6 +1,6 @@
 // A button that moves the page leaves something else under the pointer, which mustn't get the
-// second half of a double click. So that half is stopped at the window, before any element hears
-// it.
+// second half of a double click. Stet keeps that from other buttons, but not from a chart or the
+// picture. So it's stopped at the window, before any element hears it.
 import browser
 
 // A second press is part of the same gesture if it's this soon, and this many pixels away at most.

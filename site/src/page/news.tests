@@ -4,7 +4,8 @@ import test_tabs { BoundingBox, BrowserTab, becomes_true, css, wait }
 import ../house/plan
 import ../play/viewport { Viewport }
 import ./steps {
-  canvas, hurry_to, is_inside, make_drafty, move_marker_to, open_on, open_page_and, open_washhouse_grate, sizes,
+  canvas, hurry_to, is_inside, make_drafty, move_marker_to, open_on, open_page_and,
+  open_washhouse_grate, sizes,
 }
 
 with test_tabs
