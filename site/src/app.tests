@@ -1,22 +1,15 @@
-import test_tabs { BrowserTab, TestColor, css, open_blank_tab, wait }
+import test_tabs { BrowserTab, TestColor, css, wait }
 import ./page/steps {
-  canvas, click_at, drag, hurry_to, move_marker_to, open_washhouse_grate, pixel_of, point_at,
-  tap_at,
+  canvas, click_at, drag, hurry_to, move_marker_to, open_page, open_washhouse_grate, pixel_of,
+  point_at, tap_at,
 }
 
 with test_tabs
 
-// Opens the page with a GPU, which draws only when a test calls `look`, since it's slow.
-fn open_house() -> BrowserTab {
-  tab = open_blank_tab()
-  tab.add_gpu()
-  tab.resize(1100, 720)
-  tab.set_frame_rate(4)
-  tab.visit("/")
-  tab.set_gpu_drawing(false)
-  tab
-}
+// The places and colors below are those of a window of this size.
+const window = (1100, 720)
 
+// The GPU draws only when a test looks.
 fn look(tab: BrowserTab) {
   tab.set_gpu_drawing(true)
   wait(250ms)
@@ -37,7 +30,7 @@ fn colors_around(tab: BrowserTab, x: F32, y: F32) -> List<TestColor> {
 
 test "night falls on the snow, lamps are lit where people are up, and the children go to bed" {
   set_time_limit(8m)
-  tab = open_house()
+  tab = open_page(size: window, has_gpu: true)
   look(tab)
   (sky, snow) = (color_at(tab, 46, 3), color_at(tab, 50, 67))
   expect sky.b > sky.r and brightness(snow) > 170
@@ -53,7 +46,7 @@ test "night falls on the snow, lamps are lit where people are up, and the childr
 
 test "the boot stands against the sky, with its rooms papered and furnished" {
   set_time_limit(8m)
-  tab = open_house()
+  tab = open_page(size: window, has_gpu: true)
   look(tab)
   (leather, roof, paper) = (color_at(tab, 2.3, 35), color_at(tab, 28, 6.6), color_at(tab, 13, 30))
   expect leather.r > leather.b + 40 and brightness(leather) < 130
@@ -80,7 +73,7 @@ test "the boot stands against the sky, with its rooms papered and furnished" {
 
 test "dew beads behind a wardrobe, and in three days there's mildew there and less coal" {
   set_time_limit(8m)
-  tab = open_house()
+  tab = open_page(size: window, has_gpu: true)
   point_at(tab, 4.5, 46)
   look(tab)
   expect tab.texts(css(".note b")) == ["Wardrobe"]
@@ -105,7 +98,7 @@ fn is_green(color: TestColor) -> Bool { color.g > color.r + 10 and brightness(co
 
 test "a wardrobe can be dragged, vents opened and a stove put out" {
   set_time_limit(8m)
-  tab = open_house()
+  tab = open_page(size: window, has_gpu: true)
   look(tab)
   expect is_green(color_at(tab, 35.5, 24.5)) and not is_green(color_at(tab, 28.6, 20))
   expect brightness(color_at(tab, 66.45, 51.2)) > 110
@@ -135,7 +128,7 @@ test "a wardrobe can be dragged, vents opened and a stove put out" {
 
 test "quilts show where they're hung, and come down again" {
   set_time_limit(8m)
-  tab = open_house()
+  tab = open_page(size: window, has_gpu: true)
   tab.click("Quilt")
   drag(tab, 46.5, 29.5, 30.5)
   point_at(tab, 60, 30)
@@ -156,7 +149,7 @@ fn is_pink(color: TestColor) -> Bool { color.r > color.g + 50 and color.b > colo
 
 test "the squares that the cloth would reach are shown, and a wardrobe stays in its way" {
   set_time_limit(8m)
-  tab = open_house()
+  tab = open_page(size: window, has_gpu: true)
   tab.click("Pause")
   tab.click("Cloth")
 
@@ -176,7 +169,7 @@ test "the squares that the cloth would reach are shown, and a wardrobe stays in 
 
 test "the lenses show the kettle's plume and the cold corners" {
   set_time_limit(8m)
-  tab = open_house()
+  tab = open_page(size: window, has_gpu: true)
   tab.click("Vapor")
   look(tab)
   expect tab.texts(css(".key")) == ["4 g/m³ Vapor in the air 14 g/m³"]
@@ -192,7 +185,7 @@ test "the lenses show the kettle's plume and the cold corners" {
 
 test "the picture zooms in, and comes back as it was after the GPU is lost" {
   set_time_limit(8m)
-  tab = open_house()
+  tab = open_page(size: window, has_gpu: true)
   tab.click("Pause")
   tab.click("Attic vent")
   look(tab)
@@ -209,7 +202,7 @@ test "the picture zooms in, and comes back as it was after the GPU is lost" {
 
 test "a door and a grate look open once they're clicked" {
   set_time_limit(8m)
-  tab = open_house()
+  tab = open_page(size: window, has_gpu: true)
   tab.click("Pause")
   look(tab)
   (doorway, grate) = (color_at(tab, 16, 22.6), color_at(tab, 14, 26.15))
@@ -224,7 +217,7 @@ test "a door and a grate look open once they're clicked" {
 
 test "a tap on a wardrobe shows the wall behind it, until the next touch" {
   set_time_limit(8m)
-  tab = open_house()
+  tab = open_page(size: window, has_gpu: true)
   tab.click("Pause")
   tap_at(tab, 4.5, 46)
   wait(2s)
@@ -239,7 +232,7 @@ test "a tap on a wardrobe shows the wall behind it, until the next touch" {
 
 test "the marker shows the wall behind a wardrobe, and the wardrobe while it's carried" {
   set_time_limit(8m)
-  tab = open_house()
+  tab = open_page(size: window, has_gpu: true)
   tab.press("tab")
   move_marker_to(tab, 4, 46)
   look(tab)
@@ -260,7 +253,7 @@ fn is_neutral(color: TestColor) -> Bool { color.r == color.g == color.b and 60 <
 
 test "the Change lens maps what a grate did to each square's mildew, and a note gives the figures" {
   set_time_limit(32m)
-  tab = open_house()
+  tab = open_page(size: window, has_gpu: true)
   open_washhouse_grate(tab)
   tab.click("Change")
   look(tab)

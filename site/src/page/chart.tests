@@ -1,7 +1,7 @@
 import test_tabs { BrowserTab, becomes_true, css, role, wait }
 import ../house/plan { Room }
 import ./steps {
-  Pointer, canvas, choose_by_keys, dab, dew_in, hurry_to, move_marker_to, open_page, open_page_and,
+  Pointer, canvas, choose_by_keys, dab, dew_in, hurry_to, move_marker_to, open_page,
   open_washhouse_grate, press_twice, tap_at,
 }
 
@@ -20,7 +20,7 @@ fn line_of(tab: BrowserTab, plot: Int, winter: Str) -> List<Int> {
 
 test "a chart has both winters from 14:00 on day 1, keeps up with the clock, and can be closed" {
   set_time_limit(8m)
-  tab = open_page_and(open_washhouse_grate)
+  tab = open_page(first: open_washhouse_grate)
   open_chart(tab, "Welts' room")
   expect tab.texts(css(".chart h2, .legend")) == ["Welts' room", "This winter", "Left alone"]
   expect tab.texts(css(".axis small")) == ["14:00 on day 1", "17:00 on day 1"]
@@ -97,7 +97,7 @@ const welts_at_noon: List<Text> = [
 
 test "an hour is picked by mouse, finger or keys, and the panel and the lens go by it" {
   set_time_limit(8m)
-  tab = open_page_and(open_washhouse_grate)
+  tab = open_page(first: open_washhouse_grate)
   open_chart(tab, "Welts' room")
   wait(1250ms)
   hurry_to(tab, "Day 5 of 10, 12:00")
@@ -158,7 +158,7 @@ test "an hour is picked by mouse, finger or keys, and the panel and the lens go 
 
 test "a double click or a double tap on a room's name opens its chart, and keeps no hour" {
   set_time_limit(8m)
-  tab = open_page_and(open_washhouse_grate)
+  tab = open_page(first: open_washhouse_grate)
   hurry_to(tab, "Day 5 of 10, 12:00")
   name = css(".room", text: "Welts' room")
   for (width, height, pointer) in [

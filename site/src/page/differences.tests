@@ -1,5 +1,5 @@
 import test_tabs { BrowserTab, css, in_row, role, wait }
-import ./steps { hurry_to, open_page, open_page_and, open_washhouse_grate }
+import ./steps { hurry_to, open_page, open_washhouse_grate }
 
 with test_tabs
 
@@ -12,7 +12,7 @@ fn tips(tab: BrowserTab) -> List<Text> {
 
 test "the table shows what opening a grate did, with tips for the mouse, a finger and the keys" {
   set_time_limit(8m)
-  tab = open_page_and(open_washhouse_grate)
+  tab = open_page(first: open_washhouse_grate)
   hurry_to(tab, "Day 5 of 10, 12:00")
   expect tab.texts(css(".difference")) == ["+7", "−1", "−11"]
   expect tab.texts(css(".better")) == ["−1", "−11"] and tab.texts(css(".coal .left")) == ["872 kg"]
@@ -58,7 +58,7 @@ test "a winter that's left alone shows no difference, and nor does a second one"
 
 test "a switch of yardstick shows at once, in a pause" {
   set_time_limit(8m)
-  tab = open_page_and(open_washhouse_grate)
+  tab = open_page(first: open_washhouse_grate)
   hurry_to(tab, "Spring, 09:00")
   tab.click("Look round")
   expect tab.texts(css(".coal .difference")) == ["−3 kg"] and tab.count(css(".coal .better")) == 0

@@ -4,8 +4,7 @@ import test_tabs { BoundingBox, BrowserTab, becomes_true, css, wait }
 import ../house/plan
 import ../play/viewport { Viewport }
 import ./steps {
-  canvas, hurry_to, is_inside, make_drafty, move_marker_to, open_on, open_page_and,
-  open_washhouse_grate, sizes,
+  canvas, hurry_to, is_inside, make_drafty, move_marker_to, open_page, open_washhouse_grate, sizes,
 }
 
 with test_tabs
@@ -31,11 +30,7 @@ fn expect_in_view(tab: BrowserTab, width: Int, height: Int) {
 test "just after the first midnight, the news is in view and leaves Cloth and Pause to be clicked" {
   set_time_limit(8m)
   (width, height) = each((1366, 800), (1024, 640), (844, 390), (390, 664), (360, 640))
-  tab = open_page_and(tab => {
-    tab.resize(width, height)
-    open_washhouse_grate(tab)
-  })
-
+  tab = open_page(size: (width, height), first: open_washhouse_grate)
   expect becomes_true(30s, () => tab.texts(css(".date")) == ["Day 2 of 10, 00:30"])
   expect tab.count(news, showing: "The first mildew") == 1
   expect tab.count(news, showing: "Welts' room is wetter") == 1
@@ -80,7 +75,7 @@ fn expect_no_button_moves_as_it_goes(tab: BrowserTab) {
 
 test "at any size, five pieces of news cover no button, figure or note, and move no button" {
   set_time_limit(8m)
-  tab = open_on(each(false, true))
+  tab = open_page(has_touch_screen: each(false, true))
   tab.click("Pause")
   stir_up_news(tab)
   tab.click("Hurry")
@@ -103,7 +98,7 @@ test "at any size, five pieces of news cover no button, figure or note, and move
 
 test "two pieces of news lie over no room, and stay with the picture when the page is scrolled" {
   set_time_limit(8m)
-  tab = open_page_and(open_washhouse_grate)
+  tab = open_page(first: open_washhouse_grate)
   hurry_to(tab, "Day 2 of 10, 00:30")
   expect tab.count(news) == 2
   for (width, height) in sizes {
@@ -131,7 +126,7 @@ test "two pieces of news lie over no room, and stay with the picture when the pa
 
 test "at any size, the last morning's news keeps off the verdict and the buttons that it leaves" {
   set_time_limit(8m)
-  tab = open_on(true)
+  tab = open_page(has_touch_screen: true)
   hurry_to(tab, "Day 10 of 10, 22:00")
   stir_up_news(tab)
   hurry_to(tab, "Spring, 09:00")

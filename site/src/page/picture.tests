@@ -1,6 +1,6 @@
 import test_tabs { BrowserTab, css, wait }
 import ./steps {
-  canvas, choose_by_keys, click_at, marked_square, move_marker_to, open_page, open_with_cloth,
+  canvas, choose_by_keys, click_at, marked_square, move_marker_to, open_page, pause_with_cloth,
   point_at, tap_at,
 }
 
@@ -35,7 +35,7 @@ test "a pinch takes no quilt down" {
 }
 
 test "a pinch wipes nothing, though a tap where it began does" {
-  tab = open_with_cloth()
+  tab = open_page(first: pause_with_cloth)
   (x, y) = steps.pixel_of(tab, 35.5, 52.5)
   tab.finger_down(canvas, x, y, finger: 1)
   tab.finger_down(canvas, x + 60.0, y, finger: 2)

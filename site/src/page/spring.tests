@@ -4,10 +4,7 @@ import ../house/plan
 import ../house/weather
 import ../play/diary { Diary }
 import ../play/survey { Survey }
-import ./steps {
-  Pointer, canvas, hurry_to, is_inside, open_on, open_page, open_page_and, open_washhouse_grate,
-  press_twice, sizes,
-}
+import ./steps { canvas, hurry_to, is_inside, open_page, open_washhouse_grate, press_twice, sizes }
 
 // The clock stops in spring, so the panel can be compared with a house that was left alone.
 fn expect_figures_of_spring(tab: BrowserTab) {
@@ -74,7 +71,7 @@ fn verdict_of(tab: BrowserTab) -> List<Text> {
 
 test "the verdict names the rooms that changed most, against either yardstick" with test_tabs {
   set_time_limit(8m)
-  tab = open_page_and(open_washhouse_grate)
+  tab = open_page(first: open_washhouse_grate)
   hurry_to(tab, "Spring, 09:00")
   expect verdict_of(tab) == [
     "22%",
@@ -118,7 +115,7 @@ test "the verdict names the rooms that changed most, against either yardstick" w
 
 test "Verdict brings back what spring came with, after a stray dab and a change" with test_tabs {
   set_time_limit(8m)
-  tab = open_page_and(open_washhouse_grate)
+  tab = open_page(first: open_washhouse_grate)
   tab.click("Cloth")
   expect tab.count(role(:button, "Verdict")) == 0
   hurry_to(tab, "Spring, 09:00")
@@ -216,7 +213,7 @@ fn expect_at_its_top(tab: BrowserTab) {
 test "on a short screen, the verdict opens at its top, at first and when it's brought back"
     with test_tabs {
   set_time_limit(8m)
-  tab = open_on(true)
+  tab = open_page(has_touch_screen: true)
   for (width, height) in [(844, 390), (360, 640)] {
     tab.resize(width, height)
     hurry_to(tab, "Spring, 09:00")
@@ -233,7 +230,7 @@ test "on a short screen, the verdict opens at its top, at first and when it's br
 test "at any size, the verdict opens at its top, and Tab brings each button into view"
     with test_tabs {
   set_time_limit(8m)
-  tab = open_on(true)
+  tab = open_page(has_touch_screen: true)
   hurry_to(tab, "Spring, 09:00")
   for (width, height) in sizes {
     tab.press("escape")

@@ -7,19 +7,32 @@ import ../play/viewport { Viewport }
 
 pub const canvas = css("canvas")
 
-// The game runs without a GPU too, and much more quickly.
-pub fn open_page() -> BrowserTab {
-  open_page_and(_ => {})
-}
-
-// Opens the page, and has `steps` done before its first frame, at exactly 16:50 on day 1.
-pub fn open_page_and(steps: fn(BrowserTab)) -> BrowserTab {
+// Opens a new game, does `first` at exactly 16:50 on day 1, and then lets two frames pass. A touch
+// screen has larger controls. A GPU is slow, so it's left to the test to ask for its frames.
+pub fn open_page(
+  size: (Int, Int) = (1280, 800),
+  has_touch_screen: Bool = false,
+  has_gpu: Bool = false,
+  first: fn(BrowserTab) = do_nothing,
+) -> BrowserTab {
   tab = open_blank_tab()
+  if has_touch_screen { tab.add_touch_screen() }
+  if has_gpu { tab.add_gpu() }
+  tab.resize(size.0, size.1)
   tab.set_frame_rate(4)
   tab.visit("/")
-  steps(tab)
-  wait(500ms)
+  first(tab)
+  if has_gpu { tab.set_gpu_drawing(false) } else { wait(500ms) }
   tab
+}
+
+pub fn do_nothing(_tab: BrowserTab) {}
+
+pub fn pause(tab: BrowserTab) { tab.click("Pause") }
+
+pub fn pause_with_cloth(tab: BrowserTab) {
+  pause(tab)
+  tab.click("Cloth")
 }
 
 // Phones both ways up, tablets and desktops, and each side of each width at which the layout
@@ -29,29 +42,11 @@ pub const sizes: List<(Int, Int)> = [
   (844, 390), (1024, 640), (1025, 640), (1280, 720), (1366, 800), (1920, 950),
 ]
 
-// A touch screen has larger controls.
-pub fn open_on(has_touch_screen: Bool) -> BrowserTab {
-  tab = open_blank_tab()
-  if has_touch_screen { tab.add_touch_screen() }
-  tab.set_frame_rate(4)
-  tab.visit("/")
-  wait(500ms)
-  tab
-}
-
 pub fn is_inside(box: BoundingBox, frame: BoundingBox) -> Bool {
   frame.x <= box.x
     and frame.y <= box.y
     and box.x + box.width <= frame.x + frame.width
     and box.y + box.height <= frame.y + frame.height
-}
-
-// A new game with the Cloth in hand, paused at exactly 16:50 on day 1.
-pub fn open_with_cloth() -> BrowserTab {
-  open_page_and(tab => {
-    tab.click("Pause")
-    tab.click("Cloth")
-  })
 }
 
 // Clicks the middle of a square, and waits for the page to show what that did.

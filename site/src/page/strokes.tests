@@ -1,15 +1,10 @@
 // Strokes of the Quilt, Take down and the Cloth, as the browser reports them.
 import test_tabs { BrowserTab, css, wait }
-import ./steps { Pointer, canvas, dab, dew_in, open_with_cloth, pixel_of, point_at, stroke }
+import ./steps {
+  Pointer, canvas, dab, dew_in, open_page, pause_with_cloth, pixel_of, point_at, stroke,
+}
 
 with test_tabs
-
-fn open_at(width: Int, height: Int) -> BrowserTab {
-  tab = open_with_cloth()
-  tab.resize(width, height)
-  wait(250ms)
-  tab
-}
 
 // The washhouse's Dew figure, and the cloth's.
 fn wiped(tab: BrowserTab) -> List<Text> { [dew_in(tab, :washhouse)] + tab.texts(css(".cloth")) }
@@ -19,7 +14,7 @@ test "on a small picture, a short drag wipes every square from where it came dow
   pointer = each(Pointer.finger, :mouse)
   (width, height) = each((390, 800), (360, 640), (1024, 640))
   for (column, room, cloth) in [(6, 157, 53), (5, 167, 43), (4, 178, 32)] {
-    tab = open_at(width, height)
+    tab = open_page(size: (width, height), first: pause_with_cloth)
     stroke(tab, pointer, (4, 50), (column, 50))
     expect wiped(tab) == ["{room} ml", "{cloth} of 200 ml"]
     point_at(tab, 4.5, 51.5)
@@ -30,7 +25,7 @@ test "on a small picture, a short drag wipes every square from where it came dow
 }
 
 test "a short drag by finger hangs quilt on every square, and takes it down" {
-  tab = open_at(390, 800)
+  tab = open_page(size: (390, 800), first: pause_with_cloth)
   tab.click("Quilt")
   stroke(tab, :finger, (4, 50), (6, 50))
   expect tab.texts(css(".spare")) == ["225 squares left."]
@@ -42,7 +37,7 @@ test "a short drag by finger hangs quilt on every square, and takes it down" {
 test "a slanting drag does the same in one move as in thirty" {
   set_time_limit(4m)
   moves = each(1, 30)
-  tab = open_at(1280, 800)
+  tab = open_page(first: pause_with_cloth)
   stroke(tab, :mouse, (4, 50), (9, 54), parts: moves)
   expect wiped(tab) == ["93 ml", "116 of 200 ml"]
   tab.click("Quilt")
@@ -51,7 +46,7 @@ test "a slanting drag does the same in one move as in thirty" {
 }
 
 test "the Hand's tap on a grate opens it, though it slips by five pixels" {
-  tab = open_at(390, 800)
+  tab = open_page(size: (390, 800), first: pause_with_cloth)
   tab.click("Hand")
   (x, y) = pixel_of(tab, 8, 48.5)
   tab.finger_down(canvas, x, y)
@@ -63,7 +58,7 @@ test "the Hand's tap on a grate opens it, though it slips by five pixels" {
 
 test "a pinch wipes nothing, even if the first finger had slipped into the next square" {
   slip = each(0.0, 5.0)
-  tab = open_at(390, 800)
+  tab = open_page(size: (390, 800), first: pause_with_cloth)
   (x, y) = pixel_of(tab, 4.5, 50.5)
   tab.finger_down(canvas, x, y, finger: 1)
   tab.finger_move(canvas, x + slip, y, finger: 1)
@@ -78,7 +73,7 @@ test "a pinch wipes nothing, even if the first finger had slipped into the next 
 test "a drag through exact corners passes just below them, in either direction and at any speed" {
   set_time_limit(8m)
   (width, height) = each((1280, 800), (1024, 640))
-  tab = open_at(width, height)
+  tab = open_page(size: (width, height), first: pause_with_cloth)
   for (from, to, squares) in [
     ((6, 54), (8, 56), [(6, 54), (6, 55), (7, 55), (7, 56), (8, 56)]),
     ((8, 54), (6, 56), [(8, 54), (8, 55), (7, 55), (7, 56), (6, 56)]),

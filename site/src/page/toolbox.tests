@@ -1,8 +1,8 @@
-import test_tabs { BrowserTab, css, role, wait }
+import test_tabs { BrowserTab, css, wait }
 import ../house/plan { Room }
 import ./steps {
-  canvas, choose_by_keys, dab, dew, dew_in, drag, move_marker_to, open_page_and, open_with_cloth,
-  pixel_of, tap_at,
+  canvas, choose_by_keys, dab, dew, dew_in, drag, move_marker_to, open_page, pause,
+  pause_with_cloth, pixel_of,
 }
 
 with test_tabs
@@ -15,7 +15,7 @@ fn liters(tab: BrowserTab) -> List<Text> {
 }
 
 test "a dab dries the kitchen's window in a pause, and a second changes nothing" {
-  tab = open_with_cloth()
+  tab = open_page(first: pause_with_cloth)
   var figures = dew(tab)
   expect [Room.kitchen, :welts, :washhouse].map(room => dew_in(tab, room))
     == ["64 ml", "49 ml", "209 ml"]
@@ -33,7 +33,7 @@ test "a dab dries the kitchen's window in a pause, and a second changes nothing"
 }
 
 test "the cloth stops at a wardrobe's edge" {
-  tab = open_with_cloth()
+  tab = open_page(first: pause_with_cloth)
   dab(tab, 9, 41)
   expect dew_in(tab, :welts) == "38 ml" and cloth(tab) == "12 of 200 ml"
   dab(tab, 4, 40)
@@ -41,7 +41,7 @@ test "the cloth stops at a wardrobe's edge" {
 }
 
 test "the cloth reaches a wall as soon as its wardrobe is dragged away" {
-  tab = open_with_cloth()
+  tab = open_page(first: pause_with_cloth)
   tab.click("Hand")
   drag(tab, 44.5, 4.5, 15.5)
   wait(250ms)
@@ -75,7 +75,7 @@ fn wipe(tab: BrowserTab, device: Device, row: Int, from: Int, to: Int) {
 test "by mouse, finger or keys, the dab that soaks the cloth is finished, and is its last" {
   set_time_limit(4m)
   device = each(Device.mouse, :finger, :keyboard)
-  tab = open_with_cloth()
+  tab = open_page(first: pause_with_cloth)
   while device == :keyboard and not tab.is_focused(canvas) { tab.press("shift+tab") }
   expect liters(tab) == ["0.4", "2.3", "11.5 L", "11.5 L"]
   wipe(tab, device, 50, 4, 7)
@@ -94,7 +94,7 @@ test "by mouse, finger or keys, the dab that soaks the cloth is finished, and is
 }
 
 test "by keyboard alone, a dab on a dry wall or on a wardrobe changes nothing" {
-  tab = open_page_and(tab => tab.click("Pause"))
+  tab = open_page(first: pause)
   while not tab.is_focused(canvas) { tab.press("shift+tab") }
   choose_by_keys(tab, "Cloth")
   before = tab.texts(css(".panel"))
@@ -105,7 +105,7 @@ test "by keyboard alone, a dab on a dry wall or on a wardrobe changes nothing" {
 
 test "all four tools and the cloth's figure fit in the toolbox, and are in view" {
   set_time_limit(4m)
-  tab = open_with_cloth()
+  tab = open_page(first: pause_with_cloth)
   for row in [50, 53, 56] { wipe(tab, :mouse, row, 4, 14) }
   wipe(tab, :mouse, 52, 35, 35)
   expect cloth(tab) == "Soaked until midnight"
