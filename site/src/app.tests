@@ -104,7 +104,7 @@ test "a wardrobe can be dragged, vents opened and a stove put out" {
   expect brightness(color_at(tab, 66.45, 51.2)) > 110
   clear_sky = color_at(tab, 30.5, 2.9)
 
-  drag(tab, 22, 35.5, 29.5)
+  drag(tab, :mouse, (35, 22), (29, 22))
   click_at(tab, 66, 51)
   click_at(tab, 27, 46.5)
   tab.click("Attic vent")
@@ -130,14 +130,14 @@ test "quilts show where they're hung, and come down again" {
   set_time_limit(8m)
   tab = open_page(size: window, has_gpu: true)
   tab.click("Quilt")
-  drag(tab, 46.5, 29.5, 30.5)
+  drag(tab, :mouse, (29, 46), (30, 46))
   point_at(tab, 60, 30)
   look(tab)
   expect tab.texts(css(".spare")) == ["228 squares left."]
   quilted = color_at(tab, 29.5, 46.2)
 
   tab.click("Take down")
-  drag(tab, 46.5, 29.5, 30.5)
+  drag(tab, :mouse, (29, 46), (30, 46))
   point_at(tab, 60, 30)
   look(tab)
   expect tab.texts(css(".spare")) == ["240 squares left."]

@@ -1,7 +1,7 @@
 import test_tabs { BrowserTab, becomes_true, css, role, wait }
 import ../house/plan { Room }
 import ./steps {
-  Pointer, canvas, choose_by_keys, dab, dew_in, hurry_to, move_marker_to, open_page,
+  Device, canvas, choose_by_keys, dab, dew_in, hurry_to, move_marker_to, open_page,
   open_washhouse_grate, press_twice, tap_at,
 }
 
@@ -162,7 +162,7 @@ test "a double click or a double tap on a room's name opens its chart, and keeps
   hurry_to(tab, "Day 5 of 10, 12:00")
   name = css(".room", text: "Welts' room")
   for (width, height, pointer) in [
-    (1280, 800, Pointer.mouse),
+    (1280, 800, Device.mouse),
     (1920, 950, :mouse),
     (390, 800, :finger),
   ] {

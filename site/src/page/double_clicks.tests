@@ -1,7 +1,7 @@
 // A button that moves the page leaves something else under the pointer, for the second click.
 import test_tabs { BrowserTab, css, wait }
 import ../house/plan { Room }
-import ./steps { Pointer, open_page, press_twice }
+import ./steps { Device, open_page, press_twice }
 
 with test_tabs
 
@@ -15,7 +15,7 @@ fn settled(tab: BrowserTab) -> Text {
 test "at any size, two clicks on a room's name, or on Close the chart, do just what one does" {
   set_time_limit(8m)
   (width, height, pointer) = each(
-    (1920, 950, Pointer.mouse),
+    (1920, 950, Device.mouse),
     (1280, 800, :mouse),
     (1024, 640, :mouse),
     (844, 390, :finger),

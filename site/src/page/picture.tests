@@ -1,26 +1,15 @@
 import test_tabs { BrowserTab, css, wait }
 import ./steps {
-  canvas, choose_by_keys, click_at, marked_square, move_marker_to, open_page, pause_with_cloth,
-  point_at, tap_at,
+  canvas, choose_by_keys, click_at, drag, marked_square, move_marker_to, open_page,
+  pause_with_cloth, pinch, point_at, tap_at,
 }
 
 with test_tabs
 
-// One finger rests on the bathroom's wall, and another slides away from it.
-fn pinch_bathroom(tab: BrowserTab) {
-  (x, y) = steps.pixel_of(tab, 26, 42)
-  tab.finger_down(canvas, x, y, finger: 1)
-  tab.finger_down(canvas, x + 60.0, y + 20.0, finger: 2)
-  tab.finger_move(canvas, x + 120.0, y + 40.0, finger: 2)
-  tab.finger_up(finger: 1)
-  tab.finger_up(finger: 2)
-  wait(250ms)
-}
-
 test "a pinch zooms, and hangs no quilt" {
   tab = open_page()
   tab.click("Quilt")
-  pinch_bathroom(tab)
+  pinch(tab, 26, 42)
   expect tab.is_enabled("Zoom out") and tab.texts(css(".spare")) == ["240 squares left."]
 }
 
@@ -30,23 +19,16 @@ test "a pinch takes no quilt down" {
   click_at(tab, 26, 42)
   wait(250ms)
   tab.click("Take down")
-  pinch_bathroom(tab)
+  pinch(tab, 26, 42)
   expect tab.is_enabled("Zoom out") and tab.texts(css(".spare")) == ["231 squares left."]
 }
 
 test "a pinch wipes nothing, though a tap where it began does" {
   tab = open_page(first: pause_with_cloth)
-  (x, y) = steps.pixel_of(tab, 35.5, 52.5)
-  tab.finger_down(canvas, x, y, finger: 1)
-  tab.finger_down(canvas, x + 60.0, y, finger: 2)
-  tab.finger_move(canvas, x + 120.0, y, finger: 2)
-  tab.finger_up(finger: 2)
-  tab.finger_up(finger: 1)
-  wait(250ms)
+  pinch(tab, 35.5, 52.5, lifted_first: 2)
   expect tab.is_enabled("Zoom out") and tab.texts(css(".cloth")) == ["0 of 200 ml"]
 
-  tab.finger_down(canvas, x, y)
-  tab.finger_up()
+  tap_at(tab, 35.5, 52.5)
   wait(250ms)
   expect tab.texts(css(".cloth")) == ["25 of 200 ml"]
 }
@@ -65,16 +47,10 @@ test "a click that slips by a pixel leaves a wardrobe in its corner" {
 test "one finger hangs a strip of quilt from where it first touched, and a tap hangs a patch" {
   tab = open_page()
   tab.click("Quilt")
-  (from, to) = (steps.pixel_of(tab, 25.5, 43.5), steps.pixel_of(tab, 30.5, 43.5))
-  tab.finger_down(canvas, from.0, from.1)
-  tab.finger_move(canvas, to.0, to.1)
-  tab.finger_up()
-  wait(250ms)
+  drag(tab, :finger, (25, 43), (30, 43))
   expect tab.texts(css(".spare")) == ["216 squares left."] and tab.is_disabled("Zoom out")
 
-  (x, y) = steps.pixel_of(tab, 27.5, 55.5)
-  tab.finger_down(canvas, x, y)
-  tab.finger_up()
+  tap_at(tab, 27.5, 55.5)
   wait(250ms)
   expect tab.texts(css(".spare")) == ["207 squares left."]
 }
@@ -149,7 +125,7 @@ test "a pinch leaves no note behind, and nor does a click once the mouse has gon
   expect tab.count(css(".note")) == 0
 
   tap_at(tab, 26, 42)
-  pinch_bathroom(tab)
+  pinch(tab, 26, 42)
   expect tab.count(css(".note")) == 0
 }
 

@@ -105,17 +105,35 @@ pub fn tap_at(tab: BrowserTab, x: F32, y: F32) {
   tab.finger_up()
 }
 
-pub fn drag(tab: BrowserTab, y: F32, from_x: F32, to_x: F32) {
-  point_at(tab, from_x, y)
-  tab.pointer_down()
-  point_at(tab, to_x, y)
-  tab.pointer_up()
+pub type Device = mouse | finger | keyboard
+pub type Pointer = Device where it != :keyboard
+
+// Drags straight from the middle of one square to the middle of another, in this many parts. The
+// keyboard does it by Enter on each square, and only along a row to the right.
+pub fn drag(tab: BrowserTab, device: Device, from: (Int, Int), to: (Int, Int), parts: Int = 1) {
+  match device {
+    :mouse => {
+      slide(tab, :mouse, from, to, parts: parts)
+      tab.pointer_up()
+    }
+    :finger => {
+      slide(tab, :finger, from, to, parts: parts)
+      tab.finger_up()
+    }
+    :keyboard => {
+      expect from.0 <= to.0 and from.1 == to.1
+      for column in from.0..=to.0 {
+        move_marker_to(tab, column, from.1)
+        tab.press("enter")
+      }
+    }
+  }
+
+  wait(250ms)
 }
 
-pub type Pointer = mouse | finger
-
-// Drags straight from the middle of one square to the middle of another, in this many parts.
-pub fn stroke(tab: BrowserTab, pointer: Pointer, from: (Int, Int), to: (Int, Int), parts: Int = 1) {
+// A drag that isn't let go.
+pub fn slide(tab: BrowserTab, pointer: Pointer, from: (Int, Int), to: (Int, Int), parts: Int = 1) {
   (start, end) = (vec2(F32(from.0), F32(from.1)) + 0.5, vec2(F32(to.0), F32(to.1)) + 0.5)
   for part in 0..=parts {
     place = start.mix(end, F32(part) / F32(parts))
@@ -129,8 +147,17 @@ pub fn stroke(tab: BrowserTab, pointer: Pointer, from: (Int, Int), to: (Int, Int
       tab.finger_move(canvas, x, y)
     }
   }
+}
 
-  if pointer == :mouse { tab.pointer_up() } else { tab.finger_up() }
+// Finger 1 comes down on a place and may slip a few pixels, and then finger 2 slides away from it.
+pub fn pinch(tab: BrowserTab, x: F32, y: F32, slip: F64? = none, lifted_first: Int = 1) {
+  (column, row) = pixel_of(tab, x, y)
+  tab.finger_down(canvas, column, row, finger: 1)
+  if slip is some(pixels) { tab.finger_move(canvas, column + pixels, row, finger: 1) }
+  tab.finger_down(canvas, column + 60.0, row + 20.0, finger: 2)
+  tab.finger_move(canvas, column + 120.0, row + 40.0, finger: 2)
+  tab.finger_up(finger: lifted_first)
+  tab.finger_up(finger: 3 - lifted_first)
   wait(250ms)
 }
 

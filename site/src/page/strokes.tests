@@ -1,7 +1,7 @@
 // Strokes of the Quilt, Take down and the Cloth, as the browser reports them.
 import test_tabs { BrowserTab, css, wait }
 import ./steps {
-  Pointer, canvas, dab, dew_in, open_page, pause_with_cloth, pixel_of, point_at, stroke,
+  Device, canvas, dab, dew_in, drag, open_page, pause_with_cloth, pinch, pixel_of, point_at,
 }
 
 with test_tabs
@@ -11,11 +11,11 @@ fn wiped(tab: BrowserTab) -> List<Text> { [dew_in(tab, :washhouse)] + tab.texts(
 
 test "on a small picture, a short drag wipes every square from where it came down" {
   set_time_limit(8m)
-  pointer = each(Pointer.finger, :mouse)
+  pointer = each(Device.finger, :mouse)
   (width, height) = each((390, 800), (360, 640), (1024, 640))
   for (column, room, cloth) in [(6, 157, 53), (5, 167, 43), (4, 178, 32)] {
     tab = open_page(size: (width, height), first: pause_with_cloth)
-    stroke(tab, pointer, (4, 50), (column, 50))
+    drag(tab, pointer, (4, 50), (column, 50))
     expect wiped(tab) == ["{room} ml", "{cloth} of 200 ml"]
     point_at(tab, 4.5, 51.5)
     wait(250ms)
@@ -27,10 +27,10 @@ test "on a small picture, a short drag wipes every square from where it came dow
 test "a short drag by finger hangs quilt on every square, and takes it down" {
   tab = open_page(size: (390, 800), first: pause_with_cloth)
   tab.click("Quilt")
-  stroke(tab, :finger, (4, 50), (6, 50))
+  drag(tab, :finger, (4, 50), (6, 50))
   expect tab.texts(css(".spare")) == ["225 squares left."]
   tab.click("Take down")
-  stroke(tab, :finger, (4, 50), (5, 50))
+  drag(tab, :finger, (4, 50), (5, 50))
   expect tab.texts(css(".spare")) == ["237 squares left."]
 }
 
@@ -38,10 +38,10 @@ test "a slanting drag does the same in one move as in thirty" {
   set_time_limit(4m)
   moves = each(1, 30)
   tab = open_page(first: pause_with_cloth)
-  stroke(tab, :mouse, (4, 50), (9, 54), parts: moves)
+  drag(tab, :mouse, (4, 50), (9, 54), parts: moves)
   expect wiped(tab) == ["93 ml", "116 of 200 ml"]
   tab.click("Quilt")
-  stroke(tab, :mouse, (4, 50), (9, 54), parts: moves)
+  drag(tab, :mouse, (4, 50), (9, 54), parts: moves)
   expect tab.texts(css(".spare")) == ["204 squares left."]
 }
 
@@ -59,14 +59,7 @@ test "the Hand's tap on a grate opens it, though it slips by five pixels" {
 test "a pinch wipes nothing, even if the first finger had slipped into the next square" {
   slip = each(0.0, 5.0)
   tab = open_page(size: (390, 800), first: pause_with_cloth)
-  (x, y) = pixel_of(tab, 4.5, 50.5)
-  tab.finger_down(canvas, x, y, finger: 1)
-  tab.finger_move(canvas, x + slip, y, finger: 1)
-  tab.finger_down(canvas, x + 30.0, y + 20.0, finger: 2)
-  tab.finger_move(canvas, x + 90.0, y + 40.0, finger: 2)
-  tab.finger_up(finger: 2)
-  tab.finger_up(finger: 1)
-  wait(250ms)
+  pinch(tab, 4.5, 50.5, slip: slip, lifted_first: 2)
   expect tab.is_enabled("Zoom out") and wiped(tab) == ["209 ml", "0 of 200 ml"]
 }
 
@@ -80,7 +73,7 @@ test "a drag through exact corners passes just below them, in either direction a
   ] {
     for (start, end, parts) in [(from, to, 1), (from, to, 4), (to, from, 1), (to, from, 4)] {
       tab.click("Quilt")
-      stroke(tab, :mouse, start, end, parts: parts)
+      drag(tab, :mouse, start, end, parts: parts)
       expect tab.texts(css(".spare")) == ["219 squares left."]
       tab.click("Take down")
       for (column, row) in squares { dab(tab, column, row) }

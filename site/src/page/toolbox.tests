@@ -1,8 +1,7 @@
-import test_tabs { BrowserTab, css, wait }
+import test_tabs { BrowserTab, css }
 import ../house/plan { Room }
 import ./steps {
-  canvas, choose_by_keys, dab, dew, dew_in, drag, move_marker_to, open_page, pause,
-  pause_with_cloth, pixel_of,
+  Device, canvas, choose_by_keys, dab, dew, dew_in, drag, open_page, pause, pause_with_cloth,
 }
 
 with test_tabs
@@ -43,33 +42,10 @@ test "the cloth stops at a wardrobe's edge" {
 test "the cloth reaches a wall as soon as its wardrobe is dragged away" {
   tab = open_page(first: pause_with_cloth)
   tab.click("Hand")
-  drag(tab, 44.5, 4.5, 15.5)
-  wait(250ms)
+  drag(tab, :mouse, (4, 44), (15, 44))
   tab.click("Cloth")
   dab(tab, 4, 44)
   expect dew_in(tab, :welts) == "40 ml" and cloth(tab) == "9 of 200 ml"
-}
-
-type Device = mouse | finger | keyboard
-
-// Wipes along a row. The marker does that by a dab on each square.
-fn wipe(tab: BrowserTab, device: Device, row: Int, from: Int, to: Int) {
-  (y, from_x, to_x) = (F32(row) + 0.5, F32(from) + 0.5, F32(to) + 0.5)
-  match device {
-    :mouse => drag(tab, y, from_x, to_x)
-    :finger => {
-      (start, end) = (pixel_of(tab, from_x, y), pixel_of(tab, to_x, y))
-      tab.finger_down(canvas, start.0, start.1)
-      tab.finger_move(canvas, end.0, end.1)
-      tab.finger_up()
-    }
-    :keyboard => for column in from..=to {
-      move_marker_to(tab, column, row)
-      tab.press("enter")
-    }
-  }
-
-  wait(250ms)
 }
 
 test "by mouse, finger or keys, the dab that soaks the cloth is finished, and is its last" {
@@ -78,18 +54,15 @@ test "by mouse, finger or keys, the dab that soaks the cloth is finished, and is
   tab = open_page(first: pause_with_cloth)
   while device == :keyboard and not tab.is_focused(canvas) { tab.press("shift+tab") }
   expect liters(tab) == ["0.4", "2.3", "11.5 L", "11.5 L"]
-  wipe(tab, device, 50, 4, 7)
+  drag(tab, device, (4, 50), (7, 50))
   expect dew_in(tab, :washhouse) == "150 ml" and cloth(tab) == "60 of 200 ml"
 
-  for (column, row) in [(4, 53), (7, 53), (4, 56), (7, 56), (12, 52)] {
-    wipe(tab, device, row, column, column)
-  }
-
+  for square in [(4, 53), (7, 53), (4, 56), (7, 56), (12, 52)] { drag(tab, device, square, square) }
   expect dew_in(tab, :washhouse) == "29 ml" and cloth(tab) == "180 of 200 ml"
-  wipe(tab, device, 52, 35, 35)
+  drag(tab, device, (35, 52), (35, 52))
   expect dew_in(tab, :kitchen) == "40 ml" and cloth(tab) == "Soaked until midnight"
   expect liters(tab) == ["0.2", "2.5", "11.5 L", "11.5 L"]
-  wipe(tab, device, 41, 9, 9)
+  drag(tab, device, (9, 41), (9, 41))
   expect dew_in(tab, :welts) == "49 ml" and cloth(tab) == "Soaked until midnight"
 }
 
@@ -98,16 +71,16 @@ test "by keyboard alone, a dab on a dry wall or on a wardrobe changes nothing" {
   while not tab.is_focused(canvas) { tab.press("shift+tab") }
   choose_by_keys(tab, "Cloth")
   before = tab.texts(css(".panel"))
-  wipe(tab, :keyboard, 42, 26, 26)
-  wipe(tab, :keyboard, 44, 4, 4)
+  drag(tab, :keyboard, (26, 42), (26, 42))
+  drag(tab, :keyboard, (4, 44), (4, 44))
   expect tab.texts(css(".panel")) == before and cloth(tab) == "0 of 200 ml"
 }
 
 test "all four tools and the cloth's figure fit in the toolbox, and are in view" {
   set_time_limit(4m)
   tab = open_page(first: pause_with_cloth)
-  for row in [50, 53, 56] { wipe(tab, :mouse, row, 4, 14) }
-  wipe(tab, :mouse, 52, 35, 35)
+  for row in [50, 53, 56] { drag(tab, :mouse, (4, row), (14, row)) }
+  drag(tab, :mouse, (35, 52), (35, 52))
   expect cloth(tab) == "Soaked until midnight"
   tools = css("[aria-label=Tool] button")
   expect tab.texts(tools) == ["Hand", "Quilt", "Take down", "Cloth"]
