@@ -1,3 +1,5 @@
+import ../house/refitting { toggle }
+
 fn follow(edit house: House, hours: Int) -> Motes {
   var motes = Motes()
   for _ in 0..hours * 60 {
@@ -20,7 +22,7 @@ test "motes come from all three sources, and float only in the air" {
 
 test "motes settle on wet walls, and go outdoors only by a vent that's open" {
   var house = House()
-  house.fittings.toggle(plan.find_opening(:washhouse, :vent) else panic("no vent"))
+  toggle(edit house.fittings, :washhouse, :vent)
   motes = follow(edit house, 5)
   expect motes.all.any(mote => mote.state == :settled)
   outdoors = motes.all.filter(mote => mote.state == :outdoors)

@@ -1,3 +1,5 @@
+import ./refitting { toggle }
+
 test "a wardrobe goes where it's put, even in another room" {
   var fittings = Fittings()
   fittings.move_wardrobe(0, vec2(30.5, 52))
@@ -40,9 +42,9 @@ test "quilts go on one room's wall, and not on its glass or its floor" {
 test "air rises from the toe only if both its door and the kitchen's are open" {
   var fittings = Fittings()
   expect fittings.leads_up(:kitchen, :attic) and not fittings.leads_up(:toe, :attic)
-  fittings.toggle(plan.find_opening(:toe, :door) else panic("no door"))
+  toggle(edit fittings, :toe, :door)
   expect fittings.leads_up(:toe, :attic) and not fittings.leads_up(:attic, :toe)
-  fittings.toggle(plan.find_opening(:kitchen, :door) else panic("no door"))
+  toggle(edit fittings, :kitchen, :door)
   expect not fittings.leads_up(:toe, :attic)
 }
 

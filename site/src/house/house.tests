@@ -1,4 +1,5 @@
 import shading
+import ./refitting { opening_of, toggle }
 
 pub fn run(edit house: House, hours: Int) {
   for _ in 0..hours * 60 { house.step() }
@@ -50,7 +51,7 @@ test "with no coal left, a stove gives no heat" {
 
 test "an open vent dries its room, and costs coal" {
   var shut = House(), aired = House()
-  aired.fittings.toggle(plan.find_opening(:nursery, :vent) else panic("no vent"))
+  toggle(edit aired.fittings, :nursery, :vent)
   run(edit shut, 8)
   run(edit aired, 8)
   middle = grid.cell_at(30, 33)
@@ -61,7 +62,7 @@ test "an open vent dries its room, and costs coal" {
 test "drafts swap 0.12% of every room's air for fresh in a minute, and an open vent 10% of its own" {
   outdoors = Weather { temperature: -4.0, vapor: 1_000_000.0, snowfall: 0.0 }
   var shut = House(), aired = House()
-  aired.fittings.toggle(plan.find_opening(:nursery, :vent) else panic("no vent"))
+  toggle(edit aired.fittings, :nursery, :vent)
   shut.ventilate(outdoors)
   aired.ventilate(outdoors)
 
@@ -99,7 +100,7 @@ fn mildew_in(house: House, room: plan.Room) -> Int {
 
 test "opening the washhouse's grate eases its mildew, and moves the trouble upstairs" {
   var shut = House(), open = House()
-  open.fittings.toggle(plan.find_opening(:washhouse, :grate) else panic("no grate"))
+  toggle(edit open.fittings, :washhouse, :grate)
   run(edit shut, 48)
   run(edit open, 48)
   expect mildew_in(open, :washhouse) < mildew_in(shut, :washhouse) * 9 / 10
@@ -156,7 +157,7 @@ test "a shut grate or trapdoor is tight, and a shut door has a gap under it" {
 
 test "air is drawn up through one half of an open grate and down the other, and nowhere else" {
   var house = House()
-  house.fittings.toggle(plan.find_opening(:washhouse, :grate) else panic("no grate"))
+  toggle(edit house.fittings, :washhouse, :grate)
   house.open_doors()
   flows = plan.air_cells.map(cell => (cell, house.air.velocity(plan.center_of(cell)).y))
   rising = flows.filter(flow => flow.1 < 0).map(flow => flow.0)
@@ -166,7 +167,7 @@ test "air is drawn up through one half of an open grate and down the other, and 
 
 test "a shut door opens for whoever passes, and shuts behind them" {
   var house = House()
-  door = plan.find_opening(:washhouse, :door) else panic("no door")
+  door = opening_of(:washhouse, :door)
   var crossings = 0, open_minutes = 0
   for _ in 0..weather.day_minutes {
     house.step()

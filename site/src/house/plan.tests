@@ -1,3 +1,5 @@
+import ./refitting { opening_of }
+
 fn neighbors(cell: Cell) -> List<Cell> {
   [cell - 1, cell + 1, cell - grid.width, cell + grid.width]
 }
@@ -26,7 +28,7 @@ test "each cell of a door or a grate joins its room to one other" {
 
 test "each living room has a vent, which leads outdoors" {
   for room in living_rooms {
-    vent = openings[find_opening(room, :vent) else panic("no vent")]
+    vent = openings[opening_of(room, :vent)]
     expect vent.area.cells().all(cell => room_at(cell) == room)
     expect boot.distance(vent.area.center() + vent.outward * 3) > 0
   }

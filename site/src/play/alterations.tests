@@ -1,4 +1,5 @@
 import shading { vec2 }
+import ../house/refitting { toggle, turn_stove }
 import ./diary { Mark }
 import ./game { Game }
 import ./playing { click, hour, play_to, play_to_spring, send, washhouse_grate }
@@ -30,9 +31,9 @@ test "a door, a trapdoor or a grate counts for both its rooms, and a vent for it
 
 test "each kind of change is put into words" {
   var now = Fittings()
-  now.turn_stove(now.find_stove(:parlor) else panic("no stove"))
-  now.toggle(plan.find_opening(:parlor, :vent) else panic("no vent"))
-  now.toggle(plan.find_opening(:attic, :trapdoor) else panic("no trapdoor"))
+  turn_stove(edit now, :parlor)
+  toggle(edit now, :parlor, :vent)
+  toggle(edit now, :attic, :trapdoor)
   now.move_wardrobe(2, vec2(9, 33))
   now.move_wardrobe(5, vec2(30, 55))
   expect said_of(now) == [

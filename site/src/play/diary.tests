@@ -1,3 +1,4 @@
+import ../house/refitting { toggle }
 import ./comparison { Figures }
 import ./game { Game }
 import ./playing { alike, click, dab, hour, latest, play_to, play_to_spring, send, washhouse_grate }
@@ -58,11 +59,11 @@ test "trouble is said to have gone upstairs only if the air could have taken it 
   hour = hour_with([(:bathroom, 20), (:nursery, 60), (:attic, 60), (:kitchen, 60)])
   expect remarks_on_trends(hour, fittings).is_empty()
 
-  fittings.toggle(plan.find_opening(:bathroom, :door) else panic("no door"))
+  toggle(edit fittings, :bathroom, :door)
   expect remarks_on_trends(hour, fittings)
     == ["The bathroom is drier than if left alone, but upstairs the attic is wetter."]
 
-  fittings.toggle(plan.find_opening(:bathroom, :grate) else panic("no grate"))
+  toggle(edit fittings, :bathroom, :grate)
   expect remarks_on_trends(hour, fittings)
     == ["The bathroom is drier than if left alone, but upstairs the nursery is wetter."]
 }

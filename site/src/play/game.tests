@@ -1,5 +1,6 @@
 import random
 import ../house/fittings { Fittings }
+import ../house/refitting { opening_of, toggle, turn_stove }
 import ../rules/grid
 import ./probe
 
@@ -73,7 +74,7 @@ test "what's only for show keeps up with the house" {
   expect game.motion.lamps[Int(Room.kitchen)] == 1 and not game.motion.motes.all.is_empty()
 
   game.advance(0.125, Choices {}, [:toggle_vent(:toe)])
-  expect game.motion.swings[plan.find_opening(:toe, :vent) else panic("no vent")] == 1
+  expect game.motion.swings[opening_of(:toe, :vent)] == 1
   expect game.motion.progress == 0.5
 }
 
@@ -125,8 +126,8 @@ test "the house stops in spring, and the next winter keeps only the player's cha
 
   // It's just as a first winter would have been with those changes.
   var fittings = Fittings()
-  fittings.toggle(plan.find_opening(:washhouse, :vent) else panic("no vent"))
-  fittings.turn_stove(fittings.find_stove(:toe) else panic("no stove"))
+  toggle(edit fittings, :washhouse, :vent)
+  turn_stove(edit fittings, :toe)
   var first = House(fittings)
   for _ in 0..230 { first.step() }
   expect game.house == first

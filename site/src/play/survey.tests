@@ -1,4 +1,5 @@
 import random
+import ../house/refitting { toggle, turn_stove }
 import ./diary { Entry }
 import ./playing { alike }
 
@@ -35,7 +36,7 @@ fn is_rounded_up(figure: Int, part: Int, whole: Int) -> Bool {
 
 test "each room's row has that room's own figures" {
   var house = House()
-  house.fittings.toggle(plan.find_opening(:toe, :vent) else panic("no vent"))
+  toggle(edit house.fittings, :toe, :vent)
   for edit stove in house.fittings.stoves[..2] { stove.turn_to(:out) }
   for _ in 0..14 * 60 { house.step() }
   survey = Survey(house, Diary {})
@@ -57,7 +58,7 @@ test "each room's row has that room's own figures" {
 
 test "as the nursery cools, its row never says that it's warm enough while children shiver there" {
   var house = House(), minutes = 0
-  house.fittings.turn_stove(house.fittings.find_stove(:nursery) else panic("no stove"))
+  turn_stove(edit house.fittings, :nursery)
   for _ in 0..5 * 60 {
     house.step()
     survey = Survey(house, Diary {})

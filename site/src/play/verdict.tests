@@ -1,5 +1,6 @@
 import shading { vec2 }
 import ../house/fittings { Fittings }
+import ../house/refitting { toggle }
 import ../house/weather
 
 fn winter_with(take fittings: Fittings) -> Verdict {
@@ -9,9 +10,7 @@ fn winter_with(take fittings: Fittings) -> Verdict {
 }
 
 fn open(edit fittings: Fittings, kind: plan.Kind, rooms: [Room]) {
-  for room in rooms {
-    fittings.toggle(plan.find_opening(room, kind) else panic("there's none"))
-  }
+  for room in rooms { toggle(edit fittings, room, kind) }
 }
 
 fn headline_of(shivering_hours: Int, mildew: Int) -> Text {
