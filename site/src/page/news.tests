@@ -1,15 +1,108 @@
-// Where the news lies on the page.
+// What news the page shows, for how long, and where it lies.
 import shading { vec2 }
-import test_tabs { BoundingBox, BrowserTab, becomes_true, css, wait }
+import test_tabs { BoundingBox, BrowserTab, becomes_true, css, in_row, wait }
+import ../house/fittings { Fittings }
 import ../house/plan
+import ../house/weather
+import ../play/game { Game }
+import ../play/playing
 import ../play/viewport { Viewport }
 import ./steps {
-  canvas, hurry_to, is_inside, make_drafty, move_marker_to, open_page, open_washhouse_grate, sizes,
+  canvas, click_at, hurry_to, is_inside, move_marker_to, open_page, open_washhouse_grate, pause,
+  sizes,
 }
 
 with test_tabs
 
 const news = css(".toast")
+
+// With every door open and every vent but the attic's, most rooms are soon drier than if left
+// alone, and the attic is wetter. That's a lot of news at once.
+fn make_drafty(tab: BrowserTab) {
+  for i, opening in plan.openings {
+    if opening.kind == :vent and opening.room != :attic { tab.click("{opening.room.title} vent") }
+    if opening.kind == :door and not Fittings().open[i] {
+      click_at(tab, opening.area.center().x, opening.room.floor() - 1)
+    }
+  }
+}
+
+fn stir_up_news(tab: BrowserTab) {
+  make_drafty(tab)
+  for setting in ["low", "high"] {
+    tab.click("Attic stove: {setting}")
+    wait(250ms)
+  }
+}
+
+fn shows(tab: BrowserTab, text: Str) -> Bool { tab.has_text(css("body"), text) }
+
+test "opening the washhouse's grate is reported to have moved the damp upstairs" {
+  set_time_limit(8m)
+  tab = open_page()
+  tab.click("Hurry")
+  expect becomes_true(4s, () => shows(tab, "The first mildew has appeared"))
+  wait(18s)
+  expect not shows(tab, "The washhouse is drier")
+
+  click_at(tab, 8, 48.5)
+  text = "The washhouse is drier than if left alone, but upstairs the Welts' room is wetter."
+  expect becomes_true(18s, () => shows(tab, text))
+
+  // The arrows go by yesterday, and take longer to turn.
+  expect becomes_true(12s, () => tab.is_visible(in_row("Washhouse", css(".drier"))))
+  expect tab.is_visible(in_row("Welts' room", css(".wetter")))
+}
+
+test "a warning isn't pushed off the page by other news" {
+  set_time_limit(8m)
+  tab = open_page()
+  pause(tab)
+  make_drafty(tab)
+  tab.click("Attic stove: low")
+  wait(250ms)
+  tab.click("Attic stove: high")
+  tab.click("Hurry")
+  expect becomes_true(2s, () => tab.has_text(css(".weather"), "shivering"))
+  expect becomes_true(1s, () => shows(tab, "Someone is shivering"))
+  wait(3s)
+
+  // That's the sixth room to be told of.
+  expect shows(tab, "The bathroom is drier than if left alone")
+    and shows(tab, "Someone is shivering")
+}
+
+// All that a game has had to say by this minute, if those doors and vents were opened at 17:00.
+fn said_by(minute: Size) -> List<Text> {
+  var game = Game()
+  playing.play_to(edit game, 17 * 60)
+  for i, opening in plan.openings {
+    if opening.kind is :door | :vent and opening.room != :attic and not Fittings().open[i] {
+      playing.click(edit game, opening.area.center())
+    }
+  }
+
+  playing.play_to(edit game, minute)
+  game.diary.said
+}
+
+test "at the usual speed, all the news stays on the page long enough to be read" {
+  set_time_limit(8m)
+  tab = open_page()
+  pause(tab)
+  make_drafty(tab)
+  said = said_by(2 * weather.day_minutes)
+  var seconds_shown = List.filled(said.size, 0)
+  tab.click("Play")
+  for _ in 0..105 {
+    wait(1s)
+    for i, text in said {
+      if shows(tab, text) { seconds_shown[i] += 1 }
+    }
+  }
+
+  expect said.size > 5 and seconds_shown.all(seconds => seconds >= 8)
+}
 
 // Every button but the news's own, and everything that holds a figure.
 const buttons_and_figures = css("button:not(.toast *), .panel > *, .toolbox, .note, .again, dialog")
@@ -39,14 +132,6 @@ test "just after the first midnight, the news is in view and leaves Cloth and Pa
   for button in ["Cloth", "Pause"] {
     tab.click(button)
     expect tab.attribute(button, "aria-pressed") == "true"
-  }
-}
-
-fn stir_up_news(tab: BrowserTab) {
-  make_drafty(tab)
-  for setting in ["low", "high"] {
-    tab.click("Attic stove: {setting}")
-    wait(250ms)
   }
 }
 

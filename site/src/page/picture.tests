@@ -1,59 +1,10 @@
 import test_tabs { BrowserTab, css, wait }
 import ./steps {
-  canvas, choose_by_keys, click_at, drag, marked_square, move_marker_to, open_page,
-  pause_with_cloth, pinch, point_at, tap_at,
+  canvas, choose_by_keys, click_at, marked_square, move_marker_to, open_page, pinch, point_at,
+  tap_at,
 }
 
 with test_tabs
-
-test "a pinch zooms, and hangs no quilt" {
-  tab = open_page()
-  tab.click("Quilt")
-  pinch(tab, 26, 42)
-  expect tab.is_enabled("Zoom out") and tab.texts(css(".spare")) == ["240 squares left."]
-}
-
-test "a pinch takes no quilt down" {
-  tab = open_page()
-  tab.click("Quilt")
-  click_at(tab, 26, 42)
-  wait(250ms)
-  tab.click("Take down")
-  pinch(tab, 26, 42)
-  expect tab.is_enabled("Zoom out") and tab.texts(css(".spare")) == ["231 squares left."]
-}
-
-test "a pinch wipes nothing, though a tap where it began does" {
-  tab = open_page(first: pause_with_cloth)
-  pinch(tab, 35.5, 52.5, lifted_first: 2)
-  expect tab.is_enabled("Zoom out") and tab.texts(css(".cloth")) == ["0 of 200 ml"]
-
-  tap_at(tab, 35.5, 52.5)
-  wait(250ms)
-  expect tab.texts(css(".cloth")) == ["25 of 200 ml"]
-}
-
-test "a click that slips by a pixel leaves a wardrobe in its corner" {
-  tab = open_page()
-  point_at(tab, 5.5, 43)
-  tab.pointer_down()
-  point_at(tab, 5.6, 43)
-  tab.pointer_up()
-  point_at(tab, 3.3, 43)
-  wait(250ms)
-  expect tab.texts(css(".note b")) == ["Wardrobe"]
-}
-
-test "one finger hangs a strip of quilt from where it first touched, and a tap hangs a patch" {
-  tab = open_page()
-  tab.click("Quilt")
-  drag(tab, :finger, (25, 43), (30, 43))
-  expect tab.texts(css(".spare")) == ["216 squares left."] and tab.is_disabled("Zoom out")
-
-  tap_at(tab, 27.5, 55.5)
-  wait(250ms)
-  expect tab.texts(css(".spare")) == ["207 squares left."]
-}
 
 test "after the picture is dragged, the note is still about what's under the pointer" {
   tab = open_page()

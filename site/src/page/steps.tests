@@ -1,7 +1,6 @@
 // Steps that the page's tests share. Places are in the house's cells.
 import shading { vec2 }
 import test_tabs { BoundingBox, BrowserTab, becomes_true, css, open_blank_tab, wait }
-import ../house/fittings { Fittings }
 import ../house/plan { Room }
 import ../play/viewport { Viewport }
 
@@ -60,17 +59,6 @@ pub fn dew(tab: BrowserTab) -> List<Text> { tab.texts(css("tbody td:nth-child(3)
 pub fn dew_in(tab: BrowserTab, room: Room) -> Text { dew(tab)[Int(room)] }
 
 pub fn open_washhouse_grate(tab: BrowserTab) { click_at(tab, 8, 48.5) }
-
-// With every door open and every vent but the attic's, most rooms are soon drier than if left
-// alone, and the attic is wetter. That's a lot of news at once.
-pub fn make_drafty(tab: BrowserTab) {
-  for i, opening in plan.openings {
-    if opening.kind == :vent and opening.room != :attic { tab.click("{opening.room.title} vent") }
-    if opening.kind == :door and not Fittings().open[i] {
-      click_at(tab, opening.area.center().x, opening.room.floor() - 1)
-    }
-  }
-}
 
 // Runs the clock from 17:00 on day 1, or from any later hour, and pauses it at `to`. In a hurry, a
 // frame takes half an hour.

@@ -299,7 +299,8 @@ test "the same jobs give the same notes and the same house, by keyboard, mouse o
   }
 }
 
-// What dabs on these squares should leave on each wall, and in the cloth, by the ticket's words.
+// What dabs on these squares should leave on each wall, and in the cloth. It's a plain model of the
+// cloth's rules, which shares nothing with House.wipe.
 fn after_dabs(house: House, squares: [(Int, Int)]) -> (List<Size>, Size) {
   var dew = copy house.moisture.dew, taken = house.cloth.taken
   for (column, row) in squares {
