@@ -1,8 +1,8 @@
 import test_tabs { BrowserTab, becomes_true, css, role, wait }
 import ../house/plan { Room }
 import ./steps {
-  Device, canvas, choose_by_keys, dab, dew_in, hurry_to, move_marker_to, open_page,
-  open_washhouse_grate, press_twice, tap_at,
+  Device, canvas, choose_by_keys, dab, dew_in, drag, hurry_to, move_marker_to, open_page,
+  open_washhouse_grate, pause, pause_with_cloth, press_twice, tap_at,
 }
 
 with test_tabs
@@ -219,6 +219,26 @@ test "by keyboard alone, a vent that's opened and shut leaves no mark, and a qui
   tab.press("escape")
   wait(250ms)
   expect tab.count(css(".chart, .yardstick b")) == 0
+}
+
+test "a wipe through the stairs is marked on the chart of each room that lost dew, and no other" {
+  tab = open_page(first: pause_with_cloth)
+  expect [Room.washhouse, :kitchen].map(room => dew_in(tab, room)) == ["209 ml", "64 ml"]
+  drag(tab, :mouse, (12, 52), (35, 52))
+  expect [Room.washhouse, :kitchen].map(room => dew_in(tab, room)) == ["187 ml", "40 ml"]
+  expect tab.texts(css(".cloth")) == ["47 of 200 ml"]
+
+  tab.click("Play")
+  expect becomes_true(3s, () => tab.has_text(css(".date"), "17:10"))
+  pause(tab)
+  for (room, milliliters) in [("Washhouse", 23), ("Kitchen", 25)] {
+    open_chart(tab, room)
+    expect picked(tab)[2..] == ["17:00 on day 1", "{milliliters} ml of dew was wiped up."]
+    expect tab.count(css(".mark")) == 1
+  }
+
+  open_chart(tab, "Stairs")
+  expect picked(tab)[2..] == ["17:00 on day 1"] and tab.count(css(".mark")) == 0
 }
 
 test "a wipe on the hour leaves that hour's figures, and is marked on the next" {

@@ -2,7 +2,7 @@ import test_tabs { BrowserTab, becomes_true, css, in_row, role, wait }
 import ../house/house { House }
 import ../house/plan
 import ../play/diary { Diary, Entry }
-import ./steps { open_page }
+import ./steps { dab, open_page, pause_with_cloth }
 
 with test_tabs
 
@@ -87,4 +87,20 @@ test "an arrow's tip gives the hour and both figures, and keeps to them until th
   tab.hover(arrow)
   wait(1s)
   expect tab.has_text(role(:tooltip), "At 21:00: ")
+}
+
+test "the table sorts by Dew either way, and keeps in order as dew is wiped up" {
+  tab = open_page(first: pause_with_cloth)
+  heading = css("th button", text: "Dew")
+  tab.click(heading)
+  expect tab.texts(css(".room")) == [
+    "Stairs", "Parlor", "Nursery", "Attic", "Toe", "Bathroom", "Aglets' room", "Brogues' room",
+    "Welts' room", "Kitchen", "Washhouse",
+  ]
+
+  tab.click(heading)
+  expect tab.texts(css(".room"))[..5]
+    == ["Washhouse", "Kitchen", "Welts' room", "Aglets' room", "Brogues' room"]
+  dab(tab, 35, 52)
+  expect tab.texts(css(".room"))[..3] == ["Washhouse", "Welts' room", "Kitchen"]
 }

@@ -1,7 +1,7 @@
 import test_tabs { BrowserTab, css, wait }
 import ./steps {
-  canvas, choose_by_keys, click_at, marked_square, move_marker_to, open_page, pinch, point_at,
-  tap_at,
+  canvas, choose_by_keys, click_at, dab, marked_square, move_marker_to, open_page, pause, pinch,
+  point_at, tap_at,
 }
 
 with test_tabs
@@ -34,6 +34,26 @@ test "a stove that's put out while the clock is paused stops burning" {
   wait(250ms)
   expect tab.texts(css(".note"))
     == ["Kitchen: stove out It's burning 0.0 kg an hour. Click to light it."]
+}
+
+test "the Hand finds a resident, where the Cloth finds the wall, even behind a stove" {
+  tab = open_page(first: pause)
+  point_at(tab, 10.5, 56.5)
+  wait(250ms)
+  expect tab.texts(css(".note > *"))
+    == ["Winnie Welt", "Boiling the washing", "That gives off 156 ml of water an hour."]
+
+  tab.click("Cloth")
+  point_at(tab, 10.5, 56.5)
+  wait(250ms)
+  expect tab.texts(css(".note > *")) == [
+    "Washhouse",
+    "Wall 10.9°C, dew point 12.2°C",
+    "Dew is forming. Damp for 1 of the 8 hours that mildew needs",
+  ]
+
+  dab(tab, 13, 57)
+  expect tab.texts(css(".cloth")) == ["1 of 200 ml"] and tab.is_visible("Washhouse stove: low")
 }
 
 test "a tapped wardrobe's note stays and keeps up with the clock, until the sky is tapped" {

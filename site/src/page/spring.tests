@@ -4,7 +4,9 @@ import ../house/plan
 import ../house/weather
 import ../play/diary { Diary }
 import ../play/survey { Survey }
-import ./steps { canvas, hurry_to, is_inside, open_page, open_washhouse_grate, press_twice, sizes }
+import ./steps {
+  canvas, dab, hurry_to, is_inside, open_page, open_washhouse_grate, pause, press_twice, sizes,
+}
 
 // The clock stops in spring, so the panel can be compared with a house that was left alone.
 fn expect_figures_of_spring(tab: BrowserTab) {
@@ -62,6 +64,24 @@ test "the second winter's verdict is set beside the first's" with test_tabs {
   expect [figures[1], figures[3], figures[5]]
     == ["Last winter 22%", "Last winter 0 h", "Last winter 50 kg"]
   expect tab.texts(css(".outlook")) == ["all gone"]
+}
+
+test "another winter starts at Play, with the same tool, lens, zoom and quilts" with test_tabs {
+  set_time_limit(8m)
+  tab = open_page(first: pause)
+  tab.click("Quilt")
+  tab.click("Warmth")
+  dab(tab, 27, 41)
+  tab.click("Zoom in")
+  hurry_to(tab, "Spring, 09:00")
+  tab.click("Another winter")
+  wait(250ms)
+  expect tab.texts(css(".date")) == ["Day 1 of 10, 16:50"]
+  for button in ["Play", "Quilt", "Warmth"] {
+    expect tab.attribute(button, "aria-pressed") == "true"
+  }
+
+  expect tab.is_enabled("Zoom out") and tab.texts(css(".spare")) == ["231 squares left."]
 }
 
 fn verdict_of(tab: BrowserTab) -> List<Text> {

@@ -4,7 +4,7 @@ import test_tabs { BrowserTab, css, wait }
 import ../house/plan { Room }
 import ./steps {
   Device, canvas, choose_by_keys, click_at, dab, dew, dew_in, drag, open_page, pause,
-  pause_with_cloth, pinch, pixel_of, point_at, tap_at,
+  pause_with_cloth, pinch, pixel_of, point_at, slide, tap_at,
 }
 
 with test_tabs
@@ -91,6 +91,42 @@ test "one finger hangs a strip of quilt from where it first touched, and a tap h
   tap_at(tab, 27.5, 55.5)
   wait(250ms)
   expect tab.texts(css(".spare")) == ["207 squares left."]
+}
+
+test "a stroke that's interrupted stays, and a touch that's interrupted hangs nothing" {
+  tab = open_page(first: pause)
+  tab.click("Quilt")
+  slide(tab, :finger, (25, 43), (30, 43))
+  tab.cancel_touch()
+  wait(250ms)
+  expect tab.texts(css(".spare")) == ["216 squares left."]
+
+  (x, y) = pixel_of(tab, 27.5, 55.5)
+  tab.finger_down(canvas, x, y)
+  tab.cancel_touch()
+  wait(250ms)
+  expect tab.texts(css(".spare")) == ["216 squares left."]
+
+  tap_at(tab, 27.5, 55.5)
+  wait(250ms)
+  expect tab.texts(css(".spare")) == ["207 squares left."]
+}
+
+test "the last quilts make part of a patch, and come down one at a time" {
+  tab = open_page(first: pause)
+  tab.click("Quilt")
+  for (row, left) in [(50, 160), (53, 88), (56, 4)] {
+    drag(tab, :mouse, (24, row), (49, row))
+    expect tab.texts(css(".spare")) == ["{left} squares left."]
+  }
+
+  dab(tab, 27, 41)
+  expect tab.texts(css(".spare")) == ["0 squares left."]
+  tab.click("Take down")
+  dab(tab, 27, 42)
+  expect tab.texts(css(".spare")) == ["1 square left."]
+  dab(tab, 27, 41)
+  expect tab.texts(css(".spare")) == ["4 squares left."]
 }
 
 test "on a small picture, a short drag wipes every square from where it came down" {
