@@ -3,6 +3,7 @@ import icons { Icon }
 import ../draw/lenses { Lens }
 import ../play/game { Speed }
 import ../play/hand { Tool }
+import ../play/rounding { milliliters }
 import ../rules/stores { Cloth, cloth_milliliters }
 import ./session
 
@@ -13,12 +14,11 @@ table hint_for(tool: Tool) -> Str {
   :cloth  => "Drag over dew to wipe it up. It can't reach behind a wardrobe."
 }
 
-// It rounds up, as a room's Dew figure does.
 fn state_of(cloth: Cloth) -> Text {
   claim (result == "Soaked until midnight") == (cloth.taken >= 200_000_000)
 
   if cloth.is_soaked() { return "Soaked until midnight" }
-  "{cloth.taken.ceil_div(1_000_000)} of {cloth_milliliters} ml"
+  "{milliliters(cloth.taken)} of {cloth_milliliters} ml"
 }
 
 expect [0, 1, 1_000_000, 199_999_999, 200_000_000].map(taken => state_of(Cloth { taken }))

@@ -3,6 +3,7 @@ import ../house/plan { Room }
 import ../house/weather
 import ../rules/grid { Cell }
 import ./diary { Entry, Trend, trend_from }
+import ./rounding { kilograms }
 
 // `phrase` goes after a figure or "than", as in "47% last winter".
 pub table Yardstick | title: Str    | phrase: Str {
@@ -26,7 +27,7 @@ pub data Comparison { yardstick: Yardstick, ours: Entry, theirs: Entry }
 pub fn Comparison.minute(self) -> Size { @ours.minute }
 
 pub fn Comparison.coal(self) -> Figures {
-  Figures { ours: @ours.coal.ceil_div(1000), theirs: @theirs.coal.ceil_div(1000) }
+  Figures { ours: kilograms(@ours.coal), theirs: kilograms(@theirs.coal) }
 }
 
 pub fn Comparison.dew(self, room: Room) -> Figures {

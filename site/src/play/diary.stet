@@ -5,19 +5,9 @@ import ../house/plan { Room }
 import ../house/residents
 import ../house/weather
 import ../rules/grid
-import ../rules/mildew { fully_grown }
 import ./alterations { alterations }
 import ./comparison { Comparison }
-
-// A room's Dew figure. It's rounded up, so that only a dry room shows as 0.
-pub fn dew_milliliters(house: House, room: Room) -> Int {
-  room.cells().sum(cell => house.moisture.dew[cell]).ceil_div(1_000_000)
-}
-
-// This rounds up, so that only a spotless wall shows as 0.
-pub fn mildew_percent(house: House, cells: [grid.Cell]) -> Int {
-  (cells.sum(cell => Int(house.mildew[cell].growth)) * 100).ceil_div(cells.size * fully_grown)
-}
+import ./rounding { dew_milliliters, mildew_percent, milliliters }
 
 // `dew` and `mildew` have each room's figure, and `squares` has each cell's percentage of mildew.
 // `coal` is in grams, and `wiped` has the micrograms wiped up in each room so far this winter.
@@ -145,7 +135,7 @@ fn wiping(room: Room, earlier: Entry, now: Entry) -> List<Text> {
   claim result.is_empty() == (now.wiped[Int(room)] == earlier.wiped[Int(room)])
 
   water = now.wiped[Int(room)] - earlier.wiped[Int(room)]
-  if water == 0 { [] } else { ["{water.ceil_div(1_000_000)} ml of dew was wiped up."] }
+  if water == 0 { [] } else { ["{milliliters(water)} ml of dew was wiped up."] }
 }
 
 fn remarks_on(entry: Entry) -> List<Text> {

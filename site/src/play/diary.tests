@@ -193,8 +193,8 @@ test "a grate that's opened on day 5 makes the news that evening, and as the nex
   expect run_to(edit game, 1, 16).is_empty() and run_to(edit game, 2, 12) == [washhouse_news]
 }
 
-fn wipe_mark(minute: Size, room: Room, milliliters: Int) -> Mark {
-  Mark { minute, room, text: "{milliliters} ml of dew was wiped up." }
+fn wipe_mark(minute: Size, room: Room, amount: Int) -> Mark {
+  Mark { minute, room, text: "{amount} ml of dew was wiped up." }
 }
 
 test "one wipe is marked once, the cloth lasts until midnight, and in spring it does nothing" {

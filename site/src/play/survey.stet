@@ -7,7 +7,8 @@ import ../house/stoves { Setting }
 import ../house/weather
 import ../rules/moisture { Moisture }
 import ../rules/stores { Cloth }
-import ./diary { Change, Diary, Trend, dew_milliliters, mildew_percent }
+import ./diary { Change, Diary, Trend }
+import ./rounding { dew_milliliters, kilograms, mildew_percent }
 
 // `dew` is in milliliters, and `change` has the figures that `trend` goes by. `mildew` is a
 // percentage of a wall that's black all over. The stairs have no stove and no vent.
@@ -49,7 +50,7 @@ pub fn Survey.new(house: House, diary: Diary) -> Survey {
   Survey {
     minute: house.minute,
     outdoor_celsius: whole_degrees(weather.at(house.minute).temperature),
-    coal_kilograms: house.coal.left.ceil_div(1000),
+    coal_kilograms: kilograms(house.coal.left),
     last_day_of_coal: diary.last_day_of_coal(),
     spare_quilts: house.fittings.quilts.spare,
     cloth: house.cloth,

@@ -1,7 +1,7 @@
 // How a winter turned out.
 import ../house/house { House }
 import ../house/plan { Room }
-import ./diary { mildew_percent }
+import ./rounding { kilograms, mildew_percent }
 
 // `mildew` and `worst_mildew` are percentages, for the whole house and for its worst room.
 pub data Verdict {
@@ -24,7 +24,7 @@ pub fn Verdict.new(house: House) -> Verdict {
     worst_room,
     worst_mildew: mildew_percent(house, worst_room.cells()),
     shivering_hours: house.shivering_minutes / 60,
-    coal_kilograms: house.coal.left.ceil_div(1000),
+    coal_kilograms: kilograms(house.coal.left),
   }
 }
 
