@@ -3,7 +3,8 @@ import icons { Icon }
 import widgets/shortcuts
 import ../house/plan { Room }
 import ../house/weather
-import ../play/comparison { Figures, Yardstick, hour_name }
+import ../play/calendar { hour_name }
+import ../play/comparison { Figures, Yardstick }
 import ../play/history { History, Point }
 import ./double_clicks
 import ./session

@@ -2,7 +2,7 @@
 import icons { Icon }
 import extra/data_table
 import ../house/weather
-import ../play/comparison { hour_name }
+import ../play/calendar { clock_time, day_name, day_phrase, hour_name }
 import ../play/survey { RoomSurvey, Survey }
 import ../rules/stores { winter_coal_grams }
 import ./chart { Chart, show_chart }
@@ -55,7 +55,7 @@ view Today(survey: Survey) {
       <h2>"Coal"</h2>
       <small
         class="outlook"
-        class.danger={survey.coal_kilograms == 0 or survey.last_day_of_coal is not none}
+        class.danger={survey.coal_kilograms == 0 or survey.coal_gone_at is not none}
       >
         {coal_outlook(survey)}
       </small>
@@ -86,24 +86,9 @@ fn coal_outlook(survey: Survey) -> Text {
 
   if survey.coal_kilograms == 0 { return "all gone" }
   if survey.minute >= weather.spring_minute { return "lasted the winter" }
-  day = survey.last_day_of_coal else return "will last, at this rate"
-  if day > weather.day_count { return "gone on the last morning, at this rate" }
-  "gone on day {day}, at this rate"
+  gone_at = survey.coal_gone_at else return "will last, at this rate"
+  "gone {day_phrase(gone_at)}, at this rate"
 }
-
-fn day_name(minute: Size) -> Text {
-  claim (result == "Spring") == (minute >= weather.spring_minute)
-
-  if minute >= weather.spring_minute { return "Spring" }
-  day = weather.day_of(minute)
-  if day > weather.day_count { "Last morning" } else { "Day {day} of {weather.day_count}" }
-}
-
-fn clock_time(minute: Size) -> Text {
-  "{(minute / 60 % 24).zero_pad(2)}:{(minute % 60 / 10 * 10).zero_pad(2)}"
-}
-
-expect clock_time(1440 + 7 * 60 + 59) == "07:50"
 
 fn liters(tenths: Int) -> Text { "{tenths / 10}.{tenths % 10}" }
 

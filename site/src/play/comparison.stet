@@ -1,7 +1,7 @@
 // This winter and a yardstick, side by side at one whole hour.
 import ../house/plan { Room }
-import ../house/weather
 import ../rules/grid { Cell }
+import ./calendar { hour_name }
 import ./diary { Entry, Trend, trend_from }
 import ./rounding { kilograms }
 
@@ -91,17 +91,3 @@ pub proof fn alike_hours_never_differ(hour: Comparison, room: Room, cell: Cell) 
 }
 
 pub fn Comparison.name(self) -> Text { hour_name(@minute()) }
-
-pub fn hour_name(minute: Size) -> Text {
-  (time, day) = ("{(minute / 60 % 24).zero_pad(2)}:00", weather.day_of(minute))
-  if minute >= weather.spring_minute { return "{time} in spring" }
-  if day > weather.day_count { "{time} on the last morning" } else { "{time} on day {day}" }
-}
-
-expect [14, 24, 239, 240, 249].map(hour => hour_name(hour * 60)) == [
-  "14:00 on day 1",
-  "00:00 on day 2",
-  "23:00 on day 10",
-  "00:00 on the last morning",
-  "09:00 in spring",
-]

@@ -88,22 +88,6 @@ pub fn Diary.trend(self, room: Room) -> Trend {
   @change(room)?.trend() else :steady
 }
 
-// The day on which the coal will be gone if it's burned as fast as in the last day, unless spring
-// comes first.
-pub fn Diary.last_day_of_coal(self) -> Int? {
-  // It never names a day that's over.
-  claim if result is some(day) and @entries.last() is some(latest) {
-    day >= weather.day_of(latest.minute) or any entry in @entries { entry.minute > latest.minute }
-  }
-
-  now = try @entries.last()
-  earlier = @entries[max(@entries.size - 25, 0)]
-  if earlier.coal <= now.coal { return none }
-  gone_at = now.minute + now.coal * (now.minute - earlier.minute) / (earlier.coal - now.coal)
-  if gone_at >= weather.spring_minute { return none }
-  weather.day_of(gone_at)
-}
-
 pub data News { text: Text, is_warning: Bool }
 
 // Returns what there is to say about the new hour. Nothing is said twice in a winter. Many rooms

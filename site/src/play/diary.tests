@@ -1,22 +1,8 @@
 import ../house/refitting { toggle }
 import ./comparison { Figures }
 import ./game { Game }
-import ./playing { alike, click, dab, hour, latest, play_to, play_to_spring, send, washhouse_grate }
-
-// A diary of 30 hours, in which every room has 40 ml of dew and 5 kg of coal is burned each hour.
-fn uneventful(coal_at_end: Size) -> Diary {
-  Diary {
-    entries: List.filled_by(30, hour => Entry {
-      minute: (hour + 15) * 60,
-      coal: coal_at_end + (29 - hour) * 5000,
-      dew: List.filled(Room.all.size, 40),
-      mildew: List.filled(Room.all.size, 0),
-      squares: List.filled(grid.cell_count, u8(0)),
-      wiped: List.filled(Room.all.size, 0),
-      has_mildew: false,
-      is_anyone_cold: false,
-    }),
-  }
+import ./playing {
+  alike, click, dab, hour, latest, play_to, play_to_spring, send, uneventful, washhouse_grate,
 }
 
 fn with_dew(changes: [(Room, Int)]) -> Diary {
@@ -66,23 +52,6 @@ test "trouble is said to have gone upstairs only if the air could have taken it 
   toggle(edit fittings, :bathroom, :grate)
   expect remarks_on_trends(hour, fittings)
     == ["The bathroom is drier than if left alone, but upstairs the nursery is wetter."]
-}
-
-test "the coal's last day is worked out from the last day's burning" {
-  // It's 20:00 on day 2, and 240 kg will last 48 hours.
-  expect uneventful(240_000).last_day_of_coal() == 4
-  expect uneventful(1_000_000).last_day_of_coal() == 11  // That's the last morning.
-  expect uneventful(1_100_000).last_day_of_coal() is none
-  expect Diary {}.last_day_of_coal() is none
-}
-
-test "the forecast goes by the last day alone, in which nothing may have been burned" {
-  var diary = uneventful(240_000)
-  for edit entry in diary.entries[..5] { entry.coal = 1_400_000 }
-  expect diary.last_day_of_coal() == 4
-
-  for edit entry in diary.entries[5..] { entry.coal = 240_000 }
-  expect diary.last_day_of_coal() is none
 }
 
 test "an entry has the dew on a room's walls and glass, and notices the first mildew" {

@@ -1,8 +1,10 @@
 // Steps that tests of whole games share.
 import shading { Vec2, vec2 }
+import ../house/plan { Room }
 import ../house/weather
+import ../rules/grid
 import ./comparison { Comparison }
-import ./diary { Entry }
+import ./diary { Diary, Entry }
 import ./game { Choices, Game, Input }
 import ./hand { Tool }
 
@@ -33,4 +35,20 @@ pub fn latest(game: Game) -> Comparison { game.compare(none) else panic("no hour
 // An hour beside a yardstick that's just the same.
 pub fn alike(entry: Entry) -> Comparison {
   Comparison { yardstick: :left_alone, ours: entry, theirs: entry }
+}
+
+// A diary of 30 hours, in which every room has 40 ml of dew and 5 kg of coal is burned each hour.
+pub fn uneventful(coal_at_end: Size) -> Diary {
+  Diary {
+    entries: List.filled_by(30, i => Entry {
+      minute: (i + 15) * 60,
+      coal: coal_at_end + (29 - i) * 5000,
+      dew: List.filled(Room.all.size, 40),
+      mildew: List.filled(Room.all.size, 0),
+      squares: List.filled(grid.cell_count, u8(0)),
+      wiped: List.filled(Room.all.size, 0),
+      has_mildew: false,
+      is_anyone_cold: false,
+    }),
+  }
 }

@@ -8,6 +8,7 @@ import ../house/weather
 import ../rules/moisture { Moisture }
 import ../rules/stores { Cloth }
 import ./diary { Change, Diary, Trend }
+import ./forecast { coal_gone_at }
 import ./rounding { dew_milliliters, kilograms, mildew_percent }
 
 // `dew` is in milliliters, and `change` has the figures that `trend` goes by. `mildew` is a
@@ -32,7 +33,7 @@ pub data Survey {
   minute: Size,
   outdoor_celsius: Int,
   coal_kilograms: Int,
-  last_day_of_coal: Int?,
+  coal_gone_at: Size?,
   spare_quilts: Int,
   cloth: Cloth,
   shivering: Int,
@@ -51,7 +52,7 @@ pub fn Survey.new(house: House, diary: Diary) -> Survey {
     minute: house.minute,
     outdoor_celsius: whole_degrees(weather.at(house.minute).temperature),
     coal_kilograms: kilograms(house.coal.left),
-    last_day_of_coal: diary.last_day_of_coal(),
+    coal_gone_at: coal_gone_at(diary),
     spare_quilts: house.fittings.quilts.spare,
     cloth: house.cloth,
     shivering: house.residents.count(resident => resident.is_shivering),
