@@ -147,14 +147,14 @@ view RoomName(row: RoomSurvey) {
 }
 
 view Dew(row: RoomSurvey) {
-  if row.trend != :steady and row.change is some(change) {
+  if row.trend != :steady and row.daily_dew is some(daily) {
     // A tip that's open keeps its words, so each hour has an arrow of its own.
     <span
-      key={change.minute}
+      key={daily.minute}
       class="trend {row.trend.name}"
       role="img"
       aria-label="{row.trend.name} than yesterday"
-      data-tip="At {clock_time(change.minute)}: {change.today} ml today, {change.yesterday} ml yesterday"
+      data-tip="At {clock_time(daily.minute)}: {daily.today} ml today, {daily.yesterday} ml yesterday"
     >
       <Icon name={if row.trend == :wetter { icons.arrow_up } else { icons.arrow_down }}/>
     </span>

@@ -2,8 +2,9 @@
 import ../house/plan { Room }
 import ../rules/grid { Cell }
 import ./calendar { hour_name }
-import ./diary { Entry, Trend, trend_from }
+import ./diary { Entry }
 import ./rounding { kilograms }
+import ./trend { Trend }
 
 // `phrase` goes after a figure or "than", as in "47% last winter".
 pub table Yardstick | title: Str    | phrase: Str {
@@ -35,14 +36,14 @@ pub fn Comparison.dew(self, room: Room) -> Figures {
 }
 
 pub fn Comparison.trend(self, room: Room) -> Trend {
-  spec now = @ours.dew[Int(room)]
-  spec earlier = @theirs.dew[Int(room)]
+  spec ours = @ours.dew[Int(room)]
+  spec theirs = @theirs.dew[Int(room)]
 
-  // The margins are the arrows', with the yardstick's figure as the earlier one.
-  claim (result == :wetter) == (now > earlier + 10 and now * 10 > earlier * 11)
-  claim (result == :drier) == (now < earlier - 10 and now * 10 < earlier * 9)
+  // A trend takes more than 10 ml, and more than a tenth of the yardstick's figure.
+  claim (result == :wetter) == (ours > theirs + 10 and ours * 10 > theirs * 11)
+  claim (result == :drier) == (ours < theirs - 10 and ours * 10 < theirs * 9)
 
-  trend_from(@dew(room).theirs, @dew(room).ours)
+  Trend(@dew(room).ours, @dew(room).theirs)
 }
 
 pub fn Comparison.mildew(self, room: Room) -> Figures {

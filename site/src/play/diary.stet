@@ -39,24 +39,6 @@ pub fn Entry.new(house: House) -> Entry {
   }
 }
 
-pub type Trend = drier | steady | wetter
-
-// A room's Dew figure at `minute`, and 24 hours earlier.
-pub data Change { minute: Size, today: Int, yesterday: Int }
-
-pub fn Change.trend(self) -> Trend {
-  // A trend takes more than 10 ml, and more than a tenth of yesterday's figure.
-  claim (result == :wetter) == (@today > @yesterday + 10 and @today * 10 > @yesterday * 11)
-  claim (result == :drier) == (@today < @yesterday - 10 and @today * 10 < @yesterday * 9)
-
-  trend_from(@yesterday, @today)
-}
-
-pub fn trend_from(earlier: Int, now: Int) -> Trend {
-  margin = max(earlier / 10, 10)
-  if now > earlier + margin { :wetter } else if now < earlier - margin { :drier } else { :steady }
-}
-
 // One way in which a room was different at `minute` from an hour before, or what was wiped up there
 // in between.
 pub data Mark { minute: Size, room: Room, text: Text }
@@ -67,25 +49,6 @@ pub data Diary {
   marks: List<Mark> = [],
   fittings: Fittings? = none,
   said: List<Text> = [],
-}
-
-// Compares the latest hour with the same hour yesterday, since every room has a daily rhythm.
-pub fn Diary.change(self, room: Room) -> Change? {
-  now = try @entries.last()
-  earlier = try @entries.last_where(entry => entry.minute == now.minute - weather.day_minutes)
-  Change { minute: now.minute, today: now.dew[Int(room)], yesterday: earlier.dew[Int(room)] }
-}
-
-pub fn Diary.trend(self, room: Room) -> Trend {
-  // A room is never called drier unless it has less water than a day before, or wetter unless more.
-  claim result == :steady
-    or (@entries.last() is some(now) and any earlier in @entries {
-      (today, yesterday) = (now.dew[Int(room)], earlier.dew[Int(room)])
-      now.minute - earlier.minute == 24 * 60
-        and if result == :drier { today < yesterday } else { today > yesterday }
-    })
-
-  @change(room)?.trend() else :steady
 }
 
 pub data News { text: Text, is_warning: Bool }

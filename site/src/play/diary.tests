@@ -1,43 +1,10 @@
 import ../house/refitting { toggle }
+import ./arrows { arrow_for, daily_dew }
 import ./comparison { Figures }
 import ./game { Game }
 import ./playing {
-  alike, click, dab, hour, latest, play_to, play_to_spring, send, uneventful, washhouse_grate,
-}
-
-fn with_dew(changes: [(Room, Int)]) -> Diary {
-  var diary = uneventful(2_000_000)
-  for edit entry in diary.entries[24..] {
-    for (room, dew) in changes { entry.dew[Int(room)] = dew }
-  }
-
-  diary
-}
-
-// An hour with these figures, beside a yardstick in which every room has 40 ml.
-fn hour_with(changes: [(Room, Int)]) -> Comparison {
-  Comparison { ..alike(with_dew([]).entries[29]), ours: with_dew(changes).entries[29] }
-}
-
-test "a trend takes a change of more than 10 ml, and of more than a tenth" {
-  cases = [
-    (100, 110, Trend.steady),
-    (200, 180, :steady),
-    (5, 15, :steady),
-    (100, 111, :wetter),
-    (5, 16, :wetter),
-    (200, 179, :drier),
-  ]
-
-  for (yesterday, today, trend) in cases {
-    var diary = with_dew([(:attic, today)])
-    diary.entries[5].dew[Int(Room.attic)] = yesterday
-    expect diary.trend(:attic) == trend
-
-    var hour = hour_with([(:attic, today)])
-    hour.theirs.dew[Int(Room.attic)] = yesterday
-    expect hour.trend(:attic) == trend
-  }
+  alike, click, dab, hour, hour_with, latest, play_to, play_to_spring, send, uneventful,
+  washhouse_grate,
 }
 
 test "trouble is said to have gone upstairs only if the air could have taken it there" {
@@ -106,19 +73,19 @@ fn run_to(edit game: Game, day: Int, hour: Int) -> List<Text> {
 }
 
 fn figures(diary: Diary, room: Room) -> (Int, Int)? {
-  diary.change(room).map(change => (change.yesterday, change.today))
+  daily_dew(diary, room).map(daily => (daily.yesterday, daily.today))
 }
 
 test "left alone, the arrows go by yesterday's dew, and there's no news of damp going upstairs" {
   set_time_limit(2m)
   var game = Game()
   expect run_to(edit game, 2, 13).is_empty()
-  expect Room.all.all(room => game.diary.trend(room) == :steady)
+  expect Room.all.all(room => arrow_for(game.diary, room) == :steady)
   expect run_to(edit game, 2, 19).is_empty()
-  expect game.diary.trend(:kitchen) == :steady and figures(game.diary, :kitchen) == (123, 123)
+  expect arrow_for(game.diary, :kitchen) == :steady and figures(game.diary, :kitchen) == (123, 123)
 
   expect run_to(edit game, 2, 20).is_empty()
-  expect [Room.aglets, :toe, :kitchen, :stairs].map(room => game.diary.trend(room))
+  expect [Room.aglets, :toe, :kitchen, :stairs].map(room => arrow_for(game.diary, room))
     == [:wetter, :wetter, :drier, :steady]
   expect [Room.aglets, :toe, :kitchen, :stairs].map(room => figures(game.diary, room))
     == [(47, 110), (29, 40), (152, 132), (1, 0)]

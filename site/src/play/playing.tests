@@ -52,3 +52,18 @@ pub fn uneventful(coal_at_end: Size) -> Diary {
     }),
   }
 }
+
+// The same, with these figures in its last six hours.
+pub fn with_dew(figures: [(Room, Int)]) -> Diary {
+  var diary = uneventful(2_000_000)
+  for edit entry in diary.entries[24..] {
+    for (room, dew) in figures { entry.dew[Int(room)] = dew }
+  }
+
+  diary
+}
+
+// An hour with these figures, beside a yardstick in which every room has 40 ml.
+pub fn hour_with(figures: [(Room, Int)]) -> Comparison {
+  Comparison { ..alike(with_dew([]).entries[29]), ours: with_dew(figures).entries[29] }
+}

@@ -7,11 +7,13 @@ import ../house/stoves { Setting }
 import ../house/weather
 import ../rules/moisture { Moisture }
 import ../rules/stores { Cloth }
-import ./diary { Change, Diary, Trend }
+import ./arrows { DailyDew, arrow_for, daily_dew }
+import ./diary { Diary }
 import ./forecast { coal_gone_at }
 import ./rounding { dew_milliliters, kilograms, mildew_percent }
+import ./trend { Trend }
 
-// `dew` is in milliliters, and `change` has the figures that `trend` goes by. `mildew` is a
+// `dew` is in milliliters, and `daily_dew` has the figures that `trend` goes by. `mildew` is a
 // percentage of a wall that's black all over. The stairs have no stove and no vent.
 pub data RoomSurvey {
   room: Room,
@@ -19,7 +21,7 @@ pub data RoomSurvey {
   celsius: Int,
   dew: Int,
   trend: Trend,
-  change: Change?,
+  daily_dew: DailyDew?,
   mildew: Int,
   stove: Setting?,
   is_vented: Bool,
@@ -82,8 +84,8 @@ fn survey_room(house: House, room: Room, diary: Diary) -> RoomSurvey {
     title: room.title,
     celsius: room_degrees(house.air.mean_temperature(room)),
     dew: dew_milliliters(house, room),
-    trend: diary.trend(room),
-    change: diary.change(room),
+    trend: arrow_for(diary, room),
+    daily_dew: daily_dew(diary, room),
     mildew: mildew_percent(house, room.cells()),
     stove: house.fittings.stoves.first_where(stove => stove.room == room)?.setting,
     is_vented: house.fittings.is_open(room, :vent),

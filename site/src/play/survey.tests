@@ -104,7 +104,7 @@ test "whatever the player does, an arrow goes by the table's Dew on the hour and
         continue
       }
 
-      expect row.change == Change { minute: hour, today, yesterday }
+      expect row.daily_dew == DailyDew { minute: hour, today, yesterday }
       margin = max(10.0, F64(yesterday) / 10.0)
       expect (row.trend == :wetter) == (F64(today - yesterday) > margin)
       expect (row.trend == :drier) == (F64(yesterday - today) > margin)
