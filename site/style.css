@@ -151,8 +151,8 @@ main { height: 100dvh; display: grid; grid-template: 100% / 1fr var(--panel-widt
 .mark.picked { background: #17483b; scale: 1.4; }
 .chart button[aria-pressed="true"] { color: white; background: #2f7562; }
 .axis { margin-top: -0.2rem; }
-.changes { min-height: 2.6em; margin: 0; padding: 0; list-style: none; line-height: 1.3; color: #17483b; }
-.changes li { margin: 0; }
+.mark-texts { min-height: 2.6em; margin: 0; padding: 0; list-style: none; line-height: 1.3; color: #17483b; }
+.mark-texts li { margin: 0; }
 
 .spring { background: var(--paper); }
 .headline { outline: none; }

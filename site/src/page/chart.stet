@@ -109,7 +109,7 @@ pub view Chart(history: History) {
       />
       <div class="marks" style.height="{marks_height}px">
         for i, at in points {
-          if not at.changes.is_empty() {
+          if not at.marks.is_empty() {
             <i
               class="mark"
               class.picked={i == shown}
@@ -139,8 +139,8 @@ pub view Chart(history: History) {
         "Latest"
       </button>
     </div>
-    <ul class="changes">
-      for i, change in point.changes key i { <li>{change}</li> }
+    <ul class="mark-texts">
+      for i, text in point.marks key i { <li>{text}</li> }
     </ul>
   </section>
 }
@@ -148,7 +148,7 @@ pub view Chart(history: History) {
 // What a screen reader says of an hour.
 fn describe(point: Point, yardstick: Yardstick) -> Text {
   (dew, mildew) = (point.dew.against(yardstick, " ml"), point.mildew.against(yardstick, "%"))
-  "{hour_name(point.minute)}. Dew {dew}. Mildew {mildew}. {point.changes.join(" ")}"
+  "{hour_name(point.minute)}. Dew {dew}. Mildew {mildew}. {point.marks.join(" ")}"
 }
 
 // The drawing has a unit across for each hour, and a unit up for each of the figures'.

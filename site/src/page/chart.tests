@@ -24,7 +24,7 @@ test "a chart has both winters from 14:00 on day 1, keeps up with the clock, and
   open_chart(tab, "Welts' room")
   expect tab.texts(css(".chart h2, .legend")) == ["Welts' room", "This winter", "Left alone"]
   expect tab.texts(css(".axis small")) == ["14:00 on day 1", "17:00 on day 1"]
-  expect tab.texts(css(".changes li"))
+  expect tab.texts(css(".mark-texts li"))
     == ["The grate between the washhouse and the Welts' room was opened."]
 
   wait(1250ms)
@@ -81,7 +81,7 @@ const plots = css(".plots")
 
 fn picked(tab: BrowserTab) -> List<Text> {
   wait(250ms)
-  tab.texts(css(".hour, .reading, .changes li"))
+  tab.texts(css(".hour, .reading, .mark-texts li"))
 }
 
 // How far across the plots an hour is, in pixels, once spring has come.

@@ -124,7 +124,7 @@ task play {
 fn publish_figures(game: Game) {
   @survey = Survey(game.house, game.diary)
   (@yardsticks, @comparison) = (game.yardsticks.offered(), game.compare(@choices.picked_hour))
-  @history = @choices.charted.map(room => History(room, game.diary, game.yardsticks))
+  @history = @choices.charted.map(room => History(room, game.diary, game.marks, game.yardsticks))
 }
 
 fn publish(edit game: Game) {

@@ -5,25 +5,22 @@ import ../house/plan { Room }
 import ../house/residents
 import ../house/weather
 import ../rules/grid
-import ./alterations { alterations }
 import ./comparison { Comparison }
-import ./rounding { dew_milliliters, mildew_percent, milliliters }
+import ./rounding { dew_milliliters, mildew_percent }
 
 // `dew` and `mildew` have each room's figure, and `squares` has each cell's percentage of mildew.
-// `coal` is in grams, and `wiped` has the micrograms wiped up in each room so far this winter.
+// `coal` is in grams.
 pub data Entry {
   minute: Size,
   coal: Size,
   dew: List<Int>,
   mildew: List<Int>,
   squares: List<u8>,
-  wiped: List<Size>,
   has_mildew: Bool,
   is_anyone_cold: Bool,
 }
   where dew.size == Room.all.size
     and mildew.size == Room.all.size
-    and wiped.size == Room.all.size
     and squares.size == grid.cell_count
 
 pub fn Entry.new(house: House) -> Entry {
@@ -33,30 +30,18 @@ pub fn Entry.new(house: House) -> Entry {
     dew: Room.all.map(room => dew_milliliters(house, room)),
     mildew: Room.all.map(room => mildew_percent(house, room.cells())),
     squares: house.mildew.map(patch => u8(patch.percent())),
-    wiped: house.wiped,
     has_mildew: house.mildew.any(patch => patch.growth > 0),
     is_anyone_cold: house.residents.any(resident => resident.is_shivering),
   }
 }
 
-// One way in which a room was different at `minute` from an hour before, or what was wiped up there
-// in between.
-pub data Mark { minute: Size, room: Room, text: Text }
-
-// `fittings` are as they were at the latest entry.
-pub data Diary {
-  entries: List<Entry> = [],
-  marks: List<Mark> = [],
-  fittings: Fittings? = none,
-  said: List<Text> = [],
-}
+pub data Diary { entries: List<Entry> = [], said: List<Text> = [] }
 
 pub data News { text: Text, is_warning: Bool }
 
 // Returns what there is to say about the new hour. Nothing is said twice in a winter. Many rooms
 // can turn at once, so their trends are told one an hour, for as long as they hold.
 pub fn Diary.record(edit self, hour: Comparison, fittings: Fittings) -> List<News> {
-  @mark(hour.ours, fittings)
   @entries.push(hour.ours)
   warnings = remarks_on(hour.ours).filter(text => not @said.has(text))
   var news = warnings.map(text => News { text, is_warning: true })
@@ -66,23 +51,6 @@ pub fn Diary.record(edit self, hour: Comparison, fittings: Fittings) -> List<New
 
   @said.append(news.map(item => item.text))
   news
-}
-
-fn Diary.mark(edit self, now: Entry, fittings: Fittings) {
-  before = replace(edit @fittings, fittings) else return
-  earlier = @entries.last() else panic("the fittings are kept with an entry")
-  for room in Room.all {
-    for text in alterations(room, before, fittings) + wiping(room, earlier, now) {
-      @marks.push(Mark { minute: now.minute, room, text })
-    }
-  }
-}
-
-fn wiping(room: Room, earlier: Entry, now: Entry) -> List<Text> {
-  claim result.is_empty() == (now.wiped[Int(room)] == earlier.wiped[Int(room)])
-
-  water = now.wiped[Int(room)] - earlier.wiped[Int(room)]
-  if water == 0 { [] } else { ["{milliliters(water)} ml of dew was wiped up."] }
 }
 
 fn remarks_on(entry: Entry) -> List<Text> {

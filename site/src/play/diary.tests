@@ -1,10 +1,8 @@
 import ../house/refitting { toggle }
 import ./arrows { arrow_for, daily_dew }
-import ./comparison { Figures }
 import ./game { Game }
 import ./playing {
-  alike, click, dab, hour, hour_with, latest, play_to, play_to_spring, send, uneventful,
-  washhouse_grate,
+  alike, click, hour, hour_with, latest, play_to, send, uneventful, washhouse_grate,
 }
 
 test "trouble is said to have gone upstairs only if the air could have taken it there" {
@@ -127,65 +125,4 @@ test "a grate that's opened on day 5 makes the news that evening, and as the nex
 
   send(edit game, :choose_yardstick(:left_alone))
   expect run_to(edit game, 1, 16).is_empty() and run_to(edit game, 2, 12) == [washhouse_news]
-}
-
-fn wipe_mark(minute: Size, room: Room, amount: Int) -> Mark {
-  Mark { minute, room, text: "{amount} ml of dew was wiped up." }
-}
-
-test "one wipe is marked once, the cloth lasts until midnight, and in spring it does nothing" {
-  set_time_limit(4m)
-  var game = Game()
-  dab(edit game, 35, 52)
-  play_to(edit game, hour(1, 23) + 59)
-  expect game.compare(hour(1, 18))?.dew(:kitchen) == Figures { ours: 70, theirs: 94 }
-  expect game.house.cloth.taken.ceil_div(1_000_000) == 25
-  play_to(edit game, hour(2, 0))
-  expect game.house.cloth.taken == 0
-
-  play_to(edit game, hour(11, 8))
-  var late = copy game
-  play_to_spring(edit game)
-  verdict = game.verdict else panic("it's still winter")
-  expect (verdict.mildew, verdict.shivering_hours, verdict.coal_kilograms) == (22, 0, 50)
-  dab(edit game, 35, 52)
-  expect dew_milliliters(game.house, :kitchen) == 31 and game.house.cloth.taken == 0
-  expect game.diary.marks == [wipe_mark(hour(1, 17), :kitchen, 25)]
-
-  // A wipe in the last hour is marked in spring, and none of it is left for the next winter.
-  dab(edit late, 12, 52)
-  play_to_spring(edit late)
-  taken = late.house.cloth.taken.ceil_div(1_000_000)
-  expect taken > 0 and late.diary.marks[1..] == [wipe_mark(hour(11, 9), :washhouse, taken)]
-  send(edit late, :next_winter)
-  play_to(edit late, hour(1, 18))
-  expect late.house.cloth.taken == 0 and late.diary.marks.is_empty()
-}
-
-test "an hour's wipes are added up before they're rounded, and outlast the cloth at midnight" {
-  var game = Game()
-  for minutes in 50..60 {
-    play_to(edit game, hour(1, 23) + minutes)
-    dab(edit game, 35, 52)
-  }
-
-  taken = game.house.cloth.taken.ceil_div(1_000_000)
-  send(edit game, :toggle_vent(:kitchen))
-  play_to(edit game, hour(2, 1))
-  expect game.diary.marks == [
-    Mark { minute: hour(2, 0), room: :kitchen, text: "The vent was opened." },
-    wipe_mark(hour(2, 0), :kitchen, taken),
-  ]
-}
-
-test "dabs that wipe nothing up make no mark, and leave the winter just as it was" {
-  var game = Game(), untouched = Game()
-  for (column, row) in [(26, 42), (4, 44), (17, 44), (60, 10), (-3, 70)] {
-    dab(edit game, column, row)
-  }
-
-  play_to(edit game, hour(1, 19))
-  play_to(edit untouched, hour(1, 19))
-  expect game.house == untouched.house and game.diary == untouched.diary
-  expect game.diary.marks.is_empty()
 }

@@ -11,6 +11,7 @@ import ./comparison { Comparison, Yardstick }
 import ./diary { Diary, Entry, News }
 import ./hand { Hand, Tool }
 import ./marker { Direction, Marker }
+import ./marks { Marks }
 import ./verdict { Verdict }
 import ./viewport { Viewport }
 import ./yardsticks { Winter, Yardsticks }
@@ -75,6 +76,7 @@ pub type Game {
   pub readonly hand: Hand,
   pub readonly marker: Marker = Marker(),
   pub readonly diary: Diary = Diary {},
+  pub readonly marks: Marks = Marks(),
   pub readonly verdict: Verdict? = none,
   pub readonly yardsticks: Yardsticks = Yardsticks(),
   pub viewport: Viewport,
@@ -127,7 +129,8 @@ fn Game.begin_next_winter(edit self) {
 
   verdict = @verdict.take() else return
   @yardsticks.begin_winter_after(Winter { hours: @diary.entries, verdict })
-  (@house, @diary, @motion.motes) = (House(@house.fittings), Diary {}, Motes())
+  (@house, @motion.motes) = (House(@house.fittings), Motes())
+  (@diary, @marks) = (Diary {}, Marks())
   @get_ahead()
 }
 
@@ -212,7 +215,8 @@ fn Game.obey(edit self, input: Input) {
   }
 
   // Nor does it change this winter's record, even in spring.
-  claim (input is :next_winter and old @verdict is not none) or identical(@diary, old @diary)
+  claim (input is :next_winter and old @verdict is not none)
+    or (identical(@diary, old @diary) and identical(@marks, old @marks))
 
   // Pointing, zooming, pinching, moving an empty-handed marker and choosing a yardstick change
   // nothing in the house at all.
@@ -281,6 +285,7 @@ fn Game.step(edit self) {
   @motion.motes.step(@house)
   if @house.minute % 60 == 0 {
     @news.append(@diary.record(@yardsticks.beside(Entry(@house)), @house.fittings))
+    @marks.add_hour(@house)
   }
 
   if @house.minute == weather.spring_minute { @verdict = Verdict(@house) }

@@ -103,6 +103,7 @@ test "asking for another winter before spring changes nothing" {
   asked.advance(0.0, Choices {}, [:next_winter])
   expect asked.house == game.house
     and asked.diary == game.diary
+    and asked.marks == game.marks
     and asked.yardsticks == game.yardsticks
 }
 

@@ -2,22 +2,23 @@
 import ../house/plan { Room }
 import ./comparison { Figures, Yardstick }
 import ./diary { Diary }
+import ./marks { Marks }
 import ./yardsticks { Yardsticks }
 
-// The hour has a mark if there are any `changes`.
-pub data Point { key minute: Size, dew: Figures, mildew: Figures, changes: List<Text> }
+// `marks` has the words of that hour's marks.
+pub data Point { key minute: Size, dew: Figures, mildew: Figures, marks: List<Text> }
 
 pub data History { room: Room, yardstick: Yardstick, points: List<Point> }
 
-pub fn History.new(room: Room, diary: Diary, yardsticks: Yardsticks) -> History {
-  marks = diary.marks.filter(mark => mark.room == room)
+pub fn History.new(room: Room, diary: Diary, marks: Marks, yardsticks: Yardsticks) -> History {
+  in_room = marks.all.filter(mark => mark.room == room)
   points = diary.entries.map(entry => {
     hour = yardsticks.beside(entry)
     Point {
       minute: entry.minute,
       dew: hour.dew(room),
       mildew: hour.mildew(room),
-      changes: marks.filter(mark => mark.minute == entry.minute).map(mark => mark.text),
+      marks: in_room.filter(mark => mark.minute == entry.minute).map(mark => mark.text),
     }
   })
 
@@ -45,7 +46,7 @@ pub fn History.hour_near(self, fraction: F64, reach: F64) -> Size {
   })
 
   marked = nearest.first_where(i => {
-    not @points[i].changes.is_empty() and (@fraction(i) - fraction).abs() < reach
+    not @points[i].marks.is_empty() and (@fraction(i) - fraction).abs() < reach
   })
 
   @points[marked else nearest[0]].minute

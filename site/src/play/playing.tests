@@ -46,7 +46,6 @@ pub fn uneventful(coal_at_end: Size) -> Diary {
       dew: List.filled(Room.all.size, 40),
       mildew: List.filled(Room.all.size, 0),
       squares: List.filled(grid.cell_count, u8(0)),
-      wiped: List.filled(Room.all.size, 0),
       has_mildew: false,
       is_anyone_cold: false,
     }),

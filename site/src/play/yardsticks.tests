@@ -79,7 +79,7 @@ test "a third winter starts on the second, whose record a change in spring doesn
   expect latest(game).yardstick == :last_winter
   expect latest(game).mildew(:welts) == Figures { ours: 23, theirs: 9 }
   expect latest(game).coal() == Figures { ours: 872, theirs: 853 }
-  expect game.diary.marks.is_empty()
+  expect game.marks.all.is_empty()
 }
 
 // Plays a winter at random, with the same moves for the same seed. The stoves and vents are put
@@ -183,6 +183,6 @@ test "however yardsticks, lenses and charts are chosen, an untouched winter is t
       expect shown.minute() == (choices.picked_hour else (game.house.minute / 60 * 60))
     }
 
-    expect game.house == house and game.diary.marks.is_empty()
+    expect game.house == house and game.marks.all.is_empty()
   }
 }

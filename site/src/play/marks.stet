@@ -1,10 +1,37 @@
-// Says how the player has left a room different. It goes by the fittings alone, so a door that
-// opens for a resident doesn't count.
+// The marks under a room's chart, which say what the player did there from one hour to the next.
 import ../house/fittings { Fittings }
+import ../house/house { House }
 import ../house/plan { Opening, Room }
+import ./rounding { milliliters }
 
-// Returns a sentence for each difference.
-pub fn alterations(room: Room, before: Fittings, now: Fittings) -> List<Text> {
+// One way in which a room was different at `minute` from an hour before, or what was wiped up there
+// in between.
+pub data Mark { minute: Size, room: Room, text: Text }
+
+// A winter's marks. `last_hour` has the house's `fittings` and `wiped`, as they were then.
+pub type Marks { pub readonly all: List<Mark> = [], last_hour: (Fittings, List<Size>)? = none }
+
+pub fn Marks.new() -> Marks { Marks {} }
+
+// Call this on each hour. A winter's first has nothing to be compared with.
+pub fn Marks.add_hour(edit self, house: House) {
+  (fittings, wiped) = replace(edit @last_hour, (house.fittings, house.wiped)) else return
+  for room in Room.all {
+    texts = alterations(room, fittings, house.fittings) + wiping(room, wiped, house.wiped)
+    for text in texts { @all.push(Mark { minute: house.minute, room, text }) }
+  }
+}
+
+fn wiping(room: Room, before: [Size], now: [Size]) -> List<Text> {
+  claim result.is_empty() == (now[Int(room)] == before[Int(room)])
+
+  water = now[Int(room)] - before[Int(room)]
+  if water == 0 { [] } else { ["{milliliters(water)} ml of dew was wiped up."] }
+}
+
+// Returns a sentence for each way in which the player has left a room different. It goes by the
+// fittings alone, so a door that opens for a resident doesn't count.
+fn alterations(room: Room, before: Fittings, now: Fittings) -> List<Text> {
   claim result.is_empty()
     == (has_same_stove(room, before, now)
       and has_same_openings(room, before, now)
