@@ -83,7 +83,7 @@ fn said_by(minute: Size) -> List<Text> {
   }
 
   playing.play_to(edit game, minute)
-  game.diary.said
+  game.newsdesk.said
 }
 
 test "at the usual speed, all the news stays on the page long enough to be read" {

@@ -8,10 +8,11 @@ import ../house/house { House }
 import ../house/plan { Room }
 import ../house/weather
 import ./comparison { Comparison, Yardstick }
-import ./diary { Diary, Entry, News }
+import ./diary { Diary, Entry }
 import ./hand { Hand, Tool }
 import ./marker { Direction, Marker }
 import ./marks { Marks }
+import ./news { News, Newsdesk }
 import ./verdict { Verdict }
 import ./viewport { Viewport }
 import ./yardsticks { Winter, Yardsticks }
@@ -77,12 +78,12 @@ pub type Game {
   pub readonly marker: Marker = Marker(),
   pub readonly diary: Diary = Diary {},
   pub readonly marks: Marks = Marks(),
+  pub readonly newsdesk: Newsdesk = Newsdesk(),
   pub readonly verdict: Verdict? = none,
   pub readonly yardsticks: Yardsticks = Yardsticks(),
   pub viewport: Viewport,
   pointer: Vec2? = none,
   marker_moved_last: Bool = false,
-  news: List<News> = [],
   unspent: F64 = 0.0,
 }
   // There's a verdict just when it's spring, and the clock never runs past that.
@@ -130,7 +131,7 @@ fn Game.begin_next_winter(edit self) {
   verdict = @verdict.take() else return
   @yardsticks.begin_winter_after(Winter { hours: @diary.entries, verdict })
   (@house, @motion.motes) = (House(@house.fittings), Motes())
-  (@diary, @marks) = (Diary {}, Marks())
+  (@diary, @marks, @newsdesk) = (Diary {}, Marks(), Newsdesk())
   @get_ahead()
 }
 
@@ -216,7 +217,9 @@ fn Game.obey(edit self, input: Input) {
 
   // Nor does it change this winter's record, even in spring.
   claim (input is :next_winter and old @verdict is not none)
-    or (identical(@diary, old @diary) and identical(@marks, old @marks))
+    or (identical(@diary, old @diary)
+      and identical(@marks, old @marks)
+      and identical(@newsdesk, old @newsdesk))
 
   // Pointing, zooming, pinching, moving an empty-handed marker and choosing a yardstick change
   // nothing in the house at all.
@@ -283,13 +286,15 @@ fn Game.step(edit self) {
   @house.step()
   @yardsticks.step()
   @motion.motes.step(@house)
-  if @house.minute % 60 == 0 {
-    @news.append(@diary.record(@yardsticks.beside(Entry(@house)), @house.fittings))
-    @marks.add_hour(@house)
-  }
-
+  if @house.minute % 60 == 0 { @record_hour() }
   if @house.minute == weather.spring_minute { @verdict = Verdict(@house) }
 }
 
-// Returns the news since this was last called.
-pub fn Game.take_news(edit self) -> List<News> { replace(edit @news, []) }
+fn Game.record_hour(edit self) {
+  entry = Entry(@house)
+  @newsdesk.add_hour(@yardsticks.beside(entry), @house.fittings)
+  @marks.add_hour(@house)
+  @diary.entries.push(entry)
+}
+
+pub fn Game.take_news(edit self) -> List<News> { @newsdesk.take_news() }

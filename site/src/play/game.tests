@@ -104,6 +104,7 @@ test "asking for another winter before spring changes nothing" {
   expect asked.house == game.house
     and asked.diary == game.diary
     and asked.marks == game.marks
+    and asked.newsdesk == game.newsdesk
     and asked.yardsticks == game.yardsticks
 }
 
@@ -133,7 +134,7 @@ test "the house stops in spring, and the next winter keeps only the player's cha
   for _ in 0..230 { first.step() }
   expect game.house == first
   expect game.diary.entries.map(entry => entry.minute) == [14 * 60, 15 * 60, 16 * 60]
-  expect game.diary.said.is_empty()
+  expect game.newsdesk.said.is_empty()
 }
 
 test "after zooming out by the wheel, the note is about what's now under the pointer" {

@@ -150,5 +150,6 @@ test "dabs that wipe nothing up make no mark, and leave the winter just as it wa
   play_to(edit game, hour(1, 19))
   play_to(edit untouched, hour(1, 19))
   expect game.house == untouched.house and game.diary == untouched.diary
+  expect game.newsdesk == untouched.newsdesk
   expect game.marks == untouched.marks and game.marks.all.is_empty()
 }

@@ -1,7 +1,6 @@
 import random
 import ../house/refitting { toggle, turn_stove }
 import ./diary { Entry }
-import ./playing { alike }
 
 test "the air takes up what the other figures lose by being rounded down" {
   var water = Moisture()
@@ -81,7 +80,7 @@ fn surveys_of_winter(seed: u64) -> List<Survey> {
     }
 
     house.step()
-    if house.minute % 60 == 0 { _ = diary.record(alike(Entry(house)), house.fittings) }
+    if house.minute % 60 == 0 { diary.entries.push(Entry(house)) }
     if house.minute % 10 == 0 { surveys.push(Survey(house, diary)) }
   }
 
