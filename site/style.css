@@ -93,12 +93,12 @@ main { height: 100dvh; display: grid; grid-template: 100% / 1fr var(--panel-widt
 .account dd { grid-column: 2; margin: 0; font-size: 0.85rem; }
 
 /* The first three are the colors of the motes. */
-.source .part-0 { --part: #f29a26; }
-.source .part-1 { --part: #26b0e8; }
-.source .part-2 { --part: #c678ea; }
-.source .part-3, .place .part-2 { --part: #b9b2a2; }
-.place .part-0 { --part: #74c7b4; }
-.place .part-1 { --part: #2b5f9e; }
+.kettles { --part: #f29a26; }
+.baths { --part: #26b0e8; }
+.sleepers { --part: #c678ea; }
+.fresh-air, .vented { --part: #b9b2a2; }
+.in-air { --part: #74c7b4; }
+.on-walls { --part: #2b5f9e; }
 
 .panel .rooms { --row-background: var(--paper); border: 0; border-radius: 0; background: none; font-size: 0.82rem; }
 .panel .rooms :is(th, td) { height: 1.7rem; padding: 0 0.25rem; white-space: nowrap; background: var(--paper); border-color: var(--rule); }

@@ -2,6 +2,7 @@
 import icons { Icon }
 import extra/data_table
 import ../house/weather
+import ../play/accounts { Accounts }
 import ../play/calendar { clock_time, day_name, day_phrase, hour_name }
 import ../play/survey { RoomSurvey, Survey }
 import ../rules/stores { winter_coal_grams }
@@ -19,20 +20,7 @@ pub view Panel() {
     </header>
     if session.survey is some(survey) {
       <Today survey={survey}/>
-      <section aria-label="Water">
-        <Account
-          title="Water from"
-          labels={["Kettles", "Baths", "Sleepers", "Fresh air"]}
-          tenths={survey.came_from}
-          kind="source"
-        />
-        <Account
-          title="Where it is"
-          labels={["In the air", "On walls", "Vented"]}
-          tenths={survey.went_to}
-          kind="place"
-        />
-      </section>
+      <Water water={survey.water}/>
       <Rooms rooms={survey.rooms}/>
       if session.history is some(history) { <Chart key={history.room} history={history}/> }
     }
@@ -92,15 +80,46 @@ fn coal_outlook(survey: Survey) -> Text {
 
 fn liters(tenths: Int) -> Text { "{tenths / 10}.{tenths % 10}" }
 
-view Account(title: Str, labels: [Text], tenths: [Int], kind: Literal) {
+// One figure of an account. `name` is the class that gives it its color.
+data Part { key name: Literal, label: Text, tenths: Int }
+
+view Water(water: Accounts) {
+  (from, to) = (water.came_from, water.went_to)
+
+  <section aria-label="Water">
+    <Account
+      title="Water from"
+      kind="source"
+      parts={[
+        Part { name: "kettles", label: "Kettles", tenths: from.kettles },
+        Part { name: "baths", label: "Baths", tenths: from.baths },
+        Part { name: "sleepers", label: "Sleepers", tenths: from.sleepers },
+        Part { name: "fresh-air", label: "Fresh air", tenths: from.fresh_air },
+      ]}
+    />
+    <Account
+      title="Where it is"
+      kind="place"
+      parts={[
+        Part { name: "in-air", label: "In the air", tenths: to.in_air },
+        Part { name: "on-walls", label: "On walls", tenths: to.on_walls },
+        Part { name: "vented", label: "Vented", tenths: to.vented },
+      ]}
+    />
+  </section>
+}
+
+view Account(title: Str, kind: Literal, parts: [Part]) {
+  total = parts.sum(part => part.tenths)
+
   <div class="account {kind}">
-    <div class="line"><h2>{title}</h2><span class="total">"{liters(tenths.sum())} L"</span></div>
+    <div class="line"><h2>{title}</h2><span class="total">"{liters(total)} L"</span></div>
     <div class="bar">
-      for i, amount in tenths key i { <i class="part-{i}" style.flex-grow="{amount}"></i> }
+      for part in parts { <i class={part.name} style.flex-grow="{part.tenths}"></i> }
     </div>
     <dl>
-      for i, label in labels key i {
-        <div class="part-{i}"><dt>{label}</dt><dd>{liters(tenths[i])}</dd></div>
+      for part in parts {
+        <div class={part.name}><dt>{part.label}</dt><dd>{liters(part.tenths)}</dd></div>
       }
     </dl>
   </div>

@@ -16,8 +16,17 @@ fn expect_figures_of_spring(tab: BrowserTab) {
   expect tab.texts(css("tbody tr"))
     == figures.rooms.map(row => "{row.title} {row.celsius} {row.dew} ml {row.mildew}%")
 
-  liters = (figures.came_from + figures.went_to).map(tenths => (F64(tenths) / 10.0).to_fixed(1))
-  expect tab.texts(css(".account dd")) == liters
+  (from, to) = (figures.water.came_from, figures.water.went_to)
+  amounts = [
+    from.kettles,
+    from.baths,
+    from.sleepers,
+    from.fresh_air,
+    to.in_air,
+    to.on_walls,
+    to.vented,
+  ]
+  expect tab.texts(css(".account dd")) == amounts.map(tenths => (F64(tenths) / 10.0).to_fixed(1))
 }
 
 test "spring brings a verdict, and then another winter" with test_tabs {

@@ -73,9 +73,9 @@ view Lenses() {
   match @lens {
     :house => <p class="hint source">
       "Streaks follow the moisture from "
-      <b class="part-0">"kettles"</b> ", "
-      <b class="part-1">"baths"</b>
-      " and " <b class="part-2">"sleepers"</b> "."
+      <b class="kettles">"kettles"</b> ", "
+      <b class="baths">"baths"</b>
+      " and " <b class="sleepers">"sleepers"</b> "."
     </p>
     :vapor => <Key lens={@lens} unit=" g/m³" caption="Vapor in the air"/>
     :warmth => <Key lens={@lens} unit="°C" caption="Walls, hatched where wet"/>

@@ -5,8 +5,8 @@ import ../house/plan { Room }
 import ../house/residents { too_cold }
 import ../house/stoves { Setting }
 import ../house/weather
-import ../rules/moisture { Moisture }
 import ../rules/stores { Cloth }
+import ./accounts { Accounts }
 import ./arrows { DailyDew, arrow_for, daily_dew }
 import ./diary { Diary }
 import ./forecast { coal_gone_at }
@@ -29,8 +29,6 @@ pub data RoomSurvey {
 
 pub RoomSurvey is fields.Fields
 
-// `came_from` has an amount for each Source, and `went_to` has the air's, the walls' and what was
-// vented. They're in tenths of a liter.
 pub data Survey {
   minute: Size,
   outdoor_celsius: Int,
@@ -39,17 +37,15 @@ pub data Survey {
   spare_quilts: Int,
   cloth: Cloth,
   shivering: Int,
-  came_from: List<Int>,
-  went_to: List<Int>,
+  water: Accounts,
   rooms: List<RoomSurvey>,
 }
 
 pub fn Survey.new(house: House, diary: Diary) -> Survey {
-  claim shows_accounts(house.moisture, result.came_from, result.went_to)
+  claim result.water.shows(house.moisture)
   claim (result.coal_kilograms == 0) == (house.coal.left == 0)
   claim result.cloth == house.cloth
 
-  (came_from, went_to) = accounts_of(house.moisture)
   Survey {
     minute: house.minute,
     outdoor_celsius: whole_degrees(weather.at(house.minute).temperature),
@@ -58,8 +54,7 @@ pub fn Survey.new(house: House, diary: Diary) -> Survey {
     spare_quilts: house.fittings.quilts.spare,
     cloth: house.cloth,
     shivering: house.residents.count(resident => resident.is_shivering),
-    came_from,
-    went_to,
+    water: Accounts(house.moisture),
     rooms: Room.all.map(room => survey_room(house, room, diary)),
   }
 }
@@ -70,10 +65,13 @@ pub proof fn totals_never_go_back(earlier: House, later: House, diaries: (Diary,
 
   claim if Survey(earlier, diaries.0) returns before {
     if Survey(later, diaries.1) returns now {
-      (every source in 0..4 { now.came_from[source] >= before.came_from[source] })
-        and now.came_from.sum() >= before.came_from.sum()
-        and now.went_to.sum() >= before.went_to.sum()
-        and now.went_to[2] >= before.went_to[2]
+      now.water.came_from.kettles >= before.water.came_from.kettles
+        and now.water.came_from.baths >= before.water.came_from.baths
+        and now.water.came_from.sleepers >= before.water.came_from.sleepers
+        and now.water.came_from.fresh_air >= before.water.came_from.fresh_air
+        and now.water.came_from.total() >= before.water.came_from.total()
+        and now.water.went_to.total() >= before.water.went_to.total()
+        and now.water.went_to.vented >= before.water.went_to.vented
     }
   }
 }
@@ -100,27 +98,4 @@ fn room_degrees(celsius: F64) -> Int {
   claim if celsius >= too_cold { F64(result) >= too_cold }
 
   whole_degrees(celsius.floor())
-}
-
-const tenth_of_liter = 100_000_000
-
-// Each source, the walls and what's vented are their own amounts rounded down, and the two sides
-// have the same total. That's at most 0.3 L below the true one, rounded down.
-spec fn shows_accounts(water: Moisture, came_from: [Int], went_to: [Int]) -> Bool {
-  came_from.size == 4
-    and went_to.size == 3
-    and (every source in 0..4 { came_from[source] == water.released[source] / 100_000_000 })
-    and went_to[1] == water.dew.sum() / 100_000_000
-    and went_to[2] == water.vented / 100_000_000
-    and went_to.sum() == came_from.sum()
-    and 0 <= water.released.sum() / 100_000_000 - came_from.sum() <= 3
-}
-
-// The air takes up the rounding, since its figure goes up and down anyway.
-fn accounts_of(water: Moisture) -> (List<Int>, List<Int>) {
-  claim shows_accounts(water, result.0, result.1)
-
-  came_from = water.released.map(amount => Int(amount) / tenth_of_liter)
-  (on_walls, vented) = (water.dew.sum() / tenth_of_liter, water.vented / tenth_of_liter)
-  (came_from, [came_from.sum() - on_walls - vented, on_walls, vented])
 }

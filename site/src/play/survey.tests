@@ -1,18 +1,13 @@
 import random
 import ../house/refitting { toggle, turn_stove }
+import ./accounts { CameFrom, WentTo }
 import ./diary { Entry }
-
-test "the air takes up what the other figures lose by being rounded down" {
-  var water = Moisture()
-  for source in moisture.Source.all { water.release(0, source, 199_999_999) }
-  water.vent(0, 160_000_000)
-  expect accounts_of(water) == ([1, 1, 1, 1], [3, 0, 1])
-}
 
 test "a new house is dry and clean, with its first air all from the weather" {
   survey = Survey(House(), Diary {})
   tenths = plan.air_cells.size * 47 / 1000
-  expect survey.came_from == [0, 0, 0, tenths] and survey.went_to == [tenths, 0, 0]
+  expect survey.water.came_from == CameFrom { kettles: 0, baths: 0, sleepers: 0, fresh_air: tenths }
+  expect survey.water.went_to == WentTo { in_air: tenths, on_walls: 0, vented: 0 }
   expect survey.coal_kilograms == 1400
   expect survey.rooms.all(room => (room.celsius, room.dew, room.mildew) == (16, 0, 0))
   expect survey.rooms[Int(Room.kitchen)].stove == :high
@@ -108,30 +103,5 @@ test "whatever the player does, an arrow goes by the table's Dew on the hour and
       expect (row.trend == :wetter) == (F64(today - yesterday) > margin)
       expect (row.trend == :drier) == (F64(yesterday - today) > margin)
     }
-  }
-}
-
-test "on the first evening, Fresh air and Vented are their own amounts" {
-  var house = House()
-  while house.minute < 18 * 60 + 40 { house.step() }
-  earlier = Survey(house, Diary {})
-  for _ in 0..10 { house.step() }
-  later = Survey(house, Diary {})
-
-  expect later.came_from[3] >= earlier.came_from[3]
-  expect earlier.came_from == [7, 9, 0, 110] and earlier.went_to == [85, 7, 34]
-  expect later.came_from == [8, 10, 0, 110] and later.went_to == [86, 7, 35]
-}
-
-test "even a house with every vent open never reads as having less than no water in its air" {
-  set_time_limit(2m)
-  var house = House()
-  for i, opening in plan.openings {
-    if opening.kind == :vent { house.fittings.toggle(i) }
-  }
-
-  while house.minute < weather.spring_minute {
-    house.step()
-    expect accounts_of(house.moisture).1[0] > 0
   }
 }
