@@ -30,7 +30,7 @@ pub fn wardrobes(game: Game) -> Sketch {
   pointed_at = hand.target(game.house.fittings)
   for i, center in game.motion.wardrobes {
     is_looked_into = pointed_at == :wardrobe(i) and hand.held is none
-    sketch.alpha = if is_looked_into or hand.tool is :quilt | :unpick { 0.12 } else { 1 }
+    sketch.alpha = if is_looked_into or hand.tool is :quilt | :take_down { 0.12 } else { 1 }
     fixtures.add_wardrobe(edit sketch, center, i)
   }
 

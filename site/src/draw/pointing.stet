@@ -11,13 +11,12 @@ pub fn sketch(hand: Hand, furnishings: Fittings, picked_out: Room?) -> Sketch {
   if picked_out is some(room) { add_border(edit marks, room) }
   if hand.target(furnishings) is some(target) { add_brackets(edit marks, target.area(furnishings)) }
   at = hand.at else return marks
+  center = plan.cell_under(at) else return marks
   match hand.tool {
     :hand => {}
-    :quilt => add_squares(edit marks, fittings.dab_at(at), 0xffc94a)
-    :unpick => add_squares(edit marks, fittings.dab_at(at), 0x20304a)
-    :cloth => if plan.cell_under(at) is some(center) {
-      add_squares(edit marks, furnishings.reach_of_cloth(center), 0xd4107a, alpha: 0.7)
-    }
+    :quilt => add_squares(edit marks, fittings.reach_of_quilt(center), 0xffc94a)
+    :take_down => add_squares(edit marks, fittings.reach_of_quilt(center), 0x20304a)
+    :cloth => add_squares(edit marks, furnishings.reach_of_cloth(center), 0xd4107a, alpha: 0.7)
   }
 
   marks

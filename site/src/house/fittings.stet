@@ -111,10 +111,9 @@ fn cells_around(center: Cell) -> List<Cell> {
 }
 
 // The cells that one dab of quilting covers. They're all in one room, and none is glass.
-pub fn dab_at(at: Vec2) -> List<Cell> {
+pub fn reach_of_quilt(center: Cell) -> List<Cell> {
   claim every cell in result { is_papered(cell) }
 
-  center = plan.cell_under(at) else return []
   cells_around(center).filter(cell => not plan.is_glass(cell))
 }
 
@@ -136,10 +135,10 @@ pub spec fn Fittings.lets_cloth_reach(self, cell: Cell, center: Cell) -> Bool {
     }
 }
 
-pub fn Fittings.hang_quilts(edit self, at: Vec2) {
-  for cell in dab_at(at) { @quilts.hang(cell) }
+pub fn Fittings.hang_quilts(edit self, center: Cell) {
+  for cell in reach_of_quilt(center) { @quilts.hang(cell) }
 }
 
-pub fn Fittings.take_down_quilts(edit self, at: Vec2) {
-  for cell in dab_at(at) { @quilts.take_down(cell) }
+pub fn Fittings.take_down_quilts(edit self, center: Cell) {
+  for cell in reach_of_quilt(center) { @quilts.take_down(cell) }
 }

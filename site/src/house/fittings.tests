@@ -33,10 +33,10 @@ test "wardrobes always stand on a floor, clear of each other" (moves: List<(u8, 
 }
 
 test "quilts go on one room's wall, and not on its glass or its floor" {
-  expect dab_at(vec2(13.5, 43.5)).size == 9
-  expect dab_at(vec2(11.5, 41.5)).size == 6
-  expect dab_at(vec2(3.5, 47.5)).size == 4
-  expect dab_at(vec2(60, 10)).is_empty()
+  expect reach_of_quilt(grid.cell_at(13, 43)).size == 9
+  expect reach_of_quilt(grid.cell_at(11, 41)).size == 6
+  expect reach_of_quilt(grid.cell_at(3, 47)).size == 4
+  expect reach_of_quilt(grid.cell_at(60, 10)).is_empty()
 }
 
 test "air rises from the toe only if both its door and the kitchen's are open" {
@@ -55,7 +55,7 @@ test "the cloth reaches what a quilt would, and glass, but not behind a wardrobe
   expect fittings.reach_of_cloth(grid.cell_at(5, 44)) == Area(6, 43, 1, 3).cells()
   for center in 0..cell_count {
     expect fittings.reach_of_cloth(center).filter(cell => not plan.is_glass(cell))
-      == dab_at(plan.center_of(center))
+      == reach_of_quilt(center)
         .filter(cell => not fittings.wardrobes.any(area => area.cells().has(cell)))
   }
 }

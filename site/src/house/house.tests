@@ -1,4 +1,3 @@
-import shading
 import ./refitting { opening_of, toggle }
 
 pub fn run(edit house: House, hours: Int) {
@@ -117,14 +116,14 @@ test "pulling a wardrobe out of the corner cuts the mildew there" {
 }
 
 test "a quilt warms its wall while it hangs, and no longer" {
-  (at, cell) = (shading.vec2(4.5, 28.5), grid.cell_at(4, 28))
+  cell = grid.cell_at(4, 28)
   var bare = House(), quilted = House()
-  quilted.fittings.hang_quilts(at)
+  quilted.fittings.hang_quilts(cell)
   run(edit bare, 3)
   run(edit quilted, 3)
   expect quilted.surface(cell) > bare.surface(cell) + 30
 
-  quilted.fittings.take_down_quilts(at)
+  quilted.fittings.take_down_quilts(cell)
   run(edit bare, 5)
   run(edit quilted, 5)
   expect (quilted.surface(cell) - bare.surface(cell)).abs() < 5
@@ -184,22 +183,20 @@ test "a shut door opens for whoever passes, and shuts behind them" {
   expect crossings == 4 and open_minutes < 90 and not house.fittings.open[door]
 }
 
-type Meddling = toggle(u8) | turn(u8) | wardrobe(u8, u8) | quilt(u8, u8) | unpick(u8, u8)
+type Meddling = toggle(u8) | turn(u8) | wardrobe(u8, u8) | quilt(u8, u8) | take_down(u8, u8)
 type Meddlings = List<Meddling> where it.size <= 8
 
 fn meddle(edit fittings: Fittings, meddling: Meddling) {
   match meddling {
     :toggle(which) => fittings.toggle(Int(which) % plan.openings.size)
     :turn(which) => fittings.turn_stove(Int(which) % fittings.stoves.size)
-    :wardrobe(x, y) => fittings.move_wardrobe(Int(x) % 6, place(x, y))
-    :quilt(x, y) => fittings.hang_quilts(place(x, y))
-    :unpick(x, y) => fittings.take_down_quilts(place(x, y))
+    :wardrobe(x, y) => fittings.move_wardrobe(Int(x) % 6, plan.center_of(cell_of(x, y)))
+    :quilt(x, y) => fittings.hang_quilts(cell_of(x, y))
+    :take_down(x, y) => fittings.take_down_quilts(cell_of(x, y))
   }
 }
 
-fn place(x: u8, y: u8) -> shading.Vec2 {
-  plan.center_of(grid.cell_at(Int(x) % grid.width, Int(y) % grid.height))
-}
+fn cell_of(x: u8, y: u8) -> Cell { grid.cell_at(Int(x) % grid.width, Int(y) % grid.height) }
 
 test "whatever is changed, temperatures stay sensible and water stays in the rooms" (
   meddlings: Meddlings,
@@ -269,7 +266,7 @@ test "a wipe takes the dew from under a quilt, leaves the mildew, and breaks the
   var house = House()
   run(edit house, 14)
   corner = grid.cell_at(3, 51)
-  house.fittings.hang_quilts(plan.center_of(corner))
+  house.fittings.hang_quilts(corner)
   before = copy house
   growth = before.mildew[corner].growth
   expect growth > 0 and house.fittings.quilts.hung[corner]
@@ -283,7 +280,7 @@ test "a wipe takes the dew from under a quilt, leaves the mildew, and breaks the
   }
 
   // The wall is wet again in the very next minute, and stays so.
-  house.fittings.take_down_quilts(plan.center_of(corner))
+  house.fittings.take_down_quilts(corner)
   for cell in plan.Room.washhouse.cells() { house.moisture.release(cell, :baths, 20_000_000) }
   run(edit house, 8)
   expect house.mildew[corner].spell == 8 * 60 and house.mildew[corner].growth == growth

@@ -43,8 +43,7 @@ pub fn center_of(cell: Cell) -> Vec2 {
 }
 
 pub fn cell_under(at: Vec2) -> Cell? {
-  (column, row) = (try at.x.floor().to_int(), try at.y.floor().to_int())
-  if 0 <= column < grid.width and 0 <= row < grid.height { grid.cell_at(column, row) } else { none }
+  grid.find_cell(try at.x.floor().to_int(), try at.y.floor().to_int())
 }
 
 // A room is the part of its area that's inside the boot.

@@ -7,7 +7,7 @@ import widgets/shortcuts
 import ../play/marker { Direction }
 import ../play/probe { Note }
 import ../play/viewport { most_zoom }
-import ./session { Square, send }
+import ./session { MarkerBox, send }
 
 fn pixel_of(event: PointerEvent) -> Vec2 { vec2(F32(event.x), F32(event.y)) }
 
@@ -69,7 +69,7 @@ pub view Picture() {
       on.wheel.prevent={send(:gesture(gestures.wheel(event, always_zooms: true)))}
     ></canvas>
     if session.note is some(note) { <NoteCard note={note}/> }
-    if session.marker is some(square) { <Marker square={square}/> }
+    if session.marker is some(box) { <Marker box={box}/> }
     <buttons.Buttons
       can_zoom_in={session.zoom < most_zoom}
       can_zoom_out={session.zoom > 1.0}
@@ -90,17 +90,17 @@ view NoteCard(note: Note) {
 }
 
 // The marker is an element, so that it shows even over the cards.
-view Marker(square: Square) {
+view Marker(box: MarkerBox) {
   <div
     class="marker"
-    style.left="{square.corner.x}px"
-    style.top="{square.corner.y}px"
-    style.width="{square.side}px"
+    style.left="{box.corner.x}px"
+    style.top="{box.corner.y}px"
+    style.width="{box.side}px"
   ></div>
   <p class="keys" role="status">
     <span><kbd>"Arrow keys"</kbd> " move"</span>
     <span><kbd>"Shift"</kbd> " five squares"</span>
-    if square.is_carrying {
+    if box.is_carrying {
       <span>
         <kbd>"Enter"</kbd> ", " <kbd>"Space"</kbd> " or " <kbd>"Esc"</kbd> " let go of the wardrobe"
       </span>

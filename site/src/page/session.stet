@@ -23,7 +23,7 @@ const longest_frame_seconds = 0.25
 const survey_milliseconds = 240.0
 
 // Where the marker is, in the canvas's pixels.
-pub data Square { corner: Vec2, side: F32, is_carrying: Bool }
+pub data MarkerBox { corner: Vec2, side: F32, is_carrying: Bool }
 
 pub var has_gpu: Bool? = none
 pub var choices = Choices {}
@@ -33,7 +33,7 @@ pub var comparison: Comparison? = none
 pub var history: History? = none
 pub var note: Note? = none
 pub var cursor = Cursor.plain
-pub var marker: Square? = none
+pub var marker: MarkerBox? = none
 pub var outcome: Outcome? = none
 pub var zoom = 1.0
 var kept_hour: Size? = none
@@ -135,14 +135,14 @@ fn publish(edit game: Game) {
 
   @note = probe.note_for(game.house, game.leading_hand(), game.mapped_hour(@choices))
   @cursor = probe.note_for(game.house, game.hand)?.cursor else :plain
-  @marker = square_of_marker(game)
+  @marker = box_of_marker(game)
   @outcome = game.outcome()
   @zoom = game.viewport.zoom.scale
 }
 
-fn square_of_marker(game: Game) -> Square? {
+fn box_of_marker(game: Game) -> MarkerBox? {
   if not game.marker.is_shown { return none }
   corner = game.viewport.pixel_of(game.marker.place() - 0.5)
   side = game.viewport.pixel_of(game.marker.place() + 0.5).x - corner.x
-  Square { corner, side, is_carrying: game.marker.hand.held is not none }
+  MarkerBox { corner, side, is_carrying: game.marker.hand.held is not none }
 }

@@ -8,10 +8,10 @@ import ../rules/stores { Cloth, cloth_milliliters }
 import ./session
 
 table hint_for(tool: Tool) -> Str {
-  :hand   => "Click a vent, door, grate or stove. Drag a wardrobe, or point at one to see behind it."
-  :quilt  => "Drag over a cold wall. A quilt keeps it warm, but the water has to go somewhere."
-  :unpick => "Drag over a quilt to take it down, and use it somewhere else."
-  :cloth  => "Drag over dew to wipe it up. It can't reach behind a wardrobe."
+  :hand      => "Click a vent, door, grate or stove. Drag a wardrobe, or point at one to see behind it."
+  :quilt     => "Drag over a cold wall. A quilt keeps it warm, but the water has to go somewhere."
+  :take_down => "Drag over a quilt to take it down, and use it somewhere else."
+  :cloth     => "Drag over dew to wipe it up. It can't reach behind a wardrobe."
 }
 
 fn state_of(cloth: Cloth) -> Text {
@@ -32,7 +32,7 @@ pub view Toolbox() {
           match tool {
             :hand => <Icon name={icons.hand}/>
             :quilt => <Icon name={icons.grid_3x3}/>
-            :unpick => <Icon name={icons.scissors}/>
+            :take_down => <Icon name={icons.scissors}/>
             :cloth => <Icon name={icons.droplet_off}/>
           }
           {tool.title}

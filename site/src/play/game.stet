@@ -234,7 +234,7 @@ fn Game.obey(edit self, input: Input) {
       (@pointer, @marker_moved_last) = (pixel, false)
       @hand.move(@viewport.place_under(pixel))
     }
-    :lift(is_tap) => if is_tap { @hand.lift_from_tap(edit @house) } else { @hand.let_go() }
+    :lift(is_tap) => if is_tap { @hand.tap(edit @house) } else { @hand.let_go() }
     :choose_yardstick(yardstick) => @yardsticks.choose(yardstick)
     :next_winter => @begin_next_winter()
     :leave => if @pointer is not none { (@pointer, @hand.at) = (none, none) }

@@ -430,7 +430,7 @@ test "at any speed and size, a stroke gives the same house as Enter on each of i
   var game = Game(), dice = random.new(seed)
   game.advance(0.0, Choices {}, [:show_marker])
   for _ in 0..40 {
-    choices = Choices { tool: [Tool.quilt, :unpick, :cloth][dice.below(3)] }
+    choices = Choices { tool: [Tool.quilt, :take_down, :cloth][dice.below(3)] }
     turns = draw_turns(edit dice)
 
     var pointer = copy game

@@ -3,12 +3,13 @@ import shading { Vec2, vec2 }
 import ../house/fittings { Fittings }
 import ../house/house { House }
 import ../house/plan { Area, Opening }
-import ../rules/stroke { Place, Square }
+import ../rules/grid { Cell }
+import ../rules/stroke
 
 pub table Tool | title: Str {
   hand         | "Hand"
   quilt        | "Quilt"
-  unpick       | "Take down"
+  take_down    | "Take down"
   cloth        | "Cloth"
 }
 
@@ -16,14 +17,14 @@ pub table Tool | title: Str {
 pub type Target = opening(Size) | stove(Size) | wardrobe(Size)
 
 // `held` is the wardrobe that was pressed on. While the hand is pressed, `dragged_to` is where its
-// stroke has got to, and `undabbed` has the squares that it has passed through but not yet worked
+// stroke has got to, and `undabbed` has the cells that it has passed through but not yet worked
 // on.
 pub type Hand {
   pub tool: Tool = :hand,
   pub at: Vec2? = none,
   pub readonly held: Size? = none,
   dragged_to: Vec2? = none,
-  undabbed: List<Square> = [],
+  undabbed: List<Cell> = [],
 }
 
 pub fn Hand.new() -> Hand { Hand {} }
@@ -35,7 +36,8 @@ pub fn Hand.is_working(self) -> Bool {
 
 // A press changes nothing until it turns out to be a drag or a tap.
 pub fn Hand.press(edit self, fittings: Fittings, at: Vec2) {
-  (@at, @dragged_to, @undabbed) = (at, at, [place_of(at).square()])
+  (@at, @dragged_to, @undabbed) = (at, at, [])
+  if plan.cell_under(at) is some(cell) { @undabbed.push(cell) }
   if @target(fittings) is some(:wardrobe(wardrobe)) { @held = wardrobe }
 }
 
@@ -43,14 +45,7 @@ pub fn Hand.press(edit self, fittings: Fittings, at: Vec2) {
 pub fn Hand.move(edit self, to: Vec2) {
   from = @dragged_to else return
   @dragged_to = to
-  if @tool != :hand {
-    @undabbed.extend(stroke.squares_between(place_of(from), place_of(to))[1..])
-  }
-}
-
-fn place_of(at: Vec2) -> Place {
-  fine = at * F32(stroke.parts)
-  Place { x: fine.x.floor().to_int_clamped(), y: fine.y.floor().to_int_clamped() }
+  if @tool != :hand { @undabbed.append(stroke.cells_entered(from, to)) }
 }
 
 pub fn Hand.drag(edit self, edit house: House, to: Vec2) {
@@ -60,34 +55,26 @@ pub fn Hand.drag(edit self, edit house: House, to: Vec2) {
 }
 
 // Ends a press that went nowhere, or so little a way that it counts as a tap.
-pub fn Hand.lift_from_tap(edit self, edit house: House) {
+pub fn Hand.tap(edit self, edit house: House) {
   @dab_stroke(edit house)
   @let_go()
-  if @tool == :hand { @tap(edit house) }
+  match @target(house.fittings) {
+    some(:opening(opening)) => house.fittings.toggle(opening)
+    some(:stove(stove)) => house.fittings.turn_stove(stove)
+    some(:wardrobe(_)) | none => {}
+  }
 }
 
 pub fn Hand.let_go(edit self) { (@held, @dragged_to, @undabbed) = (none, none, []) }
 
-pub fn Hand.tap(self, edit house: House) {
-  match @target(house.fittings) {
-    some(:opening(opening)) => house.fittings.toggle(opening)
-    some(:stove(stove)) => house.fittings.turn_stove(stove)
-    else => if @at is some(at) { @dab(edit house, at) }
-  }
-}
-
 fn Hand.dab_stroke(edit self, edit house: House) {
-  for square in replace(edit @undabbed, []) {
-    @dab(edit house, vec2(F32(square.column), F32(square.row)) + 0.5)
-  }
-}
-
-fn Hand.dab(self, edit house: House, at: Vec2) {
-  match @tool {
-    :hand => {}
-    :quilt => house.fittings.hang_quilts(at)
-    :unpick => house.fittings.take_down_quilts(at)
-    :cloth => if plan.cell_under(at) is some(cell) { house.wipe(cell) }
+  for cell in replace(edit @undabbed, []) {
+    match @tool {
+      :hand => {}
+      :quilt => house.fittings.hang_quilts(cell)
+      :take_down => house.fittings.take_down_quilts(cell)
+      :cloth => house.wipe(cell)
+    }
   }
 }
 

@@ -4,7 +4,7 @@ import ../rules/stores { quilt_count }
 fn click(edit house: House, at: Vec2, tool: Tool = :hand) {
   var hand = Hand { tool }
   hand.press(house.fittings, at)
-  hand.lift_from_tap(edit house)
+  hand.tap(edit house)
 }
 
 fn drag(edit house: House, from: Vec2, to: Vec2, tool: Tool = :hand) {
@@ -46,7 +46,7 @@ test "one quick stroke hangs a whole strip of quilt, and another takes it down" 
   expect Area(3, 45, 13, 3).cells().all(cell => house.fittings.quilts.hung[cell])
   expect house.fittings.wardrobes == Fittings().wardrobes
 
-  drag(edit house, vec2(4.5, 46.5), vec2(14.5, 46.5), tool: :unpick)
+  drag(edit house, vec2(4.5, 46.5), vec2(14.5, 46.5), tool: :take_down)
   expect house.fittings.quilts.spare == quilt_count
 }
 

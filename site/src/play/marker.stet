@@ -46,8 +46,7 @@ pub fn Marker.step(edit self, edit house: House, direction: Direction) {
   @show()
   (column, row) =
     (grid.column_of(@square) + direction.columns, grid.row_of(@square) + direction.rows)
-  if not (0 <= column < grid.width and 0 <= row < grid.height) { return }
-  @square = grid.cell_at(column, row)
+  @square = grid.find_cell(column, row) else return
   @hand.at = @place()
   if @hand.held is not none { @hand.drag(edit house, @place()) }
 }
@@ -59,9 +58,8 @@ pub fn Marker.press(edit self, edit house: House) {
     @show()
   } else if @hand.held is not none {
     @let_go()
-  } else if @hand.target(house.fittings) is some(:wardrobe(_)) {
-    @hand.press(house.fittings, @place())
   } else {
-    @hand.tap(edit house)
+    @hand.press(house.fittings, @place())
+    if @hand.held is none { @hand.tap(edit house) }
   }
 }

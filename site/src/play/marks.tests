@@ -1,5 +1,6 @@
 import shading { vec2 }
 import ../house/refitting { toggle, turn_stove }
+import ../rules/grid
 import ./comparison { Figures }
 import ./game { Game }
 import ./playing { click, dab, hour, play_to, play_to_spring, send, washhouse_grate }
@@ -50,14 +51,14 @@ test "each kind of change is put into words" {
 
 test "quilts that are moved are a change, though there are as many as before" {
   var before = Fittings(), now = Fittings()
-  before.hang_quilts(vec2(27.5, 41.5))
-  now.hang_quilts(vec2(28.5, 42.5))
+  before.hang_quilts(grid.cell_at(27, 41))
+  now.hang_quilts(grid.cell_at(28, 42))
   expect alterations(:bathroom, before, now)
     == ["5 squares of quilt were hung.", "5 squares of quilt were taken down."]
 
-  now.take_down_quilts(vec2(28.5, 42.5))
-  now.hang_quilts(vec2(27.5, 41.5))
-  now.take_down_quilts(vec2(25.5, 39.5))
+  now.take_down_quilts(grid.cell_at(28, 42))
+  now.hang_quilts(grid.cell_at(27, 41))
+  now.take_down_quilts(grid.cell_at(25, 39))
   expect alterations(:bathroom, before, now) == ["1 square of quilt was taken down."]
 }
 

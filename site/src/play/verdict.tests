@@ -2,6 +2,7 @@ import shading { vec2 }
 import ../house/fittings { Fittings }
 import ../house/refitting { toggle }
 import ../house/weather
+import ../rules/grid
 
 fn winter_with(take fittings: Fittings) -> Verdict {
   var house = House(fittings)
@@ -76,12 +77,12 @@ test "with some care, the house can be kept both warm and dry" {
     fittings.move_wardrobe(i, at)
   }
 
-  for y in [17, 24, 28, 35, 39, 46, 50, 53, 57] { fittings.hang_quilts(vec2(4.5, F32(y) + 0.5)) }
-  for y in [17, 28, 39, 50] { fittings.hang_quilts(vec2(7.5, F32(y) + 0.5)) }
-  for x in [5, 8, 11, 28, 31, 34] { fittings.hang_quilts(vec2(F32(x) + 0.5, 13.5)) }
-  for y in [17, 24, 28, 35] { fittings.hang_quilts(vec2(35.5, F32(y) + 0.5)) }
-  for at in [vec2(44.5, 46.5), vec2(49.5, 50.5), vec2(46.5, 50.5), vec2(36.5, 39.5)] {
-    fittings.hang_quilts(at)
+  for row in [17, 24, 28, 35, 39, 46, 50, 53, 57] { fittings.hang_quilts(grid.cell_at(4, row)) }
+  for row in [17, 28, 39, 50] { fittings.hang_quilts(grid.cell_at(7, row)) }
+  for column in [5, 8, 11, 28, 31, 34] { fittings.hang_quilts(grid.cell_at(column, 13)) }
+  for row in [17, 24, 28, 35] { fittings.hang_quilts(grid.cell_at(35, row)) }
+  for (column, row) in [(44, 46), (49, 50), (46, 50), (36, 39)] {
+    fittings.hang_quilts(grid.cell_at(column, row))
   }
 
   verdict = winter_with(fittings)

@@ -13,5 +13,10 @@ pub fn cell_at(column: Int, row: Int) -> Cell {
   row * width + column
 }
 
+// It's none off the grid.
+pub fn find_cell(column: Int, row: Int) -> Cell? {
+  if 0 <= column < width and 0 <= row < height { cell_at(column, row) } else { none }
+}
+
 pub fn column_of(cell: Cell) -> Int { cell % width }
 pub fn row_of(cell: Cell) -> Int { cell / width }

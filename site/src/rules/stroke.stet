@@ -1,20 +1,36 @@
 // Which squares a pointer passes through, as it goes straight from one place to another.
+import shading { Vec2, vec2 }
+import ./grid { Cell }
 
-// A place is measured in these parts of a square.
-pub const parts = 65536
+// The cells that it enters, in order, which leaves out the one that it starts in.
+pub fn cells_entered(from: Vec2, to: Vec2) -> List<Cell> {
+  squares_between(Place(from), Place(to))[1..]
+    .filter_map(square => grid.find_cell(square.column, square.row))
+}
 
-pub data Place { x: Int, y: Int }
+expect cells_entered(vec2(1.5, 0.5), vec2(-3.5, 0.5)) == [0]
+expect cells_entered(vec2(-3.5, 0.5), vec2(1.5, 0.5)) == [0, 1]
+
+// The line is worked out in whole numbers, which count these parts of a square.
+const parts = 65536
+
+data Place { x: Int, y: Int }
+
+fn Place.new(at: Vec2) -> Place {
+  fine = at * F32(parts)
+  Place { x: fine.x.floor().to_int_clamped(), y: fine.y.floor().to_int_clamped() }
+}
 
 // Unlike a cell, it may be off the grid.
-pub data Square { column: Int, row: Int }
+data Square { column: Int, row: Int }
 
-pub fn Place.square(self) -> Square {
+fn Place.square(self) -> Square {
   Square { column: @x.floor_div(parts), row: @y.floor_div(parts) }
 }
 
 // The squares in order, from the one that has `from` to the one that has `to`. A line that meets a
 // corner exactly passes below it.
-pub fn squares_between(from: Place, to: Place) -> List<Square> {
+fn squares_between(from: Place, to: Place) -> List<Square> {
   // It has both ends, skips nothing between them and never turns back.
   claim result.first() == from.square() and result.last() == to.square()
   claim every i in 1..result.size { steps_between(result[i - 1], result[i]) == 1 }
