@@ -26,7 +26,7 @@ pub fn hangings(house: House) -> Sketch {
 // the player is quilting.
 pub fn wardrobes(game: Game) -> Sketch {
   var sketch = Sketch {}
-  hand = game.leading_hand()
+  hand = game.controls.leading_hand()
   pointed_at = hand.target(game.house.fittings)
   for i, center in game.motion.wardrobes {
     is_looked_into = pointed_at == :wardrobe(i) and hand.held is none

@@ -25,7 +25,13 @@ pub fn draw(canvas: HTMLCanvasElement, game: Game, choices: Choices) {
   var frame = Frame.new(canvas)
   (house, motion, lens) = (game.house, game.motion, choices.lens)
   (hour, snowfall) = (weather.hour_of(house.minute), weather.at(house.minute).snowfall)
-  now = Stage(game.viewport.camera(), frame.height, F32(motion.seconds), F32(hour), F32(snowfall))
+  now = Stage(
+    game.controls.viewport.camera(),
+    frame.height,
+    F32(motion.seconds),
+    F32(hour),
+    F32(snowfall),
+  )
   scene = Scene {
     stage: now,
     light: lighting.render(edit frame, now, house, motion.lamps),
@@ -59,7 +65,7 @@ pub fn draw(canvas: HTMLCanvasElement, game: Game, choices: Choices) {
 
     scene.draw_indoors(
       edit pass,
-      pointing.sketch(game.leading_hand(), house.fittings, choices.picked_out),
+      pointing.sketch(game.controls.leading_hand(), house.fittings, choices.picked_out),
     )
     sky.draw_ground(edit pass, now)
   })

@@ -7,7 +7,7 @@ import widgets/shortcuts
 import ../play/marker { Direction }
 import ../play/probe { Note }
 import ../play/viewport { most_zoom }
-import ./session { MarkerBox, send }
+import ./session { MarkerBox, send_control }
 
 fn pixel_of(event: PointerEvent) -> Vec2 { vec2(F32(event.x), F32(event.y)) }
 
@@ -15,11 +15,11 @@ fn press_key(event: KeyEvent) {
   keys = shortcuts.keys_of(event) else return
   match keys.strip_prefix("shift+") else keys {
     // A key that's held down would flap a door.
-    "enter" | "space" => if not event.repeat { send(:press_marker) }
-    "escape" => send(:empty_marker)
+    "enter" | "space" => if not event.repeat { send_control(:press_marker) }
+    "escape" => send_control(:let_go_with_marker)
     key => {
       direction = Direction.from_name(key) else return
-      for _ in 0..(if event.shift { 5 } else { 1 }) { send(:step_marker(direction)) }
+      for _ in 0..(if event.shift { 5 } else { 1 }) { send_control(:step_marker(direction)) }
     }
   }
 
@@ -32,20 +32,20 @@ pub view Picture() {
   fn press(event: PointerEvent) {
     if event.button != 0 { return }
     @pointers.press(event)
-    if @pointers.count() == 1 { send(:press(pixel_of(event))) }
+    if @pointers.count() == 1 { send_control(:press(pixel_of(event))) }
   }
 
   fn move(event: PointerEvent) {
-    if @pointers.count() <= 1 { send(:move(pixel_of(event))) }
-    if @pointers.move(event) is some(gesture) { send(:gesture(gesture)) }
+    if @pointers.count() <= 1 { send_control(:move(pixel_of(event))) }
+    if @pointers.move(event) is some(gesture) { send_control(:gesture(gesture)) }
   }
 
   fn lift(event: PointerEvent) {
     // A pointer can lift at a place that no move has reported.
     move(event)
     is_tap = @pointers.lift(event)
-    send(:lift(is_tap))
-    if is_tap and event.touch { send(:linger) }
+    send_control(:lift(is_tap))
+    if is_tap and event.touch { send_control(:linger) }
   }
 
   <div class="picture">
@@ -56,17 +56,17 @@ pub view Picture() {
       tabindex="0"
       on.mount={session.show_on(element)}
       on.focus={session.take_focus()}
-      on.blur={send(:hide_marker)}
+      on.blur={send_control(:hide_marker)}
       on.keydown={press_key(event)}
       on.pointerdown={press(event)}
       on.pointermove={move(event)}
       on.pointerup={lift(event)}
       on.pointercancel={
         @pointers.cancel(event)
-        send(:lift(false))
+        send_control(:lift(false))
       }
-      on.pointerleave={send(:leave)}
-      on.wheel.prevent={send(:gesture(gestures.wheel(event, always_zooms: true)))}
+      on.pointerleave={send_control(:leave)}
+      on.wheel.prevent={send_control(:gesture(gestures.wheel(event, always_zooms: true)))}
     ></canvas>
     if session.note is some(note) { <NoteCard note={note}/> }
     if session.marker is some(box) { <Marker box={box}/> }

@@ -10,6 +10,7 @@ import ../draw/lenses { Lens }
 import ../draw/scene
 import ../house/plan { Room }
 import ../play/comparison { Comparison, Yardstick }
+import ../play/controls { Control, Controls }
 import ../play/game { Choices, Game, Input, Outcome, Speed }
 import ../play/hand { Tool }
 import ../play/history { History }
@@ -42,6 +43,7 @@ var inputs: List<Input> = []
 
 pub fn show_on(canvas: HTMLCanvasElement) { @screen = canvas }
 pub fn send(input: Input) { @inputs.push(input) }
+pub fn send_control(control: Control) { send(:control(control)) }
 pub fn choose_tool(tool: Tool) { @choices.tool = tool }
 pub fn choose_lens(lens: Lens) { @choices.lens = lens }
 pub fn pick_out(room: Room?) { @choices.picked_out = room }
@@ -68,13 +70,13 @@ pub fn begin_next_winter() {
 
 // A click or a tap gives the canvas the focus too, and that's no reason to show the marker.
 pub fn take_focus() {
-  if @screen is some(canvas) and canvas.matches(":focus-visible") { send(:show_marker) }
+  if @screen is some(canvas) and canvas.matches(":focus-visible") { send_control(:show_marker) }
 }
 
 // Zooms about the middle of the canvas.
 pub fn zoom_by(scale: F64) {
   canvas = @screen else return
-  send(:gesture(gestures.Motion {
+  send_control(:gesture(gestures.Motion {
     x: F64(canvas.client_width) / 2.0,
     y: F64(canvas.client_height) / 2.0,
     scale: max(scale, 0.01),
@@ -101,14 +103,14 @@ task play {
   loop {
     now = await Window.next_frame()
     canvas = @screen else continue
-    game.viewport.size = vec2(F32(max(canvas.client_width, 1)), F32(max(canvas.client_height, 1)))
+    game.resize(vec2(F32(max(canvas.client_width, 1)), F32(max(canvas.client_height, 1))))
     done = replace(edit @inputs, [])
     game.advance(min((now - last_frame) / 1000.0, longest_frame_seconds), @choices, done)
     last_frame = now
 
     if now >= next_survey
         or @choices != surveyed
-        or done.any(input => input is not :move(_) | :gesture(_) | :step_marker(_)) {
+        or done.any(input => input is not :control(:move(_) | :gesture(_) | :step_marker(_))) {
       publish_figures(game)
       (next_survey, surveyed) = (now + survey_milliseconds, @choices)
     }
@@ -133,16 +135,17 @@ fn publish(edit game: Game) {
     toasts.show(news.text, kind: if news.is_warning { :warning } else { :info }, duration: 9s)
   }
 
-  @note = probe.note_for(game.house, game.leading_hand(), game.mapped_hour(@choices))
-  @cursor = probe.note_for(game.house, game.hand)?.cursor else :plain
-  @marker = box_of_marker(game)
+  @note = probe.note_for(game.house, game.controls.leading_hand(), game.mapped_hour(@choices))
+  @cursor = probe.note_for(game.house, game.controls.hand)?.cursor else :plain
+  @marker = box_of_marker(game.controls)
   @outcome = game.outcome()
-  @zoom = game.viewport.zoom.scale
+  @zoom = game.controls.viewport.zoom.scale
 }
 
-fn box_of_marker(game: Game) -> MarkerBox? {
-  if not game.marker.is_shown { return none }
-  corner = game.viewport.pixel_of(game.marker.place() - 0.5)
-  side = game.viewport.pixel_of(game.marker.place() + 0.5).x - corner.x
-  MarkerBox { corner, side, is_carrying: game.marker.hand.held is not none }
+fn box_of_marker(controls: Controls) -> MarkerBox? {
+  if not controls.marker.is_shown { return none }
+  (place, viewport) = (controls.marker.place(), controls.viewport)
+  corner = viewport.pixel_of(place - 0.5)
+  side = viewport.pixel_of(place + 0.5).x - corner.x
+  MarkerBox { corner, side, is_carrying: controls.marker.hand.held is not none }
 }

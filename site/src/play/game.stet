@@ -1,6 +1,5 @@
 // A game in progress, which runs the house by the viewer's clock and does what the player asks.
-import shading { Vec2, vec2 }
-import extra/gestures
+import shading { Vec2 }
 import ../draw/lenses { Lens }
 import ../draw/motes { Motes }
 import ../draw/motion { Motion }
@@ -8,13 +7,13 @@ import ../house/house { House }
 import ../house/plan { Room }
 import ../house/weather
 import ./comparison { Comparison, Yardstick }
+import ./controls { Control, Controls }
 import ./diary { Diary, Entry }
-import ./hand { Hand, Tool }
-import ./marker { Direction, Marker }
+import ./hand { Tool }
+import ./marker { Marker }
 import ./marks { Marks }
 import ./news { News, Newsdesk }
 import ./verdict { Verdict }
-import ./viewport { Viewport }
 import ./yardsticks { Winter, Yardsticks }
 
 // The house runs this long unseen, so that the first picture has steam and dew in it.
@@ -38,52 +37,33 @@ pub data Choices {
   picked_hour: Size? = none,
 }
 
-// Something that the player did. Places are in the canvas's pixels. A drag is a gesture by one
-// pointer. A finger that has tapped goes by `linger`, which leaves the hand at that place.
+// Something that the player did, on the picture or beside it.
 pub type Input =
-  | press(Vec2)
-  | move(Vec2)
-  | lift(is_tap: Bool)
-  | leave
-  | linger
-  | gesture(gestures.Motion)
-  | show_marker
-  | hide_marker
-  | step_marker(Direction)
-  | press_marker
-  | empty_marker
+  | control(Control)
   | turn_stove(Room)
   | toggle_vent(Room)
   | choose_yardstick(Yardstick)
   | next_winter
 
-// A press may yet turn out to be a pinch, and a small move may be a slip during a tap.
 spec fn Input.only_looks(self, marker: Marker) -> Bool {
   match self {
-    :press(_) | :move(_) | :leave | :linger | :show_marker | :hide_marker | :empty_marker => true
+    :control(control) => control.only_looks(marker)
     :choose_yardstick(_) => true
-    :step_marker(_) => marker.hand.held is none
-    :lift(is_tap) => not is_tap
-    :gesture(gesture) => gesture.pointer_count != 1
-    :press_marker | :turn_stove(_) | :toggle_vent(_) | :next_winter => false
+    :turn_stove(_) | :toggle_vent(_) | :next_winter => false
   }
 }
 
-// `hand` is the pointer's, and `pointer` is in the canvas's pixels. `unspent` is the part of the
-// next minute that has passed. The house stops once there's a `verdict`.
+// `unspent` is the part of the next minute that has passed. The house stops once there's a
+// `verdict`.
 pub type Game {
   pub readonly house: House,
   pub readonly motion: Motion,
-  pub readonly hand: Hand,
-  pub readonly marker: Marker = Marker(),
+  pub readonly controls: Controls = Controls(),
   pub readonly diary: Diary = Diary {},
   pub readonly marks: Marks = Marks(),
   pub readonly newsdesk: Newsdesk = Newsdesk(),
   pub readonly verdict: Verdict? = none,
   pub readonly yardsticks: Yardsticks = Yardsticks(),
-  pub viewport: Viewport,
-  pointer: Vec2? = none,
-  marker_moved_last: Bool = false,
   unspent: F64 = 0.0,
 }
   // There's a verdict just when it's spring, and the clock never runs past that.
@@ -102,13 +82,7 @@ pub type Game {
   }
 
 pub fn Game.new() -> Game {
-  var game = Game {
-    house: House(),
-    motion: Motion(),
-    hand: Hand(),
-    viewport: Viewport { size: vec2(1, 1) },
-  }
-
+  var game = Game { house: House(), motion: Motion() }
   game.get_ahead()
   game
 }
@@ -135,15 +109,17 @@ fn Game.begin_next_winter(edit self) {
   @get_ahead()
 }
 
+// `size` is the canvas's, in pixels.
+pub fn Game.resize(edit self, size: Vec2) { @controls.viewport.size = size }
+
 pub fn Game.advance(edit self, seconds: F64, choices: Choices, inputs: [Input]) {
-  @hand.tool = choices.tool
-  @marker.choose(choices.tool)
-  @aim()
+  @controls.choose(choices.tool)
+  @controls.aim()
   for input in inputs {
     invariant old @verdict is not none or (@verdict is none and @house.carries_on_from(old @house))
 
     @obey(input)
-    @aim()
+    @controls.aim()
   }
 
   @unspent += seconds * choices.speed.minutes_per_second
@@ -187,17 +163,6 @@ pub fn Game.outcome(self) -> Outcome? {
   }
 }
 
-// The hand that has the note, which is the marker's or the pointer's.
-pub fn Game.leading_hand(self) -> read Hand {
-  if @marker_moved_last { @marker.hand } else { @hand }
-}
-
-// The picture can move under a marker or a pointer that's still, as it does in a zoom or a resize.
-fn Game.aim(edit self) {
-  if @marker_moved_last { @viewport.reveal(@marker.place()) }
-  if @pointer is some(pixel) { @hand.at = @viewport.place_under(pixel) }
-}
-
 fn Game.obey(edit self, input: Input) {
   // Unless it begins a new winter, an input changes nothing in the house but its fittings and what
   // the cloth wipes.
@@ -205,7 +170,7 @@ fn Game.obey(edit self, input: Input) {
     or (@house.is_same_minute_of(old @house) and @verdict == old @verdict)
 
   // With any other tool, or in spring, that leaves just the fittings.
-  claim if (old @hand.tool != :cloth and old @marker.hand.tool != :cloth)
+  claim if (old @controls.hand.tool != :cloth and old @controls.marker.hand.tool != :cloth)
       or old @verdict is not none {
     input is :next_winter or @house.is_refitting_of(old @house)
   }
@@ -223,55 +188,18 @@ fn Game.obey(edit self, input: Input) {
 
   // Pointing, zooming, pinching, moving an empty-handed marker and choosing a yardstick change
   // nothing in the house at all.
-  claim if input.only_looks(old @marker) { identical(@house, old @house) }
+  claim if input.only_looks(old @controls.marker) { identical(@house, old @house) }
 
   match input {
-    :press(pixel) => {
-      (@pointer, @marker_moved_last) = (pixel, false)
-      @hand.press(@house.fittings, @viewport.place_under(pixel))
-    }
-    :move(pixel) => if @pointer != pixel {
-      (@pointer, @marker_moved_last) = (pixel, false)
-      @hand.move(@viewport.place_under(pixel))
-    }
-    :lift(is_tap) => if is_tap { @hand.tap(edit @house) } else { @hand.let_go() }
-    :choose_yardstick(yardstick) => @yardsticks.choose(yardstick)
-    :next_winter => @begin_next_winter()
-    :leave => if @pointer is not none { (@pointer, @hand.at) = (none, none) }
-    :linger => @pointer = none
-    :gesture(gesture) => {
-      // A second finger means a pinch, whatever the first was doing.
-      if gesture.pointer_count > 1 { @hand.let_go() }
-      if not @hand.is_working() {
-        @viewport.follow(gesture)
-      } else if gesture.pointer_count == 1 {
-        to = @viewport.place_under(vec2(F32(gesture.x), F32(gesture.y)))
-        @hand.drag(edit @house, to)
-      }
-    }
-    :show_marker => {
-      @marker.show()
-      @marker_moved_last = true
-    }
-    :hide_marker => {
-      @marker.hide()
-      @marker_moved_last = false
-    }
-    :step_marker(direction) => {
-      @marker.step(edit @house, direction)
-      @marker_moved_last = true
-    }
-    :press_marker => {
-      @marker.press(edit @house)
-      @marker_moved_last = true
-    }
-    :empty_marker => @marker.let_go()
+    :control(control) => @controls.obey(edit @house, control)
     :turn_stove(room) => if @house.fittings.find_stove(room) is some(stove) {
       @house.fittings.turn_stove(stove)
     }
     :toggle_vent(room) => if plan.find_opening(room, :vent) is some(vent) {
       @house.fittings.toggle(vent)
     }
+    :choose_yardstick(yardstick) => @yardsticks.choose(yardstick)
+    :next_winter => @begin_next_winter()
   }
 }
 

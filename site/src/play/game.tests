@@ -1,55 +1,61 @@
 import random
+import shading { vec2 }
+import extra/gestures
 import ../house/fittings { Fittings }
 import ../house/refitting { opening_of, toggle, turn_stove }
 import ../rules/grid
+import ./marker { Direction }
+import ./playing { work }
 import ./probe
+import ./viewport
 
 fn zoomed_in() -> Game {
   var game = Game()
-  game.viewport.size = vec2(820, 730)
-  game.advance(0.0, Choices {}, [:gesture(gestures.Motion { x: 100.0, y: 490.0, scale: 2.0 })])
+  game.resize(vec2(820, 730))
+  work(edit game, [:gesture(gestures.Motion { x: 100.0, y: 490.0, scale: 2.0 })])
   game
 }
 
 // Drags 60 pixels to the right, as the page would report it.
-fn drag_from(pixel: Vec2) -> List<Input> {
+fn drag_from(pixel: Vec2) -> List<Control> {
   gesture = gestures.Motion { x: F64(pixel.x) + 60.0, y: F64(pixel.y), dx: 60.0, pointer_count: 1 }
   [:press(pixel), :move(pixel + vec2(60, 0)), :gesture(gesture), :lift(false)]
 }
 
 test "dragging a wardrobe moves it and not the camera, and dragging a wall does the opposite" {
   var game = zoomed_in()
-  zoom = game.viewport.zoom
-  game.advance(0.0, Choices {}, drag_from(vec2(100, 490)))
-  expect game.house.fittings.wardrobes[4].left == 6 and game.viewport.zoom == zoom
+  zoom = game.controls.viewport.zoom
+  work(edit game, drag_from(vec2(100, 490)))
+  expect game.house.fittings.wardrobes[4].left == 6 and game.controls.viewport.zoom == zoom
 
-  game.advance(0.0, Choices {}, drag_from(vec2(100, 490)))
-  expect game.house.fittings.wardrobes[4].left == 6 and game.viewport.zoom != zoom
+  work(edit game, drag_from(vec2(100, 490)))
+  expect game.house.fittings.wardrobes[4].left == 6 and game.controls.viewport.zoom != zoom
 }
 
 test "a second finger drops the wardrobe, and pinches" {
   var game = zoomed_in()
   pinch = gestures.Motion { x: 130.0, y: 490.0, scale: 1.5, pointer_count: 2 }
-  game.advance(0.0, Choices {}, [:press(vec2(100, 490))])
-  expect game.hand.held == 4
+  work(edit game, [:press(vec2(100, 490))])
+  expect game.controls.hand.held == 4
 
-  game.advance(0.0, Choices {}, [:gesture(pinch)] + drag_from(vec2(100, 490))[1..])
-  expect game.house.fittings.wardrobes == Fittings().wardrobes and game.viewport.zoom.scale == 3.0
+  work(edit game, [:gesture(pinch)] + drag_from(vec2(100, 490))[1..])
+  expect game.house.fittings.wardrobes == Fittings().wardrobes
+    and game.controls.viewport.zoom.scale == 3.0
 }
 
 test "a tap works a stove, a drag doesn't, and a quilt is hung by a tap but not by pointing" {
   // At this size a cell is ten pixels, and the Welts' stove is here.
   stove = vec2(185, 515)
   var game = Game()
-  game.viewport.size = vec2(820, 730)
-  game.advance(0.0, Choices {}, [:press(stove), :lift(false)])
+  game.resize(vec2(820, 730))
+  work(edit game, [:press(stove), :lift(false)])
   expect game.house.fittings.stoves[5].setting == :low
-  game.advance(0.0, Choices {}, [:press(stove), :lift(true)])
+  work(edit game, [:press(stove), :lift(true)])
   expect game.house.fittings.stoves[5].setting == :high
 
-  game.advance(0.0, Choices { tool: :quilt }, [:move(stove)])
+  work(edit game, [:move(stove)], tool: :quilt)
   expect game.house.fittings.quilts.spare == 240
-  game.advance(0.0, Choices { tool: :quilt }, [:press(stove), :lift(true)])
+  work(edit game, [:press(stove), :lift(true)], tool: :quilt)
   expect game.house.fittings.quilts.spare == 231 and game.house.fittings.stoves[5].setting == :high
 }
 
@@ -140,11 +146,11 @@ test "the house stops in spring, and the next winter keeps only the player's cha
 test "after zooming out by the wheel, the note is about what's now under the pointer" {
   var game = zoomed_in()
   pan = gestures.Motion { x: 185.0, y: 515.0, dx: -300.0, dy: 200.0, pointer_count: 1 }
-  game.advance(0.0, Choices {}, [:gesture(pan), :move(vec2(185, 515))])
-  expect probe.note_for(game.house, game.hand)?.title != "Welts' room: stove low"
+  work(edit game, [:gesture(pan), :move(vec2(185, 515))])
+  expect probe.note_for(game.house, game.controls.hand)?.title != "Welts' room: stove low"
 
-  game.advance(0.0, Choices {}, [:gesture(gestures.Motion { x: 185.0, y: 515.0, scale: 0.5 })])
-  expect probe.note_for(game.house, game.hand)?.title == "Welts' room: stove low"
+  work(edit game, [:gesture(gestures.Motion { x: 185.0, y: 515.0, scale: 0.5 })])
+  expect probe.note_for(game.house, game.controls.hand)?.title == "Welts' room: stove low"
 }
 
 // Each number is a few pixels, or a part of a zoom.
@@ -163,40 +169,42 @@ test "however the picture is moved, the hand is at the place under the pointer" 
   var game = unplayed()
   var pointer: Vec2? = none
   for look in looks {
-    var inputs = List<Input>()
+    var controls = List<Control>()
     match look {
       :point(x, y) | :press(x, y) => {
         pixel = vec2(F32(x), F32(y)) * 3
-        inputs.push(if look is :press(_, _) { :press(pixel) } else { :move(pixel) })
+        controls.push(if look is :press(_, _) { :press(pixel) } else { :move(pixel) })
         pointer = pixel
       }
-      :pan(dx, dy) => inputs.push(:gesture(gestures.Motion {
+      :pan(dx, dy) => controls.push(:gesture(gestures.Motion {
         x: 400.0,
         y: 400.0,
         dx: F64(dx),
         dy: F64(dy),
         pointer_count: 1,
       }))
-      :zoom(x, y, amount) => inputs.push(:gesture(gestures.Motion {
+      :zoom(x, y, amount) => controls.push(:gesture(gestures.Motion {
         x: F64(x) * 3.0,
         y: F64(y) * 3.0,
         scale: 0.5 + F64(amount % 8) / 4.0,
       }))
-      :resize(width, height) => game.viewport.size = vec2(F32(width), F32(height)) * 4 + 200
-      :lift => inputs.push(:lift(false))
+      :resize(width, height) => game.resize(vec2(F32(width), F32(height)) * 4 + 200)
+      :lift => controls.push(:lift(false))
       :leave => {
-        inputs.push(:leave)
+        controls.push(:leave)
         pointer = none
       }
     }
 
-    game.advance(0.0, Choices {}, inputs)
-    expect game.hand.at == pointer.map(pixel => game.viewport.place_under(pixel))
+    work(edit game, controls)
+    expect game.controls.hand.at == pointer.map(pixel => game.controls.viewport.place_under(pixel))
   }
 }
 
 fn unplayed(size: Vec2 = vec2(820, 730)) -> Game {
-  Game { house: House(), motion: Motion(), hand: Hand(), viewport: Viewport { size } }
+  var game = Game { house: House(), motion: Motion() }
+  game.resize(size)
+  game
 }
 
 test "at any size and zoom, the whole of the marker's square stays in view" (
@@ -206,46 +214,47 @@ test "at any size and zoom, the whole of the marker's square stays in view" (
 ) {
   var game = unplayed(vec2(F32(size.0), F32(size.1)) * 6 + 200)
   zoom_in = gestures.Motion { x: 0.0, y: 0.0, scale: 1.0 + F64(zoom % 9) / 2.0 }
-  game.advance(0.0, Choices {}, [:gesture(zoom_in), :show_marker])
+  work(edit game, [:gesture(zoom_in), :show_marker])
   for (direction, squares) in walk {
-    game.advance(0.0, Choices {}, List.filled(Int(squares), Input.step_marker(direction)))
-    camera = game.viewport.camera()
-    room = camera.size / 2 - (game.marker.place() - camera.top_left - camera.size / 2).abs()
-    expect room.x > 0.5 and room.y > 0.5 and game.viewport.zoom.scale == zoom_in.scale
+    work(edit game, List.filled(Int(squares), Control.step_marker(direction)))
+    camera = game.controls.viewport.camera()
+    room =
+      camera.size / 2 - (game.controls.marker.place() - camera.top_left - camera.size / 2).abs()
+    expect room.x > 0.5 and room.y > 0.5 and game.controls.viewport.zoom.scale == zoom_in.scale
   }
 }
 
 // The steps that take a marker to a square, going across first.
-fn steps_to(marker: Marker, column: Int, row: Int) -> List<Input> {
+fn steps_to(marker: Marker, column: Int, row: Int) -> List<Control> {
   (across, down) = (column - grid.column_of(marker.square), row - grid.row_of(marker.square))
-  List.filled(across.abs(), Input.step_marker(if across < 0 { :left } else { :right }))
-    + List.filled(down.abs(), Input.step_marker(if down < 0 { :up } else { :down }))
+  List.filled(across.abs(), Control.step_marker(if across < 0 { :left } else { :right }))
+    + List.filled(down.abs(), Control.step_marker(if down < 0 { :up } else { :down }))
 }
 
 test "Enter, Escape, a change of tool or leaving the picture lets go, where the wardrobe stands" {
-  (tool, inputs) = each<(Tool, List<Input>)>(
+  (tool, controls) = each<(Tool, List<Control>)>(
     (:hand, [:press_marker]),
-    (:hand, [:empty_marker]),
+    (:hand, [:let_go_with_marker]),
     (:hand, [:hide_marker, :show_marker]),
     (:quilt, []),
   )
 
   var game = unplayed()
-  game.advance(0.0, Choices {}, steps_to(game.marker, 4, 20) + [:press_marker])
-  expect game.marker.hand.held == 0 and game.house.fittings == Fittings()
-  game.advance(0.0, Choices {}, steps_to(game.marker, 30, 20))
+  work(edit game, steps_to(game.controls.marker, 4, 20) + [:press_marker])
+  expect game.controls.marker.hand.held == 0 and game.house.fittings == Fittings()
+  work(edit game, steps_to(game.controls.marker, 30, 20))
   carried = copy game.house.fittings
   expect carried.wardrobes[0] == plan.Area(29, 19, 3, 7)
 
-  game.advance(0.0, Choices { tool }, inputs)
-  game.advance(0.0, Choices {}, steps_to(game.marker, 8, 31))
+  work(edit game, controls, tool: tool)
+  work(edit game, steps_to(game.controls.marker, 8, 31))
   expect game.house.fittings == carried
 }
 
 test "after a click on the picture, Enter only shows the marker" {
   var game = unplayed()
-  game.advance(0.0, Choices { tool: :quilt }, [:press_marker])
-  expect game.marker.is_shown and game.house.fittings == Fittings()
+  work(edit game, [:press_marker], tool: :quilt)
+  expect game.controls.marker.is_shown and game.house.fittings == Fittings()
 }
 
 // Where a job is done. A wardrobe is then carried to `to`, if the tool is the Hand.
@@ -266,36 +275,37 @@ test "the same jobs give the same notes and the same house, by keyboard, mouse o
   jobs: Jobs,
 ) {
   var keyboard = unplayed(), pointers = [unplayed(), unplayed()]
-  endings: List<List<Input>> = [[], [:linger, :leave]]
+  endings: List<List<Control>> = [[], [:linger, :leave]]
   for job in jobs {
-    choices = Choices { tool: job.tool }
+    tool = job.tool
     cell = plan.cell_under(job.spot.place(keyboard.house.fittings)) else panic("off the grid")
-    keyboard.advance(
-      0.0,
-      choices,
-      [Input.show_marker] + steps_to(keyboard.marker, grid.column_of(cell), grid.row_of(cell)),
+    work(
+      edit keyboard,
+      [Control.show_marker]
+        + steps_to(keyboard.controls.marker, grid.column_of(cell), grid.row_of(cell)),
+      tool: tool,
     )
 
-    note = probe.note_for(keyboard.house, keyboard.leading_hand())
-    pixel = keyboard.viewport.pixel_of(keyboard.marker.place())
-    keyboard.advance(0.0, choices, [:press_marker])
+    note = probe.note_for(keyboard.house, keyboard.controls.leading_hand())
+    pixel = keyboard.controls.viewport.pixel_of(keyboard.controls.marker.place())
+    work(edit keyboard, [:press_marker], tool: tool)
 
-    var gesture: List<Input> = [:press(pixel)]
-    if keyboard.marker.hand.held is not none {
-      for step in steps_to(keyboard.marker, grid.column_of(job.to), grid.row_of(job.to)) {
-        keyboard.advance(0.0, choices, [step])
-        to = keyboard.viewport.pixel_of(keyboard.marker.place())
+    var gesture: List<Control> = [:press(pixel)]
+    if keyboard.controls.marker.hand.held is not none {
+      for step in steps_to(keyboard.controls.marker, grid.column_of(job.to), grid.row_of(job.to)) {
+        work(edit keyboard, [step], tool: tool)
+        to = keyboard.controls.viewport.pixel_of(keyboard.controls.marker.place())
         drag = gestures.Motion { x: F64(to.x), y: F64(to.y), pointer_count: 1 }
         gesture.append([:move(to), :gesture(drag)])
       }
     }
 
     gesture.push(:lift(gesture.size == 1))
-    keyboard.advance(0.1, choices, [:empty_marker])
+    work(edit keyboard, [:let_go_with_marker], tool: tool, seconds: 0.1)
     for i, edit game in pointers {
-      game.advance(0.0, choices, [:move(pixel)])
-      expect probe.note_for(game.house, game.leading_hand()) == note
-      game.advance(0.1, choices, gesture + endings[i])
+      work(edit game, [:move(pixel)], tool: tool)
+      expect probe.note_for(game.house, game.controls.leading_hand()) == note
+      work(edit game, gesture + endings[i], tool: tool, seconds: 0.1)
       expect game.house == keyboard.house
     }
   }
@@ -324,10 +334,10 @@ fn after_dabs(house: House, squares: [(Int, Int)]) -> (List<Size>, Size) {
 
 test "strokes of the cloth take what a plain model says, by keyboard, mouse or finger" {
   set_time_limit(4m)
-  choices = Choices { tool: :cloth }
+  tool = Tool.cloth
   var game = Game(), dice = random.new(17), soaked_partway = 0
-  game.viewport.size = vec2(820, 730)
-  game.advance(0.0, choices, [:show_marker])
+  game.resize(vec2(820, 730))
+  work(edit game, [:show_marker], tool: tool)
   for _ in 0..200 {
     (column, row, length) = (dice.below(40), dice.below(50) + 4, dice.below(8) + 1)
     (across, down) = if dice.below(2) == 0 { (1, 0) } else { (0, 1) }
@@ -338,27 +348,27 @@ test "strokes of the cloth take what a plain model says, by keyboard, mouse or f
     }
 
     // The mouse goes to the end in one move, and the finger a square at a time.
-    pixels = squares.map(((x, y)) => game.viewport.pixel_of(vec2(F32(x), F32(y)) + 0.5))
-    moves = pixels[1..].map(to => Input.gesture(gestures.Motion {
+    pixels = squares.map(((x, y)) => game.controls.viewport.pixel_of(vec2(F32(x), F32(y)) + 0.5))
+    moves = pixels[1..].map(to => Control.gesture(gestures.Motion {
       x: F64(to.x),
       y: F64(to.y),
       pointer_count: 1,
     }))
 
     var mouse = copy game, finger = copy game
-    mouse.advance(
-      0.0,
-      choices,
-      [Input.press(pixels[0])] + moves[max(moves.size - 1, 0)..] + [:lift(length == 1)],
+    work(
+      edit mouse,
+      [Control.press(pixels[0])] + moves[max(moves.size - 1, 0)..] + [:lift(length == 1)],
+      tool: tool,
     )
-    finger.advance(0.0, choices, [Input.press(pixels[0])] + moves + [:lift(length == 1), :leave])
+    work(edit finger, [Control.press(pixels[0])] + moves + [:lift(length == 1), :leave], tool: tool)
     for (x, y) in squares {
-      game.advance(0.0, choices, steps_to(game.marker, x, y) + [:press_marker])
+      work(edit game, steps_to(game.controls.marker, x, y) + [:press_marker], tool: tool)
     }
 
     expect (game.house.moisture.dew, game.house.cloth.taken) == expected
     expect mouse.house == game.house and finger.house == game.house
-    game.advance(1.0, choices, [])
+    work(edit game, [], tool: tool, seconds: 1.0)
   }
 
   expect soaked_partway > 0
@@ -406,21 +416,21 @@ fn draw_turns(edit dice: random.Rng) -> List<Quarters> {
 
 // What the page would report of a stroke, with each straight stretch in this many moves. The first
 // `slips` of them might still be a tap, and it's one if that's all of them.
-fn report(viewport: Viewport, turns: [Quarters], parts: Int, slips: Int) -> List<Input> {
+fn report(viewport: viewport.Viewport, turns: [Quarters], parts: Int, slips: Int) -> List<Control> {
   places = turns.map(turn => vec2(F32(turn.x), F32(turn.y)) / 4)
-  var inputs: List<Input> = [:press(viewport.pixel_of(places[0]))], moves = 0
+  var controls: List<Control> = [:press(viewport.pixel_of(places[0]))], moves = 0
   for i in 1..places.size {
     for part in 1..=parts {
       to = viewport.pixel_of(places[i - 1].mix(places[i], F32(part) / F32(parts)))
-      inputs.push(:move(to))
+      controls.push(:move(to))
       moves += 1
       if moves > slips {
-        inputs.push(:gesture(gestures.Motion { x: F64(to.x), y: F64(to.y), pointer_count: 1 }))
+        controls.push(:gesture(gestures.Motion { x: F64(to.x), y: F64(to.y), pointer_count: 1 }))
       }
     }
   }
 
-  inputs + [:lift(moves <= slips)]
+  controls + [:lift(moves <= slips)]
 }
 
 test "at any speed and size, a stroke gives the same house as Enter on each of its squares" (
@@ -428,27 +438,27 @@ test "at any speed and size, a stroke gives the same house as Enter on each of i
 ) {
   set_time_limit(4m)
   var game = Game(), dice = random.new(seed)
-  game.advance(0.0, Choices {}, [:show_marker])
+  work(edit game, [:show_marker])
   for _ in 0..40 {
-    choices = Choices { tool: [Tool.quilt, :take_down, :cloth][dice.below(3)] }
+    tool = [Tool.quilt, :take_down, :cloth][dice.below(3)]
     turns = draw_turns(edit dice)
 
     var pointer = copy game
-    pointer.viewport.size = vec2(F32(dice.below(1200) + 360), F32(dice.below(700) + 250))
+    pointer.resize(vec2(F32(dice.below(1200) + 360), F32(dice.below(700) + 250)))
     zoom = gestures.Motion { x: 100.0, y: 200.0, scale: F64(dice.below(3) + 1) }
-    pointer.advance(0.0, choices, [:hide_marker, :gesture(zoom)])
+    work(edit pointer, [:hide_marker, :gesture(zoom)], tool: tool)
     (parts, slips) = ([1, 2, 8, 30][dice.below(4)], [0, 1, 5, 100][dice.below(4)])
-    pointer.advance(0.0, choices, report(pointer.viewport, turns, parts, slips))
+    work(edit pointer, report(pointer.controls.viewport, turns, parts, slips), tool: tool)
 
     var squares: List<(Int, Int)> = [(turns[0].x / 4, turns[0].y / 4)]
     for i in 1..turns.size { squares.append(squares_along(turns[i - 1], turns[i])) }
     for (column, row) in squares {
       if 0 <= column < grid.width and 0 <= row < grid.height {
-        game.advance(0.0, choices, steps_to(game.marker, column, row) + [:press_marker])
+        work(edit game, steps_to(game.controls.marker, column, row) + [:press_marker], tool: tool)
       }
     }
 
     expect pointer.house == game.house
-    game.advance(0.25, choices, [])
+    work(edit game, [], tool: tool, seconds: 0.25)
   }
 }

@@ -4,6 +4,7 @@ import ../house/plan { Room }
 import ../house/weather
 import ../rules/grid
 import ./comparison { Comparison }
+import ./controls { Control }
 import ./diary { Diary, Entry }
 import ./game { Choices, Game, Input }
 import ./hand { Tool }
@@ -15,8 +16,13 @@ pub fn hour(day: Int, of_day: Int) -> Size { ((day - 1) * 24 + of_day) * 60 }
 
 pub fn send(edit game: Game, input: Input) { game.advance(0.0, Choices {}, [input]) }
 
+// Does these things on the picture in one frame, which then lasts this long.
+pub fn work(edit game: Game, controls: [Control], tool: Tool = :hand, seconds: F64 = 0.0) {
+  game.advance(seconds, Choices { tool }, controls.map(control => Input.control(control)))
+}
+
 pub fn click(edit game: Game, place: Vec2, tool: Tool = :hand) {
-  game.advance(0.0, Choices { tool }, [:press(game.viewport.pixel_of(place)), :lift(true)])
+  work(edit game, [:press(game.controls.viewport.pixel_of(place)), :lift(true)], tool: tool)
 }
 
 pub fn dab(edit game: Game, column: Int, row: Int) {
