@@ -72,3 +72,11 @@ pub fn with_dew(figures: [(Room, Int)]) -> Diary {
 pub fn hour_with(figures: [(Room, Int)]) -> Comparison {
   Comparison { ..alike(with_dew([]).entries[29]), ours: with_dew(figures).entries[29] }
 }
+
+// The steps that take the marker to a square, going across first.
+pub fn steps_to(game: Game, column: Int, row: Int) -> List<Control> {
+  from = game.controls.marker.square
+  (across, down) = (column - grid.column_of(from), row - grid.row_of(from))
+  List.filled(across.abs(), Control.step_marker(if across < 0 { :left } else { :right }))
+    + List.filled(down.abs(), Control.step_marker(if down < 0 { :up } else { :down }))
+}
