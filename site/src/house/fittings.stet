@@ -15,7 +15,7 @@ pub type Fittings {
   pub stoves: List<Stove>,
   pub readonly wardrobes: List<Area>,
   pub readonly quilts: Quilts,
-}
+} where open.size == plan.openings.size
   // No quilt is wasted on glass, on a floor or outdoors.
   claim every cell in 0..cell_count { not @quilts.hung[cell] or is_papered(cell) }
 

@@ -214,8 +214,8 @@ fn Game.step(edit self) {
   @house.step()
   @yardsticks.step()
   @motion.motes.step(@house)
-  if @house.minute % 60 == 0 { @record_hour() }
   if @house.minute == weather.spring_minute { @verdict = Verdict(@house) }
+  if @house.minute % 60 == 0 { @record_hour() }
 }
 
 fn Game.record_hour(edit self) {
