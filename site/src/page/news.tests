@@ -229,3 +229,33 @@ test "at any size, the last morning's news keeps off the verdict and the buttons
   expect_clear_at_every_size(tab)
   expect_no_button_moves_as_it_goes(tab)
 }
+
+fn is_centered(tab: BrowserTab) -> Bool {
+  box = tab.bounding_box(css("dialog"))
+  (box.x + box.width / 2.0 - 640.0).abs() < 1.0
+}
+
+test "the verdict makes way for news that comes with spring, but not for any that was dismissed" {
+  set_time_limit(8m)
+  tab = open_page()
+  hurry_to(tab, "Last morning, 05:00")
+  stir_up_news(tab)
+  hurry_to(tab, "Last morning, 08:30")
+  wait(10s)
+  expect tab.count(news) == 0
+  hurry_to(tab, "Spring, 09:00")
+  expect tab.count(news) > 0 and not is_centered(tab)
+
+  tab.press("escape")
+  tab.press_in("Verdict", "enter")
+  expect not is_centered(tab)
+  for _ in 0..tab.count(news) {
+    tab.press_in(css(".toast:last-child button"), "enter")
+    wait(500ms)
+  }
+
+  expect tab.count(news) == 0 and not is_centered(tab)
+  tab.click("Look round")
+  tab.press_in("Verdict", "enter")
+  expect is_centered(tab)
+}
