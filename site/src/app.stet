@@ -1,7 +1,7 @@
 // The page: a picture of the house, with tools over it and figures beside it.
-import widgets/toasts { ToastList }
 import widgets/tooltips { Tooltips }
 import ./page/double_clicks
+import ./page/news { NewsList }
 import ./page/panel { Panel }
 import ./page/picture { Picture }
 import ./page/session
@@ -14,7 +14,7 @@ view Page() {
     <Toolbox/>
     if session.outcome is some(outcome) { <Spring outcome={outcome}/> }
     <Panel/>
-    <ToastList/>
+    <NewsList/>
     <Tooltips/>
   </main>
 }

@@ -14,7 +14,7 @@ import ./steps {
 
 with test_tabs
 
-const news = css(".toast")
+const toast = css(".toast")
 
 // With every door open and every vent but the attic's, most rooms are soon drier than if left
 // alone, and the attic is wetter. That's a lot of news at once.
@@ -109,13 +109,13 @@ const buttons_and_figures = css("button:not(.toast *), .panel > *, .toolbox, .no
 
 fn expect_nothing_covered(tab: BrowserTab) {
   others = tab.bounding_boxes(buttons_and_figures)
-  for piece in tab.bounding_boxes(news) { expect others.filter(box => box.overlaps(piece)) == [] }
+  for piece in tab.bounding_boxes(toast) { expect others.filter(box => box.overlaps(piece)) == [] }
 }
 
 fn expect_in_view(tab: BrowserTab, width: Int, height: Int) {
   window = BoundingBox { x: 0.0, y: 0.0, width: F64(width), height: F64(height) }
   list = tab.bounding_box(css(".toasts"))
-  for piece in tab.bounding_boxes(news) {
+  for piece in tab.bounding_boxes(toast) {
     expect is_inside(piece, window) and is_inside(piece, list)
   }
 }
@@ -125,8 +125,8 @@ test "just after the first midnight, the news is in view and leaves Cloth and Pa
   (width, height) = each((1366, 800), (1024, 640), (844, 390), (390, 664), (360, 640))
   tab = open_page(size: (width, height), first: open_washhouse_grate)
   expect becomes_true(30s, () => tab.texts(css(".date")) == ["Day 2 of 10, 00:30"])
-  expect tab.count(news, showing: "The first mildew") == 1
-  expect tab.count(news, showing: "Welts' room is wetter") == 1
+  expect tab.count(toast, showing: "The first mildew") == 1
+  expect tab.count(toast, showing: "Welts' room is wetter") == 1
   expect_in_view(tab, width, height)
   expect_nothing_covered(tab)
   for button in ["Cloth", "Pause"] {
@@ -155,7 +155,7 @@ fn buttons_at_every_size(tab: BrowserTab) -> List<List<BoundingBox>> {
 fn expect_no_button_moves_as_it_goes(tab: BrowserTab) {
   before = buttons_at_every_size(tab)
   wait(10s)
-  expect tab.count(news) == 0 and buttons_at_every_size(tab) == before
+  expect tab.count(toast) == 0 and buttons_at_every_size(tab) == before
 }
 
 test "at any size, five pieces of news cover no button, figure or note, and move no button" {
@@ -164,7 +164,7 @@ test "at any size, five pieces of news cover no button, figure or note, and move
   tab.click("Pause")
   stir_up_news(tab)
   tab.click("Hurry")
-  expect becomes_true(9s, () => tab.count(news) == 5)
+  expect becomes_true(9s, () => tab.count(toast) == 5)
   tab.click("Pause")
 
   // The toolbox is at its tallest with the Cloth, and a wardrobe's is the longest note.
@@ -177,7 +177,7 @@ test "at any size, five pieces of news cover no button, figure or note, and move
   move_marker_to(tab, 4, 44)
   expect tab.texts(css(".note b")) == ["Wardrobe"]
   expect_clear_at_every_size(tab)
-  expect tab.count(news) == 5
+  expect tab.count(toast) == 5
   expect_no_button_moves_as_it_goes(tab)
 }
 
@@ -185,12 +185,12 @@ test "two pieces of news lie over no room, and stay with the picture when the pa
   set_time_limit(8m)
   tab = open_page(first: open_washhouse_grate)
   hurry_to(tab, "Day 2 of 10, 00:30")
-  expect tab.count(news) == 2
+  expect tab.count(toast) == 2
   for (width, height) in sizes {
     tab.resize(width, height)
     frame = tab.bounding_box(canvas)
     viewport = Viewport { size: vec2(F32(frame.width), F32(frame.height)) }
-    pieces = tab.bounding_boxes(news)
+    pieces = tab.bounding_boxes(toast)
     expect not plan.room_cells.any(cell => {
       middle = viewport.pixel_of(plan.center_of(cell))
       spot = BoundingBox { x: F64(middle.x), y: F64(middle.y), width: 1.0, height: 1.0 }
@@ -204,7 +204,7 @@ test "two pieces of news lie over no room, and stay with the picture when the pa
     tab.resize(width, height)
     tab.focus("Latest")
     expect_nothing_covered(tab)
-    expect tab.bounding_boxes(news).all(piece => is_inside(piece, tab.bounding_box(canvas)))
+    expect tab.bounding_boxes(toast).all(piece => is_inside(piece, tab.bounding_box(canvas)))
     tab.focus("Close the chart")
   }
 }
@@ -215,7 +215,7 @@ test "at any size, the last morning's news keeps off the verdict and the buttons
   hurry_to(tab, "Day 10 of 10, 22:00")
   stir_up_news(tab)
   hurry_to(tab, "Spring, 09:00")
-  expect tab.count(css("dialog")) == 1 and tab.count(news) == 4
+  expect tab.count(css("dialog")) == 1 and tab.count(toast) == 4
   expect_clear_at_every_size(tab)
   before = buttons_at_every_size(tab)
   tab.click(css(".toast:last-child button"))
@@ -242,19 +242,19 @@ test "the verdict makes way for news that comes with spring, but not for any tha
   stir_up_news(tab)
   hurry_to(tab, "Last morning, 08:30")
   wait(10s)
-  expect tab.count(news) == 0
+  expect tab.count(toast) == 0
   hurry_to(tab, "Spring, 09:00")
-  expect tab.count(news) > 0 and not is_centered(tab)
+  expect tab.count(toast) > 0 and not is_centered(tab)
 
   tab.press("escape")
   tab.press_in("Verdict", "enter")
   expect not is_centered(tab)
-  for _ in 0..tab.count(news) {
+  for _ in 0..tab.count(toast) {
     tab.press_in(css(".toast:last-child button"), "enter")
     wait(500ms)
   }
 
-  expect tab.count(news) == 0 and not is_centered(tab)
+  expect tab.count(toast) == 0 and not is_centered(tab)
   tab.click("Look round")
   tab.press_in("Verdict", "enter")
   expect is_centered(tab)

@@ -5,7 +5,6 @@ import gpu
 import graphics
 import shading { Vec2, vec2 }
 import extra/gestures
-import widgets/toasts
 import ../draw/lenses { Lens }
 import ../draw/scene
 import ../house/plan { Room }
@@ -16,6 +15,7 @@ import ../play/hand { Tool }
 import ../play/history { History }
 import ../play/probe { Cursor, Note }
 import ../play/survey { Survey }
+import ./news
 
 // A hidden tab gets no frames, and a slow one few, so a frame counts for no more than this.
 const longest_frame_seconds = 0.25
@@ -130,11 +130,7 @@ fn publish_figures(game: Game) {
 }
 
 fn publish(edit game: Game) {
-  // A fourth toast replaces the oldest, unless that's a warning.
-  for news in game.take_news() {
-    toasts.show(news.text, kind: if news.is_warning { :warning } else { :info }, duration: 9s)
-  }
-
+  for piece in game.take_news() { news.show(piece) }
   @note = probe.note_for(game.house, game.controls.leading_hand(), game.mapped_hour(@choices))
   @cursor = probe.note_for(game.house, game.controls.hand)?.cursor else :plain
   @marker = box_of_marker(game.controls)

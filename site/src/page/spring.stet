@@ -4,6 +4,7 @@ import ../play/comparison { Comparison, Yardstick }
 import ../play/game { Outcome }
 import ./differences { YardstickChoice }
 import ./double_clicks
+import ./news
 import ./session
 
 // The player can put the verdict away to look round the house, and bring it back again.
@@ -13,7 +14,7 @@ pub view Spring(outcome: Outcome) {
 
   // No news comes once the clock has stopped. So the verdict makes way for any that's there when it
   // opens, and stays put when that goes.
-  var has_news = false
+  var opened_with_news = news.is_showing
 
   fn look_round(click: PointerEvent) {
     double_clicks.ignore_second(click)
@@ -22,7 +23,7 @@ pub view Spring(outcome: Outcome) {
 
   fn bring_back(click: PointerEvent) {
     double_clicks.ignore_second(click)
-    (@is_open, @was_brought_back) = (true, true)
+    (@is_open, @was_brought_back, @opened_with_news) = (true, true, news.is_showing)
   }
 
   (verdict, theirs, yardstick) = (outcome.ours, outcome.theirs, outcome.last_hour.yardstick)
@@ -31,8 +32,7 @@ pub view Spring(outcome: Outcome) {
     <Dialog
       aria-label="Spring"
       class="spring"
-      class.with-news={@has_news}
-      on.mount={@has_news = not Window.find(".toast", "").is_empty()}
+      class.with-news={@opened_with_news}
       on.close={@is_open = false}
     >
       // A dialog scrolls to whatever has the focus, so that starts at the top.
