@@ -1,3 +1,13 @@
+/* The layout goes by the window's width, in rems of 16 pixels.
+
+   Over 64rem   The panel is beside the picture, and the toolbox floats in the picture's sky.
+   Up to 64rem  The page scrolls, with the toolbox and the panel under the picture.
+     From 48rem   A chart is beside the table.
+     From 40rem   The date and the coal are beside the tools. Spring's two buttons are on the picture,
+                  as they are over 64rem, and in a narrower window they're under the tools.
+     Under 35rem  The verdict goes below any news, and not beside it.
+
+   Rules are written for the widest, and then changed for the others. */
 @import "stet/look";
 
 @palette { color: #9a4a26; gray: warm }
@@ -11,9 +21,11 @@
   --worse: #a84a00;
   --panel-width: 23.5rem;
   --picture-height: 100dvh;
-  --news-top: 14.5rem;
-  --news-right: calc(var(--panel-width) + 0.75rem);
-  --news-width: min(18.5rem, (100vw - var(--panel-width)) * 0.38);
+
+  /* The toolbox, the note and the news are cards in the sky. A small picture gives them less margin. */
+  --card-width: 18.5rem;
+  --card-margin: 0.75rem;
+  --small-margin: 0.4rem;
 }
 
 html, body { margin: 0; height: 100%; background: var(--paper); }
@@ -30,12 +42,6 @@ main { height: 100dvh; display: grid; grid-template: 100% / 1fr var(--panel-widt
 .cursor-grab { cursor: grab; }
 .cursor-crosshair { cursor: crosshair; }
 
-.note {
-  position: absolute; top: 14rem; right: 0.75rem; width: 18.5rem; padding: 0.55rem 0.8rem; pointer-events: none;
-  border-radius: 0.7rem; font-size: 0.85rem; line-height: 1.4; color: #fbf3e0; background: #241812d9;
-}
-.note p { margin: 0; color: #e4d6bc; }
-
 .picture canvas:focus-visible { outline: 3px solid #fff2b8; outline-offset: -3px; }
 .marker {
   position: absolute; z-index: 2; aspect-ratio: 1; pointer-events: none; border-radius: 1px;
@@ -50,7 +56,7 @@ main { height: 100dvh; display: grid; grid-template: 100% / 1fr var(--panel-widt
 
 .toolbox {
   grid-area: 1 / 1; place-self: start end; z-index: 1; display: grid; gap: 0.5rem;
-  width: 18.5rem; margin: 0.75rem; padding: 0.6rem;
+  width: var(--card-width); margin: var(--card-margin); padding: 0.6rem;
   border-radius: 0.7rem; background: var(--paper); box-shadow: 0 2px 12px #10142a55;
 }
 .toolbox .segmented { display: flex; width: 100%; }
@@ -154,6 +160,7 @@ main { height: 100dvh; display: grid; grid-template: 100% / 1fr var(--panel-widt
 .mark-texts { min-height: 2.6em; margin: 0; padding: 0; list-style: none; line-height: 1.3; color: #17483b; }
 .mark-texts li { margin: 0; }
 
+/* The verdict, and the two buttons that it leaves. */
 .spring { background: var(--paper); }
 .headline { outline: none; }
 .spring h2 { margin: 0 0 1rem; font: bold 1.8rem var(--font-heading); color: #5a2c16; }
@@ -169,39 +176,11 @@ main { height: 100dvh; display: grid; grid-template: 100% / 1fr var(--panel-widt
   .again { position: absolute; left: 1rem; top: 1rem; z-index: 2; padding: 0; }
 }
 
-/* The news is in the sky over the toe, and stops short of the zoom buttons. It scrolls with the page, so
-   that nothing passes under it. The widget sets its own position and height inline. */
-.toasts {
-  --toasts-inset: var(--news-top) var(--news-right) auto auto;
-  position: absolute !important; display: flex; flex-direction: column-reverse; gap: 0.2rem; width: var(--news-width); overflow: hidden auto;
-  max-height: calc(var(--picture-height) - var(--news-top) - 2.75rem) !important;
-}
-.toast { flex: none; gap: 0; margin: 0; padding: 0.3rem 0 0.3rem 0.55rem; font-size: 0.85rem; line-height: 1.2; box-shadow: none; }
-/* A piece that slid in would be cut off by the list's edge. */
-.toast { animation: none; }
-.toast button { width: 1.5rem; height: 1.5rem; min-width: 0; min-height: 0; margin: -0.3rem 0; padding: 0; }
-
-/* The note and the verdict make way for it. */
-main:has(.toast) .note { top: 0.4rem; left: 0.4rem; width: var(--news-width); }
-@media (min-width: 40rem) {
-  main:has(.toast):has(.again) .note { top: 4.25rem; }
-}
-@media (min-width: 35rem) {
-  .spring.with-news { right: calc(var(--news-right) + var(--news-width)); max-width: calc(100% - var(--news-right) - var(--news-width) - 0.5rem); }
-}
-@media (width < 35rem) {
-  .toasts:has(.toast:nth-child(3)) { width: calc(60% - 1.2rem); }
-  .spring.with-news { top: 12rem; max-height: calc(100% - 12.8rem); }
-  main:has(.spring.with-news) .toasts { width: calc(100% - 0.8rem); max-height: 11.6rem !important; }
-  main:has(.spring.with-news) .note { display: none; }
-}
-
+/* The narrower layouts. */
 @media (max-width: 64rem) {
-  :root { --picture-height: min(89vw, 75dvh); --news-top: 0.4rem; --news-right: 0.4rem; --news-width: min(17rem, 40vw); }
+  :root { --picture-height: min(89vw, 75dvh); }
   main { height: auto; display: block; }
   .picture { height: var(--picture-height); }
-  .toast { font-size: 0.72rem; }
-  .note { top: 0.4rem; right: 0.4rem; width: 40%; padding: 0.3rem 0.5rem; font-size: 0.7rem; }
   .toolbox { place-self: start stretch; width: auto; margin: 0; border-radius: 0; box-shadow: none; }
   .panel { border-left: 0; overflow: visible; }
 }
@@ -227,4 +206,71 @@ main:has(.toast) .note { top: 0.4rem; left: 0.4rem; width: var(--news-width); }
 @media (width > 64rem) and (min-height: 32rem) {
   .panel:has(.chart) { scroll-padding-top: 9rem; }
   .panel:has(.chart) .today { position: sticky; top: -0.8rem; z-index: 3; padding-bottom: 0.3rem; margin-bottom: -0.3rem; background: var(--paper); }
+}
+
+/* The news. It's in the sky over the toe, and scrolls with the page, so that nothing passes under it. */
+:root {
+  /* It starts under the toolbox, which is tallest with the Quilt on a touch screen, and then ends at 14.35rem. */
+  --news-top: 14.5rem;
+  --news-right: calc(var(--panel-width) + var(--card-margin));
+  /* The share of the picture's width keeps it off the boot's leg. */
+  --news-width: min(var(--card-width), (100vw - var(--panel-width)) * 0.38);
+  /* It stops this far above the picture's foot, to clear the zoom buttons. */
+  --news-bottom: 2.75rem;
+  /* Above a phone's verdict it has the top of the window to itself, with room for four pieces. */
+  --news-band: 12rem;
+}
+
+/* The widget sets its own position and height inline, so those have to be !important. */
+.toasts {
+  --toasts-inset: var(--news-top) var(--news-right) auto auto;
+  position: absolute !important; display: flex; flex-direction: column-reverse; gap: 0.2rem; width: var(--news-width); overflow: hidden auto;
+  max-height: calc(var(--picture-height) - var(--news-top) - var(--news-bottom)) !important;
+}
+/* A piece that slid in would be cut off by the list's edge. */
+.toast {
+  flex: none; gap: 0; margin: 0; padding: 0.3rem 0 0.3rem 0.55rem; font-size: 0.85rem; line-height: 1.2;
+  box-shadow: none; animation: none;
+}
+.toast button { width: 1.5rem; height: 1.5rem; min-width: 0; min-height: 0; margin: -0.3rem 0; padding: 0; }
+
+@media (max-width: 64rem) {
+  :root { --news-top: var(--small-margin); --news-right: var(--small-margin); --news-width: min(17rem, 40vw); }
+  .toast { font-size: 0.72rem; }
+}
+
+/* The verdict stands to the left of it. */
+@media (min-width: 35rem) {
+  .spring.with-news { right: calc(var(--news-right) + var(--news-width)); max-width: calc(100% - var(--news-right) - var(--news-width) - 0.5rem); }
+}
+
+@media (width < 35rem) {
+  /* Three pieces need more width. They take all but the note's 40%, and a margin on each side of both. */
+  .toasts:has(.toast:nth-child(3)) { width: calc(60% - 3 * var(--small-margin)); }
+
+  /* The news has the band, less its margin, and the verdict has the rest, less a margin at each end. */
+  main:has(.spring.with-news) .toasts { width: calc(100% - 2 * var(--small-margin)); max-height: calc(var(--news-band) - var(--small-margin)) !important; }
+  .spring.with-news { top: var(--news-band); max-height: calc(100% - var(--news-band) - 2 * var(--small-margin)); }
+}
+
+/* The note. It's in the sky on the right, and in the widest layout it's under the toolbox, which with a
+   mouse ends at 12.85rem at most. */
+.note {
+  position: absolute; top: 14rem; right: var(--card-margin); width: var(--card-width); padding: 0.55rem 0.8rem; pointer-events: none;
+  border-radius: 0.7rem; font-size: 0.85rem; line-height: 1.4; color: #fbf3e0; background: #241812d9;
+}
+.note p { margin: 0; color: #e4d6bc; }
+@media (max-width: 64rem) {
+  .note { top: var(--small-margin); right: var(--small-margin); width: 40%; padding: 0.3rem 0.5rem; font-size: 0.7rem; }
+}
+
+/* While the news has that place, it goes to the top left corner, */
+main:has(.toast) .note { top: var(--small-margin); left: var(--small-margin); width: var(--news-width); }
+/* or just under spring's buttons if those are there, */
+@media (min-width: 40rem) {
+  main:has(.toast):has(.again) .note { top: 4.25rem; }
+}
+/* and it's hidden if the news and the verdict leave it nowhere. */
+@media (width < 35rem) {
+  main:has(.spring.with-news) .note { display: none; }
 }
