@@ -142,6 +142,36 @@ test "the verdict names the rooms that changed most, against either yardstick" w
   expect verdict_of(tab)[..2] == ["19%", "Last winter 22%"]
 }
 
+test "README.md's example: a grate that's opened in spring moves the next winter's mildew upstairs"
+    with test_tabs {
+  set_time_limit(8m)
+  tab = open_page()
+  hurry_to(tab, "Spring, 09:00")
+  expect tab.texts(css("dialog h2")) == ["Warm, but black with mildew"]
+  expect verdict_of(tab)[..6]
+    == ["22%", "Left alone 22%", "0 h", "Left alone 0 h", "50 kg", "Left alone 50 kg"]
+  expect tab.has_text(css("dialog"), "The damp corner was in the washhouse, with 81% mildew.")
+
+  tab.click("Look round")
+  wait(1s)
+  open_washhouse_grate(tab)
+  wait(250ms)
+  expect tab.texts(css(".note b")) == ["Washhouse: grate open"]
+  tab.click("Another winter")
+  wait(250ms)
+  expect tab.has_text(
+    css(".toast"),
+    "The washhouse is drier than last winter, but upstairs the Welts' room is wetter.",
+  )
+
+  hurry_to(tab, "Spring, 09:00")
+  expect verdict_of(tab)[..1] + verdict_of(tab)[6..] == [
+    "22%",
+    "Mildew is down most in the washhouse: 57%, against 81% last winter.",
+    "Mildew is up most in the Welts' room: 42%, against 24% last winter.",
+  ]
+}
+
 test "Verdict brings back what spring came with, after a stray dab and a change" with test_tabs {
   set_time_limit(8m)
   tab = open_page(first: open_washhouse_grate)
